@@ -1,0 +1,38 @@
+# Notes
+
+## Open questions
+The brief is silent on these. Each has the answer that the app gives today.
+
+- **Who records a loan?** Only the ward that passed the units on. A ward that borrowed some has to ask the lender to record it.
+- **Can the storekeeper report or acknowledge for a ward?** No, not even for a ward that has nobody signed up. So units have to be set aside by their ward before their return can be confirmed.
+- **Can a recall end with units missing?** Yes, with a written reason. They stay outstanding, and are never written off.
+- **Can someone work on two wards?** No. The storekeeper moves them from one to the other.
+
+## Rules that always hold
+- Every issued unit is counted exactly once: as used, set aside, returned or outstanding.
+- No ward accounts for more units than it has, and no count is below zero.
+- Passed units stay with the sender until the receiver agrees. Meanwhile the sender can't report them as anything else, or pass them again.
+- Only the sender can record or withdraw a transfer, and only the receiver can answer it. Once it's answered or withdrawn, it never changes.
+- Only a ward's own staff say what it has used or set aside.
+- Only a storekeeper says what was issued or returned, runs a recall, or decides who is on which ward.
+- A ward sees only its own counts and history, and the transfers that it took part in.
+- Every change to a count is written in the history, under the name of whoever made it. The history is never edited.
+- A closed recall's counts and transfers don't change.
+
+| Who | Sees | Does |
+|-|-|-|
+| Someone who isn't on a ward yet | Their own account | Waits to be put on one |
+| Ward staff | Every recall's notice, the list of wards, and their own ward's counts, history and transfers | Report, correct, pass on, withdraw, acknowledge and decline, for their own ward |
+| A storekeeper | Everything | Opens, edits, closes and reopens recalls, enters what was issued, confirms returns, adds wards, and invites, places and disables ward staff |
+| An admin | Everything | What a storekeeper does, and gives out roles |
+
+## Other rules
+- Every ward sees every recall's notice, even if it was issued none, since it may have borrowed some.
+- A receiver may acknowledge fewer units than were passed, or none, and has to say why. The rest stay with the sender.
+- A correction needs a reason, and adds a line to the history.
+- What was issued to a ward can't be lowered past what the ward has already accounted for or passed on.
+- A count isn't saved if the ward's figures have changed since the person saw them, so two colleagues don't both report the same boxes.
+- A product's batch has only one recall, and no two wards have the same name. Case and spacing don't make a difference.
+- A deadline can't be set in the past. One that has passed marks the recall as overdue, and stops nothing.
+- A storekeeper is never on a ward. Someone who is made one leaves theirs.
+- One entry is for at most 1,000,000 units.
