@@ -1,0 +1,13 @@
+// Tests and comparisons for the text that people type.
+import unicode
+
+// Whether there's something to read in `text`, and no more than `limit` characters.
+pub fn is_filled(text: Str, limit: Int) -> Bool {
+  not unicode.trim(text).is_empty() and text.char_count() <= limit
+}
+
+// Two names have the same key if they differ only in case or spacing.
+pub fn name_key(name: Str) -> Text { unicode.name_key(name).replace(" ", "") }
+
+expect is_filled("ICU", 3) and not is_filled("ICU2", 3) and not is_filled(" \u{a0}", 3)
+expect name_key(" Ward  7") == name_key("ward7") and name_key("Ward 7") != name_key("Ward 8")

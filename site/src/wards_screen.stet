@@ -1,0 +1,85 @@
+// Where a storekeeper keeps the list of wards.
+import editing { Draft }
+import locale
+import widgets/dialog
+import ../../src/account
+import ../../src/wards { Ward }
+import ./layout { Field, Shell }
+
+view WardsScreen() at "/wards" in Shell {
+  live me = await Server.account.me()
+  live all_wards = await Server.wards.list()
+
+  <title>"Wards"</title>
+  <hgroup>
+    <h1>"Wards"</h1>
+    <p>"Everywhere that the storeroom issues supplies to."</p>
+  </hgroup>
+  <div class="columns">
+    <section class="wide">
+      if @all_wards.is_empty() { <p class="empty">"There are no wards yet."</p> }
+      <ul class="list">
+        for ward in by_name(@all_wards) { <WardRow ward={ward} may_edit={@me.is_storekeeper}/> }
+      </ul>
+    </section>
+    if @me.is_storekeeper { <NewWardForm/> }
+  </div>
+}
+
+pub fn by_name(unsorted: [Ward]) -> List<Ward> {
+  var sorted: List<Ward> = unsorted
+  locale.sort_by(edit sorted, ward => ward.details.name)
+  sorted
+}
+
+view WardRow(ward: Ward, may_edit: Bool) {
+  var is_editing = false
+
+  <li>
+    <div>{ward.details.name} <small>{ward.details.phone}</small></div>
+    if may_edit {
+      <button class="small" aria-label="Edit {ward.details.name}" on.click={@is_editing = true}>
+        "Edit"
+      </button>
+    }
+    if @is_editing { <WardEditor ward={ward} on.close={@is_editing = false}/> }
+  </li>
+}
+
+view NewWardForm() {
+  <form
+    class="card"
+    on.submit={
+      _ = await Server.wards.add(form)
+      form.reset()
+    }
+  >
+    <h2>"Add a ward"</h2>
+    <Field label="Name" name="name" required autocomplete="off"/>
+    <Field label="Phone or extension" name="phone" autocomplete="off"/>
+    <footer><button class="primary">"Add ward"</button></footer>
+  </form>
+}
+
+view WardEditor(ward: Ward, on.close) {
+  var draft = Draft.of(ward.details)
+
+  <dialog.Dialog aria-label="Edit ward" on.close={on.close()}>
+    <form
+      edits={edit @draft}
+      key={ward.id}
+      on.submit={
+        await Server.wards.update(ward.id, form)
+        on.close()
+      }
+    >
+      <h2>"Edit ward"</h2>
+      <Field label="Ward's name" value={edit @draft.name} required/>
+      <Field label="Ward's phone" value={edit @draft.phone}/>
+      <footer>
+        <button type="button" on.click={on.close()}>"Cancel"</button>
+        <button class="primary">"Save"</button>
+      </footer>
+    </form>
+  </dialog.Dialog>
+}

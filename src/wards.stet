@@ -1,0 +1,40 @@
+// The hospital's wards.
+import calls { Edit }
+import server/backend { Staff, Tx, User }
+import ../share/typed_text { name_key }
+import ./state { Phone, State, WardName }
+
+pub data Details { name: WardName, phone: Phone = "" }
+pub data Ward { key id: Text, details: Details }
+
+fn Details.new(saved: state.Ward) -> Details { Details { name: saved.name, phone: saved.phone } }
+
+pub fn find(db: State, id: Str) -> Ward {
+  saved = db.wards.get(id) else fail calls.not_found("There's no such ward.")
+  Ward { id, details: Details(saved) }
+}
+
+export query list(_: User, db: State) -> List<Ward> {
+  db.wards.all().map(row => Ward { id: row.key(), details: Details(row.value()) })
+}
+
+export mutation add(_: Staff, edit db: State, edit tx: Tx, details: Details) -> Text {
+  id = tx.new_id()
+  _ = save(edit db, id, details)
+  id
+}
+
+export mutation update(_: Staff, edit db: State, id: Text, change: Edit<Details>) -> Details {
+  details = change.over(find(db, id).details)
+  save(edit db, id, details)
+}
+
+fn save(edit db: State, id: Str, details: Details) -> Details {
+  if db.wards.find(it => it.name, name_key(details.name)) is some((other_id, _))
+      and other_id != id {
+    fail calls.invalid("There's already a ward with that name.", field: "name")
+  }
+
+  db.wards.put(id, state.Ward { name: details.name, phone: details.phone })
+  copy details
+}

@@ -1,0 +1,34 @@
+import test_tabs { css }
+import server/scenarios
+import ./account { joined, signed_in }
+import ./main { play }
+
+with scenarios, test_tabs
+
+test "a storekeeper adds wards and edits one, and no two have the same name" {
+  play(() => {
+    tab = signed_in("admin").open_tab("/wards")
+    expect tab.is_visible("There are no wards yet.")
+    for name in ["Oak", "Ash", " oak"] {
+      tab.type("Name", name)
+      tab.click("Add ward")
+    }
+
+    expect tab.is_visible("There's already a ward with that name.")
+    tab.click("Edit Oak")
+    tab.type("Ward's name", "ASH")
+    tab.click("Save")
+    expect tab.has_text(css("dialog"), "There's already a ward with that name.")
+    tab.type("Ward's name", "OAK")
+    tab.type("Ward's phone", "4412")
+    tab.click("Save")
+    expect tab.texts(css("main li > div")) == ["Ash", "OAK 4412"]
+  })
+}
+
+test "ward staff can't add a ward" {
+  play(() => {
+    expect joined("ann").send(Server.wards.add(Details { name: "Oak" })) fails e
+      and e.kind is :forbidden
+  })
+}
