@@ -7,6 +7,8 @@
 .doorway > .brand { display: flex; gap: 0.5rem; align-items: center; justify-content: center; font-size: 1.25rem; font-weight: 650; text-decoration: none }
 .whoami { display: flex; gap: 0.5rem; align-items: center; color: inherit; text-decoration: none }
 .short-form { max-width: 28rem }
+.inline-form { display: grid; grid-template-columns: 1fr auto; align-items: end }
+.two-lines > small { display: block; color: var(--muted-foreground); font-weight: normal }
 
 .sign-in { width: 100%; max-width: 24rem; margin-inline: auto }
 .signed-out { visibility: hidden }

@@ -5,16 +5,18 @@ import ../share/joining { anyone_may_join }
 import ./account_mail
 import ./roles { Role }
 import ./state { database, State }
+import ./wards { Ward }
 
 pub type UserName = state.UserName
 
 pub fn name_of(db: State, user_id: Str) -> Text { db.names.get(user_id) else "" }
 
-pub data Me { name: Text, is_storekeeper: Bool, is_admin: Bool }
+pub data Me { name: Text, ward: Ward?, is_storekeeper: Bool, is_admin: Bool }
 
 export query me(user: User, db: State) -> Me {
   Me {
     name: name_of(db, user.id),
+    ward: db.postings.get(user.id).map(id => wards.find(db, id)),
     is_storekeeper: roles.runs_storeroom(user.role),
     is_admin: user.role >= Role.admin.rank(),
   }

@@ -1,29 +1,30 @@
-import test_tabs { open_tab }
+import test_tabs { becomes_true, css, open_tab }
 import server/scenarios { TestClient, anonymous, checkpoint }
-import ./account { mailed_code, signed_in }
+import ./account { join_by_form, mailed_code, signed_in }
 import ./main { play }
 import ./people
 import ./reset
 import ./roles { Role }
+import ./wards { add_ward }
 
 // Returns someone whom the admin has invited, and their account's id.
-pub fn invited(name: Str, role: Role = :ward_staff) -> (TestClient, Text) {
+pub fn invited(name: Str, role: Role = :ward_staff, ward_id: Text? = none) -> (TestClient, Text) {
   (admin, since) = (signed_in("admin"), checkpoint())
-  admin.send(Server.people.invite(name, "{name}@example.com", role))
+  admin.send(Server.people.invite(name, "{name}@example.com", role, ward_id))
   anonymous().send(Server.reset.set_password(mailed_code(name, since), "a-password"))
   (signed_in(name), id_of(admin, name))
 }
 
-fn id_of(staff: TestClient, name: Str) -> Text {
+pub fn id_of(staff: TestClient, name: Str) -> Text {
   everyone = staff.send(Server.people.list())
   copy (everyone.first_where(it => it.email == "{name}@example.com") else panic("not listed")).id
 }
 
-test "an admin invites someone as staff, demotes them, and disables them"
-    with scenarios, test_tabs {
+test "an admin invites a storekeeper, demotes them, and disables them" with scenarios, test_tabs {
   play(() => {
     (office, since) = (signed_in("admin").open_tab("/account"), checkpoint())
     office.click("People")
+    office.click("Invite someone")
     office.type("Their name", "ann")
     office.type("Their email", "ann@example.com")
     office.type("Their role", "storekeeper")
@@ -32,14 +33,47 @@ test "an admin invites someone as staff, demotes them, and disables them"
 
     ann = signed_in("ann")
     expect ann.send(Server.people.list()).size == 2
-    office.click("Make ann@example.com ward_staff")
+    office.click("Manage ann@example.com")
+    office.click("Make ward staff")
     expect ann.send(Server.people.list()) fails e and e.kind is :forbidden
-    office.click("Disable ann@example.com")
+    office.click("Disable account")
     expect ann.send(Server.people.list()) fails e and e.kind is :signed_out
   })
 }
 
-test "staff can't give a role, or change their equals or an admin" with scenarios {
+test "a newcomer waits until a storekeeper puts them on a ward" with scenarios, test_tabs {
+  play(() => {
+    (admin, newcomer) = (signed_in("admin"), open_tab("/"))
+    (_, oak) = (add_ward(admin, "Ash"), add_ward(admin, "Oak"))
+    join_by_form(newcomer, "ann")
+    expect newcomer.is_visible("You aren't on a ward yet")
+
+    office = admin.open_tab("/people")
+    expect office.is_visible("1 person is waiting to be put on a ward.")
+    office.click("Manage ann@example.com")
+    office.type("Their ward", oak)
+    office.click("Save ward")
+    expect office.texts(css("tbody .ward")) == ["Storeroom", "Oak"]
+    expect not office.is_visible("1 person is waiting to be put on a ward.")
+    expect becomes_true(15s, () => newcomer.texts(css("h1")) == ["Oak"])
+  })
+}
+
+test "nobody picks their own ward, and a storekeeper is never on one" with scenarios {
+  play(() => {
+    (admin, (ann, id)) = (signed_in("admin"), invited("ann"))
+    placing = Server.people.place(id, Edit.of(none, some(add_ward(admin, "Oak"))))
+    expect ann.send(placing) fails e and e.kind is :forbidden
+    expect admin.send(Server.people.place(id, Edit.of(none, some("nowhere")))) fails e
+      and e.message == "There's no such ward."
+    _ = admin.send(placing)
+    admin.send(Server.people.set_role(id, :storekeeper))
+    expect ann.send(Server.account.me()).ward is none
+    expect admin.send(placing) fails e and e.message == "Only ward staff can be put on a ward."
+  })
+}
+
+test "a storekeeper can't give a role, or change their equals or an admin" with scenarios {
   play(() => {
     ((ann, _), _) = (invited("ann", :storekeeper), invited("bo", :storekeeper))
     inviting = Server.people.invite("cy", "cy@example.com", :storekeeper)

@@ -10,4 +10,5 @@ pub fn names_are_own(before: State, after: State, tx: Tx) -> Bool {
 
 pub fn leaves_storeroom_alone(before: State, after: State) -> Bool {
   after.wards.all_changes(before.wards, (_, _, _) => false)
+    and after.postings.all_changes(before.postings, (_, _, _) => false)
 }

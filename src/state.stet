@@ -23,6 +23,7 @@ pub type State {
   // By user id. These are shown to others, and email addresses aren't.
   pub names: store.Table<Text, UserName> = store.Table(),
   pub wards: store.Table<Text, Ward, store.InMemory, WardIndexes> = store.Table(),  // by id
+  pub postings: store.Table<Text, Text> = store.Table(),  // each person's ward id, by user id
 }
 
 pub State is store.Tables
@@ -47,7 +48,7 @@ pub State is saved_state.Stored {
   // nothing is saved. rules.stet spells each one out.
   fn rules(before: State, after: State, edit tx: saved_state.Tx) {
     // A new table won't compile until it's listed here, as a reminder to give it a rule.
-    State { names: _, wards: _ } = after
+    State { names: _, wards: _, postings: _ } = after
 
     tx.guard_rule(
       "only a storekeeper can set someone else's name",

@@ -20,3 +20,8 @@ test "only a storekeeper adds a ward" {
   expect is_allowed("sam", db => db.wards.put("oak", Ward { name: "Oak" }))
   expect not is_allowed("ann", db => db.wards.put("oak", Ward { name: "Oak" }))
 }
+
+test "only a storekeeper decides who is on which ward" {
+  expect is_allowed("sam", db => db.postings.put("ann", "ash"))
+  expect not is_allowed("ann", db => db.postings.put("ann", "ash"))
+}

@@ -1,9 +1,14 @@
 import test_tabs { css }
-import server/scenarios
+import server/scenarios { TestClient }
 import ./account { joined, signed_in }
 import ./main { play }
 
 with scenarios, test_tabs
+
+// Returns the new ward's id.
+pub fn add_ward(storekeeper: TestClient, name: WardName) -> Text {
+  storekeeper.send(Server.wards.add(Details { name }))
+}
 
 test "a storekeeper adds wards and edits one, and no two have the same name" {
   play(() => {

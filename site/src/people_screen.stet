@@ -1,76 +1,112 @@
-// The staff's list of accounts. For anyone else the query is refused, and they get the error page.
+// The storekeepers' list of accounts. For anyone else the query is refused, and they get the error
+// page.
+import fields
+import icons { Icon }
+import extra/data_table { DataTable, column }
 import ../../src/account
 import ../../src/people { Person }
-import ../../src/roles { Role }
-import ./layout { Field, Shell }
+import ../../src/wards { Ward }
+import ./layout { Shell }
+import ./people_dialogs { InviteDialog, PersonDialog, role_title }
+
+data PersonRow {
+  id: Text,
+  name: Text,
+  email: Text,
+  ward: Text,
+  role: Text,
+  status: Text,
+  may_change: Bool,
+}
+
+PersonRow is fields.Fields
+
+fn PersonRow.new(person: Person, all_wards: [Ward]) -> PersonRow {
+  ward = all_wards.first_where(it => it.id == person.ward_id)?.details.name else "None"
+  PersonRow {
+    id: person.id,
+    name: person.name,
+    email: person.email,
+    ward: if person.role is :ward_staff { ward } else { "Storeroom" },
+    role: role_title(person.role),
+    status: status_of(person),
+    may_change: person.may_change,
+  }
+}
+
+fn needs_ward(person: Person) -> Bool {
+  person.role is :ward_staff and person.ward_id is none and not person.is_disabled
+}
+
+fn status_of(person: Person) -> Str {
+  if person.is_disabled { return "Disabled" }
+  if needs_ward(person) { return "Needs a ward" }
+  if person.is_invited { "Invited" } else { "Active" }
+}
 
 view PeopleScreen() at "/people" in Shell {
   live everyone = await Server.people.list()
+  live all_wards = await Server.wards.list()
   live me = await Server.account.me()
+  live waiting = @everyone.count(needs_ward)
+  var is_inviting = false
+  var managed_id: Text? = none
 
   <title>"People"</title>
-  <h1>"People"</h1>
-  <ul class="list">
-    for person in @everyone { <PersonRow person={person} is_admin={@me.is_admin}/> }
-  </ul>
-  <h2>"Invite someone"</h2>
-  <form
-    class="card"
-    on.submit={
-      await Server.people.invite(form)
-      form.reset()
-    }
-  >
-    <Field label="Their name" name="name" required autocomplete="off"/>
-    <Field label="Their email" name="email" type="email" required autocomplete="off"/>
-    <label>
-      "Their role"
-      <select name="role">
-        for role in Role.all.filter(it => @me.is_admin or it is :ward_staff) key role {
-          <option value={role}>{role.name}</option>
-        }
-      </select>
-    </label>
-    if @me.is_admin {
-      <p class="muted">"An admin can demote or disable any other admin, including you."</p>
-    }
-    <button class="primary">"Invite"</button>
-  </form>
+  <header>
+    <hgroup>
+      <h1>"People"</h1>
+      <p>"Everyone on a ward sees and reports its counts, and no other ward's."</p>
+    </hgroup>
+    <button class="primary" on.click={@is_inviting = true}>
+      <Icon name={icons.user_plus}/>
+      "Invite someone"
+    </button>
+  </header>
+  if @waiting > 0 {
+    <p class="alert warning">
+      "{@waiting.with_noun("person is", "people are")} waiting to be put on a ward."
+    </p>
+  }
+  <PeopleTable
+    rows={@everyone.map(it => PersonRow(it, @all_wards))}
+    on.manage={@managed_id = value}
+  />
+  if @is_inviting {
+    <InviteDialog all_wards={@all_wards} is_admin={@me.is_admin} on.close={@is_inviting = false}/>
+  }
+  if @everyone.first_where(it => it.id == @managed_id) is some(person) {
+    <PersonDialog
+      person={person}
+      all_wards={@all_wards}
+      is_admin={@me.is_admin}
+      on.close={@managed_id = none}
+    />
+  }
 }
 
-view PersonRow(person: Person, is_admin: Bool) {
-  <li tabindex="-1">
-    <div>
-      "{person.name} ({person.email})"
-      <small>
-        {person.role.name}
-        if person.is_invited { ", invited" }
-      </small>
-    </div>
-    if person.may_change {
-      for role in Role.all.filter(it => is_admin and it != person.role) key role {
-        <button
-          aria-label="Make {person.email} {role.name}"
-          on.click={await Server.people.set_role(person.id, role)}
-        >
-          "Make {role.name}"
-        </button>
-      }
-      verb = if person.is_disabled { "Enable" } else { "Disable" }
-      <button
-        aria-label="{verb} {person.email}"
-        on.click={await Server.people.set_disabled(person.id, not person.is_disabled)}
-      >
-        {verb}
-      </button>
-      if person.is_invited {
-        <button
-          aria-label="Delete {person.email}"
-          on.click={await Server.people.withdraw(person.id)}
-        >
-          "Delete"
-        </button>
+view PeopleTable(rows: List<PersonRow>, on.manage: Text) {
+  live columns = [
+    column("name", "Name", also_shows: ["email"]),
+    column("ward", "Ward", filter: true),
+    column("role", "Role"),
+    column("status", "Status", filter: true),
+    data_table.actions_column("Manage", width: 110),
+  ]
+  live table = data_table.table(rows, row => row.id, @columns, default_sort: "name")
+
+  <DataTable table={@table} label="People">
+    view cell(row, field) {
+      match field {
+        "name" => <div class="two-lines">{row.name} <small>{row.email}</small></div>
+        "ward" => <span class="ward">{row.ward}</span>
+        "actions" => if row.may_change {
+          <button class="small" aria-label="Manage {row.email}" on.click={on.manage(row.id)}>
+            "Manage"
+          </button>
+        }
+        else => "{@table.cell_text(row, field)}"
       }
     }
-  </li>
+  </DataTable>
 }

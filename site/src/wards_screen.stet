@@ -83,3 +83,9 @@ view WardEditor(ward: Ward, on.close) {
     </form>
   </dialog.Dialog>
 }
+
+// The options of a select that picks a ward. `blank` is what it says while none is picked.
+pub view WardOptions(choices: [Ward], blank: Str) {
+  <option value="">{blank}</option>
+  for ward in by_name(choices) { <option value={ward.id}>{ward.details.name}</option> }
+}
