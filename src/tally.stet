@@ -1,0 +1,100 @@
+// One ward's count of one recalled batch, and the moves that change it. This is only arithmetic.
+// Who may make each move is decided elsewhere.
+
+pub type Units = Int where 1 <= it <= 1_000_000, "Enter a whole number from 1 to 1,000,000."
+
+// What's outstanding isn't saved. It's whatever has come in and is in no other pile, so a unit
+// can't be in two piles, or in none.
+pub data Tally {
+  issued: Size = 0,
+  received: Size = 0,  // from other wards, and acknowledged by this one
+  passed: Size = 0,    // to other wards, and acknowledged by them
+  used: Size = 0,
+  set_aside: Size = 0,
+  returned: Size = 0,
+  offered: Size = 0,  // passed on but not yet acknowledged, and so still outstanding here
+} where passed + used + set_aside + returned + offered <= issued + received
+
+pub type Move =
+  | issued
+  | issue_taken_back
+  | used
+  | use_taken_back
+  | set_aside
+  | set_aside_taken_back
+  | returned
+  | return_taken_back
+  | offered
+  | offer_withdrawn
+  | offer_declined
+  | passed
+  | received
+
+pub fn Tally.outstanding(self) -> Int {
+  claim result >= @offered >= 0
+  claim @used + @set_aside + @returned + result == @issued + @received - @passed
+
+  @issued + @received - @passed - @used - @set_aside - @returned
+}
+
+// The units that are this ward's responsibility, or have been until they were used or returned.
+pub fn Tally.counted(self) -> Int { @used + @set_aside + @returned + @outstanding() }
+
+// The outstanding units that the ward has said nothing about yet.
+fn Tally.unreported(self) -> Int { @outstanding() - @offered }
+
+// The most units that `move` can take, or none if it brings them in from outside the ward.
+pub table Tally.limit(self, move: Move) -> Int? {
+  _ | :issued or :received                           => none
+  _ | :issue_taken_back                              => min(@issued, @unreported())
+  _ | :used or :set_aside or :offered                => @unreported()
+  _ | :use_taken_back                                => @used
+  _ | :set_aside_taken_back or :returned             => @set_aside
+  _ | :return_taken_back                             => @returned
+  _ | :offer_withdrawn or :offer_declined or :passed => @offered
+}
+
+pub fn Tally.allows(self, move: Move, units: Units) -> Bool { units <= (@limit(move) else units) }
+
+pub fn Tally.after(self, move: Move, units: Units) -> Tally {
+  require @allows(move, units)
+
+  // Units only come or go by an issue or by an acknowledged transfer, and then exactly that many
+  // do.
+  claim result.counted() - @counted() == match move {
+    :issued | :received => units
+    :issue_taken_back | :passed => -units
+    else => 0
+  }
+
+  // Saying that units were passed on doesn't get a ward out of accounting for them.
+  claim if move is :offered | :offer_withdrawn | :offer_declined {
+    result.outstanding() == @outstanding()
+  }
+
+  match move {
+    :issued => Tally { ..self, issued: @issued + units }
+    :issue_taken_back => Tally { ..self, issued: @issued - units }
+    :used => Tally { ..self, used: @used + units }
+    :use_taken_back => Tally { ..self, used: @used - units }
+    :set_aside => Tally { ..self, set_aside: @set_aside + units }
+    :set_aside_taken_back => Tally { ..self, set_aside: @set_aside - units }
+    :returned => Tally { ..self, set_aside: @set_aside - units, returned: @returned + units }
+    :return_taken_back => Tally {
+      ..self,
+      set_aside: @set_aside + units,
+      returned: @returned - units,
+    }
+    :offered => Tally { ..self, offered: @offered + units }
+    :offer_withdrawn | :offer_declined => Tally { ..self, offered: @offered - units }
+    :passed => Tally { ..self, offered: @offered - units, passed: @passed + units }
+    :received => Tally { ..self, received: @received + units }
+  }
+}
+
+// A ward is never stuck with units that it can't report, and never gets to report more.
+pub proof fn can_report_just_what_is_left(tally: Tally, units: Units) {
+  claim every move in [Move.used, Move.set_aside, Move.offered] {
+    tally.allows(move, units) == (units + tally.offered <= tally.outstanding())
+  }
+}
