@@ -1,29 +1,25 @@
 // What the server saves. Rows are held in memory, and each change is synced to a log on disk before
 // the reply is sent.
 import server/members
+import server/private_rows { Private }
 import server/saved_state
 import server/store
-import ../share/typed_text { is_filled, name_key }
 import ./roles { Role }
+import ./rows { Entry, Holding, Recall, RecallIndexes, UserName, Ward, WardIndexes }
 import ./rules
-
-// A form shows the message that follows each `where`.
-pub type UserName = Text where is_filled(it, 100), "Enter a name of up to 100 characters."
-pub type WardName = Text where is_filled(it, 40), "Enter a name of up to 40 characters."
-pub type Phone = Text where it.char_count() <= 30, "Keep the number to 30 characters."
-
-pub data Ward { name: WardName, phone: Phone = "" }
-pub data WardIndexes { name: store.Index<Text> }
-
-pub WardIndexes is store.Indexes<Text, Ward> {
-  fn add_keys(edit self, _id: Text, ward: Ward) { @name.add_unique(name_key(ward.name)) }
-}
 
 pub type State {
   // By user id. These are shown to others, and email addresses aren't.
   pub names: store.Table<Text, UserName> = store.Table(),
   pub wards: store.Table<Text, Ward, store.InMemory, WardIndexes> = store.Table(),  // by id
   pub postings: store.Table<Text, Text> = store.Table(),  // each person's ward id, by user id
+  pub recalls: store.Table<Text, Recall, store.InMemory, RecallIndexes> = store.Table(),  // by id
+
+  // Each of these rows is private to a ward, and access.stet says who may look inside.
+  // By recall and ward.
+  pub holdings: store.Table<(Text, Text), Holding> = store.Table(),
+  // By recall, ward and line.
+  pub history: store.Table<(Text, Text, Int), Private<Entry>> = store.Table(),
 }
 
 pub State is store.Tables
@@ -48,7 +44,7 @@ pub State is saved_state.Stored {
   // nothing is saved. rules.stet spells each one out.
   fn rules(before: State, after: State, edit tx: saved_state.Tx) {
     // A new table won't compile until it's listed here, as a reminder to give it a rule.
-    State { names: _, wards: _, postings: _ } = after
+    State { names: _, wards: _, postings: _, recalls: _, holdings: _, history: _ } = after
 
     tx.guard_rule(
       "only a storekeeper can set someone else's name",
@@ -60,5 +56,44 @@ pub State is saved_state.Stored {
       roles.runs_storeroom(tx.role) or rules.leaves_storeroom_alone(before, after),
     )
     proved require kept_storeroom
+
+    kept_reports = tx.keeps_rule(
+      "only a ward says what it has used or set aside",
+      rules.reports_are_own(before, after, tx),
+    )
+    proved require kept_reports
+
+    kept_closed = tx.keeps_rule(
+      "a closed recall's counts don't change",
+      rules.only_open_recalls_change(before, after),
+    )
+    proved require kept_closed
+
+    kept_recorded = tx.keeps_rule(
+      "every change to a count is in the history",
+      rules.changes_are_recorded(before, after),
+    )
+    proved require kept_recorded
+
+    kept_history = tx.keeps_rule(
+      "the history is signed by its author, and never edited",
+      rules.history_only_grows(before, after, tx),
+    )
+    proved require kept_history
+  }
+
+  // These run after every change too, and a new release tests them on all the rows that it finds.
+  fn invariants(before: State, after: State, edit checks: saved_state.Checks) {
+    kept_count = checks.keeps_rule(
+      "every issued unit is counted exactly once",
+      rules.units_are_counted_once(before, after),
+    )
+    proved require kept_count
+
+    kept_filing = checks.keeps_rule(
+      "a ward's counts are kept under its own id",
+      rules.holdings_are_filed(before, after),
+    )
+    proved require kept_filing
   }
 }

@@ -1,27 +1,100 @@
 // These tests break each rule in `State.rules` on purpose. The mutations never do, so nothing else
 // would notice if a rule were weakened or removed.
+import ./ledger
+import ./rows { Movement }
+import ./tally { Move, Tally, Units }
 
-// Sam is the storekeeper.
-fn is_allowed(user_id: Str, make_edit: fn(edit State)) -> Bool {
+// Sam is the storekeeper, Olga works on Oak, and Adam on Ash.
+fn tx_for(user_id: Str) -> saved_state.Tx {
   role = if user_id == "sam" { Role.storekeeper } else { Role.ward_staff }
-  before = State {}
-  var after = copy before, tx = saved_state.fake_tx(user_id, Moment.epoch(), role.rank())
+  saved_state.fake_tx(user_id, Moment.epoch(), role.rank())
+}
+
+// Oak was issued ten gloves, and has set two aside. The recall of masks is closed.
+fn sample() -> State {
+  var db = State {}
+  db.postings.put("olga", "oak")
+  db.postings.put("adam", "ash")
+  db.recalls.put("gloves", recall_of("Gloves"))
+  db.recalls.put("masks", Recall { ..recall_of("Masks"), closed_at: Moment.epoch() })
+  post(edit db, "sam", "oak", :issued, 10)
+  post(edit db, "olga", "oak", :set_aside, 2)
+  db
+}
+
+fn recall_of(product: Str) -> Recall { Recall { product, batch: "1", opened_at: Moment.epoch() } }
+
+fn post(edit db: State, user_id: Str, ward_id: Str, move: Move, units: Units) {
+  ledger.post(edit db, tx_for(user_id), "gloves", ward_id, Movement { move, units }, "")
+}
+
+// Returns the name of the rule that this edit of the sample breaks, or "" if it's allowed.
+fn broken_by(user_id: Str, make_edit: fn(edit State)) -> Text {
+  before = sample()
+  var after = copy before, tx = tx_for(user_id)
   make_edit(edit after)
   saved_state.run_rules(before, after, edit tx)
-  tx.broken_rule is none
+  "{tx.broken_rule?.text() else return ""}"
+}
+
+fn broken_by_move(user_id: Str, move: Move) -> Text {
+  broken_by(user_id, db => post(edit db, user_id, "oak", move, 1))
 }
 
 test "only a storekeeper can set someone else's name" {
-  expect is_allowed(each("ann", "sam"), db => db.names.put("ann", "Ann"))
-  expect not is_allowed("bo", db => db.names.put("ann", "Ann"))
+  expect broken_by(each("olga", "sam"), db => db.names.put("olga", "Olga")) == ""
+  expect broken_by("adam", db => db.names.put("olga", "Olga")).contains("someone else's name")
 }
 
-test "only a storekeeper adds a ward" {
-  expect is_allowed("sam", db => db.wards.put("oak", Ward { name: "Oak" }))
-  expect not is_allowed("ann", db => db.wards.put("oak", Ward { name: "Oak" }))
+test "only a storekeeper does the storeroom's work" {
+  (user_id, broken) = each(("sam", ""), ("olga", "only a storekeeper does the storeroom's work"))
+  expect broken_by(user_id, db => db.wards.put("elm", Ward { name: "Elm" })) == broken
+  expect broken_by(user_id, db => db.postings.put("olga", "ash")) == broken
+  expect broken_by(user_id, db => db.recalls.put("masks", recall_of("Masks"))) == broken
+  expect broken_by_move(user_id, each(Move.issued, Move.issue_taken_back, Move.returned)) == broken
 }
 
-test "only a storekeeper decides who is on which ward" {
-  expect is_allowed("sam", db => db.postings.put("ann", "ash"))
-  expect not is_allowed("ann", db => db.postings.put("ann", "ash"))
+test "only a ward says what it has used or set aside" {
+  move = each(Move.used, Move.set_aside, Move.set_aside_taken_back)
+  expect broken_by_move("olga", move) == ""
+  expect broken_by_move(each("adam", "sam", "stranger"), move).contains("only a ward says")
+}
+
+test "a closed recall's counts don't change" {
+  issue = Movement { move: :issued, units: 1 }
+  broken = broken_by("sam", db => ledger.post(edit db, tx_for("sam"), "masks", "oak", issue, ""))
+  expect broken.contains("a closed recall")
+}
+
+test "every change to a count is in the history" {
+  holding = Holding {
+    recall_id: "gloves",
+    tally: Private("oak", Tally { issued: 10, set_aside: 3 }),
+  }
+
+  broken = broken_by("olga", db => db.holdings.put(("gloves", "oak"), holding))
+  expect broken.contains("is in the history")
+}
+
+test "the history is signed by its author, and never edited" {
+  expect broken_by("sam", db => db.history.remove(("gloves", "oak", 0))).contains("never edited")
+  expect broken_by("olga", db => post(edit db, "adam", "oak", :used, 1)).contains("is signed")
+}
+
+test "every issued unit is counted exactly once" {
+  expect broken_by_move("olga", :received).contains("counted exactly once")
+}
+
+test "a ward's counts are kept under its own id" {
+  holding = Holding {
+    recall_id: "gloves",
+    tally: Private("ash", Tally { issued: 10, set_aside: 2 }),
+  }
+
+  broken = broken_by("olga", db => {
+    db.holdings.put(("gloves", "oak"), holding)
+    ledger.record(edit db, tx_for("olga"), "gloves", "oak", :amended, "")
+  })
+
+  expect broken.contains("under its own id")
 }

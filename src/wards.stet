@@ -2,12 +2,13 @@
 import calls { Edit }
 import server/backend { Staff, Tx, User }
 import ../share/typed_text { name_key }
-import ./state { Phone, State, WardName }
+import ./rows { Phone, WardName }
+import ./state { State }
 
 pub data Details { name: WardName, phone: Phone = "" }
 pub data Ward { key id: Text, details: Details }
 
-fn Details.new(saved: state.Ward) -> Details { Details { name: saved.name, phone: saved.phone } }
+fn Details.new(saved: rows.Ward) -> Details { Details { name: saved.name, phone: saved.phone } }
 
 pub fn find(db: State, id: Str) -> Ward {
   saved = db.wards.get(id) else fail calls.not_found("There's no such ward.")
@@ -35,6 +36,6 @@ fn save(edit db: State, id: Str, details: Details) -> Details {
     fail calls.invalid("There's already a ward with that name.", field: "name")
   }
 
-  db.wards.put(id, state.Ward { name: details.name, phone: details.phone })
+  db.wards.put(id, rows.Ward { name: details.name, phone: details.phone })
   copy details
 }

@@ -1,0 +1,61 @@
+// The rows that are saved. A form shows the message that follows each `where`.
+import time
+import server/private_rows { Private }
+import server/store
+import ../share/typed_text { is_filled, name_key }
+import ./tally { Move, Tally, Units }
+
+pub type UserName = Text where is_filled(it, 100), "Enter a name of up to 100 characters."
+pub type Note = Text where it.char_count() <= 300, "Keep the note to 300 characters."
+pub type Reason = Text where is_filled(it, 300), "Give a reason, in up to 300 characters."
+
+// ## Wards
+
+pub type WardName = Text where is_filled(it, 40), "Enter a name of up to 40 characters."
+pub type Phone = Text where it.char_count() <= 30, "Keep the number to 30 characters."
+
+pub data Ward { name: WardName, phone: Phone = "" }
+pub data WardIndexes { name: store.Index<Text> }
+
+pub WardIndexes is store.Indexes<Text, Ward> {
+  fn add_keys(edit self, _id: Text, ward: Ward) { @name.add_unique(name_key(ward.name)) }
+}
+
+// ## Recalls
+
+pub type Product = Text where is_filled(it, 100), "Name the product, in up to 100 characters."
+pub type Batch = Text where is_filled(it, 40), "Enter the batch number, in up to 40 characters."
+pub type Advice = Text where it.char_count() <= 1_000, "Keep this to 1,000 characters."
+
+// Every ward may read this, so it has no counts.
+pub data Recall {
+  product: Product,
+  batch: Batch,
+  advice: Advice = "",
+  due: time.Date? = none,
+  is_urgent: Bool = false,
+  opened_at: Moment,
+  closed_at: Moment? = none,
+}
+
+pub data RecallIndexes { batch: store.Index<(Text, Text)>, open: store.Index<Moment> }
+
+pub RecallIndexes is store.Indexes<Text, Recall> {
+  fn add_keys(edit self, _id: Text, recall: Recall) {
+    // A second recall of one batch would count its units twice.
+    @batch.add_unique((name_key(recall.product), name_key(recall.batch)))
+    if recall.closed_at is none { @open.add(recall.opened_at) }
+  }
+}
+
+// The recall's id is in the key too, but a rule that adds up rows can't see their keys.
+pub data Holding { recall_id: Text, tally: Private<Tally> }
+
+// ## History
+
+pub data Movement { move: Move, units: Units, other_ward_id: Text? = none }
+pub type Event = moved(Movement) | opened | amended | closed | reopened
+pub data Entry { at: Moment, author_id: Text, event: Event, note: Note }
+
+// This takes the place of a ward's id for the events of a recall as a whole.
+pub const storeroom = "storeroom"
