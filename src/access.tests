@@ -1,16 +1,20 @@
+import calls { Edit }
 import server/access_test { Customer }
 import server/scenarios { anonymous }
 import server/two_worlds
 import ./account { joined, signed_in }
 import ./main { play }
+import ./notices { Issue, Notice }
 import ./people { invited }
+import ./recalls
+import ./stores
+import ./wards { add_ward }
 
-// This fails if a user can see or change what's another's, or use what's only for staff. It finds
-// each export by itself, so keep it when you replace the example. If the app is meant to share
-// something, list that here.
-test "each route keeps users apart" with scenarios {
+// This fails if a ward can see or change what's another's, or use what's only for storekeepers. It
+// finds each export by itself.
+test "each route keeps wards apart" with scenarios {
   set_time_limit(5m)
-  access_test.run(play, set_up_users, [
+  access_test.run(play_with_recall, set_up_ward, [
     :shared("/_calls/account/join"),
     :shared("/_calls/reset/*"),
     :shared("/_calls/wards/list"),
@@ -39,17 +43,39 @@ const only_for_admins = """
   /_calls/people/set_disabled /_calls/people/place
   """
 
-// This is called for each of two users, on one server. If the test can't make an export work, it
+// Both wards take part in the same recall, since that's where their counts could get mixed.
+fn play_with_recall(scene: fn()) {
+  play(() => {
+    admin = signed_in("admin")
+    issue = Issue { ward_id: add_ward(admin, "Theatre"), units: 5 }
+    _ = admin.send(Server.notices.open(Notice { product: "Gloves", batch: "G-1" }, [issue]))
+    scene()
+  })
+}
+
+// This is called for each of two wards, on one server. If the test can't make an export work, it
 // prints a line to add here, and a release waits for that.
-fn set_up_users(name: Str) -> Customer {
-  (user, signed_out, admin) = (joined(name), joined("old-{name}"), signed_in("admin"))
+fn set_up_ward(name: Str) -> Customer {
+  (signed_out, admin) = (joined("old-{name}"), signed_in("admin"))
   expect signed_out.post("/_calls/sign_out", "").status() == 204
   ((clerk, _), (leaver, leaver_id)) =
     (invited("clerk-{name}", :storekeeper), invited("left-{name}", :storekeeper))
+
+  // Every ward may read the wards' names, so `name` is kept out of this one's.
+  number = admin.send(Server.wards.list()).size
+  ward_id = add_ward(admin, "Ward {number}")
+  (nurse, nurse_id) = invited(name)
+  _ = admin.send(Server.people.place(nurse_id, Edit.of(none, some(ward_id))))
+  recall_id = copy admin.send(Server.recalls.open())[0].id
+  admin.send(Server.stores.add_ward(recall_id, ward_id, 9))
+
   Customer {
-    people: [user],
-    staff: [copy admin, copy clerk],  // They may see every user's data.
-    staff_only: ["/_calls/people/*", "/_calls/wards/add", "/_calls/wards/update"],
+    people: [nurse],
+    staff: [copy admin, copy clerk],  // They may see every ward's data.
+    staff_only: [
+      "/_calls/people/*", "/_calls/notices/*", "/_calls/stores/*", "/_calls/wards/add",
+      "/_calls/wards/update",
+    ],
     refused: [(signed_out, "/_calls/account/me"), (clerk, only_for_admins)],
     leavers: [(leaver, admin.new_call(Server.people.set_disabled(leaver_id, true)))],
   }

@@ -12,6 +12,7 @@ import server/earlier_pages
 import server/http
 import server/private_rows
 import server/saved_state
+import ./access
 import ./ledger
 import ./people
 import ./routes
@@ -19,6 +20,7 @@ import ./state { database }
 
 // Nothing else can look inside a ward's private rows.
 claim never uses private_rows.read_as except [
+  access.visible,
   ledger.post,
   state.State.rules,
   state.State.invariants,

@@ -3,9 +3,12 @@ import server/backend
 import server/http
 import ./account
 import ./account_mail
+import ./notices
 import ./people
+import ./recalls
 import ./reset
 import ./state { database }
+import ./stores
 import ./wards
 
 // To keep one user from filling the server, add `calls_per_tenant` (`stet doc OVERLOAD`).
@@ -18,8 +21,11 @@ pub fn config() -> http.Config {
 // A file's add_routes serves its queries and mutations.
 pub fn add(edit router: backend.Router) {
   account.add_routes(edit router)
+  notices.add_routes(edit router)
   people.add_routes(edit router)
+  recalls.add_routes(edit router)
   reset.add_routes(edit router)
+  stores.add_routes(edit router)
   wards.add_routes(edit router)
   backend.add_sign_out(edit router, database)
   router.background(() => account_mail.send_codes(database))

@@ -1,7 +1,9 @@
 // One ward's count of one recalled batch, and the moves that change it. This is only arithmetic.
 // Who may make each move is decided elsewhere.
+import ../share/counts { Counts }
 
 pub type Units = Int where 1 <= it <= 1_000_000, "Enter a whole number from 1 to 1,000,000."
+pub type UnitsOrZero = Int where 0 <= it <= 1_000_000, "Enter a whole number up to 1,000,000."
 
 // What's outstanding isn't saved. It's whatever has come in and is in no other pile, so a unit
 // can't be in two piles, or in none.
@@ -39,6 +41,22 @@ pub fn Tally.outstanding(self) -> Int {
 
 // The units that are this ward's responsibility, or have been until they were used or returned.
 pub fn Tally.counted(self) -> Int { @used + @set_aside + @returned + @outstanding() }
+
+pub fn Tally.counts(self) -> Counts {
+  claim result.used + result.set_aside + result.returned + result.outstanding == result.total()
+
+  Tally { issued, received, passed, used, set_aside, returned, offered } = self
+  Counts {
+    issued,
+    received,
+    passed,
+    used,
+    set_aside,
+    returned,
+    outstanding: @outstanding(),
+    offered,
+  }
+}
 
 // The outstanding units that the ward has said nothing about yet.
 fn Tally.unreported(self) -> Int { @outstanding() - @offered }

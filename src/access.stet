@@ -1,0 +1,49 @@
+// Who may see what. Queries and mutations get a ward's private rows from these functions, and don't
+// test the user themselves. The storeroom's mutations take `Staff`, which refuses everyone else.
+import calls
+import server/backend { Staff, User }
+import server/private_rows { Private }
+import ./roles
+import ./state { State }
+import ./tally { Tally }
+
+// Whose rows someone may read. Only this module can make one, so a query can't ask as someone else.
+pub check Viewer { ward_id: Text? }  // A storekeeper has no ward, and reads every ward's.
+
+// Returns none for someone who hasn't been put on a ward yet.
+pub fn find_viewer(db: State, user: User) -> Viewer? {
+  claim if result is some(found) and not roles.runs_storeroom(user.role) {
+    found.ward_id is not none and found.ward_id == db.postings.row(user.id)
+  }
+
+  if roles.runs_storeroom(user.role) { return Viewer { ward_id: none } }
+  Viewer { ward_id: try db.postings.get(user.id) }
+}
+
+pub fn viewer(db: State, user: User) -> Viewer {
+  find_viewer(db, user) else fail calls.forbidden("Ask the storeroom to put you on a ward first.")
+}
+
+pub fn storekeeper(_: Staff) -> Viewer { Viewer { ward_id: none } }
+
+// Returns none if the row is another ward's.
+pub fn visible<T>(asker: Viewer, stored: Private<T>) -> read T? {
+  from stored
+
+  claim (result is not none) == (asker.ward_id is none or asker.ward_id == stored.owner)
+
+  stored.read(private_rows.read_as(asker.ward_id else stored.owner))
+}
+
+// The tallies of a recall that the viewer may see, each with its ward's id.
+pub fn tallies(db: State, asker: Viewer, recall_id: Str) -> List<(Text, Tally)> {
+  holdings = db.holdings.all().under(recall_id).values()
+  holdings.filter_map(it => (copy it.tally.owner, copy try visible(asker, it.tally)))
+}
+
+// A ward that a recall hasn't reached has an empty tally.
+pub fn tally(db: State, asker: Viewer, recall_id: Str, ward_id: Str) -> Tally {
+  if asker.ward_id is some(own) and own != ward_id { fail calls.not_found() }
+  holding = db.holdings.get((recall_id, ward_id)) else return Tally {}
+  visible(asker, holding.tally) else panic("it's filed under its ward")
+}

@@ -1,0 +1,35 @@
+// A small hospital for scenes to start from.
+import server/scenarios { TestClient }
+import ../share/counts { Counts }
+import ./account { signed_in }
+import ./notices { Issue, Notice }
+import ./people { invited }
+import ./recalls
+import ./wards { add_ward }
+
+// A ward's id, and someone who works there.
+pub data TestWard { id: Text, nurse: TestClient }
+
+// Olga works on Oak, Adam on Ash and Erin on Elm. `gloves` is the id of a recall in which Oak was
+// issued 20 units, Ash 12 and Elm none.
+pub data Hospital { keeper: TestClient, oak: TestWard, ash: TestWard, elm: TestWard, gloves: Text }
+
+pub fn hospital() -> Hospital {
+  keeper = signed_in("admin")
+  (oak, ash) = (staffed_ward(keeper, "Oak", "olga"), staffed_ward(keeper, "Ash", "adam"))
+  elm = staffed_ward(keeper, "Elm", "erin")
+  issues = [Issue { ward_id: oak.id, units: 20 }, Issue { ward_id: ash.id, units: 12 }]
+  gloves = keeper.send(Server.notices.open(Notice { product: "Gloves", batch: "G-1" }, issues))
+  Hospital { keeper, oak, ash, elm, gloves }
+}
+
+pub fn staffed_ward(keeper: TestClient, name: Str, nurse_name: Str) -> TestWard {
+  id = add_ward(keeper, name)
+  TestWard { id, nurse: invited(nurse_name, ward_id: id).0 }
+}
+
+// The counts of the gloves, as this person is shown them.
+pub fn Hospital.counts_for(self, person: TestClient) -> Counts {
+  summaries = person.send(Server.recalls.open())
+  summaries.first_where(it => it.id == @gloves)?.counts else panic("it's open")
+}

@@ -1,0 +1,90 @@
+// How a storekeeper starts a recall.
+import calls
+import time
+import server/backend { Staff, Tx }
+import ../share/typed_text { name_key }
+import ./ledger
+import ./rows { Advice, Batch, Movement, Product, Recall, storeroom }
+import ./state { State }
+import ./tally { Units, UnitsOrZero }
+import ./wards
+
+// What every ward is told about a recall.
+pub data Notice {
+  product: Product,
+  batch: Batch,
+  advice: Advice = "",
+  due: time.Date? = none,
+  is_urgent: Bool = false,
+}
+
+pub fn Notice.new(recall: Recall) -> Notice {
+  Recall { product, batch, advice, due, is_urgent, .. } = recall
+  Notice { product, batch, advice, due, is_urgent }
+}
+
+pub fn find(db: State, id: Str) -> Recall {
+  db.recalls.get(id) else fail calls.not_found("There's no such recall.")
+}
+
+pub fn check_open(db: State, id: Str) {
+  if find(db, id).closed_at is not none {
+    fail calls.invalid("This recall has been closed. The storeroom has to reopen it first.")
+  }
+}
+
+// The form has a line for every ward, which is left blank if that got none.
+pub data Issue { ward_id: Text, units: UnitsOrZero? }
+
+// Returns the recall's id.
+export mutation open(
+  _: Staff,
+  edit db: State,
+  edit tx: Tx,
+  notice: Notice,
+  issues: List<Issue>,
+) -> Text {
+  id = tx.new_id()
+  check_batch_is_new(db, id, notice)
+  check_deadline(notice.due, tx.now)
+  check_issues(db, issues)
+
+  Notice { product, batch, advice, due, is_urgent } = notice
+  db.recalls.insert(id, Recall { product, batch, advice, due, is_urgent, opened_at: tx.now })
+  ledger.record(edit db, tx, id, storeroom, :opened, "")
+  for issue in issues {
+    units = Units.of(issue.units else 0) else continue
+    ledger.post(edit db, tx, id, issue.ward_id, Movement { move: :issued, units }, "")
+  }
+
+  id
+}
+
+fn check_batch_is_new(db: State, id: Str, notice: Notice) {
+  key = (name_key(notice.product), name_key(notice.batch))
+  if db.recalls.find(it => it.batch, key) is some((other_id, _)) and other_id != id {
+    fail calls.invalid(
+      "This batch already has a recall. Add to that one, or reopen it.",
+      field: "batch",
+    )
+  }
+}
+
+// The server doesn't know the hospital's time zone, so it waits until a day is over in all of them.
+fn check_deadline(due: time.Date?, now: Moment) {
+  if due is some(day) and day < time.date(now - 12h) {
+    fail calls.invalid("That day has already passed.", field: "due")
+  }
+}
+
+fn check_issues(db: State, issues: [Issue]) {
+  if issues.all(issue => (issue.units else 0) == 0) {
+    fail calls.invalid("Enter how many units went to at least one ward.")
+  }
+
+  var listed = Set<Text>()
+  for issue in issues {
+    ward = wards.find(db, issue.ward_id)
+    if not listed.add(ward.id) { fail calls.invalid("{ward.details.name} is listed twice.") }
+  }
+}

@@ -1,0 +1,60 @@
+import server/scenarios { anonymous }
+import ../share/counts { Counts }
+import ./account { joined }
+import ./hospital { Hospital, hospital }
+import ./main { play }
+import ./recalls
+
+with scenarios
+
+const masks = Notice { product: "Masks", batch: "M-1" }
+
+// Returns why the recall can't be opened, or "" if it can.
+fn refusal(site: Hospital, notice: Notice, issues: [Issue]) -> Text {
+  _ = site.keeper.send(Server.notices.open(notice, issues)) catch error { return error.message }
+  ""
+}
+
+test "each ward gets its own share of a recall, and the storeroom gets the sum" {
+  play(() => {
+    site = hospital()
+    expect site.counts_for(site.oak.nurse) == Counts { issued: 20, outstanding: 20 }
+    expect site.counts_for(site.ash.nurse) == Counts { issued: 12, outstanding: 12 }
+    expect site.counts_for(site.elm.nurse) == Counts {}
+    expect site.counts_for(site.keeper) == Counts { issued: 32, outstanding: 32 }
+  })
+}
+
+test "strangers see no recall, and only a storekeeper opens one" {
+  play(() => {
+    site = hospital()
+    expect joined("mal").send(Server.recalls.open()).is_empty()
+    expect anonymous().send(Server.recalls.open()) fails e and e.kind is :signed_out
+    opening = Server.notices.open(masks, [Issue { ward_id: site.oak.id, units: 1 }])
+    expect site.oak.nurse.send(opening) fails e and e.kind is :forbidden
+  })
+}
+
+test "a recall that would miscount is refused, with the reason" {
+  play(() => {
+    site = hospital()
+    oak = Issue { ward_id: site.oak.id, units: 5 }
+    same_batch = Notice { product: "gloves ", batch: "g-1" }
+    expect refusal(site, same_batch, [copy oak]).contains("already has a recall")
+    expect refusal(site, masks, [copy oak, copy oak]) == "Oak is listed twice."
+    expect refusal(site, masks, [Issue { ..oak, units: 0 }]).contains("at least one ward")
+    expect refusal(site, masks, []).contains("at least one ward")
+    expect refusal(site, masks, [Issue { ..oak, ward_id: storeroom }]) == "There's no such ward."
+    expect site.keeper.send(Server.recalls.open()).size == 1
+  })
+}
+
+test "a deadline can be today, but not a day that has passed" {
+  play(() => {
+    site = hospital()
+    issues = [Issue { ward_id: site.oak.id, units: 5 }]
+    late = Notice { ..masks, due: time.Date.parse("2027-02-27") }
+    expect refusal(site, late, issues) == "That day has already passed."
+    expect refusal(site, Notice { ..masks, due: time.Date.parse("2027-03-01") }, issues) == ""
+  })
+}
