@@ -17,3 +17,53 @@
 .sign-in-again > .row { order: -1 }
 .sign-in-again::backdrop { background: var(--background) }
 fieldset[name=code] { display: contents }
+
+/* The four piles. Outstanding is hollow as well as red, so that it doesn't rest on color alone. */
+:root {
+  --used: light-dark(#7b8aa0, #8794a8);
+  --returned: light-dark(#1a8a5c, #3fb984);
+  --set-aside: light-dark(#3b8fe0, #62aaf0);
+  --outstanding: light-dark(#c2321f, #ff8a76);
+}
+
+.pile { display: block; border-radius: 3px; print-color-adjust: exact }
+.pile.used { background: var(--used) }
+.pile.returned { background: var(--returned) }
+.pile.set-aside { background: var(--set-aside) }
+.pile.outstanding { background: color-mix(in srgb, var(--outstanding) 12%, transparent); box-shadow: inset 0 0 0 1.5px var(--outstanding) }
+
+.bar { display: flex; gap: 2px; height: 0.75rem }
+.bar > .pile { flex-basis: 0; min-width: 5px }
+
+.legend { display: flex; flex-wrap: wrap; gap: 0.25rem 1.25rem; margin: 0; padding: 0; list-style: none; font-size: 0.875rem; color: var(--muted-foreground) }
+.legend > li { display: flex; gap: 0.4rem; align-items: center; margin: 0 }
+.legend .pile { width: 0.75rem; height: 0.75rem }
+.legend b { color: var(--foreground) }
+
+/* Recalls */
+.title-row, .badges { display: flex; flex-wrap: wrap; gap: 0.375rem 0.625rem; align-items: center }
+.title-row > :first-child { margin: 0; overflow-wrap: anywhere }
+.batch { padding: 0.05rem 0.45rem; border: 1px solid var(--border); border-radius: 4px; background: var(--muted); font-family: ui-monospace, monospace; font-weight: 600; overflow-wrap: anywhere }
+
+.headline { margin: 0; color: var(--muted-foreground); font-size: 0.875rem }
+.headline > b { display: block; color: var(--outstanding); font-size: 2.5rem; line-height: 1.1; font-variant-numeric: tabular-nums }
+.headline.is-clear > b { color: var(--returned) }
+
+.recall-cards { display: grid; gap: 0.75rem; padding: 0; list-style: none }
+.recall-card { --gap: 0.75rem; position: relative; display: grid; grid-template-columns: minmax(0, 1fr) 11rem; gap: 1rem; align-items: center; margin: 0 }
+.recall-card:hover { border-color: var(--primary) }
+.recall-card.urgent { border-inline-start: 4px solid var(--outstanding) }
+.recall-card h2 a { color: inherit; text-decoration: none }
+.recall-card h2 a::after { content: ""; position: absolute; inset: 0 }
+.recall-card > .headline { text-align: end }
+
+.issue-lines { display: grid; gap: 0.5rem }
+.issue-lines label { grid-template-columns: 1fr 7rem; align-items: center }
+.issue-lines input, .issue-lines + output { text-align: end }
+.issue-lines + output { font-weight: 600 }
+
+@media (width < 40rem) {
+  .recall-card { grid-template-columns: minmax(0, 1fr) }
+  .recall-card > .headline { text-align: start }
+  .recall-card > .headline > b { display: inline; font-size: 1.75rem }
+}

@@ -1,3 +1,4 @@
+import test_tabs { becomes_true, css, wait }
 import server/scenarios { anonymous }
 import ../share/counts { Counts }
 import ./account { joined }
@@ -56,5 +57,53 @@ test "a deadline can be today, but not a day that has passed" {
     late = Notice { ..masks, due: time.Date.parse("2027-02-27") }
     expect refusal(site, late, issues) == "That day has already passed."
     expect refusal(site, Notice { ..masks, due: time.Date.parse("2027-03-01") }, issues) == ""
+  })
+}
+
+// ## Through the page
+
+test "a storekeeper opens a recall, and it appears on a ward's screen" with test_tabs {
+  play(() => {
+    site = hospital()
+    (tab, oak) = (site.keeper.open_tab("/"), site.oak.nurse.open_tab("/"))
+    tab.click("New recall")
+    tab.type("Product", "Gloves")
+    tab.type("Batch or lot number", "G-1")
+    tab.click("Urgent: a risk to patients")
+    tab.type("Ash", "0")
+    tab.type("Elm", "1000")
+    tab.type("Oak", "seven")
+    tab.click("Open recall")
+    expect tab.count(css(".issue-lines .field-error")) == 1
+    tab.type("Oak", "7")
+    expect tab.is_visible("1,007 units in all")
+    tab.click("Open recall")
+    expect tab.has_text(css(".field-error"), "This batch already has a recall.")
+    tab.type("Product", "Masks")
+    tab.click("Open recall")
+
+    tab.visit("/")
+    expect tab.texts(css(".headline"))
+      == ["1,007 outstanding on 2 wards", "32 outstanding on 2 wards"]
+    expect tab.texts(css(".stats dd")) == ["1,039", "0", "2", "0"]
+    expect becomes_true(15s, () => oak.texts(css("li h2")) == ["Masks", "Gloves"])
+    expect oak.texts(css(".headline")) == ["7 to account for", "20 to account for"]
+    expect oak.texts(css(".badge")) == ["Urgent"]
+  })
+}
+
+test "a recall turns overdue at midnight, but not for a ward that owes nothing" with test_tabs {
+  play(() => {
+    site = hospital()
+    due_today = Notice { ..masks, due: time.Date.parse("2027-03-01") }
+    expect refusal(site, due_today, [Issue { ward_id: site.oak.id, units: 5 }]) == ""
+    wait(14h)
+    (oak, elm) = (site.oak.nurse.open_tab("/"), site.elm.nurse.open_tab("/"))
+    expect oak.texts(css(".badge")) == ["Due today"]
+    wait(61m)  // The page looks at the date once a minute.
+    expect oak.texts(css(".badge")) == ["Overdue since Mar 1"]
+    expect oak.texts(css(".stats dd")) == ["25", "0", "2", "1"]
+    expect elm.texts(css(".badge")) == ["Due Mar 1"]
+    expect elm.texts(css(".stats dd")) == ["0", "0", "2", "0"]
   })
 }

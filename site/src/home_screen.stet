@@ -1,14 +1,27 @@
-// The first screen.
+// The first screen lists the open recalls, with a ward's own counts or else the whole hospital's.
 import icons { Icon }
+import ../../share/counts
 import ../../src/account
+import ../../src/recalls { Summary }
+import ./badges { Badges }
+import ./figures { Bar, Legend }
 import ./layout { Shell }
 
 view HomeScreen() at "/" in Shell {
   live me = await Server.account.me()
+  live open = await Server.recalls.open()
 
-  if @me.is_storekeeper or @me.ward is not none {
-    <h1>{@me.ward?.details.name else "Recalls"}</h1>
-    <p class="empty">"No batch is being recalled."</p>
+  if @me.is_storekeeper {
+    <header>
+      <hgroup><h1>"Storeroom"</h1><p>"Open recalls, across every ward"</p></hgroup>
+      <a class="button primary" href="/new-recall"><Icon name={icons.plus}/>"New recall"</a>
+    </header>
+    <Recalls open={@open} is_storeroom={true}/>
+  } else if @me.ward is some(ward) {
+    <hgroup>
+      <h1>{ward.details.name}</h1><p>"Recalled stock for your ward to account for"</p>
+    </hgroup>
+    <Recalls open={@open} is_storeroom={false}/>
   } else {
     <div class="empty">
       <Icon name={icons.hourglass}/>
@@ -16,4 +29,72 @@ view HomeScreen() at "/" in Shell {
       <p>"Ask the storeroom to put you on yours. Its recalls will then appear here."</p>
     </div>
   }
+}
+
+view Recalls(open: [Summary], is_storeroom: Bool) {
+  live pressing_first = open.sorted_by(
+    it => (
+      it.counts.outstanding == 0,
+      it.counts.is_settled(),
+      not it.notice.is_urgent,
+      it.notice.due is none,
+      it.notice.due else badges.today,
+    )
+  )
+
+  if open.is_empty() {
+    <div class="empty">
+      <Icon name={icons.package_check}/>
+      <p>"No batch is being recalled."</p>
+    </div>
+  } else {
+    <Totals open={open}/>
+    <ul class="recall-cards">
+      for recall in @pressing_first {
+        <RecallCard recall={recall} is_storeroom={is_storeroom}/>
+      }
+    </ul>
+  }
+}
+
+view Totals(open: [Summary]) {
+  live total = counts.add_up(open.map(it => copy it.counts))
+  live overdue = open.count(it => badges.is_overdue(it, badges.today))
+
+  <dl class="stats">
+    <div><dt>"Units outstanding"</dt><dd>{@total.outstanding.with_commas()}</dd></div>
+    <div><dt>"Set aside, to return"</dt><dd>{@total.set_aside.with_commas()}</dd></div>
+    <div><dt>"Open recalls"</dt><dd>"{open.size}"</dd></div>
+    <div><dt>"Overdue"</dt><dd class.danger={@overdue > 0}>"{@overdue}"</dd></div>
+  </dl>
+}
+
+view RecallCard(recall: Summary, is_storeroom: Bool) {
+  live outstanding = recall.counts.outstanding
+
+  <li class="card recall-card" class.urgent={recall.notice.is_urgent and @outstanding > 0}>
+    <div class="stack">
+      <div class="title-row">
+        <h2><a href="/recalls/{recall.id}">{recall.notice.product}</a></h2>
+        <span class="batch">{recall.notice.batch}</span>
+        <Badges recall={recall}/>
+      </div>
+      if recall.counts.total() > 0 {
+        <Bar counts={recall.counts}/>
+        <Legend counts={recall.counts}/>
+      } else {
+        <p class="muted">
+          "None of this batch is down to your ward. Check for any that you've borrowed."
+        </p>
+      }
+    </div>
+    <p class="headline" class.is-clear={@outstanding == 0}>
+      <b>{@outstanding.with_commas()}</b>
+      if is_storeroom and @outstanding > 0 {
+        " outstanding on {recall.wards_outstanding.with_noun("ward", "wards")}"
+      } else {
+        " to account for"
+      }
+    </p>
+  </li>
 }

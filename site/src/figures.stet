@@ -1,0 +1,44 @@
+// Drawings of how a batch divides into used, set aside, returned and outstanding.
+import ../../share/counts { Counts }
+
+table Pile    | label: Str    | class: Literal {
+  used        | "Used"        | "used"
+  returned    | "Returned"    | "returned"
+  set_aside   | "Set aside"   | "set-aside"
+  outstanding | "Outstanding" | "outstanding"
+}
+
+table units_in(counts: Counts, pile: Pile) -> Int {
+  _ | :used        => counts.used
+  _ | :returned    => counts.returned
+  _ | :set_aside   => counts.set_aside
+  _ | :outstanding => counts.outstanding
+}
+
+fn describe(counts: Counts) -> Text {
+  Pile.all.map(pile => "{units_in(counts, pile)} {pile.label.lower_ascii()}").join(", ")
+}
+
+pub fn units(count: Int) -> Text {
+  "{count.with_commas()} {if count == 1 { "unit" } else { "units" }}"
+}
+
+pub view Bar(counts: Counts) {
+  <div class="bar" role="img" aria-label={describe(counts)}>
+    for pile in Pile.all if units_in(counts, pile) > 0 {
+      <span class="pile {pile.class}" style.flex-grow={units_in(counts, pile)}></span>
+    }
+  </div>
+}
+
+pub view Legend(counts: Counts) {
+  <ul class="legend">
+    for pile in Pile.all {
+      <li>
+        <span class="pile {pile.class}"></span>
+        "{pile.label} "
+        <b>{units_in(counts, pile).with_commas()}</b>
+      </li>
+    }
+  </ul>
+}

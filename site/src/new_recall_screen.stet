@@ -1,0 +1,98 @@
+// Where a storekeeper opens a recall, and enters how many units went to each ward.
+import editing { Draft }
+import router
+import ../../src/account
+import ../../src/notices { Notice }
+import ../../src/wards { Ward }
+import ./figures
+import ./layout { Field, Shell }
+import ./wards_screen
+
+view NewRecallScreen() at "/new-recall" in Shell {
+  live me = await Server.account.me()
+  live all_wards = await Server.wards.list()
+
+  <title>"New recall"</title>
+  <hgroup>
+    <h1>"New recall"</h1>
+    <p>"Every ward sees the notice. Each sees only its own number of units."</p>
+  </hgroup>
+  if not @me.is_storekeeper {
+    <p class="empty">"Only a storekeeper can open a recall."</p>
+  } else if @all_wards.is_empty() {
+    <div class="empty">
+      <p>"A recall needs wards to have gone to."</p>
+      <a class="button primary" href="/wards">"Add the wards"</a>
+    </div>
+  } else {
+    <NewRecallForm all_wards={@all_wards}/>
+  }
+}
+
+view NewRecallForm(all_wards: [Ward]) {
+  var notice = Draft<Notice>.blank()
+
+  <form
+    edits={edit @notice}
+    key={1}
+    on.submit={
+      _ = await Server.notices.open(form)
+      form.reset()
+      router.push("/")
+    }
+  >
+    <div class="columns">
+      <div class="card stack">
+        <h2>"What's being recalled"</h2>
+        <NoticeFields notice={edit @notice}/>
+      </div>
+      <IssueFields all_wards={all_wards}/>
+    </div>
+    <footer>
+      <button type="button" on.click={router.push("/")}>"Cancel"</button>
+      <button class="primary">"Open recall"</button>
+    </footer>
+  </form>
+}
+
+pub view NoticeFields(edit notice: Draft<Notice>) {
+  <Field label="Product" value={edit @notice.product} required autocomplete="off"/>
+  <Field label="Batch or lot number" value={edit @notice.batch} required autocomplete="off"/>
+  <label>
+    "What's wrong, and what to do"
+    <textarea rows="3" value={edit @notice.advice}></textarea>
+  </label>
+  <Field label="Deadline, if there is one" type="date" value={edit @notice.due}/>
+  <label>
+    <input type="checkbox" checked={edit @notice.is_urgent}/> "Urgent: a risk to patients"
+  </label>
+}
+
+view IssueFields(all_wards: [Ward]) {
+  var typed = Map<Text, Int>()  // by ward id, for the running total
+  live total = @typed.values().sum()
+
+  <div class="card stack">
+    <h2>"Units issued to each ward"</h2>
+    <div class="issue-lines">
+      for i, ward in wards_screen.by_name(all_wards) {
+        <div>
+          <input type="hidden" name="issues[{i}].ward_id" value={ward.id}/>
+          <label>
+            {ward.details.name}
+            <input
+              name="issues[{i}].units"
+              inputmode="numeric"
+              placeholder="0"
+              autocomplete="off"
+              on.input={
+                @typed[ward.id] = Int(value.trim().to_int().map(n => n.clamp(0, 1_000_000)) else 0)
+              }
+            />
+          </label>
+        </div>
+      }
+    </div>
+    <output>"{figures.units(@total)} in all"</output>
+  </div>
+}
