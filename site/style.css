@@ -35,6 +35,10 @@ fieldset[name=code] { display: contents }
 .bar { display: flex; gap: 2px; height: 0.75rem }
 .bar > .pile { flex-basis: 0; min-width: 5px }
 
+.boxes { --box: 1.5rem; display: grid; grid-template-columns: repeat(auto-fill, var(--box)); gap: calc(var(--box) / 6) }
+.boxes.many { --box: 1rem }
+.boxes > .pile { height: var(--box) }
+
 .legend { display: flex; flex-wrap: wrap; gap: 0.25rem 1.25rem; margin: 0; padding: 0; list-style: none; font-size: 0.875rem; color: var(--muted-foreground) }
 .legend > li { display: flex; gap: 0.4rem; align-items: center; margin: 0 }
 .legend .pile { width: 0.75rem; height: 0.75rem }
@@ -56,6 +60,22 @@ fieldset[name=code] { display: contents }
 .recall-card h2 a { color: inherit; text-decoration: none }
 .recall-card h2 a::after { content: ""; position: absolute; inset: 0 }
 .recall-card > .headline { text-align: end }
+
+.back { display: inline-flex; gap: 0.375rem; align-items: center; font-size: 0.875rem; text-decoration: none }
+.advice { white-space: pre-line; overflow-wrap: anywhere }
+.balance > .headline { font-size: 1rem }
+.balance > .headline > b { display: inline; font-size: 3rem }
+
+.sum { display: grid; gap: 0.25rem; margin: 0; padding-top: 0.75rem; border-top: 1px solid var(--border); font-variant-numeric: tabular-nums }
+.sum > div { display: flex; justify-content: space-between; gap: 1rem }
+.sum :is(dt, dd) { margin: 0; color: inherit; font: inherit }
+.sum > :last-child { padding-top: 0.375rem; border-top: 1px solid var(--border); font-weight: 650 }
+
+.history { display: grid; gap: 0.75rem; padding: 0; list-style: none }
+.history > li { display: grid; margin: 0; padding-inline-start: 0.75rem; border-inline-start: 2px solid var(--border) }
+.history p { margin: 0 }
+.history small { color: var(--muted-foreground) }
+q { font-style: italic; overflow-wrap: anywhere }
 
 .issue-lines { display: grid; gap: 0.5rem }
 .issue-lines label { grid-template-columns: 1fr 7rem; align-items: center }

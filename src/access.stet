@@ -4,6 +4,7 @@ import calls
 import server/backend { Staff, User }
 import server/private_rows { Private }
 import ./roles
+import ./rows { Entry }
 import ./state { State }
 import ./tally { Tally }
 
@@ -23,6 +24,8 @@ pub fn find_viewer(db: State, user: User) -> Viewer? {
 pub fn viewer(db: State, user: User) -> Viewer {
   find_viewer(db, user) else fail calls.forbidden("Ask the storeroom to put you on a ward first.")
 }
+
+pub fn Viewer.own_ward(self) -> Text? { @ward_id }
 
 pub fn storekeeper(_: Staff) -> Viewer { Viewer { ward_id: none } }
 
@@ -46,4 +49,10 @@ pub fn tally(db: State, asker: Viewer, recall_id: Str, ward_id: Str) -> Tally {
   if asker.ward_id is some(own) and own != ward_id { fail calls.not_found() }
   holding = db.holdings.get((recall_id, ward_id)) else return Tally {}
   visible(asker, holding.tally) else panic("it's filed under its ward")
+}
+
+// The history of a recall that the viewer may see. Each entry comes with the id of its owner.
+pub fn entries(db: State, asker: Viewer, recall_id: Str) -> List<(Text, Entry)> {
+  stored = db.history.all().under(recall_id).values()
+  stored.filter_map(it => (copy it.owner, copy try visible(asker, it)))
 }

@@ -3,9 +3,11 @@
 import server/backend { User }
 import ../share/counts { Counts }
 import ./access { Viewer }
+import ./history { Line }
 import ./notices { Notice }
 import ./rows { Recall }
 import ./state { State }
+import ./wards { Ward }
 
 // `counts` and `wards_outstanding` cover only the wards that the viewer may see.
 pub data Summary {
@@ -15,6 +17,24 @@ pub data Summary {
   closed_at: Moment?,
   counts: Counts,
   wards_outstanding: Int,
+}
+
+// A ward's figures as someone saw them. Their screen may be out of date, so the page passes this
+// back with each entry, which is refused if any of it has changed since.
+pub data Standing { recall_id: Text, ward_id: Text, counts: Counts }
+
+pub data Account { ward: Ward, standing: Standing }
+
+// A ward gets just its own account, even if that's empty.
+pub data Details { summary: Summary, accounts: List<Account>, history: List<Line> }
+
+export query one(user: User, db: State, recall_id: Text) -> Details {
+  viewer = access.viewer(db, user)
+  Details {
+    summary: summary(db, viewer, recall_id, notices.find(db, recall_id)),
+    accounts: accounts(db, viewer, recall_id),
+    history: history.lines(db, viewer, recall_id),
+  }
 }
 
 // Gives the newest first. Someone who isn't on a ward gets none.
@@ -36,4 +56,20 @@ fn summary(db: State, viewer: Viewer, id: Str, recall: Recall) -> Summary {
     counts: counts.add_up(by_ward),
     wards_outstanding: by_ward.count(it => it.outstanding > 0),
   }
+}
+
+fn accounts(db: State, viewer: Viewer, recall_id: Str) -> List<Account> {
+  ward_ids: List<Text> = match viewer.own_ward() {
+    some(own) => [own]
+    none => access.tallies(db, viewer, recall_id).map(((ward_id, _)) => copy ward_id)
+  }
+
+  ward_ids.map(ward_id => Account {
+    ward: wards.find(db, ward_id),
+    standing: standing(db, viewer, recall_id, ward_id),
+  })
+}
+
+pub fn standing(db: State, viewer: Viewer, recall_id: Str, ward_id: Str) -> Standing {
+  Standing { recall_id, ward_id, counts: access.tally(db, viewer, recall_id, ward_id).counts() }
 }

@@ -7,6 +7,7 @@ import ./account_screen
 import ./home_screen
 import ./new_recall_screen
 import ./people_screen
+import ./recall_screen
 import ./reset_screens
 import ./sign_in { SignInForm }
 import ./wards_screen

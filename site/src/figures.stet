@@ -42,3 +42,18 @@ pub view Legend(counts: Counts) {
     }
   </ul>
 }
+
+const most_boxes = 240
+
+// A square for each unit, or a bar if there are too many to take in.
+pub view Boxes(counts: Counts) {
+  if counts.total() > most_boxes {
+    <Bar counts={counts}/>
+  } else {
+    <div class="boxes" class.many={counts.total() > 60} role="img" aria-label={describe(counts)}>
+      for pile in Pile.all {
+        for i in 0..units_in(counts, pile) key i { <span class="pile {pile.class}"></span> }
+      }
+    </div>
+  }
+}

@@ -1,0 +1,39 @@
+// One recall. It has the same address for everyone, so that a link to it can be passed around.
+import icons { Icon }
+import locale
+import ../../src/account
+import ../../src/recalls { Summary }
+import ./badges { Badges }
+import ./layout { Shell }
+import ./ward_recall { WardRecall }
+
+view RecallScreen(id: Text) at "/recalls/{id}" in Shell {
+  live me = await Server.account.me()
+  live recall = await Server.recalls.one(id)
+
+  <title>"{@recall.summary.notice.product}, batch {@recall.summary.notice.batch}"</title>
+  <a class="back" href="/"><Icon name={icons.arrow_left}/>"Open recalls"</a>
+  <Heading recall={@recall.summary}/>
+  if not @me.is_storekeeper and @recall.accounts.first() is some(own) {
+    <WardRecall key={own.ward.id} recall={@recall} own={own}/>
+  }
+}
+
+view Heading(recall: Summary, children: view()) {
+  <header>
+    <hgroup>
+      <h1>{recall.notice.product}</h1>
+      <div class="title-row">
+        <span>"Batch " <span class="batch">{recall.notice.batch}</span></span>
+        <span class="muted">"Recalled {locale.moment_date(recall.opened_at)}"</span>
+        <Badges recall={recall}/>
+      </div>
+    </hgroup>
+    children()
+  </header>
+  if not recall.notice.advice.is_blank() {
+    <p class="alert advice" class.danger={recall.notice.is_urgent and recall.closed_at is none}>
+      {recall.notice.advice}
+    </p>
+  }
+}

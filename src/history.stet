@@ -1,0 +1,40 @@
+// A recall's history, as it's shown.
+import ./access { Viewer }
+import ./account
+import ./rows { Event }
+import ./state { State }
+import ./wards
+
+// `ward_id` is none for an event of the recall as a whole. `other_ward` is the name of the other
+// party to a transfer.
+pub data Line {
+  at: Moment,
+  author: Text,
+  ward_id: Text?,
+  event: Event,
+  other_ward: Text,
+  note: Text,
+}
+
+// Gives the newest first.
+pub fn lines(db: State, viewer: Viewer, recall_id: Str) -> List<Line> {
+  var found = List<Line>()
+  for (owner, entry) in access.entries(db, viewer, recall_id) {
+    found.push(Line {
+      at: entry.at,
+      author: account.name_of(db, entry.author_id),
+      ward_id: if owner == rows.storeroom { none } else { owner },
+      event: entry.event,
+      other_ward: other_ward(db, entry.event),
+      note: entry.note,
+    })
+  }
+
+  found.sort_by(line => line.at)
+  found.reversed()
+}
+
+fn other_ward(db: State, event: Event) -> Text {
+  :moved(movement) = event else return ""
+  wards.find(db, movement.other_ward_id else return "").details.name
+}
