@@ -77,6 +77,10 @@ fieldset[name=code] { display: contents }
 .history small { color: var(--muted-foreground) }
 q { font-style: italic; overflow-wrap: anywhere }
 
+.fates { display: grid; gap: 0.5rem; margin: 0; padding: 0; border: 0 }
+.fates > label { align-items: center; padding: 0.5rem 0.75rem; border: 1px solid var(--border); border-radius: var(--radius); cursor: pointer }
+.fates > label:has(:checked) { border-color: var(--primary); background: color-mix(in srgb, var(--primary) 7%, transparent) }
+
 .issue-lines { display: grid; gap: 0.5rem }
 .issue-lines label { grid-template-columns: 1fr 7rem; align-items: center }
 .issue-lines input, .issue-lines + output { text-align: end }

@@ -27,6 +27,15 @@ pub fn viewer(db: State, user: User) -> Viewer {
 
 pub fn Viewer.own_ward(self) -> Text? { @ward_id }
 
+// For someone who wants to speak for a ward, which not even a storekeeper may do.
+pub fn ward_staff(db: State, user: User, ward_id: Str) -> Viewer {
+  claim succeeds == (not roles.runs_storeroom(user.role) and db.postings.row(user.id) == ward_id)
+  claim if succeeds { result.ward_id == ward_id }
+
+  if find_viewer(db, user) is some(found) and found.ward_id == ward_id { return found }
+  fail calls.forbidden("Only that ward's own staff can do that.")
+}
+
 pub fn storekeeper(_: Staff) -> Viewer { Viewer { ward_id: none } }
 
 // Returns none if the row is another ward's.

@@ -1,12 +1,13 @@
-import calls { Edit }
+import calls { Edit, Seen }
 import server/access_test { Customer }
-import server/scenarios { anonymous }
+import server/scenarios { TestClient, anonymous }
 import server/two_worlds
 import ./account { joined, signed_in }
 import ./main { play }
 import ./notices { Issue, Notice }
 import ./people { invited }
-import ./recalls
+import ./recalls { Standing }
+import ./reports
 import ./stores
 import ./wards { add_ward }
 
@@ -68,6 +69,10 @@ fn set_up_ward(name: Str) -> Customer {
   _ = admin.send(Server.people.place(nurse_id, Edit.of(none, some(ward_id))))
   recall_id = copy admin.send(Server.recalls.open())[0].id
   admin.send(Server.stores.add_ward(recall_id, ward_id, 9))
+  nurse.send(Server.reports.add(standing_of(nurse, recall_id), :set_aside, 3, "found by {name}"))
+  nurse.send(
+    Server.reports.take_back(standing_of(nurse, recall_id), :set_aside, 1, "{name} slipped")
+  )
 
   Customer {
     people: [nurse],
@@ -79,4 +84,8 @@ fn set_up_ward(name: Str) -> Customer {
     refused: [(signed_out, "/_calls/account/me"), (clerk, only_for_admins)],
     leavers: [(leaver, admin.new_call(Server.people.set_disabled(leaver_id, true)))],
   }
+}
+
+fn standing_of(nurse: TestClient, recall_id: Str) -> Seen<Standing> {
+  Seen.of(nurse.send(Server.recalls.one(recall_id)).accounts[0].standing)
 }

@@ -1,10 +1,13 @@
 // A small hospital for scenes to start from.
+import calls { Seen }
+import test_tabs { BrowserTab }
 import server/scenarios { TestClient }
 import ../share/counts { Counts }
 import ./account { signed_in }
 import ./notices { Issue, Notice }
 import ./people { invited }
-import ./recalls
+import ./recalls { Standing }
+import ./reports { Pile }
 import ./wards { add_ward }
 
 // A ward's id, and someone who works there.
@@ -32,4 +35,19 @@ pub fn staffed_ward(keeper: TestClient, name: Str, nurse_name: Str) -> TestWard 
 pub fn Hospital.counts_for(self, person: TestClient) -> Counts {
   summaries = person.send(Server.recalls.open())
   summaries.first_where(it => it.id == @gloves)?.counts else panic("it's open")
+}
+
+// A ward's figures for the gloves, as an up-to-date screen would send them.
+pub fn Hospital.seen(self, ward: TestWard) -> Seen<Standing> {
+  Seen.of(ward.nurse.send(Server.recalls.one(@gloves)).accounts[0].standing)
+}
+
+pub fn Hospital.report(self, ward: TestWard, pile: Pile, units: Int) {
+  ward.nurse.send(Server.reports.add(@seen(ward), pile, units))
+}
+
+pub fn report_by_form(tab: BrowserTab, fate: Str, units: Int) {
+  tab.click(test_tabs.role(:radio, fate))
+  tab.type("How many", "{units}")
+  tab.click("Record")
 }

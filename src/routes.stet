@@ -6,6 +6,7 @@ import ./account_mail
 import ./notices
 import ./people
 import ./recalls
+import ./reports
 import ./reset
 import ./state { database }
 import ./stores
@@ -24,6 +25,7 @@ pub fn add(edit router: backend.Router) {
   notices.add_routes(edit router)
   people.add_routes(edit router)
   recalls.add_routes(edit router)
+  reports.add_routes(edit router)
   reset.add_routes(edit router)
   stores.add_routes(edit router)
   wards.add_routes(edit router)

@@ -15,7 +15,7 @@ view RecallScreen(id: Text) at "/recalls/{id}" in Shell {
   <a class="back" href="/"><Icon name={icons.arrow_left}/>"Open recalls"</a>
   <Heading recall={@recall.summary}/>
   if not @me.is_storekeeper and @recall.accounts.first() is some(own) {
-    <WardRecall key={own.ward.id} recall={@recall} own={own}/>
+    <WardRecall key={own.ward.id} recall={@recall} standing={own.standing}/>
   }
 }
 

@@ -1,0 +1,117 @@
+// The forms in which a ward reports its units, and corrects what it has reported.
+import calls { Seen }
+import icons { Icon }
+import widgets/toasts
+import ../../src/recalls { Standing }
+import ../../src/reports { Pile }
+import ../../src/rows { Note }
+import ../../src/tally { Units }
+import ./figures
+import ./form_parts { FormDialog, ReasonField, UnitsField }
+import ./layout { Field }
+
+table Fate  | label: Str  | hint: Str {
+  set_aside | "Set aside" | "Off the shelf, and kept for the storeroom"
+  used      | "Used"      | "Already used, so they can't come back"
+}
+
+pub view ReportForm(standing: Standing) {
+  live decision = calls.deciding_on(standing)
+  live left = standing.counts.unreported()
+
+  fn save(fate: Fate, units: Units, note: Note) {
+    match fate {
+      :set_aside => await Server.reports.add(@decision.seen, :set_aside, units, note)
+      :used => await Server.reports.add(@decision.seen, :used, units, note)
+    }
+  }
+
+  <form
+    class="card"
+    on.submit={
+      await save(form)
+      toasts.show("Recorded.", kind: :success)
+      form.reset()
+    }
+  >
+    <h2>"Account for units"</h2>
+    <fieldset class="fates" name="fate" aria-label="What happened to them">
+      for choice in Fate.all {
+        <label>
+          <input type="radio" name="fate" value={choice.name} aria-label={choice.label} required/>
+          <span class="two-lines">{choice.label} <small>{choice.hint}</small></span>
+        </label>
+      }
+    </fieldset>
+    <UnitsField label="How many" placeholder="Up to {@left.with_commas()}"/>
+    <Field
+      label="Note"
+      name="note"
+      placeholder="Optional. No patients' details."
+      autocomplete="off"
+    />
+    <footer><button class="primary">"Record"</button></footer>
+  </form>
+}
+
+// Takes the form's place once there's nothing left for the ward to say.
+pub view NothingToReport(standing: Standing) {
+  live counts = standing.counts
+
+  <div class="card empty">
+    if @counts.offered > 0 {
+      <Icon name={icons.hourglass}/>
+      <h2>"Waiting for an answer"</h2>
+      <p>"What you've passed on stays yours until the other ward acknowledges it."</p>
+    } else if @counts.issued + @counts.received == 0 {
+      <Icon name={icons.package_search}/>
+      <h2>"None of this batch is down to you"</h2>
+      <p>
+        "If you find any, keep it out of use, and ask its lender or the storeroom to record it."
+      </p>
+    } else {
+      <Icon name={icons.package_check}/>
+      <h2>"Every box is accounted for"</h2>
+      if @counts.set_aside > 0 {
+        <p>
+          "Send the {figures.units(@counts.set_aside)} that you've set aside back to the storeroom."
+        </p>
+      }
+    }
+  </div>
+}
+
+pub view CorrectionButton(standing: Standing) {
+  live decision = calls.deciding_on(standing)
+  var is_open = false
+
+  if standing.counts.used + standing.counts.set_aside > 0 {
+    <div>
+      <button class="small" on.click={@is_open = true}>
+        <Icon name={icons.undo_2}/>"Correct a mistake"
+      </button>
+    </div>
+  }
+  if @is_open {
+    <FormDialog
+      title="Take back a report"
+      about="These units become outstanding again, and the history keeps both entries."
+      accept="Take back"
+      on.close={@is_open = false}
+      on.submit={
+        await Server.reports.take_back(@decision.seen, form)
+        @is_open = false
+      }
+    >
+      <label>
+        "They were counted as"
+        <select name="pile">
+          <option value={Pile.set_aside}>"Set aside ({standing.counts.set_aside})"</option>
+          <option value={Pile.used}>"Used ({standing.counts.used})"</option>
+        </select>
+      </label>
+      <UnitsField label="How many to take back"/>
+      <ReasonField/>
+    </FormDialog>
+  }
+}

@@ -1,0 +1,44 @@
+// What's checked before a count changes, and what the person is told if it can't.
+import calls { Seen }
+import ./access { Viewer }
+import ./notices
+import ./recalls { Standing }
+import ./state { State }
+import ./tally { Move, Tally, Units }
+
+// Returns the tally, if the recall is open and the figures are still those that were seen.
+// Otherwise two colleagues could each report the same boxes.
+pub fn unchanged_tally(db: State, viewer: Viewer, seen: Seen<Standing>) -> Tally {
+  Standing { recall_id, ward_id, .. } = seen.value
+  notices.check_open(db, recall_id)
+  seen.check_unchanged(recalls.standing(db, viewer, recall_id, ward_id))
+  access.tally(db, viewer, recall_id, ward_id)
+}
+
+pub fn check_fits(current: Tally, move: Move, units: Units) {
+  claim succeeds == current.allows(move, units)
+
+  if current.limit(move) is some(limit) and units > limit {
+    fail calls.invalid(why_not(current, move, limit), field: "units")
+  }
+}
+
+fn why_not(current: Tally, move: Move, limit: Int) -> Text {
+  only: Text = match limit {
+    0 => "No units are"
+    1 => "Only 1 unit is"
+    else => "Only {limit.with_commas()} units are"
+  }
+
+  match move {
+    :use_taken_back => "{only} counted as used."
+    :set_aside_taken_back => "{only} set aside."
+    :returned => "{only} set aside. The ward has to set units aside before they're returned."
+    :return_taken_back => "{only} counted as returned."
+    :issue_taken_back => "{only} left to take off. The ward has to correct its own reports first."
+    _ if current.offered > 0 =>
+      "{only} left to report. The rest are waiting for another ward's answer."
+    else =>
+      "{only} left to report. If you have more, ask their lender or the storeroom to record them."
+  }
+}

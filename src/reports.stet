@@ -1,0 +1,46 @@
+// What a ward says about the units that it holds.
+import calls { Seen }
+import server/backend { Tx, User }
+import ./access
+import ./checks
+import ./ledger
+import ./recalls { Standing }
+import ./rows { Movement, Note, Reason }
+import ./state { State }
+import ./tally { Move, Units }
+
+pub type Pile = used | set_aside
+
+export mutation add(
+  user: User,
+  edit db: State,
+  edit tx: Tx,
+  seen: Seen<Standing>,
+  pile: Pile,
+  units: Units,
+  note: Note = "",
+) {
+  move = if pile is :used { Move.used } else { Move.set_aside }
+  save(edit db, tx, user, seen, Movement { move, units }, note)
+}
+
+// Makes units outstanding again.
+export mutation take_back(
+  user: User,
+  edit db: State,
+  edit tx: Tx,
+  seen: Seen<Standing>,
+  pile: Pile,
+  units: Units,
+  reason: Reason,
+) {
+  move = if pile is :used { Move.use_taken_back } else { Move.set_aside_taken_back }
+  save(edit db, tx, user, seen, Movement { move, units }, reason)
+}
+
+fn save(edit db: State, tx: Tx, user: User, seen: Seen<Standing>, movement: Movement, note: Note) {
+  Standing { recall_id, ward_id, .. } = seen.value
+  current = checks.unchanged_tally(db, access.ward_staff(db, user, ward_id), seen)
+  checks.check_fits(current, movement.move, movement.units)
+  ledger.post(edit db, tx, recall_id, ward_id, movement, note)
+}
