@@ -4,7 +4,7 @@ import calls
 import server/backend { Staff, User }
 import server/private_rows { Private }
 import ./roles
-import ./rows { Entry }
+import ./rows { Entry, Terms, Transfer }
 import ./state { State }
 import ./tally { Tally }
 
@@ -45,6 +45,27 @@ pub fn visible<T>(asker: Viewer, stored: Private<T>) -> read T? {
   claim (result is not none) == (asker.ward_id is none or asker.ward_id == stored.owner)
 
   stored.read(private_rows.read_as(asker.ward_id else stored.owner))
+}
+
+// Returns none unless the viewer's ward took part.
+pub fn visible_terms(asker: Viewer, stored: Transfer) -> read Terms? {
+  from stored
+
+  claim (result is not none)
+    == (asker.ward_id is none or asker.ward_id == stored.from_id or asker.ward_id == stored.to_id)
+
+  if asker.ward_id is some(own) and own != stored.from_id and own != stored.to_id { return none }
+  stored.terms.read(private_rows.read_as(stored.terms.owner))
+}
+
+// Another ward is told just what it would be if there were no such transfer.
+pub fn transfer(db: State, user: User, id: Str) -> (Transfer, Terms) {
+  asker = viewer(db, user)
+  if db.transfers.get(id) is some(stored) and visible_terms(asker, stored) is some(terms) {
+    return (copy stored, copy terms)
+  }
+
+  fail calls.not_found("There's no such transfer.")
 }
 
 // The tallies of a recall that the viewer may see, each with its ward's id.

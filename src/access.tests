@@ -3,12 +3,14 @@ import server/access_test { Customer }
 import server/scenarios { TestClient, anonymous }
 import server/two_worlds
 import ./account { joined, signed_in }
+import ./hospital { staffed_ward }
 import ./main { play }
 import ./notices { Issue, Notice }
 import ./people { invited }
 import ./recalls { Standing }
 import ./reports
 import ./stores
+import ./transfers
 import ./wards { add_ward }
 
 // This fails if a ward can see or change what's another's, or use what's only for storekeepers. It
@@ -73,6 +75,7 @@ fn set_up_ward(name: Str) -> Customer {
   nurse.send(
     Server.reports.take_back(standing_of(nurse, recall_id), :set_aside, 1, "{name} slipped")
   )
+  borrow_and_lend(admin, name, nurse, ward_id, recall_id)
 
   Customer {
     people: [nurse],
@@ -84,6 +87,26 @@ fn set_up_ward(name: Str) -> Customer {
     refused: [(signed_out, "/_calls/account/me"), (clerk, only_for_admins)],
     leavers: [(leaver, admin.new_call(Server.people.set_disabled(leaver_id, true)))],
   }
+}
+
+// Leaves transfers to and from a neighbor of this ward's own, both settled and waiting.
+fn borrow_and_lend(admin: TestClient, name: Str, nurse: TestClient, ward_id: Str, recall_id: Str) {
+  neighbor = staffed_ward(admin, "Ward {admin.send(Server.wards.list()).size}", "next-to-{name}")
+  admin.send(Server.stores.add_ward(recall_id, neighbor.id, 4))
+  lent = [1, 2].map(units => {
+    nurse.send(
+      Server.transfers.pass(standing_of(nurse, recall_id), neighbor.id, units, "by {name}")
+    )
+  })
+
+  borrowed = [1, 2].map(units => {
+    neighbor.nurse.send(
+      Server.transfers.pass(standing_of(neighbor.nurse, recall_id), ward_id, units)
+    )
+  })
+
+  nurse.send(Server.transfers.withdraw(lent[0]))
+  nurse.send(Server.transfers.answer(borrowed[0], 1))
 }
 
 fn standing_of(nurse: TestClient, recall_id: Str) -> Seen<Standing> {

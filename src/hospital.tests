@@ -8,6 +8,7 @@ import ./notices { Issue, Notice }
 import ./people { invited }
 import ./recalls { Standing }
 import ./reports { Pile }
+import ./transfers
 import ./wards { add_ward }
 
 // A ward's id, and someone who works there.
@@ -44,6 +45,11 @@ pub fn Hospital.seen(self, ward: TestWard) -> Seen<Standing> {
 
 pub fn Hospital.report(self, ward: TestWard, pile: Pile, units: Int) {
   ward.nurse.send(Server.reports.add(@seen(ward), pile, units))
+}
+
+// Returns the transfer's id.
+pub fn Hospital.pass(self, sender: TestWard, receiver: TestWard, units: Int) -> Text {
+  sender.nurse.send(Server.transfers.pass(@seen(sender), receiver.id, units))
 }
 
 pub fn report_by_form(tab: BrowserTab, fate: Str, units: Int) {

@@ -21,6 +21,7 @@ import ./state { database }
 // Nothing else can look inside a ward's private rows.
 claim never uses private_rows.read_as except [
   access.visible,
+  access.visible_terms,
   ledger.post,
   state.State.rules,
   state.State.invariants,

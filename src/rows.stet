@@ -3,7 +3,7 @@ import time
 import server/private_rows { Private }
 import server/store
 import ../share/typed_text { is_filled, name_key }
-import ./tally { Move, Tally, Units }
+import ./tally { Move, Tally, Units, UnitsOrZero }
 
 pub type UserName = Text where is_filled(it, 100), "Enter a name of up to 100 characters."
 pub type Note = Text where it.char_count() <= 300, "Keep the note to 300 characters."
@@ -50,6 +50,28 @@ pub RecallIndexes is store.Indexes<Text, Recall> {
 
 // The recall's id is in the key too, but a rule that adds up rows can't see their keys.
 pub data Holding { recall_id: Text, tally: Private<Tally> }
+
+// ## Transfers
+
+pub data Answer { accepted: UnitsOrZero, note: Note, at: Moment, author_id: Text }
+pub type Status = waiting | withdrawn | answered(Answer)
+
+pub data Terms { units: Units, note: Note, at: Moment, author_id: Text, status: Status }
+  where accepted_units(status) <= units
+
+pub fn accepted_units(status: Status) -> Int {
+  if status is :answered(answer) { answer.accepted } else { 0 }
+}
+
+// The sender owns the terms, and access.stet lets the receiver read them too.
+pub data Transfer { recall_id: Text, from_id: Text, to_id: Text, terms: Private<Terms> }
+  where from_id != to_id
+
+pub data TransferIndexes { recall: store.Index<Text> }
+
+pub TransferIndexes is store.Indexes<Text, Transfer> {
+  fn add_keys(edit self, _id: Text, transfer: Transfer) { @recall.add(transfer.recall_id) }
+}
 
 // ## History
 

@@ -3,7 +3,7 @@
 import server/private_rows { Private }
 import server/saved_state { Tx }
 import ./roles
-import ./rows { Holding }
+import ./rows { Holding, Terms, Transfer }
 import ./state { State }
 import ./tally { Tally }
 
@@ -33,14 +33,40 @@ pub fn reports_are_own(before: State, after: State, tx: Tx) -> Bool {
   })
 }
 
+pub fn transfers_have_consent(before: State, after: State, tx: Tx) -> Bool {
+  after.transfers.all_changes(before.transfers, (_, old_row, new_row) => {
+    transfer = new_row else return false
+    status = inside(transfer.terms)?.status else return false
+    decider = if status is :answered(_) { transfer.to_id } else { transfer.from_id }
+    is_in_order = match old_row {
+      none => status is :waiting
+      some(earlier) => only_settles(earlier, transfer)
+    }
+
+    is_in_order and works_on(before, tx, decider)
+  })
+}
+
+// Whether `was` is waiting, and `now` differs from it in nothing but its status.
+fn only_settles(was: Transfer, now: Transfer) -> Bool {
+  terms = inside(now.terms) else return false
+  (was.recall_id, was.from_id, was.to_id) == (now.recall_id, now.from_id, now.to_id)
+    and inside(was.terms) == Terms { ..terms, status: :waiting }
+}
+
 fn works_on(db: State, tx: Tx, ward_id: Str) -> Bool { db.postings.get(tx.user_id) == ward_id }
 
 // ## The record
 
 pub fn only_open_recalls_change(before: State, after: State) -> Bool {
-  after.holdings.all_changes(before.holdings, ((recall_id, _), _, _) => {
-    after.recalls.get(recall_id) is some(recall) and recall.closed_at is none
-  })
+  after.holdings.all_changes(before.holdings, ((recall_id, _), _, _) => is_open(after, recall_id))
+    and after.transfers.all_changes(before.transfers, (_, _, new_row) => {
+      new_row is some(transfer) and is_open(after, transfer.recall_id)
+    })
+}
+
+fn is_open(db: State, recall_id: Str) -> Bool {
+  db.recalls.get(recall_id) is some(recall) and recall.closed_at is none
 }
 
 pub fn changes_are_recorded(before: State, after: State) -> Bool {
@@ -72,6 +98,36 @@ pub fn units_are_counted_once(before: State, after: State) -> Bool {
   )
 }
 
+// What a ward has offered, passed and received is exactly what its transfers add up to.
+pub fn tallies_follow_transfers(before: State, after: State) -> Bool {
+  offers_match = after.transfers.totals_match(
+    before.transfers,
+    key: transfer => (copy transfer.recall_id, copy transfer.from_id),
+    amount: transfer => waiting_in(transfer),
+    totals: after.holdings,
+    totals_before: before.holdings,
+    total: holding => tally_in(holding).offered,
+  )
+  departures_match = after.transfers.totals_match(
+    before.transfers,
+    key: transfer => (copy transfer.recall_id, copy transfer.from_id),
+    amount: transfer => accepted_in(transfer),
+    totals: after.holdings,
+    totals_before: before.holdings,
+    total: holding => tally_in(holding).passed,
+  )
+  arrivals_match = after.transfers.totals_match(
+    before.transfers,
+    key: transfer => (copy transfer.recall_id, copy transfer.to_id),
+    amount: transfer => accepted_in(transfer),
+    totals: after.holdings,
+    totals_before: before.holdings,
+    total: holding => tally_in(holding).received,
+  )
+
+  offers_match and departures_match and arrivals_match
+}
+
 pub fn holdings_are_filed(before: State, after: State) -> Bool {
   after.holdings.all_changes(before.holdings, ((recall_id, ward_id), _, new_row) => {
     new_row is some(holding) and holding.recall_id == recall_id and holding.tally.owner == ward_id
@@ -91,4 +147,12 @@ fn inside<T>(stored: Private<T>) -> read T? {
 fn tally_in(row: Holding?) -> Tally {
   holding = row else return Tally {}
   inside(holding.tally) else Tally {}
+}
+
+fn waiting_in(transfer: Transfer) -> Int {
+  if inside(transfer.terms) is some(terms) and terms.status is :waiting { terms.units } else { 0 }
+}
+
+fn accepted_in(transfer: Transfer) -> Int {
+  if inside(transfer.terms)?.status is some(:answered(answer)) { answer.accepted } else { 0 }
 }

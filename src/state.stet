@@ -5,7 +5,9 @@ import server/private_rows { Private }
 import server/saved_state
 import server/store
 import ./roles { Role }
-import ./rows { Entry, Holding, Recall, RecallIndexes, UserName, Ward, WardIndexes }
+import ./rows {
+  Entry, Holding, Recall, RecallIndexes, Transfer, TransferIndexes, UserName, Ward, WardIndexes,
+}
 import ./rules
 
 pub type State {
@@ -18,6 +20,8 @@ pub type State {
   // Each of these rows is private to a ward, and access.stet says who may look inside.
   // By recall and ward.
   pub holdings: store.Table<(Text, Text), Holding> = store.Table(),
+  // By id.
+  pub transfers: store.Table<Text, Transfer, store.InMemory, TransferIndexes> = store.Table(),
   // By recall, ward and line.
   pub history: store.Table<(Text, Text, Int), Private<Entry>> = store.Table(),
 }
@@ -44,7 +48,8 @@ pub State is saved_state.Stored {
   // nothing is saved. rules.stet spells each one out.
   fn rules(before: State, after: State, edit tx: saved_state.Tx) {
     // A new table won't compile until it's listed here, as a reminder to give it a rule.
-    State { names: _, wards: _, postings: _, recalls: _, holdings: _, history: _ } = after
+    State { names: _, wards: _, postings: _, recalls: _, holdings: _, transfers: _, history: _ } =
+      after
 
     tx.guard_rule(
       "only a storekeeper can set someone else's name",
@@ -63,8 +68,14 @@ pub State is saved_state.Stored {
     )
     proved require kept_reports
 
+    kept_consent = tx.keeps_rule(
+      "only its sender makes or withdraws a transfer, and only its receiver answers it",
+      rules.transfers_have_consent(before, after, tx),
+    )
+    proved require kept_consent
+
     kept_closed = tx.keeps_rule(
-      "a closed recall's counts don't change",
+      "a closed recall's counts and transfers don't change",
       rules.only_open_recalls_change(before, after),
     )
     proved require kept_closed
@@ -89,6 +100,12 @@ pub State is saved_state.Stored {
       rules.units_are_counted_once(before, after),
     )
     proved require kept_count
+
+    kept_transfers = checks.keeps_rule(
+      "passed units stay with the sender until the receiver agrees",
+      rules.tallies_follow_transfers(before, after),
+    )
+    proved require kept_transfers
 
     kept_filing = checks.keeps_rule(
       "a ward's counts are kept under its own id",

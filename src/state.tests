@@ -1,7 +1,7 @@
 // These tests break each rule in `State.rules` on purpose. The mutations never do, so nothing else
 // would notice if a rule were weakened or removed.
 import ./ledger
-import ./rows { Movement }
+import ./rows { Answer, Movement, Status, Terms }
 import ./tally { Move, Tally, Units }
 
 // Sam is the storekeeper, Olga works on Oak, and Adam on Ash.
@@ -10,7 +10,8 @@ fn tx_for(user_id: Str) -> saved_state.Tx {
   saved_state.fake_tx(user_id, Moment.epoch(), role.rank())
 }
 
-// Oak was issued ten gloves, and has set two aside. The recall of masks is closed.
+// Oak was issued ten gloves, has set two aside, and has passed three to Ash, which hasn't answered.
+// The recall of masks is closed.
 fn sample() -> State {
   var db = State {}
   db.postings.put("olga", "oak")
@@ -19,10 +20,26 @@ fn sample() -> State {
   db.recalls.put("masks", Recall { ..recall_of("Masks"), closed_at: Moment.epoch() })
   post(edit db, "sam", "oak", :issued, 10)
   post(edit db, "olga", "oak", :set_aside, 2)
+  post(edit db, "olga", "oak", :offered, 3)
+  db.transfers.put("loan", loan(3, :waiting))
   db
 }
 
 fn recall_of(product: Str) -> Recall { Recall { product, batch: "1", opened_at: Moment.epoch() } }
+
+fn loan(units: Units, status: Status) -> Transfer {
+  terms = Terms { units, note: "", at: Moment.epoch(), author_id: "olga", status }
+  Transfer { recall_id: "gloves", from_id: "oak", to_id: "ash", terms: Private("oak", terms) }
+}
+
+fn accepting(units: Units) -> Status {
+  :answered(Answer { accepted: units, note: "", at: Moment.epoch(), author_id: "adam" })
+}
+
+fn hand_over(edit db: State, user_id: Str, units: Units) {
+  post(edit db, user_id, "oak", :passed, units)
+  post(edit db, user_id, "ash", :received, units)
+}
 
 fn post(edit db: State, user_id: Str, ward_id: Str, move: Move, units: Units) {
   ledger.post(edit db, tx_for(user_id), "gloves", ward_id, Movement { move, units }, "")
@@ -60,6 +77,39 @@ test "only a ward says what it has used or set aside" {
   expect broken_by_move(each("adam", "sam", "stranger"), move).contains("only a ward says")
 }
 
+test "only its receiver answers a transfer" {
+  user_id = each("adam", "olga", "sam")
+  broken = broken_by(user_id, db => {
+    hand_over(edit db, user_id, 3)
+    db.transfers.put("loan", loan(3, accepting(3)))
+  })
+
+  expect if user_id == "adam" { broken == "" } else { broken.contains("only its receiver") }
+}
+
+test "only its sender withdraws a transfer" {
+  user_id = each("adam", "olga", "sam")
+  broken = broken_by(user_id, db => {
+    post(edit db, user_id, "oak", :offer_withdrawn, 3)
+    db.transfers.put("loan", loan(3, :withdrawn))
+  })
+
+  expect if user_id == "olga" { broken == "" } else { broken.contains("only its sender") }
+}
+
+test "a transfer isn't made up, enlarged or removed" {
+  expect broken_by("adam", db => db.transfers.put("more", loan(1, :waiting))).contains("its sender")
+  expect broken_by("adam", db => db.transfers.put("more", loan(1, accepting(1))))
+    .contains("its sender")
+  expect broken_by("olga", db => db.transfers.put("loan", loan(4, :waiting))).contains("its sender")
+  expect broken_by("olga", db => db.transfers.remove("loan")).contains("its sender")
+}
+
+test "passed units stay with the sender until the receiver agrees" {
+  expect broken_by("olga", db => hand_over(edit db, "olga", 3)).contains("stay with the sender")
+  expect broken_by_move("olga", :offered).contains("stay with the sender")
+}
+
 test "a closed recall's counts don't change" {
   issue = Movement { move: :issued, units: 1 }
   broken = broken_by("sam", db => ledger.post(edit db, tx_for("sam"), "masks", "oak", issue, ""))
@@ -69,7 +119,7 @@ test "a closed recall's counts don't change" {
 test "every change to a count is in the history" {
   holding = Holding {
     recall_id: "gloves",
-    tally: Private("oak", Tally { issued: 10, set_aside: 3 }),
+    tally: Private("oak", Tally { issued: 10, set_aside: 3, offered: 3 }),
   }
 
   broken = broken_by("olga", db => db.holdings.put(("gloves", "oak"), holding))
@@ -88,7 +138,7 @@ test "every issued unit is counted exactly once" {
 test "a ward's counts are kept under its own id" {
   holding = Holding {
     recall_id: "gloves",
-    tally: Private("ash", Tally { issued: 10, set_aside: 2 }),
+    tally: Private("ash", Tally { issued: 10, set_aside: 2, offered: 3 }),
   }
 
   broken = broken_by("olga", db => {

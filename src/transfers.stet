@@ -1,0 +1,122 @@
+// Units that one ward has passed to another. They stay with the sender until the receiver agrees.
+import calls { Seen }
+import server/backend { Tx, User }
+import server/private_rows { Private }
+import ../share/typed_text { is_filled }
+import ./access
+import ./checks
+import ./ledger
+import ./notices
+import ./recalls { Standing }
+import ./rows { Answer, Movement, Note, Status, Terms, Transfer }
+import ./state { State }
+import ./tally { Move, Units, UnitsOrZero }
+import ./wards
+
+// Returns the transfer's id.
+export mutation pass(
+  user: User,
+  edit db: State,
+  edit tx: Tx,
+  seen: Seen<Standing>,
+  to_id: Text,
+  units: Units,
+  note: Note = "",
+) -> Text {
+  Standing { recall_id, ward_id: from_id, .. } = seen.value
+  current = checks.unchanged_tally(db, access.ward_staff(db, user, from_id), seen)
+  if to_id == from_id or not db.wards.has(to_id) {
+    fail calls.invalid("Choose the ward that you passed them to.", field: "to_id")
+  }
+
+  checks.check_fits(current, :offered, units)
+
+  id = tx.new_id()
+  terms = Terms { units, note, at: tx.now, author_id: tx.user_id, status: :waiting }
+  transfer = Transfer { recall_id, from_id, to_id, terms: Private(from_id, terms) }
+  post_for_sender(edit db, tx, transfer, :offered, units, note)
+  db.transfers.insert(id, transfer)
+  id
+}
+
+// A transfer can't be edited, so its id is enough to say what the person saw.
+export mutation withdraw(user: User, edit db: State, edit tx: Tx, id: Text) {
+  (transfer, terms) = access.transfer(db, user, id)
+  _ = access.ward_staff(db, user, transfer.from_id)
+  check_waiting(db, transfer, terms)
+
+  post_for_sender(edit db, tx, transfer, :offer_withdrawn, terms.units, "")
+  settle(edit db, id, transfer, terms, :withdrawn)
+}
+
+// The receiver says how many of the units it got, which may be none.
+export mutation answer(
+  user: User,
+  edit db: State,
+  edit tx: Tx,
+  id: Text,
+  units: UnitsOrZero,
+  note: Note = "",
+) {
+  (transfer, terms) = access.transfer(db, user, id)
+  _ = access.ward_staff(db, user, transfer.to_id)
+  check_waiting(db, transfer, terms)
+  check_answer(terms, units, note)
+
+  if Units.of(units) is some(accepted) {
+    post_for_sender(edit db, tx, transfer, :passed, accepted, "")
+    arrival = Movement { move: :received, units: accepted, other_ward_id: transfer.from_id }
+    ledger.post(edit db, tx, transfer.recall_id, transfer.to_id, arrival, note)
+  }
+
+  if Units.of(terms.units - units) is some(declined) {
+    post_for_sender(edit db, tx, transfer, :offer_declined, declined, note)
+  }
+
+  reply = Answer { accepted: units, note, at: tx.now, author_id: tx.user_id }
+  settle(edit db, id, transfer, terms, :answered(reply))
+}
+
+fn check_waiting(db: State, transfer: Transfer, terms: Terms) {
+  notices.check_open(db, transfer.recall_id)
+  (sender, receiver) = (wards.find(db, transfer.from_id), wards.find(db, transfer.to_id))
+  match terms.status {
+    :waiting => {}
+    :withdrawn => fail calls.invalid("{sender.details.name} has withdrawn this transfer.")
+    :answered(_) =>
+      fail calls.invalid("{receiver.details.name} has already answered this transfer.")
+  }
+}
+
+fn check_answer(terms: Terms, accepted: Int, note: Str) {
+  if accepted > terms.units {
+    fail calls.invalid(
+      "They only recorded {terms.units}. Ask them to record the rest.",
+      field: "units",
+    )
+  }
+
+  if accepted < terms.units and not is_filled(note, note.size) {
+    fail calls.invalid(
+      "Say why the number is different, so that they know where to look.",
+      field: "note",
+    )
+  }
+}
+
+fn post_for_sender(
+  edit db: State,
+  tx: Tx,
+  transfer: Transfer,
+  move: Move,
+  units: Units,
+  note: Note,
+) {
+  movement = Movement { move, units, other_ward_id: transfer.to_id }
+  ledger.post(edit db, tx, transfer.recall_id, transfer.from_id, movement, note)
+}
+
+fn settle(edit db: State, id: Str, transfer: Transfer, terms: Terms, status: Status) {
+  settled = Private(transfer.from_id, Terms { ..terms, status })
+  db.transfers.put(id, Transfer { ..transfer, terms: settled })
+}
