@@ -73,13 +73,17 @@ fieldset[name=code] { display: contents }
 
 .history { display: grid; gap: 0.75rem; padding: 0; list-style: none }
 .history > li { display: grid; margin: 0; padding-inline-start: 0.75rem; border-inline-start: 2px solid var(--border) }
-.history p { margin: 0 }
 .history small { color: var(--muted-foreground) }
 q { font-style: italic; overflow-wrap: anywhere }
 
 .fates { display: grid; gap: 0.5rem; margin: 0; padding: 0; border: 0 }
 .fates > label { align-items: center; padding: 0.5rem 0.75rem; border: 1px solid var(--border); border-radius: var(--radius); cursor: pointer }
 .fates > label:has(:checked) { border-color: var(--primary); background: color-mix(in srgb, var(--primary) 7%, transparent) }
+
+.what { margin: 0 }
+.inbox { --gap: 0.25rem; border-color: light-dark(#e3b04b, #8a6a24); background: light-dark(#fffaed, #2a2414) }
+.inbox > h2 { display: flex; gap: 0.5rem; align-items: center }
+.inbox li > div { flex-basis: 18rem }
 
 .issue-lines { display: grid; gap: 0.5rem }
 .issue-lines label { grid-template-columns: 1fr 7rem; align-items: center }

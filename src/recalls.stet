@@ -3,6 +3,7 @@
 import server/backend { User }
 import ../share/counts { Counts }
 import ./access { Viewer }
+import ./handovers { Handover }
 import ./history { Line }
 import ./notices { Notice }
 import ./rows { Recall }
@@ -26,13 +27,19 @@ pub data Standing { recall_id: Text, ward_id: Text, counts: Counts }
 pub data Account { ward: Ward, standing: Standing }
 
 // A ward gets just its own account, even if that's empty.
-pub data Details { summary: Summary, accounts: List<Account>, history: List<Line> }
+pub data Details {
+  summary: Summary,
+  accounts: List<Account>,
+  handovers: List<Handover>,
+  history: List<Line>,
+}
 
 export query one(user: User, db: State, recall_id: Text) -> Details {
   viewer = access.viewer(db, user)
   Details {
     summary: summary(db, viewer, recall_id, notices.find(db, recall_id)),
     accounts: accounts(db, viewer, recall_id),
+    handovers: handovers.of_recall(db, viewer, recall_id),
     history: history.lines(db, viewer, recall_id),
   }
 }

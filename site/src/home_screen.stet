@@ -2,14 +2,17 @@
 import icons { Icon }
 import ../../share/counts
 import ../../src/account
+import ../../src/handovers
 import ../../src/recalls { Summary }
 import ./badges { Badges }
 import ./figures { Bar, Legend }
 import ./layout { Shell }
+import ./transfer_views { Inbox }
 
 view HomeScreen() at "/" in Shell {
   live me = await Server.account.me()
   live open = await Server.recalls.open()
+  live waiting = await Server.handovers.to_answer()
 
   if @me.is_storekeeper {
     <header>
@@ -21,6 +24,7 @@ view HomeScreen() at "/" in Shell {
     <hgroup>
       <h1>{ward.details.name}</h1><p>"Recalled stock for your ward to account for"</p>
     </hgroup>
+    <Inbox waiting={@waiting}/>
     <Recalls open={@open} is_storeroom={false}/>
   } else {
     <div class="empty">

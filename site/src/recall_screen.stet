@@ -3,6 +3,7 @@ import icons { Icon }
 import locale
 import ../../src/account
 import ../../src/recalls { Summary }
+import ../../src/wards
 import ./badges { Badges }
 import ./layout { Shell }
 import ./ward_recall { WardRecall }
@@ -10,12 +11,13 @@ import ./ward_recall { WardRecall }
 view RecallScreen(id: Text) at "/recalls/{id}" in Shell {
   live me = await Server.account.me()
   live recall = await Server.recalls.one(id)
+  live all_wards = await Server.wards.list()
 
   <title>"{@recall.summary.notice.product}, batch {@recall.summary.notice.batch}"</title>
   <a class="back" href="/"><Icon name={icons.arrow_left}/>"Open recalls"</a>
   <Heading recall={@recall.summary}/>
   if not @me.is_storekeeper and @recall.accounts.first() is some(own) {
-    <WardRecall key={own.ward.id} recall={@recall} standing={own.standing}/>
+    <WardRecall key={own.ward.id} recall={@recall} standing={own.standing} all_wards={@all_wards}/>
   }
 }
 

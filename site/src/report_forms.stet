@@ -6,23 +6,29 @@ import ../../src/recalls { Standing }
 import ../../src/reports { Pile }
 import ../../src/rows { Note }
 import ../../src/tally { Units }
+import ../../src/wards { Ward }
 import ./figures
 import ./form_parts { FormDialog, ReasonField, UnitsField }
 import ./layout { Field }
+import ./wards_screen { WardOptions }
+import ../../src/transfers
 
 table Fate  | label: Str  | hint: Str {
   set_aside | "Set aside" | "Off the shelf, and kept for the storeroom"
   used      | "Used"      | "Already used, so they can't come back"
+  passed    | "Passed on" | "Lent to another ward, which has to agree"
 }
 
-pub view ReportForm(standing: Standing) {
+pub view ReportForm(standing: Standing, other_wards: [Ward]) {
   live decision = calls.deciding_on(standing)
   live left = standing.counts.unreported()
+  var is_passing = false
 
-  fn save(fate: Fate, units: Units, note: Note) {
+  fn save(fate: Fate, units: Units, note: Note, to_id: Text?) {
     match fate {
       :set_aside => await Server.reports.add(@decision.seen, :set_aside, units, note)
       :used => await Server.reports.add(@decision.seen, :used, units, note)
+      :passed => _ = await Server.transfers.pass(@decision.seen, to_id else "", units, note)
     }
   }
 
@@ -32,17 +38,31 @@ pub view ReportForm(standing: Standing) {
       await save(form)
       toasts.show("Recorded.", kind: :success)
       form.reset()
+      @is_passing = false
     }
   >
     <h2>"Account for units"</h2>
     <fieldset class="fates" name="fate" aria-label="What happened to them">
       for choice in Fate.all {
         <label>
-          <input type="radio" name="fate" value={choice.name} aria-label={choice.label} required/>
+          <input
+            type="radio"
+            name="fate"
+            value={choice.name}
+            aria-label={choice.label}
+            required
+            on.change={@is_passing = choice is :passed}
+          />
           <span class="two-lines">{choice.label} <small>{choice.hint}</small></span>
         </label>
       }
     </fieldset>
+    if @is_passing {
+      <label>
+        "To which ward"
+        <select name="to_id"><WardOptions choices={other_wards} blank="Choose a ward"/></select>
+      </label>
+    }
     <UnitsField label="How many" placeholder="Up to {@left.with_commas()}"/>
     <Field
       label="Note"

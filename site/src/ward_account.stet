@@ -17,6 +17,11 @@ pub view Balance(counts: Counts, children: view()) {
       <Legend counts={counts}/>
     }
     <Sum counts={counts}/>
+    if counts.offered > 0 {
+      <p class="alert warning">
+        "{counts.offered.with_commas()} of these will move to another ward once it agrees."
+      </p>
+    }
     children()
   </div>
 }

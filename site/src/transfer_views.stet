@@ -1,0 +1,131 @@
+// The transfers that a ward has to answer, and the list of those that have been made.
+import icons { Icon }
+import locale
+import widgets/toasts
+import ../../src/handovers { Handover }
+import ./figures
+import ./form_parts { FormDialog, UnitsField }
+import ./layout { Field }
+import ../../src/transfers
+
+pub view Inbox(waiting: [Handover]) {
+  if not waiting.is_empty() {
+    <div class="card stack inbox">
+      <h2><Icon name={icons.inbox}/>"Waiting for your answer"</h2>
+      <ul class="list">
+        for handover in waiting { <InboxRow handover={handover}/> }
+      </ul>
+    </div>
+  }
+}
+
+view InboxRow(handover: Handover) {
+  live sender = handover.sender.details.name
+  var is_disputing = false
+
+  <li>
+    <div>
+      <p class="what">
+        "{@sender} says it passed you "
+        <b>{figures.units(handover.units)}</b>
+        " of {handover.product}, batch {handover.batch}"
+      </p>
+      <Signature author={handover.author} at={handover.at} note={handover.note}/>
+    </div>
+    <span class="row">
+      <button aria-label="Dispute {handover.units} from {@sender}" on.click={@is_disputing = true}>
+        "That's not right"
+      </button>
+      <button
+        class="primary"
+        aria-label="Acknowledge {handover.units} from {@sender}"
+        on.click={
+          await Server.transfers.answer(handover.id, handover.units)
+          toasts.show("They're now yours to account for.", kind: :success)
+        }
+      >
+        "Acknowledge"
+      </button>
+    </span>
+    if @is_disputing {
+      <DisputeDialog handover={handover} on.close={@is_disputing = false}/>
+    }
+  </li>
+}
+
+view DisputeDialog(handover: Handover, on.close) {
+  <FormDialog
+    title="How many did you get?"
+    about="{handover.sender.details.name} recorded {handover.units}. Any that you don't acknowledge stay with them."
+    accept="Send answer"
+    on.close={on.close()}
+    on.submit={
+      await Server.transfers.answer(handover.id, form)
+      on.close()
+    }
+  >
+    <UnitsField label="Units that you got" placeholder="0 if you got none"/>
+    <Field label="What happened" name="note" autocomplete="off"/>
+  </FormDialog>
+}
+
+// `acting_ward` is the id of the ward whose waiting transfers can be withdrawn here.
+pub view TransferList(handovers: [Handover], acting_ward: Text? = none) {
+  <section>
+    <h2>"Transfers"</h2>
+    if handovers.is_empty() { <p class="muted">"No transfers have been recorded."</p> }
+    <ul class="list transfers">
+      for handover in handovers {
+        <TransferRow
+          handover={handover}
+          may_withdraw={handover.outcome is :waiting and handover.sender.id == acting_ward}
+        />
+      }
+    </ul>
+  </section>
+}
+
+view TransferRow(handover: Handover, may_withdraw: Bool) {
+  live receiver = handover.receiver.details.name
+
+  <li>
+    <div>
+      <p class="what">
+        "{handover.sender.details.name} → {@receiver}: {figures.units(handover.units)}"
+      </p>
+      <Signature author={handover.author} at={handover.at} note={handover.note}/>
+      if handover.outcome is :answered(reply) {
+        <Signature author="Answered by {reply.author}" at={reply.at} note={reply.note}/>
+      }
+    </div>
+    <OutcomeBadge handover={handover}/>
+    if may_withdraw {
+      <button
+        class="small"
+        aria-label="Withdraw {handover.units} to {@receiver}"
+        on.click={await Server.transfers.withdraw(handover.id)}
+      >
+        "Withdraw"
+      </button>
+    }
+  </li>
+}
+
+view OutcomeBadge(handover: Handover) {
+  match handover.outcome {
+    :waiting => <span class="badge warning">"Waiting"</span>
+    :withdrawn => <span class="badge">"Withdrawn"</span>
+    :answered(reply) if reply.accepted == handover.units => <span class="badge success">
+      "Acknowledged"
+    </span>
+    :answered(reply) if reply.accepted == 0 => <span class="badge danger">"Declined"</span>
+    :answered(reply) => <span class="badge danger">"Only {reply.accepted} acknowledged"</span>
+  }
+}
+
+view Signature(author: Str, at: Moment, note: Str) {
+  <small>
+    "{author} · {locale.date_time(at)}"
+    if not note.is_blank() { " · " <q>{note}</q> }
+  </small>
+}
