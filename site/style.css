@@ -85,6 +85,8 @@ q { font-style: italic; overflow-wrap: anywhere }
 .inbox > h2 { display: flex; gap: 0.5rem; align-items: center }
 .inbox li > div { flex-basis: 18rem }
 
+.key-figure { font-weight: 650 }
+
 .issue-lines { display: grid; gap: 0.5rem }
 .issue-lines label { grid-template-columns: 1fr 7rem; align-items: center }
 .issue-lines input, .issue-lines + output { text-align: end }

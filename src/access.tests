@@ -75,6 +75,8 @@ fn set_up_ward(name: Str) -> Customer {
   nurse.send(
     Server.reports.take_back(standing_of(nurse, recall_id), :set_aside, 1, "{name} slipped")
   )
+  admin.send(Server.stores.confirm_return(standing_of(nurse, recall_id), 2))
+  admin.send(Server.stores.take_back_return(standing_of(nurse, recall_id), 1, "miscounted"))
   borrow_and_lend(admin, name, nurse, ward_id, recall_id)
 
   Customer {

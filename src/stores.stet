@@ -1,12 +1,14 @@
 // What a storekeeper enters about a ward: the units that went out to it, and those that came back.
-import calls
+import calls { Seen }
 import server/backend { Staff, Tx }
 import ./access
+import ./checks
 import ./ledger
 import ./notices
-import ./rows { Movement }
+import ./recalls { Standing }
+import ./rows { Movement, Note, Reason }
 import ./state { State }
-import ./tally { Units }
+import ./tally { Move, Units, UnitsOrZero }
 import ./wards
 
 // For a ward that was left out when the recall was opened.
@@ -25,4 +27,63 @@ export mutation add_ward(
   }
 
   ledger.post(edit db, tx, recall_id, ward.id, Movement { move: :issued, units }, "")
+}
+
+// `units` is how many the ward really was issued.
+export mutation correct_issue(
+  staff: Staff,
+  edit db: State,
+  edit tx: Tx,
+  seen: Seen<Standing>,
+  units: UnitsOrZero,
+  reason: Reason,
+) {
+  difference = units - checks.unchanged_tally(db, access.storekeeper(staff), seen).issued
+  move = if difference > 0 { Move.issued } else { Move.issue_taken_back }
+  size = Units.of(difference.abs())
+    else fail calls.invalid("That's the number that it has already.", field: "units")
+  save(edit db, tx, staff, seen, Movement { move, units: size }, reason)
+}
+
+export mutation confirm_return(
+  staff: Staff,
+  edit db: State,
+  edit tx: Tx,
+  seen: Seen<Standing>,
+  units: Units,
+  note: Note = "",
+) {
+  save(edit db, tx, staff, seen, Movement { move: :returned, units }, note)
+}
+
+// The units count as set aside on the ward again.
+export mutation take_back_return(
+  staff: Staff,
+  edit db: State,
+  edit tx: Tx,
+  seen: Seen<Standing>,
+  units: Units,
+  reason: Reason,
+) {
+  save(edit db, tx, staff, seen, Movement { move: :return_taken_back, units }, reason)
+}
+
+fn save(
+  edit db: State,
+  tx: Tx,
+  staff: Staff,
+  seen: Seen<Standing>,
+  movement: Movement,
+  note: Note,
+) {
+  current = checks.unchanged_tally(db, access.storekeeper(staff), seen)
+  checks.check_fits(current, movement.move, movement.units)
+  ledger.post(
+    edit db,
+    tx,
+    seen.value.recall_id,
+    wards.find(db, seen.value.ward_id).id,
+    movement,
+    note,
+  )
 }

@@ -1,6 +1,10 @@
+import test_tabs { BrowserTab, css }
 import server/scenarios
+import ../share/counts { Counts }
 import ./hospital { hospital }
 import ./main { play }
+import ./reports
+import ./transfers
 
 with scenarios
 
@@ -13,4 +17,93 @@ test "a ward that was left out is added once, however many storekeepers notice" 
     expect site.keeper.send(adding) fails e and e.message.contains("Elm is already on this recall")
     expect site.counts_for(site.elm.nurse).outstanding == 4
   })
+}
+
+test "only units that a ward has set aside are returned, and the ward can't then take them back" {
+  play(() => {
+    site = hospital()
+    site.report(site.oak, :set_aside, 5)
+    returning = Server.stores.confirm_return(site.seen(site.oak), 4)
+    expect site.oak.nurse.send(returning) fails e and e.kind is :forbidden
+    expect site.keeper.send(Server.stores.confirm_return(site.seen(site.oak), 6)) fails e
+      and e.message.contains("Only 5 units are set aside.")
+    site.keeper.send(returning)
+    expect site.keeper.send(returning) fails e and e.code == "changed_elsewhere"
+    expect site.oak.nurse.send(
+      Server.reports.take_back(site.seen(site.oak), :set_aside, 2, "Oops")
+    ) fails e and e.message == "Only 1 unit is set aside."
+  })
+}
+
+test "an issue can't be lowered past what the ward has reported or passed on" {
+  play(() => {
+    site = hospital()
+    site.report(site.ash, :used, 3)
+    _ = site.pass(site.ash, site.elm, 4)
+    seen = site.seen(site.ash)
+    expect site.keeper.send(Server.stores.correct_issue(seen, 6, "Typo")) fails e
+      and e.message.contains("Only 5 units are left to take off.")
+    expect site.keeper.send(Server.stores.correct_issue(seen, 12, "Typo")) fails e
+      and e.message == "That's the number that it has already."
+    site.keeper.send(Server.stores.correct_issue(seen, 7, "Typo"))
+    expect site.counts_for(site.ash.nurse)
+      == Counts { issued: 7, used: 3, outstanding: 4, offered: 4 }
+  })
+}
+
+// ## Through the page
+
+test "the storeroom's table has each ward's figures, and confirms a return" with test_tabs {
+  play(() => {
+    site = hospital()
+    site.report(site.oak, :used, 1)
+    site.report(site.oak, :set_aside, 6)
+    site.elm.nurse.send(Server.transfers.answer(site.pass(site.oak, site.elm, 3), 3))
+    tab = site.keeper.open_tab("/recalls/{site.gloves}")
+    tab.click("Confirm return from Oak")
+    expect tab.value("Units received") == "6"
+    tab.type("Units received", "4")
+    tab.click("Confirm")
+
+    expect tab.texts(css("tbody a")) == ["Ash", "Elm", "Oak"]
+    expect table_rows(tab) == ["12 0 0 0 0 0 12", "0 3 0 0 0 0 3", "20 0 3 1 2 4 10"]
+    expect tab.texts(css(".headline")) == ["25 unexplained, of 32 units issued"]
+    expect tab.attribute(css(".balance .bar"), "aria-label")
+      == "1 used, 4 returned, 2 set aside, 25 outstanding"
+    expect tab.texts(css(".history .what"))[0] == "Oak: 4 returned to the storeroom"
+  })
+}
+
+test "a storekeeper adds a ward, and corrects an issue and a return" with test_tabs {
+  play(() => {
+    site = hospital()
+    site.report(site.ash, :set_aside, 5)
+    site.keeper.send(Server.stores.confirm_return(site.seen(site.ash), 5))
+    tab = site.keeper.open_tab("/recalls/{site.gloves}")
+    tab.click("Add a ward")
+    expect tab.texts(css("dialog option")) == ["Choose a ward", "Elm"]
+    tab.type("Which ward", site.elm.id)
+    tab.type("Units issued", "8")
+    tab.click("Add")
+    expect table_rows(tab)[1] == "8 0 0 0 0 0 8"
+
+    tab.click(css("tbody a", text: "Ash"))
+    tab.click("Correct what was issued")
+    tab.type("Units issued in all", "15")
+    tab.type("Reason", "A second delivery")
+    tab.click("Save")
+    tab.click("Take back a return")
+    tab.type("How many to take back", "2")
+    tab.type("Reason", "Those were Oak's")
+    tab.click("Take back")
+    expect tab.texts(css(".sum dd")) == ["15", "0", "0", "0", "−2", "−3", "10"]
+    expect tab.count(css(".history li")) == 5
+    expect site.oak.nurse.open_tab(tab.address())
+      .is_visible("There's nothing to show for that ward.")
+  })
+}
+
+// Each has what was issued, received, passed on, used, set aside, returned and outstanding.
+fn table_rows(tab: BrowserTab) -> List<Text> {
+  tab.texts(css("tbody .figure")).chunks(7).map(row => row.join(" "))
 }

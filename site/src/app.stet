@@ -10,6 +10,7 @@ import ./people_screen
 import ./recall_screen
 import ./reset_screens
 import ./sign_in { SignInForm }
+import ./ward_detail_screen
 import ./wards_screen
 
 // The page's settings, which an ordinary app leaves as they are.

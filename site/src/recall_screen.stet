@@ -6,6 +6,7 @@ import ../../src/recalls { Summary }
 import ../../src/wards
 import ./badges { Badges }
 import ./layout { Shell }
+import ./storeroom_recall { StoreroomRecall }
 import ./ward_recall { WardRecall }
 
 view RecallScreen(id: Text) at "/recalls/{id}" in Shell {
@@ -16,7 +17,9 @@ view RecallScreen(id: Text) at "/recalls/{id}" in Shell {
   <title>"{@recall.summary.notice.product}, batch {@recall.summary.notice.batch}"</title>
   <a class="back" href="/"><Icon name={icons.arrow_left}/>"Open recalls"</a>
   <Heading recall={@recall.summary}/>
-  if not @me.is_storekeeper and @recall.accounts.first() is some(own) {
+  if @me.is_storekeeper {
+    <StoreroomRecall recall={@recall} all_wards={@all_wards}/>
+  } else if @recall.accounts.first() is some(own) {
     <WardRecall key={own.ward.id} recall={@recall} standing={own.standing} all_wards={@all_wards}/>
   }
 }

@@ -1,0 +1,119 @@
+// The storekeeper's buttons for a ward's account, each with the form that it opens.
+import calls
+import widgets/toasts
+import ../../src/recalls { Account }
+import ../../src/stores
+import ../../src/wards { Ward }
+import ./figures
+import ./form_parts { FormDialog, ReasonField, UnitsField }
+import ./layout { Field }
+import ./wards_screen { WardOptions }
+
+pub view ReturnButton(account: Account) {
+  live decision = calls.deciding_on(account.standing)
+  live name = account.ward.details.name
+  live set_aside = account.standing.counts.set_aside
+  var is_open = false
+
+  if @set_aside > 0 {
+    <button class="small" aria-label="Confirm return from {@name}" on.click={@is_open = true}>
+      "Confirm return"
+    </button>
+  }
+  if @is_open {
+    <FormDialog
+      title="Return from {@name}"
+      about="The ward has set aside {figures.units(@set_aside)}. Count what has reached the storeroom."
+      accept="Confirm"
+      on.close={@is_open = false}
+      on.submit={
+        await Server.stores.confirm_return(@decision.seen, form)
+        toasts.show("Return confirmed.", kind: :success)
+        @is_open = false
+      }
+    >
+      <UnitsField label="Units received" value="{@set_aside}"/>
+      <Field
+        label="Note"
+        name="note"
+        placeholder="Optional. The ward can read it."
+        autocomplete="off"
+      />
+    </FormDialog>
+  }
+}
+
+pub view TakeBackReturnButton(account: Account) {
+  live decision = calls.deciding_on(account.standing)
+  var is_open = false
+
+  if account.standing.counts.returned > 0 {
+    <button class="small" on.click={@is_open = true}>"Take back a return"</button>
+  }
+  if @is_open {
+    <FormDialog
+      title="Take back a return"
+      about="These units count as set aside on the ward again. It can read your reason."
+      accept="Take back"
+      on.close={@is_open = false}
+      on.submit={
+        await Server.stores.take_back_return(@decision.seen, form)
+        @is_open = false
+      }
+    >
+      <UnitsField label="How many to take back"/>
+      <ReasonField/>
+    </FormDialog>
+  }
+}
+
+pub view CorrectIssueButton(account: Account) {
+  live decision = calls.deciding_on(account.standing)
+  var is_open = false
+
+  <button class="small" on.click={@is_open = true}>"Correct what was issued"</button>
+  if @is_open {
+    <FormDialog
+      title="Issued to {account.ward.details.name}"
+      about="The ward's outstanding number changes by the difference. It can read your reason."
+      accept="Save"
+      on.close={@is_open = false}
+      on.submit={
+        await Server.stores.correct_issue(@decision.seen, form)
+        @is_open = false
+      }
+    >
+      <UnitsField label="Units issued in all" value="{account.standing.counts.issued}"/>
+      <ReasonField/>
+    </FormDialog>
+  }
+}
+
+// `choices` are the wards that haven't been issued any.
+pub view AddWardButton(recall_id: Text, choices: [Ward]) {
+  var is_open = false
+
+  if not choices.is_empty() {
+    <button class="small" on.click={@is_open = true}>"Add a ward"</button>
+  }
+  if @is_open {
+    <FormDialog
+      title="Add a ward"
+      about="For units that the storeroom issued. Wards record their own loans."
+      accept="Add"
+      on.close={@is_open = false}
+      on.submit={
+        await Server.stores.add_ward(recall_id, form)
+        @is_open = false
+      }
+    >
+      <label>
+        "Which ward"
+        <select name="ward_id" required>
+          <WardOptions choices={choices} blank="Choose a ward"/>
+        </select>
+      </label>
+      <UnitsField label="Units issued"/>
+    </FormDialog>
+  }
+}

@@ -1,0 +1,81 @@
+// A recall as the storeroom sees it.
+import fields
+import extra/data_table { column }
+import ../../share/counts { Counts }
+import ../../src/recalls { Account, Details }
+import ../../src/wards { Ward }
+import ./figures { Bar, Legend }
+import ./history_list { History }
+import ./storeroom_forms { AddWardButton, ReturnButton }
+import ./transfer_views { TransferList }
+
+pub view StoreroomRecall(recall: Details, all_wards: [Ward]) {
+  live counts = recall.summary.counts
+  live is_open = recall.summary.closed_at is none
+  live ward_names = Map.of(all_wards, ward => (copy ward.id, Text(ward.details.name)))
+  live unissued = all_wards.filter(ward => {
+    not recall.accounts.any(it => it.ward.id == ward.id and it.standing.counts.issued > 0)
+  })
+
+  <div class="card stack balance">
+    <p class="headline" class.is-clear={@counts.outstanding == 0}>
+      <b>{@counts.outstanding.with_commas()}</b>
+      " unexplained, of {figures.units(@counts.issued)} issued"
+    </p>
+    <Bar counts={@counts}/>
+    <Legend counts={@counts}/>
+  </div>
+  <section>
+    <header>
+      <h2>"Ward by ward"</h2>
+      if @is_open {
+        <AddWardButton recall_id={recall.summary.id} choices={@unissued}/>
+      }
+    </header>
+    <AccountTable accounts={recall.accounts} is_open={@is_open}/>
+  </section>
+  <div class="columns">
+    <TransferList handovers={recall.handovers}/>
+    <History lines={recall.history} ward_names={@ward_names}/>
+  </div>
+}
+
+data AccountRow { ward_id: Text, ward: Text, counts: Counts }
+
+AccountRow is fields.Fields
+
+view AccountTable(accounts: [Account], is_open: Bool) {
+  live rows = accounts.map(it => AccountRow {
+    ward_id: it.ward.id,
+    ward: it.ward.details.name,
+    counts: it.standing.counts,
+  })
+
+  live columns = [
+    column("ward", "Ward"),
+    column("counts.issued", "Issued"),
+    column("counts.received", "Received"),
+    column("counts.passed", "Passed on"),
+    column("counts.used", "Used"),
+    column("counts.set_aside", "Set aside"),
+    column("counts.returned", "Returned"),
+    column("counts.outstanding", "Outstanding", cell_class: "key-figure"),
+    data_table.actions_column("Returns", width: 150),
+  ]
+  live table =
+    data_table.table(@rows, row => row.ward_id, @columns, default_sort: "ward")
+
+  <data_table.Table table={@table} label="Counts by ward">
+    view cell(row, field) {
+      account = accounts.first_where(it => it.ward.id == row.ward_id) else return
+      match field {
+        "ward" => <a href="/recalls/{account.standing.recall_id}/wards/{row.ward_id}">{row.ward}</a>
+        "actions" => if is_open { <ReturnButton account={account}/> }
+        else => <span class="figure" class.muted={@table.cell_text(row, field) == "0"}>
+          "{@table.cell_text(row, field)}"
+        </span>
+      }
+    }
+  </data_table.Table>
+  if @table.page_count > 1 { <data_table.Footer table={@table}/> }
+}
