@@ -24,6 +24,7 @@ fieldset[name=code] { display: contents }
   --returned: light-dark(#1a8a5c, #3fb984);
   --set-aside: light-dark(#3b8fe0, #62aaf0);
   --outstanding: light-dark(#c2321f, #ff8a76);
+  --doubt: light-dark(#dfa021, #c9952e);
 }
 
 .pile { display: block; border-radius: 3px; print-color-adjust: exact }
@@ -81,9 +82,18 @@ q { font-style: italic; overflow-wrap: anywhere }
 .fates > label:has(:checked) { border-color: var(--primary); background: color-mix(in srgb, var(--primary) 7%, transparent) }
 
 .what { margin: 0 }
-.inbox { --gap: 0.25rem; border-color: light-dark(#e3b04b, #8a6a24); background: light-dark(#fffaed, #2a2414) }
+.inbox { --gap: 0.25rem; border-color: var(--doubt); background: color-mix(in srgb, var(--doubt) 8%, var(--card)) }
 .inbox > h2 { display: flex; gap: 0.5rem; align-items: center }
 .inbox li > div { flex-basis: 18rem }
+
+.trail { display: grid; grid-template-columns: repeat(auto-fill, minmax(min(100%, 19rem), 1fr)); gap: 0.75rem; padding: 0; list-style: none }
+.trail > li { --gap: 0.625rem; margin: 0; align-content: start }
+.holder { display: flex; gap: 0.875rem; align-items: center }
+.holder h3 { margin: 0 }
+.leads { display: grid; gap: 0.25rem; margin: 0; padding: 0; list-style: none; font-size: 0.875rem }
+.leads > li { margin: 0; padding: 0.125rem 0.625rem; border-inline-start: 2px solid var(--border) }
+.leads > .in-doubt { border-color: var(--doubt); background: color-mix(in srgb, var(--doubt) 12%, transparent) }
+.phone { display: flex; gap: 0.375rem; align-items: center; color: var(--muted-foreground); font-size: 0.875rem }
 
 .key-figure { font-weight: 650 }
 

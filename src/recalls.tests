@@ -1,8 +1,9 @@
-import test_tabs { css }
+import test_tabs { becomes_true, css, wait }
 import server/scenarios
 import ./account { joined }
 import ./hospital { hospital }
 import ./main { play }
+import ./transfers
 
 with scenarios, test_tabs
 
@@ -27,5 +28,41 @@ test "a recall that can't be shown says why" {
     expect site.oak.nurse.open_tab("/recalls/nothing").is_visible("There's no such recall.")
     stranger = joined("mal").open_tab("/recalls/{site.gloves}")
     expect stranger.is_visible("Ask the storeroom to put you on a ward first.")
+  })
+}
+
+test "the storeroom sees where the unexplained units were last known to be" {
+  play(() => {
+    site = hospital()
+    site.elm.nurse.send(Server.transfers.answer(site.pass(site.oak, site.elm, 6), 6))
+    site.ash.nurse.send(Server.transfers.answer(site.pass(site.oak, site.ash, 5), 1, "One box"))
+    site.oak.nurse.send(Server.transfers.withdraw(site.pass(site.oak, site.ash, 1)))
+    site.report(site.ash, :set_aside, 13)
+    wait(2h)
+    _ = site.pass(site.elm, site.ash, 2)
+
+    tab = site.keeper.open_tab("/recalls/{site.gloves}")
+    expect tab.texts(css(".trail h3")) == ["Oak", "Elm"]
+    expect tab.texts(css(".trail .headline")) == ["13", "6"]
+    expect tab.texts(css(".leads li")) == [
+      "Issued 20 units by the storeroom",
+      "Says it passed 5 to Ash, which denies getting 4: One box",
+      "Acknowledged 6 from Oak",
+      "Says it passed 2 to Ash, which hasn't answered",
+    ]
+    reports = tab.texts(css(".last-report"))
+    expect reports[0].contains(" 9:00") and reports[0].ends_with("by olga")
+    expect reports[1].contains(" 11:00") and reports[1].ends_with("by erin")
+  })
+}
+
+test "a silent ward is marked as such, until every box is accounted for" {
+  play(() => {
+    site = hospital()
+    tab = site.keeper.open_tab("/recalls/{site.gloves}")
+    expect tab.texts(css(".last-report")) == ["No report yet", "No report yet"]
+    site.report(site.oak, :used, 20)
+    site.report(site.ash, :set_aside, 12)
+    expect becomes_true(15s, () => tab.is_visible("Every box is accounted for."))
   })
 }

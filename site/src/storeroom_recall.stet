@@ -7,6 +7,7 @@ import ../../src/wards { Ward }
 import ./figures { Bar, Legend }
 import ./history_list { History }
 import ./storeroom_forms { AddWardButton, ReturnButton }
+import ./trail { Trail }
 import ./transfer_views { TransferList }
 
 pub view StoreroomRecall(recall: Details, all_wards: [Ward]) {
@@ -25,6 +26,7 @@ pub view StoreroomRecall(recall: Details, all_wards: [Ward]) {
     <Bar counts={@counts}/>
     <Legend counts={@counts}/>
   </div>
+  <Trail recall={recall}/>
   <section>
     <header>
       <h2>"Ward by ward"</h2>
@@ -62,8 +64,7 @@ view AccountTable(accounts: [Account], is_open: Bool) {
     column("counts.outstanding", "Outstanding", cell_class: "key-figure"),
     data_table.actions_column("Returns", width: 150),
   ]
-  live table =
-    data_table.table(@rows, row => row.ward_id, @columns, default_sort: "ward")
+  live table = data_table.table(@rows, row => row.ward_id, @columns, default_sort: "ward")
 
   <data_table.Table table={@table} label="Counts by ward">
     view cell(row, field) {
