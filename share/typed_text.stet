@@ -1,9 +1,12 @@
 // Tests and comparisons for the text that people type.
 import unicode
 
+// Unlike the prelude's, this knows the spaces that aren't ASCII.
+pub fn is_blank(text: Str) -> Bool { unicode.trim(text).is_empty() }
+
 // Whether there's something to read in `text`, and no more than `limit` characters.
 pub fn is_filled(text: Str, limit: Int) -> Bool {
-  not unicode.trim(text).is_empty() and text.char_count() <= limit
+  not is_blank(text) and text.char_count() <= limit
 }
 
 // Two names have the same key if they differ only in case or spacing.

@@ -83,8 +83,8 @@ fn set_up_ward(name: Str) -> Customer {
     people: [nurse],
     staff: [copy admin, copy clerk],  // They may see every ward's data.
     staff_only: [
-      "/_calls/people/*", "/_calls/notices/*", "/_calls/stores/*", "/_calls/wards/add",
-      "/_calls/wards/update",
+      "/_calls/people/*", "/_calls/notices/*", "/_calls/stores/*", "/_calls/closing/*",
+      "/_calls/wards/add", "/_calls/wards/update",
     ],
     refused: [(signed_out, "/_calls/account/me"), (clerk, only_for_admins)],
     leavers: [(leaver, admin.new_call(Server.people.set_disabled(leaver_id, true)))],

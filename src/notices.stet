@@ -1,5 +1,5 @@
-// How a storekeeper starts a recall.
-import calls
+// How a storekeeper starts a recall, and edits what the wards are told about it.
+import calls { Edit }
 import time
 import server/backend { Staff, Tx }
 import ../share/typed_text { name_key }
@@ -58,6 +58,28 @@ export mutation open(
   }
 
   id
+}
+
+export mutation amend(
+  _: Staff,
+  edit db: State,
+  edit tx: Tx,
+  id: Text,
+  change: Edit<Notice>,
+) -> Notice {
+  check_open(db, id)
+  saved = find(db, id)
+  notice = change.over(Notice(saved))
+  if notice == Notice(saved) { return notice }
+  check_batch_is_new(db, id, notice)
+  if notice.due != saved.due { check_deadline(notice.due, tx.now) }
+
+  Notice { product, batch, advice, due, is_urgent } = notice
+  db.recalls.put(id, Recall { ..saved, product, batch, advice, due, is_urgent })
+  is_renamed = (saved.product, saved.batch) != (product, batch)
+  note: Text = if is_renamed { "It was {saved.product}, batch {saved.batch}." } else { "" }
+  ledger.record(edit db, tx, id, storeroom, :amended, note)
+  notice
 }
 
 fn check_batch_is_new(db: State, id: Str, notice: Notice) {

@@ -1,7 +1,7 @@
 import test_tabs { becomes_true, css, wait }
 import server/scenarios { anonymous }
 import ../share/counts { Counts }
-import ./account { joined }
+import ./account { joined, signed_in }
 import ./hospital { Hospital, hospital }
 import ./main { play }
 import ./recalls
@@ -105,5 +105,28 @@ test "a recall turns overdue at midnight, but not for a ward that owes nothing" 
     expect oak.texts(css(".stats dd")) == ["25", "0", "2", "1"]
     expect elm.texts(css(".badge")) == ["Due Mar 1"]
     expect elm.texts(css(".stats dd")) == ["0", "0", "2", "0"]
+  })
+}
+
+test "a notice can be edited after its deadline, but not into another batch's" with test_tabs {
+  play(() => {
+    site = hospital()
+    due_today = Notice { ..masks, due: time.Date.parse("2027-03-01") }
+    id = site.keeper.send(Server.notices.open(due_today, [
+      Issue { ward_id: site.oak.id, units: 5 },
+    ]))
+    wait(72h)
+    tab = signed_in("admin").open_tab("/recalls/{id}")
+    tab.click("Edit notice")
+    tab.type("Product", "Gloves")
+    tab.type("Batch or lot number", "G-1")
+    tab.click("Save")
+    expect tab.has_text(css("dialog"), "This batch already has a recall.")
+    tab.type("Batch or lot number", "G-2")
+    tab.type("What's wrong, and what to do", "They tear.")
+    tab.click("Save")
+    expect tab.texts(css(".advice")) == ["They tear."] and tab.texts(css(".batch")) == ["G-2"]
+    expect tab.is_visible("Overdue since Mar 1")
+    expect tab.texts(css(".history .what"))[0] == "Notice edited"
   })
 }

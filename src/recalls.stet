@@ -53,7 +53,13 @@ export query open(user: User, db: State) -> List<Summary> {
     .map(row => summary(db, viewer, row.key(), row.value()))
 }
 
-fn summary(db: State, viewer: Viewer, id: Str, recall: Recall) -> Summary {
+export query closed(user: User, db: State) -> List<Summary> {
+  viewer = access.viewer(db, user)
+  ended = db.recalls.all().to_list().filter(((_, recall)) => recall.closed_at is not none)
+  ended.map(((id, recall)) => summary(db, viewer, id, recall))
+}
+
+pub fn summary(db: State, viewer: Viewer, id: Str, recall: Recall) -> Summary {
   by_ward = access.tallies(db, viewer, id).map(((_, tally)) => tally.counts())
   Summary {
     id,

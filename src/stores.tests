@@ -67,7 +67,7 @@ test "the storeroom's table has each ward's figures, and confirms a return" with
 
     expect tab.texts(css("tbody a")) == ["Ash", "Elm", "Oak"]
     expect table_rows(tab) == ["12 0 0 0 0 0 12", "0 3 0 0 0 0 3", "20 0 3 1 2 4 10"]
-    expect tab.texts(css(".headline")) == ["25 unexplained, of 32 units issued"]
+    expect tab.texts(css(".balance .headline")) == ["25 unexplained, of 32 units issued"]
     expect tab.attribute(css(".balance .bar"), "aria-label")
       == "1 used, 4 returned, 2 set aside, 25 outstanding"
     expect tab.texts(css(".history .what"))[0] == "Oak: 4 returned to the storeroom"

@@ -2,7 +2,7 @@
 import calls { Seen }
 import server/backend { Tx, User }
 import server/private_rows { Private }
-import ../share/typed_text { is_filled }
+import ../share/typed_text { is_blank }
 import ./access
 import ./checks
 import ./ledger
@@ -96,7 +96,7 @@ fn check_answer(terms: Terms, accepted: Int, note: Str) {
     )
   }
 
-  if accepted < terms.units and not is_filled(note, note.size) {
+  if accepted < terms.units and is_blank(note) {
     fail calls.invalid(
       "Say why the number is different, so that they know where to look.",
       field: "note",

@@ -37,7 +37,10 @@ pub view Shell(children: view()) in Layout {
     <header>
       <Brand/>
       <nav>
-        <NavLink href="/" section=""><Icon name={icons.siren}/>"Recalls"</NavLink>
+        <NavLink href="/" section=""><Icon name={icons.siren}/>"Open recalls"</NavLink>
+        if @me.is_storekeeper or @me.ward is not none {
+          <NavLink href="/closed" section="closed"><Icon name={icons.archive}/>"Closed"</NavLink>
+        }
         if @me.is_storekeeper {
           <NavLink href="/wards" section="wards"><Icon name={icons.bed}/>"Wards"</NavLink>
           <NavLink href="/people" section="people"><Icon name={icons.users}/>"People"</NavLink>

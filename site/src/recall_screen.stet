@@ -1,11 +1,11 @@
 // One recall. It has the same address for everyone, so that a link to it can be passed around.
-import icons { Icon }
 import locale
 import ../../src/account
 import ../../src/recalls { Summary }
 import ../../src/wards
 import ./badges { Badges }
 import ./layout { Shell }
+import ./recall_buttons { RecallButtons }
 import ./storeroom_recall { StoreroomRecall }
 import ./ward_recall { WardRecall }
 
@@ -15,8 +15,9 @@ view RecallScreen(id: Text) at "/recalls/{id}" in Shell {
   live all_wards = await Server.wards.list()
 
   <title>"{@recall.summary.notice.product}, batch {@recall.summary.notice.batch}"</title>
-  <a class="back" href="/"><Icon name={icons.arrow_left}/>"Open recalls"</a>
-  <Heading recall={@recall.summary}/>
+  <Heading recall={@recall.summary}>
+    if @me.is_storekeeper { <RecallButtons recall={@recall.summary}/> }
+  </Heading>
   if @me.is_storekeeper {
     <StoreroomRecall recall={@recall} all_wards={@all_wards}/>
   } else if @recall.accounts.first() is some(own) {

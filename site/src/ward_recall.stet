@@ -25,6 +25,8 @@ pub view WardRecall(recall: Details, standing: Standing, all_wards: [Ward]) {
       } else {
         <NothingToReport standing={standing}/>
       }
+    } else {
+      <p class="card empty">"This recall is closed. If you find any more, tell the storeroom."</p>
     }
   </div>
   <div class="columns">

@@ -1,0 +1,78 @@
+// The storekeeper's buttons for a recall as a whole.
+import calls
+import editing { Draft }
+import icons { Icon }
+import widgets/dialog
+import ../../src/closing
+import ../../src/notices
+import ../../src/recalls { Summary }
+import ./figures
+import ./form_parts { FormDialog, ReasonField }
+import ./new_recall_screen { NoticeFields }
+
+pub view RecallButtons(recall: Summary) {
+  live decision = calls.deciding_on(recall)
+  var is_editing = false
+  var is_closing = false
+
+  <div class="row tools">
+    if recall.closed_at is none {
+      <button class="ghost" on.click={@is_editing = true}>
+        <Icon name={icons.pencil}/>"Edit notice"
+      </button>
+      <button class.primary={recall.counts.is_settled()} on.click={@is_closing = true}>
+        "Close recall"
+      </button>
+    } else {
+      <button on.click={await Server.closing.reopen(@decision.seen)}>"Reopen"</button>
+    }
+  </div>
+  if @is_editing {
+    <NoticeEditor recall={recall} on.close={@is_editing = false}/>
+  }
+  if @is_closing {
+    <FormDialog
+      title="Close this recall?"
+      about={closing_warning(recall)}
+      accept="Close it"
+      on.close={@is_closing = false}
+      on.submit={
+        await Server.closing.close(@decision.seen, form)
+        @is_closing = false
+      }
+    >
+      if not recall.counts.is_settled() { <ReasonField/> }
+    </FormDialog>
+  }
+}
+
+fn closing_warning(recall: Summary) -> Text {
+  counts = recall.counts
+  if counts.is_settled() {
+    return "Every unit has been used or returned. You can reopen it later."
+  }
+
+  "It has {figures.units(counts.outstanding)} unexplained, and {counts.set_aside.with_commas()} set aside but not returned. They stay that way on the record, and wards can't report any more."
+}
+
+view NoticeEditor(recall: Summary, on.close) {
+  var draft = Draft.of(recall.notice)
+
+  <dialog.Dialog aria-label="Notice" on.close={on.close()}>
+    <form
+      edits={edit @draft}
+      key={recall.id}
+      on.submit={
+        await Server.notices.amend(recall.id, form)
+        on.close()
+      }
+    >
+      <h2>"Edit the notice"</h2>
+      <NoticeFields notice={edit @draft}/>
+      <footer>
+        <button type="button" on.click={on.close()}>"Cancel"</button>
+        <button class="primary">"Save"</button>
+      </footer>
+    </form>
+  </dialog.Dialog>
+}
