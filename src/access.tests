@@ -2,8 +2,10 @@ import calls { Edit, Seen }
 import server/access_test { Customer }
 import server/scenarios { TestClient, anonymous }
 import server/two_worlds
+import ../share/counts { Counts }
 import ./account { joined, signed_in }
-import ./hospital { staffed_ward }
+import ./closing
+import ./hospital { hospital, staffed_ward }
 import ./main { play }
 import ./notices { Issue, Notice }
 import ./people { invited }
@@ -21,13 +23,71 @@ test "each route keeps wards apart" with scenarios {
     :shared("/_calls/account/join"),
     :shared("/_calls/reset/*"),
     :shared("/_calls/wards/list"),
+    :shared_input("POST /_calls/account/change_password", "new_password"),  // Any text may be one.
+    // It lists every notice. The next test checks that it has no other ward's counts.
+    :shared_reply("POST /_calls/recalls/closed"),
   ])
 }
 
-// The test above lets a `:shared` route send anything. This one plays a scene twice, changing only
-// a secret, and fails if any route then sends an outsider something different. Copy it for each
-// thing that your app hides, such as a private title or a bid.
-test "only staff can tell what a member's email address is" with scenarios {
+// Each of these plays a scene twice, changing only a secret, and fails if any route then sends an
+// outsider something different.
+test "a ward can't tell what another has used, set aside or returned" with scenarios {
+  set_time_limit(5m)
+  is_closed = each(false, true)
+  two_worlds.run(play, worlds => {
+    site = hospital()
+    loan = site.pass(site.oak, site.ash, 4)
+    site.ash.nurse.send(Server.transfers.answer(loan, 4))
+    _ = worlds.secretly(
+      owner: site.oak.nurse,
+      outsiders: [copy site.ash.nurse, copy site.elm.nurse, anonymous()],
+      () => {
+        site.report(site.oak, :used, 7)
+        site.report(site.oak, :set_aside, 9)
+        site.keeper.post_call(Server.stores.confirm_return(site.seen(site.oak), 2))
+      },
+    )
+
+    // A refusal mustn't say whether a guess at the other ward's figures was right.
+    guess = Seen.of(Standing {
+      recall_id: site.gloves,
+      ward_id: site.oak.id,
+      counts: Counts { issued: 20, passed: 4, outstanding: 16 },
+    })
+
+    for call in [
+      Server.reports.add(guess, :used, 1),
+      Server.reports.take_back(guess, :used, 1, "A guess"),
+      Server.stores.confirm_return(guess, 1),
+      Server.stores.take_back_return(guess, 1, "A guess"),
+    ] {
+      expect site.ash.nurse.send(call) fails e and e.kind is :forbidden
+    }
+
+    expect site.elm.nurse.send(Server.transfers.withdraw(loan)) fails e and e.kind is :not_found
+    if is_closed {
+      summary = site.keeper.send(Server.recalls.one(site.gloves)).summary
+      site.keeper.send(Server.closing.close(Seen.of(summary), "{summary.counts.used} were used"))
+    }
+  })
+}
+
+test "a ward can't tell which way two others passed units, or how many" with scenarios {
+  set_time_limit(5m)
+  two_worlds.run(play, worlds => {
+    site = hospital()
+    (oak, ash) = (copy site.oak, copy site.ash)
+    (from_oak, from_ash) = (site.seen(oak), site.seen(ash))
+    _ = worlds.secretly_either(
+      owner: site.keeper,
+      outsiders: [copy site.elm.nurse, anonymous()],
+      () => oak.nurse.post_call(Server.transfers.pass(from_oak, ash.id, 9)),
+      () => ash.nurse.post_call(Server.transfers.pass(from_ash, oak.id, 2)),
+    )
+  })
+}
+
+test "only a storekeeper can tell what someone's email address is" with scenarios {
   set_time_limit(5m)
   two_worlds.run(play, worlds => {
     (admin, (bo, _)) = (signed_in("admin"), invited("bo"))
@@ -78,6 +138,7 @@ fn set_up_ward(name: Str) -> Customer {
   admin.send(Server.stores.confirm_return(standing_of(nurse, recall_id), 2))
   admin.send(Server.stores.take_back_return(standing_of(nurse, recall_id), 1, "miscounted"))
   borrow_and_lend(admin, name, nurse, ward_id, recall_id)
+  open_and_close(admin, ward_id, number)
 
   Customer {
     people: [nurse],
@@ -109,6 +170,15 @@ fn borrow_and_lend(admin: TestClient, name: Str, nurse: TestClient, ward_id: Str
 
   nurse.send(Server.transfers.withdraw(lent[0]))
   nurse.send(Server.transfers.answer(borrowed[0], 1))
+}
+
+fn open_and_close(admin: TestClient, ward_id: Str, number: Int) {
+  issues = [
+    Issue { ward_id, units: 3 },
+    Issue { ward_id: add_ward(admin, "Clinic {number}"), units: 2 },
+  ]
+  id = admin.send(Server.notices.open(Notice { product: "Masks", batch: "M-{number}" }, issues))
+  admin.send(Server.closing.close(Seen.of(admin.send(Server.recalls.one(id)).summary), "A drill"))
 }
 
 fn standing_of(nurse: TestClient, recall_id: Str) -> Seen<Standing> {
