@@ -2,8 +2,9 @@
 import server/private_rows { Private }
 import server/saved_state { Tx }
 import ./rows { Entry, Event, Holding, Movement, Note }
+import ./rules
 import ./state { State }
-import ./tally { Tally }
+import ./tally { Tally, Units }
 
 // Changes a ward's tally. It reads that whoever is asking, since acknowledging a transfer changes
 // the sender's, and so it returns nothing and refuses nothing. Check first that the move is
@@ -12,6 +13,19 @@ pub fn post(edit db: State, tx: Tx, recall_id: Str, ward_id: Str, movement: Move
   tally = tally_of(db, recall_id, ward_id).after(movement.move, movement.units)
   db.holdings.put((recall_id, ward_id), Holding { recall_id, tally: Private(ward_id, tally) })
   record(edit db, tx, recall_id, ward_id, :moved(movement), note)
+}
+
+// `issues` has each ward's id and units. The claims carry the store's rules through the loop.
+pub fn post_issues(edit db: State, tx: Tx, recall_id: Str, issues: [(Text, Units)]) {
+  claim rules.only_issues(old db, db, recall_id) and rules.only_appends(old db, db, tx)
+  claim identical(db, State { ..old db, holdings: db.holdings, history: db.history })
+
+  for (ward_id, units) in issues {
+    invariant rules.only_issues(old db, db, recall_id)
+    invariant rules.only_appends(old db, db, tx)
+
+    post(edit db, tx, recall_id, ward_id, Movement { move: :issued, units }, "")
+  }
 }
 
 pub fn record(edit db: State, tx: Tx, recall_id: Str, owner: Str, event: Event, note: Note) {

@@ -4,8 +4,6 @@ import server/scenarios
 import ../share/counts { Counts }
 import ./hospital { Hospital, TestWard, hospital }
 import ./main { play }
-import ./recalls
-import ./reports
 import ./stores
 import ./transfers
 

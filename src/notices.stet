@@ -4,7 +4,7 @@ import time
 import server/backend { Staff, Tx }
 import ../share/typed_text { name_key }
 import ./ledger
-import ./rows { Advice, Batch, Movement, Product, Recall, storeroom }
+import ./rows { Advice, Batch, Product, Recall, storeroom }
 import ./state { State }
 import ./tally { Units, UnitsOrZero }
 import ./wards
@@ -47,16 +47,12 @@ export mutation open(
   id = tx.new_id()
   check_batch_is_new(db, id, notice)
   check_deadline(notice.due, tx.now)
-  check_issues(db, issues)
+  filled_in = checked_issues(db, issues)
 
   Notice { product, batch, advice, due, is_urgent } = notice
   db.recalls.insert(id, Recall { product, batch, advice, due, is_urgent, opened_at: tx.now })
   ledger.record(edit db, tx, id, storeroom, :opened, "")
-  for issue in issues {
-    units = Units.of(issue.units else 0) else continue
-    ledger.post(edit db, tx, id, issue.ward_id, Movement { move: :issued, units }, "")
-  }
-
+  ledger.post_issues(edit db, tx, id, filled_in)
   id
 }
 
@@ -99,14 +95,18 @@ fn check_deadline(due: time.Date?, now: Moment) {
   }
 }
 
-fn check_issues(db: State, issues: [Issue]) {
-  if issues.all(issue => (issue.units else 0) == 0) {
-    fail calls.invalid("Enter how many units went to at least one ward.")
-  }
-
-  var listed = Set<Text>()
+// Returns each ward's id and units, leaving out the wards that got none.
+fn checked_issues(db: State, issues: [Issue]) -> List<(Text, Units)> {
+  var listed = Set<Text>(), filled_in = List<(Text, Units)>()
   for issue in issues {
     ward = wards.find(db, issue.ward_id)
     if not listed.add(ward.id) { fail calls.invalid("{ward.details.name} is listed twice.") }
+    if Units.of(issue.units else 0) is some(units) { filled_in.push((ward.id, units)) }
   }
+
+  if filled_in.is_empty() {
+    fail calls.invalid("Enter how many units went to at least one ward.")
+  }
+
+  filled_in
 }

@@ -88,14 +88,21 @@ pub fn history_only_grows(before: State, after: State, tx: Tx) -> Bool {
 
 // A ward may count more units than it was issued, or fewer, but over a recall that comes to zero.
 pub fn units_are_counted_once(before: State, after: State) -> Bool {
-  after.holdings.totals_match(
-    before.holdings,
-    key: holding => holding.recall_id,
-    amount: holding => tally_in(holding).counted() - tally_in(holding).issued,
-    totals: after.recalls,
-    totals_before: before.recalls,
-    total: _ => 0,
-  )
+  // The sum can't have changed if none of its terms has, which a proof can follow through a loop.
+  no_term_changed = after.holdings.all_changes(before.holdings, (_, old_row, new_row) => {
+    (was, now) = (tally_in(old_row), tally_in(new_row))
+    now.counted() - now.issued == was.counted() - was.issued
+  })
+
+  no_term_changed
+    or after.holdings.totals_match(
+      before.holdings,
+      key: holding => holding.recall_id,
+      amount: holding => surplus_in(holding),
+      totals: after.recalls,
+      totals_before: before.recalls,
+      total: _ => 0,
+    )
 }
 
 // What a ward has offered, passed and received is exactly what its transfers add up to.
@@ -106,7 +113,7 @@ pub fn tallies_follow_transfers(before: State, after: State) -> Bool {
     amount: transfer => waiting_in(transfer),
     totals: after.holdings,
     totals_before: before.holdings,
-    total: holding => tally_in(holding).offered,
+    total: holding => offered_in(holding),
   )
   departures_match = after.transfers.totals_match(
     before.transfers,
@@ -114,7 +121,7 @@ pub fn tallies_follow_transfers(before: State, after: State) -> Bool {
     amount: transfer => accepted_in(transfer),
     totals: after.holdings,
     totals_before: before.holdings,
-    total: holding => tally_in(holding).passed,
+    total: holding => passed_in(holding),
   )
   arrivals_match = after.transfers.totals_match(
     before.transfers,
@@ -122,7 +129,7 @@ pub fn tallies_follow_transfers(before: State, after: State) -> Bool {
     amount: transfer => accepted_in(transfer),
     totals: after.holdings,
     totals_before: before.holdings,
-    total: holding => tally_in(holding).received,
+    total: holding => received_in(holding),
   )
 
   offers_match and departures_match and arrivals_match
@@ -149,10 +156,55 @@ fn tally_in(row: Holding?) -> Tally {
   inside(holding.tally) else Tally {}
 }
 
+// These take no optional, since a proof can't follow a total through `tally_in`.
+fn surplus_in(holding: Holding) -> Int {
+  tally = inside(holding.tally) else return 0
+  tally.counted() - tally.issued
+}
+
+fn offered_in(holding: Holding) -> Int { (inside(holding.tally) else return 0).offered }
+fn passed_in(holding: Holding) -> Int { (inside(holding.tally) else return 0).passed }
+fn received_in(holding: Holding) -> Int { (inside(holding.tally) else return 0).received }
+
 fn waiting_in(transfer: Transfer) -> Int {
   if inside(transfer.terms) is some(terms) and terms.status is :waiting { terms.units } else { 0 }
 }
 
 fn accepted_in(transfer: Transfer) -> Int {
   if inside(transfer.terms)?.status is some(:answered(answer)) { answer.accepted } else { 0 }
+}
+
+// ## For proofs
+
+// Whether the holdings differ only in what this recall issued, with a line of history for each.
+pub spec fn only_issues(before: State, after: State, recall_id: Str) -> Bool {
+  after.holdings.has_same_origin(before.holdings) and every key: (Text, Text) {
+    identical(after.holdings.row(key), before.holdings.row(key))
+      or (key.0 == recall_id
+        and after.holdings.row(key) is some(holding)
+        and holding.recall_id == recall_id
+        and holding.tally.owner == key.1
+        and same_but_for_issue(tally_in(before.holdings.row(key)), tally_in(holding))
+        and after.history.count_in(:under(key)) > before.history.count_in(:under(key)))
+  }
+}
+
+// Whether the history differs only by new lines, in the name of whoever made the change.
+pub spec fn only_appends(before: State, after: State, tx: Tx) -> Bool {
+  after.history.has_same_origin(before.history)
+    and every key: (Text, Text) {
+      after.history.count_in(:under(key)) >= before.history.count_in(:under(key))
+    }
+    and every key: (Text, Text, Int) {
+      identical(after.history.row(key), before.history.row(key))
+        or (before.history.row(key) is none
+          and after.history.row(key) is some(stored)
+          and stored.owner == key.1
+          and inside(stored)?.author_id == tx.user_id)
+    }
+}
+
+spec fn same_but_for_issue(a: Tally, b: Tally) -> Bool {
+  (a.received, a.passed, a.used, a.set_aside, a.returned, a.offered)
+    == (b.received, b.passed, b.used, b.set_aside, b.returned, b.offered)
 }
