@@ -5,9 +5,16 @@
 
 .doorway { padding-block-start: 10vh }
 .doorway > .brand { display: flex; gap: 0.5rem; align-items: center; justify-content: center; font-size: 1.25rem; font-weight: 650; text-decoration: none }
-.whoami { display: flex; gap: 0.5rem; align-items: center; color: inherit; text-decoration: none }
+.doorway > .brand > svg { width: 2rem; height: 2rem }
+.whoami { display: flex; gap: 0.5rem; align-items: center; color: inherit; line-height: 1.2; text-decoration: none }
+main .alert { max-width: none }
+form.card { align-content: start }
+dialog { text-align: start; white-space: normal }
+.list small { white-space: normal }
+.side-form { align-self: start }
 .short-form { max-width: 28rem }
 .inline-form { display: grid; grid-template-columns: 1fr auto; align-items: end }
+.inline-form > button { align-self: end }
 .two-lines > small { display: block; color: var(--muted-foreground); font-weight: normal }
 
 .sign-in { width: 100%; max-width: 24rem; margin-inline: auto }
@@ -54,6 +61,7 @@ fieldset[name=code] { display: contents }
 .headline > b { display: block; color: var(--outstanding); font-size: 2.5rem; line-height: 1.1; font-variant-numeric: tabular-nums }
 .headline.is-clear > b { color: var(--returned) }
 
+.stats { margin-block: 1.5rem }
 .recall-cards { display: grid; gap: 0.75rem; padding: 0; list-style: none }
 .recall-card { --gap: 0.75rem; position: relative; display: grid; grid-template-columns: minmax(0, 1fr) 11rem; gap: 1rem; align-items: center; margin: 0 }
 .recall-card:hover { border-color: var(--primary) }
@@ -62,6 +70,7 @@ fieldset[name=code] { display: contents }
 .recall-card h2 a::after { content: ""; position: absolute; inset: 0 }
 .recall-card > .headline { text-align: end }
 
+hgroup > .title-row { margin-top: 0.5rem }
 .back { display: inline-flex; gap: 0.375rem; align-items: center; font-size: 0.875rem; text-decoration: none }
 .advice { white-space: pre-line; overflow-wrap: anywhere }
 .balance > .headline { font-size: 1rem }
@@ -84,7 +93,9 @@ q { font-style: italic; overflow-wrap: anywhere }
 .what { margin: 0 }
 .inbox { --gap: 0.25rem; border-color: var(--doubt); background: color-mix(in srgb, var(--doubt) 8%, var(--card)) }
 .inbox > h2 { display: flex; gap: 0.5rem; align-items: center }
-.inbox li > div { flex-basis: 18rem }
+.inbox li > div, .transfers li > div { flex-basis: 16rem }
+.inbox li:last-child { padding-bottom: 0 }
+.transfers > li { flex-wrap: wrap }
 
 .trail { display: grid; grid-template-columns: repeat(auto-fill, minmax(min(100%, 19rem), 1fr)); gap: 0.75rem; padding: 0; list-style: none }
 .trail > li { --gap: 0.625rem; margin: 0; align-content: start }
@@ -97,8 +108,10 @@ q { font-style: italic; overflow-wrap: anywhere }
 
 .key-figure { font-weight: 650 }
 
+.new-recall { max-width: none }
 .issue-lines { display: grid; gap: 0.5rem }
-.issue-lines label { grid-template-columns: 1fr 7rem; align-items: center }
+.issue-lines label { display: flex; gap: 1rem; align-items: center; justify-content: space-between }
+.issue-lines input { flex: none; width: 7rem }
 .issue-lines input, .issue-lines + output { text-align: end }
 .issue-lines + output { font-weight: 600 }
 

@@ -30,7 +30,8 @@ pub fn lines(db: State, viewer: Viewer, recall_id: Str) -> List<Line> {
     })
   }
 
-  found.sort_by(line => line.at)
+  // A recall is opened in the same instant as its first units are issued.
+  found.sort_by(line => (line.at, line.event is not :opened))
   found.reversed()
 }
 

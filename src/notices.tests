@@ -5,6 +5,7 @@ import ./account { joined, signed_in }
 import ./hospital { Hospital, hospital }
 import ./main { play }
 import ./recalls
+import ./wards { add_ward }
 
 with scenarios
 
@@ -81,6 +82,7 @@ test "a storekeeper opens a recall, and it appears on a ward's screen" with test
     expect tab.has_text(css(".field-error"), "This batch already has a recall.")
     tab.type("Product", "Masks")
     tab.click("Open recall")
+    expect tab.texts(css("h1")) == ["Masks"]
 
     tab.visit("/")
     expect tab.texts(css(".headline"))
@@ -128,5 +130,20 @@ test "a notice can be edited after its deadline, but not into another batch's" w
     expect tab.texts(css(".advice")) == ["They tear."] and tab.texts(css(".batch")) == ["G-2"]
     expect tab.is_visible("Overdue since Mar 1")
     expect tab.texts(css(".history .what"))[0] == "Notice edited"
+  })
+}
+
+test "a number stays with its ward if another is added while it's being typed" with test_tabs {
+  play(() => {
+    site = hospital()
+    tab = site.keeper.open_tab("/new-recall")
+    tab.type("Product", "Masks")
+    tab.type("Batch or lot number", "M-1")
+    tab.type("Elm", "7")
+    _ = add_ward(site.keeper, "Birch")
+    expect becomes_true(15s, () => tab.is_visible("Birch"))
+    expect (tab.value("Birch"), tab.value("Elm")) == ("", "7") and tab.is_visible("7 units in all")
+    tab.click("Open recall")
+    expect tab.texts(css(".trail h3")) == ["Elm"]
   })
 }

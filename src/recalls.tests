@@ -40,6 +40,7 @@ test "the storeroom sees where the unexplained units were last known to be" {
     site.report(site.ash, :set_aside, 13)
     wait(2h)
     _ = site.pass(site.elm, site.ash, 2)
+    wait(5m)
 
     tab = site.keeper.open_tab("/recalls/{site.gloves}")
     expect tab.texts(css(".trail h3")) == ["Oak", "Elm"]
@@ -50,9 +51,8 @@ test "the storeroom sees where the unexplained units were last known to be" {
       "Acknowledged 6 from Oak",
       "Says it passed 2 to Ash, which hasn't answered",
     ]
-    reports = tab.texts(css(".last-report"))
-    expect reports[0].contains(" 9:00") and reports[0].ends_with("by olga")
-    expect reports[1].contains(" 11:00") and reports[1].ends_with("by erin")
+    expect tab.texts(css(".last-report"))
+      == ["olga reported 2 hours ago", "erin reported 5 minutes ago"]
   })
 }
 

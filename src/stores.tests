@@ -71,6 +71,8 @@ test "the storeroom's table has each ward's figures, and confirms a return" with
     expect tab.attribute(css(".balance .bar"), "aria-label")
       == "1 used, 4 returned, 2 set aside, 25 outstanding"
     expect tab.texts(css(".history .what"))[0] == "Oak: 4 returned to the storeroom"
+    tab.click("Show all 9")
+    expect tab.texts(css(".history .what"))[8] == "Recall opened"
   })
 }
 

@@ -3,7 +3,7 @@
 import calls { CallError }
 import site
 import ./closed_screen
-import ./layout { Doorway }
+import ./layout { Branded, Doorway }
 import ./account_screen
 import ./home_screen
 import ./new_recall_screen
@@ -14,7 +14,6 @@ import ./sign_in { SignInForm }
 import ./ward_detail_screen
 import ./wards_screen
 
-// The page's settings, which an ordinary app leaves as they are.
 const config = site.Config {}
 
 // This takes a screen's place if there's no such address, or if a query that the screen awaits is
@@ -22,9 +21,12 @@ const config = site.Config {}
 view ErrorPage(error: CallError) at else in Doorway {
   // If a session has just ended, the layout is already offering a sign-in.
   if error.kind is :signed_out and not Server.session_ended {
-    <SignInForm/>
+    // The Shell has been refused too, so this has no frame but its own.
+    <Branded><SignInForm/></Branded>
   } else {
-    <h1>{error.message}</h1>
-    <a href="/">"Go to the recalls"</a>
+    <div class="empty">
+      <h1>{error.message}</h1>
+      <a class="button" href="/">"Go to the open recalls"</a>
+    </div>
   }
 }

@@ -20,7 +20,9 @@ view Layout(children: view()) {
 }
 
 // Goes around the screens that need no account.
-pub view Doorway(children: view()) in Layout {
+pub view Doorway(children: view()) in Layout { <Branded>children()</Branded> }
+
+pub view Branded(children: view()) {
   <main class="flow narrow doorway">
     <Brand/>
     children()
@@ -49,13 +51,20 @@ pub view Shell(children: view()) in Layout {
       <div class="row">
         <a class="whoami" href="/account" aria-label="Your account">
           <Avatar name={@me.name}/>
-          <span class="wide-only">{@me.name}</span>
+          <span class="wide-only two-lines">
+            {@me.name}
+            <small>{workplace(@me)}</small>
+          </span>
         </a>
         <button class="ghost small" on.click={Server.sign_out("/")}>"Sign out"</button>
       </div>
     </header>
     <main class="flow">children()</main>
   </div>
+}
+
+fn workplace(me: account.Me) -> Text {
+  if me.is_storekeeper { "Storeroom" } else { me.ward?.details.name else "" }
 }
 
 view Brand() {

@@ -33,12 +33,13 @@ view NewRecallForm(all_wards: [Ward]) {
   var notice = Draft<Notice>.blank()
 
   <form
+    class="new-recall"
     edits={edit @notice}
     key={1}
     on.submit={
-      _ = await Server.notices.open(form)
+      id = await Server.notices.open(form)
       form.reset()
-      router.push("/")
+      router.push("/recalls/{id}")
     }
   >
     <div class="columns">
@@ -75,7 +76,9 @@ view IssueFields(all_wards: [Ward]) {
   <div class="card stack">
     <h2>"Units issued to each ward"</h2>
     <div class="issue-lines">
-      for i, ward in wards_screen.by_name(all_wards) {
+      for ward in wards_screen.by_name(all_wards) {
+        // Wards come oldest first, so a field keeps its name when another ward is added.
+        i = all_wards.find(ward) else continue
         <div>
           <input type="hidden" name="issues[{i}].ward_id" value={ward.id}/>
           <label>

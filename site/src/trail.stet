@@ -1,6 +1,6 @@
 // Where a recall's unexplained units were last known to be, and what's known of how they got there.
 import icons { Icon }
-import locale
+import widgets/relative_time { RelativeTime }
 import ../../src/handovers { Handover }
 import ../../src/history { Line }
 import ../../src/recalls { Account, Details }
@@ -33,7 +33,8 @@ view Holder(recall: Details, account: Account) {
         <h3><a href="/recalls/{recall.summary.id}/wards/{@ward.id}">{@ward.details.name}</a></h3>
         <small class="last-report">
           if @last_report is some(line) {
-            "Last report {locale.date_time(line.at)}, by {line.author}"
+            "{line.author} reported "
+            <RelativeTime at={line.at} is_past={true}/>
           } else {
             "No report yet"
           }

@@ -48,7 +48,7 @@ view WardRow(ward: Ward, may_edit: Bool) {
 
 view NewWardForm() {
   <form
-    class="card"
+    class="card side-form"
     on.submit={
       _ = await Server.wards.add(form)
       form.reset()
