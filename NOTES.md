@@ -35,4 +35,6 @@ The brief is silent on these. Each has the answer that the app gives today.
 - A product's batch has only one recall, and no two wards have the same name. Case and spacing don't make a difference.
 - A deadline can't be set in the past. One that has passed marks the recall as overdue, and stops nothing.
 - A storekeeper is never on a ward. Someone who is made one leaves theirs.
+- Someone whose account is disabled leaves their ward too.
+- A ward's staff are mailed when it's issued units of a recalled batch, and when it has a transfer to answer. The mail has no counts.
 - One entry is for at most 1,000,000 units.

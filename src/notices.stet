@@ -7,6 +7,7 @@ import ./ledger
 import ./rows { Advice, Batch, Product, Recall, storeroom }
 import ./state { State }
 import ./tally { Units, UnitsOrZero }
+import ./ward_mail
 import ./wards
 
 // What every ward is told about a recall.
@@ -53,6 +54,7 @@ export mutation open(
   db.recalls.insert(id, Recall { product, batch, advice, due, is_urgent, opened_at: tx.now })
   ledger.record(edit db, tx, id, storeroom, :opened, "")
   ledger.post_issues(edit db, tx, id, filled_in)
+  for (ward_id, _) in filled_in { ward_mail.tell_ward(db, edit tx, id, ward_id, :issued) }
   id
 }
 

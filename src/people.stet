@@ -101,6 +101,7 @@ export mutation place(
   change: Edit<Text?>,
 ) -> Text? {
   member = tx.members.get(id) else fail calls.not_found("That account has been removed.")
+  if member.disabled { fail calls.invalid("Enable their account first.") }
   ward_id = change.over(db.postings.get(id))
   set_ward(edit db, id, member.role, ward_id)
   ward_id
@@ -114,16 +115,18 @@ fn set_ward(edit db: State, user_id: Str, rank: Int, ward_id: Text?) {
   db.postings.put(user_id, wards.find(db, id).id)
 }
 
-// For someone who has left. They're signed out and can't sign in, and their rows stay.
+// For someone who has left. They're signed out and taken off their ward, and what they recorded
+// stays.
 export mutation set_disabled(
   staff: Staff,
-  edit _db: State,
+  edit db: State,
   edit tx: Tx,
   id: Text,
   is_disabled: Bool,
 ) {
   if is_disabled {
     members.disable(edit tx, id, members.as_staff(staff), database)
+    db.postings.remove(id)
   } else {
     members.enable(edit tx, id, members.as_staff(staff), database)
   }

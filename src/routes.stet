@@ -13,9 +13,9 @@ import ./reset
 import ./state { database }
 import ./stores
 import ./transfers
+import ./ward_mail
 import ./wards
 
-// To keep one user from filling the server, add `calls_per_tenant` (`stet doc OVERLOAD`).
 pub fn config() -> http.Config {
   http.Config {
     logged_params: ["id"],  // The log shows each mutation's id, so it mustn't be a secret.
@@ -38,6 +38,7 @@ pub fn add(edit router: backend.Router) {
   backend.add_sign_out(edit router, database)
   router.background(() => account_mail.send_codes(database))
   router.background(() => account_mail.send_links(database))
+  router.background(() => ward_mail.send_letters())
 }
 
 // Says who sent each request.

@@ -21,6 +21,13 @@ pub WardIndexes is store.Indexes<Text, Ward> {
   fn add_keys(edit self, _id: Text, ward: Ward) { @name.add_unique(name_key(ward.name)) }
 }
 
+// A posting is the id of the ward that someone works on.
+pub data PostingIndexes { ward: store.Index<Text> }
+
+pub PostingIndexes is store.Indexes<Text, Text> {
+  fn add_keys(edit self, _user_id: Text, ward_id: Text) { @ward.add(ward_id) }
+}
+
 // ## Recalls
 
 pub type Product = Text where is_filled(it, 100), "Name the product, in up to 100 characters."

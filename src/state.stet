@@ -6,15 +6,16 @@ import server/saved_state
 import server/store
 import ./roles { Role }
 import ./rows {
-  Entry, Holding, Recall, RecallIndexes, Transfer, TransferIndexes, UserName, Ward, WardIndexes,
+  Entry, Holding, PostingIndexes, Recall, RecallIndexes, Transfer, TransferIndexes, UserName, Ward,
+  WardIndexes,
 }
 import ./rules
 
 pub type State {
   // By user id. These are shown to others, and email addresses aren't.
   pub names: store.Table<Text, UserName> = store.Table(),
-  pub wards: store.Table<Text, Ward, store.InMemory, WardIndexes> = store.Table(),  // by id
-  pub postings: store.Table<Text, Text> = store.Table(),  // each person's ward id, by user id
+  pub wards: store.Table<Text, Ward, store.InMemory, WardIndexes> = store.Table(),        // by id
+  pub postings: store.Table<Text, Text, store.InMemory, PostingIndexes> = store.Table(),  // by user
   pub recalls: store.Table<Text, Recall, store.InMemory, RecallIndexes> = store.Table(),  // by id
 
   // Each of these rows is private to a ward, and access.stet says who may look inside.

@@ -9,6 +9,7 @@ import ./recalls { Standing }
 import ./rows { Movement, Note, Reason }
 import ./state { State }
 import ./tally { Move, Units, UnitsOrZero }
+import ./ward_mail
 import ./wards
 
 // For a ward that was left out when the recall was opened.
@@ -27,6 +28,7 @@ export mutation add_ward(
   }
 
   ledger.post(edit db, tx, recall_id, ward.id, Movement { move: :issued, units }, "")
+  ward_mail.tell_ward(db, edit tx, recall_id, ward.id, :issued)
 }
 
 // `units` is how many the ward really was issued.
@@ -43,6 +45,9 @@ export mutation correct_issue(
   size = Units.of(difference.abs())
     else fail calls.invalid("That's the number that it has already.", field: "units")
   save(edit db, tx, staff, seen, Movement { move, units: size }, reason)
+  if move is :issued {
+    ward_mail.tell_ward(db, edit tx, seen.value.recall_id, seen.value.ward_id, :issued)
+  }
 }
 
 export mutation confirm_return(

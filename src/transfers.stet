@@ -11,6 +11,7 @@ import ./recalls { Standing }
 import ./rows { Answer, Movement, Note, Status, Terms, Transfer }
 import ./state { State }
 import ./tally { Move, Units, UnitsOrZero }
+import ./ward_mail
 import ./wards
 
 // Returns the transfer's id.
@@ -36,6 +37,7 @@ export mutation pass(
   transfer = Transfer { recall_id, from_id, to_id, terms: Private(from_id, terms) }
   post_for_sender(edit db, tx, transfer, :offered, units, note)
   db.transfers.insert(id, transfer)
+  ward_mail.tell_ward(db, edit tx, recall_id, to_id, :passed)
   id
 }
 

@@ -59,7 +59,7 @@ pub view PersonDialog(person: Person, all_wards: [Ward], is_admin: Bool, on.clos
         <h2>{person.name}</h2>
         <p>"{person.email} · {role_title(person.role)}"</p>
       </hgroup>
-      if person.role is :ward_staff {
+      if person.role is :ward_staff and not person.is_disabled {
         <PlacementForm person={person} all_wards={all_wards} on.save={on.close()}/>
       }
       <AccountButtons person={person} is_admin={is_admin}/>
