@@ -3,6 +3,7 @@ import server/scenarios
 import ./account { joined }
 import ./hospital { hospital }
 import ./main { play }
+import ./people { id_of }
 import ./transfers
 
 with scenarios, test_tabs
@@ -64,5 +65,14 @@ test "a silent ward is marked as such, until every box is accounted for" {
     site.report(site.oak, :used, 20)
     site.report(site.ash, :set_aside, 12)
     expect becomes_true(15s, () => tab.is_visible("Every box is accounted for."))
+  })
+}
+
+test "the storeroom is told when a ward has nobody to report for it" {
+  play(() => {
+    site = hospital()
+    site.keeper.send(Server.people.set_disabled(id_of(site.keeper, "adam"), true))
+    tab = site.keeper.open_tab("/recalls/{site.gloves}")
+    expect tab.texts(css(".last-report")) == ["No report yet", "Nobody is on this ward to report"]
   })
 }

@@ -2,21 +2,24 @@
 import calls { Edit }
 import server/backend { Staff, Tx, User }
 import ../share/typed_text { name_key }
+import ./access
 import ./rows { Phone, WardName }
 import ./state { State }
 
 pub data Details { name: WardName, phone: Phone = "" }
-pub data Ward { key id: Text, details: Details }
+pub data Ward { key id: Text, details: Details, has_staff: Bool }
 
 fn Details.new(saved: rows.Ward) -> Details { Details { name: saved.name, phone: saved.phone } }
 
 pub fn find(db: State, id: Str) -> Ward {
   saved = db.wards.get(id) else fail calls.not_found("There's no such ward.")
-  Ward { id, details: Details(saved) }
+  Ward { id, details: Details(saved), has_staff: db.postings.count_by(it => it.ward, id) > 0 }
 }
 
-export query list(_: User, db: State) -> List<Ward> {
-  db.wards.all().map(row => Ward { id: row.key(), details: Details(row.value()) })
+// Gives the oldest first. Someone who isn't on a ward gets none.
+export query list(user: User, db: State) -> List<Ward> {
+  if access.find_viewer(db, user) is none { return [] }
+  db.wards.all().keys().map(id => find(db, id))
 }
 
 export mutation add(_: Staff, edit db: State, edit tx: Tx, details: Details) -> Text {

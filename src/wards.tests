@@ -28,12 +28,14 @@ test "a storekeeper adds wards and edits one, and no two have the same name" {
     tab.type("Ward's phone", "4412")
     tab.click("Save")
     expect tab.texts(css("main li > div")) == ["Ash", "OAK 4412"]
+    expect tab.texts(css(".badge")) == ["Nobody on it yet", "Nobody on it yet"]
   })
 }
 
-test "ward staff can't add a ward" {
+test "someone who has only just joined can't list the wards, or add one" {
   play(() => {
-    expect joined("ann").send(Server.wards.add(Details { name: "Oak" })) fails e
-      and e.kind is :forbidden
+    (_, ann) = (add_ward(signed_in("admin"), "Ash"), joined("ann"))
+    expect ann.send(Server.wards.list()).is_empty()
+    expect ann.send(Server.wards.add(Details { name: "Oak" })) fails e and e.kind is :forbidden
   })
 }

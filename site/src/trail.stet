@@ -35,8 +35,10 @@ view Holder(recall: Details, account: Account) {
           if @last_report is some(line) {
             "{line.author} reported "
             <RelativeTime at={line.at} is_past={true}/>
-          } else {
+          } else if @ward.has_staff {
             "No report yet"
+          } else {
+            <a class="danger" href="/people">"Nobody is on this ward to report"</a>
           }
         </small>
       </div>

@@ -37,6 +37,7 @@ view WardRow(ward: Ward, may_edit: Bool) {
 
   <li>
     <div>{ward.details.name} <small>{ward.details.phone}</small></div>
+    if not ward.has_staff { <span class="badge warning">"Nobody on it yet"</span> }
     if may_edit {
       <button class="small" aria-label="Edit {ward.details.name}" on.click={@is_editing = true}>
         "Edit"
