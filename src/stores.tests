@@ -105,6 +105,26 @@ test "a storekeeper adds a ward, and corrects an issue and a return" with test_t
   })
 }
 
+test "the spreadsheet has a line for each ward, and their total" with test_tabs {
+  play(() => {
+    site = hospital()
+    site.report(site.oak, :used, 1)
+    site.report(site.oak, :set_aside, 6)
+    site.keeper.send(Server.stores.confirm_return(site.seen(site.oak), 4))
+    site.ash.nurse.send(Server.transfers.answer(site.pass(site.oak, site.ash, 3), 3))
+    tab = site.keeper.open_tab("/recalls/{site.gloves}")
+    tab.click("Download")
+    file = copy tab.downloads()[0]
+    expect file.name == "Gloves, batch G-1.csv" and file.body.starts_with("\u{feff}")
+    expect file.text().replace(`"`, "").lines() == [
+      "Ward,Issued,Received,Passed on,Used,Set aside,Returned,Outstanding",
+      "Ash,12,3,0,0,0,0,15",
+      "Oak,20,0,3,1,2,4,10",
+      "All wards,32,3,3,1,2,4,25",
+    ]
+  })
+}
+
 // Each has what was issued, received, passed on, used, set aside, returned and outstanding.
 fn table_rows(tab: BrowserTab) -> List<Text> {
   tab.texts(css("tbody .figure")).chunks(7).map(row => row.join(" "))

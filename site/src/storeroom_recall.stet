@@ -1,11 +1,13 @@
 // A recall as the storeroom sees it.
 import fields
+import icons { Icon }
 import extra/data_table { column }
 import ../../share/counts { Counts }
 import ../../src/recalls { Account, Details }
 import ../../src/wards { Ward }
 import ./figures { Bar, Legend }
 import ./history_list { History }
+import ./spreadsheet
 import ./storeroom_forms { AddWardButton, ReturnButton }
 import ./trail { Trail }
 import ./transfer_views { TransferList }
@@ -30,6 +32,10 @@ pub view StoreroomRecall(recall: Details, all_wards: [Ward]) {
   <section>
     <header>
       <h2>"Ward by ward"</h2>
+      <button class="small ghost" on.click={spreadsheet.download(recall)}>
+        <Icon name={icons.download}/>
+        "Download"
+      </button>
       if @is_open {
         <AddWardButton recall_id={recall.summary.id} choices={@unissued}/>
       }
