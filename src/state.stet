@@ -4,6 +4,7 @@ import server/members
 import server/private_rows { Private }
 import server/saved_state
 import server/store
+import ./invariants
 import ./roles { Role }
 import ./rows {
   Entry, Holding, PostingIndexes, Recall, RecallIndexes, Transfer, TransferIndexes, UserName, Ward,
@@ -18,13 +19,10 @@ pub type State {
   pub postings: store.Table<Text, Text, store.InMemory, PostingIndexes> = store.Table(),  // by user
   pub recalls: store.Table<Text, Recall, store.InMemory, RecallIndexes> = store.Table(),  // by id
 
-  // Each of these rows is private to a ward, and access.stet says who may look inside.
-  // By recall and ward.
-  pub holdings: store.Table<(Text, Text), Holding> = store.Table(),
-  // By id.
+  // The counts and notes in these are private to a ward, and access.stet says who may read them.
+  pub holdings: store.Table<(Text, Text), Holding> = store.Table(),  // by recall and ward
+  pub history: store.Table<(Text, Text, Int), Private<Entry>> = store.Table(),  // and then by line
   pub transfers: store.Table<Text, Transfer, store.InMemory, TransferIndexes> = store.Table(),
-  // By recall, ward and line.
-  pub history: store.Table<(Text, Text, Int), Private<Entry>> = store.Table(),
 }
 
 pub State is store.Tables
@@ -81,6 +79,9 @@ pub State is saved_state.Stored {
     )
     proved require kept_closed
 
+    kept_recalls = tx.keeps_rule("a recall is never removed", rules.recalls_are_kept(before, after))
+    proved require kept_recalls
+
     kept_recorded = tx.keeps_rule(
       "every change to a count is in the history",
       rules.changes_are_recorded(before, after),
@@ -98,19 +99,19 @@ pub State is saved_state.Stored {
   fn invariants(before: State, after: State, edit checks: saved_state.Checks) {
     kept_count = checks.keeps_rule(
       "every issued unit is counted exactly once",
-      rules.units_are_counted_once(before, after),
+      invariants.units_are_counted_once(before, after),
     )
     proved require kept_count
 
     kept_transfers = checks.keeps_rule(
       "passed units stay with the sender until the receiver agrees",
-      rules.tallies_follow_transfers(before, after),
+      invariants.tallies_follow_transfers(before, after),
     )
     proved require kept_transfers
 
     kept_filing = checks.keeps_rule(
       "a ward's counts are kept under its own id",
-      rules.holdings_are_filed(before, after),
+      invariants.holdings_are_filed(before, after),
     )
     proved require kept_filing
   }

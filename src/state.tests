@@ -116,6 +116,10 @@ test "a closed recall's counts don't change" {
   expect broken.contains("a closed recall")
 }
 
+test "a recall is never removed" {
+  expect broken_by("sam", db => db.recalls.remove("gloves")).contains("never removed")
+}
+
 test "every change to a count is in the history" {
   holding = Holding {
     recall_id: "gloves",

@@ -1,0 +1,79 @@
+// The tests behind `State.invariants`, which say how the rows agree with one another.
+import ./rows { Holding, Transfer }
+import ./rules { inside, tally_in }
+import ./state { State }
+
+// A ward may count more units than it was issued, or fewer, but over a recall that comes to zero.
+pub fn units_are_counted_once(before: State, after: State) -> Bool {
+  // The sum can't have changed if none of its terms has, which a proof can follow through a loop.
+  no_term_changed = after.holdings.all_changes(before.holdings, (_, old_row, new_row) => {
+    (was, now) = (tally_in(old_row), tally_in(new_row))
+    now.counted() - now.issued == was.counted() - was.issued
+  })
+
+  no_term_changed
+    or after.holdings.totals_match(
+      before.holdings,
+      key: holding => holding.recall_id,
+      amount: holding => surplus_in(holding),
+      totals: after.recalls,
+      totals_before: before.recalls,
+      total: _ => 0,
+    )
+}
+
+// What a ward has offered, passed and received is exactly what its transfers add up to.
+pub fn tallies_follow_transfers(before: State, after: State) -> Bool {
+  offers_match = after.transfers.totals_match(
+    before.transfers,
+    key: transfer => (copy transfer.recall_id, copy transfer.from_id),
+    amount: transfer => waiting_in(transfer),
+    totals: after.holdings,
+    totals_before: before.holdings,
+    total: holding => offered_in(holding),
+  )
+  departures_match = after.transfers.totals_match(
+    before.transfers,
+    key: transfer => (copy transfer.recall_id, copy transfer.from_id),
+    amount: transfer => accepted_in(transfer),
+    totals: after.holdings,
+    totals_before: before.holdings,
+    total: holding => passed_in(holding),
+  )
+  arrivals_match = after.transfers.totals_match(
+    before.transfers,
+    key: transfer => (copy transfer.recall_id, copy transfer.to_id),
+    amount: transfer => accepted_in(transfer),
+    totals: after.holdings,
+    totals_before: before.holdings,
+    total: holding => received_in(holding),
+  )
+
+  offers_match and departures_match and arrivals_match
+}
+
+pub fn holdings_are_filed(before: State, after: State) -> Bool {
+  after.holdings.all_changes(before.holdings, ((recall_id, ward_id), _, new_row) => {
+    new_row is some(holding) and holding.recall_id == recall_id and holding.tally.owner == ward_id
+  })
+}
+
+// ## What each row adds to a total
+// These take no optional, since a proof can't follow a total through `tally_in`.
+
+fn surplus_in(holding: Holding) -> Int {
+  tally = inside(holding.tally) else return 0
+  tally.counted() - tally.issued
+}
+
+fn offered_in(holding: Holding) -> Int { (inside(holding.tally) else return 0).offered }
+fn passed_in(holding: Holding) -> Int { (inside(holding.tally) else return 0).passed }
+fn received_in(holding: Holding) -> Int { (inside(holding.tally) else return 0).received }
+
+fn waiting_in(transfer: Transfer) -> Int {
+  if inside(transfer.terms) is some(terms) and terms.status is :waiting { terms.units } else { 0 }
+}
+
+fn accepted_in(transfer: Transfer) -> Int {
+  if inside(transfer.terms)?.status is some(:answered(answer)) { answer.accepted } else { 0 }
+}
