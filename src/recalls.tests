@@ -1,8 +1,10 @@
 import test_tabs { becomes_true, css, wait }
+import time
 import server/scenarios
 import ./account { joined }
-import ./hospital { hospital }
+import ./hospital { Hospital, hospital, report_by_form }
 import ./main { play }
+import ./notices { Issue }
 import ./people { id_of }
 import ./transfers
 
@@ -74,5 +76,49 @@ test "the storeroom is told when a ward has nobody to report for it" {
     site.keeper.send(Server.people.set_disabled(id_of(site.keeper, "adam"), true))
     tab = site.keeper.open_tab("/recalls/{site.gloves}")
     expect tab.texts(css(".last-report")) == ["No report yet", "Nobody is on this ward to report"]
+  })
+}
+
+fn open_for_oak(
+  site: Hospital,
+  product: Str,
+  units: Int,
+  due: Str = "",
+  is_urgent: Bool = false,
+) -> Text {
+  notice = Notice { product, batch: "1", due: time.Date.parse(due), is_urgent }
+  site.keeper.send(Server.notices.open(notice, [Issue { ward_id: site.oak.id, units }]))
+}
+
+test "the first screen puts what's pressing first, and adds up every open recall" {
+  play(() => {
+    site = hospital()
+    _ = open_for_oak(site, "Sooner", 1, due: "2027-03-05")
+    _ = open_for_oak(site, "Urgent", 2, is_urgent: true)
+    _ = open_for_oak(site, "Later", 4, due: "2099-01-01")
+    _ = open_for_oak(site, "Undated", 8)
+    site.report(site.oak, :used, 15)
+    site.report(site.oak, :set_aside, 5)
+    oak = site.oak.nurse.open_tab("/")
+    expect oak.texts(css("li h2")) == ["Urgent", "Sooner", "Later", "Undated", "Gloves"]
+    expect oak.texts(css(".stats dd")) == ["15", "5", "5", "0"]
+
+    keeper = site.keeper.open_tab("/")
+    expect keeper.texts(css(".stats dd")) == ["27", "5", "5", "0"]
+    expect keeper.texts(css(".headline"))[4] == "12 outstanding on 1 ward"
+    expect keeper.texts(css(".legend b"))[16..] == ["15", "0", "5", "12"]
+  })
+}
+
+test "the largest issue is drawn as a bar, in proportion" {
+  play(() => {
+    site = hospital()
+    id = open_for_oak(site, "Swabs", 1_000_000)
+    tab = site.oak.nurse.open_tab("/recalls/{id}")
+    report_by_form(tab, "Used", 250_000)
+    expect tab.texts(css(".headline")) == ["750,000 of 1,000,000 still to account for"]
+    expect tab.count(css(".boxes")) == 0 and tab.count(css(".bar .pile")) == 2
+    expect tab.attribute(css(".bar .used"), "style")?.contains("250000") == true
+    expect tab.attribute(css(".bar .outstanding"), "style")?.contains("750000") == true
   })
 }
