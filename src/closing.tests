@@ -1,7 +1,9 @@
+import calls { Edit }
 import test_tabs { css }
 import server/scenarios
 import ./hospital { Hospital, hospital }
 import ./main { play }
+import ./notices { Notice }
 import ./stores
 import ./transfers
 import ./reports
@@ -48,8 +50,16 @@ test "nothing in a closed recall changes until it's reopened" {
       expect person.send(call) fails e and e.message.contains("This recall has been closed.")
     }
 
+    closed = seen_summary(site)
+    change = Edit.of(closed.value.notice, Notice { product: "Mittens", batch: "G-1" })
+    expect site.keeper.send(Server.notices.amend(site.gloves, change)) fails e
+      and e.message.contains("This recall has been closed.")
     expect site.elm.nurse.send(Server.handovers.to_answer()).is_empty()
-    site.keeper.send(Server.closing.reopen(seen_summary(site)))
+
+    expect site.oak.nurse.send(Server.closing.reopen(closed)) fails e and e.kind is :forbidden
+    site.keeper.send(Server.closing.reopen(closed))
+    expect site.keeper.send(Server.closing.reopen(closed)) fails e
+      and e.message == "This recall is already open."
     site.elm.nurse.send(Server.transfers.answer(loan, 5))
   })
 }

@@ -72,3 +72,37 @@ test "someone who acknowledges a transfer as it's withdrawn is told so" {
     expect site.counts_for(site.elm.nurse).outstanding == 0
   })
 }
+
+test "each ward is offered only its own side of a waiting transfer" {
+  play(() => {
+    site = hospital()
+    _ = site.pass(site.oak, site.ash, 5)
+    (oak, ash) = (site.oak.nurse.open_tab("/"), site.ash.nurse.open_tab("/recalls/{site.gloves}"))
+    expect oak.count(css(".inbox")) == 0 and ash.count(css(".inbox li")) == 1
+    oak.click("Gloves")
+    expect oak.texts(css(".transfers button")) == ["Withdraw"]
+    expect ash.texts(css(".transfers button")).is_empty()
+    expect oak.attribute("How many", "placeholder") == "Up to 15"
+
+    report_by_form(oak, "Used", 15)
+    expect oak.is_visible("Waiting for an answer") and not oak.is_visible("Record")
+  })
+}
+
+test "the storeroom's view of a ward has its transfers both ways, and what it really got" {
+  play(() => {
+    site = hospital()
+    site.ash.nurse.send(Server.transfers.answer(site.pass(site.oak, site.ash, 5), 3, "Three"))
+    site.ash.nurse.send(Server.transfers.answer(site.pass(site.oak, site.ash, 2), 0, "None"))
+    site.elm.nurse.send(Server.transfers.answer(site.pass(site.ash, site.elm, 1), 1))
+    _ = site.pass(site.oak, site.elm, 4)
+    tab = site.keeper.open_tab("/recalls/{site.gloves}")
+    expect tab.texts(css(".trail h3")) == ["Oak", "Ash", "Elm"]
+    expect tab.texts(css(".trail > li:nth-child(2) .leads li"))
+      == ["Issued 12 units by the storeroom", "Acknowledged 3 from Oak"]
+
+    tab.click(css(".trail a", text: "Ash"))
+    expect tab.texts(css(".transfers .what"))
+      == ["Ash → Elm: 1 unit", "Oak → Ash: 2 units", "Oak → Ash: 5 units"]
+  })
+}
