@@ -33,7 +33,8 @@ The brief is silent on these. Each has the answer that the app gives today.
 - What was issued to a ward can't be lowered past what the ward has already accounted for or passed on.
 - A count isn't saved if the ward's figures have changed since the person saw them, so two colleagues don't both report the same boxes.
 - A product's batch has only one recall, and no two wards have the same name. Case and spacing don't make a difference.
-- A deadline can't be set in the past. One that has passed marks the recall as overdue, and stops nothing.
+- A deadline can't be set to a day that's over in every time zone. One that has passed on the reader's device marks the recall as overdue, and stops nothing.
+- Closing a recall needs a reason unless every unit is used or returned, and only the storeroom can read it. A transfer that's still waiting stays with its sender, and can be answered if the recall is reopened.
 - A storekeeper is never on a ward. Someone who is made one leaves theirs.
 - Someone whose account is disabled leaves their ward too.
 - A ward's staff are mailed when it's issued units of a recalled batch, and when it has a transfer to answer. The mail has no counts.
