@@ -29,6 +29,7 @@ The brief is silent on these. Each has the answer that the app gives today.
 ## Other rules
 - Every ward sees every recall's notice, even if it was issued none, since it may have borrowed some.
 - A receiver may acknowledge fewer units than were passed, or none, and has to say why. The rest stay with the sender.
+- A ward that acknowledged units by mistake passes them back.
 - A correction needs a reason, and adds a line to the history.
 - What was issued to a ward can't be lowered past what the ward has already accounted for or passed on.
 - A count isn't saved if the ward's figures have changed since the person saw them, so two colleagues don't both report the same boxes.
