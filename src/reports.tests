@@ -69,10 +69,10 @@ test "nobody reports for a ward but the people who are on it now" {
 
 test "when three colleagues report the same boxes at once, they're counted once" {
   play(() => {
+    site = hospital()
+    nurses = ["ona", "oli", "ove"].map(name => invited(name, ward_id: site.oak.id).0)
+    reporting = Server.reports.add(site.seen(site.oak), :set_aside, 5)
     simulate(only: [], () => {
-      site = hospital()
-      nurses = ["ona", "oli", "ove"].map(name => invited(name, ward_id: site.oak.id).0)
-      reporting = Server.reports.add(site.seen(site.oak), :set_aside, 5)
       replies = tasks.map_index(nurses.size, i => nurses[i].post_call(reporting))
       expect replies.count(reply => reply.status() == 200) == 1
       expect site.counts_for(site.keeper).set_aside == 5

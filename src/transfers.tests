@@ -77,9 +77,9 @@ test "units are only passed to another ward that exists" {
 
 test "when a withdrawal and an acknowledgement cross, just one of them counts" {
   play(() => {
+    site = hospital()
+    id = site.pass(site.oak, site.elm, 5)
     simulate(only: [], () => {
-      site = hospital()
-      id = site.pass(site.oak, site.elm, 5)
       statuses = tasks.map_index(2, i => match i {
         0 => site.elm.nurse.post_call(Server.transfers.answer(id, 5)).status()
         else => site.oak.nurse.post_call(Server.transfers.withdraw(id)).status()
