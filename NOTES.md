@@ -14,6 +14,7 @@ The brief is silent on these. Each has the answer that the app gives today.
 - Passed units stay with the sender until the receiver agrees. Meanwhile the sender can't report them as anything else, or pass them again.
 - Only the sender can record or withdraw a transfer, and only the receiver can answer it. Once it's answered or withdrawn, it never changes.
 - Only a ward's own staff say what it has used or set aside.
+- A storekeeper is never on a ward, and nor is a disabled account. Someone who is made a storekeeper, or is disabled, leaves theirs.
 - Only a storekeeper says what was issued or returned, runs a recall, or decides who is on which ward.
 - A ward sees only its own counts and history, and the transfers that it took part in.
 - Every change to a count is written in the history, under the name of whoever made it. The history is never edited.
@@ -36,7 +37,5 @@ The brief is silent on these. Each has the answer that the app gives today.
 - A product's batch has only one recall, and no two wards have the same name. Case and spacing don't make a difference.
 - A deadline can't be set to a day that's over in every time zone. One that has passed on the reader's device marks the recall as overdue, and stops nothing.
 - Closing a recall needs a reason unless every unit is used or returned, and only the storeroom can read it. A transfer that's still waiting stays with its sender, and can be answered if the recall is reopened.
-- A storekeeper is never on a ward. Someone who is made one leaves theirs.
-- Someone whose account is disabled leaves their ward too.
 - A ward's staff are mailed when it's issued units of a recalled batch, and when it has a transfer to answer. The mail has no counts.
 - One entry is for at most 1,000,000 units.

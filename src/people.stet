@@ -71,22 +71,39 @@ data Invitation { name: UserName, email: Text, role: Role, ward_id: Text? }
 
 Invitation is backend.Change {
   fn save(self, staff: Staff, edit db: State, edit tx: Tx) {
+    claim if succeeds {
+      every members.set_role(_, user_id, rank, _, _) returned _ {
+        not (roles.runs_storeroom(rank) and db.postings.has(user_id))
+      }
+    }
+
     if @role is not :ward_staff { roles.check_at_least(staff.role, :admin) }
+    if @ward_id is not none { check_is_ward_staff(@role.rank()) }
     member = password_reset.invite(edit tx, @email, members.as_staff(staff), database)
     members.set_role(edit tx, member.id, @role.rank(), members.as_staff(staff), database)
     db.names.put(member.id, @name)
-    set_ward(edit db, member.id, @role.rank(), @ward_id)
+    set_ward(edit db, tx, member.id, @ward_id)
   }
 }
 
 // Removes someone who hasn't accepted, which ends their link and frees their address.
 export mutation withdraw(staff: Staff, edit db: State, edit tx: Tx, id: Text) {
+  claim if succeeds {
+    every members.withdraw_invitation(_, leaver, _, _) returned _ { not db.postings.has(leaver) }
+  }
+
   members.withdraw_invitation(edit tx, id, members.as_staff(staff), database)
   db.names.remove(id)
   db.postings.remove(id)
 }
 
 export mutation set_role(staff: Staff, edit db: State, edit tx: Tx, id: Text, role: Role) {
+  claim if succeeds {
+    every members.set_role(_, user_id, rank, _, _) returned _ {
+      not (roles.runs_storeroom(rank) and db.postings.has(user_id))
+    }
+  }
+
   roles.check_at_least(staff.role, :admin)
   members.set_role(edit tx, id, role.rank(), members.as_staff(staff), database)
   if roles.runs_storeroom(role.rank()) { db.postings.remove(id) }
@@ -100,19 +117,27 @@ export mutation place(
   id: Text,
   change: Edit<Text?>,
 ) -> Text? {
-  member = tx.members.get(id) else fail calls.not_found("That account has been removed.")
-  if member.disabled { fail calls.invalid("Enable their account first.") }
+  _ = enabled_member(tx, id)
   ward_id = change.over(db.postings.get(id))
-  set_ward(edit db, id, member.role, ward_id)
+  set_ward(edit db, tx, id, ward_id)
   ward_id
 }
 
-fn set_ward(edit db: State, user_id: Str, rank: Int, ward_id: Text?) {
-  id = ward_id else return db.postings.remove(user_id)
+fn enabled_member(tx: Tx, id: Str) -> members.Member {
+  member = tx.members.get(id) else fail calls.not_found("That account has been removed.")
+  if member.disabled { fail calls.invalid("Enable their account first.") }
+  member
+}
 
-  // Otherwise one person could both set units aside and confirm that they came back.
-  if roles.runs_storeroom(rank) { fail calls.invalid("Only ward staff can be put on a ward.") }
+fn set_ward(edit db: State, tx: Tx, user_id: Str, ward_id: Text?) {
+  id = ward_id else return db.postings.remove(user_id)
+  check_is_ward_staff(enabled_member(tx, user_id).role)
   db.postings.put(user_id, wards.find(db, id).id)
+}
+
+// Otherwise one person could both set units aside and confirm that they came back.
+fn check_is_ward_staff(rank: Int) {
+  if roles.runs_storeroom(rank) { fail calls.invalid("Only ward staff can be put on a ward.") }
 }
 
 // For someone who has left. They're signed out and taken off their ward, and what they recorded
@@ -124,6 +149,10 @@ export mutation set_disabled(
   id: Text,
   is_disabled: Bool,
 ) {
+  claim if succeeds {
+    every members.disable(_, leaver, _, _) returned _ { not db.postings.has(leaver) }
+  }
+
   if is_disabled {
     members.disable(edit tx, id, members.as_staff(staff), database)
     db.postings.remove(id)

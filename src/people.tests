@@ -1,3 +1,4 @@
+import tasks
 import test_tabs { becomes_true, css, open_tab }
 import server/scenarios { TestClient, anonymous, checkpoint }
 import ./account { join_by_form, mailed_code, signed_in }
@@ -70,6 +71,51 @@ test "nobody picks their own ward, and a storekeeper is never on one" with scena
     admin.send(Server.people.set_role(id, :storekeeper))
     expect ann.send(Server.account.me()).ward is none
     expect admin.send(placing) fails e and e.message == "Only ward staff can be put on a ward."
+  })
+}
+
+test "an invitation doesn't put a storekeeper or a disabled account on a ward" with scenarios {
+  play(() => {
+    admin = signed_in("admin")
+    oak = add_ward(admin, "Oak")
+    expect admin.send(Server.people.invite("ann", "ann@example.com", :storekeeper, oak)) fails e
+      and e.message == "Only ward staff can be put on a ward."
+
+    as_nurse = Server.people.invite("ann", "ann@example.com", :ward_staff, oak)
+    admin.send(as_nurse)
+    expect admin.send(Server.wards.list())[0].has_staff
+    admin.send(Server.people.invite("ann", "ann@example.com", :storekeeper))
+    expect not admin.send(Server.wards.list())[0].has_staff
+
+    id = id_of(admin, "ann")
+    admin.send(Server.people.set_disabled(id, true))
+    expect admin.post_call(as_nurse).status() == 409
+    expect admin.send(Server.people.place(id, Edit.of(none, some(copy oak)))) fails e
+      and e.message == "Enable their account first."
+    expect not admin.send(Server.wards.list())[0].has_staff
+  })
+}
+
+test "someone who is placed as they're promoted or disabled ends up on no ward" with scenarios {
+  is_promoted = each(true, false)
+  play(() => {
+    (admin, (_, id)) = (signed_in("admin"), invited("ann"))
+    placing = Server.people.place(id, Edit.of(none, some(add_ward(admin, "Oak"))))
+    leaving = if is_promoted {
+      Server.people.set_role(id, :storekeeper)
+    } else {
+      Server.people.set_disabled(id, true)
+    }
+
+    simulate(only: [], () => {
+      statuses = tasks.map_index(2, i => match i {
+        0 => admin.post_call(placing).status()
+        else => admin.post_call(leaving).status()
+      })
+
+      expect statuses[0] is 200 | 400 and statuses[1] == 200
+      expect not admin.send(Server.wards.list())[0].has_staff
+    })
   })
 }
 

@@ -56,6 +56,24 @@ fn only_settles(was: Transfer, now: Transfer) -> Bool {
 
 fn works_on(db: State, tx: Tx, ward_id: Str) -> Bool { db.postings.get(tx.user_id) == ward_id }
 
+// ## Who is on a ward
+
+// A change can't list the accounts that it has disabled, so a claim in main.stet covers those.
+pub fn only_ward_staff_are_posted(before: State, after: State, tx: Tx) -> Bool {
+  after.postings.all_changes(before.postings, (user_id, _, posting) => {
+    ward_id = posting else return true
+    after.wards.has(ward_id)
+      and tx.members.get(user_id) is some(member)
+      and not member.disabled
+      and not roles.runs_storeroom(member.role)
+  })
+}
+
+pub fn new_storekeepers_are_unposted(after: State, tx: Tx) -> Bool {
+  tx.members.new_roles()
+    .all(it => not (roles.runs_storeroom(it.role) and after.postings.has(it.id)))
+}
+
 // ## The record
 
 pub fn only_open_recalls_change(before: State, after: State) -> Bool {

@@ -61,6 +61,18 @@ pub State is saved_state.Stored {
     )
     proved require kept_storeroom
 
+    kept_postings = tx.keeps_rule(
+      "only ward staff whose account is enabled are put on a ward",
+      rules.only_ward_staff_are_posted(before, after, tx),
+    )
+    proved require kept_postings
+
+    // A proof can't tell that a change begins with no new roles, so people.stet claims this too.
+    tx.guard_rule(
+      "someone who is made a storekeeper leaves their ward",
+      rules.new_storekeepers_are_unposted(after, tx),
+    )
+
     kept_reports = tx.keeps_rule(
       "only a ward says what it has used or set aside",
       rules.reports_are_own(before, after, tx),

@@ -14,6 +14,8 @@ fn tx_for(user_id: Str) -> saved_state.Tx {
 // The recall of masks is closed.
 fn sample() -> State {
   var db = State {}
+  db.wards.put("oak", Ward { name: "Oak" })
+  db.wards.put("ash", Ward { name: "Ash" })
   db.postings.put("olga", "oak")
   db.postings.put("adam", "ash")
   db.recalls.put("gloves", recall_of("Gloves"))
@@ -66,9 +68,44 @@ test "only a storekeeper can set someone else's name" {
 test "only a storekeeper does the storeroom's work" {
   (user_id, broken) = each(("sam", ""), ("olga", "only a storekeeper does the storeroom's work"))
   expect broken_by(user_id, db => db.wards.put("elm", Ward { name: "Elm" })) == broken
-  expect broken_by(user_id, db => db.postings.put("olga", "ash")) == broken
+  expect broken_by(user_id, db => db.postings.remove("adam")) == broken
   expect broken_by(user_id, db => db.recalls.put("masks", recall_of("Masks"))) == broken
   expect broken_by_move(user_id, each(Move.issued, Move.issue_taken_back, Move.returned)) == broken
+}
+
+// The storekeeper's change gives an account this role, and takes it from one ward to another.
+fn broken_by_posting(role: Role, from: Text?, to: Text?, is_disabled: Bool = false) -> Text {
+  var before = sample(), tx = tx_for("sam")
+  id = members.add_account(edit tx, "nia@example.com", members.no_password(), database).id
+  members.set_role(edit tx, id, role.rank(), members.allowed_by_app(), database)
+  if is_disabled {
+    members.disable(edit tx, id, members.allowed_by_app(), database)
+  }
+
+  if from is some(ward_id) { before.postings.put(id, ward_id) }
+
+  var after = copy before
+  if to is some(ward_id) { after.postings.put(id, ward_id) } else { after.postings.remove(id) }
+  saved_state.run_rules(before, after, edit tx)
+  "{tx.broken_rule?.text() else return ""}"
+}
+
+test "only ward staff whose account is enabled are put on a ward" {
+  broken = "only ward staff whose account is enabled are put on a ward"
+  from: Text? = each(none, some("oak"))
+  expect broken_by_posting(:ward_staff, from, "ash") == ""
+  expect broken_by_posting(:ward_staff, from, none, is_disabled: true) == ""
+  expect broken_by_posting(:ward_staff, from, "ash", is_disabled: true) == broken
+  expect broken_by_posting(each(Role.storekeeper, Role.admin), from, "ash") == broken
+  expect broken_by_posting(:ward_staff, from, "nowhere") == broken
+  expect broken_by("sam", db => db.postings.put("nobody", "oak")) == broken
+}
+
+test "someone who is made a storekeeper leaves their ward" {
+  role = each(Role.storekeeper, Role.admin)
+  expect broken_by_posting(role, "oak", none) == ""
+  expect broken_by_posting(role, "oak", "oak").contains("leaves their ward")
+  expect broken_by_posting(:ward_staff, "oak", "oak") == ""
 }
 
 test "only a ward says what it has used or set aside" {
