@@ -17,7 +17,7 @@ The brief is silent on these. Each has the answer that the app gives today.
 - A storekeeper is never on a ward, and nor is a disabled account. Someone who is made a storekeeper, or is disabled, leaves theirs.
 - Only a storekeeper says what was issued or returned, runs a recall, or decides who is on which ward.
 - A ward sees only its own counts and history, and the transfers that it took part in.
-- Every change to a count is written in the history, under the name of whoever made it. The history is never edited.
+- Every change to a count is written in the history, under the name of whoever made it. A ward's lines add up to its counts, and the history is never edited.
 - A closed recall's counts and transfers don't change, and no recall is ever removed.
 
 | Who | Sees | Does |

@@ -5,6 +5,7 @@ import server/backend { Staff, User }
 import server/private_rows { Private }
 import ./roles
 import ./rows { Entry, Terms, Transfer }
+import ./rules
 import ./state { State }
 import ./tally { Tally }
 
@@ -60,12 +61,23 @@ pub fn visible_terms(asker: Viewer, stored: Transfer) -> read Terms? {
 
 // Another ward is told just what it would be if there were no such transfer.
 pub fn transfer(db: State, user: User, id: Str) -> (Transfer, Terms) {
+  claim succeeds == (db.transfers.row(id) is some(stored) and takes_part(db, user, stored))
+  claim if succeeds {
+    identical(db.transfers.row(id), some(result.0)) and rules.inside(result.0.terms) == result.1
+  }
+
   asker = viewer(db, user)
   if db.transfers.get(id) is some(stored) and visible_terms(asker, stored) is some(terms) {
     return (copy stored, copy terms)
   }
 
   fail calls.not_found("There's no such transfer.")
+}
+
+spec fn takes_part(db: State, user: User, stored: Transfer) -> Bool {
+  roles.runs_storeroom(user.role)
+    or db.postings.row(user.id) == stored.from_id
+    or db.postings.row(user.id) == stored.to_id
 }
 
 // The tallies of a recall that the viewer may see, each with its ward's id.

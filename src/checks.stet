@@ -3,12 +3,18 @@ import calls { Seen }
 import ./access { Viewer }
 import ./notices
 import ./recalls { Standing }
+import ./rules
 import ./state { State }
 import ./tally { Move, Tally, Units }
 
 // Returns the tally, if the recall is open and the figures are still those that were seen.
 // Otherwise two colleagues could each report the same boxes.
 pub fn unchanged_tally(db: State, viewer: Viewer, seen: Seen<Standing>) -> Tally {
+  claim succeeds
+    == (is_current(db, seen)
+      and (viewer.own_ward() is none or viewer.own_ward() == seen.value.ward_id))
+  claim if succeeds { result == tally_of(db, seen) }
+
   Standing { recall_id, ward_id, .. } = seen.value
   notices.check_open(db, recall_id)
   seen.check_unchanged(recalls.standing(db, viewer, recall_id, ward_id))
@@ -41,4 +47,15 @@ fn why_not(current: Tally, move: Move, limit: Int) -> Text {
     else =>
       "{only} left to report. If you have more, ask their lender or the storeroom to record them."
   }
+}
+
+// ## For proofs
+
+pub spec fn tally_of(db: State, seen: Seen<Standing>) -> Tally {
+  rules.tally_in(db.holdings.row((seen.value.recall_id, seen.value.ward_id)))
+}
+
+// Whether the recall is open, and the figures that were seen are still the ward's.
+pub spec fn is_current(db: State, seen: Seen<Standing>) -> Bool {
+  rules.is_open(db, seen.value.recall_id) and seen.value.counts == tally_of(db, seen).counts()
 }

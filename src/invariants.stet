@@ -77,3 +77,32 @@ fn waiting_in(transfer: Transfer) -> Int {
 fn accepted_in(transfer: Transfer) -> Int {
   if inside(transfer.terms)?.status is some(:answered(answer)) { answer.accepted } else { 0 }
 }
+
+// ## For proofs
+
+// A change to one transfer keeps the totals if its two wards' tallies have moved with it.
+pub proof fn one_transfer_is_followed(before: State, after: State, id: Str) {
+  require after.transfers.differs_only_at(before.transfers, id)
+  require after.holdings.has_same_origin(before.holdings)
+  require every key: (Text, Text) { moves_with_transfer(before, after, id, key) }
+  claim tallies_follow_transfers(before, after)
+
+  prove moves_with_transfer(before, after, id, ("", ""))
+}
+
+spec fn moves_with_transfer(before: State, after: State, id: Str, key: (Text, Text)) -> Bool {
+  transfer = after.transfers.row(id) else return false
+  var waiting = waiting_in(transfer), accepted = accepted_in(transfer)
+  if before.transfers.row(id) is some(earlier) {
+    if not identical(transfer, Transfer { ..earlier, terms: transfer.terms }) { return false }
+    waiting -= waiting_in(earlier)
+    accepted -= accepted_in(earlier)
+  }
+
+  is_sender = key == (transfer.recall_id, transfer.from_id)
+  is_receiver = key == (transfer.recall_id, transfer.to_id)
+  (was, now) = (tally_in(before.holdings.row(key)), tally_in(after.holdings.row(key)))
+  now.offered - was.offered == (if is_sender { waiting } else { 0 })
+    and now.passed - was.passed == (if is_sender { accepted } else { 0 })
+    and now.received - was.received == (if is_receiver { accepted } else { 0 })
+}

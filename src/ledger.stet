@@ -1,6 +1,7 @@
 // The only code that writes counts and history, so that neither is written without the other.
 import server/private_rows { Private }
 import server/saved_state { Tx }
+import ./audit
 import ./rows { Entry, Event, Holding, Movement, Note }
 import ./rules
 import ./state { State }
@@ -10,32 +11,103 @@ import ./tally { Tally, Units }
 // the sender's, and so it returns nothing and refuses nothing. Check first that the move is
 // allowed.
 pub fn post(edit db: State, tx: Tx, recall_id: Str, ward_id: Str, movement: Movement, note: Note) {
+  claim posted(old db, db, tx, recall_id, ward_id, movement, note)
+  claim audit.follows(old db, db)
+
   tally = tally_of(db, recall_id, ward_id).after(movement.move, movement.units)
   db.holdings.put((recall_id, ward_id), Holding { recall_id, tally: Private(ward_id, tally) })
   record(edit db, tx, recall_id, ward_id, :moved(movement), note)
+  prove audit.has_moved(
+    rules.tally_in((old db).holdings.row((recall_id, ward_id))),
+    tally,
+    movement.move,
+    movement.units,
+  ) by {
+    cases movement.move
+  }
+
+  prove identical(rules.tally_in(db.holdings.row((recall_id, ward_id))), tally)
+  proof audit.one_line_follows(old db, db, recall_id, ward_id)
 }
 
 // `issues` has each ward's id and units. The claims carry the store's rules through the loop.
 pub fn post_issues(edit db: State, tx: Tx, recall_id: Str, issues: [(Text, Units)]) {
   claim rules.only_issues(old db, db, recall_id) and rules.only_appends(old db, db, tx)
+  claim audit.follows(old db, db)
   claim identical(db, State { ..old db, holdings: db.holdings, history: db.history })
 
   for (ward_id, units) in issues {
     invariant rules.only_issues(old db, db, recall_id)
     invariant rules.only_appends(old db, db, tx)
+    invariant audit.follows(old db, db)
 
     post(edit db, tx, recall_id, ward_id, Movement { move: :issued, units }, "")
   }
 }
 
 pub fn record(edit db: State, tx: Tx, recall_id: Str, owner: Str, event: Event, note: Note) {
+  claim recorded(old db, db, tx, recall_id, owner, event, note)
+  claim identical(db, State { ..old db, history: db.history })
+  claim if event is not :moved(_) { audit.follows(old db, db) }
+
   line = db.history.count_under((recall_id, owner))
   entry = Entry { at: tx.now, author_id: tx.user_id, event, note }
   db.history.insert((recall_id, owner, line), Private(owner, entry))
+  if event is not :moved(_) {
+    proof audit.one_line_follows(old db, db, recall_id, owner)
+  }
 }
 
 fn tally_of(db: State, recall_id: Str, ward_id: Str) -> Tally {
   holding = db.holdings.get((recall_id, ward_id)) else return Tally {}
   if holding.recall_id != recall_id { panic("it's filed under its recall") }
   holding.tally.read(private_rows.read_as(ward_id)) else panic("it's filed under its ward")
+}
+
+// ## For proofs
+
+// Whether `after` is `before` with just this move made on the ward's tally, and put in its history.
+pub spec fn posted(
+  before: State,
+  after: State,
+  tx: Tx,
+  recall_id: Str,
+  ward_id: Str,
+  movement: Movement,
+  note: Str,
+) -> Bool {
+  key = (recall_id, ward_id)
+  was = rules.tally_in(before.holdings.row(key))
+  identical(after, State { ..before, holdings: after.holdings, history: after.history })
+    and recorded(before, after, tx, recall_id, ward_id, :moved(movement), note)
+    and after.holdings.differs_only_at(before.holdings, key)
+    and (before.holdings.row(key) is none
+      or (before.holdings.row(key) is some(earlier)
+        and earlier.recall_id == recall_id
+        and earlier.tally.owner == ward_id))
+    and after.holdings.row(key) is some(holding)
+    and holding.recall_id == recall_id
+    and holding.tally.owner == ward_id
+    and rules.inside(holding.tally) is some(now)
+    and audit.has_moved(was, now, movement.move, movement.units)
+}
+
+// Whether the history has just one more line, which is this.
+pub spec fn recorded(
+  before: State,
+  after: State,
+  tx: Tx,
+  recall_id: Str,
+  owner: Str,
+  event: Event,
+  note: Str,
+) -> Bool {
+  line = before.history.count_in(:under((recall_id, owner)))
+  line <= 1 << 50
+    and before.history.row((recall_id, owner, line)) is none
+    and after.history.differs_only_at(before.history, (recall_id, owner, line))
+    and after.history.row((recall_id, owner, line)) is some(stored)
+    and stored.owner == owner
+    and rules.inside(stored) is some(entry)
+    and (entry.at, entry.author_id, entry.event, entry.note) == (tx.now, tx.user_id, event, note)
 }

@@ -5,6 +5,7 @@ import server/backend { Staff, Tx }
 import ../share/typed_text { name_key }
 import ./ledger
 import ./rows { Advice, Batch, Product, Recall, storeroom }
+import ./rules
 import ./state { State }
 import ./tally { Units, UnitsOrZero }
 import ./ward_mail
@@ -29,6 +30,8 @@ pub fn find(db: State, id: Str) -> Recall {
 }
 
 pub fn check_open(db: State, id: Str) {
+  claim succeeds == rules.is_open(db, id)
+
   if find(db, id).closed_at is not none {
     fail calls.invalid("This recall has been closed. The storeroom has to reopen it first.")
   }

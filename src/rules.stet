@@ -83,7 +83,7 @@ pub fn only_open_recalls_change(before: State, after: State) -> Bool {
     })
 }
 
-fn is_open(db: State, recall_id: Str) -> Bool {
+pub fn is_open(db: State, recall_id: Str) -> Bool {
   db.recalls.get(recall_id) is some(recall) and recall.closed_at is none
 }
 

@@ -4,6 +4,7 @@ import server/members
 import server/private_rows { Private }
 import server/saved_state
 import server/store
+import ./audit
 import ./invariants
 import ./roles { Role }
 import ./rows {
@@ -126,5 +127,11 @@ pub State is saved_state.Stored {
       invariants.holdings_are_filed(before, after),
     )
     proved require kept_filing
+
+    kept_audit = checks.keeps_rule(
+      "a ward's history adds up to its counts",
+      audit.history_adds_up(before, after),
+    )
+    proved require kept_audit
   }
 }

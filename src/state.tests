@@ -1,7 +1,7 @@
 // These tests break each rule in `State.rules` on purpose. The mutations never do, so nothing else
 // would notice if a rule were weakened or removed.
 import ./ledger
-import ./rows { Answer, Movement, Status, Terms }
+import ./rows { Answer, Event, Movement, Status, Terms }
 import ./tally { Move, Tally, Units }
 
 // Sam is the storekeeper, Olga works on Oak, and Adam on Ash.
@@ -165,6 +165,48 @@ test "every change to a count is in the history" {
 
   broken = broken_by("olga", db => db.holdings.put(("gloves", "oak"), holding))
   expect broken.contains("is in the history")
+}
+
+// Oak uses two units, and its history gets these lines in place of the true one.
+fn broken_by_lines(lines: [(Move, Units)]) -> Text {
+  tally = Tally { issued: 10, used: 2, set_aside: 2, offered: 3 }
+  broken_by("olga", db => {
+    db.holdings.put(("gloves", "oak"), Holding {
+      recall_id: "gloves",
+      tally: Private("oak", tally),
+    })
+
+    for (move, units) in lines { write_line(edit db, "oak", move, units) }
+  })
+}
+
+fn write_line(edit db: State, ward_id: Str, move: Move, units: Units) {
+  ledger.record(edit db, tx_for("olga"), "gloves", ward_id, :moved(Movement { move, units }), "")
+}
+
+const misstated = "a ward's history adds up to its counts"
+
+test "a line with the wrong move or number is refused" {
+  (move, units) = (each(Move.all), each(1, 2, 3))
+  is_true = move is :used and units == 2
+  expect broken_by_lines([(move, units)]) == if is_true { "" } else { misstated }
+}
+
+test "every line of a change is added up" {
+  expect broken_by_lines([(:used, 3), (:use_taken_back, 1)]) == ""
+  expect broken_by_lines([(:used, 2), (:used, 2)]) == misstated
+}
+
+test "no line tells of a move that wasn't made" {
+  (ward_id, move) = (each("oak", "ash", rows.storeroom), each(Move.all))
+  expect broken_by("olga", db => write_line(edit db, ward_id, move, 1)) == misstated
+}
+
+test "no line is hidden past the end of a history" {
+  event = Event.moved(Movement { move: :used, units: 1 })
+  line = Private("oak", Entry { at: Moment.epoch(), author_id: "olga", event, note: "" })
+  expect broken_by("olga", db => db.history.put(("gloves", "oak", each(-1, 4, 9)), line))
+    == misstated
 }
 
 test "the history is signed by its author, and never edited" {

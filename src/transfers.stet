@@ -4,11 +4,14 @@ import server/backend { Tx, User }
 import server/private_rows { Private }
 import ../share/typed_text { is_blank }
 import ./access
+import ./audit
 import ./checks
+import ./invariants
 import ./ledger
 import ./notices
 import ./recalls { Standing }
 import ./rows { Answer, Movement, Note, Status, Terms, Transfer }
+import ./rules
 import ./state { State }
 import ./tally { Move, Units, UnitsOrZero }
 import ./ward_mail
@@ -37,6 +40,7 @@ export mutation pass(
   transfer = Transfer { recall_id, from_id, to_id, terms: Private(from_id, terms) }
   post_for_sender(edit db, tx, transfer, :offered, units, note)
   db.transfers.insert(id, transfer)
+  proof invariants.one_transfer_is_followed(old db, db, id)
   ward_mail.tell_ward(db, edit tx, recall_id, to_id, :passed)
   id
 }
@@ -49,6 +53,7 @@ export mutation withdraw(user: User, edit db: State, edit tx: Tx, id: Text) {
 
   post_for_sender(edit db, tx, transfer, :offer_withdrawn, terms.units, "")
   settle(edit db, id, transfer, terms, :withdrawn)
+  proof invariants.one_transfer_is_followed(old db, db, id)
 }
 
 // The receiver says how many of the units it got, which may be none.
@@ -75,11 +80,30 @@ export mutation answer(
     post_for_sender(edit db, tx, transfer, :offer_declined, declined, note)
   }
 
+  // Between them, those moves take the whole offer off the sender, and hand over what was accepted.
+  prove audit.follows(old db, db)
+  prove every key: (Text, Text) {
+    (was, now) = (rules.tally_in((old db).holdings.row(key)), rules.tally_in(db.holdings.row(key)))
+    is_sender = key == (transfer.recall_id, transfer.from_id)
+    now.offered - was.offered == (if is_sender { -terms.units } else { 0 })
+      and now.passed - was.passed == (if is_sender { units } else { 0 })
+      and now.received - was.received
+        == (if key == (transfer.recall_id, transfer.to_id) { units } else { 0 })
+  }
+
   reply = Answer { accepted: units, note, at: tx.now, author_id: tx.user_id }
   settle(edit db, id, transfer, terms, :answered(reply))
+  proof invariants.one_transfer_is_followed(old db, db, id)
+  prove audit.follows(old db, db)
 }
 
 fn check_waiting(db: State, transfer: Transfer, terms: Terms) {
+  claim succeeds
+    == (rules.is_open(db, transfer.recall_id)
+      and db.wards.has(transfer.from_id)
+      and db.wards.has(transfer.to_id)
+      and terms.status is :waiting)
+
   notices.check_open(db, transfer.recall_id)
   (sender, receiver) = (wards.find(db, transfer.from_id), wards.find(db, transfer.to_id))
   match terms.status {
@@ -91,6 +115,8 @@ fn check_waiting(db: State, transfer: Transfer, terms: Terms) {
 }
 
 fn check_answer(terms: Terms, accepted: Int, note: Str) {
+  claim succeeds == (accepted == terms.units or (accepted < terms.units and not is_blank(note)))
+
   if accepted > terms.units {
     fail calls.invalid(
       "They only recorded {terms.units}. Ask them to record the rest.",
@@ -119,6 +145,15 @@ fn post_for_sender(
 }
 
 fn settle(edit db: State, id: Str, transfer: Transfer, terms: Terms, status: Status) {
+  claim identical(db, State { ..old db, transfers: db.transfers })
+  claim db.transfers.differs_only_at((old db).transfers, id)
+  claim db.transfers.row(id) is some(saved)
+    and (saved.recall_id, saved.from_id, saved.to_id)
+      == (transfer.recall_id, transfer.from_id, transfer.to_id)
+    and rules.inside(saved.terms) is some(now)
+    and (now.units, now.note, now.at, now.author_id, now.status)
+      == (terms.units, terms.note, terms.at, terms.author_id, status)
+
   settled = Private(transfer.from_id, Terms { ..terms, status })
   db.transfers.put(id, Transfer { ..transfer, terms: settled })
 }

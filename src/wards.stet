@@ -12,6 +12,9 @@ pub data Ward { key id: Text, details: Details, has_staff: Bool }
 fn Details.new(saved: rows.Ward) -> Details { Details { name: saved.name, phone: saved.phone } }
 
 pub fn find(db: State, id: Str) -> Ward {
+  claim succeeds == db.wards.has(id)
+  claim if succeeds { result.id == id }
+
   saved = db.wards.get(id) else fail calls.not_found("There's no such ward.")
   Ward { id, details: Details(saved), has_staff: db.postings.count_by(it => it.ward, id) > 0 }
 }
