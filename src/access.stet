@@ -30,11 +30,15 @@ pub fn Viewer.own_ward(self) -> Text? { @ward_id }
 
 // For someone who wants to speak for a ward, which not even a storekeeper may do.
 pub fn ward_staff(db: State, user: User, ward_id: Str) -> Viewer {
-  claim succeeds == (not roles.runs_storeroom(user.role) and db.postings.row(user.id) == ward_id)
+  claim succeeds == works_on(db, user, ward_id)
   claim if succeeds { result.ward_id == ward_id }
 
   if find_viewer(db, user) is some(found) and found.ward_id == ward_id { return found }
   fail calls.forbidden("Only that ward's own staff can do that.")
+}
+
+pub spec fn works_on(db: State, user: User, ward_id: Str) -> Bool {
+  not roles.runs_storeroom(user.role) and db.postings.row(user.id) == ward_id
 }
 
 pub fn storekeeper(_: Staff) -> Viewer { Viewer { ward_id: none } }

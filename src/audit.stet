@@ -20,20 +20,20 @@ pub table figure_in(tally: Tally, figure: Figure) -> Int {
 
 // What a line with this move and these units adds to a figure.
 pub table effect(move: Move, figure: Figure, units: Units) -> Int {
-  :issued                            | :issued              | _ => units
-  :issue_taken_back                  | :issued              | _ => -units
-  :received                          | :received            | _ => units
-  :passed                            | :passed              | _ => units
-  :used                              | :used                | _ => units
-  :use_taken_back                    | :used                | _ => -units
-  :set_aside or :return_taken_back   | :set_aside           | _ => units
-  :set_aside_taken_back or :returned | :set_aside           | _ => -units
-  :returned                          | :returned            | _ => units
-  :return_taken_back                 | :returned            | _ => -units
-  :offered                           | :offered             | _ => units
-  :offer_withdrawn or :offer_declined | :offered | _ => -units
-  :passed | :offered | _ => -units
-  _                                  | _                    | _ => 0
+  :issued                             | :issued    | _ => units
+  :issue_taken_back                   | :issued    | _ => -units
+  :received                           | :received  | _ => units
+  :passed                             | :passed    | _ => units
+  :used                               | :used      | _ => units
+  :use_taken_back                     | :used      | _ => -units
+  :set_aside or :return_taken_back    | :set_aside | _ => units
+  :set_aside_taken_back or :returned  | :set_aside | _ => -units
+  :returned                           | :returned  | _ => units
+  :return_taken_back                  | :returned  | _ => -units
+  :offered                            | :offered   | _ => units
+  :offer_withdrawn or :offer_declined | :offered   | _ => -units
+  :passed                             | :offered   | _ => -units
+  _                                   | _          | _ => 0
 }
 
 // Each figure has moved by just what the new lines say, and they leave no gap in their ward's
@@ -120,13 +120,7 @@ spec fn length(db: State, recall_id: Str, ward_id: Str) -> Int {
   db.history.count_in(:under((recall_id, ward_id)))
 }
 
-spec fn adds_up(
-  before: State,
-  after: State,
-  recall_id: Str,
-  ward_id: Str,
-  figure: Figure,
-) -> Bool {
+spec fn adds_up(before: State, after: State, recall_id: Str, ward_id: Str, figure: Figure) -> Bool {
   key = (recall_id, ward_id)
   figure_in(tally_in(after.holdings.row(key)), figure)
       - figure_in(tally_in(before.holdings.row(key)), figure)

@@ -1,8 +1,11 @@
 // What's checked before a count changes, and what the person is told if it can't.
 import calls { Seen }
+import server/backend { Tx }
 import ./access { Viewer }
+import ./ledger
 import ./notices
 import ./recalls { Standing }
+import ./rows { Movement }
 import ./rules
 import ./state { State }
 import ./tally { Move, Tally, Units }
@@ -58,4 +61,18 @@ pub spec fn tally_of(db: State, seen: Seen<Standing>) -> Tally {
 // Whether the recall is open, and the figures that were seen are still the ward's.
 pub spec fn is_current(db: State, seen: Seen<Standing>) -> Bool {
   rules.is_open(db, seen.value.recall_id) and seen.value.counts == tally_of(db, seen).counts()
+}
+
+// Whether the only change is this move, on the ward whose figures were seen.
+pub spec fn saved(
+  before: State,
+  after: State,
+  tx: Tx,
+  seen: Seen<Standing>,
+  move: Move,
+  units: Units,
+  note: Str,
+) -> Bool {
+  Standing { recall_id, ward_id, .. } = seen.value
+  ledger.posted(before, after, tx, recall_id, ward_id, Movement { move, units }, note)
 }

@@ -35,8 +35,15 @@ pub fn post_issues(edit db: State, tx: Tx, recall_id: Str, issues: [(Text, Units
   claim rules.only_issues(old db, db, recall_id) and rules.only_appends(old db, db, tx)
   claim audit.follows(old db, db)
   claim identical(db, State { ..old db, holdings: db.holdings, history: db.history })
+  claim every id: Text {
+    newly_issued(old db, db, recall_id, id) == share_of(issues, id)
+  }
 
-  for (ward_id, units) in issues {
+  for done, (ward_id, units) in issues {
+    invariant every id: Text {
+      newly_issued(old db, db, recall_id, id) == share_of(issues[..done], id)
+    }
+
     invariant rules.only_issues(old db, db, recall_id)
     invariant rules.only_appends(old db, db, tx)
     invariant audit.follows(old db, db)
@@ -110,4 +117,13 @@ pub spec fn recorded(
     and stored.owner == owner
     and rules.inside(stored) is some(entry)
     and (entry.at, entry.author_id, entry.event, entry.note) == (tx.now, tx.user_id, event, note)
+}
+
+pub spec fn newly_issued(before: State, after: State, recall_id: Str, ward_id: Str) -> Int {
+  key = (recall_id, ward_id)
+  rules.tally_in(after.holdings.row(key)).issued - rules.tally_in(before.holdings.row(key)).issued
+}
+
+pub spec fn share_of(issues: [(Text, Units)], ward_id: Str) -> Int {
+  issues.sum(((id, units)) => if id == ward_id { units } else { 0 })
 }

@@ -3,6 +3,7 @@ import calls { Edit }
 import time
 import server/backend { Staff, Tx }
 import ../share/typed_text { name_key }
+import ./audit
 import ./ledger
 import ./rows { Advice, Batch, Product, Recall, storeroom }
 import ./rules
@@ -48,6 +49,13 @@ export mutation open(
   notice: Notice,
   issues: List<Issue>,
 ) -> Text {
+  claim if succeeds { audit.follows(old db, db) }
+  claim if succeeds {
+    every ward_id: Text {
+      ledger.newly_issued(old db, db, result, ward_id) == issues.sum(it => units_for(it, ward_id))
+    }
+  }
+
   id = tx.new_id()
   check_batch_is_new(db, id, notice)
   check_deadline(notice.due, tx.now)
@@ -102,8 +110,18 @@ fn check_deadline(due: time.Date?, now: Moment) {
 
 // Returns each ward's id and units, leaving out the wards that got none.
 fn checked_issues(db: State, issues: [Issue]) -> List<(Text, Units)> {
+  claim if succeeds {
+    every ward_id: Text {
+      ledger.share_of(result, ward_id) == issues.sum(it => units_for(it, ward_id))
+    }
+  }
+
   var listed = Set<Text>(), filled_in = List<(Text, Units)>()
-  for issue in issues {
+  for done, issue in issues {
+    invariant every ward_id: Text {
+      ledger.share_of(filled_in, ward_id) == issues[..done].sum(it => units_for(it, ward_id))
+    }
+
     ward = wards.find(db, issue.ward_id)
     if not listed.add(ward.id) { fail calls.invalid("{ward.details.name} is listed twice.") }
     if Units.of(issue.units else 0) is some(units) { filled_in.push((ward.id, units)) }
@@ -114,4 +132,8 @@ fn checked_issues(db: State, issues: [Issue]) -> List<(Text, Units)> {
   }
 
   filled_in
+}
+
+spec fn units_for(issue: Issue, ward_id: Str) -> Int {
+  if issue.ward_id == ward_id { issue.units else 0 } else { 0 }
 }

@@ -7,6 +7,7 @@ import ./ledger
 import ./notices
 import ./recalls { Standing }
 import ./rows { Movement, Note, Reason }
+import ./rules
 import ./state { State }
 import ./tally { Move, Units, UnitsOrZero }
 import ./ward_mail
@@ -21,6 +22,14 @@ export mutation add_ward(
   ward_id: Text,
   units: Units,
 ) {
+  claim succeeds
+    == (rules.is_open(old db, recall_id)
+      and (old db).wards.has(ward_id)
+      and rules.tally_in((old db).holdings.row((recall_id, ward_id))).issued == 0)
+  claim if succeeds {
+    ledger.posted(old db, db, tx, recall_id, ward_id, Movement { move: :issued, units }, "")
+  }
+
   notices.check_open(db, recall_id)
   ward = wards.find(db, ward_id)
   if access.tally(db, access.storekeeper(staff), recall_id, ward.id).issued > 0 {
@@ -40,6 +49,19 @@ export mutation correct_issue(
   units: UnitsOrZero,
   reason: Reason,
 ) {
+  spec counts = seen.value.counts
+  claim succeeds
+    == (may_enter(old db, seen)
+      and 0 < (units - counts.issued).abs() <= 1_000_000
+      and counts.issued - units <= counts.outstanding - counts.offered)
+  claim if succeeds and units > counts.issued {
+    checks.saved(old db, db, tx, seen, :issued, units - counts.issued, reason)
+  }
+
+  claim if succeeds and units < counts.issued {
+    checks.saved(old db, db, tx, seen, :issue_taken_back, counts.issued - units, reason)
+  }
+
   difference = units - checks.unchanged_tally(db, access.storekeeper(staff), seen).issued
   move = if difference > 0 { Move.issued } else { Move.issue_taken_back }
   size = Units.of(difference.abs())
@@ -58,6 +80,9 @@ export mutation confirm_return(
   units: Units,
   note: Note = "",
 ) {
+  claim succeeds == (may_enter(old db, seen) and units <= seen.value.counts.set_aside)
+  claim if succeeds { checks.saved(old db, db, tx, seen, :returned, units, note) }
+
   save(edit db, tx, staff, seen, Movement { move: :returned, units }, note)
 }
 
@@ -70,6 +95,11 @@ export mutation take_back_return(
   units: Units,
   reason: Reason,
 ) {
+  claim succeeds == (may_enter(old db, seen) and units <= seen.value.counts.returned)
+  claim if succeeds {
+    checks.saved(old db, db, tx, seen, :return_taken_back, units, reason)
+  }
+
   save(edit db, tx, staff, seen, Movement { move: :return_taken_back, units }, reason)
 }
 
@@ -91,4 +121,8 @@ fn save(
     movement,
     note,
   )
+}
+
+spec fn may_enter(db: State, seen: Seen<Standing>) -> Bool {
+  db.wards.has(seen.value.ward_id) and checks.is_current(db, seen)
 }

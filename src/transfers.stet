@@ -10,6 +10,7 @@ import ./invariants
 import ./ledger
 import ./notices
 import ./recalls { Standing }
+import ./reports
 import ./rows { Answer, Movement, Note, Status, Terms, Transfer }
 import ./rules
 import ./state { State }
@@ -27,6 +28,21 @@ export mutation pass(
   units: Units,
   note: Note = "",
 ) -> Text {
+  spec counts = seen.value.counts
+  claim succeeds
+    == (reports.may_report(old db, user, seen)
+      and to_id != seen.value.ward_id
+      and (old db).wards.has(to_id)
+      and units <= counts.outstanding - counts.offered)
+  claim if succeeds {
+    db.transfers.row(result) is some(saved)
+      and (saved.recall_id, saved.from_id, saved.to_id)
+        == (seen.value.recall_id, seen.value.ward_id, to_id)
+      and rules.inside(saved.terms)
+        == Terms { units, note, at: tx.now, author_id: tx.user_id, status: :waiting }
+      and db.transfers.differs_only_at((old db).transfers, result)
+  }
+
   Standing { recall_id, ward_id: from_id, .. } = seen.value
   current = checks.unchanged_tally(db, access.ward_staff(db, user, from_id), seen)
   if to_id == from_id or not db.wards.has(to_id) {
@@ -47,6 +63,12 @@ export mutation pass(
 
 // A transfer can't be edited, so its id is enough to say what the person saw.
 export mutation withdraw(user: User, edit db: State, edit tx: Tx, id: Text) {
+  claim succeeds
+    == ((old db).transfers.row(id) is some(it)
+      and access.works_on(old db, user, it.from_id)
+      and is_waiting(old db, it))
+  claim if succeeds { is_settled(old db, db, id, :withdrawn) }
+
   (transfer, terms) = access.transfer(db, user, id)
   _ = access.ward_staff(db, user, transfer.from_id)
   check_waiting(db, transfer, terms)
@@ -65,6 +87,23 @@ export mutation answer(
   units: UnitsOrZero,
   note: Note = "",
 ) {
+  claim succeeds
+    == ((old db).transfers.row(id) is some(it)
+      and access.works_on(old db, user, it.to_id)
+      and is_waiting(old db, it)
+      and rules.inside(it.terms) is some(offer)
+      and (units == offer.units or (units < offer.units and not is_blank(note))))
+  claim if succeeds {
+    is_settled(old db, db, id, :answered(Answer {
+      accepted: units,
+      note,
+      at: tx.now,
+      author_id: tx.user_id,
+    }))
+  }
+
+  claim if succeeds { audit.follows(old db, db) }
+
   (transfer, terms) = access.transfer(db, user, id)
   _ = access.ward_staff(db, user, transfer.to_id)
   check_waiting(db, transfer, terms)
@@ -94,7 +133,6 @@ export mutation answer(
   reply = Answer { accepted: units, note, at: tx.now, author_id: tx.user_id }
   settle(edit db, id, transfer, terms, :answered(reply))
   proof invariants.one_transfer_is_followed(old db, db, id)
-  prove audit.follows(old db, db)
 }
 
 fn check_waiting(db: State, transfer: Transfer, terms: Terms) {
@@ -156,4 +194,21 @@ fn settle(edit db: State, id: Str, transfer: Transfer, terms: Terms, status: Sta
 
   settled = Private(transfer.from_id, Terms { ..terms, status })
   db.transfers.put(id, Transfer { ..transfer, terms: settled })
+}
+
+// ## For proofs
+
+spec fn is_waiting(db: State, transfer: Transfer) -> Bool {
+  rules.is_open(db, transfer.recall_id)
+    and db.wards.has(transfer.from_id)
+    and db.wards.has(transfer.to_id)
+    and rules.inside(transfer.terms)?.status is some(:waiting)
+}
+
+// Whether this transfer now has that status, and no other has changed. The store's rules then say
+// how far the tallies have moved.
+spec fn is_settled(before: State, after: State, id: Str, status: Status) -> Bool {
+  after.transfers.differs_only_at(before.transfers, id)
+    and after.transfers.row(id) is some(saved)
+    and rules.inside(saved.terms)?.status == status
 }
