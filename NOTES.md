@@ -18,7 +18,7 @@ The brief is silent on these. Each has the answer that the app gives today.
 - Only a storekeeper says what was issued or returned, runs a recall, or decides who is on which ward.
 - A ward sees only its own counts and history, and the transfers that it took part in.
 - Every change to a count is written in the history, under the name of whoever made it. A ward's lines add up to its counts, and the history is never edited.
-- A closed recall's counts and transfers don't change, and no recall is ever removed.
+- A closed recall's counts and transfers don't change, and no recall or ward is ever removed.
 
 | Who | Sees | Does |
 |-|-|-|

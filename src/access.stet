@@ -84,8 +84,14 @@ spec fn takes_part(db: State, user: User, stored: Transfer) -> Bool {
     or db.postings.row(user.id) == stored.to_id
 }
 
-// The tallies of a recall that the viewer may see, each with its ward's id.
+// The tallies of a recall that the viewer may see, each with its ward's id. A ward's own rows are
+// found by their keys, here and below, so that its reply can't depend on any others.
 pub fn tallies(db: State, asker: Viewer, recall_id: Str) -> List<(Text, Tally)> {
+  if asker.ward_id is some(own) {
+    holding = db.holdings.get((recall_id, own)) else return []
+    return [(own, visible(asker, holding.tally) else panic("it's filed under its ward"))]
+  }
+
   holdings = db.holdings.all().under(recall_id).values()
   holdings.filter_map(it => (copy it.tally.owner, copy try visible(asker, it.tally)))
 }
@@ -99,6 +105,27 @@ pub fn tally(db: State, asker: Viewer, recall_id: Str, ward_id: Str) -> Tally {
 
 // The history of a recall that the viewer may see. Each entry comes with the id of its owner.
 pub fn entries(db: State, asker: Viewer, recall_id: Str) -> List<(Text, Entry)> {
-  stored = db.history.all().under(recall_id).values()
+  stored = match asker.ward_id {
+    some(own) => db.history.keys_in(:under((recall_id, own)))
+      .map(key => db.history.get(key) else panic("it was listed"))
+    none => db.history.all().under(recall_id).values()
+  }
+
   stored.filter_map(it => (copy it.owner, copy try visible(asker, it)))
+}
+
+// The ids of a recall's transfers that the viewer may see, with the oldest first.
+pub fn transfer_ids(db: State, asker: Viewer, recall_id: Str) -> List<Text> {
+  claim result.strictly_sorted((a, b) => a < b)
+  claim every id: Text {
+    result.has(id)
+      == (db.transfers.row(id) is some(it)
+        and it.recall_id == recall_id
+        and (asker.own_ward() is none
+          or asker.own_ward() == it.from_id
+          or asker.own_ward() == it.to_id))
+  }
+
+  ids = db.transfers.all_with_key(it => it.recall, recall_id).keys()
+  ids.filter(id => db.transfers.get(id) is some(it) and visible_terms(asker, it) is not none)
 }

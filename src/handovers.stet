@@ -2,8 +2,7 @@
 import server/backend { User }
 import ./access { Viewer }
 import ./account
-import ./notices
-import ./rows { Status }
+import ./rows { Recall, Status }
 import ./state { State }
 import ./wards { Ward }
 
@@ -28,34 +27,36 @@ pub data Handover {
 export query to_answer(user: User, db: State) -> List<Handover> {
   viewer = access.find_viewer(db, user) else return []
   own_ward = viewer.own_ward() else return []
-  open_ids = db.recalls.all_by(it => it.open).keys()
-  seen = open_ids.flat_map(id => of_recall(db, viewer, id))
-  seen.filter(it => it.receiver.id == own_ward and it.outcome is :waiting)
+  open = db.recalls.all_by(it => it.open).to_list()
+  waiting_for(own_ward, open.map(((id, recall)) => of_recall(db, viewer, id, recall)))
+}
+
+fn waiting_for(ward_id: Str, by_recall: [List<Handover>]) -> List<Handover> {
+  by_recall.flat_map(all => all.filter(it => it.receiver.id == ward_id and it.outcome is :waiting))
 }
 
 // Gives the newest first.
-pub fn of_recall(db: State, viewer: Viewer, recall_id: Str) -> List<Handover> {
-  recall = notices.find(db, recall_id)
-  var found = List<Handover>()
-  for row in db.transfers.all_with_key(it => it.recall, recall_id).reversed() {
-    transfer = row.value()
-    terms = access.visible_terms(viewer, transfer) else continue
-    found.push(Handover {
-      id: row.key(),
-      recall_id,
-      product: recall.product,
-      batch: recall.batch,
-      sender: wards.find(db, transfer.from_id),
-      receiver: wards.find(db, transfer.to_id),
-      units: terms.units,
-      note: terms.note,
-      at: terms.at,
-      author: account.name_of(db, terms.author_id),
-      outcome: outcome_of(db, terms.status),
-    })
-  }
+pub fn of_recall(db: State, viewer: Viewer, recall_id: Str, recall: Recall) -> List<Handover> {
+  ids = access.transfer_ids(db, viewer, recall_id).reversed()
+  ids.map(id => handover(db, viewer, recall, id))
+}
 
-  found
+fn handover(db: State, viewer: Viewer, recall: Recall, id: Str) -> Handover {
+  transfer = db.transfers.get(id) else panic("it was listed")
+  terms = access.visible_terms(viewer, transfer) else panic("it was listed for this viewer")
+  Handover {
+    id,
+    recall_id: transfer.recall_id,
+    product: recall.product,
+    batch: recall.batch,
+    sender: wards.named_by_row(db, transfer.from_id),
+    receiver: wards.named_by_row(db, transfer.to_id),
+    units: terms.units,
+    note: terms.note,
+    at: terms.at,
+    author: account.name_of(db, terms.author_id),
+    outcome: outcome_of(db, terms.status),
+  }
 }
 
 fn outcome_of(db: State, status: Status) -> Outcome {

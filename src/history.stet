@@ -18,24 +18,22 @@ pub data Line {
 
 // Gives the newest first.
 pub fn lines(db: State, viewer: Viewer, recall_id: Str) -> List<Line> {
-  var found = List<Line>()
-  for (owner, entry) in access.entries(db, viewer, recall_id) {
-    found.push(Line {
-      at: entry.at,
-      author: account.name_of(db, entry.author_id),
-      ward_id: if owner == rows.storeroom { none } else { owner },
-      event: entry.event,
-      other_ward: other_ward(db, entry.event),
-      note: entry.note,
-    })
-  }
+  newest_first(access.entries(db, viewer, recall_id).map(((owner, entry)) => Line {
+    at: entry.at,
+    author: account.name_of(db, entry.author_id),
+    ward_id: if owner == rows.storeroom { none } else { owner },
+    event: entry.event,
+    other_ward: other_ward(db, entry.event),
+    note: entry.note,
+  }))
+}
 
-  // A recall is opened in the same instant as its first units are issued.
-  found.sort_by(line => (line.at, line.event is not :opened))
-  found.reversed()
+// A recall is opened in the same instant as its first units are issued.
+fn newest_first(found: [Line]) -> List<Line> {
+  found.sorted_by(line => (line.at, line.event is not :opened)).reversed()
 }
 
 fn other_ward(db: State, event: Event) -> Text {
   :moved(movement) = event else return ""
-  wards.find(db, movement.other_ward_id else return "").details.name
+  wards.named_by_row(db, movement.other_ward_id else return "").details.name
 }

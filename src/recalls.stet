@@ -36,10 +36,11 @@ pub data Details {
 
 export query one(user: User, db: State, recall_id: Text) -> Details {
   viewer = access.viewer(db, user)
+  recall = notices.find(db, recall_id)
   Details {
-    summary: summary(db, viewer, recall_id, notices.find(db, recall_id)),
+    summary: summary(db, viewer, recall_id, recall),
     accounts: accounts(db, viewer, recall_id),
-    handovers: handovers.of_recall(db, viewer, recall_id),
+    handovers: handovers.of_recall(db, viewer, recall_id, recall),
     history: history.lines(db, viewer, recall_id),
   }
 }
@@ -50,7 +51,8 @@ export query open(user: User, db: State) -> List<Summary> {
   db.recalls
     .all_by(it => it.open)
     .reversed()
-    .map(row => summary(db, viewer, row.key(), row.value()))
+    .to_list()
+    .map(((id, recall)) => summary(db, viewer, id, recall))
 }
 
 export query closed(user: User, db: State) -> List<Summary> {

@@ -91,6 +91,10 @@ pub fn recalls_are_kept(before: State, after: State) -> Bool {
   after.recalls.all_changes(before.recalls, (_, _, new_row) => new_row is not none)
 }
 
+pub fn wards_are_kept(before: State, after: State) -> Bool {
+  after.wards.all_changes(before.wards, (_, _, new_row) => new_row is not none)
+}
+
 pub fn changes_are_recorded(before: State, after: State) -> Bool {
   after.holdings.all_changes(before.holdings, (key, _, _) => {
     after.history.count_under(key) > before.history.count_under(key)

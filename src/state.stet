@@ -95,6 +95,9 @@ pub State is saved_state.Stored {
     kept_recalls = tx.keeps_rule("a recall is never removed", rules.recalls_are_kept(before, after))
     proved require kept_recalls
 
+    kept_wards = tx.keeps_rule("a ward is never removed", rules.wards_are_kept(before, after))
+    proved require kept_wards
+
     kept_recorded = tx.keeps_rule(
       "every change to a count is in the history",
       rules.changes_are_recorded(before, after),

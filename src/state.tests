@@ -157,6 +157,10 @@ test "a recall is never removed" {
   expect broken_by("sam", db => db.recalls.remove("gloves")).contains("never removed")
 }
 
+test "a ward is never removed" {
+  expect broken_by("sam", db => db.wards.remove("oak")) == "a ward is never removed"
+}
+
 test "every change to a count is in the history" {
   holding = Holding {
     recall_id: "gloves",

@@ -19,6 +19,11 @@ pub fn find(db: State, id: Str) -> Ward {
   Ward { id, details: Details(saved), has_staff: db.postings.count_by(it => it.ward, id) > 0 }
 }
 
+// For an id from a saved row. A ward is never removed.
+pub fn named_by_row(db: State, id: Str) -> Ward {
+  find(db, id) catch _ { panic("a saved row names a ward that doesn't exist") }
+}
+
 // Gives the oldest first. Someone who isn't on a ward gets none.
 export query list(user: User, db: State) -> List<Ward> {
   if access.find_viewer(db, user) is none { return [] }

@@ -1,0 +1,165 @@
+// Proves that a ward learns nothing of other wards' counts, history or transfers. Each function
+// calls an export on two States that differ only in those, and claims that the reply or the refusal
+// is the same. Nothing calls this code. Add a function here for each new export that takes `User`.
+import server/backend { Tx, User }
+import ./access { Viewer }
+import ./account
+import ./handovers
+import ./history
+import ./recalls { Standing }
+import ./reports { Pile }
+import ./roles { Role }
+import ./rows { Note, Reason, Recall, Transfer }
+import ./state { State }
+import ./tally { Units, UnitsOrZero }
+import ./transfers
+import ./wards
+
+// This doesn't ask access.stet, or a mistake there would change the rule along with the code.
+spec fn differ_only_in_secrets(a: State, b: State, user: User) -> Bool {
+  user.role < Role.storekeeper.rank() and look_alike(a, b, a.postings.row(user.id))
+}
+
+// Whether the two have the same public tables, and the same rows of this ward's. Other wards' rows,
+// and the storeroom's, may be added, removed or changed in any way.
+spec fn look_alike(a: State, b: State, ward_id: Text?) -> Bool {
+  identical(a.names, b.names)
+    and identical(a.wards, b.wards)
+    and identical(a.postings, b.postings)
+    and identical(a.recalls, b.recalls)
+    and every key: (Text, Text) {
+      if ward_id == key.1 { identical(a.holdings.row(key), b.holdings.row(key)) }
+    }
+    and every key: (Text, Text, Int) {
+      if ward_id == key.1 { identical(a.history.row(key), b.history.row(key)) }
+    }
+    and every id: Text {
+      identical(if_party(a.transfers.row(id), ward_id), if_party(b.transfers.row(id), ward_id))
+    }
+}
+
+spec fn if_party(row: Transfer?, ward_id: Text?) -> Transfer? {
+  if row is some(it) and (ward_id == it.from_id or ward_id == it.to_id) { row } else { none }
+}
+
+type Outcome<T, E> = replied(T) | refused(E)
+
+fn outcome<T, E>(call: fn() -> T fails E) -> Outcome<T, E> {
+  :replied(call() catch failure { return :refused(failure) })
+}
+
+// ## Queries
+
+fn reads_alike<T, E>(a: State, b: State, query: fn(State) -> T fails E) -> ProofOnly<Bool> {
+  (first, second) = (outcome(() => query(a)), outcome(() => query(b)))
+  proof_only(identical(first, second))
+}
+
+pub fn own_account(a: State, b: State, user: User) -> ProofOnly<Bool> fails nothing {
+  proved require differ_only_in_secrets(a, b, user)
+  claim result
+
+  reads_alike(a, b, db => account.me(user, db))
+}
+
+pub fn ward_list(a: State, b: State, user: User) -> ProofOnly<Bool> fails nothing {
+  proved require differ_only_in_secrets(a, b, user)
+  claim result
+
+  reads_alike(a, b, db => wards.list(user, db))
+}
+
+pub fn open_recalls(a: State, b: State, user: User) -> ProofOnly<Bool> fails nothing {
+  proved require differ_only_in_secrets(a, b, user)
+  claim result
+
+  reads_alike(a, b, db => recalls.open(user, db))
+}
+
+pub fn closed_recalls(a: State, b: State, user: User) -> ProofOnly<Bool> fails nothing {
+  proved require differ_only_in_secrets(a, b, user)
+  claim result
+
+  reads_alike(a, b, db => recalls.closed(user, db))
+}
+
+pub fn one_recall(a: State, b: State, user: User, id: Text) -> ProofOnly<Bool> fails nothing {
+  proved require differ_only_in_secrets(a, b, user)
+  claim result
+
+  if access.find_viewer(a, user) is some(viewer) and a.recalls.get(id) is some(recall) {
+    proof same_history(a, b, viewer, id)
+    proof same_handovers(a, b, viewer, id, recall)
+  }
+
+  reads_alike(a, b, db => recalls.one(user, db, id))
+}
+
+pub fn inbox(a: State, b: State, user: User) -> ProofOnly<Bool> fails nothing {
+  proved require differ_only_in_secrets(a, b, user)
+  claim result
+
+  if access.find_viewer(a, user) is some(viewer) {
+    open = a.recalls.all_by(it => it.open).to_list()
+    prove every (id, recall) in open { handovers_agree(a, b, viewer, id, recall) } by {
+      same_handovers(a, b, viewer, id, recall)
+    }
+  }
+
+  reads_alike(a, b, db => handovers.to_answer(user, db))
+}
+
+// ## Why the lists agree
+// Each list is made from keys that are in order, and both States have the same ones.
+
+proof fn same_line_keys(a: State, b: State, recall_id: Str, ward_id: Str) {
+  require look_alike(a, b, ward_id)
+
+  key = (recall_id, ward_id)
+  (x, y) = (a.history.keys_in(:under(key)), b.history.keys_in(:under(key)))
+  claim identical(x, y)
+
+  prove every line in x { y.has(line) }
+  prove every line in y { x.has(line) }
+  same_members_sorted(x, y, (p, q) => p < q)
+}
+
+proof fn same_entries(a: State, b: State, viewer: Viewer, id: Str) {
+  require viewer.own_ward() is not none and look_alike(a, b, viewer.own_ward())
+  claim identical(access.entries(a, viewer, id), access.entries(b, viewer, id))
+
+  same_line_keys(a, b, id, viewer.own_ward() else "")
+}
+
+proof fn same_history(a: State, b: State, viewer: Viewer, id: Str) {
+  require viewer.own_ward() is not none and look_alike(a, b, viewer.own_ward())
+  claim if history.lines(a, viewer, id) returns x {
+    if history.lines(b, viewer, id) returns y { identical(x, y) }
+  }
+
+  same_entries(a, b, viewer, id)
+}
+
+proof fn same_transfer_ids(a: State, b: State, viewer: Viewer, id: Str) {
+  require viewer.own_ward() is not none and look_alike(a, b, viewer.own_ward())
+
+  (x, y) = (access.transfer_ids(a, viewer, id), access.transfer_ids(b, viewer, id))
+  claim identical(x, y)
+
+  prove every key in x { y.has(key) }
+  prove every key in y { x.has(key) }
+  same_members_sorted(x, y, (p, q) => p < q)
+}
+
+proof fn same_handovers(a: State, b: State, viewer: Viewer, id: Str, recall: Recall) {
+  require viewer.own_ward() is not none and look_alike(a, b, viewer.own_ward())
+  claim handovers_agree(a, b, viewer, id, recall)
+
+  same_transfer_ids(a, b, viewer, id)
+}
+
+spec fn handovers_agree(a: State, b: State, viewer: Viewer, id: Str, recall: Recall) -> Bool {
+  if handovers.of_recall(a, viewer, id, recall) returns x {
+    if handovers.of_recall(b, viewer, id, recall) returns y { identical(x, y) }
+  }
+}
