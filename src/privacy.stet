@@ -1,6 +1,7 @@
 // Proves that a ward learns nothing of other wards' counts, history or transfers. Each function
 // calls an export on two States that differ only in those, and claims that the reply or the refusal
 // is the same. Nothing calls this code. Add a function here for each new export that takes `User`.
+import calls { Seen }
 import server/backend { Tx, User }
 import ./access { Viewer }
 import ./account
@@ -107,6 +108,104 @@ pub fn inbox(a: State, b: State, user: User) -> ProofOnly<Bool> fails nothing {
   }
 
   reads_alike(a, b, db => handovers.to_answer(user, db))
+}
+
+// ## Mutations
+// What each one saves is in its own claims.
+
+fn writes_alike<T, E>(
+  a: State,
+  b: State,
+  tx: Tx,
+  mutation: fn(edit State, edit Tx) -> T fails E,
+) -> ProofOnly<Bool> {
+  var next_a = copy a, next_b = copy b, tx_a = copy tx, tx_b = copy tx
+
+  // allow(lost-edit): only the reply is wanted
+  first = outcome(() => mutation(edit next_a, edit tx_a))
+
+  // allow(lost-edit): only the reply is wanted
+  second = outcome(() => mutation(edit next_b, edit tx_b))
+  proof_only(identical(first, second))
+}
+
+pub fn reporting(
+  a: State,
+  b: State,
+  tx: Tx,
+  user: User,
+  seen: Seen<Standing>,
+  pile: Pile,
+  units: Units,
+  note: Note,
+) -> ProofOnly<Bool> fails nothing {
+  proved require differ_only_in_secrets(a, b, user)
+  claim result
+
+  writes_alike(a, b, tx, (db, change) => {
+    reports.add(user, edit db, edit change, seen, pile, units, note)
+  })
+}
+
+pub fn taking_back(
+  a: State,
+  b: State,
+  tx: Tx,
+  user: User,
+  seen: Seen<Standing>,
+  pile: Pile,
+  units: Units,
+  reason: Reason,
+) -> ProofOnly<Bool> fails nothing {
+  proved require differ_only_in_secrets(a, b, user)
+  claim result
+
+  writes_alike(a, b, tx, (db, change) => {
+    reports.take_back(user, edit db, edit change, seen, pile, units, reason)
+  })
+}
+
+pub fn passing(
+  a: State,
+  b: State,
+  tx: Tx,
+  user: User,
+  seen: Seen<Standing>,
+  to_id: Text,
+  units: Units,
+  note: Note,
+) -> ProofOnly<Bool> fails nothing {
+  proved require differ_only_in_secrets(a, b, user)
+  claim result
+
+  writes_alike(a, b, tx, (db, change) => {
+    transfers.pass(user, edit db, edit change, seen, to_id, units, note)
+  })
+}
+
+pub fn withdrawing(a: State, b: State, tx: Tx, user: User, id: Text) -> ProofOnly<Bool>
+    fails nothing {
+  proved require differ_only_in_secrets(a, b, user)
+  claim result
+
+  writes_alike(a, b, tx, (db, change) => { transfers.withdraw(user, edit db, edit change, id) })
+}
+
+pub fn answering(
+  a: State,
+  b: State,
+  tx: Tx,
+  user: User,
+  id: Text,
+  units: UnitsOrZero,
+  note: Note,
+) -> ProofOnly<Bool> fails nothing {
+  proved require differ_only_in_secrets(a, b, user)
+  claim result
+
+  writes_alike(a, b, tx, (db, change) => {
+    transfers.answer(user, edit db, edit change, id, units, note)
+  })
 }
 
 // ## Why the lists agree

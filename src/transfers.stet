@@ -11,7 +11,7 @@ import ./ledger
 import ./notices
 import ./recalls { Standing }
 import ./reports
-import ./rows { Answer, Movement, Note, Status, Terms, Transfer }
+import ./rows { Answer, Entry, Event, Movement, Note, Status, Terms, Transfer }
 import ./rules
 import ./state { State }
 import ./tally { Move, Units, UnitsOrZero }
@@ -41,6 +41,7 @@ export mutation pass(
       and rules.inside(saved.terms)
         == Terms { units, note, at: tx.now, author_id: tx.user_id, status: :waiting }
       and db.transfers.differs_only_at((old db).transfers, result)
+      and sender_has_line(old db, db, tx, saved, :offered, note)
   }
 
   Standing { recall_id, ward_id: from_id, .. } = seen.value
@@ -68,6 +69,9 @@ export mutation withdraw(user: User, edit db: State, edit tx: Tx, id: Text) {
       and access.works_on(old db, user, it.from_id)
       and is_waiting(old db, it))
   claim if succeeds { is_settled(old db, db, id, :withdrawn) }
+  claim if succeeds and (old db).transfers.row(id) is some(it) {
+    sender_has_line(old db, db, tx, it, :offer_withdrawn, "")
+  }
 
   (transfer, terms) = access.transfer(db, user, id)
   _ = access.ward_staff(db, user, transfer.from_id)
@@ -103,6 +107,12 @@ export mutation answer(
   }
 
   claim if succeeds { audit.follows(old db, db) }
+  claim if succeeds and (old db).transfers.row(id) is some(it) {
+    every key: (Text, Text, Int) {
+      identical(db.history.row(key), (old db).history.row(key))
+        or (db.history.row(key) is some(line) and tells_of_answer(line, it, units, note))
+    }
+  }
 
   (transfer, terms) = access.transfer(db, user, id)
   _ = access.ward_staff(db, user, transfer.to_id)
@@ -211,4 +221,37 @@ spec fn is_settled(before: State, after: State, id: Str, status: Status) -> Bool
   after.transfers.differs_only_at(before.transfers, id)
     and after.transfers.row(id) is some(saved)
     and rules.inside(saved.terms)?.status == status
+}
+
+// Whether the history's one new line is the sender's, and is this move of the transfer's units.
+spec fn sender_has_line(
+  before: State,
+  after: State,
+  tx: Tx,
+  transfer: Transfer,
+  move: Move,
+  note: Str,
+) -> Bool {
+  terms = rules.inside(transfer.terms) else return false
+  event = Event.moved(Movement { move, units: terms.units, other_ward_id: transfer.to_id })
+  ledger.recorded(before, after, tx, transfer.recall_id, transfer.from_id, event, note)
+}
+
+spec fn tells_of_answer(
+  line: Private<Entry>,
+  transfer: Transfer,
+  accepted: Int,
+  note: Str,
+) -> Bool {
+  entry = rules.inside(line) else return false
+  terms = rules.inside(transfer.terms) else return false
+  :moved(Movement { move, units, other_ward_id }) = entry.event else return false
+  is_senders = line.owner == transfer.from_id and other_ward_id == transfer.to_id
+  is_receivers = line.owner == transfer.to_id and other_ward_id == transfer.from_id
+  match move {
+    :passed => is_senders and units == accepted and entry.note == ""
+    :received => is_receivers and units == accepted and entry.note == note
+    :offer_declined => is_senders and units == terms.units - accepted and entry.note == note
+    else => false
+  }
 }
