@@ -1,17 +1,19 @@
 import calls { Edit, Seen }
+import time
 import server/access_test { Customer }
-import server/scenarios { TestClient, anonymous }
+import server/scenarios { Reply, TestClient, anonymous }
 import server/two_worlds
 import ../share/counts { Counts }
 import ./account { joined, signed_in }
 import ./closing
-import ./hospital { hospital, staffed_ward }
+import ./hospital { Hospital, hospital, staffed_ward }
 import ./main { play }
 import ./notices { Issue, Notice }
 import ./people { invited }
 import ./recalls { Standing }
 import ./reports
 import ./stores
+import ./tally { UnitsOrZero }
 import ./transfers
 import ./wards { add_ward }
 
@@ -64,12 +66,89 @@ test "a ward can't tell what another has used, set aside or returned" with scena
       expect site.ash.nurse.send(call) fails e and e.kind is :forbidden
     }
 
-    expect site.elm.nurse.send(Server.transfers.withdraw(loan)) fails e and e.kind is :not_found
+    try_transfer(site, loan)
     if is_closed {
       summary = site.keeper.send(Server.recalls.one(site.gloves)).summary
       site.keeper.send(Server.closing.close(Seen.of(summary), "{summary.counts.used} were used"))
     }
   })
+}
+
+test "a ward can't tell what another was issued, or whether it was issued any" with scenarios {
+  set_time_limit(5m)
+  other_units = each(0, 40)
+  two_worlds.run(play, worlds => {
+    site = hospital()
+    loan = site.pass(site.oak, site.ash, 4)
+    _ = worlds.secretly_either(
+      owner: site.oak.nurse,
+      outsiders: [copy site.ash.nurse, copy site.elm.nurse, anonymous()],
+      () => open_masks(site, oak_units: 9),
+      () => open_masks(site, oak_units: other_units),
+    )
+
+    try_transfer(site, loan)
+  })
+}
+
+fn open_masks(site: Hospital, oak_units: UnitsOrZero) -> Reply {
+  issues = [
+    Issue { ward_id: site.oak.id, units: oak_units },
+    Issue { ward_id: site.ash.id, units: 5 },
+  ]
+  site.keeper.post_call(Server.notices.open(Notice { product: "Masks", batch: "M-1" }, issues))
+}
+
+test "a ward can't tell that the issue to its lender was corrected" with scenarios {
+  set_time_limit(5m)
+  two_worlds.run(play, worlds => {
+    site = hospital()
+    (loan, seen) = (site.pass(site.oak, site.ash, 4), site.seen(site.oak))
+    _ = worlds.secretly_either(
+      owner: site.oak.nurse,
+      outsiders: [copy site.ash.nurse, copy site.elm.nurse],
+      () => site.keeper.post_call(Server.stores.correct_issue(seen, 4, "A typo")),
+      () => site.keeper.post_call(Server.stores.correct_issue(seen, 30, "A second delivery")),
+    )
+
+    try_transfer(site, loan)
+  })
+}
+
+type Ending = waiting | withdrawn | declined | partly_accepted
+
+// Elm has a transfer with each of the two, so that it's shown their names and some of their lines.
+test "a ward can't tell how a transfer between two others was answered" with scenarios {
+  set_time_limit(5m)
+  ending = each(Ending.all)
+  two_worlds.run(play, worlds => {
+    site = hospital()
+    site.elm.nurse.send(Server.transfers.answer(site.pass(site.oak, site.elm, 3), 3))
+    _ = site.pass(site.elm, site.ash, 1)
+    loan = site.pass(site.oak, site.ash, 6)
+    _ = worlds.secretly_either(
+      owner: site.oak.nurse,
+      outsiders: [copy site.elm.nurse, anonymous()],
+      () => site.ash.nurse.post_call(Server.transfers.answer(loan, 6)),
+      () => match ending {
+        :waiting => site.ash.nurse.post_call(Server.account.me())
+        :withdrawn => site.oak.nurse.post_call(Server.transfers.withdraw(loan))
+        :declined => site.ash.nurse.post_call(Server.transfers.answer(loan, 0, "Never came"))
+        :partly_accepted => site.ash.nurse.post_call(Server.transfers.answer(loan, 2, "Just two"))
+      },
+    )
+
+    try_transfer(site, loan)
+  })
+}
+
+// Elm took no part in the loan, which is from Oak to Ash, and Ash can't withdraw it.
+fn try_transfer(site: Hospital, loan: Str) {
+  for call in [Server.transfers.withdraw(loan), Server.transfers.answer(loan, 1, "A guess")] {
+    expect site.elm.nurse.send(call) fails e and e.kind is :not_found
+  }
+
+  expect site.ash.nurse.send(Server.transfers.withdraw(loan)) fails e and e.kind is :forbidden
 }
 
 test "a ward can't tell which way two others passed units, or how many" with scenarios {
@@ -97,6 +176,11 @@ test "only a storekeeper can tell what someone's email address is" with scenario
       () => admin.post_call(Server.people.invite("Ann", "ann@example.com", :ward_staff)),
       () => admin.post_call(Server.people.invite("Ann", "amy@example.com", :ward_staff)),
     )
+
+    opening = Server.notices.open(Notice { product: "Masks", batch: "M-1" }, [])
+    for outsider in [copy bo, anonymous()] {
+      expect outsider.post_call(opening).status() is 401 | 403
+    }
   })
 }
 
@@ -127,18 +211,22 @@ fn set_up_ward(name: Str) -> Customer {
   // Every ward may read the wards' names, so `name` is kept out of this one's.
   number = admin.send(Server.wards.list()).size
   ward_id = add_ward(admin, "Ward {number}")
-  (nurse, nurse_id) = invited(name)
-  _ = admin.send(Server.people.place(nurse_id, Edit.of(none, some(ward_id))))
+  ((nurse, _), (_, newcomer_id)) = (invited(name, ward_id: ward_id), invited("new-{name}"))
   recall_id = copy admin.send(Server.recalls.open())[0].id
-  admin.send(Server.stores.add_ward(recall_id, ward_id, 9))
+
+  // The list of open recalls has no private text, so each ward gets a number of its own.
+  admin.send(Server.stores.add_ward(recall_id, ward_id, 777_000 + number))
   nurse.send(Server.reports.add(standing_of(nurse, recall_id), :set_aside, 3, "found by {name}"))
   nurse.send(
     Server.reports.take_back(standing_of(nurse, recall_id), :set_aside, 1, "{name} slipped")
   )
-  admin.send(Server.stores.confirm_return(standing_of(nurse, recall_id), 2))
-  admin.send(Server.stores.take_back_return(standing_of(nurse, recall_id), 1, "miscounted"))
   borrow_and_lend(admin, name, nurse, ward_id, recall_id)
   open_and_close(admin, ward_id, number)
+
+  // Each of these only works once, so they come last, when the others can try them first.
+  admin.send(Server.stores.confirm_return(standing_of(nurse, recall_id), 2))
+  admin.send(Server.stores.take_back_return(standing_of(nurse, recall_id), 1, "miscounted"))
+  _ = admin.send(Server.people.place(newcomer_id, Edit.of(none, some(copy ward_id))))
 
   Customer {
     people: [nurse],
@@ -177,7 +265,8 @@ fn open_and_close(admin: TestClient, ward_id: Str, number: Int) {
     Issue { ward_id, units: 3 },
     Issue { ward_id: add_ward(admin, "Clinic {number}"), units: 2 },
   ]
-  id = admin.send(Server.notices.open(Notice { product: "Masks", batch: "M-{number}" }, issues))
+  notice = Notice { product: "Masks", batch: "M-{number}", due: time.Date.parse("2099-01-01") }
+  id = admin.send(Server.notices.open(notice, issues))
   admin.send(Server.closing.close(Seen.of(admin.send(Server.recalls.one(id)).summary), "A drill"))
 }
 
