@@ -1,120 +1,447 @@
-// Plays generated days in the hospital through the real server, beside a model that follows each
-// box by itself, and compares what everyone is shown after every step.
-import server/scenarios
-import ../share/counts { Counts }
-import ./hospital { Hospital, TestWard, hospital }
+// Plays generated days in the hospital through the real server, beside the model in boxes.tests.
+// The server has to accept a step exactly when the model does, and after every step, all that each
+// person is shown is compared with the model.
+import calls { Edit, Seen }
+import random
+import server/scenarios { TestClient, wait }
+import ./boxes { Boxes, Ending, Loan, Signed, WardName, Written }
+import ./closing
+import ./handovers { Handover }
+import ./history { Line }
+import ./hospital { hospital }
 import ./main { play }
+import ./notices { Issue, Notice }
+import ./people { id_of }
+import ./recalls { Details, Standing }
+import ./reports
+import ./rows { Event }
 import ./stores
+import ./tally { Move }
 import ./transfers
+import ./wards { add_ward }
 
-type WardName = oak | ash | elm
-type Few = Int where 1 <= it <= 9
+type Nurse = olga | adam | erin
+type Product = gloves | masks
 
-// A transfer is picked by its position among all that have been made, settled or not.
-type Step =
-  | use(WardName, Few)
-  | set_aside(WardName, Few)
-  | bring_back(WardName, Few)
-  | pass(WardName, WardName, Few)
-  | answer(u8, Few)
-  | withdraw(u8)
-
-type Place = on_shelf | offered(Text) | used | set_aside | returned
-data Unit { holder: WardName, place: Place }
-data Loan { id: Text, sender: WardName, receiver: WardName, units: Int }
-
-data Model { units: List<Unit>, loans: List<Loan> = [] }
-
-fn Model.count(self, holder: WardName, place: Place) -> Int {
-  @units.count(unit => unit == Unit { holder, place })
+// A long day has each kind in proportion to its weight.
+table Kind            | weight: Int {
+  use                 | 3
+  take_back_use       | 2
+  set_aside           | 4
+  take_back_set_aside | 2
+  bring_back          | 3
+  take_back_return    | 2
+  pass                | 8
+  answer              | 6
+  withdraw            | 3
+  add_ward            | 2
+  correct_issue       | 3
+  close               | 1
+  reopen              | 8
+  move_nurse          | 3
+  take_off_ward       | 1
 }
 
-// Changes `count` of the units that are like `from`, or none of them if there aren't that many.
-fn Model.move(edit self, count: Int, from: Unit, to: Unit) -> Bool {
-  if @count(from.holder, from.place) < count { return false }
-  for _ in 0..count { @units[@units.find(from) else panic("it was counted")] = to }
-  true
+// These are relative to what there is, so that steps often reach a limit.
+type Amount = one | two | half | the_lot | one_too_many
+
+// The recall of masks is opened, and Fir is added, when a step first names them.
+data Step {
+  kind: Kind,
+  product: Product,
+  ward: WardName,
+  other: WardName,
+  nurse: Nurse,
+  amount: Amount,
+  pick: u8,
 }
 
-fn Model.shift(edit self, holder: WardName, count: Int, from: Place, to: Place) -> Bool {
-  @move(count, Unit { holder, place: from }, Unit { holder, place: to })
+table amount_of(amount: Amount, available: Int) -> Int {
+  :one          | _ => 1
+  :two          | _ => 2
+  :half         | _ => available / 2
+  :the_lot      | _ => available
+  :one_too_many | _ => available + 1
 }
 
-// Returns false if the loan was settled before.
-fn Model.settle(edit self, loan: Loan, accepted: Int) -> Bool {
-  offered = Unit { holder: loan.sender, place: :offered(loan.id) }
-  @count(loan.sender, offered.place) == loan.units
-    and @move(accepted, offered, Unit { holder: loan.receiver, place: :on_shelf })
-    and @shift(loan.sender, loan.units - accepted, offered.place, :on_shelf)
+data Person { id: Text, name: Text, client: TestClient, ward: WardName? }
+
+// `recalls` is by Product, `ward_ids` by WardName, and `nurses` by Nurse.
+data Day {
+  keeper: TestClient,
+  ward_ids: List<Text>,
+  nurses: List<Person>,
+  recalls: List<Boxes>,
+  events: List<(Text, Event, Text)>,  // the storeroom's lines, each with its recall's id and note
+  steps_taken: Int = 0,
 }
 
-table ward_of(site: Hospital, name: WardName) -> TestWard {
-  _ | :oak => site.oak
-  _ | :ash => site.ash
-  _ | :elm => site.elm
+const by_keeper = Signed { author: "Admin", note: "" }
+
+fn start_day() -> Day {
+  site = hospital()
+  var gloves = Boxes { id: site.gloves }
+  expect gloves.set_issued(:oak, 20, by_keeper) and gloves.set_issued(:ash, 12, by_keeper)
+  staffed = [copy site.oak, copy site.ash, copy site.elm]
+  nurses = Nurse.all.map(it => Person {
+    id: id_of(site.keeper, it.name),
+    name: it.name,
+    client: staffed[Int(it)].nurse,
+    ward: WardName.all[Int(it)],
+  })
+
+  Day {
+    keeper: site.keeper,
+    ward_ids: staffed.map(it => copy it.id),
+    nurses,
+    recalls: [gloves],
+    events: [(site.gloves, :opened, "")],
+  }
 }
 
-// The server has to accept a step exactly when the model does.
-fn take_step(site: Hospital, edit model: Model, step: Step) {
-  match step {
-    :use(name, units) => {
-      is_refused = site.report(ward_of(site, name), :used, units) fails _
-      expect model.shift(name, units, :on_shelf, :used) != is_refused
+fn Day.id_of(self, ward: WardName) -> Text { @ward_ids[Int(ward)] }
+
+fn Day.ward_with(self, id: Str) -> WardName {
+  WardName.all[@ward_ids.find_where(it => it == id) else panic("it isn't a ward")]
+}
+
+// ## Taking a step
+
+// Returns whether it was accepted.
+fn Day.take_step(edit self, drawn: Step) -> Bool {
+  step = @aimed(drawn)
+  wait(1s)
+  @steps_taken += 1
+  if (step.ward is :fir or step.other is :fir) and @ward_ids.size == 3 {
+    @ward_ids.push(add_ward(@keeper, "Fir"))
+  }
+
+  if step.product is :masks and @recalls.size == 1 { @open_masks(step.other) }
+
+  var recall = copy @recalls[Int(step.product)]
+  (is_accepted, is_allowed) = match step.kind {
+    :use | :take_back_use | :set_aside | :take_back_set_aside => @report(edit recall, step)
+    :bring_back | :take_back_return => @enter_return(edit recall, step)
+    :pass => @pass(edit recall, step)
+    :answer | :withdraw => @settle(edit recall, step)
+    :add_ward | :correct_issue => @enter_issue(edit recall, step)
+    :close | :reopen => @close_or_reopen(edit recall, step)
+    :move_nurse => @place(step.nurse, step.ward)
+    :take_off_ward => @place(step.nurse, none)
+  }
+
+  expect is_accepted == is_allowed
+  @recalls[Int(step.product)] = recall
+  is_accepted
+}
+
+// One step in eight is left as it was drawn, whoever and wherever that is.
+fn Step.is_stray(self) -> Bool { @pick % 8 == 7 }
+
+// Most steps would be refused, so this moves one to the next ward where it has a chance.
+fn Day.aimed(self, step: Step) -> Step {
+  if step.is_stray() { return step }
+  recall = @recalls.get(Int(step.product)) else return step
+  wards = WardName.all[Int(step.ward)..] + WardName.all
+  ward = wards.first_where(ward => {
+    is_staffed = @nurses.any(it => it.ward == ward)
+    match step.kind {
+      :use | :set_aside | :pass => is_staffed and recall.count(ward, :on_shelf) > 0
+      :take_back_use => is_staffed and recall.count(ward, :used) > 0
+      :take_back_set_aside => is_staffed and recall.count(ward, :set_aside) > 0
+      :bring_back => recall.count(ward, :set_aside) > 0
+      :take_back_return => recall.count(ward, :returned) > 0
+      :move_nurse => not is_staffed
+      else => true
     }
-    :set_aside(name, units) => {
-      is_refused = site.report(ward_of(site, name), :set_aside, units) fails _
-      expect model.shift(name, units, :on_shelf, :set_aside) != is_refused
-    }
-    :bring_back(name, units) => {
-      returning = Server.stores.confirm_return(site.seen(ward_of(site, name)), units)
-      expect model.shift(name, units, :set_aside, :returned)
-        != (site.keeper.send(returning) fails _)
-    }
-    :pass(sender, receiver, units) => {
-      is_possible = sender != receiver and model.count(sender, :on_shelf) >= units
-      id = site.pass(ward_of(site, sender), ward_of(site, receiver), units) catch _ { "" }
-      expect is_possible == (id != "")
-      if is_possible and model.shift(sender, units, :on_shelf, :offered(id)) {
-        model.loans.push(Loan { id, sender, receiver, units })
-      }
-    }
-    :answer(position, pick) => {
-      loan = copy (model.loans.get(Int(position) % max(1, model.loans.size)) else return)
-      accepted = pick % (loan.units + 2)  // This is now and then one too many.
-      answering = Server.transfers.answer(loan.id, accepted, "Counted")
-      is_refused = ward_of(site, loan.receiver).nurse.send(answering) fails _
-      expect model.settle(loan, accepted) != is_refused
-    }
-    :withdraw(position) => {
-      loan = copy (model.loans.get(Int(position) % max(1, model.loans.size)) else return)
-      is_refused = ward_of(site, loan.sender).nurse.send(Server.transfers.withdraw(loan.id)) fails _
-      expect model.settle(loan, 0) != is_refused
+  })
+
+  Step { ..step, ward: ward else step.ward }
+}
+
+// A refusal has to be a deliberate one, and not a panic or a broken rule.
+fn attempt<T: Owned>(person: TestClient, call: calls.ExportCall<T>) -> T? {
+  person.send(call) catch error {
+    expect error.kind is :invalid | :forbidden | :not_found
+    return none
+  }
+}
+
+fn Day.open_masks(edit self, ward: WardName) {
+  issue = Issue { ward_id: @id_of(ward), units: 7 }
+  id = @keeper.send(Server.notices.open(Notice { product: "Masks", batch: "M-1" }, [issue]))
+  var masks = Boxes { id }
+  expect masks.set_issued(ward, 7, by_keeper)
+  @recalls.push(masks)
+  @events.push((id, :opened, ""))
+}
+
+// Someone who works on the ward, if there's anyone and the step isn't a stray.
+fn Day.actor_for(self, ward: WardName, step: Step) -> Person {
+  named = copy @nurses[Int(step.nurse)]
+  if named.ward == ward or step.is_stray() { return named }
+  @nurses.first_where(it => it.ward == ward) else named
+}
+
+fn Day.signed_by(self, author: Str) -> Signed { Signed { author, note: "Step {@steps_taken}" } }
+
+// The server refuses this unless its figures are the model's.
+fn Day.seen(self, recall: Boxes, ward: WardName) -> Seen<Standing> {
+  Seen.of(Standing { recall_id: recall.id, ward_id: @id_of(ward), counts: recall.counts([ward]) })
+}
+
+table move_of(kind: Kind) -> Move {
+  :use                 => :used
+  :take_back_use       => :use_taken_back
+  :set_aside           => :set_aside
+  :take_back_set_aside => :set_aside_taken_back
+  :bring_back          => :returned
+  :take_back_return    => :return_taken_back
+  _                    => panic("it isn't within a ward")
+}
+
+fn units_to_shift(recall: Boxes, step: Step) -> Int {
+  max(1, amount_of(step.amount, recall.count(step.ward, boxes.route(move_of(step.kind)).0)))
+}
+
+// This and the next few return whether the server accepted the step, and whether the model did.
+fn Day.report(self, edit recall: Boxes, step: Step) -> (Bool, Bool) {
+  (person, units) = (@actor_for(step.ward, step), units_to_shift(recall, step))
+  (seen, signed) = (@seen(recall, step.ward), @signed_by(person.name))
+  call = match step.kind {
+    :use => Server.reports.add(seen, :used, units, signed.note)
+    :set_aside => Server.reports.add(seen, :set_aside, units, signed.note)
+    :take_back_use => Server.reports.take_back(seen, :used, units, signed.note)
+    else => Server.reports.take_back(seen, :set_aside, units, signed.note)
+  }
+
+  is_allowed =
+    person.ward == step.ward and recall.shift(step.ward, move_of(step.kind), units, signed)
+  (attempt(person.client, call) is not none, is_allowed)
+}
+
+fn Day.enter_return(self, edit recall: Boxes, step: Step) -> (Bool, Bool) {
+  (seen, units, signed) =
+    (@seen(recall, step.ward), units_to_shift(recall, step), @signed_by("Admin"))
+  call = match step.kind {
+    :bring_back => Server.stores.confirm_return(seen, units, signed.note)
+    else => Server.stores.take_back_return(seen, units, signed.note)
+  }
+
+  (attempt(@keeper, call) is not none, recall.shift(step.ward, move_of(step.kind), units, signed))
+}
+
+fn Day.pass(self, edit recall: Boxes, step: Step) -> (Bool, Bool) {
+  person = @actor_for(step.ward, step)
+  (units, signed) =
+    (max(1, amount_of(step.amount, recall.count(step.ward, :on_shelf))), @signed_by(person.name))
+  id = attempt(
+    person.client,
+    Server.transfers.pass(@seen(recall, step.ward), @id_of(step.other), units, signed.note),
+  )
+  loan = Loan {
+    id: copy id else "",
+    sender: step.ward,
+    receiver: step.other,
+    units,
+    note: signed.note,
+  }
+
+  (id is not none, person.ward == step.ward and recall.lend(loan, signed))
+}
+
+// This picks a transfer that's waiting, or for a stray, any that has been made.
+fn Day.settle(self, edit recall: Boxes, step: Step) -> (Bool, Bool) {
+  if recall.loans.is_empty() { return (false, false) }
+  picked = Int(step.pick) % recall.loans.size
+  waiting = recall.loans[picked..].find_where(it => it.ending is :waiting)
+  position = if step.is_stray() { picked } else { picked + (waiting else 0) }
+  loan = copy recall.loans[position]
+  if step.kind is :withdraw {
+    person = @actor_for(loan.sender, step)
+    is_allowed = person.ward == loan.sender and recall.withdraw(position, person.name)
+    return (attempt(person.client, Server.transfers.withdraw(loan.id)) is not none, is_allowed)
+  }
+
+  person = @actor_for(loan.receiver, step)
+  accepted = if step.amount is :two { 0 } else { amount_of(step.amount, loan.units) }
+  signed = @signed_by(person.name)
+  is_allowed = person.ward == loan.receiver and recall.answer(position, accepted, signed)
+  (
+    attempt(person.client, Server.transfers.answer(loan.id, accepted, signed.note)) is not none,
+    is_allowed,
+  )
+}
+
+// A correction either adds a few units, or takes off some of those on the shelf.
+fn Day.enter_issue(self, edit recall: Boxes, step: Step) -> (Bool, Bool) {
+  issued = recall.issued(step.ward)
+  if step.kind is :add_ward {
+    is_accepted =
+      attempt(@keeper, Server.stores.add_ward(recall.id, @id_of(step.ward), 6)) is not none
+    return (is_accepted, issued == 0 and recall.set_issued(step.ward, 6, by_keeper))
+  }
+
+  fewer = amount_of(step.amount, recall.count(step.ward, :on_shelf))
+  units = if step.pick % 2 == 0 { max(0, issued - fewer) } else { issued + Int(step.pick % 10) }
+  signed = @signed_by("Admin")
+  call = Server.stores.correct_issue(@seen(recall, step.ward), units, signed.note)
+  (attempt(@keeper, call) is not none, recall.set_issued(step.ward, units, signed))
+}
+
+fn Day.close_or_reopen(edit self, edit recall: Boxes, step: Step) -> (Bool, Bool) {
+  seen = Seen.of(@keeper.send(Server.recalls.one(recall.id)).summary)
+  is_closing = step.kind is :close
+  note: Text = if is_closing and step.pick % 4 != 3 { "Step {@steps_taken}" } else { "" }
+  is_all_back = recall.units.all(it => it.place is :used | :returned)
+  is_allowed = if is_closing {
+    recall.is_open and (is_all_back or note != "")
+  } else {
+    not recall.is_open
+  }
+
+  if is_allowed {
+    recall.is_open = not is_closing
+    @events.push((copy recall.id, if is_closing { :closed } else { :reopened }, copy note))
+  }
+
+  call = if is_closing { Server.closing.close(seen, note) } else { Server.closing.reopen(seen) }
+  (attempt(@keeper, call) is not none, is_allowed)
+}
+
+fn Day.place(edit self, nurse: Nurse, ward: WardName?) -> (Bool, Bool) {
+  person = copy @nurses[Int(nurse)]
+  change = Edit.of(person.ward.map(it => @id_of(it)), ward.map(it => @id_of(it)))
+  @nurses[Int(nurse)].ward = ward
+  (attempt(@keeper, Server.people.place(person.id, change)) is not none, true)
+}
+
+// ## What everyone is shown
+
+fn Day.expect_shown(self, product: Product) {
+  recall = copy @recalls[Int(product)]
+  details = @keeper.send(Server.recalls.one(recall.id))
+  @expect_details(details, recall, WardName.all)
+  @expect_lists(@keeper, WardName.all)
+  reached = WardName.all.filter(ward => recall.lines.any(it => it.ward == ward))
+  expect details.accounts.map(it => @ward_with(it.ward.id)) == reached
+  own_lines = details.history.filter(it => it.ward_id is none).reversed()
+  expect own_lines.map(it => (copy recall.id, it.event, Text(it.note)))
+    == @events.filter(it => it.0 == recall.id)
+
+  for person in @nurses {
+    if person.ward is some(ward) {
+      @expect_shown_to_ward(person.client, recall, ward)
+    } else {
+      expect attempt(person.client, Server.recalls.one(recall.id)) is none
+      expect person.client.send(Server.recalls.open()).is_empty()
+      expect person.client.send(Server.handovers.to_answer()).is_empty()
     }
   }
 }
 
-fn expect_shown(shown: Counts, units: [Unit]) {
-  expect shown.total() == units.size
-  expect shown.used == units.count(it => it.place is :used)
-  expect shown.set_aside == units.count(it => it.place is :set_aside)
-  expect shown.returned == units.count(it => it.place is :returned)
-  expect shown.offered == units.count(it => it.place is :offered(_))
-  expect shown.outstanding == units.count(it => it.place is :on_shelf | :offered(_))
+fn Day.expect_shown_to_ward(self, nurse: TestClient, recall: Boxes, ward: WardName) {
+  details = nurse.send(Server.recalls.one(recall.id))
+  @expect_details(details, recall, [ward])
+  @expect_lists(nurse, [ward])
+  expect details.accounts.map(it => @ward_with(it.ward.id)) == [ward]
+  expect details.history.all(it => it.ward_id == @id_of(ward))
+  loans = @recalls.filter(it => it.is_open).flat_map(it => it.loans.reversed())
+  expect nurse.send(Server.handovers.to_answer()).map(it => @loan_in(it))
+    == loans.filter(it => it.receiver == ward and it.ending is :waiting)
 }
 
+// `wards` are those that the person may see.
+fn Day.expect_details(self, shown: Details, recall: Boxes, wards: [WardName]) {
+  expect shown.summary.counts == recall.counts(wards)
+  expect shown.summary.counts.total() == recall.units.count(it => wards.has(it.holder))
+  expect shown.summary.wards_outstanding == wards.count(it => recall.counts([it]).outstanding > 0)
+  for account in shown.accounts {
+    expect account.standing == @seen(recall, @ward_with(account.ward.id)).value
+  }
+
+  expect shown.handovers.reversed().map(it => @loan_in(it))
+    == recall.loans.filter(it => wards.has(it.sender) or wards.has(it.receiver))
+
+  // Lines that are written together have no order between wards.
+  lines = shown.history.reversed().filter_map(it => @written_in(it))
+  expect lines.sorted_by(it => Int(it.ward))
+    == recall.lines.filter(it => wards.has(it.ward)).sorted_by(it => Int(it.ward))
+  expect shown.history.map(it => it.at).reversed() == shown.history.map(it => it.at).sorted()
+}
+
+fn Day.expect_lists(self, person: TestClient, wards: [WardName]) {
+  (open, closed) = (person.send(Server.recalls.open()), person.send(Server.recalls.closed()))
+  for (is_open, listed) in [(true, open.reversed()), (false, closed)] {
+    expect listed.map(it => (copy it.id, it.counts))
+      == @recalls.filter(it => it.is_open == is_open).map(it => (copy it.id, it.counts(wards)))
+  }
+}
+
+fn Day.loan_in(self, shown: Handover) -> Loan {
+  Loan {
+    id: shown.id,
+    sender: @ward_with(shown.sender.id),
+    receiver: @ward_with(shown.receiver.id),
+    units: shown.units,
+    note: shown.note,
+    ending: match shown.outcome {
+      :waiting => :waiting
+      :withdrawn => :withdrawn
+      :answered(reply) => :answered(reply.accepted, reply.note)
+    },
+  }
+}
+
+fn Day.written_in(self, line: Line) -> Written? {
+  :moved(movement) = line.event else return none
+  other = movement.other_ward_id.map(id => @ward_with(id))
+  expect line.other_ward.lower_ascii() == (other.map(it => it.name) else "")
+  Written {
+    ward: @ward_with(line.ward_id else ""),
+    move: movement.move,
+    units: movement.units,
+    other,
+    signed: Signed { author: line.author, note: line.note },
+  }
+}
+
+// ## The days
+
 test "everyone's figures agree with following each box" (steps: List<Step>) with scenarios {
-  set_time_limit(3m)
+  set_time_limit(5m)
   play(() => {
-    site = hospital()
-    oaks = List.filled(20, Unit { holder: :oak, place: :on_shelf })
-    var model = Model { units: oaks + List.filled(12, Unit { holder: :ash, place: :on_shelf }) }
+    var day = start_day()
     for step in steps {
-      take_step(site, edit model, step)
-      expect_shown(site.counts_for(site.keeper), model.units)
-      for name in WardName.all {
-        shown = site.counts_for(ward_of(site, name).nurse)
-        expect_shown(shown, model.units.filter(unit => unit.holder == name))
+      _ = day.take_step(step)
+      day.expect_shown(step.product)
+    }
+  })
+}
+
+fn one_of<T: Copy>(edit dice: random.Rng, choices: [T]) -> T { choices[dice.below(choices.size)] }
+
+// Generated lists are short, and a step such as taking back a return needs several before it.
+test "they still agree through a long day, in which every kind of step is accepted" with scenarios {
+  set_time_limit(5m)
+  var dice = random.new(each(1, 2, 3))
+  kinds = Kind.all.flat_map(kind => List.filled(kind.weight, kind))
+  play(() => {
+    var day = start_day(), accepted = List<Kind>()
+    while day.steps_taken < 300 or not Kind.all.all(kind => accepted.has(kind)) {
+      expect day.steps_taken < 1_000
+      step = Step {
+        kind: one_of(edit dice, kinds),
+        product: one_of(edit dice, Product.all),
+        ward: one_of(edit dice, WardName.all),
+        other: one_of(edit dice, WardName.all),
+        nurse: one_of(edit dice, Nurse.all),
+        amount: one_of(edit dice, Amount.all),
+        pick: u8(dice.below(256)),
       }
+
+      if day.take_step(step) { accepted.push(step.kind) }
+      day.expect_shown(step.product)
     }
   })
 }

@@ -1,0 +1,148 @@
+// A slow, plain model of one recall, written from NOTES.md. It follows each box by itself, and
+// shares no arithmetic with the server. Each method returns whether the rules allow it.
+import ../share/counts { Counts }
+import ./tally { Move }
+
+pub type WardName = oak | ash | elm | fir
+pub type Place = on_shelf | offered(Text) | used | set_aside | returned
+pub data Unit { holder: WardName, place: Place }
+
+pub type Ending = waiting | withdrawn | answered(accepted: Int, note: Text)
+
+pub data Loan {
+  id: Text,
+  sender: WardName,
+  receiver: WardName,
+  units: Int,
+  note: Text,
+  ending: Ending = :waiting,
+}
+
+// Who made an entry, and what they wrote with it.
+pub data Signed { author: Text, note: Text }
+pub data Written { ward: WardName, move: Move, units: Int, other: WardName?, signed: Signed }
+
+pub data Boxes {
+  id: Text,
+  is_open: Bool = true,
+  units: List<Unit> = [],
+  issues: List<WardName> = [],  // one for each unit that the storeroom says it issued
+  loans: List<Loan> = [],
+  lines: List<Written> = [],
+}
+
+pub fn Boxes.count(self, holder: WardName, place: Place) -> Int {
+  @units.count(unit => unit == Unit { holder, place })
+}
+
+pub fn Boxes.issued(self, ward: WardName) -> Int { @issues.count(it => it == ward) }
+
+fn Boxes.carry(edit self, count: Int, from: Unit, to: Unit) {
+  for _ in 0..count { @units[@units.find(from) else panic("it was counted")] = to }
+}
+
+fn Boxes.write(
+  edit self,
+  ward: WardName,
+  move: Move,
+  units: Int,
+  signed: Signed,
+  other: WardName? = none,
+) {
+  if units > 0 { @lines.push(Written { ward, move, units, other, signed }) }
+}
+
+// Where each move within a ward finds its boxes, and where it leaves them.
+pub table route(move: Move) -> (Place, Place) {
+  :used                 => (:on_shelf, :used)
+  :use_taken_back       => (:used, :on_shelf)
+  :set_aside            => (:on_shelf, :set_aside)
+  :set_aside_taken_back => (:set_aside, :on_shelf)
+  :returned             => (:set_aside, :returned)
+  :return_taken_back    => (:returned, :set_aside)
+  _                     => panic("it isn't within a ward")
+}
+
+pub fn Boxes.shift(edit self, holder: WardName, move: Move, count: Int, signed: Signed) -> Bool {
+  (from, to) = route(move)
+  if not @is_open or @count(holder, from) < count { return false }
+  @carry(count, Unit { holder, place: from }, Unit { holder, place: to })
+  @write(holder, move, count, signed)
+  true
+}
+
+pub fn Boxes.set_issued(edit self, ward: WardName, count: Int, signed: Signed) -> Bool {
+  (was, on_shelf) = (@issued(ward), Unit { holder: ward, place: :on_shelf })
+  if not @is_open or count == was or @count(ward, :on_shelf) < was - count { return false }
+  for _ in was..count {
+    @issues.push(ward)
+    @units.push(on_shelf)
+  }
+
+  for _ in count..was {
+    _ = @issues.remove(@issues.find(ward) else panic("it was counted"))
+    _ = @units.remove(@units.find(on_shelf) else panic("it was counted"))
+  }
+
+  @write(ward, :issued, count - was, signed)
+  @write(ward, :issue_taken_back, was - count, signed)
+  true
+}
+
+pub fn Boxes.lend(edit self, loan: Loan, signed: Signed) -> Bool {
+  Loan { id, sender, receiver, units, .. } = loan
+  if not @is_open or sender == receiver or @count(sender, :on_shelf) < units { return false }
+  @carry(
+    units,
+    Unit { holder: sender, place: :on_shelf },
+    Unit { holder: sender, place: :offered(id) },
+  )
+  @write(sender, :offered, units, signed, receiver)
+  @loans.push(loan)
+  true
+}
+
+pub fn Boxes.withdraw(edit self, position: Int, author: Str) -> Bool {
+  loan = copy @loans[position]
+  if not @settle(position, 0, :withdrawn) { return false }
+  @write(loan.sender, :offer_withdrawn, loan.units, Signed { author, note: "" }, loan.receiver)
+  true
+}
+
+pub fn Boxes.answer(edit self, position: Int, accepted: Int, signed: Signed) -> Bool {
+  Loan { sender, receiver, units, .. } = copy @loans[position]
+  if not @settle(position, accepted, :answered(accepted, signed.note)) { return false }
+  @write(sender, :passed, accepted, Signed { ..signed, note: "" }, receiver)
+  @write(receiver, :received, accepted, signed, sender)
+  @write(sender, :offer_declined, units - accepted, signed, receiver)
+  true
+}
+
+fn Boxes.settle(edit self, position: Int, accepted: Int, ending: Ending) -> Bool {
+  loan = copy @loans[position]
+  if not @is_open or loan.ending is not :waiting or accepted > loan.units { return false }
+  offered = Unit { holder: loan.sender, place: :offered(loan.id) }
+  @carry(accepted, offered, Unit { holder: loan.receiver, place: :on_shelf })
+  @carry(loan.units - accepted, offered, Unit { holder: loan.sender, place: :on_shelf })
+  @loans[position].ending = ending
+  true
+}
+
+pub fn Loan.accepted(self) -> Int {
+  if @ending is :answered(accepted, _) { accepted } else { 0 }
+}
+
+// The figures of these wards, taken together.
+pub fn Boxes.counts(self, wards: [WardName]) -> Counts {
+  held = @units.filter(unit => wards.has(unit.holder))
+  Counts {
+    issued: @issues.count(ward => wards.has(ward)),
+    received: @loans.filter(it => wards.has(it.receiver)).sum(it => it.accepted()),
+    passed: @loans.filter(it => wards.has(it.sender)).sum(it => it.accepted()),
+    used: held.count(it => it.place is :used),
+    set_aside: held.count(it => it.place is :set_aside),
+    returned: held.count(it => it.place is :returned),
+    outstanding: held.count(it => it.place is :on_shelf | :offered(_)),
+    offered: held.count(it => it.place is :offered(_)),
+  }
+}
