@@ -18,8 +18,8 @@ pub data Loan {
   ending: Ending = :waiting,
 }
 
-// Who made an entry, and what they wrote with it.
-pub data Signed { author: Text, note: Text }
+// Who made an entry, what they wrote with it, and the ward that they were on.
+pub data Signed { author: Text, note: Text, from: WardName? = none }
 pub data Written { ward: WardName, move: Move, units: Int, other: WardName?, signed: Signed }
 
 pub data Boxes {
@@ -102,10 +102,10 @@ pub fn Boxes.lend(edit self, loan: Loan, signed: Signed) -> Bool {
   true
 }
 
-pub fn Boxes.withdraw(edit self, position: Int, author: Str) -> Bool {
+pub fn Boxes.withdraw(edit self, position: Int, signed: Signed) -> Bool {
   loan = copy @loans[position]
   if not @settle(position, 0, :withdrawn) { return false }
-  @write(loan.sender, :offer_withdrawn, loan.units, Signed { author, note: "" }, loan.receiver)
+  @write(loan.sender, :offer_withdrawn, loan.units, Signed { ..signed, note: "" }, loan.receiver)
   true
 }
 

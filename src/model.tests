@@ -3,6 +3,7 @@
 // person is shown is compared with the model.
 import calls { Edit, Seen }
 import random
+import test_tabs { css }
 import server/scenarios { TestClient, wait }
 import ./boxes { Boxes, Ending, Loan, Signed, WardName, Written }
 import ./closing
@@ -19,6 +20,8 @@ import ./stores
 import ./tally { Move }
 import ./transfers
 import ./wards { add_ward }
+
+with scenarios, test_tabs
 
 type Nurse = olga | adam | erin
 type Product = gloves | masks
@@ -183,7 +186,13 @@ fn Day.actor_for(self, ward: WardName, step: Step) -> Person {
   @nurses.first_where(it => it.ward == ward) else named
 }
 
-fn Day.signed_by(self, author: Str) -> Signed { Signed { author, note: "Step {@steps_taken}" } }
+fn Day.signed_by(self, author: Str) -> Signed {
+  Signed {
+    author,
+    note: "Step {@steps_taken}",
+    from: @nurses.first_where(it => it.name == author)?.ward,
+  }
+}
 
 // The server refuses this unless its figures are the model's.
 fn Day.seen(self, recall: Boxes, ward: WardName) -> Seen<Standing> {
@@ -259,7 +268,7 @@ fn Day.settle(self, edit recall: Boxes, step: Step) -> (Bool, Bool) {
   loan = copy recall.loans[position]
   if step.kind is :withdraw {
     person = @actor_for(loan.sender, step)
-    is_allowed = person.ward == loan.sender and recall.withdraw(position, person.name)
+    is_allowed = person.ward == loan.sender and recall.withdraw(position, @signed_by(person.name))
     return (attempt(person.client, Server.transfers.withdraw(loan.id)) is not none, is_allowed)
   }
 
@@ -365,8 +374,9 @@ fn Day.expect_details(self, shown: Details, recall: Boxes, wards: [WardName]) {
 
   // Lines that are written together have no order between wards.
   lines = shown.history.reversed().filter_map(it => @written_in(it))
+  written = recall.lines.map(it => Written { ..it, signed: Signed { ..it.signed, from: none } })
   expect lines.sorted_by(it => Int(it.ward))
-    == recall.lines.filter(it => wards.has(it.ward)).sorted_by(it => Int(it.ward))
+    == written.filter(it => wards.has(it.ward)).sorted_by(it => Int(it.ward))
   expect shown.history.map(it => it.at).reversed() == shown.history.map(it => it.at).sorted()
 }
 
@@ -406,9 +416,74 @@ fn Day.written_in(self, line: Line) -> Written? {
   }
 }
 
+// ## The storeroom's trail
+
+// Reads where the unexplained units were last known to be, from a page that's opened now.
+fn Day.expect_trails(self) {
+  for recall in @recalls {
+    tab = @keeper.open_tab("/recalls/{recall.id}")
+    holders = WardName.all
+      .map(ward => (recall.counts([ward]).outstanding, ward))
+      .filter(it => it.0 > 0)
+      .sorted_by(((units, ward)) => (-units, title(ward)))
+    expect tab.texts(css(".trail h3")) == holders.map(it => title(it.1))
+    expect tab.texts(css(".trail .headline")) == holders.map(it => "{it.0}")
+    expect tab.is_visible("Every box is accounted for.") == holders.is_empty()
+    for i, (_, ward) in holders {
+      card: Text = ".trail > li:nth-child({i + 1})"
+      leads = leads_for(recall, ward)
+      expect tab.texts(css("{card} .leads li")) == leads
+      expect tab.texts(css("{card} .in-doubt")) == leads.filter(it => it.starts_with("Says"))
+      expect tab.texts(css("{card} .last-report"))[0].starts_with(@last_report(recall, ward))
+    }
+
+    tab.close()
+  }
+}
+
+table title(ward: WardName) -> Text {
+  :oak => "Oak"
+  :ash => "Ash"
+  :elm => "Elm"
+  :fir => "Fir"
+}
+
+fn leads_for(recall: Boxes, ward: WardName) -> List<Text> {
+  var leads = List<Text>()
+  issued = recall.issued(ward)
+  if issued > 0 {
+    leads.push("Issued {issued.with_noun("unit", "units")} by the storeroom")
+  }
+
+  for loan in recall.loans {
+    if loan.receiver == ward and loan.accepted() > 0 {
+      leads.push("Acknowledged {loan.accepted()} from {title(loan.sender)}: {loan.note}")
+    }
+
+    if loan.sender != ward or loan.accepted() == loan.units { continue }
+    says: Text = "Says it passed {loan.units} to {title(loan.receiver)}, which"
+    match loan.ending {
+      :waiting => leads.push("{says} hasn't answered: {loan.note}")
+      :answered(got, note) => leads.push("{says} denies getting {loan.units - got}: {note}")
+      :withdrawn => {}
+    }
+  }
+
+  leads
+}
+
+// The model knows who entered each line, where the page has to tell from its move.
+fn Day.last_report(self, recall: Boxes, ward: WardName) -> Text {
+  if recall.lines.last_where(it => it.ward == ward and it.signed.from == ward) is some(line) {
+    return "{line.signed.author} reported "
+  }
+
+  if @nurses.any(it => it.ward == ward) { "No report yet" } else { "Nobody is on this ward" }
+}
+
 // ## The days
 
-test "everyone's figures agree with following each box" (steps: List<Step>) with scenarios {
+test "everyone's figures agree with following each box" (steps: List<Step>) {
   set_time_limit(5m)
   play(() => {
     var day = start_day()
@@ -416,13 +491,15 @@ test "everyone's figures agree with following each box" (steps: List<Step>) with
       _ = day.take_step(step)
       day.expect_shown(step.product)
     }
+
+    day.expect_trails()
   })
 }
 
 fn one_of<T: Copy>(edit dice: random.Rng, choices: [T]) -> T { choices[dice.below(choices.size)] }
 
 // Generated lists are short, and a step such as taking back a return needs several before it.
-test "they still agree through a long day, in which every kind of step is accepted" with scenarios {
+test "they still agree through a long day, in which every kind of step is accepted" {
   set_time_limit(5m)
   var dice = random.new(each(1, 2, 3))
   kinds = Kind.all.flat_map(kind => List.filled(kind.weight, kind))
@@ -442,6 +519,7 @@ test "they still agree through a long day, in which every kind of step is accept
 
       if day.take_step(step) { accepted.push(step.kind) }
       day.expect_shown(step.product)
+      if day.steps_taken % 15 == 0 { day.expect_trails() }
     }
   })
 }

@@ -2,14 +2,12 @@
 import icons { Icon }
 import widgets/relative_time { RelativeTime }
 import ../../src/handovers { Handover }
-import ../../src/history { Line }
 import ../../src/recalls { Account, Details }
 import ./figures
+import ./whereabouts { Lead }
 
 pub view Trail(recall: Details) {
-  live holders = recall.accounts
-    .filter(it => it.standing.counts.outstanding > 0)
-    .sorted_by(it => (-it.standing.counts.outstanding, copy it.ward.details.name))
+  live holders = whereabouts.holders(recall.accounts)
 
   <section>
     <h2>"Where the unexplained units were last known to be"</h2>
@@ -23,8 +21,7 @@ pub view Trail(recall: Details) {
 view Holder(recall: Details, account: Account) {
   live ward = account.ward
   live counts = account.standing.counts
-  live last_report =
-    recall.history.first_where(line => line.ward_id == @ward.id and is_by_ward(line))
+  live last_report = whereabouts.last_report(recall.history, @ward.id)
 
   <li class="card stack">
     <div class="holder">
@@ -48,9 +45,9 @@ view Holder(recall: Details, account: Account) {
         <li>"Issued {figures.units(@counts.issued)} by the storeroom"</li>
       }
       for handover in recall.handovers.reversed() {
-        lead = lead_from(handover, @ward.id) else continue
-        <li class.in-doubt={lead.is_in_doubt}>
-          {lead.text}
+        lead = whereabouts.lead_from(handover, @ward.id) else continue
+        <li class.in-doubt={lead.clue is not :acknowledged(_)}>
+          {sentence(handover, lead)}
           if not lead.quote.is_blank() { ": " <q>{lead.quote}</q> }
         </li>
       }
@@ -61,36 +58,11 @@ view Holder(recall: Details, account: Account) {
   </li>
 }
 
-// Whether the ward wrote this line, and not the storeroom or the other party to a transfer.
-fn is_by_ward(line: Line) -> Bool {
-  line.event is :moved(movement)
-    and movement.move is :used | :use_taken_back | :set_aside | :set_aside_taken_back | :offered
-      | :offer_withdrawn | :received
-}
-
-// Something that would help whoever goes looking. It's in doubt if the two wards haven't agreed.
-data Lead { text: Text, quote: Text, is_in_doubt: Bool }
-
-// A transfer that the other ward fully acknowledged says nothing about what the sender still has.
-fn lead_from(handover: Handover, ward_id: Str) -> Lead? {
-  (sender, receiver) = (handover.sender.details.name, handover.receiver.details.name)
-  (is_sender, is_receiver) = (handover.sender.id == ward_id, handover.receiver.id == ward_id)
-  match handover.outcome {
-    :waiting if is_sender => Lead {
-      text: "Says it passed {handover.units} to {receiver}, which hasn't answered",
-      quote: handover.note,
-      is_in_doubt: true,
-    }
-    :answered(reply) if is_sender and reply.accepted < handover.units => Lead {
-      text: "Says it passed {handover.units} to {receiver}, which denies getting {handover.units - reply.accepted}",
-      quote: reply.note,
-      is_in_doubt: true,
-    }
-    :answered(reply) if is_receiver and reply.accepted > 0 => Lead {
-      text: "Acknowledged {reply.accepted} from {sender}",
-      quote: handover.note,
-      is_in_doubt: false,
-    }
-    else => none
+fn sentence(handover: Handover, lead: Lead) -> Text {
+  says: Text = "Says it passed {handover.units} to {lead.other_ward}"
+  match lead.clue {
+    :unanswered(_) => "{says}, which hasn't answered"
+    :denied(units) => "{says}, which denies getting {units}"
+    :acknowledged(units) => "Acknowledged {units} from {lead.other_ward}"
   }
 }
