@@ -1,4 +1,5 @@
-import server/scenarios { Checkpoint, checkpoint, last_as_reply, wait }
+import calls { Edit }
+import server/scenarios { Checkpoint, checkpoint, last_as_reply, set_peer, wait }
 import ./hospital { hospital }
 import ./main { play }
 import ./notices { Issue, Notice }
@@ -40,5 +41,44 @@ test "a transfer is mailed to its receiver alone" {
     since = checkpoint()
     _ = site.pass(site.oak, site.elm, 5)
     expect mail_counts(since, ["olga", "adam", "erin"]) == [0, 0, 1]
+  })
+}
+
+test "a mail names the batch, and has no counts" {
+  play(() => {
+    site = hospital()
+    _ = site.pass(site.oak, site.elm, 5)
+    wait(1m)
+    since = checkpoint()
+    site.keeper.send(Server.stores.correct_issue(site.seen(site.ash), 14, "Two more"))
+    _ = site.pass(site.oak, site.elm, 7)
+    expect mail_counts(since, ["adam", "erin"]) == [1, 1]
+
+    for name in ["adam", "erin"] {
+      mail = last_as_reply(since.outgoing_calls("MAIL {name}@example.com"))
+      link: Text = "https://app.example/recalls/{site.gloves}"
+      expect mail.body.contains("Gloves, batch G-1") and mail.body.contains(link)
+      rest = mail.body.replace("G-1", "").replace(link, "") + mail.header("subject")
+      expect not rest.bytes.any(byte => byte.is_digit())
+    }
+  })
+}
+
+test "a mail that's held up isn't sent to someone who has since left the ward" {
+  play(() => {
+    site = hospital()
+    (_, mover_id) = invited("eve", ward_id: site.elm.id)
+    wait(1m)
+    set_peer("smtp", :down)
+    _ = site.pass(site.oak, site.elm, 5)
+    wait(5s)
+    _ = site.keeper.send(
+      Server.people.place(mover_id, Edit.of(some(copy site.elm.id), some(copy site.ash.id)))
+    )
+
+    since = checkpoint()
+    set_peer("smtp", :ok)
+    wait(10m)
+    expect mail_counts(since, ["erin", "eve"]) == [1, 0]
   })
 }
