@@ -96,6 +96,16 @@ test "an invitation doesn't put a storekeeper or a disabled account on a ward" w
   })
 }
 
+test "a withdrawn invitation frees its place on the ward" with scenarios {
+  play(() => {
+    admin = signed_in("admin")
+    admin.send(Server.people.invite("ann", "ann@example.com", :ward_staff, add_ward(admin, "Oak")))
+    expect admin.send(Server.wards.list())[0].has_staff
+    admin.send(Server.people.withdraw(id_of(admin, "ann")))
+    expect not admin.send(Server.wards.list())[0].has_staff
+  })
+}
+
 test "someone who is placed as they're promoted or disabled ends up on no ward" with scenarios {
   is_promoted = each(true, false)
   play(() => {
