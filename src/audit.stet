@@ -179,10 +179,9 @@ proof fn adds_up_on(a: State, b: State, c: State, recall_id: Str, ward_id: Str, 
       == written_at(b, recall_id, ward_id, figure, line)
   }
 
-  prove written(c, recall_id, ward_id, figure, first, middle)
-    == written(b, recall_id, ward_id, figure, first, middle)
+  // The first change's lines are still there, and the second's come after them.
   prove written(c, recall_id, ward_id, figure, first, end)
-    == written(c, recall_id, ward_id, figure, first, middle)
+    == written(b, recall_id, ward_id, figure, first, middle)
       + written(c, recall_id, ward_id, figure, middle, end)
 }
 

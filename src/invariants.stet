@@ -86,8 +86,6 @@ pub proof fn one_transfer_is_followed(before: State, after: State, id: Str) {
   require after.holdings.has_same_origin(before.holdings)
   require every key: (Text, Text) { moves_with_transfer(before, after, id, key) }
   claim tallies_follow_transfers(before, after)
-
-  prove moves_with_transfer(before, after, id, ("", ""))
 }
 
 spec fn moves_with_transfer(before: State, after: State, id: Str, key: (Text, Text)) -> Bool {
