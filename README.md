@@ -9,30 +9,50 @@ Open http://127.0.0.1:8081 and sign in. Add the wards, invite people to them, an
 Anyone can create an account, and sees nothing until a storekeeper puts them on a ward. To allow invitations only, edit share/joining.stet. Admins give roles, and can demote or disable each other. NOTES.md has the rules, and what the brief left open.
 
 ## What's proved
-`stet prove` shows that no mutation can break these rules. Each is also checked before any change is saved. The proofs take Stet's store and sign-in on trust.
+`stet prove` proves these, and takes Stet's store and sign-in on trust. The proofs are about calls that end without a panic. One that panics saves nothing.
 
+**No mutation can break these rules,** including one that's added later. Each is also checked before any change is saved.
 - In each recall, the units that are used, set aside, returned or outstanding add up to those issued.
 - What a ward has passed on or received is exactly what receivers have acknowledged, and what it has on offer is exactly its waiting transfers.
+- A ward's lines of history add up to each of its counts.
+- A change to a ward's counts adds a line to its history, in the name of whoever made it, and no line is edited or removed.
 - Only someone on the sending ward makes or withdraws a transfer, and only someone on the receiving ward answers it. After that it doesn't change.
 - Only someone on a ward says that its units are used or set aside. Only a storekeeper changes what was issued or returned, a recall, a ward, or who is on it.
-- A change to a ward's counts adds a line to its history, in the name of whoever made it, and no line is edited or removed.
-- A closed recall's counts and transfers don't change, and no recall is removed.
+- Only ward staff whose account is enabled are put on a ward.
+- A closed recall's counts and transfers don't change, and no recall or ward is removed.
 
-Two more are proved of single functions:
-- A ward's tally never has a negative outstanding number, and allows a report or a transfer exactly when enough units are left that aren't on offer.
-- The functions that open private rows give a ward only its own counts and history, and the transfers that it took part in. The compiler checks that nothing else opens them, apart from the rules and `ledger.post`, which returns nothing.
+A new release also tests the first three on all the rows that it finds. The rest say nothing of rows that were saved before.
+
+**Someone who is made a storekeeper, is disabled, or has their invitation withdrawn leaves their ward.** That's proved of the four mutations that can do it, and the compiler checks that no others can.
+
+**A valid entry is accepted, and is saved as it was asked for.** A report, a return, a correction, a ward's addition to a recall, and passing, withdrawing or answering a transfer each say exactly when they're refused. They save the number, the move and the note that they were given, in the counts and in the history. Opening a recall issues each ward the number that was entered for it, but when that's refused is only tested.
+
+**A ward learns nothing of another's counts, history or transfers from a reply or a refusal.** src/privacy.stet proves that they stay the same whatever is changed in other wards' rows or the storeroom's, such as a reason for closing. That covers the six queries that ward staff may call, and their five mutations about units. The compiler checks that private rows are only opened by src/access.stet, the rules and `ledger.post`, which returns nothing.
+- It leaves out signing in and passwords, the storeroom's exports, which Stet refuses to ward staff, and any export that isn't added to that file.
+- It doesn't cover how long a reply takes. A ward could also tell that others have been active, since an open page is told when anything changes, and ids are made in order.
+
+**The storeroom's trail lists each ward that has units outstanding,** with the most first. A transfer is flagged for exactly the units that its sender says it passed and nobody has taken on, and units are only said to have reached a ward if it acknowledged them. That's proved of site/src/whereabouts.stet, given what the server sent. Drawing it, and finding who last reported, are only tested.
+
+**A ward's tally** never has a negative outstanding number, and allows a report or a transfer exactly when enough units are left that aren't on offer.
+
+## What's checked at run time
+A change that breaks either of these isn't saved. Neither is proved as a rule of the store.
+- Only a storekeeper sets someone else's name.
+- Someone who is made a storekeeper leaves their ward, which backs up the proof above.
 
 ## What's only tested
-- That a mutation saves the number that was asked for, and that its line in the history says so. Generated runs compare everyone's figures with a model that follows each box.
-- That no reply or refusal gives away another ward's counts or transfers. Ids are made from a counter, so a ward could tell that others have been active.
+- That each person is shown all of their own figures, transfers and history, and the storeroom everyone's. Generated days compare those, and the trail on the page, with a model that follows each box. They have two recalls, every kind of entry and correction, closing and reopening, a new ward, and staff who move.
+- That no route at all gives a ward another's data, including one that's added later. Scenes are played twice, changing only what another ward was issued or reported, or how a transfer between two others went.
+- When a recall may be opened, edited, closed or reopened, and the lines that record that.
 - Screens that are out of date, people acting at once, lost replies, crashes and restarts.
-- Everything on the page, including the trail of unexplained units and the spreadsheet, and the mail and the accounts.
+- The rest of the page, the spreadsheet, the mail and the accounts.
 
 Run the tests with `stet test`, and add `--scripts` to open the built server in Chromium.
 
 ## Finding your way
 - src/tally.stet is the arithmetic, and src/ledger.stet is the only code that writes it.
-- src/state.stet has the tables and their rules, and src/access.stet says who may see what.
+- src/state.stet has the tables and their rules, and src/audit.stet adds up the history.
+- src/access.stet says who may see what, and src/privacy.stet proves that wards are kept apart.
 - src/routes.stet lists the files that the page calls. The page starts in site/src/app.stet.
 - After changing a saved type, run `stet accept`. `stet release` writes a release to out/.
 
