@@ -51,6 +51,17 @@ test "a recall that would miscount is refused, with the reason" {
   })
 }
 
+// These are what a batch number looks like when it's pasted from a supplier's letter.
+test "a batch has one recall, whatever spaces and hyphens its number is written with" {
+  batch: Batch = each("G\u{a0}-1", "G-\t1", "G-1\u{200b}", "\u{200e}G-1", "G\u{2011}1")
+  play(() => {
+    site = hospital()
+    issues = [Issue { ward_id: site.oak.id, units: 20 }]
+    expect refusal(site, Notice { product: "Gloves", batch }, issues)
+      .contains("already has a recall")
+  })
+}
+
 test "a deadline can be today, but not a day that has passed" {
   play(() => {
     site = hospital()

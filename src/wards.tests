@@ -32,6 +32,15 @@ test "a storekeeper adds wards and edits one, and no two have the same name" {
   })
 }
 
+test "a no-break space doesn't make a ward's name a new one" {
+  play(() => {
+    admin = signed_in("admin")
+    _ = add_ward(admin, "Ward 7")
+    expect admin.send(Server.wards.add(Details { name: "Ward\u{a0}7" })) fails e
+      and e.message == "There's already a ward with that name."
+  })
+}
+
 test "someone who has only just joined can't list the wards, or add one" {
   play(() => {
     (_, ann) = (add_ward(signed_in("admin"), "Ash"), joined("ann"))
