@@ -36,8 +36,9 @@ A new release also tests the first three on all the rows that it finds. The rest
 **A ward's tally** never has a negative outstanding number, and allows a report or a transfer exactly when enough units are left that aren't on offer.
 
 ## What's checked at run time
-A change that breaks either of these isn't saved. Neither is proved as a rule of the store.
+A change that breaks any of these isn't saved. None is proved as a rule of the store.
 - Only a storekeeper sets someone else's name.
+- A batch isn't given a second recall, nor a ward another's name.
 - Someone who is made a storekeeper leaves their ward, which backs up the proof above.
 
 ## What's only tested

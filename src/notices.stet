@@ -2,10 +2,9 @@
 import calls { Edit }
 import time
 import server/backend { Staff, Tx }
-import ../share/typed_text { name_key }
 import ./audit
 import ./ledger
-import ./rows { Advice, Batch, Product, Recall, storeroom }
+import ./rows { Advice, Batch, Product, Recall, batch_key, storeroom }
 import ./rules
 import ./state { State }
 import ./tally { Units, UnitsOrZero }
@@ -92,8 +91,8 @@ export mutation amend(
 }
 
 fn check_batch_is_new(db: State, id: Str, notice: Notice) {
-  key = (name_key(notice.product), name_key(notice.batch))
-  if db.recalls.find(it => it.batch, key) is some((other_id, _)) and other_id != id {
+  alike = db.recalls.all_with_key(it => it.batch, batch_key(notice.product, notice.batch)).keys()
+  if not alike.is_empty() and not alike.has(id) {
     fail calls.invalid(
       "This batch already has a recall. Add to that one, or reopen it.",
       field: "batch",

@@ -17,8 +17,10 @@ pub type Phone = Text where it.char_count() <= 30, "Keep the number to 30 charac
 pub data Ward { name: WardName, phone: Phone = "" }
 pub data WardIndexes { name: store.Index<Text> }
 
+// A rule keeps these keys apart, and likewise recalls' batches. With `add_unique`, a better
+// `name_key` would stop the server from starting on rows that it had newly found to be alike.
 pub WardIndexes is store.Indexes<Text, Ward> {
-  fn add_keys(edit self, _id: Text, ward: Ward) { @name.add_unique(name_key(ward.name)) }
+  fn add_keys(edit self, _id: Text, ward: Ward) { @name.add(name_key(ward.name)) }
 }
 
 // A posting is the id of the ward that someone works on.
@@ -45,12 +47,13 @@ pub data Recall {
   closed_at: Moment? = none,
 }
 
+pub fn batch_key(product: Str, batch: Str) -> (Text, Text) { (name_key(product), name_key(batch)) }
+
 pub data RecallIndexes { batch: store.Index<(Text, Text)>, open: store.Index<Moment> }
 
 pub RecallIndexes is store.Indexes<Text, Recall> {
   fn add_keys(edit self, _id: Text, recall: Recall) {
-    // A second recall of one batch would count its units twice.
-    @batch.add_unique((name_key(recall.product), name_key(recall.batch)))
+    @batch.add(batch_key(recall.product, recall.batch))
     if recall.closed_at is none { @open.add(recall.opened_at) }
   }
 }

@@ -2,8 +2,9 @@
 // and only reads the rows that changed.
 import server/private_rows { Private }
 import server/saved_state { Tx }
+import ../share/typed_text { name_key }
 import ./roles
-import ./rows { Holding, Terms, Transfer }
+import ./rows { Holding, Terms, Transfer, batch_key }
 import ./state { State }
 import ./tally { Tally }
 
@@ -72,6 +73,25 @@ pub fn only_ward_staff_are_posted(before: State, after: State, tx: Tx) -> Bool {
 pub fn new_storekeepers_are_unposted(after: State, tx: Tx) -> Bool {
   tx.members.new_roles()
     .all(it => not (roles.runs_storeroom(it.role) and after.postings.has(it.id)))
+}
+
+// ## Duplicates
+
+// A second recall of one batch would count its units twice.
+pub fn batches_are_new(before: State, after: State) -> Bool {
+  after.recalls.all_new_values(
+    before.recalls,
+    recall => batch_key(recall.product, recall.batch),
+    key => after.recalls.count_by(it => it.batch, key) == 1,
+  )
+}
+
+pub fn ward_names_are_new(before: State, after: State) -> Bool {
+  after.wards.all_new_values(
+    before.wards,
+    ward => name_key(ward.name),
+    key => after.wards.count_by(it => it.name, key) == 1,
+  )
 }
 
 // ## The record

@@ -86,6 +86,9 @@ pub State is saved_state.Stored {
     )
     proved require kept_consent
 
+    tx.guard_rule("a batch isn't given a second recall", rules.batches_are_new(before, after))
+    tx.guard_rule("a ward isn't given another's name", rules.ward_names_are_new(before, after))
+
     kept_closed = tx.keeps_rule(
       "a closed recall's counts and transfers don't change",
       rules.only_open_recalls_change(before, after),

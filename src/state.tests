@@ -147,6 +147,27 @@ test "passed units stay with the sender until the receiver agrees" {
   expect broken_by_move("olga", :offered).contains("stay with the sender")
 }
 
+test "a batch isn't given a second recall, by opening one or by editing one" {
+  broken = broken_by("sam", db => db.recalls.put(each("more", "masks"), recall_of("glo ves")))
+  expect broken == "a batch isn't given a second recall"
+}
+
+test "a ward isn't given another's name" {
+  broken = broken_by("sam", db => db.wards.put(each("elm", "ash"), Ward { name: " OAK" }))
+  expect broken == "a ward isn't given another's name"
+}
+
+test "rows that were already alike can still be edited" {
+  var before = sample(), tx = tx_for("sam")
+  before.wards.put("twin", Ward { name: "O\u{a0}ak" })
+  before.recalls.put("twin", recall_of("Glo\u{a0}ves"))
+  var after = copy before
+  after.wards.put("twin", Ward { name: "O\u{a0}ak", phone: "4412" })
+  after.recalls.put("twin", Recall { ..recall_of("Glo\u{a0}ves"), closed_at: Moment.epoch() })
+  saved_state.run_rules(before, after, edit tx)
+  expect tx.broken_rule is none
+}
+
 test "a closed recall's counts don't change" {
   issue = Movement { move: :issued, units: 1 }
   broken = broken_by("sam", db => ledger.post(edit db, tx_for("sam"), "masks", "oak", issue, ""))

@@ -42,8 +42,8 @@ export mutation update(_: Staff, edit db: State, id: Text, change: Edit<Details>
 }
 
 fn save(edit db: State, id: Str, details: Details) -> Details {
-  if db.wards.find(it => it.name, name_key(details.name)) is some((other_id, _))
-      and other_id != id {
+  alike = db.wards.all_with_key(it => it.name, name_key(details.name)).keys()
+  if not alike.is_empty() and not alike.has(id) {
     fail calls.invalid("There's already a ward with that name.", field: "name")
   }
 
