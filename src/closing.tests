@@ -64,6 +64,22 @@ test "nothing in a closed recall changes until it's reopened" {
   })
 }
 
+test "a Close that arrives late doesn't undo a newer Reopen" {
+  play(() => {
+    site = hospital()
+    tab = site.keeper.open_tab("/recalls/{site.gloves}")
+    tab.click("Close recall")
+    tab.type("Reason", "Time's up")
+    tab.set_network(:late_request(5s))
+    tab.click("Close it")
+    site.keeper.send(Server.closing.close(seen_summary(site), "Time's up"))
+    site.keeper.send(Server.closing.reopen(seen_summary(site)))
+    scenarios.wait(20s)
+    expect site.keeper.send(Server.recalls.closed()).is_empty()
+    expect tab.has_text(css("dialog .form-error"), "changed")
+  })
+}
+
 test "missing units stay on a closed recall's record, and only the storeroom reads why" {
   play(() => {
     site = hospital()
