@@ -33,7 +33,7 @@ The brief is silent on these. Each has the answer that the app gives today.
 - A ward that acknowledged units by mistake passes them back.
 - A correction needs a reason, and adds a line to the history.
 - What was issued to a ward can't be lowered past what the ward has already accounted for or passed on.
-- A count isn't saved if the ward's figures have changed since the person saw them, so two colleagues don't both report the same boxes.
+- A count isn't saved if the ward's figures have changed since the person saw them, even if they've changed back, so two colleagues don't both report the same boxes. Likewise, a recall isn't closed or reopened from a screen that has missed a line of its history.
 - A product's batch has only one recall, and no two wards have the same name. Case, spacing, invisible characters and the kind of hyphen don't make a difference. Two that were saved before they counted as the same are both kept.
 - A deadline can't be set to a day that's over in every time zone. One that has passed on the reader's device marks the recall as overdue, and stops nothing.
 - Closing a recall needs a reason unless every unit is used or returned, and only the storeroom can read it. A transfer that's still waiting stays with its sender, and can be answered if the recall is reopened.

@@ -103,6 +103,19 @@ pub fn tally(db: State, asker: Viewer, recall_id: Str, ward_id: Str) -> Tally {
   visible(asker, holding.tally) else panic("it's filed under its ward")
 }
 
+// How many lines of history a ward has for a recall. Every change to its counts adds one. This
+// and the next list the ward's keys, since privacy.stet can compare those and not two counts.
+pub fn line_count(db: State, asker: Viewer, recall_id: Str, ward_id: Str) -> Int {
+  if asker.ward_id is some(own) and own != ward_id { fail calls.not_found() }
+  db.history.keys_in(:under((recall_id, ward_id))).size
+}
+
+// How many lines of a recall's history the viewer may see.
+pub fn entry_count(db: State, asker: Viewer, recall_id: Str) -> Int {
+  own = asker.ward_id else return db.history.count_under(recall_id)
+  db.history.keys_in(:under((recall_id, own))).size
+}
+
 // The history of a recall that the viewer may see. Each entry comes with the id of its owner.
 pub fn entries(db: State, asker: Viewer, recall_id: Str) -> List<(Text, Entry)> {
   stored = match asker.ward_id {

@@ -55,6 +55,7 @@ test "a ward can't tell what another has used, set aside or returned" with scena
       recall_id: site.gloves,
       ward_id: site.oak.id,
       counts: Counts { issued: 20, passed: 4, outstanding: 16 },
+      revision: 3,
     })
 
     for call in [

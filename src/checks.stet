@@ -58,9 +58,12 @@ pub spec fn tally_of(db: State, seen: Seen<Standing>) -> Tally {
   rules.tally_in(db.holdings.row((seen.value.recall_id, seen.value.ward_id)))
 }
 
-// Whether the recall is open, and the figures that were seen are still the ward's.
+// Whether the recall is open, and the ward's figures and history are still those that were seen.
 pub spec fn is_current(db: State, seen: Seen<Standing>) -> Bool {
-  rules.is_open(db, seen.value.recall_id) and seen.value.counts == tally_of(db, seen).counts()
+  Standing { recall_id, ward_id, counts, revision } = seen.value
+  rules.is_open(db, recall_id)
+    and counts == tally_of(db, seen).counts()
+    and revision == db.history.count_in(:under((recall_id, ward_id)))
 }
 
 // Whether the only change is this move, on the ward whose figures were seen.

@@ -196,7 +196,12 @@ fn Day.signed_by(self, author: Str) -> Signed {
 
 // The server refuses this unless its figures are the model's.
 fn Day.seen(self, recall: Boxes, ward: WardName) -> Seen<Standing> {
-  Seen.of(Standing { recall_id: recall.id, ward_id: @id_of(ward), counts: recall.counts([ward]) })
+  Seen.of(Standing {
+    recall_id: recall.id,
+    ward_id: @id_of(ward),
+    counts: recall.counts([ward]),
+    revision: recall.lines.count(it => it.ward == ward),
+  })
 }
 
 table move_of(kind: Kind) -> Move {

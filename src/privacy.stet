@@ -74,6 +74,7 @@ pub fn open_recalls(a: State, b: State, user: User) -> ProofOnly<Bool> fails not
   proved require differ_only_in_secrets(a, b, user)
   claim result
 
+  proof same_revisions(a, b, user)
   reads_alike(a, b, db => recalls.open(user, db))
 }
 
@@ -81,6 +82,7 @@ pub fn closed_recalls(a: State, b: State, user: User) -> ProofOnly<Bool> fails n
   proved require differ_only_in_secrets(a, b, user)
   claim result
 
+  proof same_revisions(a, b, user)
   reads_alike(a, b, db => recalls.closed(user, db))
 }
 
@@ -93,6 +95,7 @@ pub fn one_recall(a: State, b: State, user: User, id: Text) -> ProofOnly<Bool> f
     proof same_handovers(a, b, viewer, id, recall)
   }
 
+  proof same_revisions(a, b, user)
   reads_alike(a, b, db => recalls.one(user, db, id))
 }
 
@@ -142,6 +145,7 @@ pub fn reporting(
   proved require differ_only_in_secrets(a, b, user)
   claim result
 
+  proof same_revisions(a, b, user)
   writes_alike(a, b, tx, (db, change) => {
     reports.add(user, edit db, edit change, seen, pile, units, note)
   })
@@ -160,6 +164,7 @@ pub fn taking_back(
   proved require differ_only_in_secrets(a, b, user)
   claim result
 
+  proof same_revisions(a, b, user)
   writes_alike(a, b, tx, (db, change) => {
     reports.take_back(user, edit db, edit change, seen, pile, units, reason)
   })
@@ -178,6 +183,7 @@ pub fn passing(
   proved require differ_only_in_secrets(a, b, user)
   claim result
 
+  proof same_revisions(a, b, user)
   writes_alike(a, b, tx, (db, change) => {
     transfers.pass(user, edit db, edit change, seen, to_id, units, note)
   })
@@ -221,6 +227,21 @@ proof fn same_line_keys(a: State, b: State, recall_id: Str, ward_id: Str) {
   prove every line in x { y.has(line) }
   prove every line in y { x.has(line) }
   same_members_sorted(x, y, (p, q) => p < q)
+}
+
+proof fn same_revisions(a: State, b: State, user: User) {
+  require differ_only_in_secrets(a, b, user)
+  claim every key: (Text, Text) { same_length_if_own(a, b, user, key) }
+
+  prove every key: (Text, Text) { same_length_if_own(a, b, user, key) } by {
+    if a.postings.row(user.id) == key.1 { same_line_keys(a, b, key.0, key.1) }
+  }
+}
+
+spec fn same_length_if_own(a: State, b: State, user: User, key: (Text, Text)) -> Bool {
+  if a.postings.row(user.id) == key.1 and a.history.keys_in(:under(key)) returns x {
+    if b.history.keys_in(:under(key)) returns y { x.size == y.size }
+  }
 }
 
 proof fn same_entries(a: State, b: State, viewer: Viewer, id: Str) {

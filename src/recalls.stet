@@ -10,7 +10,7 @@ import ./rows { Recall }
 import ./state { State }
 import ./wards { Ward }
 
-// `counts` and `wards_outstanding` cover only the wards that the viewer may see.
+// `counts`, `wards_outstanding` and `revision` cover only the wards that the viewer may see.
 pub data Summary {
   key id: Text,
   notice: Notice,
@@ -18,11 +18,13 @@ pub data Summary {
   closed_at: Moment?,
   counts: Counts,
   wards_outstanding: Int,
+  revision: Int,
 }
 
 // A ward's figures as someone saw them. Their screen may be out of date, so the page passes this
-// back with each entry, which is refused if any of it has changed since.
-pub data Standing { recall_id: Text, ward_id: Text, counts: Counts }
+// back with each entry, which is refused if any of it has changed since. A revision is the length
+// of the history, so it shows even a change that has been undone.
+pub data Standing { recall_id: Text, ward_id: Text, counts: Counts, revision: Int }
 
 pub data Account { ward: Ward, standing: Standing }
 
@@ -70,6 +72,7 @@ pub fn summary(db: State, viewer: Viewer, id: Str, recall: Recall) -> Summary {
     closed_at: recall.closed_at,
     counts: counts.add_up(by_ward),
     wards_outstanding: by_ward.count(it => it.outstanding > 0),
+    revision: access.entry_count(db, viewer, id),
   }
 }
 
@@ -86,5 +89,10 @@ fn accounts(db: State, viewer: Viewer, recall_id: Str) -> List<Account> {
 }
 
 pub fn standing(db: State, viewer: Viewer, recall_id: Str, ward_id: Str) -> Standing {
-  Standing { recall_id, ward_id, counts: access.tally(db, viewer, recall_id, ward_id).counts() }
+  Standing {
+    recall_id,
+    ward_id,
+    counts: access.tally(db, viewer, recall_id, ward_id).counts(),
+    revision: access.line_count(db, viewer, recall_id, ward_id),
+  }
 }
