@@ -1,10 +1,11 @@
-import test_tabs { becomes_true, css, wait }
-import server/scenarios { anonymous }
+import test_tabs { becomes_true, css, role, wait }
+import server/scenarios { anonymous, checkpoint, last_as_reply }
 import ../share/counts { Counts }
 import ./account { joined, signed_in }
 import ./hospital { Hospital, hospital }
 import ./main { play }
 import ./recalls
+import ./reports
 import ./wards { add_ward }
 
 with scenarios
@@ -141,6 +142,47 @@ test "a notice can be edited after its deadline, but not into another batch's" w
     expect tab.texts(css(".advice")) == ["They tear."] and tab.texts(css(".batch")) == ["G-2"]
     expect tab.is_visible("Overdue since Mar 1")
     expect tab.texts(css(".history .what"))[0] == "Notice edited"
+  })
+}
+
+fn correct_batch(site: Hospital, batch: Batch) {
+  gloves = Notice { product: "Gloves", batch: "G-1" }
+  _ = site.keeper.send(Server.notices.amend(site.gloves, Edit.of(gloves, Notice {
+    ..gloves,
+    batch,
+  })))
+}
+
+test "a ward that has finished is told when the batch turns out to be another" with test_tabs {
+  play(() => {
+    site = hospital()
+    site.report(site.ash, :set_aside, 12)
+    wait(1m)
+    since = checkpoint()
+    correct_batch(site, "G-7")
+    wait(1m)
+
+    tab = site.ash.nurse.open_tab("/recalls/{site.gloves}")
+    expect tab.texts(css(".history .what"))[0] == "The product or batch was corrected"
+    expect tab.texts(css(".history q")) == ["It was Gloves, batch G-1."]
+    expect last_as_reply(since.outgoing_calls("MAIL adam@example.com")).body
+      .contains("Gloves, batch G-7")
+    expect site.keeper.open_tab("/recalls/{site.gloves}").texts(css(".history .what"))[..2]
+      == ["Notice edited", "Ash: 12 set aside"]
+  })
+}
+
+test "a report that was typed for one batch is stopped once if that's corrected" with test_tabs {
+  play(() => {
+    site = hospital()
+    tab = site.oak.nurse.open_tab("/recalls/{site.gloves}")
+    tab.click(role(:radio, "Used"))
+    tab.type("How many", "20")
+    correct_batch(site, "G-7")
+    wait(15s)
+    tab.click("Record")
+    expect site.counts_for(site.keeper).used == 0
+    expect tab.has_text(css(".form-error"), "changed")
   })
 }
 
