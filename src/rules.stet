@@ -121,6 +121,17 @@ pub fn changes_are_recorded(before: State, after: State) -> Bool {
   })
 }
 
+// Otherwise what a ward reported about one batch would stand for another, and it wouldn't know.
+pub fn new_names_are_recorded(before: State, after: State) -> Bool {
+  after.recalls.all_changes(before.recalls, (id, old_row, new_row) => {
+    was = old_row else return true
+    now = new_row else return true
+    (was.product, was.batch) == (now.product, now.batch)
+      or after.holdings.keys_in(:under(id))
+        .all(key => after.history.count_under(key) > before.history.count_under(key))
+  })
+}
+
 pub fn history_only_grows(before: State, after: State, tx: Tx) -> Bool {
   after.history.all_changes(before.history, ((_, owner, _), old_row, new_row) => {
     old_row is none

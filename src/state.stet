@@ -107,6 +107,12 @@ pub State is saved_state.Stored {
     )
     proved require kept_recorded
 
+    kept_names = tx.keeps_rule(
+      "a change of product or batch is in the history of each ward that has counts of it",
+      rules.new_names_are_recorded(before, after),
+    )
+    proved require kept_names
+
     kept_history = tx.keeps_rule(
       "the history is signed by its author, and never edited",
       rules.history_only_grows(before, after, tx),

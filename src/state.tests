@@ -192,6 +192,17 @@ test "every change to a count is in the history" {
   expect broken.contains("is in the history")
 }
 
+test "a change of product or batch is in the history of each ward that has counts of it" {
+  corrected = each(recall_of("Mittens"), Recall { ..recall_of("Gloves"), batch: "2" })
+  owner = each("oak", "ash", rows.storeroom)
+  broken = broken_by("sam", db => {
+    db.recalls.put("gloves", corrected)
+    ledger.record(edit db, tx_for("sam"), "gloves", owner, :amended, "")
+  })
+
+  expect if owner == "oak" { broken == "" } else { broken.contains("product or batch") }
+}
+
 // Oak uses two units, and its history gets these lines in place of the true one.
 fn broken_by_lines(lines: [(Move, Units)]) -> Text {
   tally = Tally { issued: 10, used: 2, set_aside: 2, offered: 3 }
