@@ -18,6 +18,7 @@ The brief is silent on these. Each has the answer that the app gives today.
 - Only a storekeeper says what was issued or returned, runs a recall, or decides who is on which ward.
 - A ward sees only its own counts and history, and the transfers that it took part in.
 - Every change to a count is written in the history, under the name of whoever made it. A ward's lines add up to its counts, and the history is never edited.
+- A change of a recall's product or batch is written in the history of each ward that has counts of it.
 - A closed recall's counts and transfers don't change, and no recall or ward is ever removed.
 
 | Who | Sees | Does |
@@ -37,5 +38,5 @@ The brief is silent on these. Each has the answer that the app gives today.
 - A product's batch has only one recall, and no two wards have the same name. Case, spacing, invisible characters and the kind of hyphen don't make a difference. Two that were saved before they counted as the same are both kept.
 - A deadline can't be set to a day that's over in every time zone. One that has passed on the reader's device marks the recall as overdue, and stops nothing.
 - Closing a recall needs a reason unless every unit is used or returned, and only the storeroom can read it. A transfer that's still waiting stays with its sender, and can be answered if the recall is reopened.
-- A ward's staff are mailed when it's issued units of a recalled batch, and when it has a transfer to answer. The mail has no counts.
+- A ward's staff are mailed when it's issued units of a recalled batch, when it has a transfer to answer, and when the product or batch that it has counts of is corrected. The mail has no counts.
 - One entry is for at most 1,000,000 units.

@@ -16,6 +16,7 @@ Anyone can create an account, and sees nothing until a storekeeper puts them on 
 - What a ward has passed on or received is exactly what receivers have acknowledged, and what it has on offer is exactly its waiting transfers.
 - A ward's lines of history add up to each of its counts.
 - A change to a ward's counts adds a line to its history, in the name of whoever made it, and no line is edited or removed.
+- A change of a recall's product or batch adds a line to the history of each ward that has counts of it.
 - Only someone on the sending ward makes or withdraws a transfer, and only someone on the receiving ward answers it. After that it doesn't change.
 - Only someone on a ward says that its units are used or set aside. Only a storekeeper changes what was issued or returned, a recall, a ward, or who is on it.
 - Only ward staff whose account is enabled are put on a ward.

@@ -65,6 +65,23 @@ pub fn record(edit db: State, tx: Tx, recall_id: Str, owner: Str, event: Event, 
   }
 }
 
+// Writes an `:amended` line in the history of each ward that has counts of this recall.
+pub fn record_new_name(edit db: State, tx: Tx, recall_id: Str, note: Note) {
+  claim identical(db, State { ..old db, history: db.history })
+  claim rules.only_appends(old db, db, tx) and audit.follows(old db, db)
+  claim every key: (Text, Text) {
+    if key.0 == recall_id and db.holdings.row(key) is not none { has_grown(old db, db, key) }
+  }
+
+  keys = db.holdings.keys_in(:under(recall_id))
+  for done, (_, ward_id) in keys {
+    invariant rules.only_appends(old db, db, tx) and audit.follows(old db, db)
+    invariant every key in keys[..done] { has_grown(old db, db, key) }
+
+    record(edit db, tx, recall_id, ward_id, :amended, note)
+  }
+}
+
 fn tally_of(db: State, recall_id: Str, ward_id: Str) -> Tally {
   holding = db.holdings.get((recall_id, ward_id)) else return Tally {}
   if holding.recall_id != recall_id { panic("it's filed under its recall") }
@@ -117,6 +134,10 @@ pub spec fn recorded(
     and stored.owner == owner
     and rules.inside(stored) is some(entry)
     and (entry.at, entry.author_id, entry.event, entry.note) == (tx.now, tx.user_id, event, note)
+}
+
+spec fn has_grown(before: State, after: State, key: (Text, Text)) -> Bool {
+  after.history.count_in(:under(key)) > before.history.count_in(:under(key))
 }
 
 pub spec fn newly_issued(before: State, after: State, recall_id: Str, ward_id: Str) -> Int {

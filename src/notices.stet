@@ -4,7 +4,7 @@ import time
 import server/backend { Staff, Tx }
 import ./audit
 import ./ledger
-import ./rows { Advice, Batch, Product, Recall, batch_key, storeroom }
+import ./rows { Advice, Batch, Note, Product, Recall, batch_key, storeroom }
 import ./rules
 import ./state { State }
 import ./tally { Units, UnitsOrZero }
@@ -85,8 +85,16 @@ export mutation amend(
   Notice { product, batch, advice, due, is_urgent } = notice
   db.recalls.put(id, Recall { ..saved, product, batch, advice, due, is_urgent })
   is_renamed = (saved.product, saved.batch) != (product, batch)
-  note: Text = if is_renamed { "It was {saved.product}, batch {saved.batch}." } else { "" }
+  note: Note = if is_renamed { "It was {saved.product}, batch {saved.batch}." } else { "" }
   ledger.record(edit db, tx, id, storeroom, :amended, note)
+  if is_renamed {
+    ledger.record_new_name(edit db, tx, id, note)
+    for (_, ward_id) in db.holdings.keys_in(:under(id)) {
+      ward_mail.tell_ward(db, edit tx, id, ward_id, :corrected)
+    }
+  }
+
+  prove audit.follows(old db, db)
   notice
 }
 

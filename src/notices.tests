@@ -5,7 +5,6 @@ import ./account { joined, signed_in }
 import ./hospital { Hospital, hospital }
 import ./main { play }
 import ./recalls
-import ./reports
 import ./wards { add_ward }
 
 with scenarios

@@ -10,7 +10,7 @@ import ./mail_settings { Mailer }
 import ./rows { Recall }
 import ./state { database, State }
 
-pub type News = issued | passed
+pub type News = issued | passed | corrected
 
 data Letter { user_id: Text, ward_id: Text, recall_id: Text, news: News }
 
@@ -62,11 +62,17 @@ fn send(mailer: Mailer, site_url: Href, letter: Letter) {
 
 fn subject(recall: Recall, news: News) -> Text {
   kind = if recall.is_urgent { "Urgent recall" } else { "Recall" }
-  task = if news is :issued { "units to account for" } else { "a transfer to answer" }
-  "{kind}: your ward has {task}"
+  "{kind}: your ward has {task(news)}"
+}
+
+table task(news: News) -> Str {
+  :issued    => "units to account for"
+  :passed    => "a transfer to answer"
+  :corrected => "a corrected batch to check"
 }
 
 table request(news: News) -> Str {
-  :issued => "Your ward was issued part of a batch that has been recalled. Please account for it."
-  :passed => "Another ward says that it passed you part of a recalled batch. Please say if it did."
+  :issued    => "Your ward was issued part of a batch that has been recalled. Please account for it."
+  :passed    => "Another ward says that it passed you part of a recalled batch. Please say if it did."
+  :corrected => "The storeroom has corrected what's being recalled. Please check your counts again."
 }

@@ -1,10 +1,11 @@
 import calls { Edit }
 import server/scenarios { Checkpoint, checkpoint, last_as_reply, set_peer, wait }
-import ./hospital { hospital }
+import ./hospital { hospital, staffed_ward }
 import ./main { play }
 import ./notices { Issue, Notice }
 import ./people { invited }
 import ./stores
+import ./transfers
 
 with scenarios
 
@@ -41,6 +42,24 @@ test "a transfer is mailed to its receiver alone" {
     since = checkpoint()
     _ = site.pass(site.oak, site.elm, 5)
     expect mail_counts(since, ["olga", "adam", "erin"]) == [0, 0, 1]
+  })
+}
+
+test "a corrected batch is mailed to each ward that has counts of it, and other edits aren't" {
+  play(() => {
+    site = hospital()
+    _ = staffed_ward(site.keeper, "Fir", "fay")
+    site.elm.nurse.send(Server.transfers.answer(site.pass(site.oak, site.elm, 5), 5))
+    wait(1m)
+    (since, names) = (checkpoint(), ["olga", "adam", "erin", "fay"])
+    first = Notice { product: "Gloves", batch: "G-1" }
+    advised = Notice { ..first, advice: "They tear." }
+    _ = site.keeper.send(Server.notices.amend(site.gloves, Edit.of(first, advised)))
+    expect mail_counts(since, names) == [0, 0, 0, 0]
+
+    corrected = Notice { ..advised, product: "Mittens" }
+    _ = site.keeper.send(Server.notices.amend(site.gloves, Edit.of(advised, corrected)))
+    expect mail_counts(since, names) == [1, 1, 1, 0]
   })
 }
 

@@ -7,6 +7,7 @@ fn sentence(line: Line) -> Text {
   match line.event {
     :moved(movement) => describe(movement, line.other_ward)
     :opened => "Recall opened"
+    :amended if line.ward_id is not none => "The product or batch was corrected"
     :amended => "Notice edited"
     :closed => "Recall closed"
     :reopened => "Recall reopened"

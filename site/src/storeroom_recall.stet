@@ -20,6 +20,9 @@ pub view StoreroomRecall(recall: Details, all_wards: [Ward]) {
     not recall.accounts.any(it => it.ward.id == ward.id and it.standing.counts.issued > 0)
   })
 
+  // A correction of the batch is in every ward's history too, and is listed just once here.
+  live lines = recall.history.filter(it => it.ward_id is none or it.event is not :amended)
+
   <div class="card stack balance">
     <p class="headline" class.is-clear={@counts.outstanding == 0}>
       <b>{@counts.outstanding.with_commas()}</b>
@@ -44,7 +47,7 @@ pub view StoreroomRecall(recall: Details, all_wards: [Ward]) {
   </section>
   <div class="columns">
     <TransferList handovers={recall.handovers}/>
-    <History lines={recall.history} ward_names={@ward_names}/>
+    <History lines={@lines} ward_names={@ward_names}/>
   </div>
 }
 
