@@ -105,6 +105,21 @@ test "a storekeeper opens a recall, and it appears on a ward's screen" with test
   })
 }
 
+test "the running total is what the recall is then opened with" with test_tabs {
+  (typed, total) = each(("1,200", "1,207"), ("\u{ff15}", "12"), (" +5 ", "12"), ("", "7"))
+  play(() => {
+    tab = hospital().keeper.open_tab("/new-recall")
+    tab.type("Product", "Masks")
+    tab.type("Batch or lot number", "M-1")
+    tab.type("Oak", "7")
+    tab.type("Elm", "9")
+    tab.type("Elm", typed)
+    expect tab.texts(css("output")) == ["{total} units in all"]
+    tab.click("Open recall")
+    expect tab.texts(css(".balance .headline")) == ["{total} unexplained, of {total} units issued"]
+  })
+}
+
 test "a recall turns overdue at midnight, but not for a ward that owes nothing" with test_tabs {
   play(() => {
     site = hospital()
