@@ -3,6 +3,7 @@ import editing { Draft }
 import router
 import ../../src/account
 import ../../src/notices { Notice }
+import ../../src/tally { UnitsOrZero }
 import ../../src/wards { Ward }
 import ./figures
 import ./layout { Field, Shell }
@@ -79,23 +80,29 @@ view IssueFields(all_wards: [Ward]) {
       for ward in wards_screen.by_name(all_wards) {
         // Wards come oldest first, so a field keeps its name when another ward is added.
         i = all_wards.find(ward) else continue
-        <div>
-          <input type="hidden" name="issues[{i}].ward_id" value={ward.id}/>
-          <label>
-            {ward.details.name}
-            <input
-              name="issues[{i}].units"
-              inputmode="numeric"
-              placeholder="0"
-              autocomplete="off"
-              on.input={
-                @typed[ward.id] = Int(value.trim().to_int().map(n => n.clamp(0, 1_000_000)) else 0)
-              }
-            />
-          </label>
-        </div>
+        <IssueLine ward={ward} position={i} on.enter={@typed[ward.id] = value}/>
       }
     </div>
     <output>"{figures.units(@total)} in all"</output>
+  </div>
+}
+
+// The field is tied to a var, so that the total reads its text just as the form will.
+view IssueLine(ward: Ward, position: Int, on.enter: Int) {
+  var units: UnitsOrZero? = none
+
+  <div>
+    <input type="hidden" name="issues[{position}].ward_id" value={ward.id}/>
+    <label>
+      {ward.details.name}
+      <input
+        name="issues[{position}].units"
+        inputmode="numeric"
+        placeholder="0"
+        autocomplete="off"
+        value={edit @units}
+        on.input={on.enter(@units else 0)}
+      />
+    </label>
   </div>
 }
