@@ -120,6 +120,26 @@ test "the running total is what the recall is then opened with" with test_tabs {
   })
 }
 
+test "a half-entered recall is still there after going to add a ward" with test_tabs {
+  play(() => {
+    tab = hospital().keeper.open_tab("/new-recall")
+    tab.type("Product", "Masks")
+    tab.type("Batch or lot number", "M-1")
+    tab.type("Elm", "7")
+    tab.type("Oak", "3")
+    tab.click("Wards")
+    tab.type("Name", "Birch")
+    tab.click("Add ward")
+    tab.back()
+    expect ["Product", "Birch", "Elm", "Oak"].map(it => tab.value(it)) == ["Masks", "", "7", "3"]
+    tab.type("Birch", "1")
+    expect tab.is_visible("11 units in all")
+    tab.click("Open recall")
+    expect tab.texts(css(".trail h3")) == ["Elm", "Oak", "Birch"]
+    expect tab.texts(css(".trail .headline")) == ["7", "3", "1"]
+  })
+}
+
 test "a recall turns overdue at midnight, but not for a ward that owes nothing" with test_tabs {
   play(() => {
     site = hospital()
