@@ -1,6 +1,8 @@
 // Scenes run the real main on a simulated network, disk and clock.
+import test_tabs { BrowserTab }
 import server/scenarios
 import ./account { joined }  // so that stet eval has it
+import ./hospital { hospital }
 
 // Starts the server and runs a scene. Put any settings that the server needs here, as in "LIMIT=5".
 pub fn play(scene: fn()) {
@@ -13,4 +15,34 @@ pub fn play(scene: fn()) {
   ]
 
   scenarios.run(main, settings: settings, scene)
+}
+
+// Stet puts typing back by itself, unless a field's handler does something that it can't repeat.
+test "each form that isn't in a dialog is as it was after a reload or Back"
+    with scenarios, test_tabs {
+  is_reloaded = each(true, false)
+  play(() => {
+    site = hospital()
+    recall = site.keeper.open_tab("/new-recall")
+    recall.click("Urgent: a risk to patients")
+    expect_kept(recall, is_reloaded, [("Product", "Masks"), ("Elm", "1200"), ("Oak", "3")])
+    expect_kept(site.keeper.open_tab("/wards"), is_reloaded, [("Name", "Birch")])
+
+    report = site.oak.nurse.open_tab("/recalls/{site.gloves}")
+    report.click(test_tabs.role(:radio, "Passed on"))
+    expect_kept(report, is_reloaded, [("To which ward", site.elm.id), ("How many", "5")])
+  })
+}
+
+fn expect_kept(tab: BrowserTab, is_reloaded: Bool, entries: [(Str, Str)]) {
+  for (field, text) in entries { tab.type(field, text) }
+  shown = tab.screen()
+  if is_reloaded {
+    tab.reload()
+  } else {
+    tab.click("Closed")
+    tab.back()
+  }
+
+  expect tab.screen() == shown
 }
