@@ -71,8 +71,8 @@ pub view NoticeFields(edit notice: Draft<Notice>) {
 }
 
 view IssueFields(all_wards: [Ward]) {
-  var typed = Map<Text, Int>()  // by ward id, for the running total
-  live total = @typed.values().sum()
+  // Stet can't put a form's typing back after a reload if a field's handler changes a Map or a List.
+  var total = 0
 
   <div class="card stack">
     <h2>"Units issued to each ward"</h2>
@@ -80,7 +80,7 @@ view IssueFields(all_wards: [Ward]) {
       for ward in wards_screen.by_name(all_wards) {
         // Wards come oldest first, so a field keeps its name when another ward is added.
         i = all_wards.find(ward) else continue
-        <IssueLine ward={ward} position={i} on.enter={@typed[ward.id] = value}/>
+        <IssueLine ward={ward} position={i} total={edit @total}/>
       }
     </div>
     <output>"{figures.units(@total)} in all"</output>
@@ -88,8 +88,9 @@ view IssueFields(all_wards: [Ward]) {
 }
 
 // The field is tied to a var, so that the total reads its text just as the form will.
-view IssueLine(ward: Ward, position: Int, on.enter: Int) {
+view IssueLine(ward: Ward, position: Int, edit total: Int) {
   var units: UnitsOrZero? = none
+  var counted = 0  // this line's part of the total
 
   <div>
     <input type="hidden" name="issues[{position}].ward_id" value={ward.id}/>
@@ -101,7 +102,10 @@ view IssueLine(ward: Ward, position: Int, on.enter: Int) {
         placeholder="0"
         autocomplete="off"
         value={edit @units}
-        on.input={on.enter(@units else 0)}
+        on.input={
+          @total += (@units else 0) - @counted
+          @counted = @units else 0
+        }
       />
     </label>
   </div>
