@@ -156,6 +156,23 @@ test "a recall turns overdue at midnight, but not for a ward that owes nothing" 
   })
 }
 
+test "a deadline in another year says which" with test_tabs {
+  (due, days_later, badge) = each(
+    ("2072-03-05", 0, "Due Mar 5, 2072"),
+    ("2028-02-05", 0, "Due Feb 5, 2028"),
+    ("2027-12-31", 0, "Due Dec 31"),
+    ("2027-03-05", 366, "Overdue since Mar 5, 2027"),
+  )
+
+  play(() => {
+    site = hospital()
+    notice = Notice { ..masks, due: time.Date.parse(due) }
+    expect refusal(site, notice, [Issue { ward_id: site.oak.id, units: 5 }]) == ""
+    scenarios.wait(24h * days_later)
+    expect signed_in("olga").open_tab("/").texts(css(".badge")) == [badge]
+  })
+}
+
 test "a notice can be edited after its deadline, but not into another batch's" with test_tabs {
   play(() => {
     site = hospital()
