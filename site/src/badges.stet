@@ -32,12 +32,13 @@ pub view Badges(recall: Summary) {
         <span class="badge danger"><Icon name={icons.triangle_alert}/>"Urgent"</span>
       }
       if recall.notice.due is some(due) {
+        day = locale.date(due, if due.year == @today.year { :month_and_day } else { :medium })
         if is_overdue(recall, @today) {
-          <span class="badge danger">"Overdue since {locale.date(due, :month_and_day)}"</span>
+          <span class="badge danger">"Overdue since {day}"</span>
         } else if due == @today {
           <span class="badge warning">"Due today"</span>
         } else {
-          <span class="badge">"Due {locale.date(due, :month_and_day)}"</span>
+          <span class="badge">"Due {day}"</span>
         }
       }
     }
