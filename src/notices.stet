@@ -85,6 +85,8 @@ export mutation amend(
   Notice { product, batch, advice, due, is_urgent } = notice
   db.recalls.put(id, Recall { ..saved, product, batch, advice, due, is_urgent })
   is_renamed = (saved.product, saved.batch) != (product, batch)
+
+  // allow(slow-guard): a product and a batch come to 140 characters at most
   note: Note = if is_renamed { "It was {saved.product}, batch {saved.batch}." } else { "" }
   ledger.record(edit db, tx, id, storeroom, :amended, note)
   if is_renamed {
