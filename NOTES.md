@@ -3,6 +3,12 @@
 ## Open questions
 The brief is silent on these. Each has the answer that the app gives today.
 
+- **Should counts survive a change of batch?** They do, since it may only mend a typo. So if G-1 is corrected to G-7, what a ward set aside of G-1 counts as G-7 until it takes that back, and a waiting transfer can still be acknowledged. The ward is told to check. The alternative is to refuse the change once any ward has reported.
+- **Should a storekeeper be able to give themselves a ward's account?** They can, by inviting a second address of their own, under any name. They could then report in a colleague's name, since the history shows names and two people may share one. The alternative is that only an admin invites and places people.
+- **Does an invitation count as having someone on a ward?** Yes, even once it has expired. The storeroom then sees "No report yet", and not that nobody is there to report.
+- **Is someone who joins a ward mailed about its open recalls?** No. They see them when they sign in. Nor is anyone mailed when a recall is reopened or made urgent.
+- **Is there a limit on mail?** No. Every transfer mails the receiver's staff, even one that's withdrawn at once.
+- **When does the trail stop flagging a denied transfer?** Only when its sender has nothing outstanding, since nothing says which units a later report is about.
 - **Who records a loan?** Only the ward that passed the units on. A ward that borrowed some has to ask the lender to record it.
 - **Can the storekeeper report or acknowledge for a ward?** No, not even for a ward that has nobody signed up. So units have to be set aside by their ward before their return can be confirmed.
 - **Can a recall end with units missing?** Yes, with a written reason. They stay outstanding, and are never written off.
@@ -34,7 +40,7 @@ The brief is silent on these. Each has the answer that the app gives today.
 - A ward that acknowledged units by mistake passes them back.
 - A correction needs a reason, and adds a line to the history.
 - What was issued to a ward can't be lowered past what the ward has already accounted for or passed on.
-- A count isn't saved if the ward's figures have changed since the person saw them, even if they've changed back, so two colleagues don't both report the same boxes. Likewise, a recall isn't closed or reopened from a screen that has missed a line of its history.
+- A count isn't saved if the ward's figures have changed since the person saw them, even if they've changed back, so two colleagues don't both report the same boxes. Likewise, a recall isn't closed or reopened from a screen that has missed a line of its history. Adding a ward to a recall only checks that it has been issued none.
 - A product's batch has only one recall, and no two wards have the same name. Case, spacing, invisible characters and the kind of hyphen don't make a difference. Two that were saved before they counted as the same are both kept.
 - A deadline can't be set to a day that's over in every time zone. One that has passed on the reader's device marks the recall as overdue, and stops nothing.
 - Closing a recall needs a reason unless every unit is used or returned, and only the storeroom can read it. A transfer that's still waiting stays with its sender, and can be answered if the recall is reopened.

@@ -15,7 +15,7 @@ Anyone can create an account, and sees nothing until a storekeeper puts them on 
 - In each recall, the units that are used, set aside, returned or outstanding add up to those issued.
 - What a ward has passed on or received is exactly what receivers have acknowledged, and what it has on offer is exactly its waiting transfers.
 - A ward's lines of history add up to each of its counts.
-- A change to a ward's counts adds a line to its history, in the name of whoever made it, and no line is edited or removed.
+- A change to a ward's counts adds a line to its history, signed by the account that made it, and no line is edited or removed.
 - A change of a recall's product or batch adds a line to the history of each ward that has counts of it.
 - Only someone on the sending ward makes or withdraws a transfer, and only someone on the receiving ward answers it. After that it doesn't change.
 - Only someone on a ward says that its units are used or set aside. Only a storekeeper changes what was issued or returned, a recall, a ward, or who is on it.
@@ -32,7 +32,7 @@ A new release also tests the first three on all the rows that it finds. The rest
 - It leaves out signing in and passwords, the storeroom's exports, which Stet refuses to ward staff, and any export that isn't added to that file.
 - It doesn't cover how long a reply takes. A ward could also tell that others have been active, since an open page is told when anything changes, and ids are made in order.
 
-**The storeroom's trail lists each ward that has units outstanding,** with the most first. A transfer is flagged for exactly the units that its sender says it passed and nobody has taken on, and units are only said to have reached a ward if it acknowledged them. That's proved of site/src/whereabouts.stet, given what the server sent. Drawing it, and finding who last reported, are only tested.
+**The storeroom's trail lists each ward that has units outstanding,** with the most first. Under each of those wards, a transfer that it hasn't withdrawn is flagged for exactly the units that the receiver didn't acknowledge, even if they've since been found. Units are only said to have reached a ward if it acknowledged them. That's proved of site/src/whereabouts.stet, given what the server sent. Drawing it, and finding who last reported, are only tested.
 
 **A ward's tally** never has a negative outstanding number, and allows a report or a transfer exactly when enough units are left that aren't on offer.
 
@@ -45,7 +45,8 @@ A change that breaks any of these isn't saved. None is proved as a rule of the s
 ## What's only tested
 - That each person is shown all of their own figures, transfers and history, and the storeroom everyone's. Generated days compare those, and the trail on the page, with a model that follows each box. They have two recalls, every kind of entry and correction, closing and reopening, a new ward, and staff who move.
 - That no route at all gives a ward another's data, including one that's added later. Scenes are played twice, changing only what another ward was issued or reported, or how a transfer between two others went.
-- When a recall may be opened, edited, closed or reopened, and the lines that record that.
+- When a recall may be opened, edited, closed or reopened, and the storeroom's lines that record that.
+- Which names and batch numbers count as the same.
 - Screens that are out of date, people acting at once, lost replies, crashes and restarts.
 - The rest of the page, the spreadsheet, the mail and the accounts.
 
