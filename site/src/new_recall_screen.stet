@@ -71,7 +71,7 @@ pub view NoticeFields(edit notice: Draft<Notice>) {
 }
 
 view IssueFields(all_wards: [Ward]) {
-  // Stet can't put a form's typing back after a reload if a field's handler changes a Map or a List.
+  // Stet can't put typing back after a reload if a field's handler changes a Map or a List.
   var total = 0
 
   <div class="card stack">
