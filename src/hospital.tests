@@ -1,12 +1,12 @@
 // A small hospital for scenes to start from.
-import calls { Seen }
+import calls { Edit, Seen }
 import test_tabs { BrowserTab }
 import server/scenarios { TestClient }
 import ../share/counts { Counts }
 import ./account { signed_in }
 import ./notices { Issue, Notice }
 import ./people { invited }
-import ./recalls { Standing }
+import ./recalls { Standing, Summary }
 import ./reports { Pile }
 import ./transfers
 import ./wards { add_ward }
@@ -36,6 +36,13 @@ pub fn staffed_ward(keeper: TestClient, name: Str, nurse_name: Str) -> TestWard 
 pub fn Hospital.counts_for(self, person: TestClient) -> Counts {
   summaries = person.send(Server.recalls.open())
   summaries.first_where(it => it.id == @gloves)?.counts else panic("it's open")
+}
+
+// The recall of gloves, as the storeroom is shown it.
+pub fn Hospital.summary(self) -> Summary { @keeper.send(Server.recalls.one(@gloves)).summary }
+
+pub fn Hospital.amend(self, notice: Notice) {
+  _ = @keeper.send(Server.notices.amend(@gloves, Edit.of(@summary().notice, notice)))
 }
 
 // A ward's figures for the gloves, as an up-to-date screen would send them.

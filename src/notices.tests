@@ -1,14 +1,19 @@
+import calls { Seen }
 import test_tabs { becomes_true, css, role, wait }
 import server/scenarios { anonymous, checkpoint, last_as_reply }
 import ../share/counts { Counts }
 import ./account { joined, signed_in }
+import ./closing
 import ./hospital { Hospital, hospital }
 import ./main { play }
 import ./recalls
+import ./reports
+import ./transfers
 import ./wards { add_ward }
 
 with scenarios
 
+const gloves = Notice { product: "Gloves", batch: "G-1" }
 const masks = Notice { product: "Masks", batch: "M-1" }
 
 // Returns why the recall can't be opened, or "" if it can.
@@ -196,21 +201,13 @@ test "a notice can be edited after its deadline, but not into another batch's" w
   })
 }
 
-fn correct_batch(site: Hospital, batch: Batch) {
-  gloves = Notice { product: "Gloves", batch: "G-1" }
-  _ = site.keeper.send(Server.notices.amend(site.gloves, Edit.of(gloves, Notice {
-    ..gloves,
-    batch,
-  })))
-}
-
 test "a ward that has finished is told when the batch turns out to be another" with test_tabs {
   play(() => {
     site = hospital()
     site.report(site.ash, :set_aside, 12)
     wait(1m)
     since = checkpoint()
-    correct_batch(site, "G-7")
+    site.amend(Notice { ..gloves, batch: "G-7" })
     wait(1m)
 
     tab = site.ash.nurse.open_tab("/recalls/{site.gloves}")
@@ -229,7 +226,7 @@ test "a report that was typed for one batch is stopped once if that's corrected"
     tab = site.oak.nurse.open_tab("/recalls/{site.gloves}")
     tab.click(role(:radio, "Used"))
     tab.type("How many", "20")
-    correct_batch(site, "G-7")
+    site.amend(Notice { ..gloves, batch: "G-7" })
     wait(15s)
     tab.click("Record")
     expect site.counts_for(site.keeper).used == 0
@@ -249,5 +246,49 @@ test "a number stays with its ward if another is added while it's being typed" w
     expect (tab.value("Birch"), tab.value("Elm")) == ("", "7") and tab.is_visible("7 units in all")
     tab.click("Open recall")
     expect tab.texts(css(".trail h3")) == ["Elm"]
+  })
+}
+
+// ## Changing the batch
+
+const too_late =
+  "A ward has already reported on this batch. Close this recall, and open one for the right batch."
+
+test "what a ward set aside of one batch doesn't count for another" with test_tabs {
+  play(() => {
+    site = hospital()
+    site.report(site.oak, :set_aside, 20)
+    wait(1m)
+    (since, shown) = (checkpoint(), site.keeper.send(Server.recalls.one(site.gloves)))
+    tab = site.keeper.open_tab("/recalls/{site.gloves}")
+    tab.click("Edit notice")
+    tab.type("Batch or lot number", "G-7")
+    tab.type("What's wrong, and what to do", "They tear.")
+    tab.click("Save")
+    expect tab.texts(css(".field-error")) == [too_late]
+    expect tab.attribute("Batch or lot number", "aria-invalid") == "true"
+    wait(1m)
+    expect site.keeper.send(Server.recalls.one(site.gloves)) == shown
+    expect since.outgoing_calls("MAIL").is_empty()
+
+    site.oak.nurse.send(Server.reports.take_back(site.seen(site.oak), :set_aside, 20, "A slip"))
+    expect site.amend(Notice { ..gloves, batch: "G-7" }) fails e and e.message == too_late
+    site.amend(Notice { ..gloves, batch: "g-1" })
+    site.amend(Notice { product: "Nitrile gloves", batch: "g-1" })
+    expect site.summary().notice == Notice { product: "Nitrile gloves", batch: "g-1" }
+  })
+}
+
+test "after a transfer, even a withdrawn one, the right batch needs a recall of its own" {
+  play(() => {
+    site = hospital()
+    site.oak.nurse.send(Server.transfers.withdraw(site.pass(site.oak, site.elm, 3)))
+    right = Notice { ..gloves, batch: "G-7" }
+    expect site.amend(right) fails e and e.message == too_late
+
+    site.keeper.send(Server.closing.close(Seen.of(site.summary()), "The wrong batch"))
+    expect refusal(site, right, [Issue { ward_id: site.oak.id, units: 20 }]) == ""
+    expect site.oak.nurse.send(Server.recalls.open()).map(it => (it.notice, it.counts))
+      == [(right, Counts { issued: 20, outstanding: 20 })]
   })
 }
