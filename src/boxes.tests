@@ -1,6 +1,7 @@
 // A slow, plain model of one recall, written from NOTES.md. It follows each box by itself, and
 // shares no arithmetic with the server. Each method returns whether the rules allow it.
 import ../share/counts { Counts }
+import ./notices { Notice }
 import ./tally { Move }
 
 pub type WardName = oak | ash | elm | fir
@@ -24,11 +25,13 @@ pub data Written { ward: WardName, move: Move, units: Int, other: WardName?, sig
 
 pub data Boxes {
   id: Text,
+  notice: Notice,
   is_open: Bool = true,
   units: List<Unit> = [],
   issues: List<WardName> = [],  // one for each unit that the storeroom says it issued
   loans: List<Loan> = [],
   lines: List<Written> = [],
+  corrections: List<WardName> = [],  // one for each line that tells a ward of a new name
 }
 
 pub fn Boxes.count(self, holder: WardName, place: Place) -> Int {
@@ -126,6 +129,22 @@ fn Boxes.settle(edit self, position: Int, accepted: Int, ending: Ending) -> Bool
   @carry(loan.units - accepted, offered, Unit { holder: loan.sender, place: :on_shelf })
   @loans[position].ending = ending
   true
+}
+
+pub fn Boxes.has_reached(self, ward: WardName) -> Bool { @lines.any(it => it.ward == ward) }
+
+// The days only ever respell a batch by its case.
+pub fn Boxes.amend(edit self, notice: Notice) -> Bool {
+  is_another_batch = not notice.batch.equals_no_case_ascii(@notice.batch)
+  has_any_ward_written = @lines.any(it => it.signed.from is not none)
+  if not @is_open or (is_another_batch and has_any_ward_written) { return false }
+  if is_renamed(@notice, notice) { @corrections += WardName.all.filter(it => @has_reached(it)) }
+  @notice = notice
+  true
+}
+
+pub fn is_renamed(was: Notice, now: Notice) -> Bool {
+  was.product != now.product or was.batch != now.batch
 }
 
 pub fn Loan.accepted(self) -> Int {

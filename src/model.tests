@@ -39,6 +39,7 @@ table Kind            | weight: Int {
   withdraw            | 3
   add_ward            | 2
   correct_issue       | 3
+  amend               | 4
   close               | 1
   reopen              | 8
   move_nurse          | 3
@@ -83,7 +84,7 @@ const by_keeper = Signed { author: "Admin", note: "" }
 
 fn start_day() -> Day {
   site = hospital()
-  var gloves = Boxes { id: site.gloves }
+  var gloves = Boxes { id: site.gloves, notice: Notice { product: "Gloves", batch: "G-1" } }
   expect gloves.set_issued(:oak, 20, by_keeper) and gloves.set_issued(:ash, 12, by_keeper)
   staffed = [copy site.oak, copy site.ash, copy site.elm]
   nurses = Nurse.all.map(it => Person {
@@ -128,6 +129,7 @@ fn Day.take_step(edit self, drawn: Step) -> Bool {
     :pass => @pass(edit recall, step)
     :answer | :withdraw => @settle(edit recall, step)
     :add_ward | :correct_issue => @enter_issue(edit recall, step)
+    :amend => @amend(edit recall, step)
     :close | :reopen => @close_or_reopen(edit recall, step)
     :move_nurse => @place(step.nurse, step.ward)
     :take_off_ward => @place(step.nurse, none)
@@ -172,8 +174,9 @@ fn attempt<T: Owned>(person: TestClient, call: calls.ExportCall<T>) -> T? {
 
 fn Day.open_masks(edit self, ward: WardName) {
   issue = Issue { ward_id: @id_of(ward), units: 7 }
-  id = @keeper.send(Server.notices.open(Notice { product: "Masks", batch: "M-1" }, [issue]))
-  var masks = Boxes { id }
+  notice = Notice { product: "Masks", batch: "M-1" }
+  id = @keeper.send(Server.notices.open(notice, [issue]))
+  var masks = Boxes { id, notice }
   expect masks.set_issued(ward, 7, by_keeper)
   @recalls.push(masks)
   @events.push((id, :opened, ""))
@@ -200,7 +203,7 @@ fn Day.seen(self, recall: Boxes, ward: WardName) -> Seen<Standing> {
     recall_id: recall.id,
     ward_id: @id_of(ward),
     counts: recall.counts([ward]),
-    revision: recall.lines.count(it => it.ward == ward),
+    revision: recall.lines.count(it => it.ward == ward) + recall.corrections.count(it => it == ward),
   })
 }
 
@@ -303,6 +306,23 @@ fn Day.enter_issue(self, edit recall: Boxes, step: Step) -> (Bool, Bool) {
   (attempt(@keeper, call) is not none, recall.set_issued(step.ward, units, signed))
 }
 
+// Each of the pick's low bits changes one more thing in the same edit.
+fn Day.amend(edit self, edit recall: Boxes, step: Step) -> (Bool, Bool) {
+  was = copy recall.notice
+  var notice = Notice { ..was, advice: "Step {@steps_taken}" }
+  if step.pick & 1 == 0 { notice.batch = "B-{@steps_taken}" }
+  if step.pick & 2 != 0 { notice.batch = notice.batch.lower_ascii() }
+  if step.pick & 4 != 0 { notice.product = "{step.product.name} {@steps_taken}" }
+
+  is_allowed = recall.amend(notice)
+  if is_allowed {
+    note: Text = "It was {was.product}, batch {was.batch}."
+    @events.push((copy recall.id, :amended, if boxes.is_renamed(was, notice) { note } else { "" }))
+  }
+
+  (attempt(@keeper, Server.notices.amend(recall.id, Edit.of(was, notice))) is not none, is_allowed)
+}
+
 fn Day.close_or_reopen(edit self, edit recall: Boxes, step: Step) -> (Bool, Bool) {
   seen = Seen.of(@keeper.send(Server.recalls.one(recall.id)).summary)
   is_closing = step.kind is :close
@@ -337,7 +357,7 @@ fn Day.expect_shown(self, product: Product) {
   details = @keeper.send(Server.recalls.one(recall.id))
   @expect_details(details, recall, WardName.all)
   @expect_lists(@keeper, WardName.all)
-  reached = WardName.all.filter(ward => recall.lines.any(it => it.ward == ward))
+  reached = WardName.all.filter(ward => recall.has_reached(ward))
   expect details.accounts.map(it => @ward_with(it.ward.id)) == reached
   own_lines = details.history.filter(it => it.ward_id is none).reversed()
   expect own_lines.map(it => (copy recall.id, it.event, Text(it.note)))
@@ -367,6 +387,7 @@ fn Day.expect_shown_to_ward(self, nurse: TestClient, recall: Boxes, ward: WardNa
 
 // `wards` are those that the person may see.
 fn Day.expect_details(self, shown: Details, recall: Boxes, wards: [WardName]) {
+  expect shown.summary.notice == recall.notice
   expect shown.summary.counts == recall.counts(wards)
   expect shown.summary.counts.total() == recall.units.count(it => wards.has(it.holder))
   expect shown.summary.wards_outstanding == wards.count(it => recall.counts([it]).outstanding > 0)

@@ -4,7 +4,7 @@ import server/private_rows { Private }
 import server/saved_state { Tx }
 import ../share/typed_text { name_key }
 import ./roles
-import ./rows { Holding, Terms, Transfer, batch_key }
+import ./rows { Entry, Holding, Terms, Transfer, batch_key }
 import ./state { State }
 import ./tally { Tally }
 
@@ -121,7 +121,23 @@ pub fn changes_are_recorded(before: State, after: State) -> Bool {
   })
 }
 
-// Otherwise what a ward reported about one batch would stand for another, and it wouldn't know.
+// What a ward reported about one batch never comes to stand for another. This goes by the history,
+// which still has a report that was taken back, or a transfer that was withdrawn.
+pub fn reported_batches_are_kept(before: State, after: State) -> Bool {
+  after.recalls.all_changes(before.recalls, (id, old_row, new_row) => {
+    was = old_row else return true
+    now = new_row else return true
+    name_key(was.batch) == name_key(now.batch)
+      or after.history.keys_in(:under(id)).all(key => not is_report(after.history.get(key)))
+  })
+}
+
+fn is_report(row: Private<Entry>?) -> Bool {
+  stored = row else return false
+  inside(stored)?.event is some(:moved(it)) and it.move is :used | :set_aside | :offered
+}
+
+// Otherwise a ward could go on looking for what the notice used to say.
 pub fn new_names_are_recorded(before: State, after: State) -> Bool {
   after.recalls.all_changes(before.recalls, (id, old_row, new_row) => {
     was = old_row else return true

@@ -107,6 +107,12 @@ pub State is saved_state.Stored {
     )
     proved require kept_recorded
 
+    kept_batches = tx.keeps_rule(
+      "a recall's batch doesn't change once a ward has reported on it",
+      rules.reported_batches_are_kept(before, after),
+    )
+    proved require kept_batches
+
     kept_names = tx.keeps_rule(
       "a change of product or batch is in the history of each ward that has counts of it",
       rules.new_names_are_recorded(before, after),

@@ -192,8 +192,36 @@ test "every change to a count is in the history" {
   expect broken.contains("is in the history")
 }
 
+// The storekeeper changes the batch of masks, after Oak has made these moves on it.
+fn broken_by_batch(batch: Str, moves: [Move]) -> Text {
+  var before = sample(), tx = tx_for("sam")
+  for move in moves {
+    ledger.post(edit before, tx_for("olga"), "masks", "oak", Movement { move, units: 1 }, "")
+  }
+
+  var after = copy before
+  after.recalls.put("masks", Recall { ..recall_of("Masks"), batch })
+  ledger.record_new_name(edit after, tx, "masks", "")
+  saved_state.run_rules(before, after, edit tx)
+  "{tx.broken_rule?.text() else return ""}"
+}
+
+test "a recall's batch doesn't change once a ward has reported on it" {
+  broken = "a recall's batch doesn't change once a ward has reported on it"
+  (report, undoing) = each(
+    (Move.used, Move.use_taken_back),
+    (Move.set_aside, Move.set_aside_taken_back),
+    (Move.offered, Move.offer_withdrawn),
+  )
+
+  expect broken_by_batch("2", [:issued, :issued, :issue_taken_back]) == ""
+  expect broken_by_batch("2", [:issued, report]) == broken
+  expect broken_by_batch("2", [:issued, report, undoing, :issue_taken_back]) == broken
+  expect broken_by_batch(" 1", [:issued, report]) == ""
+}
+
 test "a change of product or batch is in the history of each ward that has counts of it" {
-  corrected = each(recall_of("Mittens"), Recall { ..recall_of("Gloves"), batch: "2" })
+  corrected = each(recall_of("Mittens"), Recall { ..recall_of("Gloves"), batch: " 1" })
   owner = each("oak", "ash", rows.storeroom)
   broken = broken_by("sam", db => {
     db.recalls.put("gloves", corrected)
