@@ -3,7 +3,7 @@
 ## Open questions
 The brief is silent on these. Each has the answer that the app gives today.
 
-- **Should counts survive a change of batch?** They do, since it may only mend a typo. So if G-1 is corrected to G-7, what a ward set aside of G-1 counts as G-7 until it takes that back, and a waiting transfer can still be acknowledged. The ward is told to check. The alternative is to refuse the change once any ward has reported.
+- **Can a new name make it another product?** Yes. The product's name can be corrected after wards have reported, and the portal can't tell "Gloves" to "Nitrile gloves" from "Gloves" to "Masks". The counts carry over, and each ward that has any is told to check them.
 - **Does an invitation count as having someone on a ward?** Yes, even once it has expired. The storeroom then sees "No report yet", and not that nobody is there to report.
 
 ## Rules that always hold
@@ -17,6 +17,7 @@ The brief is silent on these. Each has the answer that the app gives today.
 - A ward sees only its own counts and history, and the transfers that it took part in, on screen and by mail.
 - Every change to a count is written in the history, under the name of whoever made it. A ward's lines add up to its counts, and the history is never edited.
 - Every line of history can be traced to one account by whoever may read it. Two people may share a name, so each line shows its author's mail address too.
+- What a ward reported about one batch never comes to stand for another batch.
 - A change of a recall's product or batch is written in the history of each ward that has counts of it.
 - A closed recall's counts and transfers don't change, and no recall or ward is ever removed.
 
@@ -37,6 +38,7 @@ The brief is silent on these. Each has the answer that the app gives today.
 - What was issued to a ward can't be lowered past what the ward has already accounted for or passed on.
 - A count isn't saved if the ward's figures have changed since the person saw them, even if they've changed back, so two colleagues don't both report the same boxes. Likewise, a recall isn't closed or reopened from a screen that has missed a line of its history. Adding a ward to a recall only checks that it has been issued none.
 - A product's batch has only one recall, and no two wards have the same name. Case, spacing, invisible characters and the kind of hyphen don't make a difference. Two that were saved before they counted as the same are both kept.
+- A recall's batch can't be changed once any ward has reported units as used or set aside, or recorded a transfer, even if that was taken back or withdrawn. Nothing of that edit is saved, and the storekeeper is told to close the recall and open one for the right batch. A spelling that counts as the same number is still accepted, and so is a new name for the product.
 - A deadline can't be set to a day that's over in every time zone. One that has passed on the reader's device marks the recall as overdue, and stops nothing.
 - A recall may close with units missing, which stay outstanding. Closing needs a reason unless every unit is used or returned, and only the storeroom can read it. A transfer that's still waiting stays with its sender, and can be answered if the recall is reopened.
 - A ward's staff are mailed when it's issued units of a recalled batch, when it has a transfer to answer, and when the product or batch that it has counts of is corrected.

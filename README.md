@@ -16,6 +16,7 @@ Anyone can create an account, and sees nothing until a storekeeper puts them on 
 - What a ward has passed on or received is exactly what receivers have acknowledged, and what it has on offer is exactly its waiting transfers.
 - A ward's lines of history add up to each of its counts.
 - A change to a ward's counts adds a line to its history, signed by the account that made it, and no line is edited or removed.
+- A recall's batch doesn't change, other than in spelling, once any ward has reported units as used or set aside, or recorded a transfer. The product's name can.
 - A change of a recall's product or batch adds a line to the history of each ward that has counts of it.
 - Only someone on the sending ward makes or withdraws a transfer, and only someone on the receiving ward answers it. After that it doesn't change.
 - Only someone on a ward says that its units are used or set aside. Only a storekeeper changes what was issued or returned, a recall, a ward, or who is on it.
@@ -43,7 +44,7 @@ A change that breaks any of these isn't saved. None is proved as a rule of the s
 - Someone who is made a storekeeper leaves their ward, which backs up the proof above.
 
 ## What's only tested
-- That each person is shown all of their own figures, transfers and history, and the storeroom everyone's. Generated days compare those, and the trail on the page, with a model that follows each box. They have two recalls, every kind of entry and correction, closing and reopening, a new ward, and staff who move.
+- That each person is shown all of their own figures, transfers and history, and the storeroom everyone's. Generated days compare those, and the trail on the page, with a model that follows each box. They have two recalls, every kind of entry and correction, edits of the notice, closing and reopening, a new ward, and staff who move.
 - That no route at all gives a ward another's data, including one that's added later. Scenes are played twice, changing only what another ward was issued or reported, or how a transfer between two others went.
 - When a recall may be opened, edited, closed or reopened, and the storeroom's lines that record that.
 - Which names and batch numbers count as the same.

@@ -69,6 +69,7 @@ pub fn record(edit db: State, tx: Tx, recall_id: Str, owner: Str, event: Event, 
 pub fn record_new_name(edit db: State, tx: Tx, recall_id: Str, note: Note) {
   claim identical(db, State { ..old db, history: db.history })
   claim rules.only_appends(old db, db, tx) and audit.follows(old db, db)
+  claim adds_no_report(old db, db)
   claim every key: (Text, Text) {
     if key.0 == recall_id and db.holdings.row(key) is not none { has_grown(old db, db, key) }
   }
@@ -76,6 +77,7 @@ pub fn record_new_name(edit db: State, tx: Tx, recall_id: Str, note: Note) {
   keys = db.holdings.keys_in(:under(recall_id))
   for done, (_, ward_id) in keys {
     invariant rules.only_appends(old db, db, tx) and audit.follows(old db, db)
+    invariant adds_no_report(old db, db)
     invariant every key in keys[..done] { has_grown(old db, db, key) }
 
     record(edit db, tx, recall_id, ward_id, :amended, note)
@@ -138,6 +140,12 @@ pub spec fn recorded(
 
 spec fn has_grown(before: State, after: State, key: (Text, Text)) -> Bool {
   after.history.count_in(:under(key)) > before.history.count_in(:under(key))
+}
+
+spec fn adds_no_report(before: State, after: State) -> Bool {
+  every key: (Text, Text, Int) {
+    if rules.is_report(after.history.row(key)) { rules.is_report(before.history.row(key)) }
+  }
 }
 
 pub spec fn newly_issued(before: State, after: State, recall_id: Str, ward_id: Str) -> Int {

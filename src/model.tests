@@ -203,7 +203,8 @@ fn Day.seen(self, recall: Boxes, ward: WardName) -> Seen<Standing> {
     recall_id: recall.id,
     ward_id: @id_of(ward),
     counts: recall.counts([ward]),
-    revision: recall.lines.count(it => it.ward == ward) + recall.corrections.count(it => it == ward),
+    revision: recall.lines.count(it => it.ward == ward)
+      + recall.corrections.count(it => it == ward),
   })
 }
 

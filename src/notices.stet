@@ -2,9 +2,11 @@
 import calls { Edit }
 import time
 import server/backend { Staff, Tx }
+import ../share/typed_text { name_key }
+import ./access
 import ./audit
 import ./ledger
-import ./rows { Advice, Batch, Note, Product, Recall, batch_key, storeroom }
+import ./rows { Advice, Batch, Event, Note, Product, Recall, batch_key, storeroom }
 import ./rules
 import ./state { State }
 import ./tally { Units, UnitsOrZero }
@@ -69,7 +71,7 @@ export mutation open(
 }
 
 export mutation amend(
-  _: Staff,
+  staff: Staff,
   edit db: State,
   edit tx: Tx,
   id: Text,
@@ -79,6 +81,7 @@ export mutation amend(
   saved = find(db, id)
   notice = change.over(Notice(saved))
   if notice == Notice(saved) { return notice }
+  if name_key(notice.batch) != name_key(saved.batch) { check_unreported(db, staff, id) }
   check_batch_is_new(db, id, notice)
   if notice.due != saved.due { check_deadline(notice.due, tx.now) }
 
@@ -98,6 +101,26 @@ export mutation amend(
 
   prove audit.follows(old db, db)
   notice
+}
+
+// What the wards have said is about the batch that they were asked to look for.
+fn check_unreported(db: State, staff: Staff, id: Str) {
+  claim if succeeds {
+    every key: (Text, Text, Int) { key.0 != id or not rules.is_report(db.history.row(key)) }
+  }
+
+  entries = access.entries(db, access.storekeeper(staff), id)
+  if entries.any(((_, entry)) => is_from_ward(entry.event)) {
+    fail calls.invalid(
+      "A ward has already reported on this batch. Close this recall, and open one for the right batch.",
+      field: "batch",
+    )
+  }
+}
+
+// Every move but an issue is a ward's report or transfer, or follows from one.
+fn is_from_ward(event: Event) -> Bool {
+  event is :moved(movement) and movement.move is not :issued | :issue_taken_back
 }
 
 fn check_batch_is_new(db: State, id: Str, notice: Notice) {

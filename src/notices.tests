@@ -1,4 +1,5 @@
 import calls { Seen }
+import tasks
 import test_tabs { becomes_true, css, role, wait }
 import server/scenarios { anonymous, checkpoint, last_as_reply }
 import ../share/counts { Counts }
@@ -8,6 +9,7 @@ import ./hospital { Hospital, hospital }
 import ./main { play }
 import ./recalls
 import ./reports
+import ./stores
 import ./transfers
 import ./wards { add_ward }
 
@@ -201,22 +203,26 @@ test "a notice can be edited after its deadline, but not into another batch's" w
   })
 }
 
-test "a ward that has finished is told when the batch turns out to be another" with test_tabs {
+test "until a ward reports, the batch can be changed, and each ward is told" with test_tabs {
   play(() => {
     site = hospital()
-    site.report(site.ash, :set_aside, 12)
+    site.keeper.send(Server.stores.correct_issue(site.seen(site.oak), 18, "A typo"))
     wait(1m)
     since = checkpoint()
     site.amend(Notice { ..gloves, batch: "G-7" })
     wait(1m)
 
-    tab = site.ash.nurse.open_tab("/recalls/{site.gloves}")
-    expect tab.texts(css(".history .what"))[0] == "The product or batch was corrected"
-    expect tab.texts(css(".history q")) == ["It was Gloves, batch G-1."]
-    expect last_as_reply(since.outgoing_calls("MAIL adam@example.com")).body
-      .contains("Gloves, batch G-7")
+    for (ward, name) in [(site.oak, "olga"), (site.ash, "adam")] {
+      tab = ward.nurse.open_tab("/recalls/{site.gloves}")
+      expect tab.texts(css(".history .what"))[0] == "The product or batch was corrected"
+      expect tab.texts(css(".history q"))[0] == "It was Gloves, batch G-1."
+      expect last_as_reply(since.outgoing_calls("MAIL {name}@example.com")).body
+        .contains("Gloves, batch G-7")
+    }
+
+    expect since.outgoing_calls("MAIL").size == 2
     expect site.keeper.open_tab("/recalls/{site.gloves}").texts(css(".history .what"))[..2]
-      == ["Notice edited", "Ash: 12 set aside"]
+      == ["Notice edited", "Oak: Correction: 2 fewer issued"]
   })
 }
 
@@ -290,5 +296,24 @@ test "after a transfer, even a withdrawn one, the right batch needs a recall of 
     expect refusal(site, right, [Issue { ward_id: site.oak.id, units: 20 }]) == ""
     expect site.oak.nurse.send(Server.recalls.open()).map(it => (it.notice, it.counts))
       == [(right, Counts { issued: 20, outstanding: 20 })]
+  })
+}
+
+test "of a report and a change of batch that are sent at once, just one is saved" {
+  play(() => {
+    site = hospital()
+    reporting = Server.reports.add(site.seen(site.oak), :set_aside, 20)
+    amending = Server.notices.amend(site.gloves, Edit.of(gloves, Notice { ..gloves, batch: "G-7" }))
+    simulate(only: [], () => {
+      statuses = tasks.map_index(2, i => match i {
+        0 => site.oak.nurse.post_call(reporting).status()
+        else => site.keeper.post_call(amending).status()
+      })
+
+      expect statuses.sorted() == [200, 400]
+      shown = site.summary()
+      expect (shown.notice.batch, shown.counts.set_aside)
+        == if statuses[0] == 200 { ("G-1", 20) } else { ("G-7", 0) }
+    })
   })
 }

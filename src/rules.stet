@@ -132,7 +132,7 @@ pub fn reported_batches_are_kept(before: State, after: State) -> Bool {
   })
 }
 
-fn is_report(row: Private<Entry>?) -> Bool {
+pub fn is_report(row: Private<Entry>?) -> Bool {
   stored = row else return false
   inside(stored)?.event is some(:moved(it)) and it.move is :used | :set_aside | :offered
 }
