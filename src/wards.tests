@@ -1,7 +1,11 @@
 import test_tabs { css }
-import server/scenarios { TestClient }
-import ./account { joined, signed_in }
+import server/scenarios { TestClient, anonymous, checkpoint, wait }
+import ./account { joined, mailed_code, signed_in }
+import ./hospital { hospital }
 import ./main { play }
+import ./people
+import ./reset
+import ./stores
 
 with scenarios, test_tabs
 
@@ -46,5 +50,43 @@ test "someone who has only just joined can't list the wards, or add one" {
     (_, ann) = (add_ward(signed_in("admin"), "Ash"), joined("ann"))
     expect ann.send(Server.wards.list()).is_empty()
     expect ann.send(Server.wards.add(Details { name: "Oak" })) fails e and e.kind is :forbidden
+  })
+}
+
+// ## Whether anyone can report
+
+const only_invited = "Invited, but nobody has joined"
+
+// What the storeroom is told of Yew, in the list of wards and on this recall's trail.
+fn told_of_yew(recall_id: Str) -> (List<Text>, List<Text>) {
+  tab = signed_in("admin").open_tab("/wards")
+  warnings = tab.texts(test_tabs.in_row("Yew", css(".badge")))
+  tab.visit("/recalls/{recall_id}")
+  (warnings, tab.texts(test_tabs.in_row("Yew", css(".last-report"))))
+}
+
+test "a ward that has only an invitation doesn't look as if it's just slow" {
+  play(() => {
+    site = hospital()
+    yew = add_ward(site.keeper, "Yew")
+    site.keeper.send(Server.stores.add_ward(site.gloves, yew, 5))
+    inviting = Server.people.invite("Yara", "yara@example.com", :ward_staff, yew)
+    first = checkpoint()
+    site.keeper.send(inviting)
+    expect told_of_yew(site.gloves) == ([only_invited], [only_invited])
+    expect site.keeper.open_tab("/recalls/{site.gloves}").attribute(only_invited, "href")
+      == "/people"
+
+    wait(24h * 8)
+    expect anonymous()
+      .send(Server.reset.set_password(mailed_code("yara", first), "a-password")) fails _
+    expect told_of_yew(site.gloves) == ([only_invited], [only_invited])
+
+    (keeper, second) = (signed_in("admin"), checkpoint())
+    keeper.send(inviting)
+    left_open = keeper.open_tab("/recalls/{site.gloves}")
+    anonymous().send(Server.reset.set_password(mailed_code("yara", second), "a-password"))
+    expect told_of_yew(site.gloves) == ([], ["No report yet"])
+    expect test_tabs.becomes_true(15s, () => not left_open.is_visible(only_invited))
   })
 }
