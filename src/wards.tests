@@ -1,9 +1,10 @@
 import test_tabs { css }
 import server/scenarios { TestClient, anonymous, checkpoint, wait }
 import ./account { joined, mailed_code, signed_in }
-import ./hospital { hospital }
+import ./hospital { Hospital, TestWard, hospital }
 import ./main { play }
-import ./people
+import ./people { id_of }
+import ./reports
 import ./reset
 import ./stores
 
@@ -88,5 +89,61 @@ test "a ward that has only an invitation doesn't look as if it's just slow" {
     anonymous().send(Server.reset.set_password(mailed_code("yara", second), "a-password"))
     expect told_of_yew(site.gloves) == ([], ["No report yet"])
     expect test_tabs.becomes_true(15s, () => not left_open.is_visible(only_invited))
+  })
+}
+
+// What can become of someone who is invited to a ward.
+type Fate = invited | expired | withdrawn | disabled_unjoined | joined | disabled | promoted | moved
+
+fn invite_to_meet(site: Hospital, ward_id: Text, name: Str, fate: Fate) {
+  (keeper, since) = (signed_in("admin"), checkpoint())
+  keeper.send(Server.people.invite(name, "{name}@example.com", :ward_staff, ward_id))
+  if fate is :joined | :disabled | :promoted | :moved {
+    anonymous().send(Server.reset.set_password(mailed_code(name, since), "a-password"))
+  }
+
+  id = id_of(keeper, name)
+  match fate {
+    :invited | :joined => {}
+    :expired => wait(24h * 8)
+    :withdrawn => keeper.send(Server.people.withdraw(id))
+    :disabled | :disabled_unjoined => keeper.send(Server.people.set_disabled(id, true))
+    :promoted => keeper.send(Server.people.set_role(id, :storekeeper))
+    :moved => _ = keeper.send(Server.people.place(id, Edit.of(some(ward_id), some(site.oak.id))))
+  }
+}
+
+fn can_report_for(name: Str, ward_id: Str) -> Bool {
+  reply = anonymous().post_call(Server.account.sign_in("{name}@example.com", "a-password"))
+  reply.status() == 200 and signed_in(name).send(Server.account.me()).ward?.id == ward_id
+}
+
+test "the storeroom is warned of a ward exactly when nobody can sign in and report for it" {
+  set_time_limit(5m)
+  fates = [each(Fate.all), each(Fate.withdrawn, Fate.invited, Fate.joined)]
+  has_reported = each(false, true)
+  play(() => {
+    site = hospital()
+    yew = add_ward(site.keeper, "Yew")
+    site.keeper.send(Server.stores.add_ward(site.gloves, yew, 5))
+    if has_reported {
+      (nurse, leaver_id) = people.invited("una", ward_id: yew)
+      site.report(TestWard { id: yew, nurse }, :used, 1)
+      site.keeper.send(Server.people.set_disabled(leaver_id, true))
+    }
+
+    invite_to_meet(site, yew, "yara", fates[0])
+    invite_to_meet(site, yew, "yves", fates[1])
+
+    (in_list, on_trail) = told_of_yew(site.gloves)
+    if has_reported { expect on_trail[0].starts_with("una reported") }
+    rest = on_trail[if has_reported { 1 } else { 0 }..]
+    if can_report_for("yara", yew) or can_report_for("yves", yew) {
+      expect in_list.is_empty() and rest == if has_reported { [] } else { ["No report yet"] }
+    } else if fates.any(it => it is :invited | :expired) {
+      expect in_list == [only_invited] and rest == [only_invited]
+    } else {
+      expect in_list == ["Nobody on it yet"] and rest == ["Nobody is on this ward to report"]
+    }
   })
 }
