@@ -4,7 +4,6 @@
 The brief is silent on these. Each has the answer that the app gives today.
 
 - **Can a new name make it another product?** Yes. The product's name can be corrected after wards have reported, and the portal can't tell "Gloves" to "Nitrile gloves" from "Gloves" to "Masks". The counts carry over, and each ward that has any is told to check them.
-- **Does an invitation count as having someone on a ward?** Yes, even once it has expired. The storeroom then sees "No report yet", and not that nobody is there to report.
 
 ## Rules that always hold
 - Every issued unit is counted exactly once: as used, set aside, returned or outstanding.
@@ -30,6 +29,7 @@ The brief is silent on these. Each has the answer that the app gives today.
 
 ## Other rules
 - Every ward sees every recall's notice, even if it was issued none, since it may have borrowed some.
+- An invitation, live or expired, doesn't count as staff. For a ward that has only invitations, the list of wards says "Invited, but nobody has joined". So does the trail, with a link to the people screen, in place of "No report yet" or under the ward's last report. A ward that has nobody on it is marked in the same places.
 - The ward that passed the units on records a loan. A ward that borrowed some has to ask the lender.
 - A receiver may acknowledge fewer units than were passed, or none, and has to say why. The rest stay with the sender.
 - A denied transfer stays flagged on the trail until its sender has nothing outstanding.

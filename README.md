@@ -29,8 +29,9 @@ A new release also tests the first three on all the rows that it finds. The rest
 
 **A valid entry is accepted, and is saved as it was asked for.** A report, a return, a correction, a ward's addition to a recall, and passing, withdrawing or answering a transfer each say exactly when they're refused. They save the number, the move and the note that they were given, in the counts and in the history. Opening a recall issues each ward the number that was entered for it, but when that's refused is only tested.
 
-**A ward learns nothing of another's counts, history or transfers from a reply or a refusal.** src/privacy.stet proves that they stay the same whatever is changed in other wards' rows or the storeroom's, such as a reason for closing. That covers the six queries that ward staff may call, and their five mutations about units. The compiler checks that private rows are only opened by src/access.stet, the rules and `ledger.post`, which returns nothing.
+**A ward learns nothing of another's counts, history or transfers from a reply or a refusal.** src/privacy.stet proves that they stay the same whatever is changed in other wards' rows or the storeroom's, such as a reason for closing. That covers the seven queries that ward staff may call, and their five mutations about units. The compiler checks that private rows are only opened by src/access.stet, the rules and `ledger.post`, which returns nothing.
 - It leaves out signing in and passwords, the storeroom's exports, which Stet refuses to ward staff, and any export that isn't added to that file.
+- Two of those queries also read people's accounts. The proof is of the function that each hands them to, and not of the two lines that fetch them.
 - It doesn't cover how long a reply takes. A ward could also tell that others have been active, since an open page is told when anything changes, and ids are made in order.
 
 **The storeroom's trail lists each ward that has units outstanding,** with the most first. Under each of those wards, a transfer that it hasn't withdrawn is flagged for exactly the units that the receiver didn't acknowledge, even if they've since been found. Units are only said to have reached a ward if it acknowledged them. That's proved of site/src/whereabouts.stet, given what the server sent. Drawing it, and finding who last reported, are only tested.
@@ -47,6 +48,7 @@ A change that breaks any of these isn't saved. None is proved as a rule of the s
 - That each person is shown all of their own figures, transfers and history, and the storeroom everyone's. Generated days compare those, and the trail on the page, with a model that follows each box. They have two recalls, every kind of entry and correction, edits of the notice, closing and reopening, a new ward, and staff who move.
 - That no route at all gives a ward another's data, including one that's added later. Scenes are played twice, changing only what another ward was issued or reported, or how a transfer between two others went.
 - When a recall may be opened, edited, closed or reopened, and the storeroom's lines that record that.
+- That the storeroom is warned of a ward exactly when nobody can sign in and report for it.
 - Which names and batch numbers count as the same.
 - Screens that are out of date, people acting at once, lost replies, crashes and restarts.
 - The rest of the page, the spreadsheet, the mail and the accounts.

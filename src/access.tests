@@ -25,6 +25,7 @@ test "each route keeps wards apart" with scenarios {
     :shared("/_calls/account/join"),
     :shared("/_calls/reset/*"),
     :shared("/_calls/wards/list"),
+    :shared("/_calls/wards/staffing"),
     :shared_input("POST /_calls/account/change_password", "new_password"),  // Any text may be one.
     // It lists every notice. The next test checks that it has no other ward's counts.
     :shared_reply("POST /_calls/recalls/closed"),

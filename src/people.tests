@@ -6,7 +6,7 @@ import ./main { play }
 import ./people
 import ./reset
 import ./roles { Role }
-import ./wards { add_ward }
+import ./wards { Staffing, add_ward }
 
 // Returns someone whom the admin has invited, and their account's id.
 pub fn invited(name: Str, role: Role = :ward_staff, ward_id: Text? = none) -> (TestClient, Text) {
@@ -20,6 +20,8 @@ pub fn id_of(staff: TestClient, name: Str) -> Text {
   everyone = staff.send(Server.people.list())
   copy (everyone.first_where(it => it.email == "{name}@example.com") else panic("not listed")).id
 }
+
+fn staffing(staff: TestClient) -> List<Staffing> { staff.send(Server.wards.staffing()).values() }
 
 test "an admin invites a storekeeper, demotes them, and disables them" with scenarios, test_tabs {
   play(() => {
@@ -83,16 +85,16 @@ test "an invitation doesn't put a storekeeper or a disabled account on a ward" w
 
     as_nurse = Server.people.invite("ann", "ann@example.com", :ward_staff, oak)
     admin.send(as_nurse)
-    expect admin.send(Server.wards.list())[0].has_staff
+    expect staffing(admin) == [:only_invited]
     admin.send(Server.people.invite("ann", "ann@example.com", :storekeeper))
-    expect not admin.send(Server.wards.list())[0].has_staff
+    expect staffing(admin) == [:nobody]
 
     id = id_of(admin, "ann")
     admin.send(Server.people.set_disabled(id, true))
     expect admin.post_call(as_nurse).status() == 409
     expect admin.send(Server.people.place(id, Edit.of(none, some(copy oak)))) fails e
       and e.message == "Enable their account first."
-    expect not admin.send(Server.wards.list())[0].has_staff
+    expect staffing(admin) == [:nobody]
   })
 }
 
@@ -100,9 +102,9 @@ test "a withdrawn invitation frees its place on the ward" with scenarios {
   play(() => {
     admin = signed_in("admin")
     admin.send(Server.people.invite("ann", "ann@example.com", :ward_staff, add_ward(admin, "Oak")))
-    expect admin.send(Server.wards.list())[0].has_staff
+    expect staffing(admin) == [:only_invited]
     admin.send(Server.people.withdraw(id_of(admin, "ann")))
-    expect not admin.send(Server.wards.list())[0].has_staff
+    expect staffing(admin) == [:nobody]
   })
 }
 
@@ -124,7 +126,7 @@ test "someone who is placed as they're promoted or disabled ends up on no ward" 
       })
 
       expect statuses[0] is 200 | 400 and statuses[1] == 200
-      expect not admin.send(Server.wards.list())[0].has_staff
+      expect staffing(admin) == [:nobody]
     })
   })
 }

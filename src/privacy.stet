@@ -1,8 +1,10 @@
 // Proves that a ward learns nothing of other wards' counts, history or transfers. Each function
 // calls an export on two States that differ only in those, and claims that the reply or the refusal
 // is the same. Nothing calls this code. Add a function here for each new export that takes `User`.
+// If an export reads people's accounts, this calls the function that it hands them to.
 import calls { Seen }
 import server/backend { Tx, User }
+import server/members { Members }
 import ./access { Viewer }
 import ./account
 import ./handovers
@@ -70,6 +72,14 @@ pub fn ward_list(a: State, b: State, user: User) -> ProofOnly<Bool> fails nothin
   reads_alike(a, b, db => wards.list(user, db))
 }
 
+pub fn ward_staffing(a: State, b: State, people: Members, user: User) -> ProofOnly<Bool>
+    fails nothing {
+  proved require differ_only_in_secrets(a, b, user)
+  claim result
+
+  reads_alike(a, b, db => wards.staffing_by_ward(user, db, people))
+}
+
 pub fn open_recalls(a: State, b: State, user: User) -> ProofOnly<Bool> fails nothing {
   proved require differ_only_in_secrets(a, b, user)
   claim result
@@ -86,7 +96,8 @@ pub fn closed_recalls(a: State, b: State, user: User) -> ProofOnly<Bool> fails n
   reads_alike(a, b, db => recalls.closed(user, db))
 }
 
-pub fn one_recall(a: State, b: State, user: User, id: Text) -> ProofOnly<Bool> fails nothing {
+pub fn one_recall(a: State, b: State, people: Members, user: User, id: Text) -> ProofOnly<Bool>
+    fails nothing {
   proved require differ_only_in_secrets(a, b, user)
   claim result
 
@@ -96,7 +107,7 @@ pub fn one_recall(a: State, b: State, user: User, id: Text) -> ProofOnly<Bool> f
   }
 
   proof same_revisions(a, b, user)
-  reads_alike(a, b, db => recalls.one(user, db, id))
+  reads_alike(a, b, db => recalls.details(user, db, people, id))
 }
 
 pub fn inbox(a: State, b: State, user: User) -> ProofOnly<Bool> fails nothing {

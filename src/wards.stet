@@ -1,13 +1,14 @@
 // The hospital's wards.
 import calls { Edit }
-import server/backend { Staff, Tx, User }
+import server/backend { Request, Staff, Tx, User }
+import server/members { Members }
 import ../share/typed_text { name_key }
 import ./access
 import ./rows { Phone, WardName }
-import ./state { State }
+import ./state { database, State }
 
 pub data Details { name: WardName, phone: Phone = "" }
-pub data Ward { key id: Text, details: Details, has_staff: Bool }
+pub data Ward { key id: Text, details: Details }
 
 fn Details.new(saved: rows.Ward) -> Details { Details { name: saved.name, phone: saved.phone } }
 
@@ -16,7 +17,7 @@ pub fn find(db: State, id: Str) -> Ward {
   claim if succeeds { result.id == id }
 
   saved = db.wards.get(id) else fail calls.not_found("There's no such ward.")
-  Ward { id, details: Details(saved), has_staff: db.postings.count_by(it => it.ward, id) > 0 }
+  Ward { id, details: Details(saved) }
 }
 
 // For an id from a saved row. A ward is never removed.
@@ -28,6 +29,25 @@ pub fn named_by_row(db: State, id: Str) -> Ward {
 export query list(user: User, db: State) -> List<Ward> {
   if access.find_viewer(db, user) is none { return [] }
   db.wards.all().keys().map(id => find(db, id))
+}
+
+// Only someone who has joined can sign in and report, so an invitation doesn't count as staff.
+pub type Staffing = nobody | only_invited | staffed
+
+pub fn staffing_of(db: State, people: Members, ward_id: Str) -> Staffing {
+  posted = db.postings.all_with_key(it => it.ward, ward_id).keys()
+  if posted.is_empty() { return :nobody }
+  if posted.any(id => people.get(id)?.invited == false) { :staffed } else { :only_invited }
+}
+
+// Gives each listed ward's, by its id. A query that takes `db` can't read the accounts.
+export query staffing(user: User, request: Request) -> Map<Text, Staffing> {
+  people = database.members()
+  database.read(request, db => staffing_by_ward(user, db, people))
+}
+
+pub fn staffing_by_ward(user: User, db: State, people: Members) -> Map<Text, Staffing> {
+  Map.of(list(user, db), ward => (copy ward.id, staffing_of(db, people, ward.id)))
 }
 
 export mutation add(_: Staff, edit db: State, edit tx: Tx, details: Details) -> Text {

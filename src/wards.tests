@@ -4,7 +4,6 @@ import ./account { joined, mailed_code, signed_in }
 import ./hospital { Hospital, TestWard, hospital }
 import ./main { play }
 import ./people { id_of }
-import ./reports
 import ./reset
 import ./stores
 
@@ -50,6 +49,7 @@ test "someone who has only just joined can't list the wards, or add one" {
   play(() => {
     (_, ann) = (add_ward(signed_in("admin"), "Ash"), joined("ann"))
     expect ann.send(Server.wards.list()).is_empty()
+    expect ann.send(Server.wards.staffing()).is_empty()
     expect ann.send(Server.wards.add(Details { name: "Oak" })) fails e and e.kind is :forbidden
   })
 }

@@ -3,6 +3,7 @@ import icons { Icon }
 import widgets/relative_time { RelativeTime }
 import ../../src/handovers { Handover }
 import ../../src/recalls { Account, Details }
+import ../../src/wards { Staffing }
 import ./figures
 import ./whereabouts { Lead }
 
@@ -28,16 +29,17 @@ view Holder(recall: Details, account: Account) {
       <p class="headline"><b>{@counts.outstanding.with_commas()}</b></p>
       <div class="two-lines">
         <h3><a href="/recalls/{recall.summary.id}/wards/{@ward.id}">{@ward.details.name}</a></h3>
-        <small class="last-report">
-          if @last_report is some(line) {
+        if @last_report is some(line) {
+          <small class="last-report">
             "{line.author} reported "
             <RelativeTime at={line.at} is_past={true}/>
-          } else if @ward.has_staff {
-            "No report yet"
-          } else {
-            <a class="danger" href="/people">"Nobody is on this ward to report"</a>
-          }
-        </small>
+          </small>
+        } else if account.staffing is :staffed {
+          <small class="last-report">"No report yet"</small>
+        }
+        if why_silent(account.staffing) is some(reason) {
+          <small class="last-report"><a class="danger" href="/people">{reason}</a></small>
+        }
       </div>
     </div>
     <ul class="leads">
@@ -56,6 +58,13 @@ view Holder(recall: Details, account: Account) {
       <p class="phone"><Icon name={icons.phone}/>{@ward.details.phone}</p>
     }
   </li>
+}
+
+// Why no report can come from a ward, even if it has reported before.
+table why_silent(staffing: Staffing) -> Str? {
+  :nobody       => "Nobody is on this ward to report"
+  :only_invited => "Invited, but nobody has joined"
+  :staffed      => none
 }
 
 fn sentence(handover: Handover, lead: Lead) -> Text {

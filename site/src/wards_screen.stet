@@ -3,12 +3,13 @@ import editing { Draft }
 import locale
 import widgets/dialog
 import ../../src/account
-import ../../src/wards { Ward }
+import ../../src/wards { Staffing, Ward }
 import ./layout { Field, Shell }
 
 view WardsScreen() at "/wards" in Shell {
   live me = await Server.account.me()
   live all_wards = await Server.wards.list()
+  live staffing = await Server.wards.staffing()
 
   <title>"Wards"</title>
   <hgroup>
@@ -19,7 +20,9 @@ view WardsScreen() at "/wards" in Shell {
     <section class="wide">
       if @all_wards.is_empty() { <p class="empty">"There are no wards yet."</p> }
       <ul class="list">
-        for ward in by_name(@all_wards) { <WardRow ward={ward} may_edit={@me.is_storekeeper}/> }
+        for ward in by_name(@all_wards) {
+          <WardRow ward={ward} staffing={@staffing.get(ward.id)} may_edit={@me.is_storekeeper}/>
+        }
       </ul>
     </section>
     if @me.is_storekeeper { <NewWardForm/> }
@@ -32,12 +35,17 @@ pub fn by_name(unsorted: [Ward]) -> List<Ward> {
   sorted
 }
 
-view WardRow(ward: Ward, may_edit: Bool) {
+// `staffing` is none for a moment if the ward has only just been added.
+view WardRow(ward: Ward, staffing: Staffing?, may_edit: Bool) {
   var is_editing = false
 
   <li>
     <div>{ward.details.name} <small>{ward.details.phone}</small></div>
-    if not ward.has_staff { <span class="badge warning">"Nobody on it yet"</span> }
+    match staffing {
+      some(:nobody) => <span class="badge warning">"Nobody on it yet"</span>
+      some(:only_invited) => <span class="badge warning">"Invited, but nobody has joined"</span>
+      some(:staffed) | none => {}
+    }
     if may_edit {
       <button class="small" aria-label="Edit {ward.details.name}" on.click={@is_editing = true}>
         "Edit"
