@@ -1,9 +1,17 @@
 // Whatever a person typed has to be readable on a narrow screen. These run in Chromium.
+import calls { Seen }
 import test_tabs { BrowserTab, css }
-import server/scenarios
-import ./hospital { hospital }
+import server/scenarios { TestClient }
+import ./account { signed_in }
+import ./closing
+import ./hospital { Hospital, TestWard, hospital }
 import ./main { play }
-import ./notices { Notice }
+import ./notices { Issue, Notice }
+import ./people { invited }
+import ./reports
+import ./transfers
+import ./wards { Details }
+import ./recalls
 
 with scenarios, test_tabs
 
@@ -14,5 +22,100 @@ test "a long product name can be read on a phone" {
     tab = site.oak.nurse.open_tab("/recalls/{site.gloves}")
     tab.resize(390, 800)
     expect not tab.overflows_horizontally(css("html, h1"))
+  })
+}
+
+// One word, of the widest letter.
+fn word(size: Int) -> Text { "W".repeat(size) }
+
+// An address has room for 64 letters before its @, so that's as long as a test's name can be.
+fn wordy_ward(keeper: TestClient, letter: Str) -> TestWard {
+  id = keeper.send(Server.wards.add(Details { name: word(39) + letter, phone: word(30) }))
+  TestWard { id, nurse: invited("w".repeat(63) + letter, ward_id: id).0 }
+}
+
+fn open_wordy_recall(keeper: TestClient, ward: TestWard, letter: Str) -> Text {
+  notice = Notice { product: word(100), batch: word(39) + letter, advice: word(1_000) }
+  keeper.send(Server.notices.open(notice, [Issue { ward_id: ward.id, units: 20 }]))
+}
+
+// Every text is one word, as long as it may be. Oak has a transfer in each state, and one to
+// answer.
+fn wordy_hospital() -> Hospital {
+  keeper = signed_in("admin")
+  (oak, ash, elm) = (wordy_ward(keeper, "a"), wordy_ward(keeper, "b"), wordy_ward(keeper, "c"))
+  yew = keeper.send(Server.wards.add(Details { name: word(40) }))
+  keeper.send(Server.people.invite(word(100), "yara@example.com", :ward_staff, yew))
+  ended = keeper.send(Server.recalls.one(open_wordy_recall(keeper, oak, "a"))).summary
+  keeper.send(Server.closing.close(Seen.of(ended), word(300)))
+
+  site = Hospital { keeper, oak, ash, elm, gloves: open_wordy_recall(keeper, oak, "b") }
+  oak.nurse.send(Server.reports.add(site.seen(oak), :set_aside, 2, word(300)))
+  pass = Server.transfers.pass(site.seen(oak), ash.id, 5, word(300))
+  ash.nurse.send(Server.transfers.answer(oak.nurse.send(pass), 4, word(300)))
+  _ = oak.nurse.send(Server.transfers.pass(site.seen(oak), elm.id, 1, word(300)))
+  _ = ash.nurse.send(Server.transfers.pass(site.seen(ash), oak.id, 1, word(300)))
+  site
+}
+
+// The page, and each kind of element that holds text. Fields and tables scroll by themselves.
+const must_fit = "html, dialog, :is(h1, h2, h3, p, li, small, label, .card):not(.sr-only)"
+
+fn expect_fits(tab: BrowserTab) { expect not tab.overflows_horizontally(css(must_fit)) }
+
+fn expect_dialog_fits(tab: BrowserTab, button: Str) {
+  tab.click(button)
+  expect tab.count(css("dialog")) == 1
+  expect_fits(tab)
+  tab.press("escape")
+}
+
+test "the longest texts fit on each of a ward's screens" {
+  set_time_limit(5m)
+  width = each(390, 700, 1280)
+  play(() => {
+    site = wordy_hospital()
+    tab = site.oak.nurse.open_tab("/")
+    tab.resize(width, 800)
+    for path in ["/", "/closed", "/account", "/recalls/{site.gloves}"] {
+      tab.visit(path)
+      expect_fits(tab)
+    }
+
+    expect tab.texts(css("h1")) == [word(100)]
+    tab.click(test_tabs.role(:radio, "Passed on"))
+    expect_fits(tab)
+    expect_dialog_fits(tab, "Dispute 1 from {word(39)}b")
+  })
+}
+
+test "the longest texts fit on each of the storeroom's screens" {
+  set_time_limit(5m)
+  width = each(390, 700, 1280)
+  play(() => {
+    site = wordy_hospital()
+    oak: Text = "{word(39)}a"
+    tab = site.keeper.open_tab("/")
+    tab.resize(width, 800)
+    screens: List<(Text, List<Text>)> = [
+      ("/", []),
+      ("/closed", []),
+      ("/new-recall", []),
+      ("/wards", ["Edit {oak}"]),
+      (
+        "/people",
+        ["Invite someone", "Manage yara@example.com", "Manage {"w".repeat(63)}a@example.com"],
+      ),
+      ("/recalls/{site.gloves}/wards/{site.oak.id}", ["Correct what was issued"]),
+      ("/recalls/{site.gloves}", ["Edit notice", "Add a ward", "Confirm return from {oak}"]),
+    ]
+
+    for (path, buttons) in screens {
+      tab.visit(path)
+      expect_fits(tab)
+      for button in buttons { expect_dialog_fits(tab, button) }
+    }
+
+    expect tab.texts(css("h1")) == [word(100)]
   })
 }
