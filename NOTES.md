@@ -45,4 +45,5 @@ The brief is silent on these. Each has the answer that the app gives today.
 - A ward has work in an open recall if it has units outstanding or a transfer to answer. When a recall is made urgent or is reopened, the staff of each ward that has work in it are mailed. One edit sends each person one mail at most.
 - Someone who has already joined, and is put on a ward or moved to another, gets one mail that names each recall in which that ward has work, or none if there's no such recall. An invitation has no second mail.
 - No mail has counts, and there's no limit on mail.
+- Any text that a person typed wraps, on every screen. A table may scroll within its own frame.
 - One entry is for at most 1,000,000 units.

@@ -51,6 +51,7 @@ A change that breaks any of these isn't saved. None is proved as a rule of the s
 - That the storeroom is warned of a ward exactly when nobody can sign in and report for it.
 - Which names and batch numbers count as the same.
 - Screens that are out of date, people acting at once, lost replies, crashes and restarts.
+- That the longest texts fit on each screen, in Chromium at 390, 800 and 1,280 pixels wide.
 - The rest of the page, the spreadsheet, the mail and the accounts.
 
 Run the tests with `stet test`, and add `--scripts` to open the built server in Chromium.

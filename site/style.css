@@ -3,10 +3,16 @@
 /* A calm hospital blue, which leaves red and amber for what needs attention. */
 @palette { color: #0b5cad; gray: cool }
 
+/* Whatever a person typed may be one long word. A table scrolls instead, and a figure stays whole. */
+body, dialog { overflow-wrap: anywhere }
+table, .headline > b, .sum dd { overflow-wrap: normal }
+
 .doorway { padding-block-start: 10vh }
 .doorway > .brand { display: flex; gap: 0.5rem; align-items: center; justify-content: center; font-size: 1.25rem; font-weight: 650; text-decoration: none }
 .doorway > .brand > svg { width: 2rem; height: 2rem }
-.whoami { display: flex; gap: 0.5rem; align-items: center; color: inherit; line-height: 1.2; text-decoration: none }
+.shell > header { height: auto; min-height: 3.25rem }
+.shell > header > nav { flex-shrink: 0 }
+.whoami { display: flex; max-width: 20vw; white-space: normal; gap: 0.5rem; align-items: center; color: inherit; line-height: 1.2; text-decoration: none }
 main .alert { max-width: none }
 form.card { align-content: start }
 dialog { text-align: start; white-space: normal }
@@ -54,8 +60,8 @@ fieldset[name=code] { display: contents }
 
 /* Recalls */
 .title-row, .badges { display: flex; flex-wrap: wrap; gap: 0.375rem 0.625rem; align-items: center }
-.title-row > :first-child { margin: 0; overflow-wrap: anywhere }
-.batch { padding: 0.05rem 0.45rem; border: 1px solid var(--border); border-radius: 4px; background: var(--muted); font-family: ui-monospace, monospace; font-weight: 600; overflow-wrap: anywhere }
+.title-row > :first-child { margin: 0 }
+.batch { padding: 0.05rem 0.45rem; border: 1px solid var(--border); border-radius: 4px; background: var(--muted); font-family: ui-monospace, monospace; font-weight: 600 }
 
 .headline { margin: 0; color: var(--muted-foreground); font-size: 0.875rem }
 .headline > b { display: block; color: var(--outstanding); font-size: 2.5rem; line-height: 1.1; font-variant-numeric: tabular-nums }
@@ -72,7 +78,7 @@ fieldset[name=code] { display: contents }
 
 hgroup > .title-row { margin-top: 0.5rem }
 .back { display: inline-flex; gap: 0.375rem; align-items: center; font-size: 0.875rem; text-decoration: none }
-.advice { white-space: pre-line; overflow-wrap: anywhere }
+.advice { white-space: pre-line }
 .balance > .headline { font-size: 1rem }
 .balance > .headline > b { display: inline; font-size: 3rem }
 
@@ -84,7 +90,7 @@ hgroup > .title-row { margin-top: 0.5rem }
 .history { display: grid; gap: 0.75rem; padding: 0; list-style: none }
 .history > li { display: grid; margin: 0; padding-inline-start: 0.75rem; border-inline-start: 2px solid var(--border) }
 .history small { color: var(--muted-foreground) }
-q { font-style: italic; overflow-wrap: anywhere }
+q { font-style: italic }
 
 .fates { display: grid; gap: 0.5rem; margin: 0; padding: 0; border: 0 }
 .fates > label { align-items: center; padding: 0.5rem 0.75rem; border: 1px solid var(--border); border-radius: var(--radius); cursor: pointer }
@@ -114,6 +120,9 @@ q { font-style: italic; overflow-wrap: anywhere }
 .issue-lines input { flex: none; width: 7rem }
 .issue-lines input, .issue-lines + output { text-align: end }
 .issue-lines + output { font-weight: 600 }
+
+/* A name would crowd out the storeroom's links. */
+@media (width < 60rem) { .whoami > .two-lines { display: none } }
 
 @media (width < 40rem) {
   .recall-card { grid-template-columns: minmax(0, 1fr) }

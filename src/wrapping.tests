@@ -59,7 +59,7 @@ fn wordy_hospital() -> Hospital {
 }
 
 // The page, and each kind of element that holds text. Fields and tables scroll by themselves.
-const must_fit = "html, dialog, :is(h1, h2, h3, p, li, small, label, .card):not(.sr-only)"
+const must_fit = "html, nav, dialog, :is(h1, h2, h3, p, li, small, label, .card):not(.sr-only)"
 
 fn expect_fits(tab: BrowserTab) { expect not tab.overflows_horizontally(css(must_fit)) }
 
@@ -72,7 +72,7 @@ fn expect_dialog_fits(tab: BrowserTab, button: Str) {
 
 test "the longest texts fit on each of a ward's screens" {
   set_time_limit(5m)
-  width = each(390, 700, 1280)
+  width = each(390, 800, 1280)
   play(() => {
     site = wordy_hospital()
     tab = site.oak.nurse.open_tab("/")
@@ -83,6 +83,7 @@ test "the longest texts fit on each of a ward's screens" {
     }
 
     expect tab.texts(css("h1")) == [word(100)]
+    expect not tab.bounding_box("Your account").overlaps(tab.bounding_box(css("main")))
     tab.click(test_tabs.role(:radio, "Passed on"))
     expect_fits(tab)
     expect_dialog_fits(tab, "Dispute 1 from {word(39)}b")
@@ -91,7 +92,7 @@ test "the longest texts fit on each of a ward's screens" {
 
 test "the longest texts fit on each of the storeroom's screens" {
   set_time_limit(5m)
-  width = each(390, 700, 1280)
+  width = each(390, 800, 1280)
   play(() => {
     site = wordy_hospital()
     oak: Text = "{word(39)}a"
@@ -117,5 +118,10 @@ test "the longest texts fit on each of the storeroom's screens" {
     }
 
     expect tab.texts(css("h1")) == [word(100)]
+
+    // Oak's 14 isn't broken in two to make room for its name, so it's as high as Ash's 4.
+    expect tab.texts(css(".trail .headline")) == ["14", "4"]
+    figures = tab.bounding_boxes(css(".trail .headline"))
+    expect figures[0].height == figures[1].height
   })
 }
