@@ -8,6 +8,8 @@ Open http://127.0.0.1:8081 and sign in. Add the wards, invite people to them, an
 
 Anyone can create an account, and sees nothing until a storekeeper puts them on a ward. To allow invitations only, edit share/joining.stet. Admins give roles, and can demote or disable each other. NOTES.md has the rules, and what the brief left open.
 
+Each line of history shows its author's mail address beside their name, to whoever may see that line. The portal can't tell that two addresses belong to one person, so a storekeeper could still put a second address of their own on a ward. Its lines would show that address.
+
 ## What's proved
 `stet prove` proves these, and takes Stet's store and sign-in on trust. The proofs are about calls that end without a panic. One that panics saves nothing.
 
@@ -48,6 +50,7 @@ A change that breaks any of these isn't saved. None is proved as a rule of the s
 - That each person is shown all of their own figures, transfers and history, and the storeroom everyone's. Generated days compare those, and the trail on the page, with a model that follows each box. They have two recalls, every kind of entry and correction, edits of the notice, closing and reopening, a new ward, and staff who move.
 - That no route at all gives a ward another's data, including one that's added later. Scenes are played twice, changing only what another ward was issued or reported, or how a transfer between two others went.
 - When a recall may be opened, edited, closed or reopened, and the storeroom's lines that record that.
+- That each line of history shows its author's address, and that a ward is shown no other address. The compiler checks that no code changes an account's address, or removes one other than by withdrawing an invitation.
 - That the storeroom is warned of a ward exactly when nobody can sign in and report for it.
 - Which names and batch numbers count as the same.
 - Screens that are out of date, people acting at once, lost replies, crashes and restarts.

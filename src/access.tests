@@ -168,7 +168,25 @@ test "a ward can't tell which way two others passed units, or how many" with sce
   })
 }
 
-test "only a storekeeper can tell what someone's email address is" with scenarios {
+test "a ward can't tell which account wrote another's line" with scenarios {
+  set_time_limit(5m)
+  two_worlds.run(play, worlds => {
+    site = hospital()
+    loan = site.pass(site.oak, site.ash, 4)
+    (namesake, _) = invited("second", ward_id: site.oak.id, shown_name: "olga")
+    reporting = Server.reports.add(site.seen(site.oak), :used, 2)
+    _ = worlds.secretly_either(
+      owner: site.keeper,
+      outsiders: [copy site.ash.nurse, copy site.elm.nurse, anonymous()],
+      () => site.oak.nurse.post_call(reporting),
+      () => namesake.post_call(reporting),
+    )
+
+    try_transfer(site, loan)
+  })
+}
+
+test "only a storekeeper can tell the address of someone who has written nothing" with scenarios {
   set_time_limit(5m)
   two_worlds.run(play, worlds => {
     (admin, (bo, _)) = (signed_in("admin"), invited("bo"))

@@ -1,4 +1,5 @@
 // A recall's history, as it's shown.
+import server/members { Members }
 import ./access { Viewer }
 import ./account
 import ./rows { Event }
@@ -6,10 +7,11 @@ import ./state { State }
 import ./wards
 
 // `ward_id` is none for an event of the recall as a whole. `other_ward` is the name of the other
-// party to a transfer.
+// party to a transfer. Two people may share a name, but no two accounts share an address.
 pub data Line {
   at: Moment,
   author: Text,
+  author_address: Text,
   ward_id: Text?,
   event: Event,
   other_ward: Text,
@@ -17,15 +19,21 @@ pub data Line {
 }
 
 // Gives the newest first.
-pub fn lines(db: State, viewer: Viewer, recall_id: Str) -> List<Line> {
+pub fn lines(db: State, people: Members, viewer: Viewer, recall_id: Str) -> List<Line> {
   newest_first(access.entries(db, viewer, recall_id).map(((owner, entry)) => Line {
     at: entry.at,
     author: account.name_of(db, entry.author_id),
+    author_address: address_of(people, entry.author_id),
     ward_id: if owner == rows.storeroom { none } else { owner },
     event: entry.event,
     other_ward: other_ward(db, entry.event),
     note: entry.note,
   }))
+}
+
+// Claims in main.stet keep an account that has been used from being removed or readdressed.
+fn address_of(people: Members, user_id: Str) -> Text {
+  people.get(user_id)?.name else panic("a line's author has no account")
 }
 
 // A recall is opened in the same instant as its first units are issued.

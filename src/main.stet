@@ -34,8 +34,12 @@ claim never uses private_rows.read_as except [
 claim never uses members.set_role except [people.set_role, people.Invitation.save]
 claim never uses members.disable except [people.set_disabled]
 claim never uses members.withdraw_invitation except [people.withdraw]
+
+// A line of history shows its author's address, so that account has to stay, and to keep it.
 claim never uses members.remove_account
 claim never uses members.delete_account
+claim never uses members.set_name
+claim never uses members.change_name
 
 fn main() {
   system.private_file_modes()  // so that this machine's other users can't read what it saves

@@ -399,6 +399,8 @@ fn Day.expect_details(self, shown: Details, recall: Boxes, wards: [WardName]) {
   expect shown.handovers.reversed().map(it => @loan_in(it))
     == recall.loans.filter(it => wards.has(it.sender) or wards.has(it.receiver))
 
+  expect shown.history.all(it => it.author_address == "{it.author.lower_ascii()}@example.com")
+
   // Lines that are written together have no order between wards.
   lines = shown.history.reversed().filter_map(it => @written_in(it))
   written = recall.lines.map(it => Written { ..it, signed: Signed { ..it.signed, from: none } })

@@ -9,9 +9,14 @@ import ./roles { Role }
 import ./wards { Staffing, add_ward }
 
 // Returns someone whom the admin has invited, and their account's id.
-pub fn invited(name: Str, role: Role = :ward_staff, ward_id: Text? = none) -> (TestClient, Text) {
+pub fn invited(
+  name: Str,
+  role: Role = :ward_staff,
+  ward_id: Text? = none,
+  shown_name: Text? = none,
+) -> (TestClient, Text) {
   (admin, since) = (signed_in("admin"), checkpoint())
-  admin.send(Server.people.invite(name, "{name}@example.com", role, ward_id))
+  admin.send(Server.people.invite(shown_name else name, "{name}@example.com", role, ward_id))
   anonymous().send(Server.reset.set_password(mailed_code(name, since), "a-password"))
   (signed_in(name), id_of(admin, name))
 }

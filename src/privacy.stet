@@ -102,7 +102,7 @@ pub fn one_recall(a: State, b: State, people: Members, user: User, id: Text) -> 
   claim result
 
   if access.find_viewer(a, user) is some(viewer) and a.recalls.get(id) is some(recall) {
-    proof same_history(a, b, viewer, id)
+    proof same_history(a, b, people, viewer, id)
     proof same_handovers(a, b, viewer, id, recall)
   }
 
@@ -262,10 +262,10 @@ proof fn same_entries(a: State, b: State, viewer: Viewer, id: Str) {
   same_line_keys(a, b, id, viewer.own_ward() else "")
 }
 
-proof fn same_history(a: State, b: State, viewer: Viewer, id: Str) {
+proof fn same_history(a: State, b: State, people: Members, viewer: Viewer, id: Str) {
   require viewer.own_ward() is not none and look_alike(a, b, viewer.own_ward())
-  claim if history.lines(a, viewer, id) returns x {
-    if history.lines(b, viewer, id) returns y { identical(x, y) }
+  claim if history.lines(a, people, viewer, id) returns x {
+    if history.lines(b, people, viewer, id) returns y { identical(x, y) }
   }
 
   same_entries(a, b, viewer, id)

@@ -50,7 +50,7 @@ pub fn details(user: User, db: State, people: Members, recall_id: Str) -> Detail
     summary: summary(db, viewer, recall_id, recall),
     accounts: accounts(db, people, viewer, recall_id),
     handovers: handovers.of_recall(db, viewer, recall_id, recall),
-    history: history.lines(db, viewer, recall_id),
+    history: history.lines(db, people, viewer, recall_id),
   }
 }
 

@@ -14,7 +14,7 @@ import ./rows {
 import ./rules
 
 pub type State {
-  // By user id. These are shown to others, and email addresses aren't.
+  // By user id. Their email addresses are kept with their accounts.
   pub names: store.Table<Text, UserName> = store.Table(),
   pub wards: store.Table<Text, Ward, store.InMemory, WardIndexes> = store.Table(),        // by id
   pub postings: store.Table<Text, Text, store.InMemory, PostingIndexes> = store.Table(),  // by user

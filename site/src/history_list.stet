@@ -51,7 +51,11 @@ pub view History(lines: [Line], ward_names: Map<Text, Text> = Map()) {
             {sentence(line)}
           </p>
           if not line.note.is_blank() { <q>{line.note}</q> }
-          <small>"{line.author} · {locale.date_time(line.at)}"</small>
+          <small>
+            // Otherwise a right-to-left mark in a name could turn the address around.
+            <bdi>{line.author}</bdi>
+            " · {line.author_address} · {locale.date_time(line.at)}"
+          </small>
         </li>
       }
     </ol>
