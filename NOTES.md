@@ -4,6 +4,7 @@
 The brief is silent on these. Each has the answer that the app gives today.
 
 - **Can a new name make it another product?** Yes. The product's name can be corrected after wards have reported, and the portal can't tell "Gloves" to "Nitrile gloves" from "Gloves" to "Masks". The counts carry over, and each ward that has any is told to check them.
+- **Is someone who is only invited mailed when a recall is made urgent or reopened?** Yes. They don't count as staff, but they get all of their ward's other mail.
 
 ## Rules that always hold
 - Every issued unit is counted exactly once: as used, set aside, returned or outstanding.
@@ -42,7 +43,7 @@ The brief is silent on these. Each has the answer that the app gives today.
 - A deadline can't be set to a day that's over in every time zone. One that has passed on the reader's device marks the recall as overdue, and stops nothing.
 - A recall may close with units missing, which stay outstanding. Closing needs a reason unless every unit is used or returned, and only the storeroom can read it. A transfer that's still waiting stays with its sender, and can be answered if the recall is reopened.
 - A ward's staff are mailed when it's issued units of a recalled batch, when it has a transfer to answer, and when the product or batch that it has counts of is corrected.
-- A ward has work in an open recall if it has units outstanding or a transfer to answer. When a recall is made urgent or is reopened, the staff of each ward that has work in it are mailed. One edit sends each person one mail at most.
+- A ward has work in an open recall if it has units outstanding or a transfer to answer. When a recall is made urgent or is reopened, the staff of each ward that has work in it are mailed. One edit sends each person one mail at most, so if it also corrects the product or batch, a ward that has counts gets the mail about that, marked as urgent.
 - Someone who has already joined, and is put on a ward or moved to another, gets one mail that names each recall in which that ward has work, or none if there's no such recall. An invitation has no second mail.
 - No mail has counts, and there's no limit on mail.
 - Any text that a person typed wraps, on every screen. A table may scroll within its own frame.

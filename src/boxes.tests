@@ -133,6 +133,12 @@ fn Boxes.settle(edit self, position: Int, accepted: Int, ending: Ending) -> Bool
 
 pub fn Boxes.has_reached(self, ward: WardName) -> Bool { @lines.any(it => it.ward == ward) }
 
+pub fn Boxes.has_work_for(self, ward: WardName) -> Bool {
+  @is_open
+    and (@units.any(it => it.holder == ward and it.place is :on_shelf | :offered(_))
+      or @loans.any(it => it.receiver == ward and it.ending is :waiting))
+}
+
 // The days only ever respell a batch by its case.
 pub fn Boxes.amend(edit self, notice: Notice) -> Bool {
   is_another_batch = not notice.batch.equals_no_case_ascii(@notice.batch)

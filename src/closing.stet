@@ -8,6 +8,8 @@ import ./notices
 import ./recalls { Summary }
 import ./rows { Note, Recall, storeroom }
 import ./state { State }
+import ./ward_mail
+import ./work
 
 // Units that are missing stay outstanding, and the reason is kept for the storeroom.
 export mutation close(
@@ -38,4 +40,7 @@ export mutation reopen(staff: Staff, edit db: State, edit tx: Tx, seen: Seen<Sum
 
   db.recalls.put(id, Recall { ..recall, closed_at: none })
   ledger.record(edit db, tx, id, storeroom, :reopened, "")
+  for ward_id in work.wards_with_work(db, staff, id) {
+    ward_mail.tell_ward(db, edit tx, id, ward_id, :reopened)
+  }
 }

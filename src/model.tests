@@ -4,7 +4,7 @@
 import calls { Edit, Seen }
 import random
 import test_tabs { css }
-import server/scenarios { TestClient, wait }
+import server/scenarios { TestClient, checkpoint, wait }
 import ./boxes { Boxes, Ending, Loan, Signed, WardName, Written }
 import ./closing
 import ./handovers { Handover }
@@ -114,7 +114,6 @@ fn Day.ward_with(self, id: Str) -> WardName {
 // Returns whether it was accepted.
 fn Day.take_step(edit self, drawn: Step) -> Bool {
   step = @aimed(drawn)
-  wait(1s)
   @steps_taken += 1
   if (step.ward is :fir or step.other is :fir) and @ward_ids.size == 3 {
     @ward_ids.push(add_ward(@keeper, "Fir"))
@@ -122,6 +121,8 @@ fn Day.take_step(edit self, drawn: Step) -> Bool {
 
   if step.product is :masks and @recalls.size == 1 { @open_masks(step.other) }
 
+  wait(1s)
+  (since, before) = (checkpoint(), copy self)
   var recall = copy @recalls[Int(step.product)]
   (is_accepted, is_allowed) = match step.kind {
     :use | :take_back_use | :set_aside | :take_back_set_aside => @report(edit recall, step)
@@ -137,7 +138,27 @@ fn Day.take_step(edit self, drawn: Step) -> Bool {
 
   expect is_accepted == is_allowed
   @recalls[Int(step.product)] = recall
+  wait(1s)
+  for nurse in Nurse.all {
+    is_due = is_accepted and @is_mail_due(before, step, nurse)
+    expect since.outgoing_calls("MAIL {nurse.name}@").size == if is_due { 1 } else { 0 }
+  }
+
   is_accepted
+}
+
+// Whether the step that has just been accepted calls for a mail to this nurse.
+fn Day.is_mail_due(self, before: Day, step: Step, nurse: Nurse) -> Bool {
+  ward = @nurses[Int(nurse)].ward else return false
+  (was, now) = (before.recalls[Int(step.product)], @recalls[Int(step.product)])
+  match step.kind {
+    :add_ward | :correct_issue => now.issued(ward) > was.issued(ward)
+    :pass => ward == step.other
+    :amend => (boxes.is_renamed(was.notice, now.notice) and now.has_reached(ward))
+      or (now.notice.is_urgent and not was.notice.is_urgent and now.has_work_for(ward))
+    :reopen => now.has_work_for(ward)
+    else => false
+  }
 }
 
 // One step in eight is left as it was drawn, whoever and wherever that is.
@@ -310,7 +331,12 @@ fn Day.enter_issue(self, edit recall: Boxes, step: Step) -> (Bool, Bool) {
 // Each of the pick's low bits changes one more thing in the same edit.
 fn Day.amend(edit self, edit recall: Boxes, step: Step) -> (Bool, Bool) {
   was = copy recall.notice
-  var notice = Notice { ..was, advice: "Step {@steps_taken}" }
+  var notice = Notice {
+    ..was,
+    advice: "Step {@steps_taken}",
+    is_urgent: step.amount is :one | :two | :half,
+  }
+
   if step.pick & 1 == 0 { notice.batch = "B-{@steps_taken}" }
   if step.pick & 2 != 0 { notice.batch = notice.batch.lower_ascii() }
   if step.pick & 4 != 0 { notice.product = "{step.product.name} {@steps_taken}" }

@@ -12,6 +12,7 @@ import ./state { State }
 import ./tally { Units, UnitsOrZero }
 import ./ward_mail
 import ./wards
+import ./work
 
 // What every ward is told about a recall.
 pub data Notice {
@@ -96,6 +97,14 @@ export mutation amend(
     ledger.record_new_name(edit db, tx, id, note)
     for (_, ward_id) in db.holdings.keys_in(:under(id)) {
       ward_mail.tell_ward(db, edit tx, id, ward_id, :corrected)
+    }
+  }
+
+  if is_urgent and not saved.is_urgent {
+    for ward_id in work.wards_with_work(db, staff, id) {
+      // The mail about a correction says that it's urgent too.
+      if is_renamed and db.holdings.has((id, ward_id)) { continue }
+      ward_mail.tell_ward(db, edit tx, id, ward_id, :made_urgent)
     }
   }
 

@@ -10,7 +10,7 @@ import ./mail_settings { Mailer }
 import ./rows { Recall }
 import ./state { database, State }
 
-pub type News = issued | passed | corrected
+pub type News = issued | passed | corrected | made_urgent | reopened
 
 data Letter { user_id: Text, ward_id: Text, recall_id: Text, news: News }
 
@@ -66,13 +66,16 @@ fn subject(recall: Recall, news: News) -> Text {
 }
 
 table task(news: News) -> Str {
-  :issued    => "units to account for"
-  :passed    => "a transfer to answer"
-  :corrected => "a corrected batch to check"
+  :issued                   => "units to account for"
+  :passed                   => "a transfer to answer"
+  :corrected                => "a corrected batch to check"
+  :made_urgent or :reopened => "work left to do"
 }
 
 table request(news: News) -> Str {
-  :issued    => "Your ward was issued part of a batch that has been recalled. Please account for it."
-  :passed    => "Another ward says that it passed you part of a recalled batch. Please say if it did."
-  :corrected => "The storeroom has corrected what's being recalled. Please check your counts again."
+  :issued      => "Your ward was issued part of a batch that has been recalled. Please account for it."
+  :passed      => "Another ward says that it passed you part of a recalled batch. Please say if it did."
+  :corrected   => "The storeroom has corrected what's being recalled. Please check your counts again."
+  :made_urgent => "This recall is now urgent. Please see what your ward still has to do."
+  :reopened    => "This recall has been reopened. Please see what your ward still has to do."
 }

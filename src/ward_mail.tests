@@ -1,6 +1,7 @@
-import calls { Edit }
-import server/scenarios { Checkpoint, checkpoint, last_as_reply, set_peer, wait }
-import ./hospital { hospital, staffed_ward }
+import calls { Edit, Seen }
+import server/scenarios { Checkpoint, Reply, checkpoint, last_as_reply, set_peer, wait }
+import ./closing
+import ./hospital { Hospital, hospital, staffed_ward }
 import ./main { play }
 import ./notices { Issue, Notice }
 import ./people { invited }
@@ -13,6 +14,22 @@ with scenarios
 fn mail_counts(since: Checkpoint, names: [Str]) -> List<Int> {
   wait(1m)
   names.map(name => since.outgoing_calls("MAIL {name}@example.com").size)
+}
+
+fn last_mail(since: Checkpoint, name: Str) -> Reply {
+  last_as_reply(since.outgoing_calls("MAIL {name}@example.com"))
+}
+
+// The mail has these recalls, each by its title and its id, and no other number.
+fn expect_no_counts(sent: Reply, named: [(Str, Str)]) {
+  var rest = sent.body + sent.header("subject")
+  for (title, id) in named {
+    link: Text = "https://app.example/recalls/{id}"
+    expect sent.body.contains(title) and sent.body.contains(link)
+    rest = rest.replace(title, "").replace(link, "")
+  }
+
+  expect not rest.bytes.any(byte => byte.is_digit())
 }
 
 test "everyone on a ward that was issued units is mailed, unless they've left" {
@@ -74,11 +91,7 @@ test "a mail names the batch, and has no counts" {
     expect mail_counts(since, ["adam", "erin"]) == [1, 1]
 
     for name in ["adam", "erin"] {
-      mail = last_as_reply(since.outgoing_calls("MAIL {name}@example.com"))
-      link: Text = "https://app.example/recalls/{site.gloves}"
-      expect mail.body.contains("Gloves, batch G-1") and mail.body.contains(link)
-      rest = mail.body.replace("G-1", "").replace(link, "") + mail.header("subject")
-      expect not rest.bytes.any(byte => byte.is_digit())
+      expect_no_counts(last_mail(since, name), [("Gloves, batch G-1", site.gloves)])
     }
   })
 }
@@ -99,5 +112,63 @@ test "a mail that's held up isn't sent to someone who has since left the ward" {
     set_peer("smtp", :ok)
     wait(10m)
     expect mail_counts(since, ["erin", "eve"]) == [1, 0]
+  })
+}
+
+// ## Wards that have work
+
+const urgent = Notice { product: "Gloves", batch: "G-1", is_urgent: true }
+const nurses: [Str] = ["olga", "adam", "erin"]
+
+// Oak has units outstanding, Ash has finished, and Elm has only a transfer to answer.
+fn half_done() -> Hospital {
+  site = hospital()
+  site.report(site.ash, :set_aside, 12)
+  _ = site.pass(site.oak, site.elm, 3)
+  wait(1m)
+  site
+}
+
+test "a recall that's made urgent or is reopened is mailed to the wards that have work in it" {
+  play(() => {
+    site = half_done()
+    since = checkpoint()
+    site.amend(urgent)
+    expect mail_counts(since, nurses) == [1, 0, 1]
+    expect last_mail(since, "erin").body.contains("is now urgent")
+    expect_no_counts(last_mail(since, "erin"), [("Gloves, batch G-1", site.gloves)])
+
+    site.amend(Notice { ..urgent, advice: "They tear." })
+    site.keeper.send(Server.closing.close(Seen.of(site.summary()), "Too soon"))
+    expect mail_counts(since, nurses) == [1, 0, 1]
+
+    site.keeper.send(Server.closing.reopen(Seen.of(site.summary())))
+    expect mail_counts(since, nurses) == [2, 0, 2]
+    expect last_mail(since, "olga").body.contains("has been reopened")
+    expect_no_counts(last_mail(since, "olga"), [("Gloves, batch G-1", site.gloves)])
+  })
+}
+
+test "an edit that both renames a recall and makes it urgent sends each person one mail" {
+  play(() => {
+    site = half_done()
+    since = checkpoint()
+    site.amend(Notice { ..urgent, product: "Nitrile gloves" })
+    expect mail_counts(since, nurses) == [1, 1, 1]
+    expect nurses.all(name => last_mail(since, name).header("subject").starts_with("Urgent recall"))
+    expect nurses.map(name => last_mail(since, name).body.contains("has corrected"))
+      == [true, true, false]
+  })
+}
+
+test "someone who is only invited gets their ward's mail" {
+  play(() => {
+    site = half_done()
+    site.keeper.send(Server.people.invite("Yara", "yara@example.com", :ward_staff, site.elm.id))
+    wait(1m)
+    since = checkpoint()
+    _ = site.pass(site.oak, site.elm, 1)
+    site.amend(urgent)
+    expect mail_counts(since, ["erin", "yara"]) == [2, 2]
   })
 }

@@ -1,0 +1,21 @@
+// Which wards a recall is waiting for.
+import server/backend { Staff }
+import ./access
+import ./state { State }
+
+// The ids of the wards that have units of this recall outstanding, or a transfer of it to answer.
+pub fn wards_with_work(db: State, staff: Staff, recall_id: Str) -> Set<Text> {
+  viewer = access.storekeeper(staff)
+  var ward_ids = Set<Text>()
+  for (ward_id, tally) in access.tallies(db, viewer, recall_id) {
+    if tally.outstanding() > 0 { ward_ids.add(ward_id) }
+  }
+
+  for transfer in db.transfers.all_with_key(it => it.recall, recall_id).values() {
+    if access.visible_terms(viewer, transfer)?.status is some(:waiting) {
+      ward_ids.add(transfer.to_id)
+    }
+  }
+
+  ward_ids
+}
