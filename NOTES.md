@@ -44,7 +44,8 @@ The brief is silent on these. Each has the answer that the app gives today.
 - A recall may close with units missing, which stay outstanding. Closing needs a reason unless every unit is used or returned, and only the storeroom can read it. A transfer that's still waiting stays with its sender, and can be answered if the recall is reopened.
 - A ward's staff are mailed when it's issued units of a recalled batch, when it has a transfer to answer, and when the product or batch that it has counts of is corrected.
 - A ward has work in an open recall if it has units outstanding or a transfer to answer. When a recall is made urgent or is reopened, the staff of each ward that has work in it are mailed. One edit sends each person one mail at most, so if it also corrects the product or batch, a ward that has counts gets the mail about that, marked as urgent.
-- Someone who has already joined, and is put on a ward or moved to another, gets one mail that names each recall in which that ward has work, or none if there's no such recall. An invitation has no second mail.
+- Someone who has already joined, and is put on a ward or moved to another, gets one mail that names each recall in which that ward has work, or none if there's no such recall. An invitation has no second mail, even if it's moved to another ward before it's accepted.
+- A mail that's held up isn't sent to someone who has since left the ward, and leaves out a recall that has since closed.
 - No mail has counts, and there's no limit on mail.
 - Any text that a person typed wraps, on every screen. A table may scroll within its own frame.
 - One entry is for at most 1,000,000 units.

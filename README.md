@@ -55,7 +55,8 @@ A change that breaks any of these isn't saved. None is proved as a rule of the s
 - Which names and batch numbers count as the same.
 - Screens that are out of date, people acting at once, lost replies, crashes and restarts.
 - That the longest texts fit on each screen, in Chromium at 390, 800 and 1,280 pixels wide.
-- The rest of the page, the spreadsheet, the mail and the accounts.
+- Who is mailed, which the generated days check after every step, and that a mail has no counts.
+- The rest of the page, the spreadsheet and the accounts.
 
 Run the tests with `stet test`, and add `--scripts` to open the built server in Chromium.
 
@@ -63,6 +64,7 @@ Run the tests with `stet test`, and add `--scripts` to open the built server in 
 - src/tally.stet is the arithmetic, and src/ledger.stet is the only code that writes it.
 - src/state.stet has the tables and their rules, and src/audit.stet adds up the history.
 - src/access.stet says who may see what, and src/privacy.stet proves that wards are kept apart.
+- src/ward_mail.stet writes the wards' mail, and src/work.stet finds the wards that have work.
 - src/routes.stet lists the files that the page calls. The page starts in site/src/app.stet.
 - After changing a saved type, run `stet accept`. `stet release` writes a release to out/.
 

@@ -4,7 +4,7 @@
 import calls { Edit, Seen }
 import random
 import test_tabs { css }
-import server/scenarios { TestClient, checkpoint, wait }
+import server/scenarios { Checkpoint, TestClient, checkpoint, last_as_reply, wait }
 import ./boxes { Boxes, Ending, Loan, Signed, WardName, Written }
 import ./closing
 import ./handovers { Handover }
@@ -142,6 +142,7 @@ fn Day.take_step(edit self, drawn: Step) -> Bool {
   for nurse in Nurse.all {
     is_due = is_accepted and @is_mail_due(before, step, nurse)
     expect since.outgoing_calls("MAIL {nurse.name}@").size == if is_due { 1 } else { 0 }
+    if is_due and step.kind is :move_nurse { @expect_briefed(since, nurse, step.ward) }
   }
 
   is_accepted
@@ -157,8 +158,15 @@ fn Day.is_mail_due(self, before: Day, step: Step, nurse: Nurse) -> Bool {
     :amend => (boxes.is_renamed(was.notice, now.notice) and now.has_reached(ward))
       or (now.notice.is_urgent and not was.notice.is_urgent and now.has_work_for(ward))
     :reopen => now.has_work_for(ward)
+    :move_nurse =>
+      before.nurses[Int(nurse)].ward != ward and @recalls.any(it => it.has_work_for(ward))
     else => false
   }
+}
+
+fn Day.expect_briefed(self, since: Checkpoint, nurse: Nurse, ward: WardName) {
+  body = copy last_as_reply(since.outgoing_calls("MAIL {nurse.name}@")).body
+  expect @recalls.all(it => body.contains(it.id) == it.has_work_for(ward))
 }
 
 // One step in eight is left as it was drawn, whoever and wherever that is.

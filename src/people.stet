@@ -14,7 +14,9 @@ import ./account_mail
 import ./roles
 import ./roles { Role }
 import ./state { database, State }
+import ./ward_mail
 import ./wards
+import ./work
 
 // If the role went to whoever joined first, a stranger could take over a new server. If no admin
 // can sign in, a new ADMIN_EMAIL adds another, who can then disable the old ones.
@@ -109,17 +111,23 @@ export mutation set_role(staff: Staff, edit db: State, edit tx: Tx, id: Text, ro
   if roles.runs_storeroom(role.rank()) { db.postings.remove(id) }
 }
 
-// Puts someone on a ward, or on none.
+// Puts someone on a ward, or on none. If they've joined, they're mailed what that ward has to do.
 export mutation place(
-  _: Staff,
+  staff: Staff,
   edit db: State,
   edit tx: Tx,
   id: Text,
   change: Edit<Text?>,
 ) -> Text? {
-  _ = enabled_member(tx, id)
-  ward_id = change.over(db.postings.get(id))
+  member = enabled_member(tx, id)
+  old_ward_id = db.postings.get(id)
+  ward_id = change.over(old_ward_id)
   set_ward(edit db, tx, id, ward_id)
+  if ward_id is some(new_ward_id) and ward_id != old_ward_id and not member.invited {
+    recall_ids = work.recalls_with_work(db, staff, new_ward_id)
+    if not recall_ids.is_empty() { ward_mail.brief(edit tx, id, new_ward_id, recall_ids) }
+  }
+
   ward_id
 }
 

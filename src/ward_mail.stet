@@ -24,6 +24,17 @@ Letters is jobs.Queue {
   Value = Letter
 }
 
+data Briefing { user_id: Text, ward_id: Text, recall_ids: List<Text> }
+
+Briefing is Json { is_saved = true }
+
+data Briefings {}
+
+Briefings is jobs.Queue {
+  name = "briefings"
+  Value = Briefing
+}
+
 // Call this in the change that the mail is about, so that both are saved or neither is.
 pub fn tell_ward(db: State, edit tx: Tx, recall_id: Str, ward_id: Str, news: News) {
   for user_id in db.postings.all_with_key(it => it.ward, ward_id).keys() {
@@ -31,38 +42,79 @@ pub fn tell_ward(db: State, edit tx: Tx, recall_id: Str, ward_id: Str, news: New
   }
 }
 
-// Runs until the server stops. If mail isn't set up, the letters are dropped, and account_mail.stet
-// has logged why.
+// Queues one mail, which names these recalls, to someone who has just been put on a ward.
+pub fn brief(edit tx: Tx, user_id: Str, ward_id: Str, recall_ids: [Text]) {
+  Briefings {}.add(edit tx, ward_id, Briefing { user_id, ward_id, recall_ids })
+}
+
+// This and the next run until the server stops. If mail isn't set up, what's queued is dropped, and
+// account_mail.stet has logged why.
 pub fn send_letters() {
-  settings = some((mail_settings.mailer(), mail_settings.site_url())) catch _ { none }
+  found = find_post_office()
   Letters {}.run_calls(database, :one_peer, job => {
-    if settings is some((mailer, site_url)) { send(mailer, site_url, job.value) }
+    if found is some(office) { send_letter(office, job.value) }
   })
 }
 
-// If this fails, it's called again later. By then the person may have left, or the recall ended.
-fn send(mailer: Mailer, site_url: Href, letter: Letter) {
+pub fn send_briefings() {
+  found = find_post_office()
+  Briefings {}.run_calls(database, :one_peer, job => {
+    if found is some(office) { send_briefing(office, job.value) }
+  })
+}
+
+data PostOffice { mailer: Mailer, site_url: Href }
+
+fn find_post_office() -> PostOffice? {
+  (mailer, site_url) = (mail_settings.mailer(), mail_settings.site_url()) catch _ { return none }
+  PostOffice { mailer, site_url }
+}
+
+fn send_letter(office: PostOffice, letter: Letter) {
+  Letter { user_id, ward_id, recall_id, news } = letter
+  send(office, user_id, ward_id, [recall_id], task(news), request(news))
+}
+
+fn send_briefing(office: PostOffice, briefing: Briefing) {
+  Briefing { user_id, ward_id, recall_ids } = briefing
+  opening =
+    "You've been put on a ward that has recalled stock to deal with. Please see what's left."
+  send(office, user_id, ward_id, recall_ids, "work left to do", opening)
+}
+
+// If this fails, it's called again later. By then the person may have left, or a recall ended.
+fn send(
+  office: PostOffice,
+  user_id: Str,
+  ward_id: Str,
+  recall_ids: [Text],
+  to_do: Str,
+  opening: Str,
+) {
   db = database.state()
-  member = database.members().get(letter.user_id) else return
-  recall = db.recalls.get(letter.recall_id) else return
-  if db.postings.get(letter.user_id) != letter.ward_id or recall.closed_at is not none { return }
+  member = database.members().get(user_id) else return
+  open = recall_ids
+    .filter_map(id => (copy id, try db.recalls.get(id)))
+    .filter(it => it.1.closed_at is none)
+  if db.postings.get(user_id) != ward_id or open.is_empty() { return }
 
   address = smtp.Address.parse_international(member.name)
     else fail jobs.give_up(error.other("a member's address can't be mailed"))
-  link: Href = "{site_url}/recalls/{letter.recall_id}"
+  kind = if open.any(it => it.1.is_urgent) { "Urgent recall" } else { "Recall" }
+  listed = open.map(((id, recall)) => mention(office.site_url, id, recall)).join("\n")
   message = smtp.Mail {
-    sender: smtp.Mailbox { name: "", address: mailer.sender },
+    sender: smtp.Mailbox { name: "", address: office.mailer.sender },
     to: [smtp.Mailbox { name: "", address }],
-    subject: subject(recall, letter.news),
-    text: "{request(letter.news)}\n\n{recall.product}, batch {recall.batch}\n{link}\n",
+    subject: "{kind}: your ward has {to_do}",
+    text: "{opening}\n\n{listed}",
   }
 
-  with mail.Transport = mailer.relay { jobs.require_sent(mail.try_send("", message)) }
+  with mail.Transport = office.mailer.relay { jobs.require_sent(mail.try_send("", message)) }
 }
 
-fn subject(recall: Recall, news: News) -> Text {
-  kind = if recall.is_urgent { "Urgent recall" } else { "Recall" }
-  "{kind}: your ward has {task(news)}"
+fn mention(site_url: Href, id: Str, recall: Recall) -> Text {
+  link: Href = "{site_url}/recalls/{id}"
+  "{recall.product}, batch {recall.batch}\n{link}\n"
 }
 
 table task(news: News) -> Str {

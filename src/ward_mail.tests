@@ -1,10 +1,11 @@
 import calls { Edit, Seen }
 import server/scenarios { Checkpoint, Reply, checkpoint, last_as_reply, set_peer, wait }
+import ./account { joined }
 import ./closing
-import ./hospital { Hospital, hospital, staffed_ward }
+import ./hospital { Hospital, TestWard, hospital, staffed_ward }
 import ./main { play }
 import ./notices { Issue, Notice }
-import ./people { invited }
+import ./people { id_of, invited }
 import ./stores
 import ./transfers
 
@@ -111,7 +112,8 @@ test "a mail that's held up isn't sent to someone who has since left the ward" {
     since = checkpoint()
     set_peer("smtp", :ok)
     wait(10m)
-    expect mail_counts(since, ["erin", "eve"]) == [1, 0]
+    expect mail_counts(since, ["erin", "eve"]) == [1, 1]
+    expect last_mail(since, "eve").body.starts_with("You've been put on a ward")
   })
 }
 
@@ -170,5 +172,72 @@ test "someone who is only invited gets their ward's mail" {
     _ = site.pass(site.oak, site.elm, 1)
     site.amend(urgent)
     expect mail_counts(since, ["erin", "yara"]) == [2, 2]
+  })
+}
+
+// ## People who are put on a ward
+
+fn place(site: Hospital, name: Str, ward: TestWard) {
+  id = id_of(site.keeper, name)
+  from = site.keeper.send(Server.people.list()).first_where(it => it.id == id)?.ward_id
+  _ = site.keeper.send(Server.people.place(id, Edit.of(from, some(copy ward.id))))
+}
+
+// Returns the id of a second recall, in which Oak was issued 4.
+fn open_masks(site: Hospital, is_urgent: Bool = false) -> Text {
+  notice = Notice { product: "Masks", batch: "M-2", is_urgent }
+  site.keeper.send(Server.notices.open(notice, [Issue { ward_id: site.oak.id, units: 4 }]))
+}
+
+test "someone who is moved gets one mail, which names each recall that their ward has work in" {
+  is_urgent = each(false, true)
+  play(() => {
+    site = hospital()
+    masks = open_masks(site, is_urgent)
+    wait(1m)
+    since = checkpoint()
+    place(site, "adam", site.elm)
+    place(site, "erin", site.oak)
+    place(site, "olga", site.oak)
+    expect mail_counts(since, nurses) == [0, 0, 1]
+    sent = last_mail(since, "erin")
+    expect_no_counts(sent, [("Gloves, batch G-1", site.gloves), ("Masks, batch M-2", masks)])
+    expect sent.header("subject").starts_with("Urgent") == is_urgent
+  })
+}
+
+test "a newcomer who is placed is mailed, but an invitation has no second mail" {
+  play(() => {
+    site = half_done()
+    (_, _) = (open_masks(site), joined("nia"))
+    since = checkpoint()
+    place(site, "nia", site.elm)
+    _ = invited("ona", ward_id: site.oak.id)
+    site.keeper.send(Server.people.invite("Yara", "yara@example.com", :ward_staff, site.oak.id))
+    place(site, "yara", site.elm)
+    expect mail_counts(since, ["nia", "ona", "yara"]) == [1, 1, 1]
+    expect ["ona", "yara"].all(name => last_mail(since, name).header("subject") == "You're invited")
+    expect_no_counts(last_mail(since, "nia"), [("Gloves, batch G-1", site.gloves)])
+  })
+}
+
+test "a mail that's held up leaves out a ward that was left, and a recall that has closed" {
+  play(() => {
+    site = hospital()
+    masks = open_masks(site)
+    wait(1m)
+    set_peer("smtp", :down)
+    place(site, "erin", site.ash)
+    place(site, "erin", site.oak)
+    place(site, "adam", site.oak)
+    place(site, "adam", site.elm)
+    wait(5s)
+    site.keeper.send(Server.closing.close(Seen.of(site.summary()), "A drill"))
+
+    since = checkpoint()
+    set_peer("smtp", :ok)
+    wait(10m)
+    expect mail_counts(since, nurses) == [0, 0, 1]
+    expect_no_counts(last_mail(since, "erin"), [("Masks, batch M-2", masks)])
   })
 }

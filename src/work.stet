@@ -19,3 +19,8 @@ pub fn wards_with_work(db: State, staff: Staff, recall_id: Str) -> Set<Text> {
 
   ward_ids
 }
+
+// The ids of the open recalls in which this ward has work, with the oldest first.
+pub fn recalls_with_work(db: State, staff: Staff, ward_id: Str) -> List<Text> {
+  db.recalls.all_by(it => it.open).keys().filter(id => wards_with_work(db, staff, id).has(ward_id))
+}
