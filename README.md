@@ -18,7 +18,7 @@ Each line of history shows its author's mail address beside their name, to whoev
 - What a ward has passed on or received is exactly what receivers have acknowledged, and what it has on offer is exactly its waiting transfers.
 - A ward's lines of history add up to each of its counts.
 - A change to a ward's counts adds a line to its history, signed by the account that made it, and no line is edited or removed.
-- A recall's batch doesn't change, other than in spelling, once any ward has reported units as used or set aside, or recorded a transfer. The product's name can.
+- A recall's batch doesn't change, other than in spelling, once any ward has reported units as used or set aside, or recorded a transfer. The product's name can. What counts as another spelling is only tested.
 - A change of a recall's product or batch adds a line to the history of each ward that has counts of it.
 - Only someone on the sending ward makes or withdraws a transfer, and only someone on the receiving ward answers it. After that it doesn't change.
 - Only someone on a ward says that its units are used or set aside. Only a storekeeper changes what was issued or returned, a recall, a ward, or who is on it.
@@ -33,8 +33,8 @@ A new release also tests the first three on all the rows that it finds. The rest
 
 **A ward learns nothing of another's counts, history or transfers from a reply or a refusal.** src/privacy.stet proves that they stay the same whatever is changed in other wards' rows or the storeroom's, such as a reason for closing. That covers the seven queries that ward staff may call, and their five mutations about units. The compiler checks that private rows are only opened by src/access.stet, the rules and `ledger.post`, which returns nothing.
 - It leaves out signing in and passwords, the storeroom's exports, which Stet refuses to ward staff, and any export that isn't added to that file.
-- Two of those queries also read people's accounts. The proof is of the function that each hands them to, and not of the two lines that fetch them.
-- It doesn't cover how long a reply takes. A ward could also tell that others have been active, since an open page is told when anything changes, and ids are made in order.
+- Two of those queries also read people's accounts. The proof is of the function that each hands them to, and not of the two lines that fetch them. It takes the accounts as public, so which addresses a ward is shown is only tested.
+- It doesn't cover mail, or how long a reply takes. A ward could also tell that others have been active, since an open page is told when anything changes, and ids are made in order.
 
 **The storeroom's trail lists each ward that has units outstanding,** with the most first. Under each of those wards, a transfer that it hasn't withdrawn is flagged for exactly the units that the receiver didn't acknowledge, even if they've since been found. Units are only said to have reached a ward if it acknowledged them. That's proved of site/src/whereabouts.stet, given what the server sent. Drawing it, and finding who last reported, are only tested.
 
