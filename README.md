@@ -31,9 +31,10 @@ A new release also tests the first three on all the rows that it finds. The rest
 
 **A valid entry is accepted, and is saved as it was asked for.** A report, a return, a correction, a ward's addition to a recall, and passing, withdrawing or answering a transfer each say exactly when they're refused. They save the number, the move and the note that they were given, in the counts and in the history. Opening a recall issues each ward the number that was entered for it, but when that's refused is only tested.
 
-**A ward learns nothing of another's counts, history or transfers from a reply or a refusal.** src/privacy.stet proves that they stay the same whatever is changed in other wards' rows or the storeroom's, such as a reason for closing. That covers the seven queries that ward staff may call, and their five mutations about units. The compiler checks that private rows are only opened by src/access.stet, the rules and `ledger.post`, which returns nothing.
+**A ward learns nothing of another's counts, history or transfers from a reply or a refusal.** src/privacy.stet proves that they stay the same whatever is changed in other wards' rows or the storeroom's, such as a reason for closing. That covers the seven queries that ward staff may call, including the very call that serves a recall's page, and their five mutations about units. The compiler checks that private rows are only opened by src/access.stet, the rules and `ledger.post`, which returns nothing.
 - It leaves out signing in and passwords, the storeroom's exports, which Stet refuses to ward staff, and any export that isn't added to that file.
-- Two of those queries also read people's accounts. The proof is of the function that each hands them to, and not of the two lines that fetch them. It takes the accounts as public, so which addresses a ward is shown is only tested.
+- One of those queries says which wards have staff, for the storeroom's screens, and reads people's accounts to do so. Its proof is of the function that it hands them to, and not of the two lines that fetch them.
+- It takes names and addresses as public, so which addresses a ward is shown is only tested.
 - It doesn't cover mail, or how long a reply takes. A ward could also tell that others have been active, since an open page is told when anything changes, and ids are made in order.
 
 **The storeroom's trail lists each ward that has units outstanding,** with the most first. Under each of those wards, a transfer that it hasn't withdrawn is flagged for exactly the units that the receiver didn't acknowledge, even if they've since been found. Units are only said to have reached a ward if it acknowledged them. That's proved of site/src/whereabouts.stet, given what the server sent. Drawing it, and finding who last reported, are only tested.
@@ -44,6 +45,7 @@ A new release also tests the first three on all the rows that it finds. The rest
 A change that breaks any of these isn't saved. None is proved as a rule of the store.
 - Only a storekeeper sets someone else's name.
 - A batch isn't given a second recall, nor a ward another's name.
+- The copy of an address that the history shows is its account's, and whoever writes a line has one. A start makes the copies for accounts that an older release added.
 - Someone who is made a storekeeper leaves their ward, which backs up the proof above.
 
 ## What's only tested

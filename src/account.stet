@@ -3,6 +3,7 @@ import calls
 import server/backend { Password, Session, User }
 import ../share/joining { anyone_may_join }
 import ./account_mail
+import ./addresses
 import ./roles { Role }
 import ./rows
 import ./state { database, State }
@@ -40,6 +41,7 @@ export mutation join(
   account_mail.check_can_send()
   backend.sign_up_with_code(edit session, email, password, code, database, (draft, user) => {
     draft.state.names.insert(user.id, name)
+    addresses.copy_from_account(edit draft.state, draft.tx, user.id)
   })
 }
 

@@ -1,7 +1,7 @@
 // A recall's history, as it's shown.
-import server/members { Members }
 import ./access { Viewer }
 import ./account
+import ./addresses
 import ./rows { Event }
 import ./state { State }
 import ./wards
@@ -19,21 +19,16 @@ pub data Line {
 }
 
 // Gives the newest first.
-pub fn lines(db: State, people: Members, viewer: Viewer, recall_id: Str) -> List<Line> {
+pub fn lines(db: State, viewer: Viewer, recall_id: Str) -> List<Line> {
   newest_first(access.entries(db, viewer, recall_id).map(((owner, entry)) => Line {
     at: entry.at,
     author: account.name_of(db, entry.author_id),
-    author_address: address_of(people, entry.author_id),
+    author_address: addresses.of_author(db, entry.author_id),
     ward_id: if owner == rows.storeroom { none } else { owner },
     event: entry.event,
     other_ward: other_ward(db, entry.event),
     note: entry.note,
   }))
-}
-
-// Claims in main.stet keep an account that has been used from being removed or readdressed.
-fn address_of(people: Members, user_id: Str) -> Text {
-  people.get(user_id)?.name else panic("a line's author has no account")
 }
 
 // A recall is opened in the same instant as its first units are issued.

@@ -1,9 +1,12 @@
+import calls { Edit }
 import test_tabs { BrowserTab, css, wait }
 import server/scenarios
+import ./account { joined }
 import ./hospital { TestWard, hospital }
 import ./main { play }
-import ./people { invited }
+import ./people { id_of, invited }
 import ./transfers
+import ./recalls
 
 with scenarios, test_tabs
 
@@ -49,5 +52,16 @@ test "the sender of a transfer is shown which account answered it" {
     site.elm.nurse.send(Server.transfers.answer(loan, 3))
     expect signed_lines(site.oak.nurse.open_tab("/recalls/{site.gloves}"))[0]
       == "3 acknowledged by Elm by erin · erin@example.com"
+  })
+}
+
+test "someone who joined by themselves has their address on their lines" {
+  play(() => {
+    site = hospital()
+    nia = joined("nia")
+    placing = Edit.of(none, some(copy site.oak.id))
+    _ = site.keeper.send(Server.people.place(id_of(site.keeper, "nia"), placing))
+    site.report(TestWard { ..site.oak, nurse: nia }, :used, 2)
+    expect nia.send(Server.recalls.one(site.gloves)).history[0].author_address == "nia@example.com"
   })
 }

@@ -1,4 +1,5 @@
 // Scenes run the real main on a simulated network, disk and clock.
+import error
 import test_tabs { BrowserTab }
 import server/scenarios
 import ./account { joined }  // so that stet eval has it
@@ -6,7 +7,12 @@ import ./hospital { hospital }
 
 // Starts the server and runs a scene. Put any settings that the server needs here, as in "LIMIT=5".
 pub fn play(scene: fn()) {
-  settings: [Str] = [
+  play_after(() => {}, scene)
+}
+
+// `prepare` runs on the server's disk, just before it starts.
+pub fn play_after(prepare: concurrent fn() fails error.Error | settings.Invalid, scene: fn()) {
+  given: [Str] = [
     "ADMIN_EMAIL=admin@example.com",
     "ADMIN_PASSWORD=a-password",
     "SMTP={scenarios.mail_relay_address("smtp")}",
@@ -14,7 +20,10 @@ pub fn play(scene: fn()) {
     "SITE_URL=https://app.example",
   ]
 
-  scenarios.run(main, settings: settings, scene)
+  scenarios.run(() => {
+    prepare()
+    main()
+  }, settings: given, scene)
 }
 
 // Stet puts typing back by itself, unless a field's handler does something that it can't repeat.

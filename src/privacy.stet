@@ -27,6 +27,7 @@ spec fn differ_only_in_secrets(a: State, b: State, user: User) -> Bool {
 // and the storeroom's, may be added, removed or changed in any way.
 spec fn look_alike(a: State, b: State, ward_id: Text?) -> Bool {
   identical(a.names, b.names)
+    and identical(a.addresses, b.addresses)
     and identical(a.wards, b.wards)
     and identical(a.postings, b.postings)
     and identical(a.recalls, b.recalls)
@@ -96,18 +97,18 @@ pub fn closed_recalls(a: State, b: State, user: User) -> ProofOnly<Bool> fails n
   reads_alike(a, b, db => recalls.closed(user, db))
 }
 
-pub fn one_recall(a: State, b: State, people: Members, user: User, id: Text) -> ProofOnly<Bool>
+pub fn one_recall(a: State, b: State, user: User, id: Text) -> ProofOnly<Bool>
     fails nothing {
   proved require differ_only_in_secrets(a, b, user)
   claim result
 
   if access.find_viewer(a, user) is some(viewer) and a.recalls.get(id) is some(recall) {
-    proof same_history(a, b, people, viewer, id)
+    proof same_history(a, b, viewer, id)
     proof same_handovers(a, b, viewer, id, recall)
   }
 
   proof same_revisions(a, b, user)
-  reads_alike(a, b, db => recalls.details(user, db, people, id))
+  reads_alike(a, b, db => recalls.one(user, db, id))
 }
 
 pub fn inbox(a: State, b: State, user: User) -> ProofOnly<Bool> fails nothing {
@@ -262,10 +263,10 @@ proof fn same_entries(a: State, b: State, viewer: Viewer, id: Str) {
   same_line_keys(a, b, id, viewer.own_ward() else "")
 }
 
-proof fn same_history(a: State, b: State, people: Members, viewer: Viewer, id: Str) {
+proof fn same_history(a: State, b: State, viewer: Viewer, id: Str) {
   require viewer.own_ward() is not none and look_alike(a, b, viewer.own_ward())
-  claim if history.lines(a, people, viewer, id) returns x {
-    if history.lines(b, people, viewer, id) returns y { identical(x, y) }
+  claim if history.lines(a, viewer, id) returns x {
+    if history.lines(b, viewer, id) returns y { identical(x, y) }
   }
 
   same_entries(a, b, viewer, id)

@@ -1,15 +1,14 @@
 // What people read about recalls. A ward and the storeroom call the same queries, and access.stet
 // decides which rows go into each answer.
-import server/backend { Request, User }
-import server/members { Members }
+import server/backend { User }
 import ../share/counts { Counts }
 import ./access { Viewer }
 import ./handovers { Handover }
 import ./history { Line }
 import ./notices { Notice }
 import ./rows { Recall }
-import ./state { database, State }
-import ./wards { Staffing, Ward }
+import ./state { State }
+import ./wards { Ward }
 
 // `counts`, `wards_outstanding` and `revision` cover only the wards that the viewer may see.
 pub data Summary {
@@ -27,7 +26,7 @@ pub data Summary {
 // of the history, so it shows even a change that has been undone.
 pub data Standing { recall_id: Text, ward_id: Text, counts: Counts, revision: Int }
 
-pub data Account { ward: Ward, staffing: Staffing, standing: Standing }
+pub data Account { ward: Ward, standing: Standing }
 
 // A ward gets just its own account, even if that's empty.
 pub data Details {
@@ -37,20 +36,14 @@ pub data Details {
   history: List<Line>,
 }
 
-// A query that takes `db` can't read people's accounts.
-export query one(user: User, request: Request, recall_id: Text) -> Details {
-  people = database.members()
-  database.read(request, db => details(user, db, people, recall_id))
-}
-
-pub fn details(user: User, db: State, people: Members, recall_id: Str) -> Details {
+export query one(user: User, db: State, recall_id: Text) -> Details {
   viewer = access.viewer(db, user)
   recall = notices.find(db, recall_id)
   Details {
     summary: summary(db, viewer, recall_id, recall),
-    accounts: accounts(db, people, viewer, recall_id),
+    accounts: accounts(db, viewer, recall_id),
     handovers: handovers.of_recall(db, viewer, recall_id, recall),
-    history: history.lines(db, people, viewer, recall_id),
+    history: history.lines(db, viewer, recall_id),
   }
 }
 
@@ -83,7 +76,7 @@ pub fn summary(db: State, viewer: Viewer, id: Str, recall: Recall) -> Summary {
   }
 }
 
-fn accounts(db: State, people: Members, viewer: Viewer, recall_id: Str) -> List<Account> {
+fn accounts(db: State, viewer: Viewer, recall_id: Str) -> List<Account> {
   ward_ids: List<Text> = match viewer.own_ward() {
     some(own) => [own]
     none => access.tallies(db, viewer, recall_id).map(((ward_id, _)) => copy ward_id)
@@ -91,7 +84,6 @@ fn accounts(db: State, people: Members, viewer: Viewer, recall_id: Str) -> List<
 
   ward_ids.map(ward_id => Account {
     ward: wards.find(db, ward_id),
-    staffing: wards.staffing_of(db, people, ward_id),
     standing: standing(db, viewer, recall_id, ward_id),
   })
 }

@@ -157,6 +157,17 @@ pub fn history_only_grows(before: State, after: State, tx: Tx) -> Bool {
   })
 }
 
+// An address is only removed along with its account.
+pub fn addresses_are_true(before: State, after: State, tx: Tx) -> Bool {
+  after.addresses.all_changes(before.addresses, (user_id, _, address) => {
+    address == tx.members.get(user_id)?.name
+  })
+}
+
+pub fn authors_have_addresses(before: State, after: State, tx: Tx) -> Bool {
+  after.addresses.has(tx.user_id) or after.history.all_changes(before.history, (_, _, _) => false)
+}
+
 // ## Reading private rows
 // The claim in main.stet keeps anything but the rules from reaching these.
 

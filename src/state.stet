@@ -14,9 +14,9 @@ import ./rows {
 import ./rules
 
 pub type State {
-  // By user id. Their email addresses are kept with their accounts.
-  pub names: store.Table<Text, UserName> = store.Table(),
-  pub wards: store.Table<Text, Ward, store.InMemory, WardIndexes> = store.Table(),        // by id
+  pub names: store.Table<Text, UserName> = store.Table(),  // by user
+  pub addresses: store.Table<Text, Text> = store.Table(),  // by user, and copied from their account
+  pub wards: store.Table<Text, Ward, store.InMemory, WardIndexes> = store.Table(),  // by id
   pub postings: store.Table<Text, Text, store.InMemory, PostingIndexes> = store.Table(),  // by user
   pub recalls: store.Table<Text, Recall, store.InMemory, RecallIndexes> = store.Table(),  // by id
 
@@ -48,8 +48,16 @@ pub State is saved_state.Stored {
   // nothing is saved. rules.stet spells each one out.
   fn rules(before: State, after: State, edit tx: saved_state.Tx) {
     // A new table won't compile until it's listed here, as a reminder to give it a rule.
-    State { names: _, wards: _, postings: _, recalls: _, holdings: _, transfers: _, history: _ } =
-      after
+    State {
+      names: _,
+      addresses: _,
+      wards: _,
+      postings: _,
+      recalls: _,
+      holdings: _,
+      transfers: _,
+      history: _,
+    } = after
 
     tx.guard_rule(
       "only a storekeeper can set someone else's name",
@@ -124,6 +132,12 @@ pub State is saved_state.Stored {
       rules.history_only_grows(before, after, tx),
     )
     proved require kept_history
+
+    tx.guard_rule("a saved address is its account's", rules.addresses_are_true(before, after, tx))
+    tx.guard_rule(
+      "whoever writes a line of history has a saved address",
+      rules.authors_have_addresses(before, after, tx),
+    )
   }
 
   // These run after every change too, and a new release tests them on all the rows that it finds.

@@ -16,6 +16,7 @@ fn sample() -> State {
   var db = State {}
   db.wards.put("oak", Ward { name: "Oak" })
   db.wards.put("ash", Ward { name: "Ash" })
+  for name in ["sam", "olga", "adam"] { db.addresses.put(name, "{name}@example.com") }
   db.postings.put("olga", "oak")
   db.postings.put("adam", "ash")
   db.recalls.put("gloves", recall_of("Gloves"))
@@ -276,6 +277,27 @@ test "no line is hidden past the end of a history" {
 test "the history is signed by its author, and never edited" {
   expect broken_by("sam", db => db.history.remove(("gloves", "oak", 0))).contains("never edited")
   expect broken_by("olga", db => post(edit db, "adam", "oak", :used, 1)).contains("is signed")
+}
+
+test "a saved address is its account's" {
+  (saved, is_true) =
+    each<(Text?, Bool)>(("nia@example.com", true), ("mal@example.com", false), (none, false))
+  var before = sample(), tx = tx_for("sam")
+  id = members.add_account(edit tx, "nia@example.com", members.no_password(), database).id
+  before.addresses.put(id, "old@example.com")
+  var after = copy before
+  if saved is some(address) { after.addresses.put(id, address) } else { after.addresses.remove(id) }
+  saved_state.run_rules(before, after, edit tx)
+  expect tx.broken_rule?.text() == if is_true { none } else { "a saved address is its account's" }
+}
+
+test "whoever writes a line of history has a saved address" {
+  user_id = each("olga", "stranger")
+  broken = broken_by(user_id, db => {
+    ledger.record(edit db, tx_for(user_id), "gloves", "oak", :amended, "")
+  })
+
+  expect if user_id == "olga" { broken == "" } else { broken.contains("has a saved address") }
 }
 
 test "every issued unit is counted exactly once" {

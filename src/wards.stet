@@ -34,7 +34,7 @@ export query list(user: User, db: State) -> List<Ward> {
 // Only someone who has joined can sign in and report, so an invitation doesn't count as staff.
 pub type Staffing = nobody | only_invited | staffed
 
-pub fn staffing_of(db: State, people: Members, ward_id: Str) -> Staffing {
+fn staffing_of(db: State, people: Members, ward_id: Str) -> Staffing {
   posted = db.postings.all_with_key(it => it.ward, ward_id).keys()
   if posted.is_empty() { return :nobody }
   if posted.any(id => people.get(id)?.invited == false) { :staffed } else { :only_invited }

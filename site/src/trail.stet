@@ -9,17 +9,21 @@ import ./whereabouts { Lead }
 
 pub view Trail(recall: Details) {
   live holders = whereabouts.holders(recall.accounts)
+  live staffing = Server.wards.staffing()
 
   <section>
     <h2>"Where the unexplained units were last known to be"</h2>
     if @holders.is_empty() { <p class="alert success">"Every box is accounted for."</p> }
     <ul class="trail">
-      for account in @holders key account.ward.id { <Holder recall={recall} account={account}/> }
+      for account in @holders key account.ward.id {
+        <Holder recall={recall} account={account} staffing={@staffing?.get(account.ward.id)}/>
+      }
     </ul>
   </section>
 }
 
-view Holder(recall: Details, account: Account) {
+// `staffing` is none until it has come.
+view Holder(recall: Details, account: Account, staffing: Staffing?) {
   live ward = account.ward
   live counts = account.standing.counts
   live last_report = whereabouts.last_report(recall.history, @ward.id)
@@ -34,10 +38,10 @@ view Holder(recall: Details, account: Account) {
             "{line.author} reported "
             <RelativeTime at={line.at} is_past={true}/>
           </small>
-        } else if account.staffing is :staffed {
+        } else if staffing is some(:staffed) {
           <small class="last-report">"No report yet"</small>
         }
-        if why_silent(account.staffing) is some(reason) {
+        if staffing is some(known) and why_silent(known) is some(reason) {
           <small class="last-report"><a class="danger" href="/people">{reason}</a></small>
         }
       </div>
