@@ -155,7 +155,7 @@ fn Day.is_mail_due(self, before: Day, step: Step, nurse: Nurse) -> Bool {
   match step.kind {
     :add_ward | :correct_issue => now.issued(ward) > was.issued(ward)
     :pass => ward == step.other
-    :amend => (boxes.is_renamed(was.notice, now.notice) and now.has_reached(ward))
+    :amend => boxes.is_renamed(was.notice, now.notice)
       or (now.notice.is_urgent and not was.notice.is_urgent and now.has_work_for(ward))
     :reopen => now.has_work_for(ward)
     :move_nurse =>

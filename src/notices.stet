@@ -10,7 +10,7 @@ import ./rows { Advice, Batch, Event, Note, Product, Recall, batch_key, storeroo
 import ./rules
 import ./state { State }
 import ./tally { Units, UnitsOrZero }
-import ./ward_mail
+import ./ward_mail { News }
 import ./wards
 import ./work
 
@@ -67,7 +67,11 @@ export mutation open(
   db.recalls.insert(id, Recall { product, batch, advice, due, is_urgent, opened_at: tx.now })
   ledger.record(edit db, tx, id, storeroom, :opened, "")
   ledger.post_issues(edit db, tx, id, filled_in)
-  for (ward_id, _) in filled_in { ward_mail.tell_ward(db, edit tx, id, ward_id, :issued) }
+  for ward_id in db.wards.all().keys() {
+    news = if db.holdings.has((id, ward_id)) { News.issued } else { News.opened }
+    ward_mail.tell_ward(db, edit tx, id, ward_id, news)
+  }
+
   id
 }
 
@@ -95,15 +99,13 @@ export mutation amend(
   ledger.record(edit db, tx, id, storeroom, :amended, note)
   if is_renamed {
     ledger.record_new_name(edit db, tx, id, note)
-    for (_, ward_id) in db.holdings.keys_in(:under(id)) {
+
+    // Any ward may have borrowed some. If the recall is urgent, this mail says that too.
+    for ward_id in db.wards.all().keys() {
       ward_mail.tell_ward(db, edit tx, id, ward_id, :corrected)
     }
-  }
-
-  if is_urgent and not saved.is_urgent {
+  } else if is_urgent and not saved.is_urgent {
     for ward_id in work.wards_with_work(db, staff, id) {
-      // The mail about a correction says that it's urgent too.
-      if is_renamed and db.holdings.has((id, ward_id)) { continue }
       ward_mail.tell_ward(db, edit tx, id, ward_id, :made_urgent)
     }
   }

@@ -220,7 +220,7 @@ test "until a ward reports, the batch can be changed, and each ward is told" wit
         .contains("Gloves, batch G-7")
     }
 
-    expect since.outgoing_calls("MAIL").size == 2
+    expect since.outgoing_calls("MAIL erin@").size == 1 and since.outgoing_calls("MAIL").size == 3
     expect site.keeper.open_tab("/recalls/{site.gloves}").texts(css(".history .what"))[..2]
       == ["Notice edited", "Oak: Correction: 2 fewer issued"]
   })

@@ -10,7 +10,7 @@ import ./mail_settings { Mailer }
 import ./rows { Recall }
 import ./state { database, State }
 
-pub type News = issued | passed | corrected | made_urgent | reopened
+pub type News = issued | passed | corrected | made_urgent | reopened | opened
 
 data Letter { user_id: Text, ward_id: Text, recall_id: Text, news: News }
 
@@ -119,6 +119,7 @@ fn mention(site_url: Href, id: Str, recall: Recall) -> Text {
 
 table task(news: News) -> Str {
   :issued                   => "units to account for"
+  :opened                   => "a batch to look for"
   :passed                   => "a transfer to answer"
   :corrected                => "a corrected batch to check"
   :made_urgent or :reopened => "work left to do"
@@ -126,8 +127,9 @@ table task(news: News) -> Str {
 
 table request(news: News) -> Str {
   :issued      => "Your ward was issued part of a batch that has been recalled. Please account for it."
+  :opened      => "A batch has been recalled. Your ward was issued none, but please look for borrowed units."
   :passed      => "Another ward says that it passed you part of a recalled batch. Please say if it did."
-  :corrected   => "The storeroom has corrected what's being recalled. Please check your counts again."
+  :corrected   => "The storeroom has corrected what's being recalled. Please check your counts again, and look for borrowed units."
   :made_urgent => "This recall is now urgent. Please see what your ward still has to do."
   :reopened    => "This recall has been reopened. Please see what your ward still has to do."
 }

@@ -33,7 +33,7 @@ fn expect_no_counts(sent: Reply, named: [(Str, Str)]) {
   expect not rest.bytes.any(byte => byte.is_digit())
 }
 
-test "everyone on a ward that was issued units is mailed, unless they've left" {
+test "everyone on every ward is mailed when a recall opens, unless they've left" {
   play(() => {
     site = hospital()
     _ = invited("ona", ward_id: site.oak.id)
@@ -44,12 +44,16 @@ test "everyone on a ward that was issued units is mailed, unless they've left" {
     since = checkpoint()
     issues = [Issue { ward_id: site.oak.id, units: 5 }, Issue { ward_id: site.ash.id, units: 0 }]
     id = site.keeper.send(Server.notices.open(Notice { product: "Masks", batch: "M-1" }, issues))
-    expect mail_counts(since, ["olga", "ona", "oli", "adam", "erin"]) == [1, 1, 0, 0, 0]
-    body = copy last_as_reply(since.outgoing_calls("MAIL olga@example.com")).body
-    expect body.contains("Masks, batch M-1") and body.contains("https://app.example/recalls/{id}")
+    expect mail_counts(since, ["olga", "ona", "oli", "adam", "erin"]) == [1, 1, 0, 1, 1]
+    for name in nurses {
+      sent = last_mail(since, name)
+      expect_no_counts(sent, [("Masks, batch M-1", id)])
+      expect sent.body.contains("Please account for it") == (name == "olga")
+      expect sent.body.contains("look for borrowed units") == (name != "olga")
+    }
 
     site.keeper.send(Server.stores.add_ward(id, site.elm.id, 2))
-    expect mail_counts(since, ["olga", "erin"]) == [1, 1]
+    expect mail_counts(since, ["olga", "erin"]) == [1, 2]
   })
 }
 
@@ -63,7 +67,7 @@ test "a transfer is mailed to its receiver alone" {
   })
 }
 
-test "a corrected batch is mailed to each ward that has counts of it, and other edits aren't" {
+test "a corrected batch is mailed to every ward, and other edits aren't" {
   play(() => {
     site = hospital()
     _ = staffed_ward(site.keeper, "Fir", "fay")
@@ -77,7 +81,8 @@ test "a corrected batch is mailed to each ward that has counts of it, and other 
 
     corrected = Notice { ..advised, product: "Mittens" }
     _ = site.keeper.send(Server.notices.amend(site.gloves, Edit.of(advised, corrected)))
-    expect mail_counts(since, names) == [1, 1, 1, 0]
+    expect mail_counts(since, names) == [1, 1, 1, 1]
+    expect_no_counts(last_mail(since, "fay"), [("Mittens, batch G-1", site.gloves)])
   })
 }
 
@@ -158,8 +163,7 @@ test "an edit that both renames a recall and makes it urgent sends each person o
     site.amend(Notice { ..urgent, product: "Nitrile gloves" })
     expect mail_counts(since, nurses) == [1, 1, 1]
     expect nurses.all(name => last_mail(since, name).header("subject").starts_with("Urgent recall"))
-    expect nurses.map(name => last_mail(since, name).body.contains("has corrected"))
-      == [true, true, false]
+    expect nurses.all(name => last_mail(since, name).body.contains("has corrected"))
   })
 }
 
