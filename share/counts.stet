@@ -8,7 +8,8 @@ pub data Counts {
   set_aside: Int = 0,
   returned: Int = 0,
   outstanding: Int = 0,
-  offered: Int = 0,  // The part of `outstanding` that's waiting for another ward's answer.
+  offered: Int = 0,    // The part of `outstanding` that's waiting for another ward's answer.
+  unmatched: Int = 0,  // Found, and in none of the other figures until they're matched.
 }
 
 // How many units there are to account for, including those that have been.
@@ -17,8 +18,8 @@ pub fn Counts.total(self) -> Int { @issued + @received - @passed }
 // How many units a ward can still report as used, set aside or passed on.
 pub fn Counts.unreported(self) -> Int { @outstanding - @offered }
 
-// Whether every unit has been used or is back in the storeroom.
-pub fn Counts.is_settled(self) -> Bool { @outstanding == 0 and @set_aside == 0 }
+// Whether every unit has been used or is back in the storeroom, and no found one is unmatched.
+pub fn Counts.is_settled(self) -> Bool { @outstanding == 0 and @set_aside == 0 and @unmatched == 0 }
 
 pub fn add_up(parts: [Counts]) -> Counts {
   Counts {
@@ -30,5 +31,6 @@ pub fn add_up(parts: [Counts]) -> Counts {
     returned: parts.sum(it => it.returned),
     outstanding: parts.sum(it => it.outstanding),
     offered: parts.sum(it => it.offered),
+    unmatched: parts.sum(it => it.unmatched),
   }
 }

@@ -4,36 +4,67 @@ import server/private_rows { Private }
 import ./rows { Entry }
 import ./rules { inside, tally_in }
 import ./state { State }
-import ./tally { Move, Tally, Units }
+import ./tally { Move, Pile, Tally, Units }
 
-pub type Figure = issued | received | passed | used | set_aside | returned | offered
+pub type Figure =
+  | issued
+  | received
+  | passed
+  | used
+  | set_aside
+  | returned
+  | offered
+  | borrowed
+  | lent
+  | unmatched_used
+  | unmatched_set_aside
 
 pub table figure_in(tally: Tally, figure: Figure) -> Int {
-  _ | :issued    => tally.issued
-  _ | :received  => tally.received
-  _ | :passed    => tally.passed
-  _ | :used      => tally.used
-  _ | :set_aside => tally.set_aside
-  _ | :returned  => tally.returned
-  _ | :offered   => tally.offered
+  _ | :issued              => tally.issued
+  _ | :received            => tally.received
+  _ | :passed              => tally.passed
+  _ | :used                => tally.used
+  _ | :set_aside           => tally.set_aside
+  _ | :returned            => tally.returned
+  _ | :offered             => tally.offered
+  _ | :borrowed            => tally.borrowed
+  _ | :lent                => tally.lent
+  _ | :unmatched_used      => tally.unmatched_used
+  _ | :unmatched_set_aside => tally.unmatched_set_aside
 }
 
 // What a line with this move and these units adds to a figure.
 pub table effect(move: Move, figure: Figure, units: Units) -> Int {
-  :issued                             | :issued    | _ => units
-  :issue_taken_back                   | :issued    | _ => -units
-  :received                           | :received  | _ => units
-  :passed                             | :passed    | _ => units
-  :used                               | :used      | _ => units
-  :use_taken_back                     | :used      | _ => -units
-  :set_aside or :return_taken_back    | :set_aside | _ => units
-  :set_aside_taken_back or :returned  | :set_aside | _ => -units
-  :returned                           | :returned  | _ => units
-  :return_taken_back                  | :returned  | _ => -units
-  :offered                            | :offered   | _ => units
-  :offer_withdrawn or :offer_declined | :offered   | _ => -units
-  :passed                             | :offered   | _ => -units
-  _                                   | _          | _ => 0
+  :issued                             | :issued              | _ => units
+  :issue_taken_back                   | :issued              | _ => -units
+  :received                           | :received            | _ => units
+  :passed                             | :passed              | _ => units
+  :used                               | :used                | _ => units
+  :use_taken_back                     | :used                | _ => -units
+  :set_aside or :return_taken_back    | :set_aside           | _ => units
+  :set_aside_taken_back or :returned  | :set_aside           | _ => -units
+  :returned                           | :returned            | _ => units
+  :return_taken_back                  | :returned            | _ => -units
+  :offered                            | :offered             | _ => units
+  :offer_withdrawn or :offer_declined | :offered             | _ => -units
+  :passed                             | :offered             | _ => -units
+  :found(:used)                       | :unmatched_used      | _ => units
+  :found(:set_aside)                  | :unmatched_set_aside | _ => units
+  :find_withdrawn(:used)              | :unmatched_used      | _ => -units
+  :find_withdrawn(:set_aside)         | :unmatched_set_aside | _ => -units
+  :borrowed(_)                        | :borrowed            | _ => units
+  :lent                               | :lent                | _ => units
+  :matched_as_issued(_)               | :issued              | _ => units
+  :borrowed(pile) or :matched_as_issued(pile) | _            | _ => effect_of_match(pile, figure, units)
+  _                                   | _                    | _ => 0
+}
+
+table effect_of_match(pile: Pile, figure: Figure, units: Units) -> Int {
+  :used      | :used                | _ => units
+  :used      | :unmatched_used      | _ => -units
+  :set_aside | :set_aside           | _ => units
+  :set_aside | :unmatched_set_aside | _ => -units
+  _          | _                    | _ => 0
 }
 
 // Each figure has moved by just what the new lines say, and they leave no gap in their ward's
@@ -94,6 +125,11 @@ pub spec fn has_moved(was: Tally, now: Tally, move: Move, units: Units) -> Bool 
     and now.set_aside == was.set_aside + effect(move, :set_aside, units)
     and now.returned == was.returned + effect(move, :returned, units)
     and now.offered == was.offered + effect(move, :offered, units)
+    and now.borrowed == was.borrowed + effect(move, :borrowed, units)
+    and now.lent == was.lent + effect(move, :lent, units)
+    and now.unmatched_used == was.unmatched_used + effect(move, :unmatched_used, units)
+    and now.unmatched_set_aside
+      == was.unmatched_set_aside + effect(move, :unmatched_set_aside, units)
 }
 
 // What the lines from `first` up to `end` add to a figure.

@@ -4,6 +4,7 @@ import ./hospital { Hospital, hospital }
 import ./main { play }
 import ./reports
 import ./stores
+import ./tally { Pile }
 import ./transfers
 
 with scenarios
@@ -15,7 +16,7 @@ fn make(site: Hospital, trip: RoundTrip) {
   Hospital { keeper, oak, elm, .. } = site
   match trip {
     :use | :set_aside => {
-      pile = if trip is :use { reports.Pile.used } else { reports.Pile.set_aside }
+      pile = if trip is :use { Pile.used } else { Pile.set_aside }
       site.report(oak, pile, 1)
       oak.nurse.send(Server.reports.take_back(site.seen(oak), pile, 1, "Another batch"))
     }

@@ -7,7 +7,8 @@ import ./account { signed_in }
 import ./notices { Issue, Notice }
 import ./people { invited }
 import ./recalls { Standing, Summary }
-import ./reports { Pile }
+import ./reports
+import ./tally { Pile }
 import ./transfers
 import ./wards { add_ward }
 

@@ -129,7 +129,7 @@ fn check_unreported(db: State, staff: Staff, id: Str) {
   }
 }
 
-// Every move but an issue is a ward's report or transfer, or follows from one.
+// Every move but an issue is a ward's report, transfer or find, or follows from one.
 fn is_from_ward(event: Event) -> Bool {
   event is :moved(movement) and movement.move is not :issued | :issue_taken_back
 }

@@ -10,11 +10,11 @@ import ./account
 import ./handovers
 import ./history
 import ./recalls { Standing }
-import ./reports { Pile }
+import ./reports
 import ./roles { Role }
 import ./rows { Note, Reason, Recall, Transfer }
 import ./state { State }
-import ./tally { Units, UnitsOrZero }
+import ./tally { Pile, Units, UnitsOrZero }
 import ./transfers
 import ./wards
 
@@ -97,8 +97,7 @@ pub fn closed_recalls(a: State, b: State, user: User) -> ProofOnly<Bool> fails n
   reads_alike(a, b, db => recalls.closed(user, db))
 }
 
-pub fn one_recall(a: State, b: State, user: User, id: Text) -> ProofOnly<Bool>
-    fails nothing {
+pub fn one_recall(a: State, b: State, user: User, id: Text) -> ProofOnly<Bool> fails nothing {
   proved require differ_only_in_secrets(a, b, user)
   claim result
 

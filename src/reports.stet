@@ -7,9 +7,7 @@ import ./ledger
 import ./recalls { Standing }
 import ./rows { Movement, Note, Reason }
 import ./state { State }
-import ./tally { Move, Units }
-
-pub type Pile = used | set_aside
+import ./tally { Move, Pile, Units }
 
 export mutation add(
   user: User,

@@ -25,13 +25,19 @@ pub fn leaves_storeroom_alone(before: State, after: State) -> Bool {
     })
 }
 
-// A return moves units from set aside to returned, so it leaves the sum of those two as it was.
+// Others may confirm a return or match a find, which leaves what the ward has said as it was.
 pub fn reports_are_own(before: State, after: State, tx: Tx) -> Bool {
   after.holdings.all_changes(before.holdings, ((_, ward_id), old_row, new_row) => {
     (was, now) = (tally_in(old_row), tally_in(new_row))
     works_on(before, tx, ward_id)
-      or (now.used == was.used and now.set_aside + now.returned == was.set_aside + was.returned)
+      or (said_used(now) == said_used(was) and said_set_aside(now) == said_set_aside(was))
   })
+}
+
+fn said_used(tally: Tally) -> Int { tally.used + tally.unmatched_used }
+
+fn said_set_aside(tally: Tally) -> Int {
+  tally.set_aside + tally.returned + tally.unmatched_set_aside
 }
 
 pub fn transfers_have_consent(before: State, after: State, tx: Tx) -> Bool {
@@ -134,7 +140,7 @@ pub fn reported_batches_are_kept(before: State, after: State) -> Bool {
 
 pub fn is_report(row: Private<Entry>?) -> Bool {
   stored = row else return false
-  inside(stored)?.event is some(:moved(it)) and it.move is :used | :set_aside | :offered
+  inside(stored)?.event is some(:moved(it)) and it.move is :used | :set_aside | :offered | :found(_)
 }
 
 // Otherwise a ward could go on looking for what the notice used to say.
@@ -215,5 +221,7 @@ pub spec fn only_appends(before: State, after: State, tx: Tx) -> Bool {
 
 spec fn same_but_for_issue(a: Tally, b: Tally) -> Bool {
   (a.received, a.passed, a.used, a.set_aside, a.returned, a.offered)
-    == (b.received, b.passed, b.used, b.set_aside, b.returned, b.offered)
+      == (b.received, b.passed, b.used, b.set_aside, b.returned, b.offered)
+    and (a.borrowed, a.lent, a.unmatched_used, a.unmatched_set_aside)
+      == (b.borrowed, b.lent, b.unmatched_used, b.unmatched_set_aside)
 }

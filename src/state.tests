@@ -2,7 +2,7 @@
 // would notice if a rule were weakened or removed.
 import ./ledger
 import ./rows { Answer, Event, Movement, Status, Terms }
-import ./tally { Move, Tally, Units }
+import ./tally { Move, Pile, Tally, Units, all_moves }
 
 // Sam is the storekeeper, Olga works on Oak, and Adam on Ash.
 fn tx_for(user_id: Str) -> saved_state.Tx {
@@ -115,6 +115,11 @@ test "only a ward says what it has used or set aside" {
   expect broken_by_move(each("adam", "sam", "stranger"), move).contains("only a ward says")
 }
 
+test "only a ward says what it has found" {
+  move = Move.found(each(Pile.all))
+  expect broken_by_move(each("adam", "sam", "stranger"), move).contains("only a ward says")
+}
+
 test "only its receiver answers a transfer" {
   user_id = each("adam", "olga", "sam")
   broken = broken_by(user_id, db => {
@@ -213,6 +218,7 @@ test "a recall's batch doesn't change once a ward has reported on it" {
     (Move.used, Move.use_taken_back),
     (Move.set_aside, Move.set_aside_taken_back),
     (Move.offered, Move.offer_withdrawn),
+    (Move.found(:used), Move.find_withdrawn(:used)),
   )
 
   expect broken_by_batch("2", [:issued, :issued, :issue_taken_back]) == ""
@@ -252,7 +258,7 @@ fn write_line(edit db: State, ward_id: Str, move: Move, units: Units) {
 const misstated = "a ward's history adds up to its counts"
 
 test "a line with the wrong move or number is refused" {
-  (move, units) = (each(Move.all), each(1, 2, 3))
+  (move, units) = (each(all_moves()), each(1, 2, 3))
   is_true = move is :used and units == 2
   expect broken_by_lines([(move, units)]) == if is_true { "" } else { misstated }
 }
@@ -263,7 +269,7 @@ test "every line of a change is added up" {
 }
 
 test "no line tells of a move that wasn't made" {
-  (ward_id, move) = (each("oak", "ash", rows.storeroom), each(Move.all))
+  (ward_id, move) = (each("oak", "ash", rows.storeroom), each(all_moves()))
   expect broken_by("olga", db => write_line(edit db, ward_id, move, 1)) == misstated
 }
 

@@ -1,5 +1,6 @@
 // Drawings of how a batch divides into used, set aside, returned and outstanding.
 import ../../share/counts { Counts }
+import ../../src/tally
 
 table Pile    | label: Str    | class: Literal {
   used        | "Used"        | "used"
@@ -21,6 +22,12 @@ fn describe(counts: Counts) -> Text {
 
 pub fn units(count: Int) -> Text {
   "{count.with_commas()} {if count == 1 { "unit" } else { "units" }}"
+}
+
+// How found units were, as in "3 found set aside".
+pub table state(pile: tally.Pile) -> Str {
+  :used      => "already used"
+  :set_aside => "set aside"
 }
 
 pub view Bar(counts: Counts) {

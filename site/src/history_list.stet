@@ -2,6 +2,7 @@
 import locale
 import ../../src/history { Line }
 import ../../src/rows { Movement }
+import ./figures
 
 fn sentence(line: Line) -> Text {
   match line.event {
@@ -30,6 +31,13 @@ fn describe(movement: Movement, other_ward: Str) -> Text {
     :offer_declined => "{count} not acknowledged by {other_ward}"
     :passed => "{count} acknowledged by {other_ward}"
     :received => "{count} received from {other_ward}"
+    :found(pile) if other_ward.is_empty() => "{count} found {figures.state(pile)}, lender unknown"
+    :found(pile) => "{count} found {figures.state(pile)}, and said to be from {other_ward}"
+    :find_withdrawn(_) => "Find of {count} withdrawn"
+    :borrowed(pile) => "{count} found {figures.state(pile)}, agreed by {other_ward} to be its own"
+    :lent => "{count} passed on to {other_ward}, which found them"
+    :matched_as_issued(pile) =>
+      "{count} found {figures.state(pile)}, matched as issued by the storeroom"
   }
 }
 

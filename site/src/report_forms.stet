@@ -3,9 +3,9 @@ import calls { Seen }
 import icons { Icon }
 import widgets/toasts
 import ../../src/recalls { Standing }
-import ../../src/reports { Pile }
+import ../../src/reports
 import ../../src/rows { Note }
-import ../../src/tally { Units }
+import ../../src/tally { Pile, Units }
 import ../../src/wards { Ward }
 import ./figures
 import ./form_parts { FormDialog, ReasonField, UnitsField }

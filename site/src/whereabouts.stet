@@ -87,9 +87,17 @@ pub fn last_report(history: [Line], ward_id: Str) -> Line? {
   history.first_where(line => line.ward_id == ward_id and is_by_ward(line))
 }
 
-// Whether the ward wrote this line, and not the storeroom or the other party to a transfer.
+// Whether the ward wrote this line, and not the storeroom or the other party to a loan.
 fn is_by_ward(line: Line) -> Bool {
   line.event is :moved(movement)
-    and movement.move is :used | :use_taken_back | :set_aside | :set_aside_taken_back | :offered
-      | :offer_withdrawn | :received
+    and movement.move is :used
+      | :use_taken_back
+      | :set_aside
+      | :set_aside_taken_back
+      | :offered
+      | :offer_withdrawn
+      | :received
+      | :found(_)
+      | :find_withdrawn(_)
+      | :lent
 }
