@@ -4,7 +4,7 @@ import calls
 import server/backend { Staff, User }
 import server/private_rows { Private }
 import ./roles
-import ./rows { Entry, Terms, Transfer }
+import ./rows { Entry, Found, Terms, Transfer }
 import ./rules
 import ./state { State }
 import ./tally { Tally }
@@ -141,4 +141,36 @@ pub fn transfer_ids(db: State, asker: Viewer, recall_id: Str) -> List<Text> {
 
   ids = db.transfers.all_with_key(it => it.recall, recall_id).keys()
   ids.filter(id => db.transfers.get(id) is some(it) and visible_terms(asker, it) is not none)
+}
+
+// The ids of a recall's finds that the viewer may see, with the oldest first.
+pub fn find_ids(db: State, asker: Viewer, recall_id: Str) -> List<Text> {
+  claim result.strictly_sorted((a, b) => a < b)
+  claim every id: Text {
+    result.has(id)
+      == (db.finds.row(id) is some(it)
+        and it.recall_id == recall_id
+        and (asker.own_ward() is none or asker.own_ward() == it.ward_id))
+  }
+
+  ids = db.finds.all_with_key(it => it.recall, recall_id).keys()
+  ids.filter(
+    id => db.finds.get(id) is some(it) and (asker.ward_id is none or asker.ward_id == it.ward_id)
+  )
+}
+
+// One of this ward's finds in this recall. Any other is refused as if there were no such find.
+pub fn find_of(db: State, asker: Viewer, recall_id: Str, ward_id: Str, id: Str) -> Found {
+  claim succeeds
+    == (rules.found_by(db, recall_id, ward_id, id) is not none
+      and (asker.own_ward() is none or asker.own_ward() == ward_id))
+  claim if succeeds { rules.found_by(db, recall_id, ward_id, id) == result }
+
+  if db.finds.get(id) is some(it)
+      and (it.recall_id, it.ward_id, it.found.owner) == (recall_id, ward_id, ward_id)
+      and visible(asker, it.found) is some(shown) {
+    return copy shown
+  }
+
+  fail calls.not_found("There's no such find.")
 }

@@ -5,7 +5,7 @@ import ./access { Viewer }
 import ./ledger
 import ./notices
 import ./recalls { Standing }
-import ./rows { Movement }
+import ./rows { Found, Movement }
 import ./rules
 import ./state { State }
 import ./tally { Move, Tally, Units }
@@ -22,6 +22,22 @@ pub fn unchanged_tally(db: State, viewer: Viewer, seen: Seen<Standing>) -> Tally
   notices.check_open(db, recall_id)
   seen.check_unchanged(recalls.standing(db, viewer, recall_id, ward_id))
   access.tally(db, viewer, recall_id, ward_id)
+}
+
+// Returns the find and its unmatched units, if it has any and the finder's figures are still those
+// that were seen. Every step with a find adds to its finder's history, so this notices each one.
+pub fn unmatched_find(db: State, viewer: Viewer, seen: Seen<Standing>, id: Str) -> (Found, Units) {
+  claim succeeds
+    == (has_unmatched(db, seen, id)
+      and (viewer.own_ward() is none or viewer.own_ward() == seen.value.ward_id))
+  claim if succeeds {
+    find_of(db, seen, id) == result.0 and result.1 == result.0.unmatched()
+  }
+
+  _ = unchanged_tally(db, viewer, seen)
+  found = access.find_of(db, viewer, seen.value.recall_id, seen.value.ward_id, id)
+  units = Units.of(found.unmatched()) else fail calls.invalid("None of this find is unmatched.")
+  (found, units)
 }
 
 pub fn check_fits(current: Tally, move: Move, units: Units) {
@@ -47,8 +63,7 @@ fn why_not(current: Tally, move: Move, limit: Int) -> Text {
     :issue_taken_back => "{only} left to take off. The ward has to correct its own reports first."
     _ if current.offered > 0 =>
       "{only} left to report. The rest are waiting for another ward's answer."
-    else =>
-      "{only} left to report. If you have more, ask their lender or the storeroom to record them."
+    else => "{only} left to report. If you have more, record them as a find."
   }
 }
 
@@ -64,6 +79,14 @@ pub spec fn is_current(db: State, seen: Seen<Standing>) -> Bool {
   rules.is_open(db, recall_id)
     and counts == tally_of(db, seen).counts()
     and revision == db.history.count_in(:under((recall_id, ward_id)))
+}
+
+pub spec fn find_of(db: State, seen: Seen<Standing>, id: Str) -> Found? {
+  rules.found_by(db, seen.value.recall_id, seen.value.ward_id, id)
+}
+
+pub spec fn has_unmatched(db: State, seen: Seen<Standing>, id: Str) -> Bool {
+  is_current(db, seen) and find_of(db, seen, id) is some(found) and found.unmatched() > 0
 }
 
 // Whether the only change is this move, on the ward whose figures were seen.

@@ -25,7 +25,10 @@ export mutation close(
   current = recalls.summary(db, access.storekeeper(staff), id, recall)
   seen.check_unchanged(current)
   if not current.counts.is_settled() and is_blank(reason) {
-    fail calls.invalid("Say why it's being closed before every unit is back.", field: "reason")
+    fail calls.invalid(
+      "Say why it's being closed before every unit is back and matched.",
+      field: "reason",
+    )
   }
 
   db.recalls.put(id, Recall { ..recall, closed_at: tx.now })

@@ -4,6 +4,7 @@ import test_tabs { BrowserTab }
 import server/scenarios { TestClient }
 import ../share/counts { Counts }
 import ./account { signed_in }
+import ./finds { Search }
 import ./notices { Issue, Notice }
 import ./people { invited }
 import ./recalls { Standing, Summary }
@@ -58,6 +59,17 @@ pub fn Hospital.report(self, ward: TestWard, pile: Pile, units: Int) {
 // Returns the transfer's id.
 pub fn Hospital.pass(self, sender: TestWard, receiver: TestWard, units: Int) -> Text {
   sender.nurse.send(Server.transfers.pass(@seen(sender), receiver.id, units))
+}
+
+pub fn Hospital.search(self, ward: TestWard) -> Seen<Search> {
+  shown = ward.nurse.send(Server.recalls.one(@gloves))
+  Notice { product, batch, .. } = shown.summary.notice
+  Seen.of(Search { standing: shown.accounts[0].standing, product, batch })
+}
+
+// Returns the find's id.
+pub fn Hospital.find(self, finder: TestWard, pile: Pile, units: Int) -> Text {
+  finder.nurse.send(Server.finds.record(@search(finder), pile, units))
 }
 
 pub fn report_by_form(tab: BrowserTab, fate: Str, units: Int) {

@@ -1,7 +1,8 @@
 // The tests behind `State.invariants`, which say how the rows agree with one another.
-import ./rows { Holding, Transfer }
+import ./rows { Find, Holding, Transfer }
 import ./rules { inside, tally_in }
 import ./state { State }
+import ./tally { Pile }
 
 // A ward may count more units than it was issued, or fewer, but over a recall that comes to zero.
 pub fn units_are_counted_once(before: State, after: State) -> Bool {
@@ -52,6 +53,21 @@ pub fn tallies_follow_transfers(before: State, after: State) -> Bool {
   offers_match and departures_match and arrivals_match
 }
 
+pub fn tallies_follow_finds(before: State, after: State) -> Bool {
+  unmatched_match(before, after, :used) and unmatched_match(before, after, :set_aside)
+}
+
+fn unmatched_match(before: State, after: State, pile: Pile) -> Bool {
+  after.finds.totals_match(
+    before.finds,
+    key: find => (copy find.recall_id, copy find.ward_id),
+    amount: find => left_in(find, pile),
+    totals: after.holdings,
+    totals_before: before.holdings,
+    total: holding => unmatched_in(holding, pile),
+  )
+}
+
 pub fn holdings_are_filed(before: State, after: State) -> Bool {
   after.holdings.all_changes(before.holdings, ((recall_id, ward_id), _, new_row) => {
     new_row is some(holding) and holding.recall_id == recall_id and holding.tally.owner == ward_id
@@ -69,6 +85,14 @@ fn surplus_in(holding: Holding) -> Int {
 fn offered_in(holding: Holding) -> Int { (inside(holding.tally) else return 0).offered }
 fn passed_in(holding: Holding) -> Int { (inside(holding.tally) else return 0).passed }
 fn received_in(holding: Holding) -> Int { (inside(holding.tally) else return 0).received }
+
+fn unmatched_in(holding: Holding, pile: Pile) -> Int {
+  (inside(holding.tally) else return 0).unmatched(pile)
+}
+
+fn left_in(find: Find, pile: Pile) -> Int {
+  if inside(find.found) is some(found) and found.pile == pile { found.unmatched() } else { 0 }
+}
 
 fn waiting_in(transfer: Transfer) -> Int {
   if inside(transfer.terms) is some(terms) and terms.status is :waiting { terms.units } else { 0 }

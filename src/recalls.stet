@@ -3,6 +3,7 @@
 import server/backend { User }
 import ../share/counts { Counts }
 import ./access { Viewer }
+import ./findings { Finding }
 import ./handovers { Handover }
 import ./history { Line }
 import ./notices { Notice }
@@ -33,6 +34,7 @@ pub data Details {
   summary: Summary,
   accounts: List<Account>,
   handovers: List<Handover>,
+  findings: List<Finding>,
   history: List<Line>,
 }
 
@@ -43,6 +45,7 @@ export query one(user: User, db: State, recall_id: Text) -> Details {
     summary: summary(db, viewer, recall_id, recall),
     accounts: accounts(db, viewer, recall_id),
     handovers: handovers.of_recall(db, viewer, recall_id, recall),
+    findings: findings.of_recall(db, viewer, recall_id),
     history: history.lines(db, viewer, recall_id),
   }
 }

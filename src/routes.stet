@@ -4,6 +4,7 @@ import server/http
 import ./account
 import ./account_mail
 import ./closing
+import ./finds
 import ./handovers
 import ./notices
 import ./people
@@ -26,6 +27,7 @@ pub fn config() -> http.Config {
 pub fn add(edit router: backend.Router) {
   account.add_routes(edit router)
   closing.add_routes(edit router)
+  finds.add_routes(edit router)
   handovers.add_routes(edit router)
   notices.add_routes(edit router)
   people.add_routes(edit router)

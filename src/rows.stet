@@ -3,7 +3,7 @@ import time
 import server/private_rows { Private }
 import server/store
 import ../share/typed_text { is_filled, name_key }
-import ./tally { Move, Tally, Units, UnitsOrZero }
+import ./tally { Move, Pile, Tally, Units, UnitsOrZero }
 
 pub type UserName = Text where is_filled(it, 100), "Enter a name of up to 100 characters."
 pub type Note = Text where it.char_count() <= 300, "Keep the note to 300 characters."
@@ -81,6 +81,32 @@ pub data TransferIndexes { recall: store.Index<Text> }
 
 pub TransferIndexes is store.Indexes<Text, Transfer> {
   fn add_keys(edit self, _id: Text, transfer: Transfer) { @recall.add(transfer.recall_id) }
+}
+
+// ## Finds
+
+// What's unmatched isn't saved. It's whatever is in none of the last three figures, so a found unit
+// can't be in two states, or in none.
+pub data Found {
+  units: Units,
+  pile: Pile,
+  note: Note,
+  at: Moment,
+  author_id: Text,
+  borrowed: Size = 0,  // matched to the wards that agreed to them
+  issued: Size = 0,    // matched as issued to the finder
+  withdrawn: Size = 0,
+} where borrowed + issued + withdrawn <= units
+
+pub fn Found.unmatched(self) -> Int { @units - @borrowed - @issued - @withdrawn }
+
+// Units that a ward has beyond its own count. `ward_id` is the finder.
+pub data Find { recall_id: Text, ward_id: Text, found: Private<Found> }
+
+pub data FindIndexes { recall: store.Index<Text> }
+
+pub FindIndexes is store.Indexes<Text, Find> {
+  fn add_keys(edit self, _id: Text, find: Find) { @recall.add(find.recall_id) }
 }
 
 // ## History

@@ -4,7 +4,7 @@ import server/private_rows { Private }
 import server/saved_state { Tx }
 import ../share/typed_text { name_key }
 import ./roles
-import ./rows { Entry, Holding, Terms, Transfer, batch_key }
+import ./rows { Entry, Find, Found, Holding, Terms, Transfer, batch_key }
 import ./state { State }
 import ./tally { Tally }
 
@@ -61,6 +61,33 @@ fn only_settles(was: Transfer, now: Transfer) -> Bool {
     and inside(was.terms) == Terms { ..terms, status: :waiting }
 }
 
+pub fn finds_are_own(before: State, after: State, tx: Tx) -> Bool {
+  after.finds.all_changes(before.finds, (_, old_row, new_row) => {
+    find = new_row else return false
+    now = inside(find.found) else return false
+    is_finder = works_on(before, tx, find.ward_id)
+    earlier = old_row
+      else return is_finder and find.found.owner == find.ward_id and now.unmatched() == now.units
+    was = inside(earlier.found) else return false
+    only_settles_more(earlier, find)
+      and (now.withdrawn == was.withdrawn or (is_finder and now.unmatched() == 0))
+      and (now.issued == was.issued or roles.runs_storeroom(tx.role))
+  })
+}
+
+// Whether what was found is as it was, and no unit that was matched or withdrawn has come back.
+fn only_settles_more(earlier: Find, find: Find) -> Bool {
+  was = inside(earlier.found) else return false
+  now = inside(find.found) else return false
+  (earlier.recall_id, earlier.ward_id, earlier.found.owner)
+      == (find.recall_id, find.ward_id, find.found.owner)
+    and (was.units, was.pile, was.note, was.at, was.author_id)
+      == (now.units, now.pile, now.note, now.at, now.author_id)
+    and now.borrowed >= was.borrowed
+    and now.issued >= was.issued
+    and now.withdrawn >= was.withdrawn
+}
+
 fn works_on(db: State, tx: Tx, ward_id: Str) -> Bool { db.postings.get(tx.user_id) == ward_id }
 
 // ## Who is on a ward
@@ -107,6 +134,9 @@ pub fn only_open_recalls_change(before: State, after: State) -> Bool {
     and after.transfers.all_changes(before.transfers, (_, _, new_row) => {
       new_row is some(transfer) and is_open(after, transfer.recall_id)
     })
+    and after.finds.all_changes(before.finds, (_, _, new_row) => {
+      new_row is some(find) and is_open(after, find.recall_id)
+    })
 }
 
 pub fn is_open(db: State, recall_id: Str) -> Bool {
@@ -128,7 +158,7 @@ pub fn changes_are_recorded(before: State, after: State) -> Bool {
 }
 
 // What a ward reported about one batch never comes to stand for another. This goes by the history,
-// which still has a report that was taken back, or a transfer that was withdrawn.
+// which still has a report that was taken back, or a transfer or a find that was withdrawn.
 pub fn reported_batches_are_kept(before: State, after: State) -> Bool {
   after.recalls.all_changes(before.recalls, (id, old_row, new_row) => {
     was = old_row else return true
@@ -190,6 +220,16 @@ pub fn tally_in(row: Holding?) -> Tally {
 }
 
 // ## For proofs
+
+// The find that has this id, if it's this ward's, in this recall.
+pub spec fn found_by(db: State, recall_id: Str, ward_id: Str, id: Str) -> Found? {
+  find = try db.finds.row(id)
+  if (find.recall_id, find.ward_id, find.found.owner) != (recall_id, ward_id, ward_id) {
+    return none
+  }
+
+  inside(find.found)
+}
 
 // Whether the holdings differ only in what this recall issued, with a line of history for each.
 pub spec fn only_issues(before: State, after: State, recall_id: Str) -> Bool {

@@ -8,8 +8,8 @@ import ./audit
 import ./invariants
 import ./roles { Role }
 import ./rows {
-  Entry, Holding, PostingIndexes, Recall, RecallIndexes, Transfer, TransferIndexes, UserName, Ward,
-  WardIndexes,
+  Entry, Find, FindIndexes, Holding, PostingIndexes, Recall, RecallIndexes, Transfer,
+  TransferIndexes, UserName, Ward, WardIndexes,
 }
 import ./rules
 
@@ -24,6 +24,7 @@ pub type State {
   pub holdings: store.Table<(Text, Text), Holding> = store.Table(),  // by recall and ward
   pub history: store.Table<(Text, Text, Int), Private<Entry>> = store.Table(),  // and then by line
   pub transfers: store.Table<Text, Transfer, store.InMemory, TransferIndexes> = store.Table(),
+  pub finds: store.Table<Text, Find, store.InMemory, FindIndexes> = store.Table(),
 }
 
 pub State is store.Tables
@@ -57,6 +58,7 @@ pub State is saved_state.Stored {
       holdings: _,
       transfers: _,
       history: _,
+      finds: _,
     } = after
 
     tx.guard_rule(
@@ -94,11 +96,17 @@ pub State is saved_state.Stored {
     )
     proved require kept_consent
 
+    kept_finds = tx.keeps_rule(
+      "only its finder records or withdraws a find, and no found unit is matched twice",
+      rules.finds_are_own(before, after, tx),
+    )
+    proved require kept_finds
+
     tx.guard_rule("a batch isn't given a second recall", rules.batches_are_new(before, after))
     tx.guard_rule("a ward isn't given another's name", rules.ward_names_are_new(before, after))
 
     kept_closed = tx.keeps_rule(
-      "a closed recall's counts and transfers don't change",
+      "a closed recall's counts, transfers and finds don't change",
       rules.only_open_recalls_change(before, after),
     )
     proved require kept_closed
@@ -153,6 +161,12 @@ pub State is saved_state.Stored {
       invariants.tallies_follow_transfers(before, after),
     )
     proved require kept_transfers
+
+    kept_unmatched = checks.keeps_rule(
+      "a ward's unmatched units are what's left of its finds",
+      invariants.tallies_follow_finds(before, after),
+    )
+    proved require kept_unmatched
 
     kept_filing = checks.keeps_rule(
       "a ward's counts are kept under its own id",

@@ -1,7 +1,7 @@
 // These tests break each rule in `State.rules` on purpose. The mutations never do, so nothing else
 // would notice if a rule were weakened or removed.
 import ./ledger
-import ./rows { Answer, Event, Movement, Status, Terms }
+import ./rows { Answer, Event, Found, Movement, Status, Terms }
 import ./tally { Move, Pile, Tally, Units, all_moves }
 
 // Sam is the storekeeper, Olga works on Oak, and Adam on Ash.
@@ -11,7 +11,8 @@ fn tx_for(user_id: Str) -> saved_state.Tx {
 }
 
 // Oak was issued ten gloves, has set two aside, and has passed three to Ash, which hasn't answered.
-// The recall of masks is closed.
+// Ash has found four set aside, and one of those has been matched as issued. The recall of masks is
+// closed.
 fn sample() -> State {
   var db = State {}
   db.wards.put("oak", Ward { name: "Oak" })
@@ -25,7 +26,23 @@ fn sample() -> State {
   post(edit db, "olga", "oak", :set_aside, 2)
   post(edit db, "olga", "oak", :offered, 3)
   db.transfers.put("loan", loan(3, :waiting))
+  post(edit db, "adam", "ash", :found(:set_aside), 4)
+  post(edit db, "sam", "ash", :matched_as_issued(:set_aside), 1)
+  save_find(edit db, "find", stray)
   db
+}
+
+const stray = Found {
+  units: 4,
+  pile: :set_aside,
+  note: "",
+  at: Moment.epoch(),
+  author_id: "adam",
+  issued: 1,
+}
+
+fn save_find(edit db: State, id: Str, found: Found, recall_id: Str = "gloves") {
+  db.finds.put(id, Find { recall_id, ward_id: "ash", found: Private("ash", found) })
 }
 
 fn recall_of(product: Str) -> Recall { Recall { product, batch: "1", opened_at: Moment.epoch() } }
@@ -153,6 +170,58 @@ test "passed units stay with the sender until the receiver agrees" {
   expect broken_by_move("olga", :offered).contains("stay with the sender")
 }
 
+const not_its_find =
+  "only its finder records or withdraws a find, and no found unit is matched twice"
+
+test "only its finder withdraws a find, and then all that's unmatched" {
+  units = each(2, 3)
+  broken = broken_by("adam", db => {
+    post(edit db, "adam", "ash", :find_withdrawn(:set_aside), units)
+    save_find(edit db, "find", Found { ..stray, withdrawn: units })
+  })
+
+  expect broken == if units == 3 { "" } else { not_its_find }
+  withdrawn = Found { ..stray, withdrawn: 3 }
+  expect broken_by(each("olga", "sam"), db => save_find(edit db, "find", withdrawn)) == not_its_find
+}
+
+test "only a storekeeper matches found units as issued, and only as the find says" {
+  pile = each(Pile.all)
+  var before = sample(), tx = tx_for("sam")
+  post(edit before, "adam", "ash", :found(:used), 2)
+  var after = copy before
+  post(edit after, "sam", "ash", :matched_as_issued(pile), 2)
+  save_find(edit after, "find", Found { ..stray, issued: 3 })
+  saved_state.run_rules(before, after, edit tx)
+  expect tx.broken_rule?.text() == if pile is :set_aside { none } else { not_what_is_left }
+  expect broken_by("adam", db => save_find(edit db, "find", Found { ..stray, issued: 3 }))
+    == not_its_find
+}
+
+test "a find isn't made up, altered or removed, and a matched unit isn't unmatched again" {
+  new_find = Found { ..stray, issued: 0 }
+  expect broken_by(each("olga", "sam"), db => save_find(edit db, "more", new_find)) == not_its_find
+  expect broken_by("adam", db => save_find(edit db, "more", stray)) == not_its_find
+  expect broken_by("adam", db => db.finds.remove("find")) == not_its_find
+  for altered in [new_find, Found { ..stray, units: 5 }, Found { ..stray, pile: :used }] {
+    expect broken_by(each("adam", "sam"), db => save_find(edit db, "find", altered)) == not_its_find
+  }
+}
+
+const not_what_is_left = "a ward's unmatched units are what's left of its finds"
+
+test "a ward's unmatched units are what's left of its finds" {
+  expect broken_by_move("olga", :found(each(Pile.all))) == not_what_is_left
+  expect broken_by("adam", db => save_find(edit db, "more", Found { ..stray, issued: 0 }))
+    == not_what_is_left
+}
+
+test "a closed recall's finds don't change" {
+  broken =
+    broken_by("adam", db => save_find(edit db, "more", Found { ..stray, issued: 0 }, "masks"))
+  expect broken.contains("a closed recall")
+}
+
 test "a batch isn't given a second recall, by opening one or by editing one" {
   broken = broken_by("sam", db => db.recalls.put(each("more", "masks"), recall_of("glo ves")))
   expect broken == "a batch isn't given a second recall"
@@ -232,6 +301,7 @@ test "a change of product or batch is in the history of each ward that has count
   owner = each("oak", "ash", rows.storeroom)
   broken = broken_by("sam", db => {
     db.recalls.put("gloves", corrected)
+    ledger.record(edit db, tx_for("sam"), "gloves", "ash", :amended, "")
     ledger.record(edit db, tx_for("sam"), "gloves", owner, :amended, "")
   })
 
