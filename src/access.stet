@@ -4,7 +4,7 @@ import calls
 import server/backend { Staff, User }
 import server/private_rows { Private }
 import ./roles
-import ./rows { Entry, Found, Terms, Transfer }
+import ./rows { Asking, Entry, Found, Question, Terms, Transfer }
 import ./rules
 import ./state { State }
 import ./tally { Tally }
@@ -173,4 +173,57 @@ pub fn find_of(db: State, asker: Viewer, recall_id: Str, ward_id: Str, id: Str) 
   }
 
   fail calls.not_found("There's no such find.")
+}
+
+// Returns none unless the viewer's ward is the finder, or is the one that was asked.
+pub fn visible_asking(asker: Viewer, stored: Question) -> read Asking? {
+  from stored
+
+  claim (result is not none)
+    == (asker.ward_id is none
+      or asker.ward_id == stored.finder_id
+      or asker.ward_id == stored.asked_id)
+
+  if asker.ward_id is some(own) and own != stored.finder_id and own != stored.asked_id {
+    return none
+  }
+
+  stored.asking.read(private_rows.read_as(stored.asking.owner))
+}
+
+// The ids of a recall's questions that the viewer may see, with the oldest first.
+pub fn question_ids(db: State, asker: Viewer, recall_id: Str) -> List<Text> {
+  claim result.strictly_sorted((a, b) => a < b)
+  claim every id: Text {
+    result.has(id)
+      == (db.questions.row(id) is some(it)
+        and it.recall_id == recall_id
+        and (asker.own_ward() is none
+          or asker.own_ward() == it.finder_id
+          or asker.own_ward() == it.asked_id))
+  }
+
+  ids = db.questions.all_with_key(it => it.recall, recall_id).keys()
+  ids.filter(id => db.questions.get(id) is some(it) and visible_asking(asker, it) is not none)
+}
+
+// A question that was put to the viewer's ward in this recall. Any other is refused as if there
+// were no such question.
+pub fn question_to(db: State, asker: Viewer, recall_id: Str, id: Str) -> (Question, Asking) {
+  claim succeeds
+    == (db.questions.row(id) is some(it)
+      and it.recall_id == recall_id
+      and asker.own_ward() == it.asked_id)
+  claim if succeeds {
+    identical(db.questions.row(id), some(result.0)) and rules.inside(result.0.asking) == result.1
+  }
+
+  if db.questions.get(id) is some(stored)
+      and stored.recall_id == recall_id
+      and asker.ward_id == stored.asked_id
+      and visible_asking(asker, stored) is some(asking) {
+    return (copy stored, copy asking)
+  }
+
+  fail calls.not_found("There's no such question.")
 }

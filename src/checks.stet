@@ -63,6 +63,8 @@ fn why_not(current: Tally, move: Move, limit: Int) -> Text {
     :issue_taken_back => "{only} left to take off. The ward has to correct its own reports first."
     _ if current.offered > 0 =>
       "{only} left to report. The rest are waiting for another ward's answer."
+    :lent =>
+      "{only} left to report. If you've reported these as something else, take that back first."
     else => "{only} left to report. If you have more, record them as a find."
   }
 }

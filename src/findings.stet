@@ -1,6 +1,9 @@
-// Finds, as they're shown to their finder and to the storeroom.
+// Finds, as they're shown to their finder and to the storeroom, and the questions about them.
+import server/backend { User }
 import ./access { Viewer }
 import ./account
+import ./handovers { Outcome }
+import ./rows { Recall }
 import ./state { State }
 import ./tally { Pile }
 import ./wards { Ward }
@@ -43,5 +46,53 @@ fn finding(db: State, viewer: Viewer, id: Str) -> Finding {
     borrowed: found.borrowed,
     issued: found.issued,
     withdrawn: found.withdrawn,
+  }
+}
+
+// The asked ward gets no `find_id`, which would tie its questions to one another.
+pub data Inquiry {
+  key id: Text,
+  recall_id: Text,
+  product: Text,
+  batch: Text,
+  find_id: Text?,
+  finder: Ward,
+  asked: Ward,
+  units: Int,
+  note: Text,
+  outcome: Outcome,
+}
+
+// The questions that the user's ward has yet to answer, in every open recall.
+export query to_answer(user: User, db: State) -> List<Inquiry> {
+  viewer = access.find_viewer(db, user) else return []
+  own_ward = viewer.own_ward() else return []
+  open = db.recalls.all_by(it => it.open).to_list()
+  waiting_for(own_ward, open.map(((id, recall)) => inquiries(db, viewer, id, recall)))
+}
+
+fn waiting_for(ward_id: Str, by_recall: [List<Inquiry>]) -> List<Inquiry> {
+  by_recall.flat_map(all => all.filter(it => it.asked.id == ward_id and it.outcome is :waiting))
+}
+
+// Gives the oldest first.
+pub fn inquiries(db: State, viewer: Viewer, recall_id: Str, recall: Recall) -> List<Inquiry> {
+  access.question_ids(db, viewer, recall_id).map(id => inquiry(db, viewer, recall, id))
+}
+
+fn inquiry(db: State, viewer: Viewer, recall: Recall, id: Str) -> Inquiry {
+  question = db.questions.get(id) else panic("it was listed")
+  asking = access.visible_asking(viewer, question) else panic("it was listed for this viewer")
+  Inquiry {
+    id,
+    recall_id: question.recall_id,
+    product: recall.product,
+    batch: recall.batch,
+    find_id: if viewer.own_ward() == question.asked_id { none } else { question.find_id },
+    finder: wards.named_by_row(db, question.finder_id),
+    asked: wards.named_by_row(db, question.asked_id),
+    units: asking.units,
+    note: asking.note,
+    outcome: handovers.outcome_of(db, asking.status),
   }
 }

@@ -30,7 +30,7 @@ test "only a ward's own staff record or withdraw its finds" {
     site = hospital()
     id = site.find(site.elm, :used, 2)
     for person in [copy site.keeper, copy site.oak.nurse] {
-      expect person.send(Server.finds.record(site.search(site.elm), :used, 1)) fails e
+      expect person.send(Server.finds.record(site.search(site.elm), :used, 1, none)) fails e
         and e.kind is :forbidden
       expect person.send(Server.finds.withdraw(site.seen(site.elm), id, "No")) fails e
         and e.kind is :forbidden
@@ -41,12 +41,22 @@ test "only a ward's own staff record or withdraw its finds" {
   })
 }
 
+test "the lender has to be another ward that exists" {
+  play(() => {
+    site = hospital()
+    lender_id: Text = each(copy site.elm.id, "nowhere", "")
+    expect site.elm.nurse.send(
+      Server.finds.record(site.search(site.elm), :used, 1, lender_id)
+    ) fails e and e.message == "Choose the ward that lent them."
+  })
+}
+
 test "a find isn't saved from a screen that shows another product or batch" {
   corrected =
     each(Notice { product: "Gloves", batch: "G-7" }, Notice { product: "Masks", batch: "G-1" })
   play(() => {
     site = hospital()
-    recording = Server.finds.record(site.search(site.elm), :set_aside, 3)
+    recording = Server.finds.record(site.search(site.elm), :set_aside, 3, none)
     site.amend(corrected)
     expect site.elm.nurse.send(recording) fails e and e.code == "changed_elsewhere"
   })

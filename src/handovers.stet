@@ -59,7 +59,7 @@ fn handover(db: State, viewer: Viewer, recall: Recall, id: Str) -> Handover {
   }
 }
 
-fn outcome_of(db: State, status: Status) -> Outcome {
+pub fn outcome_of(db: State, status: Status) -> Outcome {
   match status {
     :waiting => :waiting
     :withdrawn => :withdrawn

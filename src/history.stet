@@ -7,7 +7,7 @@ import ./state { State }
 import ./wards
 
 // `ward_id` is none for an event of the recall as a whole. `other_ward` is the name of the other
-// party to a transfer. Two people may share a name, but no two accounts share an address.
+// party to a loan. Two people may share a name, but no two accounts share an address.
 pub data Line {
   at: Moment,
   author: Text,
@@ -37,6 +37,11 @@ fn newest_first(found: [Line]) -> List<Line> {
 }
 
 fn other_ward(db: State, event: Event) -> Text {
-  :moved(movement) = event else return ""
-  wards.named_by_row(db, movement.other_ward_id else return "").details.name
+  id = match event {
+    :moved(movement) => movement.other_ward_id else return ""
+    :disowned(mention) => mention.other_ward_id
+    else => return ""
+  }
+
+  wards.named_by_row(db, id).details.name
 }

@@ -9,9 +9,11 @@ import ./notices { Issue, Notice }
 import ./people { invited }
 import ./recalls { Standing, Summary }
 import ./reports
+import ./rows { Note }
 import ./tally { Pile }
 import ./transfers
 import ./wards { add_ward }
+import ./questions
 
 // A ward's id, and someone who works there.
 pub data TestWard { id: Text, nurse: TestClient }
@@ -68,8 +70,25 @@ pub fn Hospital.search(self, ward: TestWard) -> Seen<Search> {
 }
 
 // Returns the find's id.
-pub fn Hospital.find(self, finder: TestWard, pile: Pile, units: Int) -> Text {
-  finder.nurse.send(Server.finds.record(@search(finder), pile, units))
+pub fn Hospital.find(
+  self,
+  finder: TestWard,
+  pile: Pile,
+  units: Int,
+  lender: TestWard? = none,
+  note: Note = "",
+) -> Text {
+  finder.nurse.send(Server.finds.record(@search(finder), pile, units, lender?.id, note))
+}
+
+// The id of the newest question that was put to this ward.
+pub fn Hospital.question_to(self, ward: TestWard) -> Text {
+  inquiries = ward.nurse.send(Server.recalls.one(@gloves)).inquiries
+  inquiries.last_where(it => it.asked.id == ward.id)?.id else panic("it hasn't been asked")
+}
+
+pub fn Hospital.answer(self, ward: TestWard, units: Int, reason: Note = "") {
+  ward.nurse.send(Server.questions.answer(@seen(ward), @question_to(ward), units, reason))
 }
 
 pub fn report_by_form(tab: BrowserTab, fate: Str, units: Int) {

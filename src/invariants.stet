@@ -1,5 +1,5 @@
 // The tests behind `State.invariants`, which say how the rows agree with one another.
-import ./rows { Find, Holding, Transfer }
+import ./rows { Find, Holding, Question, Transfer }
 import ./rules { inside, tally_in }
 import ./state { State }
 import ./tally { Pile }
@@ -68,6 +68,49 @@ fn unmatched_match(before: State, after: State, pile: Pile) -> Bool {
   )
 }
 
+// What a ward has lent or borrowed, and what a find has had matched to lenders, is exactly what the
+// answers add up to.
+pub fn answers_are_followed(before: State, after: State) -> Bool {
+  lenders_match = after.questions.totals_match(
+    before.questions,
+    key: question => (copy question.recall_id, copy question.asked_id),
+    amount: question => agreed_in(question),
+    totals: after.holdings,
+    totals_before: before.holdings,
+    total: holding => lent_in(holding),
+  )
+  finders_match = after.questions.totals_match(
+    before.questions,
+    key: question => (copy question.recall_id, copy question.finder_id),
+    amount: question => agreed_in(question),
+    totals: after.holdings,
+    totals_before: before.holdings,
+    total: holding => borrowed_in(holding),
+  )
+  finds_match = after.questions.totals_match(
+    before.questions,
+    key: question => copy question.find_id,
+    amount: question => agreed_in(question),
+    totals: after.finds,
+    totals_before: before.finds,
+    total: find => matched_in(find),
+  )
+
+  lenders_match and finders_match and finds_match
+}
+
+// So no ward is left with a question about units that have since been matched or withdrawn.
+pub fn questions_follow_finds(before: State, after: State) -> Bool {
+  after.questions.totals_match(
+    before.questions,
+    key: question => copy question.find_id,
+    amount: question => unanswered_in(question),
+    totals: after.finds,
+    totals_before: before.finds,
+    total: find => in_question(find),
+  )
+}
+
 pub fn holdings_are_filed(before: State, after: State) -> Bool {
   after.holdings.all_changes(before.holdings, ((recall_id, ward_id), _, new_row) => {
     new_row is some(holding) and holding.recall_id == recall_id and holding.tally.owner == ward_id
@@ -85,6 +128,9 @@ fn surplus_in(holding: Holding) -> Int {
 fn offered_in(holding: Holding) -> Int { (inside(holding.tally) else return 0).offered }
 fn passed_in(holding: Holding) -> Int { (inside(holding.tally) else return 0).passed }
 fn received_in(holding: Holding) -> Int { (inside(holding.tally) else return 0).received }
+fn lent_in(holding: Holding) -> Int { (inside(holding.tally) else return 0).lent }
+fn borrowed_in(holding: Holding) -> Int { (inside(holding.tally) else return 0).borrowed }
+fn matched_in(find: Find) -> Int { (inside(find.found) else return 0).borrowed }
 
 fn unmatched_in(holding: Holding, pile: Pile) -> Int {
   (inside(holding.tally) else return 0).unmatched(pile)
@@ -92,6 +138,22 @@ fn unmatched_in(holding: Holding, pile: Pile) -> Int {
 
 fn left_in(find: Find, pile: Pile) -> Int {
   if inside(find.found) is some(found) and found.pile == pile { found.unmatched() } else { 0 }
+}
+
+fn in_question(find: Find) -> Int {
+  if inside(find.found) is some(found) and found.question_id is not none {
+    found.unmatched()
+  } else {
+    0
+  }
+}
+
+fn unanswered_in(question: Question) -> Int {
+  if inside(question.asking) is some(it) and it.status is :waiting { it.units } else { 0 }
+}
+
+fn agreed_in(question: Question) -> Int {
+  if inside(question.asking)?.status is some(:answered(answer)) { answer.accepted } else { 0 }
 }
 
 fn waiting_in(transfer: Transfer) -> Int {

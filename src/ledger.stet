@@ -2,10 +2,10 @@
 import server/private_rows { Private }
 import server/saved_state { Tx }
 import ./audit
-import ./rows { Entry, Event, Holding, Movement, Note }
+import ./rows { Entry, Event, Find, Found, Holding, Mention, Movement, Note, Question }
 import ./rules
 import ./state { State }
-import ./tally { Tally, Units }
+import ./tally { Tally, Units, UnitsOrZero }
 
 // Changes a ward's tally. It reads that whoever is asking, since acknowledging a transfer changes
 // the sender's, and so it returns nothing and refuses nothing. Check first that the move is
@@ -50,6 +50,45 @@ pub fn post_issues(edit db: State, tx: Tx, recall_id: Str, issues: [(Text, Units
 
     post(edit db, tx, recall_id, ward_id, Movement { move: :issued, units }, "")
   }
+}
+
+// The finder's side of a lender's answer. Like `post`, it reads rows that the lender may not see,
+// so it returns nothing and refuses nothing.
+pub fn post_answer(
+  edit db: State,
+  tx: Tx,
+  question: Question,
+  asked: Units,
+  agreed: UnitsOrZero,
+  reason: Note,
+) {
+  Question { recall_id, find_id, finder_id, asked_id, .. } = question
+  find = db.finds.get(find_id) else panic("a find is never removed")
+  found = find.found.read(private_rows.read_as(finder_id)) else panic("it's the finder's")
+  if (find.recall_id, find.ward_id) != (recall_id, finder_id)
+      or found.question_id is none
+      or found.unmatched() != asked {
+    panic("a waiting question is about all of its find's unmatched units")
+  }
+
+  if Units.of(agreed) is some(units) {
+    movement = Movement { move: :borrowed(found.pile), units, other_ward_id: asked_id }
+    post(edit db, tx, recall_id, finder_id, movement, "")
+  }
+
+  if Units.of(asked - agreed) is some(units) {
+    record(
+      edit db,
+      tx,
+      recall_id,
+      finder_id,
+      :disowned(Mention { units, other_ward_id: asked_id }),
+      reason,
+    )
+  }
+
+  matched = Found { ..found, borrowed: found.borrowed + agreed, question_id: none }
+  db.finds.put(find_id, Find { recall_id, ward_id: finder_id, found: Private(finder_id, matched) })
 }
 
 pub fn record(edit db: State, tx: Tx, recall_id: Str, owner: Str, event: Event, note: Note) {

@@ -25,7 +25,9 @@ import ./state { database }
 claim never uses private_rows.read_as except [
   access.visible,
   access.visible_terms,
+  access.visible_asking,
   ledger.post,
+  ledger.post_answer,
   state.State.rules,
   state.State.invariants,
 ]

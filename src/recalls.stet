@@ -3,7 +3,7 @@
 import server/backend { User }
 import ../share/counts { Counts }
 import ./access { Viewer }
-import ./findings { Finding }
+import ./findings { Finding, Inquiry }
 import ./handovers { Handover }
 import ./history { Line }
 import ./notices { Notice }
@@ -35,6 +35,7 @@ pub data Details {
   accounts: List<Account>,
   handovers: List<Handover>,
   findings: List<Finding>,
+  inquiries: List<Inquiry>,
   history: List<Line>,
 }
 
@@ -46,6 +47,7 @@ export query one(user: User, db: State, recall_id: Text) -> Details {
     accounts: accounts(db, viewer, recall_id),
     handovers: handovers.of_recall(db, viewer, recall_id, recall),
     findings: findings.of_recall(db, viewer, recall_id),
+    inquiries: findings.inquiries(db, viewer, recall_id, recall),
     history: history.lines(db, viewer, recall_id),
   }
 }

@@ -4,10 +4,12 @@ import server/http
 import ./account
 import ./account_mail
 import ./closing
+import ./findings
 import ./finds
 import ./handovers
 import ./notices
 import ./people
+import ./questions
 import ./recalls
 import ./reports
 import ./reset
@@ -27,10 +29,12 @@ pub fn config() -> http.Config {
 pub fn add(edit router: backend.Router) {
   account.add_routes(edit router)
   closing.add_routes(edit router)
+  findings.add_routes(edit router)
   finds.add_routes(edit router)
   handovers.add_routes(edit router)
   notices.add_routes(edit router)
   people.add_routes(edit router)
+  questions.add_routes(edit router)
   recalls.add_routes(edit router)
   reports.add_routes(edit router)
   reset.add_routes(edit router)

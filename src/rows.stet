@@ -85,8 +85,8 @@ pub TransferIndexes is store.Indexes<Text, Transfer> {
 
 // ## Finds
 
-// What's unmatched isn't saved. It's whatever is in none of the last three figures, so a found unit
-// can't be in two states, or in none.
+// What's unmatched isn't saved. It's whatever is in none of the other three figures, so a found
+// unit can't be in two states, or in none.
 pub data Found {
   units: Units,
   pile: Pile,
@@ -96,6 +96,7 @@ pub data Found {
   borrowed: Size = 0,  // matched to the wards that agreed to them
   issued: Size = 0,    // matched as issued to the finder
   withdrawn: Size = 0,
+  question_id: Text? = none,  // the one that's waiting, which is about all that's unmatched
 } where borrowed + issued + withdrawn <= units
 
 pub fn Found.unmatched(self) -> Int { @units - @borrowed - @issued - @withdrawn }
@@ -109,10 +110,33 @@ pub FindIndexes is store.Indexes<Text, Find> {
   fn add_keys(edit self, _id: Text, find: Find) { @recall.add(find.recall_id) }
 }
 
+// All that an asked ward may know of a find, so it has its own copy of the note. A question is
+// `withdrawn` if it ends in any way but an answer.
+pub data Asking { units: Units, note: Note, status: Status } where accepted_units(status) <= units
+
+// The finder owns what's asked, and access.stet lets the asked ward read it too.
+pub data Question {
+  recall_id: Text,
+  find_id: Text,
+  finder_id: Text,
+  asked_id: Text,
+  asking: Private<Asking>,
+} where finder_id != asked_id
+
+pub data QuestionIndexes { recall: store.Index<Text> }
+
+pub QuestionIndexes is store.Indexes<Text, Question> {
+  fn add_keys(edit self, _id: Text, question: Question) { @recall.add(question.recall_id) }
+}
+
 // ## History
 
 pub data Movement { move: Move, units: Units, other_ward_id: Text? = none }
-pub type Event = moved(Movement) | opened | amended | closed | reopened
+
+// Found units that another ward says aren't its own. No count changes.
+pub data Mention { units: Units, other_ward_id: Text }
+
+pub type Event = moved(Movement) | opened | amended | closed | reopened | disowned(Mention)
 pub data Entry { at: Moment, author_id: Text, event: Event, note: Note }
 
 // This takes the place of a ward's id for the events of a recall as a whole.

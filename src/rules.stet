@@ -4,7 +4,7 @@ import server/private_rows { Private }
 import server/saved_state { Tx }
 import ../share/typed_text { name_key }
 import ./roles
-import ./rows { Entry, Find, Found, Holding, Terms, Transfer, batch_key }
+import ./rows { Asking, Entry, Find, Found, Holding, Question, Terms, Transfer, batch_key }
 import ./state { State }
 import ./tally { Tally }
 
@@ -88,6 +88,37 @@ fn only_settles_more(earlier: Find, find: Find) -> Bool {
     and now.withdrawn >= was.withdrawn
 }
 
+pub fn questions_have_consent(before: State, after: State, tx: Tx) -> Bool {
+  after.questions.all_changes(before.questions, (_, old_row, new_row) => {
+    question = new_row else return false
+    status = inside(question.asking)?.status else return false
+    is_in_order = match old_row {
+      none => status is :waiting and is_about_its_find(after, question)
+      some(earlier) => only_ends(earlier, question)
+    }
+
+    is_in_order
+      and if status is :answered(_) {
+        works_on(before, tx, question.asked_id)
+      } else {
+        roles.runs_storeroom(tx.role) or works_on(before, tx, question.finder_id)
+      }
+  })
+}
+
+fn is_about_its_find(db: State, question: Question) -> Bool {
+  db.finds.get(question.find_id) is some(find)
+    and (find.recall_id, find.ward_id) == (question.recall_id, question.finder_id)
+}
+
+// Whether `was` is waiting, and `now` differs from it in nothing but its status.
+fn only_ends(was: Question, now: Question) -> Bool {
+  asking = inside(now.asking) else return false
+  (was.recall_id, was.find_id, was.finder_id, was.asked_id)
+      == (now.recall_id, now.find_id, now.finder_id, now.asked_id)
+    and inside(was.asking) == Asking { ..asking, status: :waiting }
+}
+
 fn works_on(db: State, tx: Tx, ward_id: Str) -> Bool { db.postings.get(tx.user_id) == ward_id }
 
 // ## Who is on a ward
@@ -136,6 +167,9 @@ pub fn only_open_recalls_change(before: State, after: State) -> Bool {
     })
     and after.finds.all_changes(before.finds, (_, _, new_row) => {
       new_row is some(find) and is_open(after, find.recall_id)
+    })
+    and after.questions.all_changes(before.questions, (_, _, new_row) => {
+      new_row is some(question) and is_open(after, question.recall_id)
     })
 }
 

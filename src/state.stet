@@ -8,8 +8,8 @@ import ./audit
 import ./invariants
 import ./roles { Role }
 import ./rows {
-  Entry, Find, FindIndexes, Holding, PostingIndexes, Recall, RecallIndexes, Transfer,
-  TransferIndexes, UserName, Ward, WardIndexes,
+  Entry, Find, FindIndexes, Holding, PostingIndexes, Question, QuestionIndexes, Recall,
+  RecallIndexes, Transfer, TransferIndexes, UserName, Ward, WardIndexes,
 }
 import ./rules
 
@@ -25,6 +25,7 @@ pub type State {
   pub history: store.Table<(Text, Text, Int), Private<Entry>> = store.Table(),  // and then by line
   pub transfers: store.Table<Text, Transfer, store.InMemory, TransferIndexes> = store.Table(),
   pub finds: store.Table<Text, Find, store.InMemory, FindIndexes> = store.Table(),
+  pub questions: store.Table<Text, Question, store.InMemory, QuestionIndexes> = store.Table(),
 }
 
 pub State is store.Tables
@@ -59,6 +60,7 @@ pub State is saved_state.Stored {
       transfers: _,
       history: _,
       finds: _,
+      questions: _,
     } = after
 
     tx.guard_rule(
@@ -101,6 +103,12 @@ pub State is saved_state.Stored {
       rules.finds_are_own(before, after, tx),
     )
     proved require kept_finds
+
+    kept_questions = tx.keeps_rule(
+      "only the finder or a storekeeper asks about a find, and only the asked ward answers",
+      rules.questions_have_consent(before, after, tx),
+    )
+    proved require kept_questions
 
     tx.guard_rule("a batch isn't given a second recall", rules.batches_are_new(before, after))
     tx.guard_rule("a ward isn't given another's name", rules.ward_names_are_new(before, after))
@@ -167,6 +175,18 @@ pub State is saved_state.Stored {
       invariants.tallies_follow_finds(before, after),
     )
     proved require kept_unmatched
+
+    kept_loans = checks.keeps_rule(
+      "found units only move between wards as the lender has answered",
+      invariants.answers_are_followed(before, after),
+    )
+    proved require kept_loans
+
+    kept_waiting = checks.keeps_rule(
+      "a waiting question is about all of its find's unmatched units",
+      invariants.questions_follow_finds(before, after),
+    )
+    proved require kept_waiting
 
     kept_filing = checks.keeps_rule(
       "a ward's counts are kept under its own id",

@@ -1,7 +1,7 @@
 // These tests break each rule in `State.rules` on purpose. The mutations never do, so nothing else
 // would notice if a rule were weakened or removed.
 import ./ledger
-import ./rows { Answer, Event, Found, Movement, Status, Terms }
+import ./rows { Answer, Asking, Event, Found, Movement, Status, Terms }
 import ./tally { Move, Pile, Tally, Units, all_moves }
 
 // Sam is the storekeeper, Olga works on Oak, and Adam on Ash.
@@ -67,7 +67,10 @@ fn post(edit db: State, user_id: Str, ward_id: Str, move: Move, units: Units) {
 
 // Returns the name of the rule that this edit of the sample breaks, or "" if it's allowed.
 fn broken_by(user_id: Str, make_edit: fn(edit State)) -> Text {
-  before = sample()
+  broken_from(sample(), user_id, make_edit)
+}
+
+fn broken_from(before: State, user_id: Str, make_edit: fn(edit State)) -> Text {
   var after = copy before, tx = tx_for(user_id)
   make_edit(edit after)
   saved_state.run_rules(before, after, edit tx)
@@ -214,6 +217,91 @@ test "a ward's unmatched units are what's left of its finds" {
   expect broken_by_move("olga", :found(each(Pile.all))) == not_what_is_left
   expect broken_by("adam", db => save_find(edit db, "more", Found { ..stray, issued: 0 }))
     == not_what_is_left
+}
+
+const not_its_question =
+  "only the finder or a storekeeper asks about a find, and only the asked ward answers"
+
+fn question(units: Units, status: Status, finder_id: Str = "ash") -> Question {
+  asking = Private(finder_id, Asking { units, note: "", status })
+  Question { recall_id: "gloves", find_id: "find", finder_id, asked_id: "oak", asking }
+}
+
+fn ask_oak(edit db: State, units: Units = 3) {
+  db.questions.put("question", question(units, :waiting))
+  save_find(edit db, "find", Found { ..stray, question_id: "question" })
+}
+
+// As `broken_by`, once Oak has been asked about the three that are left of Ash's find.
+fn broken_once_asked(user_id: Str, make_edit: fn(edit State)) -> Text {
+  var before = sample()
+  ask_oak(edit before)
+  broken_from(before, user_id, make_edit)
+}
+
+// Oak says that `agreed` were its own, and `moved` are matched.
+fn answer(edit db: State, user_id: Str, agreed: Units, moved: Units) {
+  post(edit db, user_id, "oak", :lent, moved)
+  post(edit db, user_id, "ash", :borrowed(:set_aside), moved)
+  save_find(edit db, "find", Found { ..stray, borrowed: moved })
+  db.questions.put("question", question(3, accepting(agreed)))
+}
+
+test "only the finder or a storekeeper asks about a find, or ends a question" {
+  (user_id, broken) = each(("adam", ""), ("sam", ""), ("olga", not_its_question))
+  expect broken_by(user_id, db => ask_oak(edit db)) == broken
+  expect broken_once_asked(user_id, db => {
+    db.questions.put("question", question(3, :withdrawn))
+    save_find(edit db, "find", stray)
+  }) == broken
+}
+
+test "only the asked ward answers" {
+  (user_id, broken) = each(("olga", ""), ("adam", not_its_question), ("sam", not_its_question))
+  expect broken_once_asked(user_id, db => answer(edit db, user_id, 2, 2)) == broken
+}
+
+test "a question isn't made up, enlarged, removed or answered twice" {
+  expect broken_by("olga", db => answer(edit db, "olga", 2, 2)) == not_its_question
+  expect broken_by("sam", db => db.questions.put("more", question(3, :waiting, "elm")))
+    == not_its_question
+  expect broken_once_asked("sam", db => ask_oak(edit db, 4)) == not_its_question
+  expect broken_once_asked("sam", db => db.questions.remove("question")) == not_its_question
+  var answered = sample()
+  answer(edit answered, "olga", 1, 1)
+  expect broken_from(
+    answered,
+    "olga",
+    db => db.questions.put("question", question(3, accepting(2))),
+  ) == not_its_question
+}
+
+test "found units only move between wards as the lender has answered" {
+  broken = "found units only move between wards as the lender has answered"
+  expect broken_once_asked("olga", db => answer(edit db, "olga", 2, each(1, 3))) == broken
+  expect broken_by("adam", db => {
+    post(edit db, "adam", "oak", :lent, 1)
+    post(edit db, "adam", "ash", :borrowed(:set_aside), 1)
+    save_find(edit db, "find", Found { ..stray, borrowed: 1 })
+  }) == broken
+}
+
+test "a waiting question is about all of its find's unmatched units" {
+  broken = "a waiting question is about all of its find's unmatched units"
+  expect broken_by("sam", db => ask_oak(edit db, each(2, 4))) == broken
+  expect broken_once_asked("sam", db => db.questions.put("more", question(3, :waiting))) == broken
+  expect broken_once_asked("sam", db => {
+    post(edit db, "sam", "ash", :matched_as_issued(:set_aside), 1)
+    save_find(edit db, "find", Found { ..stray, issued: 2, question_id: "question" })
+  }) == broken
+}
+
+test "a closed recall's questions don't change" {
+  var before = sample()
+  ask_oak(edit before)
+  before.recalls.put("gloves", Recall { ..recall_of("Gloves"), closed_at: Moment.epoch() })
+  broken = broken_from(before, "sam", db => db.questions.put("question", question(3, :withdrawn)))
+  expect broken.contains("a closed recall")
 }
 
 test "a closed recall's finds don't change" {

@@ -10,7 +10,7 @@ import ./mail_settings { Mailer }
 import ./rows { Recall }
 import ./state { database, State }
 
-pub type News = issued | passed | corrected | made_urgent | reopened | opened
+pub type News = issued | passed | corrected | made_urgent | reopened | opened | asked
 
 data Letter { user_id: Text, ward_id: Text, recall_id: Text, news: News }
 
@@ -121,6 +121,7 @@ table task(news: News) -> Str {
   :issued                   => "units to account for"
   :opened                   => "a batch to look for"
   :passed                   => "a transfer to answer"
+  :asked                    => "a question to answer"
   :corrected                => "a corrected batch to check"
   :made_urgent or :reopened => "work left to do"
 }
@@ -129,6 +130,7 @@ table request(news: News) -> Str {
   :issued      => "Your ward was issued part of a batch that has been recalled. Please account for it."
   :opened      => "A batch has been recalled. Your ward was issued none, but please look for borrowed units."
   :passed      => "Another ward says that it passed you part of a recalled batch. Please say if it did."
+  :asked       => "Another ward has found part of a recalled batch. Please say if it came from your ward."
   :corrected   => "The storeroom has corrected what's being recalled. Please check your counts again, and look for borrowed units."
   :made_urgent => "This recall is now urgent. Please see what your ward still has to do."
   :reopened    => "This recall has been reopened. Please see what your ward still has to do."

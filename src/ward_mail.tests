@@ -1,5 +1,6 @@
 import calls { Edit, Seen }
 import server/scenarios { Checkpoint, Reply, checkpoint, last_as_reply, set_peer, wait }
+import ../share/counts { Counts }
 import ./account { joined }
 import ./closing
 import ./hospital { Hospital, TestWard, hospital, staffed_ward }
@@ -8,6 +9,7 @@ import ./notices { Issue, Notice }
 import ./people { id_of, invited }
 import ./stores
 import ./transfers
+import ./reports
 
 with scenarios
 
@@ -64,6 +66,21 @@ test "a transfer is mailed to its receiver alone" {
     since = checkpoint()
     _ = site.pass(site.oak, site.elm, 5)
     expect mail_counts(since, ["olga", "adam", "erin"]) == [0, 0, 1]
+  })
+}
+
+test "a find is mailed to the ward that it names alone, with no counts and no note" {
+  play(() => {
+    site = hospital()
+    wait(1m)
+    since = checkpoint()
+    _ = site.find(site.elm, :set_aside, 4)
+    expect mail_counts(since, nurses) == [0, 0, 0]
+    _ = site.find(site.elm, :set_aside, 3, site.oak, "On trolley 7")
+    expect mail_counts(since, nurses) == [1, 0, 0]
+    sent = last_mail(since, "olga")
+    expect sent.header("subject") == "Recall: your ward has a question to answer"
+    expect_no_counts(sent, [("Gloves, batch G-1", site.gloves)])
   })
 }
 
@@ -153,6 +170,30 @@ test "a recall that's made urgent or is reopened is mailed to the wards that hav
     expect mail_counts(since, nurses) == [2, 0, 2]
     expect last_mail(since, "olga").body.contains("has been reopened")
     expect_no_counts(last_mail(since, "olga"), [("Gloves, batch G-1", site.gloves)])
+  })
+}
+
+test "a question to answer is work, and a ward's own unmatched units aren't" {
+  play(() => {
+    site = hospital()
+    site.report(site.oak, :used, 20)
+    site.report(site.ash, :used, 12)
+    _ = site.find(site.elm, :set_aside, 2, site.oak)
+    site.keeper.send(Server.closing.close(Seen.of(site.summary()), "Time's up"))
+    expect site.answer(site.oak, 0, "Not ours") fails e and e.message.contains("has been closed")
+    wait(1m)
+    since = checkpoint()
+    site.keeper.send(Server.closing.reopen(Seen.of(site.summary())))
+    expect mail_counts(since, nurses) == [1, 0, 0]
+    site.amend(urgent)
+    place(site, "adam", site.oak)
+    expect mail_counts(since, nurses) == [2, 1, 0]
+
+    expect site.answer(site.oak, 2) fails e and e.message.contains("take that back first")
+    site.oak.nurse.send(Server.reports.take_back(site.seen(site.oak), :used, 2, "We lent them"))
+    site.answer(site.oak, 2)
+    expect site.counts_for(site.oak.nurse) == Counts { issued: 20, used: 18, passed: 2 }
+    expect site.counts_for(site.elm.nurse) == Counts { received: 2, set_aside: 2 }
   })
 }
 

@@ -3,7 +3,8 @@ import server/backend { Staff }
 import ./access
 import ./state { State }
 
-// The ids of the wards that have units of this recall outstanding, or a transfer of it to answer.
+// The ids of the wards that have units of this recall outstanding, or a transfer or a question
+// to answer.
 pub fn wards_with_work(db: State, staff: Staff, recall_id: Str) -> Set<Text> {
   viewer = access.storekeeper(staff)
   var ward_ids = Set<Text>()
@@ -14,6 +15,12 @@ pub fn wards_with_work(db: State, staff: Staff, recall_id: Str) -> Set<Text> {
   for transfer in db.transfers.all_with_key(it => it.recall, recall_id).values() {
     if access.visible_terms(viewer, transfer)?.status is some(:waiting) {
       ward_ids.add(transfer.to_id)
+    }
+  }
+
+  for question in db.questions.all_with_key(it => it.recall, recall_id).values() {
+    if access.visible_asking(viewer, question)?.status is some(:waiting) {
+      ward_ids.add(question.asked_id)
     }
   }
 
