@@ -39,7 +39,7 @@ fn newest_first(found: [Line]) -> List<Line> {
 fn other_ward(db: State, event: Event) -> Text {
   id = match event {
     :moved(movement) => movement.other_ward_id else return ""
-    :disowned(mention) => mention.other_ward_id
+    :asked(mention) | :disowned(mention) => mention.other_ward_id
     else => return ""
   }
 

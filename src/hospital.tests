@@ -14,6 +14,7 @@ import ./tally { Pile }
 import ./transfers
 import ./wards { add_ward }
 import ./questions
+import ./matching
 
 // A ward's id, and someone who works there.
 pub data TestWard { id: Text, nurse: TestClient }
@@ -89,6 +90,14 @@ pub fn Hospital.question_to(self, ward: TestWard) -> Text {
 
 pub fn Hospital.answer(self, ward: TestWard, units: Int, reason: Note = "") {
   ward.nurse.send(Server.questions.answer(@seen(ward), @question_to(ward), units, reason))
+}
+
+pub fn Hospital.ask(self, finder: TestWard, find_id: Str, asked: TestWard) {
+  @keeper.send(Server.matching.ask(@seen(finder), find_id, asked.id))
+}
+
+pub fn Hospital.match_as_issued(self, finder: TestWard, find_id: Str, units: Int) {
+  @keeper.send(Server.matching.as_issued(@seen(finder), find_id, units, "Off the books"))
 }
 
 pub fn report_by_form(tab: BrowserTab, fate: Str, units: Int) {

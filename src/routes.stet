@@ -7,6 +7,7 @@ import ./closing
 import ./findings
 import ./finds
 import ./handovers
+import ./matching
 import ./notices
 import ./people
 import ./questions
@@ -32,6 +33,7 @@ pub fn add(edit router: backend.Router) {
   findings.add_routes(edit router)
   finds.add_routes(edit router)
   handovers.add_routes(edit router)
+  matching.add_routes(edit router)
   notices.add_routes(edit router)
   people.add_routes(edit router)
   questions.add_routes(edit router)

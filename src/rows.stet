@@ -133,10 +133,18 @@ pub QuestionIndexes is store.Indexes<Text, Question> {
 
 pub data Movement { move: Move, units: Units, other_ward_id: Text? = none }
 
-// Found units that another ward says aren't its own. No count changes.
+// Found units that another ward is asked about, or says aren't its own. No count changes.
 pub data Mention { units: Units, other_ward_id: Text }
 
-pub type Event = moved(Movement) | opened | amended | closed | reopened | disowned(Mention)
+pub type Event =
+  | moved(Movement)
+  | opened
+  | amended
+  | closed
+  | reopened
+  | disowned(Mention)
+  | asked(Mention)
+
 pub data Entry { at: Moment, author_id: Text, event: Event, note: Note }
 
 // This takes the place of a ward's id for the events of a recall as a whole.

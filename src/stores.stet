@@ -64,6 +64,12 @@ export mutation correct_issue(
 
   difference = units - checks.unchanged_tally(db, access.storekeeper(staff), seen).issued
   move = if difference > 0 { Move.issued } else { Move.issue_taken_back }
+
+  // Matching found units as issued can take an issue past what one entry may be for.
+  if difference < -1_000_000 {
+    fail calls.invalid("Take off at most 1,000,000 at a time.", field: "units")
+  }
+
   size = Units.of(difference.abs())
     else fail calls.invalid("That's the number that it has already.", field: "units")
   save(edit db, tx, staff, seen, Movement { move, units: size }, reason)

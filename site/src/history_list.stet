@@ -7,6 +7,7 @@ import ./figures
 fn sentence(line: Line) -> Text {
   match line.event {
     :moved(movement) => describe(movement, line.other_ward)
+    :asked(it) => "{line.other_ward} was asked about {it.units.with_commas()} found"
     :disowned(it) => "{it.units.with_commas()} found, which {line.other_ward} says weren't its own"
     :opened => "Recall opened"
     :amended if line.ward_id is not none => "The product or batch was corrected"
