@@ -69,7 +69,60 @@ fn why_not(current: Tally, move: Move, limit: Int) -> Text {
   }
 }
 
+// ## One loan, recorded once
+// Either ward may record a loan, so whichever is second has to answer the other first.
+
+pub fn check_no_transfer_waits(db: State, viewer: Viewer, recall_id: Str) {
+  claim succeeds == not has_transfer_to_answer(db, recall_id, viewer.own_ward())
+
+  is_waiting = access.transfer_ids(db, viewer, recall_id).any(id => {
+    db.transfers.get(id) is some(it)
+      and viewer.own_ward() == it.to_id
+      and access.visible_terms(viewer, it)?.status is some(:waiting)
+  })
+
+  if is_waiting {
+    fail calls.invalid("Answer the transfer to your ward first. It may be the same boxes.")
+  }
+}
+
+pub fn check_not_asked(db: State, viewer: Viewer, recall_id: Str, finder_id: Str) {
+  claim succeeds == not is_asked_about(db, recall_id, viewer.own_ward(), finder_id)
+
+  is_waiting = access.question_ids(db, viewer, recall_id).any(id => {
+    db.questions.get(id) is some(it)
+      and viewer.own_ward() == it.asked_id
+      and it.finder_id == finder_id
+      and access.visible_asking(viewer, it)?.status is some(:waiting)
+  })
+
+  if is_waiting {
+    fail calls.invalid(
+      "Answer the question about that ward's find first. It may be the same boxes."
+    )
+  }
+}
+
 // ## For proofs
+
+pub spec fn has_transfer_to_answer(db: State, recall_id: Str, ward_id: Text?) -> Bool {
+  any id: Text {
+    db.transfers.row(id) is some(it)
+      and it.recall_id == recall_id
+      and ward_id == it.to_id
+      and rules.inside(it.terms)?.status is some(:waiting)
+  }
+}
+
+pub spec fn is_asked_about(db: State, recall_id: Str, ward_id: Text?, finder_id: Str) -> Bool {
+  any id: Text {
+    db.questions.row(id) is some(it)
+      and it.recall_id == recall_id
+      and ward_id == it.asked_id
+      and it.finder_id == finder_id
+      and rules.inside(it.asking)?.status is some(:waiting)
+  }
+}
 
 pub spec fn tally_of(db: State, seen: Seen<Standing>) -> Tally {
   rules.tally_in(db.holdings.row((seen.value.recall_id, seen.value.ward_id)))

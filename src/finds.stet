@@ -33,6 +33,7 @@ export mutation record(
   recall = notices.find(db, recall_id)
   standing = recalls.standing(db, viewer, recall_id, ward_id)
   seen.check_unchanged(Search { standing, product: recall.product, batch: recall.batch })
+  checks.check_no_transfer_waits(db, viewer, recall_id)
   if lender_id is some(named) and (named == ward_id or not db.wards.has(named)) {
     fail calls.invalid("Choose the ward that lent them.", field: "lender_id")
   }

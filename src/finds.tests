@@ -1,9 +1,11 @@
+import tasks
 import server/scenarios
 import ../share/counts { Counts }
 import ./closing
-import ./hospital { hospital }
+import ./hospital { Hospital, hospital }
 import ./main { play }
-import ./notices { Notice }
+import ./notices { Issue, Notice }
+import ./transfers
 
 with scenarios
 
@@ -87,5 +89,66 @@ test "closing with unmatched units needs a reason, and then no find changes" {
     expect site.find(site.elm, :used, 1) fails e and e.message.contains("has been closed")
     expect site.elm.nurse.send(Server.finds.withdraw(site.seen(site.elm), id, "A slip")) fails e
       and e.message.contains("has been closed")
+  })
+}
+
+// ## One loan, recorded once
+
+test "a ward answers a transfer before it records a find, and a question before it passes any on" {
+  play(() => {
+    site = hospital()
+    loan = site.pass(site.oak, site.elm, 3)
+    for lender in [some(copy site.oak), some(copy site.ash), none] {
+      expect site.find(site.elm, :set_aside, 2, lender) fails e
+        and e.message.starts_with("Answer the transfer to your ward first.")
+    }
+
+    _ = site.find(site.oak, :used, 1)
+    site.elm.nurse.send(Server.transfers.answer(loan, 3))
+    _ = site.find(site.elm, :set_aside, 2, site.ash)
+    expect site.counts_for(site.elm.nurse) == Counts { received: 3, outstanding: 3, unmatched: 2 }
+
+    expect site.pass(site.ash, site.elm, 1) fails e
+      and e.message.starts_with("Answer the question about that ward's find first.")
+    _ = (site.pass(site.ash, site.oak, 1), site.pass(site.oak, site.elm, 2))
+    _ = site.pass(site.elm, site.ash, 1)
+    site.answer(site.ash, 0, "Not ours")
+    _ = site.pass(site.ash, site.elm, 1)
+  })
+}
+
+test "a transfer or a question in one recall holds nothing up in another" {
+  play(() => {
+    site = hospital()
+    issues = [Issue { ward_id: site.oak.id, units: 4 }]
+    id = site.keeper.send(Server.notices.open(Notice { product: "Masks", batch: "M-2" }, issues))
+    masks = Hospital { ..site, gloves: id }
+    _ = site.find(site.elm, :used, 1, site.oak)
+    _ = masks.pass(site.oak, site.elm, 1)
+    find = site.find(site.elm, :used, 1)
+
+    // Nor can a step be taken with another recall's figures.
+    expect site.elm.nurse.send(Server.finds.withdraw(masks.seen(site.elm), find, "No")) fails e
+      and e.kind is :not_found
+    answering = Server.questions.answer(masks.seen(site.oak), site.question_to(site.oak), 1)
+    expect site.oak.nurse.send(answering) fails e and e.kind is :not_found
+  })
+}
+
+test "when both wards record one loan at once, just one of them is saved" {
+  play(() => {
+    site = hospital()
+    passing = Server.transfers.pass(site.seen(site.oak), site.elm.id, 3)
+    finding = Server.finds.record(site.search(site.elm), :set_aside, 3, site.oak.id)
+    simulate(only: [], () => {
+      statuses = tasks.map_index(2, i => match i {
+        0 => site.oak.nurse.post_call(passing).status()
+        else => site.elm.nurse.post_call(finding).status()
+      })
+
+      expect statuses.sorted() == [200, 400]
+      counts = site.counts_for(site.keeper)
+      expect (counts.offered, counts.unmatched) == if statuses[0] == 200 { (3, 0) } else { (0, 3) }
+    })
   })
 }

@@ -33,6 +33,7 @@ export mutation pass(
     == (reports.may_report(old db, user, seen)
       and to_id != seen.value.ward_id
       and (old db).wards.has(to_id)
+      and not checks.is_asked_about(old db, seen.value.recall_id, seen.value.ward_id, to_id)
       and units <= counts.outstanding - counts.offered)
   claim if succeeds {
     db.transfers.row(result) is some(saved)
@@ -45,11 +46,13 @@ export mutation pass(
   }
 
   Standing { recall_id, ward_id: from_id, .. } = seen.value
-  current = checks.unchanged_tally(db, access.ward_staff(db, user, from_id), seen)
+  viewer = access.ward_staff(db, user, from_id)
+  current = checks.unchanged_tally(db, viewer, seen)
   if to_id == from_id or not db.wards.has(to_id) {
     fail calls.invalid("Choose the ward that you passed them to.", field: "to_id")
   }
 
+  checks.check_not_asked(db, viewer, recall_id, to_id)
   checks.check_fits(current, :offered, units)
 
   id = tx.new_id()
