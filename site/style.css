@@ -99,9 +99,14 @@ q { font-style: italic }
 .what { margin: 0 }
 .inbox { --gap: 0.25rem; border-color: var(--doubt); background: color-mix(in srgb, var(--doubt) 8%, var(--card)) }
 .inbox > h2 { display: flex; gap: 0.5rem; align-items: center }
-.inbox li > div, .transfers li > div { flex-basis: 16rem }
+.inbox li > div, .transfers li > div, .finds > li > div { flex-basis: 16rem }
 .inbox li:last-child { padding-bottom: 0 }
-.transfers > li { flex-wrap: wrap }
+.transfers > li, .finds > li { flex-wrap: wrap }
+.finds :is(.badges, .leads:not(:empty)) { margin-top: 0.375rem }
+.finds .leads small, .ending small { display: block; color: var(--muted-foreground) }
+.reminder, .ending { margin: 0.25rem 0 0; font-size: 0.875rem }
+.unmatched { width: fit-content; margin: 0; padding: 0.125rem 0.625rem; border-inline-start: 2px solid var(--border); color: var(--muted-foreground); font-size: 0.875rem }
+.unmatched > b { color: var(--foreground) }
 
 .trail { display: grid; grid-template-columns: repeat(auto-fill, minmax(min(100%, 19rem), 1fr)); gap: 0.75rem; padding: 0; list-style: none }
 .trail > li { --gap: 0.625rem; margin: 0; align-content: start }
@@ -109,7 +114,7 @@ q { font-style: italic }
 .holder h3 { margin: 0 }
 .leads { display: grid; gap: 0.25rem; margin: 0; padding: 0; list-style: none; font-size: 0.875rem }
 .leads > li { margin: 0; padding: 0.125rem 0.625rem; border-inline-start: 2px solid var(--border) }
-.leads > .in-doubt { border-color: var(--doubt); background: color-mix(in srgb, var(--doubt) 12%, transparent) }
+.leads > .in-doubt, .unmatched.in-doubt { border-color: var(--doubt); background: color-mix(in srgb, var(--doubt) 12%, transparent) }
 .phone { display: flex; gap: 0.375rem; align-items: center; color: var(--muted-foreground); font-size: 0.875rem }
 
 .key-figure { font-weight: 650 }

@@ -85,7 +85,7 @@ test "each ward is offered only its own side of a waiting transfer" {
     expect oak.attribute("How many", "placeholder") == "Up to 15"
 
     report_by_form(oak, "Used", 15)
-    expect oak.is_visible("Waiting for an answer") and not oak.is_visible("Record")
+    expect oak.is_visible("Waiting for an answer") and not oak.is_visible(role(:button, "Record"))
   })
 }
 

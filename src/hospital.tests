@@ -105,3 +105,13 @@ pub fn report_by_form(tab: BrowserTab, fate: Str, units: Int) {
   tab.type("How many", "{units}")
   tab.click("Record")
 }
+
+// `lender` is the option to choose, by its label or by its ward's id.
+pub fn find_by_form(tab: BrowserTab, state: Str, units: Int, lender: Str, note: Str = "") {
+  tab.click("Record a find")
+  tab.type("Units found", "{units}")
+  tab.click(test_tabs.role(:radio, "They're {state}"))
+  tab.type("Who lent them", lender)
+  tab.type("Note for whoever is asked", note)
+  tab.click("Record it")
+}

@@ -50,6 +50,13 @@ pub view Legend(counts: Counts) {
   </ul>
 }
 
+// These units are in none of the piles, so they're shown apart from them.
+pub view Unmatched(counts: Counts) {
+  <p class="unmatched" class.in-doubt={counts.unmatched > 0}>
+    "Found, not yet matched " <b>{counts.unmatched.with_commas()}</b>
+  </p>
+}
+
 const most_boxes = 240
 
 // A square for each unit, or a bar if there are too many to take in.

@@ -2,8 +2,9 @@
 import icons { Icon }
 import ../../share/counts
 import ../../src/account
+import ../../src/findings
 import ../../src/handovers
-import ../../src/recalls { Summary }
+import ../../src/recalls { Standing, Summary }
 import ./badges { Badges }
 import ./figures { Bar, Legend }
 import ./layout { Shell }
@@ -13,6 +14,7 @@ view HomeScreen() at "/" in Shell {
   live me = await Server.account.me()
   live open = await Server.recalls.open()
   live waiting = await Server.handovers.to_answer()
+  live asked = await Server.findings.to_answer()
 
   if @me.is_storekeeper {
     <header>
@@ -24,7 +26,12 @@ view HomeScreen() at "/" in Shell {
     <hgroup>
       <h1>{ward.details.name}</h1><p>"Recalled stock for your ward to account for"</p>
     </hgroup>
-    <Inbox waiting={@waiting}/>
+    <Inbox
+      key={ward.id}
+      waiting={@waiting}
+      asked={@asked}
+      standings={@open.map(it => standing_in(it, ward.id))}
+    />
     <Recalls open={@open} is_storeroom={false}/>
   } else {
     <div class="empty">
@@ -33,6 +40,11 @@ view HomeScreen() at "/" in Shell {
       <p>"Ask the storeroom to put you on yours. Its recalls will then appear here."</p>
     </div>
   }
+}
+
+// A ward's summary of a recall covers just that ward.
+fn standing_in(recall: Summary, ward_id: Str) -> Standing {
+  Standing { recall_id: recall.id, ward_id, counts: recall.counts, revision: recall.revision }
 }
 
 view Recalls(open: [Summary], is_storeroom: Bool) {

@@ -83,12 +83,14 @@ pub view NothingToReport(standing: Standing) {
       <Icon name={icons.hourglass}/>
       <h2>"Waiting for an answer"</h2>
       <p>"What you've passed on stays yours until the other ward acknowledges it."</p>
+    } else if @counts.unmatched > 0 {
+      <Icon name={icons.hourglass}/>
+      <h2>"Waiting for a match"</h2>
+      <p>"What you've found is counted once its lender agrees, or the storeroom matches it."</p>
     } else if @counts.issued + @counts.received == 0 {
       <Icon name={icons.package_search}/>
       <h2>"None of this batch is down to you"</h2>
-      <p>
-        "If you find any, keep it out of use, and ask its lender or the storeroom to record it."
-      </p>
+      <p>"If you find any, keep it out of use, and record it below as a find."</p>
     } else {
       <Icon name={icons.package_check}/>
       <h2>"Every box is accounted for"</h2>

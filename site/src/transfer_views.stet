@@ -1,25 +1,40 @@
-// The transfers that a ward has to answer, and the list of those that have been made.
+// What a ward has to answer, and the list of the transfers that have been made.
 import icons { Icon }
 import locale
 import widgets/toasts
+import ../../src/findings { Inquiry }
 import ../../src/handovers { Handover }
+import ../../src/recalls { Standing }
 import ./figures
 import ./form_parts { FormDialog, UnitsField }
 import ./layout { Field }
+import ./question_views { QuestionRows }
 import ../../src/transfers
 
-pub view Inbox(waiting: [Handover]) {
-  if not waiting.is_empty() {
+// `standings` has the ward's figures in each of these recalls.
+pub view Inbox(waiting: [Handover], asked: [Inquiry], standings: [Standing]) {
+  if not waiting.is_empty() or not asked.is_empty() {
     <div class="card stack inbox">
       <h2><Icon name={icons.inbox}/>"Waiting for your answer"</h2>
       <ul class="list">
-        for handover in waiting { <InboxRow handover={handover}/> }
+        for handover in waiting {
+          <InboxRow
+            handover={handover}
+            has_unmatched={standings.any(
+              it => it.recall_id == handover.recall_id and it.counts.unmatched > 0
+            )}
+          />
+        }
+        for standing in standings key standing.recall_id {
+          in_recall = asked.filter(it => it.recall_id == standing.recall_id)
+          if not in_recall.is_empty() { <QuestionRows waiting={in_recall} standing={standing}/> }
+        }
       </ul>
     </div>
   }
 }
 
-view InboxRow(handover: Handover) {
+view InboxRow(handover: Handover, has_unmatched: Bool) {
   live sender = handover.sender.details.name
   var is_disputing = false
 
@@ -31,6 +46,13 @@ view InboxRow(handover: Handover) {
         " of {handover.product}, batch {handover.batch}"
       </p>
       <Signature author={handover.author} at={handover.at} note={handover.note}/>
+      if has_unmatched {
+        <p class="reminder">
+          "Your ward has "
+          <a href="/recalls/{handover.recall_id}">"a find that isn't matched yet"</a>
+          ". If these are the same boxes, withdraw it."
+        </p>
+      }
     </div>
     <span class="row">
       <button aria-label="Dispute {handover.units} from {@sender}" on.click={@is_disputing = true}>
@@ -123,7 +145,7 @@ view OutcomeBadge(handover: Handover) {
   }
 }
 
-view Signature(author: Str, at: Moment, note: Str) {
+pub view Signature(author: Str, at: Moment, note: Str) {
   <small>
     "{author} · {locale.date_time(at)}"
     if not note.is_blank() { " · " <q>{note}</q> }

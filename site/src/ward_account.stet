@@ -1,6 +1,6 @@
 // One ward's account of a recall, as both the ward and the storeroom see it.
 import ../../share/counts { Counts }
-import ./figures { Boxes, Legend }
+import ./figures { Boxes, Legend, Unmatched }
 
 pub view Balance(counts: Counts, children: view()) {
   <div class="card stack balance">
@@ -17,6 +17,7 @@ pub view Balance(counts: Counts, children: view()) {
       <Legend counts={counts}/>
     }
     <Sum counts={counts}/>
+    if counts.unmatched > 0 { <Unmatched counts={counts}/> }
     if counts.offered > 0 {
       <p class="alert warning">
         "{counts.offered.with_commas()} of these will move to another ward once it agrees."

@@ -1,7 +1,11 @@
 // A recall as a ward sees it.
+import ../../src/finds { Search }
 import ../../src/recalls { Details, Standing }
 import ../../src/wards { Ward }
+import ./find_forms { FindButton, WithdrawFindButton }
+import ./find_views { FindRows }
 import ./history_list { History }
+import ./question_views { QuestionList }
 import ./report_forms { CorrectionButton, NothingToReport, ReportForm }
 import ./transfer_views { Inbox, TransferList }
 import ./ward_account { Balance }
@@ -10,18 +14,21 @@ pub view WardRecall(recall: Details, standing: Standing, all_wards: [Ward]) {
   live is_open = recall.summary.closed_at is none
   live waiting =
     recall.handovers.filter(it => it.receiver.id == standing.ward_id and it.outcome is :waiting)
+  live asked =
+    recall.inquiries.filter(it => it.asked.id == standing.ward_id and it.outcome is :waiting)
+  live other_wards = all_wards.filter(it => it.id != standing.ward_id)
+  live notice = recall.summary.notice
 
-  if @is_open { <Inbox waiting={@waiting}/> }
+  if @is_open {
+    <Inbox waiting={@waiting} asked={@asked} standings={[copy standing]}/>
+  }
   <div class="columns">
     <Balance counts={standing.counts}>
       if @is_open { <CorrectionButton standing={standing}/> }
     </Balance>
     if @is_open {
       if standing.counts.unreported() > 0 {
-        <ReportForm
-          standing={standing}
-          other_wards={all_wards.filter(it => it.id != standing.ward_id)}
-        />
+        <ReportForm standing={standing} other_wards={@other_wards}/>
       } else {
         <NothingToReport standing={standing}/>
       }
@@ -29,6 +36,26 @@ pub view WardRecall(recall: Details, standing: Standing, all_wards: [Ward]) {
       <p class="card empty">"This recall is closed. If you find any more, tell the storeroom."</p>
     }
   </div>
+  <section>
+    <header>
+      <h2>"Finds"</h2>
+      if @is_open {
+        <FindButton
+          search={Search { standing, product: @notice.product, batch: @notice.batch }}
+          other_wards={@other_wards}
+        />
+      }
+    </header>
+    if recall.findings.is_empty() {
+      <p class="muted">"Your ward hasn't recorded any units beyond its own count."</p>
+    }
+    <ul class="list finds">
+      <FindRows recall={recall} standing={standing}>
+        view buttons(finding, seen) { <WithdrawFindButton finding={finding} seen={seen}/> }
+      </FindRows>
+    </ul>
+  </section>
+  <QuestionList inquiries={recall.inquiries} ward_id={standing.ward_id}/>
   <div class="columns">
     <TransferList
       handovers={recall.handovers}

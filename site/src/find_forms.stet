@@ -1,0 +1,89 @@
+// The forms in which a ward records a find, and withdraws one.
+import calls { Seen }
+import icons { Icon }
+import widgets/toasts
+import ../../src/findings { Finding }
+import ../../src/finds { Search }
+import ../../src/recalls { Standing }
+import ../../src/rows { Note }
+import ../../src/tally { Pile, Units }
+import ../../src/wards { Ward }
+import ./figures
+import ./form_parts { FormDialog, ReasonField, UnitsField }
+import ./layout { Field }
+import ./wards_screen { WardOptions }
+
+// The lender's field has this in place of a ward's id, so that it isn't chosen by default.
+const unknown = "unknown"
+
+pub view FindButton(search: Search, other_wards: [Ward]) {
+  live decision = calls.deciding_on(search)
+  var is_open = false
+
+  fn save(pile: Pile, units: Units, lender_id: Text, note: Note) {
+    lender: Text? = if lender_id == unknown { none } else { lender_id }
+    _ = await Server.finds.record(@decision.seen, pile, units, lender, note)
+  }
+
+  <button class="small" on.click={@is_open = true}>
+    <Icon name={icons.package_search}/>"Record a find"
+  </button>
+  if @is_open {
+    <FormDialog
+      title="Record a find"
+      about="For units beyond your ward's own count. They're counted once their lender agrees, or the storeroom matches them."
+      accept="Record it"
+      on.close={@is_open = false}
+      on.submit={
+        await save(form)
+        toasts.show("Find recorded.", kind: :success)
+        @is_open = false
+      }
+    >
+      <UnitsField label="Units found"/>
+      <fieldset class="fates" name="pile" aria-label="What has happened to them">
+        <label>
+          <input type="radio" name="pile" value={Pile.set_aside.name} required/>"They're set aside"
+        </label>
+        <label>
+          <input type="radio" name="pile" value={Pile.used.name} required/>"They're already used"
+        </label>
+      </fieldset>
+      <label>
+        "Who lent them"
+        <select name="lender_id" required>
+          <WardOptions choices={other_wards} blank="Choose a ward"/>
+          <option value={unknown}>"We don't know"</option>
+        </select>
+      </label>
+      <Field
+        label="Note for whoever is asked"
+        name="note"
+        placeholder="Optional. No patients' details."
+        autocomplete="off"
+      />
+    </FormDialog>
+  }
+}
+
+pub view WithdrawFindButton(finding: Finding, seen: Seen<Standing>) {
+  var is_open = false
+
+  <button class="small" aria-label="Withdraw {finding.unmatched} found" on.click={@is_open = true}>
+    "Withdraw"
+  </button>
+  if @is_open {
+    <FormDialog
+      title="Withdraw this find?"
+      about="This takes back the {figures.units(finding.unmatched)} still unmatched, and ends any question about them."
+      accept="Withdraw it"
+      on.close={@is_open = false}
+      on.submit={
+        await Server.finds.withdraw(seen, finding.id, form)
+        @is_open = false
+      }
+    >
+      <ReasonField/>
+    </FormDialog>
+  }
+}

@@ -1,0 +1,64 @@
+// The finds that wards have recorded, each with the questions that were asked about it.
+import calls { Seen }
+import ../../src/findings { Finding, Inquiry }
+import ../../src/recalls { Details, Standing }
+import ./figures
+import ./transfer_views { Signature }
+
+// One ward's finds, as items of a list. `buttons` is drawn for each that has unmatched units.
+pub view FindRows(recall: Details, standing: Standing, buttons: view(Finding, Seen<Standing>)) {
+  // The finds share one decision, since a step with any of them changes the ward's figures.
+  live decision = calls.deciding_on(standing)
+  live inquiries = recall.inquiries.filter(it => it.finder.id == standing.ward_id)
+
+  for finding in recall.findings if finding.finder.id == standing.ward_id {
+    <li>
+      <div>
+        <p class="what">
+          "{finding.finder.details.name} found {figures.units(finding.units)}, {figures.state(finding.pile)}"
+        </p>
+        <Signature author={finding.author} at={finding.at} note={finding.note}/>
+        <Shares finding={finding}/>
+        <ul class="leads">
+          for inquiry in @inquiries if inquiry.find_id == finding.id {
+            <li class.in-doubt={inquiry.outcome is :waiting}>
+              "{inquiry.asked.details.name} was asked about {inquiry.units.with_commas()}. "
+              <Ending inquiry={inquiry}/>
+            </li>
+          }
+        </ul>
+      </div>
+      if finding.unmatched > 0 and recall.summary.closed_at is none {
+        <span class="row">buttons(finding, @decision.seen)</span>
+      }
+    </li>
+  }
+}
+
+view Shares(finding: Finding) {
+  <div class="badges">
+    if finding.unmatched > 0 {
+      <span class="badge warning">"{finding.unmatched.with_commas()} not yet matched"</span>
+    }
+    if finding.borrowed > 0 {
+      <span class="badge success">"{finding.borrowed.with_commas()} matched as borrowed"</span>
+    }
+    if finding.issued > 0 {
+      <span class="badge success">"{finding.issued.with_commas()} matched as issued"</span>
+    }
+    if finding.withdrawn > 0 {
+      <span class="badge">"{finding.withdrawn.with_commas()} withdrawn"</span>
+    }
+  </div>
+}
+
+pub view Ending(inquiry: Inquiry) {
+  match inquiry.outcome {
+    :waiting => "Waiting for an answer."
+    :withdrawn => "No longer asked."
+    :answered(reply) => {
+      "It agreed to {if reply.accepted == 0 { "none" } else { reply.accepted.with_commas() }}."
+      <Signature author="Answered by {reply.author}" at={reply.at} note={reply.note}/>
+    }
+  }
+}

@@ -1,0 +1,100 @@
+// The questions that are put to a ward about other wards' finds.
+import calls { Seen }
+import widgets/toasts
+import ../../src/findings { Inquiry }
+import ../../src/questions
+import ../../src/recalls { Standing }
+import ./figures
+import ./find_views { Ending }
+import ./form_parts { FormDialog, UnitsField }
+import ./layout { Field }
+
+// The questions that a ward has to answer in one recall, as items of a list.
+pub view QuestionRows(waiting: [Inquiry], standing: Standing) {
+  // They share one decision, since an answer to any of them changes the ward's figures.
+  live decision = calls.deciding_on(standing)
+
+  for inquiry in waiting { <QuestionRow inquiry={inquiry} seen={@decision.seen}/> }
+}
+
+view QuestionRow(inquiry: Inquiry, seen: Seen<Standing>) {
+  live finder = inquiry.finder.details.name
+  live left = "Your ward has {figures.units(seen.value.counts.unreported())} left to report."
+  var is_disputing = false
+
+  <li>
+    <div>
+      <p class="what">
+        "{@finder} found "
+        <b>{figures.units(inquiry.units)}</b>
+        " of {inquiry.product}, batch {inquiry.batch}. Were they yours?"
+      </p>
+      <small>
+        if not inquiry.note.is_blank() { <q>{inquiry.note}</q> " · " }
+        {@left}
+      </small>
+    </div>
+    <span class="row">
+      <button
+        aria-label="Not all {inquiry.units} found by {@finder}"
+        on.click={@is_disputing = true}
+      >
+        "Not all of them"
+      </button>
+      <button
+        class="primary"
+        aria-label="Agree to {inquiry.units} found by {@finder}"
+        on.click={
+          await Server.questions.answer(seen, inquiry.id, inquiry.units)
+          toasts.show("They now count as passed on.", kind: :success)
+        }
+      >
+        "They were ours"
+      </button>
+    </span>
+    if @is_disputing {
+      <FormDialog
+        title="How many were yours?"
+        about="{@finder} found {inquiry.units.with_commas()}. {@left} You can only answer once."
+        accept="Send answer"
+        on.close={@is_disputing = false}
+        on.submit={
+          await Server.questions.answer(seen, inquiry.id, form)
+          @is_disputing = false
+        }
+      >
+        <UnitsField label="Units that were yours" placeholder="0 if none were"/>
+        <Field
+          label="Why the rest weren't"
+          name="reason"
+          placeholder="The other ward can read this."
+          autocomplete="off"
+        />
+      </FormDialog>
+    }
+  </li>
+}
+
+// Every question that has been put to this ward, if there are any.
+pub view QuestionList(inquiries: [Inquiry], ward_id: Str) {
+  live asked = inquiries.filter(it => it.asked.id == ward_id).reversed()
+
+  if not @asked.is_empty() {
+    <section>
+      <h2>"Questions about other wards' finds"</h2>
+      <ul class="list questions">
+        for inquiry in @asked {
+          <li>
+            <div>
+              <p class="what">
+                "{inquiry.asked.details.name} was asked about {figures.units(inquiry.units)} that {inquiry.finder.details.name} found"
+              </p>
+              if not inquiry.note.is_blank() { <small><q>{inquiry.note}</q></small> }
+              <p class="ending"><Ending inquiry={inquiry}/></p>
+            </div>
+          </li>
+        }
+      </ul>
+    </section>
+  }
+}

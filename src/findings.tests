@@ -1,0 +1,148 @@
+import test_tabs { becomes_true, css, wait }
+import server/scenarios
+import ./hospital { find_by_form, hospital }
+import ./main { play }
+import ./notices { Notice }
+import ./transfers
+import ./recalls
+
+with scenarios, test_tabs
+
+test "a nurse records borrowed boxes, and their lender agrees on its first screen" {
+  play(() => {
+    site = hospital()
+    path: Text = "/recalls/{site.gloves}"
+    elm = site.elm.nurse.open_tab(path)
+    find_by_form(elm, "set aside", 3, "Oak", "Under the sink")
+    expect elm.texts(css(".unmatched")) == ["Found, not yet matched 3"]
+    expect elm.texts(css(".sum dd")) == ["0", "0", "0", "0", "0", "0", "0"]
+    expect elm.texts(css(".finds .what")) == ["Elm found 3 units, set aside"]
+    expect elm.texts(css(".finds .leads li")) == ["Oak was asked about 3. Waiting for an answer."]
+    expect elm.is_visible("Waiting for a match") and elm.count(css(".inbox")) == 0
+
+    oak = site.oak.nurse.open_tab("/")
+    expect oak.texts(css(".inbox .what"))
+      == ["Elm found 3 units of Gloves, batch G-1. Were they yours?"]
+    expect oak.texts(css(".inbox small"))
+      == ["Under the sink · Your ward has 20 units left to report."]
+    oak.click("Agree to 3 found by Elm")
+    expect oak.texts(css(".headline")) == ["17 to account for"] and oak.count(css(".inbox")) == 0
+    oak.click("Gloves")
+    expect oak.texts(css(".sum dd")) == ["20", "0", "−3", "0", "0", "0", "17"]
+    expect oak.texts(css(".history .what"))[0] == "3 passed on to Elm, which found them"
+    expect oak.texts(css(".questions .what")) == ["Oak was asked about 3 units that Elm found"]
+    expect not oak.received_text().contains("erin")
+
+    expect becomes_true(15s, () => elm.texts(css(".finds .badge")) == ["3 matched as borrowed"])
+    expect elm.texts(css(".sum dd")) == ["0", "+3", "0", "0", "−3", "0", "0"]
+    expect elm.texts(css(".history .what")) == [
+      "3 found set aside, agreed by Oak to be its own",
+      "3 found set aside, and said to be from Oak",
+    ]
+    expect elm.texts(css(".history bdi")) == ["olga", "erin"]
+      and elm.count(css(".finds button")) == 0
+    expect not site.ash.nurse.open_tab(path).screen().contains("Elm found")
+  })
+}
+
+test "a lender answers two questions in a row, and the finder withdraws what's left of each" {
+  play(() => {
+    site = hospital()
+    elm = site.elm.nurse.open_tab("/recalls/{site.gloves}")
+    for units in [5, 2] { find_by_form(elm, "already used", units, "Oak") }
+    oak = site.oak.nurse.open_tab(each("/", "/recalls/{site.gloves}"))
+    for (asked, own) in [(5, 1), (2, 0)] {
+      oak.click("Not all {asked} found by Elm")
+      oak.type("Units that were yours", "{own}")
+      oak.click("Send answer")
+      expect oak.has_text(css("dialog"), "Say why the rest aren't yours.")
+      oak.type("Why the rest weren't", "We counted twice")
+      oak.click("Send answer")
+      expect oak.count(css("dialog")) == 0
+    }
+
+    elm.reload()
+    expect elm.texts(css(".finds .leads li")).map(it => Text(it.cut_text("Answered").0.trim()))
+      == ["Oak was asked about 2. It agreed to none.", "Oak was asked about 5. It agreed to 1."]
+    expect elm.texts(css(".finds .leads q")) == ["We counted twice", "We counted twice"]
+    expect elm.texts(css(".history .what"))[0] == "2 found, which Oak says weren't its own"
+    for units in [4, 2] {
+      elm.click("Withdraw {units} found")
+      elm.type("Reason", "Another batch")
+      elm.click("Withdraw it")
+    }
+
+    expect elm.texts(css(".finds .badge"))
+      == ["2 withdrawn", "1 matched as borrowed", "4 withdrawn"]
+    expect elm.texts(css(".sum dd")) == ["0", "+1", "0", "−1", "0", "0", "0"]
+  })
+}
+
+test "a find's lender is any other ward, or isn't known, and none is chosen by default" {
+  play(() => {
+    site = hospital()
+    elm = site.elm.nurse.open_tab("/recalls/{site.gloves}")
+    find_by_form(elm, "set aside", 4, "Choose a ward")
+    expect elm.texts(css("dialog option")) == ["Choose a ward", "Ash", "Oak", "We don't know"]
+    expect site.counts_for(site.keeper).unmatched == 0
+    elm.type("Who lent them", "We don't know")
+    elm.click("Record it")
+    expect elm.texts(css(".history .what")) == ["4 found set aside, lender unknown"]
+    expect site.keeper.send(Server.recalls.one(site.gloves)).inquiries.is_empty()
+  })
+}
+
+test "a find is stopped once if a colleague has recorded one, or the batch has been corrected" {
+  is_corrected = each(false, true)
+  play(() => {
+    site = hospital()
+    elm = site.elm.nurse.open_tab("/recalls/{site.gloves}")
+    if is_corrected {
+      site.amend(Notice { product: "Gloves", batch: "G-7" })
+    } else {
+      _ = site.find(site.elm, :set_aside, 3, site.oak)
+    }
+
+    wait(15s)
+    before = site.counts_for(site.keeper)
+    find_by_form(elm, "set aside", 3, "Oak")
+    expect elm.has_text(css(".form-error"), "changed") and site.counts_for(site.keeper) == before
+  })
+}
+
+test "an answer is stopped once if a colleague has reported meanwhile" {
+  play(() => {
+    site = hospital()
+    _ = site.find(site.elm, :set_aside, 3, site.oak)
+    oak = site.oak.nurse.open_tab("/")
+    site.report(site.oak, :used, 3)
+    wait(15s)
+    oak.click("Agree to 3 found by Elm")
+    expect site.counts_for(site.oak.nurse).passed == 0
+    oak.click("Agree to 3 found by Elm")
+    expect site.counts_for(site.oak.nurse).passed == 3
+  })
+}
+
+test "beside a transfer to answer, a ward is reminded of its unmatched find" {
+  play(() => {
+    site = hospital()
+    loan = site.pass(site.oak, site.elm, 3)
+    elm = site.elm.nurse.open_tab("/recalls/{site.gloves}")
+    expect elm.count(css(".reminder")) == 0
+    find_by_form(elm, "set aside", 2, "Ash")
+    expect elm.has_text(css("dialog"), "Answer the transfer to your ward first.")
+    site.elm.nurse.send(Server.transfers.answer(loan, 3))
+
+    _ = site.find(site.elm, :set_aside, 2, site.ash)
+    _ = site.pass(site.oak, site.elm, 2)
+    for path in ["/", "/recalls/{site.gloves}"] {
+      expect site.elm.nurse.open_tab(path).texts(css(".inbox .reminder")) == [
+        "Your ward has a find that isn't matched yet. If these are the same boxes, withdraw it.",
+      ]
+    }
+
+    site.answer(site.ash, 2)
+    expect site.elm.nurse.open_tab("/").count(css(".reminder")) == 0
+  })
+}
