@@ -146,3 +146,96 @@ test "beside a transfer to answer, a ward is reminded of its unmatched find" {
     expect site.elm.nurse.open_tab("/").count(css(".reminder")) == 0
   })
 }
+
+// ## The storeroom
+
+test "the storeroom sees a find apart from its counts, and the question under the asked ward" {
+  play(() => {
+    site = hospital()
+    _ = site.find(site.elm, :set_aside, 3, site.oak, "Under the sink")
+    tab = site.keeper.open_tab("/")
+    expect tab.texts(css(".stats dt"))[2] == "Found, not yet matched"
+    expect tab.texts(css(".stats dd")) == ["32", "0", "3", "1", "0"]
+    expect tab.texts(css(".unmatched")) == ["Found, not yet matched 3"]
+    tab.click("Gloves")
+    expect tab.texts(css(".balance p"))
+      == ["32 unexplained, of 32 units issued", "Found, not yet matched 3"]
+    expect tab.texts(css(".trail h3")) == ["Oak", "Ash"]
+    expect tab.texts(css(".trail > li:first-child .in-doubt"))
+      == ["Asked about 3 that Elm found, and hasn't answered: Under the sink"]
+
+    site.answer(site.oak, 3)
+    tab.reload()
+    expect tab.texts(css(".balance p"))
+      == ["29 unexplained, of 32 units issued", "Found, not yet matched 0"]
+    expect tab.count(css(".trail .in-doubt")) == 0
+    tab.click("Confirm return from Elm")
+    tab.click("Confirm")
+    expect site.counts_for(site.elm.nurse).returned == 3
+  })
+}
+
+test "the storekeeper asks a ward that has no counts, and then matches the units as issued" {
+  play(() => {
+    site = hospital()
+    _ = site.find(site.ash, :used, 4)
+    tab = site.keeper.open_tab("/recalls/{site.gloves}")
+    tab.click("Ask about 4 found by Ash")
+    expect tab.texts(css("dialog option")) == ["Choose a ward", "Elm", "Oak"]
+    tab.type("Which ward", "Elm")
+    tab.click("Ask")
+    expect tab.texts(css(".trail h3")) == ["Oak", "Ash", "Elm"]
+    expect tab.texts(css(".trail > li:last-child .in-doubt"))
+      == ["Asked about 4 that Ash found, and hasn't answered"]
+    elm_view = site.keeper.open_tab("/recalls/{site.gloves}/wards/{site.elm.id}")
+    expect elm_view.texts(css(".questions .ending")) == ["Waiting for an answer."]
+
+    tab.click("Match 4 as issued to Ash")
+    tab.type("Units that it was issued", "3")
+    tab.type("Reason", "A second delivery")
+    tab.click("Match")
+    expect tab.texts(css(".trail h3")) == ["Oak", "Ash"]
+    expect tab.texts(css(".finds .badge")) == ["1 not yet matched", "3 matched as issued"]
+    expect tab.texts(css(".finds .leads li")) == ["Elm was asked about 4. No longer asked."]
+    expect tab.texts(css("tbody .figure"))[..8] == ["15", "0", "0", "3", "0", "0", "12", "1"]
+    expect tab.texts(css(".history .what"))[..2] == [
+      "Ash: 3 found already used, matched as issued by the storeroom",
+      "Ash: Elm was asked about 4 found",
+    ]
+    expect site.elm.nurse.open_tab("/recalls/{site.gloves}").texts(css(".ending"))
+      == ["No longer asked."]
+  })
+}
+
+test "while found units are unmatched, the storeroom isn't told that every box is accounted for" {
+  is_named = each(true, false)
+  play(() => {
+    site = hospital()
+    site.report(site.oak, :used, 20)
+    site.report(site.ash, :used, 12)
+    _ = site.find(site.elm, :set_aside, 2, if is_named { site.oak } else { none })
+    tab = site.keeper.open_tab("/recalls/{site.gloves}")
+    expect tab.texts(css(".balance p"))
+      == ["0 unexplained, of 32 units issued", "Found, not yet matched 2"]
+    expect not tab.screen().contains("accounted for")
+    expect tab.texts(css(".trail h3")) == if is_named { ["Oak"] } else { [] }
+    tab.click("Download")
+    expect tab.downloads()[0].text().replace(`"`, "").lines()[1..] == [
+      "Ash,12,0,0,12,0,0,0,0",
+      "Elm,0,0,0,0,0,0,0,2",
+      "Oak,20,0,0,20,0,0,0,0",
+      "All wards,32,0,0,32,0,0,0,2",
+    ]
+
+    tab.click("Close recall")
+    expect tab.has_text(css("dialog"), "It also has 2 found, not yet matched.")
+    tab.type("Reason", "Nobody knows")
+    tab.click("Close it")
+    expect tab.count(css(".finds > li")) == 1 and tab.count(css(".finds button")) == 0
+    for ward in [copy site.oak, copy site.elm] {
+      expect ward.nurse.open_tab("/recalls/{site.gloves}").count(css("main button")) == 0
+    }
+
+    expect site.oak.nurse.open_tab("/").count(css(".inbox")) == 0
+  })
+}

@@ -105,7 +105,7 @@ test "a storekeeper opens a recall, and it appears on a ward's screen" with test
     tab.visit("/")
     expect tab.texts(css(".headline"))
       == ["1,007 outstanding on 2 wards", "32 outstanding on 2 wards"]
-    expect tab.texts(css(".stats dd")) == ["1,039", "0", "2", "0"]
+    expect tab.texts(css(".stats dd")) == ["1,039", "0", "0", "2", "0"]
     expect becomes_true(15s, () => oak.texts(css("li h2")) == ["Masks", "Gloves"])
     expect oak.texts(css(".headline")) == ["7 to account for", "20 to account for"]
     expect oak.texts(css(".badge")) == ["Urgent"]

@@ -42,12 +42,13 @@ pub data Details {
 export query one(user: User, db: State, recall_id: Text) -> Details {
   viewer = access.viewer(db, user)
   recall = notices.find(db, recall_id)
+  inquiries = findings.inquiries(db, viewer, recall_id, recall)
   Details {
     summary: summary(db, viewer, recall_id, recall),
-    accounts: accounts(db, viewer, recall_id),
+    accounts: accounts(db, viewer, recall_id, inquiries),
     handovers: handovers.of_recall(db, viewer, recall_id, recall),
     findings: findings.of_recall(db, viewer, recall_id),
-    inquiries: findings.inquiries(db, viewer, recall_id, recall),
+    inquiries,
     history: history.lines(db, viewer, recall_id),
   }
 }
@@ -81,16 +82,26 @@ pub fn summary(db: State, viewer: Viewer, id: Str, recall: Recall) -> Summary {
   }
 }
 
-fn accounts(db: State, viewer: Viewer, recall_id: Str) -> List<Account> {
+fn accounts(db: State, viewer: Viewer, recall_id: Str, inquiries: [Inquiry]) -> List<Account> {
   ward_ids: List<Text> = match viewer.own_ward() {
     some(own) => [own]
-    none => access.tallies(db, viewer, recall_id).map(((ward_id, _)) => copy ward_id)
+    none => wards_reached(db, viewer, recall_id, inquiries)
   }
 
   ward_ids.map(ward_id => Account {
     ward: wards.find(db, ward_id),
     standing: standing(db, viewer, recall_id, ward_id),
   })
+}
+
+// The wards that have counts or a question to answer, with the oldest first.
+fn wards_reached(db: State, viewer: Viewer, recall_id: Str, inquiries: [Inquiry]) -> List<Text> {
+  var ward_ids = Set.of(access.tallies(db, viewer, recall_id).map(((ward_id, _)) => copy ward_id))
+  for inquiry in inquiries {
+    if inquiry.outcome is :waiting { ward_ids.add(inquiry.asked.id) }
+  }
+
+  ward_ids.into_list().sorted()
 }
 
 pub fn standing(db: State, viewer: Viewer, recall_id: Str, ward_id: Str) -> Standing {

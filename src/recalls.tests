@@ -104,7 +104,7 @@ test "the first screen puts what's pressing first, and adds up every open recall
     expect oak.texts(css(".stats dd")) == ["15", "5", "5", "0"]
 
     keeper = site.keeper.open_tab("/")
-    expect keeper.texts(css(".stats dd")) == ["27", "5", "5", "0"]
+    expect keeper.texts(css(".stats dd")) == ["27", "5", "0", "5", "0"]
     expect keeper.texts(css(".headline"))[4] == "12 outstanding on 1 ward"
     expect keeper.texts(css(".legend b"))[16..] == ["15", "0", "5", "12"]
   })

@@ -66,7 +66,7 @@ test "the storeroom's table has each ward's figures, and confirms a return" with
     tab.click("Confirm")
 
     expect tab.texts(css("tbody a")) == ["Ash", "Elm", "Oak"]
-    expect table_rows(tab) == ["12 0 0 0 0 0 12", "0 3 0 0 0 0 3", "20 0 3 1 2 4 10"]
+    expect table_rows(tab) == ["12 0 0 0 0 0 12 0", "0 3 0 0 0 0 3 0", "20 0 3 1 2 4 10 0"]
     expect tab.texts(css(".balance .headline")) == ["25 unexplained, of 32 units issued"]
     expect tab.attribute(css(".balance .bar"), "aria-label")
       == "1 used, 4 returned, 2 set aside, 25 outstanding"
@@ -87,7 +87,7 @@ test "a storekeeper adds a ward, and corrects an issue and a return" with test_t
     tab.type("Which ward", site.elm.id)
     tab.type("Units issued", "8")
     tab.click("Add")
-    expect table_rows(tab)[1] == "8 0 0 0 0 0 8"
+    expect table_rows(tab)[1] == "8 0 0 0 0 0 8 0"
 
     tab.click(css("tbody a", text: "Ash"))
     tab.click("Correct what was issued")
@@ -117,15 +117,16 @@ test "the spreadsheet has a line for each ward, and their total" with test_tabs 
     file = copy tab.downloads()[0]
     expect file.name == "Gloves, batch G-1.csv" and file.body.starts_with("\u{feff}")
     expect file.text().replace(`"`, "").lines() == [
-      "Ward,Issued,Received,Passed on,Used,Set aside,Returned,Outstanding",
-      "Ash,12,3,0,0,0,0,15",
-      "Oak,20,0,3,1,2,4,10",
-      "All wards,32,3,3,1,2,4,25",
+      "Ward,Issued,Received,Passed on,Used,Set aside,Returned,Outstanding,Found, not yet matched",
+      "Ash,12,3,0,0,0,0,15,0",
+      "Oak,20,0,3,1,2,4,10,0",
+      "All wards,32,3,3,1,2,4,25,0",
     ]
   })
 }
 
-// Each has what was issued, received, passed on, used, set aside, returned and outstanding.
+// Each has what was issued, received, passed on, used, set aside, returned, outstanding and
+// unmatched.
 fn table_rows(tab: BrowserTab) -> List<Text> {
-  tab.texts(css("tbody .figure")).chunks(7).map(row => row.join(" "))
+  tab.texts(css("tbody .figure")).chunks(8).map(row => row.join(" "))
 }

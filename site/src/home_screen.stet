@@ -6,7 +6,7 @@ import ../../src/findings
 import ../../src/handovers
 import ../../src/recalls { Standing, Summary }
 import ./badges { Badges }
-import ./figures { Bar, Legend }
+import ./figures { Bar, Legend, Unmatched }
 import ./layout { Shell }
 import ./transfer_views { Inbox }
 
@@ -64,7 +64,7 @@ view Recalls(open: [Summary], is_storeroom: Bool) {
       <p>"No batch is being recalled."</p>
     </div>
   } else {
-    <Totals open={open}/>
+    <Totals open={open} is_storeroom={is_storeroom}/>
     <ul class="recall-cards">
       for recall in @pressing_first {
         <RecallCard recall={recall} is_storeroom={is_storeroom}/>
@@ -73,13 +73,16 @@ view Recalls(open: [Summary], is_storeroom: Bool) {
   }
 }
 
-view Totals(open: [Summary]) {
+view Totals(open: [Summary], is_storeroom: Bool) {
   live total = counts.add_up(open.map(it => copy it.counts))
   live overdue = open.count(it => badges.is_overdue(it, badges.today))
 
   <dl class="stats">
     <div><dt>"Units outstanding"</dt><dd>{@total.outstanding.with_commas()}</dd></div>
     <div><dt>"Set aside, to return"</dt><dd>{@total.set_aside.with_commas()}</dd></div>
+    if is_storeroom {
+      <div><dt>"Found, not yet matched"</dt><dd>{@total.unmatched.with_commas()}</dd></div>
+    }
     <div><dt>"Open recalls"</dt><dd>"{open.size}"</dd></div>
     <div><dt>"Overdue"</dt><dd class.danger={@overdue > 0}>"{@overdue}"</dd></div>
   </dl>
@@ -103,6 +106,7 @@ view RecallCard(recall: Summary, is_storeroom: Bool) {
           "None of this batch is down to your ward. Check for any that you've borrowed."
         </p>
       }
+      if recall.counts.unmatched > 0 { <Unmatched counts={recall.counts}/> }
     </div>
     <p class="headline" class.is-clear={@outstanding == 0}>
       <b>{@outstanding.with_commas()}</b>

@@ -52,7 +52,13 @@ fn closing_warning(recall: Summary) -> Text {
     return "Every unit has been used or returned. You can reopen it later."
   }
 
-  "It has {figures.units(counts.outstanding)} unexplained, and {counts.set_aside.with_commas()} set aside but not returned. They stay that way on the record, and wards can't report any more."
+  found: Text = if counts.unmatched > 0 {
+    " It also has {counts.unmatched.with_commas()} found, not yet matched."
+  } else {
+    ""
+  }
+
+  "It has {figures.units(counts.outstanding)} unexplained, and {counts.set_aside.with_commas()} set aside but not returned.{found} They stay that way on the record, and wards can't report any more."
 }
 
 view NoticeEditor(recall: Summary, on.close) {

@@ -6,7 +6,7 @@ import ../../src/recalls { Details }
 
 const headings: List<Text> = [
   "Ward", "Issued", "Received", "Passed on", "Used", "Set aside", "Returned",
-  "Outstanding",
+  "Outstanding", "Found, not yet matched",
 ]
 
 pub fn download(recall: Details) {
@@ -25,7 +25,9 @@ pub fn download(recall: Details) {
 }
 
 fn row(ward: Str, counts: Counts) -> List<Text> {
-  Counts { issued, received, passed, used, set_aside, returned, outstanding, .. } = counts
+  Counts { issued, received, passed, used, set_aside, returned, outstanding, unmatched, .. } =
+    counts
   labels: List<Text> = [ward]
-  labels + [issued, received, passed, used, set_aside, returned, outstanding].map(n => "{n}")
+  labels
+    + [issued, received, passed, used, set_aside, returned, outstanding, unmatched].map(n => "{n}")
 }

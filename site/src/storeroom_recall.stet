@@ -5,8 +5,10 @@ import extra/data_table { column }
 import ../../share/counts { Counts }
 import ../../src/recalls { Account, Details }
 import ../../src/wards { Ward }
-import ./figures { Bar, Legend }
+import ./figures { Bar, Legend, Unmatched }
+import ./find_views { FindRows }
 import ./history_list { History }
+import ./matching_forms { AskButton, MatchButton }
 import ./spreadsheet
 import ./storeroom_forms { AddWardButton, ReturnButton }
 import ./trail { Trail }
@@ -30,8 +32,10 @@ pub view StoreroomRecall(recall: Details, all_wards: [Ward]) {
     </p>
     <Bar counts={@counts}/>
     <Legend counts={@counts}/>
+    <Unmatched counts={@counts}/>
   </div>
   <Trail recall={recall}/>
+  <Finds recall={recall} all_wards={all_wards}/>
   <section>
     <header>
       <h2>"Ward by ward"</h2>
@@ -49,6 +53,28 @@ pub view StoreroomRecall(recall: Details, all_wards: [Ward]) {
     <TransferList handovers={recall.handovers}/>
     <History lines={@lines} ward_names={@ward_names}/>
   </div>
+}
+
+// The wards that have most unmatched come first.
+view Finds(recall: Details, all_wards: [Ward]) {
+  live accounts =
+    recall.accounts.sorted_by(it => (-it.standing.counts.unmatched, copy it.ward.details.name))
+
+  if not recall.findings.is_empty() {
+    <section>
+      <h2>"Finds"</h2>
+      <ul class="list finds">
+        for account in @accounts key account.ward.id {
+          <FindRows recall={recall} standing={account.standing}>
+            view buttons(finding, seen) {
+              <AskButton finding={finding} seen={seen} all_wards={all_wards}/>
+              <MatchButton finding={finding} seen={seen}/>
+            }
+          </FindRows>
+        }
+      </ul>
+    </section>
+  }
 }
 
 data AccountRow { ward_id: Text, ward: Text, counts: Counts }
@@ -71,6 +97,7 @@ view AccountTable(accounts: [Account], is_open: Bool) {
     column("counts.set_aside", "Set aside"),
     column("counts.returned", "Returned"),
     column("counts.outstanding", "Outstanding", cell_class: "key-figure"),
+    column("counts.unmatched", "Found, not yet matched"),
     data_table.actions_column("Returns", width: 150),
   ]
   live table = data_table.table(@rows, row => row.ward_id, @columns, default_sort: "ward")

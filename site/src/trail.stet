@@ -8,12 +8,19 @@ import ./figures
 import ./whereabouts { Lead }
 
 pub view Trail(recall: Details) {
-  live holders = whereabouts.holders(recall.accounts)
+  live holders = whereabouts.holders(recall.accounts, recall.inquiries)
+  live unmatched = recall.summary.counts.unmatched
   live staffing = Server.wards.staffing()
 
   <section>
     <h2>"Where the unexplained units were last known to be"</h2>
-    if @holders.is_empty() { <p class="alert success">"Every box is accounted for."</p> }
+    if @holders.is_empty() and @unmatched == 0 {
+      <p class="alert success">"Every box is accounted for."</p>
+    } else if @holders.is_empty() {
+      <p class="alert warning">
+        "No ward has any outstanding, but some found units aren't matched yet."
+      </p>
+    }
     <ul class="trail">
       for account in @holders key account.ward.id {
         <Holder recall={recall} account={account} staffing={@staffing?.get(account.ward.id)}/>
@@ -30,7 +37,9 @@ view Holder(recall: Details, account: Account, staffing: Staffing?) {
 
   <li class="card stack">
     <div class="holder">
-      <p class="headline"><b>{@counts.outstanding.with_commas()}</b></p>
+      <p class="headline" class.is-clear={@counts.outstanding == 0}>
+        <b>{@counts.outstanding.with_commas()}</b>
+      </p>
       <div class="two-lines">
         <h3><a href="/recalls/{recall.summary.id}/wards/{@ward.id}">{@ward.details.name}</a></h3>
         if @last_report is some(line) {
@@ -56,6 +65,18 @@ view Holder(recall: Details, account: Account, staffing: Staffing?) {
           {sentence(handover, lead)}
           if not lead.quote.is_blank() { ": " <q>{lead.quote}</q> }
         </li>
+      }
+      for inquiry in recall.inquiries {
+        if whereabouts.waits_for(inquiry, @ward.id) {
+          <li class="in-doubt">
+            "Asked about {inquiry.units} that {inquiry.finder.details.name} found, and hasn't answered"
+            if not inquiry.note.is_blank() { ": " <q>{inquiry.note}</q> }
+          </li>
+        } else if inquiry.finder.id == @ward.id
+            and inquiry.outcome is :answered(reply)
+            and reply.accepted > 0 {
+          <li>"Found {reply.accepted} that {inquiry.asked.details.name} agreed were its own"</li>
+        }
       }
     </ul>
     if not @ward.details.phone.is_blank() {

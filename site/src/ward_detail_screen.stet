@@ -4,6 +4,7 @@ import ../../src/account
 import ../../src/recalls { Account }
 import ./history_list { History }
 import ./layout { Shell }
+import ./question_views { QuestionList }
 import ./storeroom_forms { CorrectIssueButton, ReturnButton, TakeBackReturnButton }
 import ./transfer_views { TransferList }
 import ./ward_account { Balance }
@@ -34,6 +35,7 @@ view WardDetailScreen(id: Text, ward_id: Text) at "/recalls/{id}/wards/{ward_id}
       </Balance>
       <History lines={@recall.history.filter(line => line.ward_id == ward_id)}/>
     </div>
+    <QuestionList inquiries={@recall.inquiries} ward_id={ward_id}/>
     <TransferList handovers={@handovers}/>
   } else {
     <p class="empty">"There's nothing to show for that ward."</p>

@@ -1,22 +1,36 @@
 // Works out where a recall's unexplained units were last known to be. trail.stet draws it.
+import ../../src/findings { Inquiry }
 import ../../src/handovers { Handover }
 import ../../src/history { Line }
 import ../../src/recalls { Account }
 
-// The wards that still have units to account for, with the one that has most first.
-pub fn holders(accounts: [Account]) -> List<Account> {
-  claim is_permutation(result, accounts.filter(it => it.standing.counts.outstanding > 0))
+// The wards that still have units to account for, or a question to answer, with the one that has
+// most first.
+pub fn holders(accounts: [Account], inquiries: [Inquiry]) -> List<Account> {
+  claim is_permutation(result, accounts.filter(it => is_awaited(it, inquiries)))
   claim every i in 1..result.size {
     result[i - 1].standing.counts.outstanding >= result[i].standing.counts.outstanding
   }
 
   // No unexplained unit is left off the list, or is on it twice.
-  claim result.sum(it => it.standing.counts.outstanding)
+  claim result.sum(it => max(0, it.standing.counts.outstanding))
     == accounts.sum(it => max(0, it.standing.counts.outstanding))
 
   accounts
-    .filter(it => it.standing.counts.outstanding > 0)
+    .filter(it => is_awaited(it, inquiries))
     .sorted_by(it => (-it.standing.counts.outstanding, copy it.ward.details.name))
+}
+
+fn is_awaited(account: Account, inquiries: [Inquiry]) -> Bool {
+  claim result
+    == (account.standing.counts.outstanding > 0
+      or any it in inquiries { it.asked.id == account.ward.id and it.outcome is :waiting })
+
+  account.standing.counts.outstanding > 0 or inquiries.any(it => waits_for(it, account.ward.id))
+}
+
+pub fn waits_for(inquiry: Inquiry, ward_id: Str) -> Bool {
+  inquiry.asked.id == ward_id and inquiry.outcome is :waiting
 }
 
 // Something that would help whoever goes looking. Each case has the units that it's about.

@@ -1,0 +1,75 @@
+// The storekeeper's buttons for a find's unmatched units. `seen` is the finder's figures.
+import calls { Seen }
+import ../../src/findings { Finding }
+import ../../src/matching
+import ../../src/recalls { Standing }
+import ../../src/wards { Ward }
+import ./figures
+import ./form_parts { FormDialog, ReasonField, UnitsField }
+import ./wards_screen { WardOptions }
+
+pub view AskButton(finding: Finding, seen: Seen<Standing>, all_wards: [Ward]) {
+  live finder = finding.finder.details.name
+  var is_open = false
+
+  <button
+    class="small"
+    aria-label="Ask about {finding.unmatched} found by {@finder}"
+    on.click={@is_open = true}
+  >
+    "Ask a ward"
+  </button>
+  if @is_open {
+    <FormDialog
+      title="Ask a ward"
+      about="It's shown that {@finder} found {figures.units(finding.unmatched)}, and the note. Any question that's waiting ends."
+      accept="Ask"
+      on.close={@is_open = false}
+      on.submit={
+        await Server.matching.ask(seen, finding.id, form)
+        @is_open = false
+      }
+    >
+      <label>
+        "Which ward"
+        <select name="asked_id" required>
+          <WardOptions
+            choices={all_wards.filter(it => it.id != finding.finder.id)}
+            blank="Choose a ward"
+          />
+        </select>
+      </label>
+    </FormDialog>
+  }
+}
+
+pub view MatchButton(finding: Finding, seen: Seen<Standing>) {
+  live finder = finding.finder.details.name
+  var is_open = false
+
+  <button
+    class="small"
+    aria-label="Match {finding.unmatched} as issued to {@finder}"
+    on.click={@is_open = true}
+  >
+    "Match as issued"
+  </button>
+  if @is_open {
+    <FormDialog
+      title="Match as issued to {@finder}"
+      about="Its issue rises, and these count as {figures.state(finding.pile)}. Any question that's waiting ends. The ward can read your reason."
+      accept="Match"
+      on.close={@is_open = false}
+      on.submit={
+        await Server.matching.as_issued(seen, finding.id, form)
+        @is_open = false
+      }
+    >
+      <UnitsField
+        label="Units that it was issued"
+        placeholder="Up to {finding.unmatched.with_commas()}"
+      />
+      <ReasonField/>
+    </FormDialog>
+  }
+}
