@@ -4,7 +4,7 @@ import test_tabs { BrowserTab, css }
 import server/scenarios { TestClient }
 import ./account { signed_in }
 import ./closing
-import ./hospital { Hospital, TestWard, hospital }
+import ./hospital { Hospital, TestWard, find_by_form, hospital }
 import ./main { play }
 import ./notices { Issue, Notice }
 import ./people { invited }
@@ -12,6 +12,7 @@ import ./reports
 import ./transfers
 import ./wards { Details }
 import ./recalls
+import ./matching
 
 with scenarios, test_tabs
 
@@ -22,6 +23,26 @@ test "a long product name can be read on a phone" {
     tab = site.oak.nurse.open_tab("/recalls/{site.gloves}")
     tab.resize(390, 800)
     expect not tab.overflows_horizontally(css("html, h1"))
+  })
+}
+
+test "a find with the longest note is recorded on a phone, and can be read on one" {
+  play(() => {
+    site = hospital()
+    first = Notice { product: "Masks", batch: "M-2" }
+    id = site.keeper.send(Server.notices.open(first, [Issue { ward_id: site.oak.id, units: 4 }]))
+    Hospital { ..site, gloves: id }.amend(Notice { ..first, batch: "M-3" })
+    elm = site.elm.nurse.open_tab("/recalls/{id}")
+    elm.resize(390, 800)
+    find_by_form(elm, "set aside", 2, "Oak", word(300))
+    for person in [copy site.elm.nurse, copy site.oak.nurse, copy site.keeper] {
+      tab = person.open_tab("/")
+      tab.resize(390, 800)
+      expect_fits(tab)
+      tab.click("Masks")
+      expect tab.has_text(css("main"), word(300))
+      expect_fits(tab)
+    }
   })
 }
 
@@ -40,7 +61,7 @@ fn open_wordy_recall(keeper: TestClient, ward: TestWard, letter: Str) -> Text {
 }
 
 // Every text is one word, as long as it may be. Oak has a transfer in each state, and one to
-// answer.
+// answer. It has a find that's partly matched, and a question to answer.
 fn wordy_hospital() -> Hospital {
   keeper = signed_in("admin")
   (oak, ash, elm) = (wordy_ward(keeper, "a"), wordy_ward(keeper, "b"), wordy_ward(keeper, "c"))
@@ -53,8 +74,13 @@ fn wordy_hospital() -> Hospital {
   oak.nurse.send(Server.reports.add(site.seen(oak), :set_aside, 2, word(300)))
   pass = Server.transfers.pass(site.seen(oak), ash.id, 5, word(300))
   ash.nurse.send(Server.transfers.answer(oak.nurse.send(pass), 4, word(300)))
+  find = site.find(oak, :used, 3, ash, word(300))
+  site.answer(ash, 0, word(300))
+  keeper.send(Server.matching.as_issued(site.seen(oak), find, 1, word(300)))
   _ = oak.nurse.send(Server.transfers.pass(site.seen(oak), elm.id, 1, word(300)))
   _ = ash.nurse.send(Server.transfers.pass(site.seen(ash), oak.id, 1, word(300)))
+  site.ask(oak, find, elm)
+  _ = site.find(ash, :set_aside, 7, oak, word(300))
   site
 }
 
@@ -87,6 +113,9 @@ test "the longest texts fit on each of a ward's screens" {
     tab.click(test_tabs.role(:radio, "Passed on"))
     expect_fits(tab)
     expect_dialog_fits(tab, "Dispute 1 from {word(39)}b")
+    for button in ["Record a find", "Withdraw 2 found", "Not all 7 found by {word(39)}b"] {
+      expect_dialog_fits(tab, button)
+    }
   })
 }
 
@@ -108,7 +137,16 @@ test "the longest texts fit on each of the storeroom's screens" {
         ["Invite someone", "Manage yara@example.com", "Manage {"w".repeat(63)}a@example.com"],
       ),
       ("/recalls/{site.gloves}/wards/{site.oak.id}", ["Correct what was issued"]),
-      ("/recalls/{site.gloves}", ["Edit notice", "Add a ward", "Confirm return from {oak}"]),
+      (
+        "/recalls/{site.gloves}",
+        [
+          "Edit notice",
+          "Add a ward",
+          "Confirm return from {oak}",
+          "Ask about 2 found by {oak}",
+          "Match 2 as issued to {oak}",
+        ],
+      ),
     ]
 
     for (path, buttons) in screens {
@@ -120,7 +158,7 @@ test "the longest texts fit on each of the storeroom's screens" {
     expect tab.texts(css("h1")) == [word(100)]
 
     // Oak's 14 isn't broken in two to make room for its name, so it's as high as Ash's 4.
-    expect tab.texts(css(".trail .headline")) == ["14", "4"]
+    expect tab.texts(css(".trail .headline")) == ["14", "4", "0"]
     figures = tab.bounding_boxes(css(".trail .headline"))
     expect figures[0].height == figures[1].height
   })
