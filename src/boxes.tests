@@ -2,7 +2,7 @@
 // shares no arithmetic with the server. Each method returns whether the rules allow it.
 import ../share/counts { Counts }
 import ./notices { Notice }
-import ./tally { Move }
+import ./tally { Move, Pile }
 
 pub type WardName = oak | ash | elm | fir
 pub type Place = on_shelf | offered(Text) | used | set_aside | returned
@@ -19,9 +19,25 @@ pub data Loan {
   ending: Ending = :waiting,
 }
 
+// What has become of one found box.
+pub type Match = unmatched | borrowed | issued | withdrawn
+pub data Stray { id: Text, finder: WardName, pile: Pile, note: Text, boxes: List<Match> }
+
+pub data Query {
+  find_id: Text,
+  finder: WardName,
+  asked: WardName,
+  units: Int,
+  note: Text,
+  ending: Ending = :waiting,
+}
+
 // Who made an entry, what they wrote with it, and the ward that they were on.
 pub data Signed { author: Text, note: Text, from: WardName? = none }
 pub data Written { ward: WardName, move: Move, units: Int, other: WardName?, signed: Signed }
+
+// A line of a finder's history that changes no count: a ward was asked, or it disowned some.
+pub data Remark { ward: WardName, is_asking: Bool, units: Int, other: WardName, signed: Signed }
 
 pub data Boxes {
   id: Text,
@@ -30,7 +46,10 @@ pub data Boxes {
   units: List<Unit> = [],
   issues: List<WardName> = [],  // one for each unit that the storeroom says it issued
   loans: List<Loan> = [],
+  finds: List<Stray> = [],
+  queries: List<Query> = [],
   lines: List<Written> = [],
+  remarks: List<Remark> = [],
   corrections: List<WardName> = [],  // one for each line that tells a ward of a new name
 }
 
@@ -95,6 +114,7 @@ pub fn Boxes.set_issued(edit self, ward: WardName, count: Int, signed: Signed) -
 pub fn Boxes.lend(edit self, loan: Loan, signed: Signed) -> Bool {
   Loan { id, sender, receiver, units, .. } = loan
   if not @is_open or sender == receiver or @count(sender, :on_shelf) < units { return false }
+  if @waiting_for(sender).any(it => it.finder == receiver) { return false }
   @carry(
     units,
     Unit { holder: sender, place: :on_shelf },
@@ -131,12 +151,97 @@ fn Boxes.settle(edit self, position: Int, accepted: Int, ending: Ending) -> Bool
   true
 }
 
+pub fn Stray.count(self, state: Match) -> Int { @boxes.count(it => it == state) }
+
+fn Stray.mark(edit self, count: Int, state: Match) {
+  for _ in 0..count { @boxes[@boxes.find(:unmatched) else panic("it was counted")] = state }
+}
+
+// Where a found box is once it's matched.
+fn Stray.unit(self) -> Unit {
+  Unit { holder: @finder, place: if @pile is :used { :used } else { :set_aside } }
+}
+
+pub fn Boxes.waiting_for(self, ward: WardName) -> List<Query> {
+  @queries.filter(it => it.asked == ward and it.ending is :waiting)
+}
+
+pub fn Boxes.find(edit self, stray: Stray, lender: WardName?, signed: Signed) -> Bool {
+  Stray { id, finder, pile, note, boxes } = stray
+  has_transfer = @loans.any(it => it.receiver == finder and it.ending is :waiting)
+  if not @is_open or lender == finder or has_transfer { return false }
+  @finds.push(stray)
+  @write(finder, :found(pile), boxes.size, signed, lender)
+  if lender is some(asked) {
+    @queries.push(Query { find_id: id, finder, asked, units: boxes.size, note })
+  }
+
+  true
+}
+
+// Ends any question about the find, if it has this many unmatched boxes for a step to deal with.
+fn Boxes.take_up(edit self, stray: Stray, count: Int) -> Bool {
+  if not @is_open or not (1 <= count <= stray.count(:unmatched)) { return false }
+  for edit query in @queries {
+    if query.find_id == stray.id and query.ending is :waiting { query.ending = :withdrawn }
+  }
+
+  true
+}
+
+pub fn Boxes.withdraw_find(edit self, position: Int, signed: Signed) -> Bool {
+  stray = copy @finds[position]
+  count = stray.count(:unmatched)
+  if not @take_up(stray, count) { return false }
+  @finds[position].mark(count, :withdrawn)
+  @write(stray.finder, :find_withdrawn(stray.pile), count, signed)
+  true
+}
+
+pub fn Boxes.ask(edit self, position: Int, asked: WardName, signed: Signed) -> Bool {
+  stray = copy @finds[position]
+  (finder, units) = (stray.finder, stray.count(:unmatched))
+  if asked == finder or not @take_up(stray, units) { return false }
+  @queries.push(Query { find_id: stray.id, finder, asked, units, note: stray.note })
+  @remarks.push(Remark { ward: finder, is_asking: true, units, other: asked, signed })
+  true
+}
+
+pub fn Boxes.match_as_issued(edit self, position: Int, count: Int, signed: Signed) -> Bool {
+  stray = copy @finds[position]
+  if not @take_up(stray, count) { return false }
+  @finds[position].mark(count, :issued)
+  @issues += List.filled(count, stray.finder)
+  @units += List.filled(count, stray.unit())
+  @write(stray.finder, :matched_as_issued(stray.pile), count, signed)
+  true
+}
+
+pub fn Boxes.answer_query(edit self, position: Int, own: Int, signed: Signed) -> Bool {
+  Query { find_id, finder, asked, units, ending, .. } = copy @queries[position]
+  if not @is_open or ending is not :waiting or own > min(units, @count(asked, :on_shelf)) { return false }
+  if own < units and signed.note == "" { return false }
+  at = @finds.find_where(it => it.id == find_id) else panic("it was found")
+  stray = copy @finds[at]
+  @finds[at].mark(own, :borrowed)
+  @carry(own, Unit { holder: asked, place: :on_shelf }, stray.unit())
+  @queries[position].ending = :answered(own, signed.note)
+  @write(asked, :lent, own, signed, finder)
+  @write(finder, :borrowed(stray.pile), own, Signed { ..signed, note: "" }, asked)
+  if own < units {
+    @remarks.push(Remark { ward: finder, is_asking: false, units: units - own, other: asked, signed })
+  }
+
+  true
+}
+
 pub fn Boxes.has_reached(self, ward: WardName) -> Bool { @lines.any(it => it.ward == ward) }
 
 pub fn Boxes.has_work_for(self, ward: WardName) -> Bool {
   @is_open
     and (@units.any(it => it.holder == ward and it.place is :on_shelf | :offered(_))
-      or @loans.any(it => it.receiver == ward and it.ending is :waiting))
+      or @loans.any(it => it.receiver == ward and it.ending is :waiting)
+      or not @waiting_for(ward).is_empty())
 }
 
 // The days only ever respell a batch by its case.
@@ -153,21 +258,23 @@ pub fn is_renamed(was: Notice, now: Notice) -> Bool {
   was.product != now.product or was.batch != now.batch
 }
 
-pub fn Loan.accepted(self) -> Int {
-  if @ending is :answered(accepted, _) { accepted } else { 0 }
-}
+pub fn Ending.accepted(self) -> Int { if self is :answered(accepted, _) { accepted } else { 0 } }
+pub fn Loan.accepted(self) -> Int { @ending.accepted() }
 
 // The figures of these wards, taken together.
 pub fn Boxes.counts(self, wards: [WardName]) -> Counts {
   held = @units.filter(unit => wards.has(unit.holder))
   Counts {
     issued: @issues.count(ward => wards.has(ward)),
-    received: @loans.filter(it => wards.has(it.receiver)).sum(it => it.accepted()),
-    passed: @loans.filter(it => wards.has(it.sender)).sum(it => it.accepted()),
+    received: @loans.filter(it => wards.has(it.receiver)).sum(it => it.accepted())
+      + @finds.filter(it => wards.has(it.finder)).sum(it => it.count(:borrowed)),
+    passed: @loans.filter(it => wards.has(it.sender)).sum(it => it.accepted())
+      + @queries.filter(it => wards.has(it.asked)).sum(it => it.ending.accepted()),
     used: held.count(it => it.place is :used),
     set_aside: held.count(it => it.place is :set_aside),
     returned: held.count(it => it.place is :returned),
     outstanding: held.count(it => it.place is :on_shelf | :offered(_)),
     offered: held.count(it => it.place is :offered(_)),
+    unmatched: @finds.filter(it => wards.has(it.finder)).sum(it => it.count(:unmatched)),
   }
 }

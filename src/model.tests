@@ -5,19 +5,23 @@ import calls { Edit, Seen }
 import random
 import test_tabs { css }
 import server/scenarios { Checkpoint, TestClient, checkpoint, last_as_reply, wait }
-import ./boxes { Boxes, Ending, Loan, Signed, WardName, Written }
+import ./boxes { Boxes, Ending, Loan, Match, Query, Remark, Signed, Stray, WardName, Written }
 import ./closing
-import ./handovers { Handover }
+import ./findings { Inquiry }
+import ./finds { Search }
+import ./handovers { Handover, Outcome }
 import ./history { Line }
 import ./hospital { hospital }
 import ./main { play }
+import ./matching
 import ./notices { Issue, Notice }
 import ./people { id_of }
+import ./questions
 import ./recalls { Details, Standing }
 import ./reports
 import ./rows { Event }
 import ./stores
-import ./tally { Move }
+import ./tally { Move, Pile }
 import ./transfers
 import ./wards { add_ward }
 
@@ -37,6 +41,11 @@ table Kind            | weight: Int {
   pass                | 8
   answer              | 6
   withdraw            | 3
+  find                | 8
+  answer_question     | 7
+  ask                 | 4
+  match_as_issued     | 2
+  withdraw_find       | 2
   add_ward            | 2
   correct_issue       | 3
   amend               | 4
@@ -129,6 +138,9 @@ fn Day.take_step(edit self, drawn: Step) -> Bool {
     :bring_back | :take_back_return => @enter_return(edit recall, step)
     :pass => @pass(edit recall, step)
     :answer | :withdraw => @settle(edit recall, step)
+    :find => @find(edit recall, step)
+    :answer_question => @answer_question(edit recall, step)
+    :ask | :match_as_issued | :withdraw_find => @take_up_find(edit recall, step)
     :add_ward | :correct_issue => @enter_issue(edit recall, step)
     :amend => @amend(edit recall, step)
     :close | :reopen => @close_or_reopen(edit recall, step)
@@ -154,7 +166,8 @@ fn Day.is_mail_due(self, before: Day, step: Step, nurse: Nurse) -> Bool {
   (was, now) = (before.recalls[Int(step.product)], @recalls[Int(step.product)])
   match step.kind {
     :add_ward | :correct_issue => now.issued(ward) > was.issued(ward)
-    :pass => ward == step.other
+    :pass | :ask => ward == step.other
+    :find => ward == step.lender()
     :amend => boxes.is_renamed(was.notice, now.notice)
       or (now.notice.is_urgent and not was.notice.is_urgent and now.has_work_for(ward))
     :reopen => now.has_work_for(ward)
@@ -172,6 +185,11 @@ fn Day.expect_briefed(self, since: Checkpoint, nurse: Nurse, ward: WardName) {
 // One step in eight is left as it was drawn, whoever and wherever that is.
 fn Step.is_stray(self) -> Bool { @pick % 8 == 7 }
 
+// One find in four doesn't name a lender.
+fn Step.lender(self) -> WardName? {
+  if @pick % 4 == 2 { none } else { @other }
+}
+
 // Most steps would be refused, so this moves one to the next ward where it has a chance.
 fn Day.aimed(self, step: Step) -> Step {
   if step.is_stray() { return step }
@@ -185,6 +203,8 @@ fn Day.aimed(self, step: Step) -> Step {
       :take_back_set_aside => is_staffed and recall.count(ward, :set_aside) > 0
       :bring_back => recall.count(ward, :set_aside) > 0
       :take_back_return => recall.count(ward, :returned) > 0
+      :find =>
+        is_staffed and not recall.loans.any(it => it.receiver == ward and it.ending is :waiting)
       :move_nurse => not is_staffed
       else => true
     }
@@ -233,6 +253,7 @@ fn Day.seen(self, recall: Boxes, ward: WardName) -> Seen<Standing> {
     ward_id: @id_of(ward),
     counts: recall.counts([ward]),
     revision: recall.lines.count(it => it.ward == ward)
+      + recall.remarks.count(it => it.ward == ward)
       + recall.corrections.count(it => it == ward),
   })
 }
@@ -320,6 +341,70 @@ fn Day.settle(self, edit recall: Boxes, step: Step) -> (Bool, Bool) {
   )
 }
 
+fn Day.find(self, edit recall: Boxes, step: Step) -> (Bool, Bool) {
+  person = @actor_for(step.ward, step)
+  (units, signed) = (amount_of(step.amount, 6), @signed_by(person.name))
+  pile = Pile.all[Int(step.pick / 8 % 2)]
+  Notice { product, batch, .. } = recall.notice
+  seen = Seen.of(Search { standing: @seen(recall, step.ward).value, product, batch })
+  lender_id = step.lender().map(it => @id_of(it))
+  id = attempt(person.client, Server.finds.record(seen, pile, units, lender_id, signed.note))
+  stray = Stray {
+    id: copy id else "",
+    finder: step.ward,
+    pile,
+    note: signed.note,
+    boxes: List.filled(units, Match.unmatched),
+  }
+
+  (id is not none, person.ward == step.ward and recall.find(stray, step.lender(), signed))
+}
+
+// This picks a question that's waiting, or for a stray, any that has been asked.
+fn Day.answer_question(self, edit recall: Boxes, step: Step) -> (Bool, Bool) {
+  if recall.queries.is_empty() { return (false, false) }
+  picked = Int(step.pick) % recall.queries.size
+  waiting = recall.queries[picked..].find_where(it => it.ending is :waiting)
+  position = if step.is_stray() { picked } else { picked + (waiting else 0) }
+  query = copy recall.queries[position]
+  id = copy @keeper.send(Server.recalls.one(recall.id)).inquiries[position].id
+  person = @actor_for(query.asked, step)
+  own = if step.amount is :two { 0 } else { amount_of(step.amount, query.units) }
+  var signed = @signed_by(person.name)
+  if step.pick % 5 == 4 { signed.note = "" }
+  call = Server.questions.answer(@seen(recall, query.asked), id, own, signed.note)
+  is_allowed = person.ward == query.asked and recall.answer_query(position, own, signed)
+  (attempt(person.client, call) is not none, is_allowed)
+}
+
+// This picks a find that has unmatched units, or for a stray, any that has been recorded.
+fn Day.take_up_find(self, edit recall: Boxes, step: Step) -> (Bool, Bool) {
+  if recall.finds.is_empty() { return (false, false) }
+  picked = Int(step.pick) % recall.finds.size
+  unmatched = recall.finds[picked..].find_where(it => it.count(:unmatched) > 0)
+  position = if step.is_stray() { picked } else { picked + (unmatched else 0) }
+  stray = copy recall.finds[position]
+  seen = @seen(recall, stray.finder)
+  if step.kind is :withdraw_find {
+    person = @actor_for(stray.finder, step)
+    signed = @signed_by(person.name)
+    is_allowed = person.ward == stray.finder and recall.withdraw_find(position, signed)
+    return (
+      attempt(person.client, Server.finds.withdraw(seen, stray.id, signed.note)) is not none,
+      is_allowed,
+    )
+  }
+
+  if step.kind is :ask {
+    call = Server.matching.ask(seen, stray.id, @id_of(step.other))
+    return (attempt(@keeper, call) is not none, recall.ask(position, step.other, by_keeper))
+  }
+
+  (units, signed) = (max(1, amount_of(step.amount, stray.count(:unmatched))), @signed_by("Admin"))
+  call = Server.matching.as_issued(seen, stray.id, units, signed.note)
+  (attempt(@keeper, call) is not none, recall.match_as_issued(position, units, signed))
+}
+
 // A correction either adds a few units, or takes off some of those on the shelf.
 fn Day.enter_issue(self, edit recall: Boxes, step: Step) -> (Bool, Bool) {
   issued = recall.issued(step.ward)
@@ -363,6 +448,7 @@ fn Day.close_or_reopen(edit self, edit recall: Boxes, step: Step) -> (Bool, Bool
   is_closing = step.kind is :close
   note: Text = if is_closing and step.pick % 4 != 3 { "Step {@steps_taken}" } else { "" }
   is_all_back = recall.units.all(it => it.place is :used | :returned)
+    and recall.finds.all(it => not it.boxes.has(:unmatched))
   is_allowed = if is_closing {
     recall.is_open and (is_all_back or note != "")
   } else {
@@ -392,7 +478,8 @@ fn Day.expect_shown(self, product: Product) {
   details = @keeper.send(Server.recalls.one(recall.id))
   @expect_details(details, recall, WardName.all)
   @expect_lists(@keeper, WardName.all)
-  reached = WardName.all.filter(ward => recall.has_reached(ward))
+  reached =
+    WardName.all.filter(ward => recall.has_reached(ward) or not recall.waiting_for(ward).is_empty())
   expect details.accounts.map(it => @ward_with(it.ward.id)) == reached
   own_lines = details.history.filter(it => it.ward_id is none).reversed()
   expect own_lines.map(it => (copy recall.id, it.event, Text(it.note)))
@@ -405,6 +492,7 @@ fn Day.expect_shown(self, product: Product) {
       expect attempt(person.client, Server.recalls.one(recall.id)) is none
       expect person.client.send(Server.recalls.open()).is_empty()
       expect person.client.send(Server.handovers.to_answer()).is_empty()
+      expect person.client.send(Server.findings.to_answer()).is_empty()
     }
   }
 }
@@ -418,6 +506,9 @@ fn Day.expect_shown_to_ward(self, nurse: TestClient, recall: Boxes, ward: WardNa
   loans = @recalls.filter(it => it.is_open).flat_map(it => it.loans.reversed())
   expect nurse.send(Server.handovers.to_answer()).map(it => @loan_in(it))
     == loans.filter(it => it.receiver == ward and it.ending is :waiting)
+  queries = @recalls.filter(it => it.is_open).flat_map(it => it.waiting_for(ward))
+  expect nurse.send(Server.findings.to_answer()).map(it => @query_in(it))
+    == queries.map(it => Query { ..it, find_id: "" })
 }
 
 // `wards` are those that the person may see.
@@ -433,6 +524,7 @@ fn Day.expect_details(self, shown: Details, recall: Boxes, wards: [WardName]) {
   expect shown.handovers.reversed().map(it => @loan_in(it))
     == recall.loans.filter(it => wards.has(it.sender) or wards.has(it.receiver))
 
+  @expect_finds(shown, recall, wards)
   expect shown.history.all(it => it.author_address == "{it.author.lower_ascii()}@example.com")
 
   // Lines that are written together have no order between wards.
@@ -441,6 +533,25 @@ fn Day.expect_details(self, shown: Details, recall: Boxes, wards: [WardName]) {
   expect lines.sorted_by(it => Int(it.ward))
     == written.filter(it => wards.has(it.ward)).sorted_by(it => Int(it.ward))
   expect shown.history.map(it => it.at).reversed() == shown.history.map(it => it.at).sorted()
+}
+
+fn Day.expect_finds(self, shown: Details, recall: Boxes, wards: [WardName]) {
+  strays = recall.finds.filter(it => wards.has(it.finder)).reversed()
+  expect shown.findings.map(
+    it => (copy it.id, @ward_with(it.finder.id), it.pile, copy it.note, it.units)
+  ) == strays.map(it => (copy it.id, it.finder, it.pile, copy it.note, it.boxes.size))
+  expect shown.findings.flat_map(it => [it.unmatched, it.borrowed, it.issued, it.withdrawn])
+    == strays.flat_map(stray => Match.all.map(it => stray.count(it)))
+
+  // A ward that's asked isn't told which find that's about.
+  expect shown.inquiries.map(it => @query_in(it))
+    == recall.queries
+      .filter(it => wards.has(it.finder) or wards.has(it.asked))
+      .map(it => Query { ..it, find_id: if wards.has(it.finder) { it.find_id } else { "" } })
+  expect shown.history.reversed().filter_map(it => @remark_in(it))
+    == recall.remarks
+      .filter(it => wards.has(it.ward))
+      .map(it => Remark { ..it, signed: Signed { ..it.signed, from: none } })
 }
 
 fn Day.expect_lists(self, person: TestClient, wards: [WardName]) {
@@ -458,11 +569,39 @@ fn Day.loan_in(self, shown: Handover) -> Loan {
     receiver: @ward_with(shown.receiver.id),
     units: shown.units,
     note: shown.note,
-    ending: match shown.outcome {
-      :waiting => :waiting
-      :withdrawn => :withdrawn
-      :answered(reply) => :answered(reply.accepted, reply.note)
-    },
+    ending: ending_of(shown.outcome),
+  }
+}
+
+fn Day.query_in(self, shown: Inquiry) -> Query {
+  Query {
+    find_id: shown.find_id else "",
+    finder: @ward_with(shown.finder.id),
+    asked: @ward_with(shown.asked.id),
+    units: shown.units,
+    note: shown.note,
+    ending: ending_of(shown.outcome),
+  }
+}
+
+fn ending_of(outcome: Outcome) -> Ending {
+  match outcome {
+    :waiting => :waiting
+    :withdrawn => :withdrawn
+    :answered(reply) => :answered(reply.accepted, reply.note)
+  }
+}
+
+fn Day.remark_in(self, line: Line) -> Remark? {
+  :asked(mention) | :disowned(mention) = line.event else return none
+  other = @ward_with(mention.other_ward_id)
+  expect line.other_ward == title(other)
+  Remark {
+    ward: @ward_with(line.ward_id else ""),
+    is_asking: line.event is :asked(_),
+    units: mention.units,
+    other,
+    signed: Signed { author: line.author, note: line.note },
   }
 }
 
@@ -485,18 +624,21 @@ fn Day.written_in(self, line: Line) -> Written? {
 fn Day.expect_trails(self) {
   for recall in @recalls {
     tab = @keeper.open_tab("/recalls/{recall.id}")
+    unmatched = recall.counts(WardName.all).unmatched
     holders = WardName.all
       .map(ward => (recall.counts([ward]).outstanding, ward))
-      .filter(it => it.0 > 0)
+      .filter(it => it.0 > 0 or not recall.waiting_for(it.1).is_empty())
       .sorted_by(((units, ward)) => (-units, title(ward)))
     expect tab.texts(css(".trail h3")) == holders.map(it => title(it.1))
     expect tab.texts(css(".trail .headline")) == holders.map(it => "{it.0}")
-    expect tab.is_visible("Every box is accounted for.") == holders.is_empty()
+    expect tab.is_visible("Every box is accounted for.") == (holders.is_empty() and unmatched == 0)
+    expect tab.texts(css(".unmatched b")) == ["{unmatched}"]
     for i, (_, ward) in holders {
       card: Text = ".trail > li:nth-child({i + 1})"
       leads = leads_for(recall, ward)
       expect tab.texts(css("{card} .leads li")) == leads
-      expect tab.texts(css("{card} .in-doubt")) == leads.filter(it => it.starts_with("Says"))
+      expect tab.texts(css("{card} .in-doubt"))
+        == leads.filter(it => it.starts_with("Says") or it.starts_with("Asked"))
       expect tab.texts(css("{card} .last-report"))[0].starts_with(@last_report(recall, ward))
     }
 
@@ -529,6 +671,18 @@ fn leads_for(recall: Boxes, ward: WardName) -> List<Text> {
       :waiting => leads.push("{says} hasn't answered: {loan.note}")
       :answered(got, note) => leads.push("{says} denies getting {loan.units - got}: {note}")
       :withdrawn => {}
+    }
+  }
+
+  for query in recall.queries {
+    if query.asked == ward and query.ending is :waiting {
+      leads.push(
+        "Asked about {query.units} that {title(query.finder)} found, and hasn't answered: {query.note}"
+      )
+    }
+
+    if query.finder == ward and query.ending.accepted() > 0 {
+      leads.push("Found {query.ending.accepted()} that {title(query.asked)} agreed were its own")
     }
   }
 
