@@ -6,14 +6,17 @@ import server/two_worlds
 import ../share/counts { Counts }
 import ./account { joined, signed_in }
 import ./closing
-import ./hospital { Hospital, hospital, staffed_ward }
+import ./finds
+import ./hospital { Hospital, TestWard, hospital, staffed_ward }
 import ./main { play }
+import ./matching
 import ./notices { Issue, Notice }
 import ./people { invited }
+import ./questions
 import ./recalls { Standing }
 import ./reports
 import ./stores
-import ./tally { UnitsOrZero }
+import ./tally { Pile, UnitsOrZero }
 import ./transfers
 import ./wards { add_ward }
 
@@ -168,6 +171,89 @@ test "a ward can't tell which way two others passed units, or how many" with sce
   })
 }
 
+test "naming a lender tells a ward nothing of what that has left" with scenarios {
+  set_time_limit(5m)
+  two_worlds.run(play, worlds => {
+    site = hospital()
+    _ = worlds.secretly(
+      owner: site.oak.nurse,
+      outsiders: [copy site.elm.nurse, anonymous()],
+      () => site.oak.nurse.post_call(Server.reports.add(site.seen(site.oak), :used, 19)),
+    )
+
+    find = site.find(site.elm, :used, 4, site.oak)
+    site.ask(site.elm, find, site.oak)
+  })
+}
+
+// Ash is asked about three either way. Of five, Oak has agreed to two.
+test "an asked ward can't tell what was found, who found it or who else was asked" with scenarios {
+  set_time_limit(5m)
+  two_worlds.run(play, worlds => {
+    site = hospital()
+    colleague = TestWard { ..site.elm, nurse: invited("eve", ward_id: site.elm.id).0 }
+    _ = worlds.secretly_either(
+      owner: site.elm.nurse,
+      outsiders: [copy site.ash.nurse, anonymous()],
+      () => ask_ash_second(site, site.elm, :set_aside, oaks: 2),
+      () => ask_ash_second(site, colleague, :used, oaks: 0),
+    )
+
+    site.answer(site.ash, 1, "Just one")
+  })
+}
+
+fn ask_ash_second(site: Hospital, finder: TestWard, pile: Pile, oaks: Int) -> Reply {
+  find = site.find(finder, pile, 3 + oaks, site.oak, "Under the sink")
+  site.answer(site.oak, oaks, "We lent {oaks}")
+  site.keeper.post_call(Server.matching.ask(site.seen(site.elm), find, site.ash.id))
+}
+
+test "an asked ward can't tell what became of the find" with scenarios {
+  set_time_limit(5m)
+  (has_answered, is_withdrawn) = (each(false, true), each(false, true))
+  two_worlds.run(play, worlds => {
+    site = hospital()
+    find = site.find(site.elm, :set_aside, 5, site.oak)
+    if has_answered { site.answer(site.oak, 2, "Just two") }
+    seen = site.seen(site.elm)
+    _ = worlds.secretly_either(
+      owner: site.elm.nurse,
+      outsiders: [copy site.oak.nurse, anonymous()],
+      () => site.keeper.post_call(Server.matching.as_issued(seen, find, 3, "Off the books")),
+      () => if is_withdrawn {
+        site.elm.nurse.post_call(Server.finds.withdraw(seen, find, "A slip"))
+      } else {
+        site.keeper.post_call(Server.matching.ask(seen, find, site.ash.id))
+      },
+    )
+
+    expect site.answer(site.oak, 1, "Late") fails e and e.kind is :invalid
+  })
+}
+
+test "a ward can't tell what two others have found of each other's" with scenarios {
+  set_time_limit(5m)
+  two_worlds.run(play, worlds => {
+    site = hospital()
+    site.report(site.ash, :used, 2)
+    own_find = site.find(site.ash, :used, 1)
+    _ = worlds.secretly(
+      owner: site.elm.nurse,
+      outsiders: [copy site.ash.nurse, anonymous()],
+      () => {
+        _ = site.find(site.elm, :set_aside, 3, site.oak)
+        site.oak.nurse.post_call(
+          Server.questions.answer(site.seen(site.oak), site.question_to(site.oak), 3)
+        )
+      },
+    )
+
+    site.ash.nurse.send(Server.finds.withdraw(site.seen(site.ash), own_find, "A slip"))
+    site.ash.nurse.send(Server.reports.take_back(site.seen(site.ash), :used, 1, "A slip"))
+  })
+}
+
 test "a ward can't tell which account wrote another's line" with scenarios {
   set_time_limit(5m)
   two_worlds.run(play, worlds => {
@@ -210,12 +296,15 @@ const only_for_admins = """
   /_calls/people/set_disabled /_calls/people/place
   """
 
-// Both wards take part in the same recall, since that's where their counts could get mixed.
+// Both wards take part in the same recalls, since that's where their counts could get mixed.
 fn play_with_recall(scene: fn()) {
   play(() => {
     admin = signed_in("admin")
     issue = Issue { ward_id: add_ward(admin, "Theatre"), units: 5 }
-    _ = admin.send(Server.notices.open(Notice { product: "Gloves", batch: "G-1" }, [issue]))
+    for product in ["Gowns", "Gloves"] {
+      _ = admin.send(Server.notices.open(Notice { product, batch: "G-1" }, [issue]))
+    }
+
     scene()
   })
 }
@@ -240,20 +329,22 @@ fn set_up_ward(name: Str) -> Customer {
   nurse.send(
     Server.reports.take_back(standing_of(nurse, recall_id), :set_aside, 1, "{name} slipped")
   )
+  across = staffed_ward(admin, "Annex {number}", "across-from-{name}")
   borrow_and_lend(admin, name, nurse, ward_id, recall_id)
   open_and_close(admin, ward_id, number)
 
   // Each of these only works once, so they come last, when the others can try them first.
+  find_and_be_asked(admin, name, TestWard { id: ward_id, nurse }, across, number)
   admin.send(Server.stores.confirm_return(standing_of(nurse, recall_id), 2))
   admin.send(Server.stores.take_back_return(standing_of(nurse, recall_id), 1, "miscounted"))
   _ = admin.send(Server.people.place(newcomer_id, Edit.of(none, some(copy ward_id))))
 
   Customer {
-    people: [nurse],
+    people: [nurse, across.nurse],
     staff: [copy admin, copy clerk],  // They may see every ward's data.
     staff_only: [
       "/_calls/people/*", "/_calls/notices/*", "/_calls/stores/*", "/_calls/closing/*",
-      "/_calls/wards/add", "/_calls/wards/update",
+      "/_calls/matching/*", "/_calls/wards/add", "/_calls/wards/update",
     ],
     refused: [(signed_out, "/_calls/account/me"), (clerk, only_for_admins)],
     leavers: [(leaver, admin.new_call(Server.people.set_disabled(leaver_id, true)))],
@@ -278,6 +369,26 @@ fn borrow_and_lend(admin: TestClient, name: Str, nurse: TestClient, ward_id: Str
 
   nurse.send(Server.transfers.withdraw(lent[0]))
   nurse.send(Server.transfers.answer(borrowed[0], 1))
+}
+
+// Leaves finds and questions, both settled and waiting, between this ward and another neighbor.
+// This is in the recall of gowns, where no transfer is waiting.
+fn find_and_be_asked(
+  admin: TestClient,
+  name: Str,
+  ward: TestWard,
+  neighbor: TestWard,
+  number: Int,
+) {
+  id = copy admin.send(Server.recalls.open())[1].id
+  admin.send(Server.stores.add_ward(id, ward.id, 888_000 + number))
+  site = Hospital { keeper: admin, oak: ward, ash: neighbor, elm: neighbor, gloves: id }
+  for units in [1, 2] { _ = site.find(neighbor, :used, units, ward, "for {name}") }
+  site.answer(ward, 1, "{name} lent one")
+  ids = [3, 4].map(units => site.find(ward, :set_aside, units, none, "seen by {name}"))
+  ward.nurse.send(Server.finds.withdraw(site.seen(ward), ids[0], "{name} misread it"))
+  site.match_as_issued(ward, ids[1], 1)
+  site.ask(ward, ids[1], neighbor)
 }
 
 fn open_and_close(admin: TestClient, ward_id: Str, number: Int) {
