@@ -154,7 +154,9 @@ fn Boxes.settle(edit self, position: Int, accepted: Int, ending: Ending) -> Bool
 pub fn Stray.count(self, state: Match) -> Int { @boxes.count(it => it == state) }
 
 fn Stray.mark(edit self, count: Int, state: Match) {
-  for _ in 0..count { @boxes[@boxes.find(:unmatched) else panic("it was counted")] = state }
+  for _ in 0..count {
+    @boxes[@boxes.find(:unmatched) else panic("it was counted")] = state
+  }
 }
 
 // Where a found box is once it's matched.
@@ -219,7 +221,10 @@ pub fn Boxes.match_as_issued(edit self, position: Int, count: Int, signed: Signe
 
 pub fn Boxes.answer_query(edit self, position: Int, own: Int, signed: Signed) -> Bool {
   Query { find_id, finder, asked, units, ending, .. } = copy @queries[position]
-  if not @is_open or ending is not :waiting or own > min(units, @count(asked, :on_shelf)) { return false }
+  if not @is_open or ending is not :waiting or own > min(units, @count(asked, :on_shelf)) {
+    return false
+  }
+
   if own < units and signed.note == "" { return false }
   at = @finds.find_where(it => it.id == find_id) else panic("it was found")
   stray = copy @finds[at]
@@ -229,7 +234,13 @@ pub fn Boxes.answer_query(edit self, position: Int, own: Int, signed: Signed) ->
   @write(asked, :lent, own, signed, finder)
   @write(finder, :borrowed(stray.pile), own, Signed { ..signed, note: "" }, asked)
   if own < units {
-    @remarks.push(Remark { ward: finder, is_asking: false, units: units - own, other: asked, signed })
+    @remarks.push(Remark {
+      ward: finder,
+      is_asking: false,
+      units: units - own,
+      other: asked,
+      signed,
+    })
   }
 
   true
@@ -258,7 +269,10 @@ pub fn is_renamed(was: Notice, now: Notice) -> Bool {
   was.product != now.product or was.batch != now.batch
 }
 
-pub fn Ending.accepted(self) -> Int { if self is :answered(accepted, _) { accepted } else { 0 } }
+pub fn Ending.accepted(self) -> Int {
+  if self is :answered(accepted, _) { accepted } else { 0 }
+}
+
 pub fn Loan.accepted(self) -> Int { @ending.accepted() }
 
 // The figures of these wards, taken together.

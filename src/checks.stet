@@ -73,34 +73,38 @@ fn why_not(current: Tally, move: Move, limit: Int) -> Text {
 // Either ward may record a loan, so whichever is second has to answer the other first.
 
 pub fn check_no_transfer_waits(db: State, viewer: Viewer, recall_id: Str) {
-  claim succeeds == not has_transfer_to_answer(db, recall_id, viewer.own_ward())
-
-  is_waiting = access.transfer_ids(db, viewer, recall_id).any(id => {
-    db.transfers.get(id) is some(it)
-      and viewer.own_ward() == it.to_id
-      and access.visible_terms(viewer, it)?.status is some(:waiting)
-  })
-
-  if is_waiting {
+  if does_transfer_wait(db, viewer, recall_id) {
     fail calls.invalid("Answer the transfer to your ward first. It may be the same boxes.")
   }
 }
 
 pub fn check_not_asked(db: State, viewer: Viewer, recall_id: Str, finder_id: Str) {
-  claim succeeds == not is_asked_about(db, recall_id, viewer.own_ward(), finder_id)
+  if does_question_wait(db, viewer, recall_id, finder_id) {
+    fail calls.invalid(
+      "Answer the question about that ward's find first. It may be the same boxes."
+    )
+  }
+}
 
-  is_waiting = access.question_ids(db, viewer, recall_id).any(id => {
+fn does_transfer_wait(db: State, viewer: Viewer, recall_id: Str) -> Bool {
+  claim result == has_transfer_to_answer(db, recall_id, viewer.own_ward())
+
+  access.transfer_ids(db, viewer, recall_id).any(id => {
+    db.transfers.get(id) is some(it)
+      and viewer.own_ward() == it.to_id
+      and access.visible_terms(viewer, it)?.status is some(:waiting)
+  })
+}
+
+fn does_question_wait(db: State, viewer: Viewer, recall_id: Str, finder_id: Str) -> Bool {
+  claim result == is_asked_about(db, recall_id, viewer.own_ward(), finder_id)
+
+  access.question_ids(db, viewer, recall_id).any(id => {
     db.questions.get(id) is some(it)
       and viewer.own_ward() == it.asked_id
       and it.finder_id == finder_id
       and access.visible_asking(viewer, it)?.status is some(:waiting)
   })
-
-  if is_waiting {
-    fail calls.invalid(
-      "Answer the question about that ward's find first. It may be the same boxes."
-    )
-  }
 }
 
 // ## For proofs
@@ -129,10 +133,12 @@ pub spec fn tally_of(db: State, seen: Seen<Standing>) -> Tally {
 }
 
 // Whether the recall is open, and the ward's figures and history are still those that were seen.
-pub spec fn is_current(db: State, seen: Seen<Standing>) -> Bool {
-  Standing { recall_id, ward_id, counts, revision } = seen.value
+pub spec fn is_current(db: State, seen: Seen<Standing>) -> Bool { still_stands(db, seen.value) }
+
+pub spec fn still_stands(db: State, standing: Standing) -> Bool {
+  Standing { recall_id, ward_id, counts, revision } = standing
   rules.is_open(db, recall_id)
-    and counts == tally_of(db, seen).counts()
+    and counts == rules.tally_in(db.holdings.row((recall_id, ward_id))).counts()
     and revision == db.history.count_in(:under((recall_id, ward_id)))
 }
 

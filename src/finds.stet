@@ -4,11 +4,13 @@ import server/backend { Tx, User }
 import server/private_rows { Private }
 import ./access
 import ./checks
+import ./invariants
 import ./ledger
 import ./notices
 import ./questions
 import ./recalls { Standing }
 import ./rows { Find, Found, Movement, Note, Reason }
+import ./rules
 import ./state { State }
 import ./tally { Pile, Units }
 
@@ -27,6 +29,39 @@ export mutation record(
   lender_id: Text?,
   note: Note = "",
 ) -> Text {
+  spec finder = seen.value.standing
+  claim succeeds
+    == (access.works_on(old db, user, finder.ward_id)
+      and checks.still_stands(old db, finder)
+      and (old db).recalls.row(finder.recall_id) is some(it)
+      and (it.product, it.batch) == (seen.value.product, seen.value.batch)
+      and not checks.has_transfer_to_answer(old db, finder.recall_id, finder.ward_id)
+      and (lender_id is none
+        or (lender_id is some(named) and named != finder.ward_id and (old db).wards.has(named))))
+  claim if succeeds {
+    rules.found_by(db, finder.recall_id, finder.ward_id, result) is some(saved)
+      and saved == Found {
+        units,
+        pile,
+        note,
+        at: tx.now,
+        author_id: tx.user_id,
+        question_id: saved.question_id,
+      }
+      and questions.is_asking(db, saved, lender_id)
+  }
+
+  claim if succeeds {
+    has_line(
+      old db,
+      db,
+      tx,
+      finder,
+      Movement { move: :found(pile), units, other_ward_id: lender_id },
+      note,
+    )
+  }
+
   Standing { recall_id, ward_id, .. } = seen.value.standing
   viewer = access.ward_staff(db, user, ward_id)
   notices.check_open(db, recall_id)
@@ -47,6 +82,7 @@ export mutation record(
   }
 
   db.finds.insert(id, Find { recall_id, ward_id, found: Private(ward_id, found) })
+  proof invariants.one_find_is_followed(old db, old db, db, id)
   id
 }
 
@@ -59,6 +95,24 @@ export mutation withdraw(
   id: Text,
   reason: Reason,
 ) {
+  claim succeeds
+    == (access.works_on(old db, user, seen.value.ward_id)
+      and checks.has_unmatched(old db, seen, id))
+  claim if succeeds and checks.find_of(old db, seen, id) is some(was) {
+    checks.find_of(db, seen, id) is some(now)
+      and (now.unmatched(), now.borrowed, now.issued, now.question_id)
+        == (0, was.borrowed, was.issued, none)
+      and Units.of(was.unmatched()) is some(units)
+      and has_line(
+        old db,
+        db,
+        tx,
+        seen.value,
+        Movement { move: :find_withdrawn(was.pile), units },
+        reason,
+      )
+  }
+
   Standing { recall_id, ward_id, .. } = seen.value
   viewer = access.ward_staff(db, user, ward_id)
   (found, units) = checks.unmatched_find(db, viewer, seen, id)
@@ -68,8 +122,31 @@ export mutation withdraw(
   ledger.post(edit db, tx, recall_id, ward_id, movement, reason)
   withdrawn = Found { ..found, withdrawn: found.withdrawn + units, question_id: none }
   save(edit db, recall_id, ward_id, id, withdrawn)
+  proof invariants.one_find_is_followed(old db, db, db, id)
 }
 
 pub fn save(edit db: State, recall_id: Str, ward_id: Str, id: Str, found: Found) {
+  claim identical(db, State { ..old db, finds: db.finds })
+  claim db.finds.differs_only_at((old db).finds, id)
+  claim db.finds.row(id) is some(saved)
+    and (saved.recall_id, saved.ward_id, saved.found.owner) == (recall_id, ward_id, ward_id)
+    and rules.inside(saved.found) is some(now)
+    and identical(now, found)
+
   db.finds.put(id, Find { recall_id, ward_id, found: Private(ward_id, found) })
+}
+
+// ## For proofs
+
+// Whether the history's one new line is the finder's, and is this move. The store's rules then say
+// how far the tallies have moved.
+pub spec fn has_line(
+  before: State,
+  after: State,
+  tx: Tx,
+  finder: Standing,
+  movement: Movement,
+  note: Str,
+) -> Bool {
+  ledger.recorded(before, after, tx, finder.recall_id, finder.ward_id, :moved(movement), note)
 }

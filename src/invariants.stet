@@ -2,7 +2,6 @@
 import ./rows { Find, Holding, Question, Transfer }
 import ./rules { inside, tally_in }
 import ./state { State }
-import ./tally { Pile }
 
 // A ward may count more units than it was issued, or fewer, but over a recall that comes to zero.
 pub fn units_are_counted_once(before: State, after: State) -> Bool {
@@ -54,18 +53,24 @@ pub fn tallies_follow_transfers(before: State, after: State) -> Bool {
 }
 
 pub fn tallies_follow_finds(before: State, after: State) -> Bool {
-  unmatched_match(before, after, :used) and unmatched_match(before, after, :set_aside)
-}
-
-fn unmatched_match(before: State, after: State, pile: Pile) -> Bool {
-  after.finds.totals_match(
+  used_match = after.finds.totals_match(
     before.finds,
     key: find => (copy find.recall_id, copy find.ward_id),
-    amount: find => left_in(find, pile),
+    amount: find => used_left_in(find),
     totals: after.holdings,
     totals_before: before.holdings,
-    total: holding => unmatched_in(holding, pile),
+    total: holding => unmatched_used_in(holding),
   )
+  set_aside_match = after.finds.totals_match(
+    before.finds,
+    key: find => (copy find.recall_id, copy find.ward_id),
+    amount: find => set_aside_left_in(find),
+    totals: after.holdings,
+    totals_before: before.holdings,
+    total: holding => unmatched_set_aside_in(holding),
+  )
+
+  used_match and set_aside_match
 }
 
 // What a ward has lent or borrowed, and what a find has had matched to lenders, is exactly what the
@@ -132,12 +137,20 @@ fn lent_in(holding: Holding) -> Int { (inside(holding.tally) else return 0).lent
 fn borrowed_in(holding: Holding) -> Int { (inside(holding.tally) else return 0).borrowed }
 fn matched_in(find: Find) -> Int { (inside(find.found) else return 0).borrowed }
 
-fn unmatched_in(holding: Holding, pile: Pile) -> Int {
-  (inside(holding.tally) else return 0).unmatched(pile)
+fn unmatched_used_in(holding: Holding) -> Int {
+  (inside(holding.tally) else return 0).unmatched_used
 }
 
-fn left_in(find: Find, pile: Pile) -> Int {
-  if inside(find.found) is some(found) and found.pile == pile { found.unmatched() } else { 0 }
+fn unmatched_set_aside_in(holding: Holding) -> Int {
+  (inside(holding.tally) else return 0).unmatched_set_aside
+}
+
+fn used_left_in(find: Find) -> Int {
+  if inside(find.found) is some(it) and it.pile is :used { it.unmatched() } else { 0 }
+}
+
+fn set_aside_left_in(find: Find) -> Int {
+  if inside(find.found) is some(it) and it.pile is :set_aside { it.unmatched() } else { 0 }
 }
 
 fn in_question(find: Find) -> Int {
@@ -189,4 +202,99 @@ spec fn moves_with_transfer(before: State, after: State, id: Str, key: (Text, Te
   now.offered - was.offered == (if is_sender { waiting } else { 0 })
     and now.passed - was.passed == (if is_sender { accepted } else { 0 })
     and now.received - was.received == (if is_receiver { accepted } else { 0 })
+}
+
+pub proof fn no_find_has_moved(before: State, after: State) {
+  require identical(after.finds, before.finds) and identical(after.questions, before.questions)
+  require after.holdings.has_same_origin(before.holdings)
+  require every key: (Text, Text) {
+    (was, now) = (tally_in(before.holdings.row(key)), tally_in(after.holdings.row(key)))
+    (now.borrowed, now.lent, now.unmatched_used, now.unmatched_set_aside)
+      == (was.borrowed, was.lent, was.unmatched_used, was.unmatched_set_aside)
+  }
+
+  claim tallies_follow_finds(before, after) and answers_are_followed(before, after)
+}
+
+// A step with one find keeps the totals if its questions and the wards' tallies have moved with it.
+// `middle` is from after a waiting question has ended, and before a new one is asked.
+pub proof fn one_find_is_followed(before: State, middle: State, after: State, id: Str) {
+  require after.finds.differs_only_at(before.finds, id)
+  require after.holdings.has_same_origin(before.holdings)
+  require only_question_changed(before, middle, pending(before, id))
+  require only_question_changed(middle, after, pending(after, id))
+  require questions_move_with_find(before, after, id)
+  require every key: (Text, Text) { moves_with_find(before, after, id, key) }
+  claim tallies_follow_finds(before, after)
+  claim answers_are_followed(before, after) by {
+    cases (pending(before, id) is none, pending(after, id) is none)
+  }
+
+  claim questions_follow_finds(before, after) by {
+    cases (pending(before, id) is none, pending(after, id) is none)
+  }
+}
+
+// The id of the question that's waiting about this find.
+spec fn pending(db: State, id: Str) -> Text? {
+  try inside((try db.finds.row(id)).found)?.question_id
+}
+
+pub spec fn only_question_changed(before: State, after: State, id: Text?) -> Bool {
+  match id {
+    some(it) => after.questions.differs_only_at(before.questions, it)
+    none => identical(after.questions, before.questions)
+  }
+}
+
+// Whether the question that was waiting has ended, and the one that's now waiting is new.
+spec fn questions_move_with_find(before: State, after: State, id: Str) -> Bool {
+  find = after.finds.row(id) else return false
+  (ended_id, added_id) = (pending(before, id), pending(after, id))
+  var agreed = 0
+  if ended_id is some(it) {
+    earlier = before.finds.row(id) else return false
+    was = before.questions.row(it) else return false
+    now = after.questions.row(it) else return false
+    if not identical(now, Question { ..was, asking: now.asking })
+        or (was.recall_id, was.finder_id, was.find_id) != (find.recall_id, find.ward_id, id)
+        or (agreed_in(was), unanswered_in(was), unanswered_in(now))
+          != (0, in_question(earlier), 0) {
+      return false
+    }
+
+    agreed = agreed_in(now)
+  }
+
+  if added_id is some(it) {
+    added = after.questions.row(it) else return false
+    if before.questions.row(it) is not none
+        or (added.find_id, agreed_in(added), unanswered_in(added)) != (id, 0, in_question(find)) {
+      return false
+    }
+  }
+
+  matched_in(find) - (if before.finds.row(id) is some(earlier) { matched_in(earlier) } else { 0 })
+    == agreed
+}
+
+spec fn moves_with_find(before: State, after: State, id: Str, key: (Text, Text)) -> Bool {
+  find = after.finds.row(id) else return false
+  var used = used_left_in(find), set_aside = set_aside_left_in(find), agreed = matched_in(find)
+  if before.finds.row(id) is some(earlier) {
+    if (earlier.recall_id, earlier.ward_id) != (find.recall_id, find.ward_id) { return false }
+    used -= used_left_in(earlier)
+    set_aside -= set_aside_left_in(earlier)
+    agreed -= matched_in(earlier)
+  }
+
+  is_finder = key == (find.recall_id, find.ward_id)
+  is_lender = pending(before, id) is some(it)
+    and before.questions.row(it) is some(question)
+    and key == (find.recall_id, question.asked_id)
+  (was, now) = (tally_in(before.holdings.row(key)), tally_in(after.holdings.row(key)))
+  now.unmatched_used - was.unmatched_used == (if is_finder { used } else { 0 })
+    and now.unmatched_set_aside - was.unmatched_set_aside == (if is_finder { set_aside } else { 0 })
+    and now.borrowed - was.borrowed == (if is_finder { agreed } else { 0 })
+    and now.lent - was.lent == (if is_lender { agreed } else { 0 })
 }

@@ -5,7 +5,7 @@ import ./audit
 import ./rows { Entry, Event, Find, Found, Holding, Mention, Movement, Note, Question }
 import ./rules
 import ./state { State }
-import ./tally { Tally, Units, UnitsOrZero }
+import ./tally { Move, Tally, Units, UnitsOrZero }
 
 // Changes a ward's tally. It reads that whoever is asking, since acknowledging a transfer changes
 // the sender's, and so it returns nothing and refuses nothing. Check first that the move is
@@ -57,16 +57,41 @@ pub fn post_issues(edit db: State, tx: Tx, recall_id: Str, issues: [(Text, Units
 pub fn post_answer(
   edit db: State,
   tx: Tx,
+  id: Str,
   question: Question,
   asked: Units,
   agreed: UnitsOrZero,
   reason: Note,
 ) {
+  spec finder = (question.recall_id, question.finder_id)
+  claim identical(db, State {
+    ..old db,
+    holdings: db.holdings,
+    history: db.history,
+    finds: db.finds,
+  })
+
+  claim audit.follows(old db, db) and rules.only_appends(old db, db, tx)
+  claim has_grown(old db, db, finder)
+  claim db.finds.differs_only_at((old db).finds, question.find_id)
+  claim rules.found_by(old db, question.recall_id, question.finder_id, question.find_id)
+      is some(was)
+    and rules.found_by(db, question.recall_id, question.finder_id, question.find_id) is some(now)
+    and was.question_id == id
+    and was.unmatched() == asked
+    and identical(now, Found { ..was, borrowed: now.borrowed, question_id: none })
+    and now.borrowed == was.borrowed + agreed
+    and match Units.of(agreed) {
+      some(units) =>
+        moved(old db, db, question.recall_id, question.finder_id, :borrowed(was.pile), units)
+      none => identical(db.holdings, (old db).holdings)
+    }
+
   Question { recall_id, find_id, finder_id, asked_id, .. } = question
   find = db.finds.get(find_id) else panic("a find is never removed")
   found = find.found.read(private_rows.read_as(finder_id)) else panic("it's the finder's")
   if (find.recall_id, find.ward_id) != (recall_id, finder_id)
-      or found.question_id is none
+      or found.question_id != id
       or found.unmatched() != asked {
     panic("a waiting question is about all of its find's unmatched units")
   }
@@ -141,11 +166,23 @@ pub spec fn posted(
   movement: Movement,
   note: Str,
 ) -> Bool {
-  key = (recall_id, ward_id)
-  was = rules.tally_in(before.holdings.row(key))
   identical(after, State { ..before, holdings: after.holdings, history: after.history })
     and recorded(before, after, tx, recall_id, ward_id, :moved(movement), note)
-    and after.holdings.differs_only_at(before.holdings, key)
+    and moved(before, after, recall_id, ward_id, movement.move, movement.units)
+}
+
+// Whether the holdings differ only by this move on the ward's tally.
+spec fn moved(
+  before: State,
+  after: State,
+  recall_id: Str,
+  ward_id: Str,
+  move: Move,
+  units: Units,
+) -> Bool {
+  key = (recall_id, ward_id)
+  was = rules.tally_in(before.holdings.row(key))
+  after.holdings.differs_only_at(before.holdings, key)
     and (before.holdings.row(key) is none
       or (before.holdings.row(key) is some(earlier)
         and earlier.recall_id == recall_id
@@ -154,7 +191,7 @@ pub spec fn posted(
     and holding.recall_id == recall_id
     and holding.tally.owner == ward_id
     and rules.inside(holding.tally) is some(now)
-    and audit.has_moved(was, now, movement.move, movement.units)
+    and audit.has_moved(was, now, move, units)
 }
 
 // Whether the history has just one more line, which is this.

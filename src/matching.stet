@@ -3,8 +3,10 @@
 import calls { Seen }
 import server/backend { Staff, Tx }
 import ./access
+import ./audit
 import ./checks
 import ./finds
+import ./invariants
 import ./ledger
 import ./questions
 import ./recalls { Standing }
@@ -21,6 +23,26 @@ export mutation ask(
   id: Text,
   asked_id: Text,
 ) {
+  claim succeeds
+    == (checks.has_unmatched(old db, seen, id)
+      and asked_id != seen.value.ward_id
+      and (old db).wards.has(asked_id))
+  claim if succeeds and checks.find_of(old db, seen, id) is some(was) {
+    checks.find_of(db, seen, id) is some(now)
+      and now == Found { ..was, question_id: now.question_id }
+      and questions.is_asking(db, now, asked_id)
+      and Units.of(was.unmatched()) is some(units)
+      and ledger.recorded(
+        old db,
+        db,
+        tx,
+        seen.value.recall_id,
+        seen.value.ward_id,
+        :asked(Mention { units, other_ward_id: asked_id }),
+        "",
+      )
+  }
+
   Standing { recall_id, ward_id, .. } = seen.value
   viewer = access.storekeeper(staff)
   (found, units) = checks.unmatched_find(db, viewer, seen, id)
@@ -37,8 +59,10 @@ export mutation ask(
     :asked(Mention { units, other_ward_id: asked_id }),
     "",
   )
+  spec unasked = db
   question_id = questions.ask(edit db, edit tx, seen.value, id, asked_id, units, found.note)
   finds.save(edit db, recall_id, ward_id, id, Found { ..found, question_id })
+  proof invariants.one_find_is_followed(old db, unasked, db, id)
 }
 
 // Raises the finder's issue. The units count as its find says, so it has nothing to be mailed
@@ -52,6 +76,24 @@ export mutation as_issued(
   units: Units,
   reason: Reason,
 ) {
+  claim succeeds
+    == (checks.is_current(old db, seen)
+      and checks.find_of(old db, seen, id) is some(it)
+      and units <= it.unmatched())
+  claim if succeeds and checks.find_of(old db, seen, id) is some(was) {
+    checks.find_of(db, seen, id) is some(now)
+      and (now.issued, now.unmatched(), now.question_id)
+        == (was.issued + units, was.unmatched() - units, none)
+      and finds.has_line(
+        old db,
+        db,
+        tx,
+        seen.value,
+        Movement { move: :matched_as_issued(was.pile), units },
+        reason,
+      )
+  }
+
   Standing { recall_id, ward_id, .. } = seen.value
   viewer = access.storekeeper(staff)
   (found, unmatched) = checks.unmatched_find(db, viewer, seen, id)
@@ -64,4 +106,6 @@ export mutation as_issued(
   ledger.post(edit db, tx, recall_id, ward_id, movement, reason)
   matched = Found { ..found, issued: found.issued + units, question_id: none }
   finds.save(edit db, recall_id, ward_id, id, matched)
+  prove audit.follows(old db, db)
+  proof invariants.one_find_is_followed(old db, db, db, id)
 }

@@ -1,18 +1,23 @@
-// Proves that a ward learns nothing of other wards' counts, history or transfers. Each function
-// calls an export on two States that differ only in those, and claims that the reply or the refusal
-// is the same. Nothing calls this code. Add a function here for each new export that takes `User`.
-// If an export reads people's accounts, this calls the function that it hands them to.
+// Proves that a ward learns nothing of other wards' counts, history, transfers or finds. Each
+// function calls an export on two States that differ only in those, and claims that the reply or
+// the refusal is the same. Nothing calls this code. Add a function here for each new export that
+// takes `User`. If an export reads people's accounts, this calls the function that it hands them
+// to.
 import calls { Seen }
 import server/backend { Tx, User }
 import server/members { Members }
 import ./access { Viewer }
 import ./account
+import ./checks
+import ./findings
+import ./finds { Search }
 import ./handovers
 import ./history
+import ./questions
 import ./recalls { Standing }
 import ./reports
 import ./roles { Role }
-import ./rows { Note, Reason, Recall, Transfer }
+import ./rows { Find, Note, Question, Reason, Recall, Transfer }
 import ./state { State }
 import ./tally { Pile, Units, UnitsOrZero }
 import ./transfers
@@ -40,10 +45,28 @@ spec fn look_alike(a: State, b: State, ward_id: Text?) -> Bool {
     and every id: Text {
       identical(if_party(a.transfers.row(id), ward_id), if_party(b.transfers.row(id), ward_id))
     }
+    and every id: Text {
+      identical(if_finder(a.finds.row(id), ward_id), if_finder(b.finds.row(id), ward_id))
+    }
+    and every id: Text {
+      identical(
+        if_concerned(a.questions.row(id), ward_id),
+        if_concerned(b.questions.row(id), ward_id),
+      )
+    }
 }
 
 spec fn if_party(row: Transfer?, ward_id: Text?) -> Transfer? {
   if row is some(it) and (ward_id == it.from_id or ward_id == it.to_id) { row } else { none }
+}
+
+// So even a find that the ward is asked about may differ in any way.
+spec fn if_finder(row: Find?, ward_id: Text?) -> Find? {
+  if row is some(it) and ward_id == it.ward_id { row } else { none }
+}
+
+spec fn if_concerned(row: Question?, ward_id: Text?) -> Question? {
+  if row is some(it) and (ward_id == it.finder_id or ward_id == it.asked_id) { row } else { none }
 }
 
 type Outcome<T, E> = replied(T) | refused(E)
@@ -104,6 +127,8 @@ pub fn one_recall(a: State, b: State, user: User, id: Text) -> ProofOnly<Bool> f
   if access.find_viewer(a, user) is some(viewer) and a.recalls.get(id) is some(recall) {
     proof same_history(a, b, viewer, id)
     proof same_handovers(a, b, viewer, id, recall)
+    proof same_findings(a, b, viewer, id)
+    proof same_inquiries(a, b, viewer, id, recall)
   }
 
   proof same_revisions(a, b, user)
@@ -122,6 +147,20 @@ pub fn inbox(a: State, b: State, user: User) -> ProofOnly<Bool> fails nothing {
   }
 
   reads_alike(a, b, db => handovers.to_answer(user, db))
+}
+
+pub fn questions_to_answer(a: State, b: State, user: User) -> ProofOnly<Bool> fails nothing {
+  proved require differ_only_in_secrets(a, b, user)
+  claim result
+
+  if access.find_viewer(a, user) is some(viewer) {
+    open = a.recalls.all_by(it => it.open).to_list()
+    prove every (id, recall) in open { inquiries_agree(a, b, viewer, id, recall) } by {
+      same_inquiries(a, b, viewer, id, recall)
+    }
+  }
+
+  reads_alike(a, b, db => findings.to_answer(user, db))
 }
 
 // ## Mutations
@@ -195,6 +234,7 @@ pub fn passing(
   claim result
 
   proof same_revisions(a, b, user)
+  proof same_waits(a, b, user, seen.value.recall_id, to_id)
   writes_alike(a, b, tx, (db, change) => {
     transfers.pass(user, edit db, edit change, seen, to_id, units, note)
   })
@@ -223,6 +263,74 @@ pub fn answering(
   writes_alike(a, b, tx, (db, change) => {
     transfers.answer(user, edit db, edit change, id, units, note)
   })
+}
+
+pub fn finding(
+  a: State,
+  b: State,
+  tx: Tx,
+  user: User,
+  seen: Seen<Search>,
+  pile: Pile,
+  units: Units,
+  lender_id: Text?,
+  note: Note,
+) -> ProofOnly<Bool> fails nothing {
+  proved require differ_only_in_secrets(a, b, user)
+  claim result
+
+  proof same_revisions(a, b, user)
+  proof same_waits(a, b, user, seen.value.standing.recall_id, "")
+  writes_alike(a, b, tx, (db, change) => {
+    finds.record(user, edit db, edit change, seen, pile, units, lender_id, note)
+  })
+}
+
+pub fn withdrawing_find(
+  a: State,
+  b: State,
+  tx: Tx,
+  user: User,
+  seen: Seen<Standing>,
+  id: Text,
+  reason: Reason,
+) -> ProofOnly<Bool> fails nothing {
+  proved require differ_only_in_secrets(a, b, user)
+  claim result
+
+  proof same_revisions(a, b, user)
+  writes_alike(a, b, tx, (db, change) => {
+    finds.withdraw(user, edit db, edit change, seen, id, reason)
+  })
+}
+
+pub fn answering_question(
+  a: State,
+  b: State,
+  tx: Tx,
+  user: User,
+  seen: Seen<Standing>,
+  id: Text,
+  units: UnitsOrZero,
+  reason: Note,
+) -> ProofOnly<Bool> fails nothing {
+  proved require differ_only_in_secrets(a, b, user)
+  claim result
+
+  proof same_revisions(a, b, user)
+  writes_alike(a, b, tx, (db, change) => {
+    questions.answer(user, edit db, edit change, seen, id, units, reason)
+  })
+}
+
+proof fn same_waits(a: State, b: State, user: User, recall_id: Str, finder_id: Str) {
+  require differ_only_in_secrets(a, b, user)
+
+  own = a.postings.row(user.id)
+  claim checks.has_transfer_to_answer(a, recall_id, own)
+    == checks.has_transfer_to_answer(b, recall_id, own)
+  claim checks.is_asked_about(a, recall_id, own, finder_id)
+    == checks.is_asked_about(b, recall_id, own, finder_id)
 }
 
 // ## Why the lists agree
@@ -292,5 +400,49 @@ proof fn same_handovers(a: State, b: State, viewer: Viewer, id: Str, recall: Rec
 spec fn handovers_agree(a: State, b: State, viewer: Viewer, id: Str, recall: Recall) -> Bool {
   if handovers.of_recall(a, viewer, id, recall) returns x {
     if handovers.of_recall(b, viewer, id, recall) returns y { identical(x, y) }
+  }
+}
+
+proof fn same_find_ids(a: State, b: State, viewer: Viewer, id: Str) {
+  require viewer.own_ward() is not none and look_alike(a, b, viewer.own_ward())
+
+  (x, y) = (access.find_ids(a, viewer, id), access.find_ids(b, viewer, id))
+  claim identical(x, y)
+
+  prove every key in x { y.has(key) }
+  prove every key in y { x.has(key) }
+  same_members_sorted(x, y, (p, q) => p < q)
+}
+
+proof fn same_findings(a: State, b: State, viewer: Viewer, id: Str) {
+  require viewer.own_ward() is not none and look_alike(a, b, viewer.own_ward())
+  claim if findings.of_recall(a, viewer, id) returns x {
+    if findings.of_recall(b, viewer, id) returns y { identical(x, y) }
+  }
+
+  same_find_ids(a, b, viewer, id)
+}
+
+proof fn same_question_ids(a: State, b: State, viewer: Viewer, id: Str) {
+  require viewer.own_ward() is not none and look_alike(a, b, viewer.own_ward())
+
+  (x, y) = (access.question_ids(a, viewer, id), access.question_ids(b, viewer, id))
+  claim identical(x, y)
+
+  prove every key in x { y.has(key) }
+  prove every key in y { x.has(key) }
+  same_members_sorted(x, y, (p, q) => p < q)
+}
+
+proof fn same_inquiries(a: State, b: State, viewer: Viewer, id: Str, recall: Recall) {
+  require viewer.own_ward() is not none and look_alike(a, b, viewer.own_ward())
+  claim inquiries_agree(a, b, viewer, id, recall)
+
+  same_question_ids(a, b, viewer, id)
+}
+
+spec fn inquiries_agree(a: State, b: State, viewer: Viewer, id: Str, recall: Recall) -> Bool {
+  if findings.inquiries(a, viewer, id, recall) returns x {
+    if findings.inquiries(b, viewer, id, recall) returns y { identical(x, y) }
   }
 }

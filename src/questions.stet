@@ -4,11 +4,13 @@ import server/backend { Tx, User }
 import server/private_rows { Private }
 import ../share/typed_text { is_blank }
 import ./access { Viewer }
+import ./audit
 import ./checks
+import ./invariants
 import ./ledger
-import ./notices
 import ./recalls { Standing }
 import ./rows { Answer, Asking, Found, Movement, Note, Question, Status }
+import ./rules
 import ./state { State }
 import ./tally { Units, UnitsOrZero }
 import ./ward_mail
@@ -24,6 +26,41 @@ export mutation answer(
   units: UnitsOrZero,
   reason: Note = "",
 ) {
+  spec counts = seen.value.counts
+  claim succeeds
+    == (access.works_on(old db, user, seen.value.ward_id)
+      and checks.is_current(old db, seen)
+      and (old db).questions.row(id) is some(it)
+      and (it.recall_id, it.asked_id) == (seen.value.recall_id, seen.value.ward_id)
+      and rules.inside(it.asking) is some(asked)
+      and asked.status is :waiting
+      and (units == asked.units or (units < asked.units and not is_blank(reason)))
+      and units <= counts.outstanding - counts.offered)
+
+  // The store's rules then say how far the find and the two tallies have moved.
+  claim if succeeds {
+    db.questions.differs_only_at((old db).questions, id)
+      and db.questions.row(id) is some(saved)
+      and rules.inside(saved.asking)?.status == Status.answered(Answer {
+        accepted: units,
+        note: reason,
+        at: tx.now,
+        author_id: tx.user_id,
+      })
+  }
+
+  // The lender alone has less to account for, and nobody has more.
+  claim if succeeds {
+    every key: (Text, Text) {
+      (was, now) =
+        (rules.tally_in((old db).holdings.row(key)), rules.tally_in(db.holdings.row(key)))
+      was.outstanding() - now.outstanding()
+        == if key == (seen.value.recall_id, seen.value.ward_id) { units } else { 0 }
+    }
+  }
+
+  claim if succeeds { audit.follows(old db, db) }
+
   Standing { recall_id, ward_id, .. } = seen.value
   viewer = access.ward_staff(db, user, ward_id)
   (question, asking) = access.question_to(db, viewer, recall_id, id)
@@ -36,9 +73,10 @@ export mutation answer(
     ledger.post(edit db, tx, recall_id, ward_id, movement, reason)
   }
 
-  ledger.post_answer(edit db, tx, question, asking.units, units, reason)
+  ledger.post_answer(edit db, tx, id, question, asking.units, units, reason)
   reply = Answer { accepted: units, note: reason, at: tx.now, author_id: tx.user_id }
   settle(edit db, id, question, asking, :answered(reply))
+  proof invariants.one_find_is_followed(old db, db, db, question.find_id)
 }
 
 fn check_answer(asking: Asking, units: Int, reason: Str) {
@@ -71,6 +109,14 @@ pub fn ask(
   units: Units,
   note: Note,
 ) -> Text {
+  claim identical(db, State { ..old db, questions: db.questions })
+  claim (old db).questions.row(result) is none
+    and db.questions.differs_only_at((old db).questions, result)
+  claim db.questions.row(result) is some(saved)
+    and (saved.recall_id, saved.finder_id, saved.find_id, saved.asked_id)
+      == (finder.recall_id, finder.ward_id, find_id, asked_id)
+    and rules.inside(saved.asking) == Asking { units, note, status: :waiting }
+
   Standing { recall_id, ward_id: finder_id, .. } = finder
   id = tx.new_id()
   asking = Private(finder_id, Asking { units, note, status: :waiting })
@@ -87,6 +133,17 @@ pub fn withdraw_waiting(
   find_id: Str,
   found: Found,
 ) {
+  claim identical(db, State { ..old db, questions: db.questions })
+  claim invariants.only_question_changed(old db, db, found.question_id)
+  claim if found.question_id is some(id) {
+    (old db).questions.row(id) is some(was)
+      and (was.recall_id, was.finder_id, was.find_id) == (finder.recall_id, finder.ward_id, find_id)
+      and rules.inside(was.asking) is some(asking)
+      and asking.status is :waiting
+      and asking.units == found.unmatched()
+      and is_settled(db, id, was, asking, :withdrawn)
+  }
+
   id = found.question_id else return
   question = db.questions.get(id) else panic("a question is never removed")
   asking = access.visible_asking(viewer, question) else panic("it's about the viewer's find")
@@ -101,6 +158,28 @@ pub fn withdraw_waiting(
 }
 
 fn settle(edit db: State, id: Str, question: Question, asking: Asking, status: Status) {
+  claim identical(db, State { ..old db, questions: db.questions })
+  claim db.questions.differs_only_at((old db).questions, id)
+  claim is_settled(db, id, question, asking, status)
+
   settled = Private(question.finder_id, Asking { ..asking, status })
   db.questions.put(id, Question { ..question, asking: settled })
+}
+
+// ## For proofs
+
+spec fn is_settled(db: State, id: Str, question: Question, asking: Asking, status: Status) -> Bool {
+  db.questions.row(id) is some(saved)
+    and identical(saved, Question { ..question, asking: saved.asking })
+    and rules.inside(saved.asking) is some(now)
+    and (now.units, now.note, now.status) == (asking.units, asking.note, status)
+}
+
+// Whether this ward is being asked about all of the find's unmatched units, or else none is.
+pub spec fn is_asking(db: State, found: Found, ward_id: Text?) -> Bool {
+  id = found.question_id else return ward_id is none
+  db.questions.row(id) is some(question)
+    and ward_id == question.asked_id
+    and rules.inside(question.asking) is some(it)
+    and (it.units, it.note, it.status) == (found.unmatched(), found.note, Status.waiting)
 }

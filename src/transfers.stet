@@ -60,6 +60,12 @@ export mutation pass(
   transfer = Transfer { recall_id, from_id, to_id, terms: Private(from_id, terms) }
   post_for_sender(edit db, tx, transfer, :offered, units, note)
   db.transfers.insert(id, transfer)
+  prove every key: (Text, Text) {
+    (was, now) = (rules.tally_in((old db).holdings.row(key)), rules.tally_in(db.holdings.row(key)))
+    now.offered - was.offered == (if key == (recall_id, from_id) { units } else { 0 })
+      and (now.passed, now.received) == (was.passed, was.received)
+  }
+
   proof invariants.one_transfer_is_followed(old db, db, id)
   ward_mail.tell_ward(db, edit tx, recall_id, to_id, :passed)
   id
@@ -110,6 +116,12 @@ export mutation answer(
   }
 
   claim if succeeds { audit.follows(old db, db) }
+  claim if succeeds {
+    invariants.tallies_follow_transfers(old db, db)
+      and invariants.tallies_follow_finds(old db, db)
+      and invariants.answers_are_followed(old db, db)
+  }
+
   claim if succeeds and (old db).transfers.row(id) is some(it) {
     every key: (Text, Text, Int) {
       identical(db.history.row(key), (old db).history.row(key))
@@ -145,6 +157,7 @@ export mutation answer(
 
   reply = Answer { accepted: units, note, at: tx.now, author_id: tx.user_id }
   settle(edit db, id, transfer, terms, :answered(reply))
+  proof invariants.no_find_has_moved(old db, db)
   proof invariants.one_transfer_is_followed(old db, db, id)
 }
 
