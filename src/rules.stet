@@ -191,6 +191,20 @@ pub fn changes_are_recorded(before: State, after: State) -> Bool {
   })
 }
 
+// This is also how an out-of-date screen is noticed, after a step that changes no count.
+pub fn steps_are_recorded(before: State, after: State) -> Bool {
+  after.finds.all_changes(before.finds, (_, _, new_row) => {
+    new_row is some(it) and has_new_line(before, after, it.recall_id, it.ward_id)
+  })
+    and after.questions.all_changes(before.questions, (_, _, new_row) => {
+      new_row is some(it) and has_new_line(before, after, it.recall_id, it.finder_id)
+    })
+}
+
+fn has_new_line(before: State, after: State, recall_id: Str, ward_id: Str) -> Bool {
+  after.history.count_under((recall_id, ward_id)) > before.history.count_under((recall_id, ward_id))
+}
+
 // What a ward reported about one batch never comes to stand for another. This goes by the history,
 // which still has a report that was taken back, or a transfer or a find that was withdrawn.
 pub fn reported_batches_are_kept(before: State, after: State) -> Bool {

@@ -131,6 +131,12 @@ pub State is saved_state.Stored {
     )
     proved require kept_recorded
 
+    kept_steps = tx.keeps_rule(
+      "each step with a find is in its finder's history",
+      rules.steps_are_recorded(before, after),
+    )
+    proved require kept_steps
+
     kept_batches = tx.keeps_rule(
       "a recall's batch doesn't change once a ward has reported on it",
       rules.reported_batches_are_kept(before, after),

@@ -215,8 +215,10 @@ const not_what_is_left = "a ward's unmatched units are what's left of its finds"
 
 test "a ward's unmatched units are what's left of its finds" {
   expect broken_by_move("olga", :found(each(Pile.all))) == not_what_is_left
-  expect broken_by("adam", db => save_find(edit db, "more", Found { ..stray, issued: 0 }))
-    == not_what_is_left
+  expect broken_by_step(sample(), "adam", db => save_find(edit db, "more", Found {
+    ..stray,
+    issued: 0,
+  })) == not_what_is_left
 }
 
 const not_its_question =
@@ -232,11 +234,19 @@ fn ask_oak(edit db: State, units: Units = 3) {
   save_find(edit db, "find", Found { ..stray, question_id: "question" })
 }
 
-// As `broken_by`, once Oak has been asked about the three that are left of Ash's find.
+// As `broken_from`, with a line in Ash's history too.
+fn broken_by_step(before: State, user_id: Str, make_edit: fn(edit State)) -> Text {
+  broken_from(before, user_id, db => {
+    make_edit(edit db)
+    ledger.record(edit db, tx_for(user_id), "gloves", "ash", :amended, "")
+  })
+}
+
+// As `broken_by_step`, once Oak has been asked about the three that are left of Ash's find.
 fn broken_once_asked(user_id: Str, make_edit: fn(edit State)) -> Text {
   var before = sample()
   ask_oak(edit before)
-  broken_from(before, user_id, make_edit)
+  broken_by_step(before, user_id, make_edit)
 }
 
 // Oak says that `agreed` were its own, and `moved` are matched.
@@ -249,7 +259,7 @@ fn answer(edit db: State, user_id: Str, agreed: Units, moved: Units) {
 
 test "only the finder or a storekeeper asks about a find, or ends a question" {
   (user_id, broken) = each(("adam", ""), ("sam", ""), ("olga", not_its_question))
-  expect broken_by(user_id, db => ask_oak(edit db)) == broken
+  expect broken_by_step(sample(), user_id, db => ask_oak(edit db)) == broken
   expect broken_once_asked(user_id, db => {
     db.questions.put("question", question(3, :withdrawn))
     save_find(edit db, "find", stray)
@@ -288,12 +298,19 @@ test "found units only move between wards as the lender has answered" {
 
 test "a waiting question is about all of its find's unmatched units" {
   broken = "a waiting question is about all of its find's unmatched units"
-  expect broken_by("sam", db => ask_oak(edit db, each(2, 4))) == broken
+  expect broken_by_step(sample(), "sam", db => ask_oak(edit db, each(2, 4))) == broken
   expect broken_once_asked("sam", db => db.questions.put("more", question(3, :waiting))) == broken
   expect broken_once_asked("sam", db => {
     post(edit db, "sam", "ash", :matched_as_issued(:set_aside), 1)
     save_find(edit db, "find", Found { ..stray, issued: 2, question_id: "question" })
   }) == broken
+}
+
+test "each step with a find is in its finder's history" {
+  broken = "each step with a find is in its finder's history"
+  asking = Found { ..stray, question_id: "question" }
+  expect broken_by("sam", db => save_find(edit db, "find", asking)) == broken
+  expect broken_by("sam", db => db.questions.put("question", question(3, :waiting))) == broken
 }
 
 test "a closed recall's questions don't change" {
