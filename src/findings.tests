@@ -138,7 +138,7 @@ test "beside a transfer to answer, a ward is reminded of its unmatched find" {
     _ = site.pass(site.oak, site.elm, 2)
     for path in ["/", "/recalls/{site.gloves}"] {
       expect site.elm.nurse.open_tab(path).texts(css(".inbox .reminder")) == [
-        "Your ward has a find that isn't matched yet. If these are the same boxes, withdraw it.",
+        "Your ward has a find that isn't matched yet. If these are the same boxes, withdraw the find.",
       ]
     }
 
@@ -204,6 +204,28 @@ test "the storekeeper asks a ward that has no counts, and then matches the units
     ]
     expect site.elm.nurse.open_tab("/recalls/{site.gloves}").texts(css(".ending"))
       == ["No longer asked."]
+  })
+}
+
+test "a storekeeper's match is stopped once if the lender has answered meanwhile" {
+  is_open_already = each(true, false)
+  play(() => {
+    site = hospital()
+    _ = site.find(site.elm, :set_aside, 3, site.oak)
+    tab = site.keeper.open_tab("/recalls/{site.gloves}")
+    if is_open_already { tab.click("Match 3 as issued to Elm") }
+    site.answer(site.oak, 1, "Just one")
+    wait(15s)
+    if not is_open_already { tab.click("Match 2 as issued to Elm") }
+    tab.type("Units that it was issued", "1")
+    tab.type("Reason", "A second delivery")
+    tab.click("Match")
+    expect tab.has_text(css(".form-error"), "changed")
+      and site.counts_for(site.elm.nurse).issued == 0
+    tab.click("Match")
+    elm = site.elm.nurse.open_tab("/recalls/{site.gloves}")
+    expect elm.texts(css(".empty h2")) == ["Waiting for a match"]
+    expect elm.is_visible("Send the 2 units that you've set aside back to the storeroom.")
   })
 }
 

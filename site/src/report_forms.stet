@@ -87,6 +87,7 @@ pub view NothingToReport(standing: Standing) {
       <Icon name={icons.hourglass}/>
       <h2>"Waiting for a match"</h2>
       <p>"What you've found is counted once its lender agrees, or the storeroom matches it."</p>
+      <SendBack set_aside={@counts.set_aside}/>
     } else if @counts.issued + @counts.received == 0 {
       <Icon name={icons.package_search}/>
       <h2>"None of this batch is down to you"</h2>
@@ -94,13 +95,15 @@ pub view NothingToReport(standing: Standing) {
     } else {
       <Icon name={icons.package_check}/>
       <h2>"Every box is accounted for"</h2>
-      if @counts.set_aside > 0 {
-        <p>
-          "Send the {figures.units(@counts.set_aside)} that you've set aside back to the storeroom."
-        </p>
-      }
+      <SendBack set_aside={@counts.set_aside}/>
     }
   </div>
+}
+
+view SendBack(set_aside: Int) {
+  if set_aside > 0 {
+    <p>"Send the {figures.units(set_aside)} that you've set aside back to the storeroom."</p>
+  }
 }
 
 pub view CorrectionButton(standing: Standing) {

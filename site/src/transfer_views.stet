@@ -50,7 +50,7 @@ view InboxRow(handover: Handover, has_unmatched: Bool) {
         <p class="reminder">
           "Your ward has "
           <a href="/recalls/{handover.recall_id}">"a find that isn't matched yet"</a>
-          ". If these are the same boxes, withdraw it."
+          ". If these are the same boxes, withdraw the find."
         </p>
       }
     </div>
