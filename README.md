@@ -1,6 +1,6 @@
 # Account for Every Box
 
-A hospital storeroom's recall portal. The storekeeper opens a recall, and enters how many units went to each ward. Each ward sees its own number to account for, and reports units as used, set aside or passed to another ward, which has to acknowledge them. The storekeeper confirms returns, sees where the unexplained units were last known to be, and can download the counts.
+A hospital storeroom's recall portal. The storekeeper opens a recall, and enters how many units went to each ward. Each ward sees its own number to account for, and reports units as used, set aside or passed to another ward, which has to acknowledge them. A ward that finds borrowed boxes records them, and their lender is asked to agree. The storekeeper matches the finds that are left, confirms returns, sees where the unexplained units were last known to be, and can download the counts.
 
     ADMIN_EMAIL=you@example.com ADMIN_PASSWORD=… stet run --watch
 
@@ -10,36 +10,42 @@ Anyone can create an account, and sees nothing until a storekeeper puts them on 
 
 Each line of history shows its author's mail address beside their name, to whoever may see that line. The portal can't tell that two addresses belong to one person, so a storekeeper could still put a second address of their own on a ward. Its lines would show that address.
 
+Either ward can record a loan, and the portal can't tell whether a transfer and a find are the same boxes. It makes each side answer the other first, and reminds a finder beside any transfer to answer. If a ward acknowledges a transfer of boxes that it has also recorded as a find, the find stays unmatched until it's withdrawn, and matching it would count those boxes again.
+
 ## What's proved
 `stet prove` proves these, and takes Stet's store and sign-in on trust. The proofs are about calls that end without a panic. One that panics saves nothing.
 
 **No mutation can break these rules,** including one that's added later. Each is also checked before any change is saved.
 - In each recall, the units that are used, set aside, returned or outstanding add up to those issued.
-- What a ward has passed on or received is exactly what receivers have acknowledged, and what it has on offer is exactly its waiting transfers.
+- What a ward has passed on or received is exactly what receivers have acknowledged of transfers, and lenders have agreed to of finds. What it has on offer is exactly its waiting transfers.
+- Each found unit is exactly one of unmatched, matched or withdrawn, and a ward's unmatched figure is what's left of its finds. A find's waiting questions are for just its unmatched units.
 - A ward's lines of history add up to each of its counts.
-- A change to a ward's counts adds a line to its history, signed by the account that made it, and no line is edited or removed.
-- A recall's batch doesn't change, other than in spelling, once any ward has reported units as used or set aside, or recorded a transfer. The product's name can. What counts as another spelling is only tested.
+- A change to a ward's counts adds a line to its history, signed by the account that made it, and no line is edited or removed. Each step with a find adds one to the finder's.
+- A recall's batch doesn't change, other than in spelling, once any ward has reported units as used or set aside, or recorded a transfer or a find. The product's name can. What counts as another spelling is only tested.
 - A change of a recall's product or batch adds a line to the history of each ward that has counts of it.
 - Only someone on the sending ward makes or withdraws a transfer, and only someone on the receiving ward answers it. After that it doesn't change.
-- Only someone on a ward says that its units are used or set aside. Only a storekeeper changes what was issued or returned, a recall, a ward, or who is on it.
+- Only someone on a ward records or withdraws its find. What was found doesn't change, and a unit that's matched or withdrawn stays so. Only a storekeeper matches one as issued.
+- Only the finder or a storekeeper asks about a find, or ends a question unanswered. Only someone on the asked ward answers it. After either, it doesn't change.
+- Only someone on a ward says that its units are used or set aside, in a report or a find. Only a storekeeper changes what was issued or returned, a recall, a ward, or who is on it.
 - Only ward staff whose account is enabled are put on a ward.
-- A closed recall's counts and transfers don't change, and no recall or ward is removed.
+- A closed recall's counts, transfers, finds and questions don't change, and no recall or ward is removed.
 
-A new release also tests the first three on all the rows that it finds. The rest say nothing of rows that were saved before.
+A new release also tests the first four on all the rows that it finds. The rest say nothing of rows that were saved before.
 
 **Someone who is made a storekeeper, is disabled, or has their invitation withdrawn leaves their ward.** That's proved of the four mutations that can do it, and the compiler checks that no others can.
 
-**A valid entry is accepted, and is saved as it was asked for.** A report, a return, a correction, a ward's addition to a recall, and passing, withdrawing or answering a transfer each say exactly when they're refused. They save the number, the move and the note that they were given, in the counts and in the history. Opening a recall issues each ward the number that was entered for it, but when that's refused is only tested.
+**A valid entry is accepted, and is saved as it was asked for.** A report, a return, a correction, a ward's addition to a recall, and passing, withdrawing or answering a transfer each say exactly when they're refused. They save the number, the move and the note that they were given, in the counts and in the history. Recording or withdrawing a find, asking about it, answering and matching it as issued also say exactly when they're refused, as from an out-of-date screen or while the other side's record of a loan waits for an answer. Each saves the number that it was given, and an answer lowers the lender's outstanding number by just that many, and changes nobody else's. The wording and the notes of an answer's lines of history are only tested. Opening a recall issues each ward the number that was entered for it, but when that's refused is only tested.
 
-**A ward learns nothing of another's counts, history or transfers from a reply or a refusal.** src/privacy.stet proves that they stay the same whatever is changed in other wards' rows or the storeroom's, such as a reason for closing. That covers the seven queries that ward staff may call, including the very call that serves a recall's page, and their five mutations about units. The compiler checks that private rows are only opened by src/access.stet, the rules and `ledger.post`, which returns nothing.
+**A ward learns nothing of another's counts, history, transfers or finds from a reply or a refusal.** src/privacy.stet proves that they stay the same whatever is changed in other wards' rows or the storeroom's, such as a reason for closing. That covers the eight queries that ward staff may call, including the very call that serves a recall's page, and their eight mutations about units. So a find is accepted or refused whatever its lender has left, and all that a ward can learn of a find that it's asked about is in its own question. The compiler checks that private rows are only opened by src/access.stet, the rules, `ledger.post` and `ledger.post_answer`, and those two return nothing.
 - It leaves out signing in and passwords, the storeroom's exports, which Stet refuses to ward staff, and any export that isn't added to that file.
 - One of those queries says which wards have staff, for the storeroom's screens, and reads people's accounts to do so. Its proof is of the function that it hands them to, and not of the two lines that fetch them.
+- A question's row has its find's id. That the asked ward isn't sent that is only tested.
 - It takes names and addresses as public, so which addresses a ward is shown is only tested.
 - It doesn't cover mail, or how long a reply takes. A ward could also tell that others have been active, since an open page is told when anything changes, and ids are made in order.
 
-**The storeroom's trail lists each ward that has units outstanding,** with the most first. Under each of those wards, a transfer that it hasn't withdrawn is flagged for exactly the units that the receiver didn't acknowledge, even if they've since been found. Units are only said to have reached a ward if it acknowledged them. That's proved of site/src/whereabouts.stet, given what the server sent. Drawing it, and finding who last reported, are only tested.
+**The storeroom's trail lists each ward that has units outstanding or a question to answer,** with the most first. Under each of those wards, a transfer that it hasn't withdrawn is flagged for exactly the units that the receiver didn't acknowledge, even if they've since been found. Units are only said to have reached a ward if it acknowledged them. That's proved of site/src/whereabouts.stet, given what the server sent. Drawing it, with its lines about finds, and finding who last reported, are only tested.
 
-**A ward's tally** never has a negative outstanding number, and allows a report or a transfer exactly when enough units are left that aren't on offer.
+**A ward's tally** never has a negative outstanding number, and allows a report, a transfer or a lender's agreement exactly when enough units are left that aren't on offer.
 
 ## What's checked at run time
 A change that breaks any of these isn't saved. None is proved as a rule of the store.
@@ -49,8 +55,8 @@ A change that breaks any of these isn't saved. None is proved as a rule of the s
 - Someone who is made a storekeeper leaves their ward, which backs up the proof above.
 
 ## What's only tested
-- That each person is shown all of their own figures, transfers and history, and the storeroom everyone's. Generated days compare those, and the trail on the page, with a model that follows each box. They have two recalls, every kind of entry and correction, edits of the notice, closing and reopening, a new ward, and staff who move.
-- That no route at all gives a ward another's data, including one that's added later. Scenes are played twice, changing only what another ward was issued or reported, or how a transfer between two others went.
+- That each person is shown all of their own figures, transfers, finds, questions and history, and the storeroom everyone's. Generated days compare those, and the trail on the page, with a model that follows each box. They have two recalls, every kind of entry, correction and step with a find, edits of the notice, closing and reopening, a new ward, and staff who move.
+- That no route at all gives a ward another's data, including one that's added later. Scenes are played twice, changing only what another ward was issued or reported, how a transfer between two others went, or what a find was and what became of it.
 - When a recall may be opened, edited, closed or reopened, and the storeroom's lines that record that.
 - That each line of history shows its author's address, and that a ward is shown no other address. The compiler checks that no code changes an account's address, or removes one other than by withdrawing an invitation.
 - That the storeroom is warned of a ward exactly when nobody can sign in and report for it.
@@ -64,13 +70,14 @@ Run the tests with `stet test`, and add `--scripts` to open the built server in 
 
 ## Finding your way
 - src/tally.stet is the arithmetic, and src/ledger.stet is the only code that writes it.
+- src/finds.stet, src/questions.stet and src/matching.stet are the steps with a find, for the finder, the lender and the storeroom. src/findings.stet shows them.
 - src/state.stet has the tables and their rules, and src/audit.stet adds up the history.
 - src/access.stet says who may see what, and src/privacy.stet proves that wards are kept apart.
 - src/ward_mail.stet writes the wards' mail, and src/work.stet finds the wards that have work.
 - src/routes.stet lists the files that the page calls. The page starts in site/src/app.stet.
 - After changing a saved type, run `stet accept`. `stet release` writes a release to out/.
 
-Every table is Stet's data table, and the dialogs, toasts, icons and relative times are Stet's too. Wards are picked from a plain select and not the combobox, since the list is short and a phone's own picker suits it. The three kinds of report are radio buttons and not tabs, so that none is chosen by default.
+Every table is Stet's data table, and the dialogs, toasts, icons and relative times are Stet's too. Wards are picked from a plain select and not the combobox, since the list is short and a phone's own picker suits it. The three kinds of report are radio buttons and not tabs, so that none is chosen by default, and likewise the two kinds of find.
 
 ## Putting it online
 Stet's pages are experimental, and `stet doc KNOWN.pages` lists their known bugs.
