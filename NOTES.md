@@ -59,4 +59,4 @@ The brief and the tickets are silent on these. Each has the answer that the app 
 - A mail that's held up isn't sent to someone who has since left the ward, and leaves out a recall that has since closed.
 - No mail has counts, and there's no limit on mail.
 - Any text that a person typed wraps, on every screen. A table may scroll within its own frame.
-- One entry is for at most 1,000,000 units.
+- One entry is for at most 1,000,000 units. Matches can take an issue past that, but a correction can only set it to that or less.
