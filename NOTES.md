@@ -3,8 +3,8 @@
 ## Open questions
 The brief and the tickets are silent on these. Each has the answer that the app gives today.
 
-- **Is the finder mailed when its units are matched as issued?** No. Other rises in an issue are mailed, but that mail asks the ward to account for the units, and these already are. Nor is it mailed a lender's answer.
-- **Is an asked ward told why its question ended without an answer?** No. It sees "No longer asked", whether the find was withdrawn, matched as issued or put to another ward, since the last two would tell it of other wards' counts.
+- **Does "We've looked, and have none" outlast a correction of the batch?** No. What a ward reported about one batch mustn't come to stand for another, so it ends, with a line in the ward's history, and the ward is under "Yet to say" again. Having said it doesn't stop the batch from being corrected.
+- **Does it outlast a new name for the product, or another spelling of the same batch?** Yes, as counts do. The ward is still mailed about the correction, and can take it back.
 
 ## Rules that always hold
 - Every issued unit is counted exactly once: as used, set aside, returned or outstanding.
@@ -15,6 +15,9 @@ The brief and the tickets are silent on these. Each has the answer that the app 
 - Only the sender can record or withdraw a transfer, and only the receiver can answer it. Once it's answered or withdrawn, it never changes.
 - Only the finder records or withdraws a find, and only the ward that's asked answers a question, once.
 - Only a ward's own staff say what it has used or set aside, in a report or a find. A storekeeper never reports, acknowledges, records a find or answers for a ward, even one that has nobody on it.
+- Only a ward's own staff can say that it has looked and has none, or take that back.
+- No ward is shown as having none unless it's empty: its issued, received and unmatched figures are all zero.
+- No ward learns whether another has said that it has none.
 - A person is on one ward at most. A storekeeper is never on one, and nor is a disabled account. Someone who is made a storekeeper, or is disabled, leaves theirs.
 - Only a storekeeper says what was issued or returned, runs a recall, or decides who is on which ward.
 - A ward sees only its own counts and history, and its own part in transfers and finds, on screen and by mail. Naming a lender tells it nothing of that ward's counts.
@@ -22,12 +25,12 @@ The brief and the tickets are silent on these. Each has the answer that the app 
 - Every line of history can be traced to one account by whoever may read it. Two people may share a name, so each line shows its author's mail address too.
 - What a ward reported about one batch never comes to stand for another batch.
 - A change of a recall's product or batch is written in the history of each ward that has counts of it.
-- A closed recall's counts, transfers and finds don't change, and no recall or ward is ever removed.
+- A closed recall's counts, transfers and finds don't change, nor which wards have said that they have none. No recall or ward is ever removed.
 
 | Who | Sees | Does |
 |-|-|-|
 | Someone who isn't on a ward yet | Their own account | Waits to be put on one |
-| Ward staff | Every recall's notice, the list of wards, and their own ward's counts, history, transfers, finds and the questions put to it | Report, correct, pass on, withdraw, acknowledge, decline, record a find and answer a question, for their own ward |
+| Ward staff | Every recall's notice, the list of wards, and their own ward's counts, history, transfers, finds and the questions put to it | Report, correct, pass on, withdraw, acknowledge, decline, record a find, answer a question, and say that it has none or take that back, for their own ward |
 | A storekeeper | Everything | Opens, edits, closes and reopens recalls, enters what was issued, confirms returns, asks wards about finds or matches them as issued, adds wards, and invites, places and disables ward staff |
 | An admin | Everything | What a storekeeper does, and gives out roles |
 
@@ -41,18 +44,21 @@ The brief and the tickets are silent on these. Each has the answer that the app 
 - A find says how many units a ward has beyond its own count, whether they're set aside or used, and which other ward lent them, or "We don't know". The ward may still have units outstanding. It can withdraw all that are unmatched, with a reason.
 - The named ward is asked how many were its own. It may say from none up to the number asked, and no more than it has left to report. Fewer than asked needs a reason, which the finder can read. Those units count as passed on by the lender, and as received and then set aside or used by the finder, and are then like any others.
 - A storekeeper can ask any ward but the finder about all of a find's unmatched units, even one that has been asked before. Or they can match some or all as issued to the finder, with a reason, which raises its issue. Either of those, or a withdrawal, ends a waiting question.
-- The finder and the storeroom see all of a find, with its questions and answers. An asked ward sees only which ward found the units, the note, the number that it was asked about and how its own question ended.
+- The finder and the storeroom see all of a find, with its questions and answers. An asked ward sees only which ward found the units, the note, the number that it was asked about and how its own question ended. If that was without an answer, it sees "No longer asked" and not why, since the reason could tell it of other wards' counts.
 - Within a recall, a ward can't record a find while it has a transfer to answer, or pass units to a ward whose find it's being asked about. It's told to answer first. A ward with unmatched units is reminded, beside a transfer to answer, to withdraw its find if they're the same boxes.
 - The storeroom's first screen, a recall's page and the spreadsheet show "Found, not yet matched" apart from the other counts. While there are any, the page doesn't say that every box is accounted for, and a deadline that has passed marks the recall as overdue.
 - The trail flags a waiting question under the ward that's asked, even if that has nothing outstanding. While it's asked, that ward also has a row in the table and the spreadsheet.
+- In an open recall, an empty ward can say "We've looked, and have none", unless it has a transfer to answer. That adds a line to its history, changes no count and sends no mail. Its first screen and the recall's page then show who said so and when, in place of the request to look.
+- The ward can take that back, with a reason, which adds another line. It also ends when the ward stops being empty, and a ward that's empty again has to say it again. A transfer that's waiting or declined doesn't end it, and nor does a question.
+- The storeroom's page for a recall lists the empty wards by name, in two groups with a count each. "Looked, and have none" shows who said so and when. "Yet to say" has the rest, and marks a ward that has nobody to report, as the trail does. A closed recall shows only the first group.
 - A correction needs a reason, and adds a line to the history.
 - What was issued to a ward can't be lowered past what the ward has already accounted for or passed on.
-- A count isn't saved if the ward's figures have changed since the person saw them, even if they've changed back, so two colleagues don't both report the same boxes. That goes for each step with a find too: an answer goes by the lender's figures, and the other steps by the finder's. Nor is a find saved from a screen that shows another product or batch. Likewise, a recall isn't closed or reopened from a screen that has missed a line of its history. Adding a ward to a recall only checks that it has been issued none.
+- A count isn't saved if the ward's figures have changed since the person saw them, even if they've changed back, so two colleagues don't both report the same boxes. That goes for each step with a find too: an answer goes by the lender's figures, and the other steps by the finder's. It goes for saying that a ward has none, and taking that back. Nor is a find saved, or a ward said to have none, from a screen that shows another product or batch. Likewise, a recall isn't closed or reopened from a screen that has missed a line of its history. Adding a ward to a recall only checks that it has been issued none.
 - A product's batch has only one recall, and no two wards have the same name. Case, spacing, invisible characters and the kind of hyphen don't make a difference. Two that were saved before they counted as the same are both kept.
 - A recall's batch can't be changed once any ward has reported units as used or set aside, or recorded a transfer or a find, even if that was taken back or withdrawn. Nothing of that edit is saved, and the storekeeper is told to close the recall and open one for the right batch. A spelling that counts as the same number is still accepted, and so is a new name for the product: the counts carry over, and the wards are told to check them.
 - A deadline can't be set to a day that's over in every time zone. One that has passed on the reader's device marks the recall as overdue, and stops nothing.
 - A recall may close with units missing, which stay outstanding. Closing needs a reason unless every unit is used or returned and none is unmatched, and only the storeroom can read it. A transfer that's still waiting stays with its sender. It can be answered if the recall is reopened, and so can a question.
-- Every ward's staff are mailed when a recall opens, and when its product or batch is corrected. A ward that was issued none is asked to look for borrowed units. A ward is also mailed when it's issued more, other than by a match, and when it has a transfer or a question to answer.
+- Every ward's staff are mailed when a recall opens, and when its product or batch is corrected. A ward that was issued none is asked to look for borrowed units. A ward is also mailed when it's issued more, other than by a match, and when it has a transfer or a question to answer. A finder isn't mailed a lender's answer, or a match as issued.
 - Someone who is only invited gets all of their ward's mail.
 - A ward has work in an open recall if it has units outstanding, or a transfer or a question to answer. Its own unmatched units aren't work. When a recall is made urgent or is reopened, the staff of each ward that has work in it are mailed. One edit sends each person one mail at most, so if it also corrects the product or batch, every ward gets the mail about that, marked as urgent.
 - Someone who has already joined, and is put on a ward or moved to another, gets one mail that names each recall in which that ward has work, or none if there's no such recall. An invitation has no second mail, even if it's moved to another ward before it's accepted.
