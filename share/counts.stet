@@ -21,6 +21,9 @@ pub fn Counts.unreported(self) -> Int { @outstanding - @offered }
 // Whether every unit has been used or is back in the storeroom, and no found one is unmatched.
 pub fn Counts.is_settled(self) -> Bool { @outstanding == 0 and @set_aside == 0 and @unmatched == 0 }
 
+// Whether a ward has had nothing to do with the batch, or all that it had was taken back.
+pub fn Counts.is_empty(self) -> Bool { @issued == 0 and @received == 0 and @unmatched == 0 }
+
 pub fn add_up(parts: [Counts]) -> Counts {
   Counts {
     issued: parts.sum(it => it.issued),

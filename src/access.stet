@@ -4,7 +4,7 @@ import calls
 import server/backend { Staff, User }
 import server/private_rows { Private }
 import ./roles
-import ./rows { Asking, Entry, Found, Question, Terms, Transfer }
+import ./rows { Asking, Entry, Found, NilReport, Question, Terms, Transfer }
 import ./rules
 import ./state { State }
 import ./tally { Tally }
@@ -101,6 +101,13 @@ pub fn tally(db: State, asker: Viewer, recall_id: Str, ward_id: Str) -> Tally {
   if asker.ward_id is some(own) and own != ward_id { fail calls.not_found() }
   holding = db.holdings.get((recall_id, ward_id)) else return Tally {}
   visible(asker, holding.tally) else panic("it's filed under its ward")
+}
+
+// Returns none unless the ward's word that it has none still stands.
+pub fn nil_report(db: State, asker: Viewer, recall_id: Str, ward_id: Str) -> NilReport? {
+  if asker.ward_id is some(own) and own != ward_id { return none }
+  stored = try db.nil_reports.get((recall_id, ward_id))
+  visible(asker, stored) else panic("it's filed under its ward")
 }
 
 // How many lines of history a ward has for a recall. Every change to its counts adds one. This

@@ -4,7 +4,7 @@ import server/backend { Tx }
 import ./access { Viewer }
 import ./ledger
 import ./notices
-import ./recalls { Standing }
+import ./recalls { Search, Standing }
 import ./rows { Found, Movement }
 import ./rules
 import ./state { State }
@@ -22,6 +22,19 @@ pub fn unchanged_tally(db: State, viewer: Viewer, seen: Seen<Standing>) -> Tally
   notices.check_open(db, recall_id)
   seen.check_unchanged(recalls.standing(db, viewer, recall_id, ward_id))
   access.tally(db, viewer, recall_id, ward_id)
+}
+
+// As `unchanged_tally`, and the product and the batch have to be those that were seen too.
+pub fn check_search(db: State, viewer: Viewer, seen: Seen<Search>) {
+  claim succeeds
+    == (is_current_search(db, seen)
+      and (viewer.own_ward() is none or viewer.own_ward() == seen.value.standing.ward_id))
+
+  Standing { recall_id, ward_id, .. } = seen.value.standing
+  notices.check_open(db, recall_id)
+  recall = notices.find(db, recall_id)
+  standing = recalls.standing(db, viewer, recall_id, ward_id)
+  seen.check_unchanged(Search { standing, product: recall.product, batch: recall.batch })
 }
 
 // Returns the find and its unmatched units, if it has any and the finder's figures are still those
@@ -86,7 +99,7 @@ pub fn check_not_asked(db: State, viewer: Viewer, recall_id: Str, finder_id: Str
   }
 }
 
-fn does_transfer_wait(db: State, viewer: Viewer, recall_id: Str) -> Bool {
+pub fn does_transfer_wait(db: State, viewer: Viewer, recall_id: Str) -> Bool {
   claim result == has_transfer_to_answer(db, recall_id, viewer.own_ward())
 
   access.transfer_ids(db, viewer, recall_id).any(id => {
@@ -135,7 +148,13 @@ pub spec fn tally_of(db: State, seen: Seen<Standing>) -> Tally {
 // Whether the recall is open, and the ward's figures and history are still those that were seen.
 pub spec fn is_current(db: State, seen: Seen<Standing>) -> Bool { still_stands(db, seen.value) }
 
-pub spec fn still_stands(db: State, standing: Standing) -> Bool {
+pub spec fn is_current_search(db: State, seen: Seen<Search>) -> Bool {
+  still_stands(db, seen.value.standing)
+    and db.recalls.row(seen.value.standing.recall_id) is some(it)
+    and (it.product, it.batch) == (seen.value.product, seen.value.batch)
+}
+
+spec fn still_stands(db: State, standing: Standing) -> Bool {
   Standing { recall_id, ward_id, counts, revision } = standing
   rules.is_open(db, recall_id)
     and counts == rules.tally_in(db.holdings.row((recall_id, ward_id))).counts()

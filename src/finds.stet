@@ -6,17 +6,12 @@ import ./access
 import ./checks
 import ./invariants
 import ./ledger
-import ./notices
 import ./questions
-import ./recalls { Standing }
+import ./recalls { Search, Standing }
 import ./rows { Find, Found, Movement, Note, Reason }
 import ./rules
 import ./state { State }
 import ./tally { Pile, Units }
-
-// What a ward was looking for. A correction of that isn't in the history of a ward that has no
-// counts, so its standing alone wouldn't show one.
-pub data Search { standing: Standing, product: Text, batch: Text }
 
 // `lender_id` is none if the ward doesn't know. Returns the find's id.
 export mutation record(
@@ -32,9 +27,7 @@ export mutation record(
   spec finder = seen.value.standing
   claim succeeds
     == (access.works_on(old db, user, finder.ward_id)
-      and checks.still_stands(old db, finder)
-      and (old db).recalls.row(finder.recall_id) is some(it)
-      and (it.product, it.batch) == (seen.value.product, seen.value.batch)
+      and checks.is_current_search(old db, seen)
       and not checks.has_transfer_to_answer(old db, finder.recall_id, finder.ward_id)
       and (lender_id is none
         or (lender_id is some(named) and named != finder.ward_id and (old db).wards.has(named))))
@@ -62,12 +55,10 @@ export mutation record(
     )
   }
 
-  Standing { recall_id, ward_id, .. } = seen.value.standing
+  standing = seen.value.standing
+  Standing { recall_id, ward_id, .. } = standing
   viewer = access.ward_staff(db, user, ward_id)
-  notices.check_open(db, recall_id)
-  recall = notices.find(db, recall_id)
-  standing = recalls.standing(db, viewer, recall_id, ward_id)
-  seen.check_unchanged(Search { standing, product: recall.product, batch: recall.batch })
+  checks.check_search(db, viewer, seen)
   checks.check_no_transfer_waits(db, viewer, recall_id)
   if lender_id is some(named) and (named == ward_id or not db.wards.has(named)) {
     fail calls.invalid("Choose the ward that lent them.", field: "lender_id")

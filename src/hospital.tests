@@ -4,10 +4,11 @@ import test_tabs { BrowserTab }
 import server/scenarios { TestClient }
 import ../share/counts { Counts }
 import ./account { signed_in }
-import ./finds { Search }
+import ./finds
+import ./nil_reports
 import ./notices { Issue, Notice }
 import ./people { invited }
-import ./recalls { Standing, Summary }
+import ./recalls { Search, Standing, Summary }
 import ./reports
 import ./rows { Note }
 import ./tally { Pile }
@@ -98,6 +99,14 @@ pub fn Hospital.ask(self, finder: TestWard, find_id: Str, asked: TestWard) {
 
 pub fn Hospital.match_as_issued(self, finder: TestWard, find_id: Str, units: Int) {
   @keeper.send(Server.matching.as_issued(@seen(finder), find_id, units, "Off the books"))
+}
+
+pub fn Hospital.say_none(self, ward: TestWard) {
+  ward.nurse.send(Server.nil_reports.make(@search(ward)))
+}
+
+pub fn Hospital.take_back_none(self, ward: TestWard) {
+  ward.nurse.send(Server.nil_reports.take_back(@seen(ward), "We missed a cupboard"))
 }
 
 pub fn report_by_form(tab: BrowserTab, fate: Str, units: Int) {

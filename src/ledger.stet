@@ -9,13 +9,14 @@ import ./tally { Move, Tally, Units, UnitsOrZero }
 
 // Changes a ward's tally. It reads that whoever is asking, since acknowledging a transfer changes
 // the sender's, and so it returns nothing and refuses nothing. Check first that the move is
-// allowed.
+// allowed. No move leaves an empty ward empty, so each one ends the ward's nil report.
 pub fn post(edit db: State, tx: Tx, recall_id: Str, ward_id: Str, movement: Movement, note: Note) {
   claim posted(old db, db, tx, recall_id, ward_id, movement, note)
   claim audit.follows(old db, db)
 
   tally = tally_of(db, recall_id, ward_id).after(movement.move, movement.units)
   db.holdings.put((recall_id, ward_id), Holding { recall_id, tally: Private(ward_id, tally) })
+  db.nil_reports.remove((recall_id, ward_id))
   record(edit db, tx, recall_id, ward_id, :moved(movement), note)
   prove audit.has_moved(
     rules.tally_in((old db).holdings.row((recall_id, ward_id))),

@@ -8,7 +8,7 @@ import server/scenarios { Checkpoint, TestClient, checkpoint, last_as_reply, wai
 import ./boxes { Boxes, Ending, Loan, Match, Query, Remark, Signed, Stray, WardName, Written }
 import ./closing
 import ./findings { Inquiry }
-import ./finds { Search }
+import ./finds
 import ./handovers { Handover, Outcome }
 import ./history { Line }
 import ./hospital { hospital }
@@ -17,7 +17,7 @@ import ./matching
 import ./notices { Issue, Notice }
 import ./people { id_of }
 import ./questions
-import ./recalls { Details, Standing }
+import ./recalls { Details, Search, Standing }
 import ./reports
 import ./rows { Event }
 import ./stores

@@ -10,11 +10,11 @@ import ./access { Viewer }
 import ./account
 import ./checks
 import ./findings
-import ./finds { Search }
+import ./finds
 import ./handovers
 import ./history
 import ./questions
-import ./recalls { Standing }
+import ./recalls { Search, Standing }
 import ./reports
 import ./roles { Role }
 import ./rows { Find, Note, Question, Reason, Recall, Transfer }

@@ -3,6 +3,7 @@
 import server/backend { User }
 import ../share/counts { Counts }
 import ./access { Viewer }
+import ./empty_wards { Looked }
 import ./findings { Finding, Inquiry }
 import ./handovers { Handover }
 import ./history { Line }
@@ -12,6 +13,7 @@ import ./state { State }
 import ./wards { Ward }
 
 // `counts`, `wards_outstanding` and `revision` cover only the wards that the viewer may see.
+// `nil_report` is that of the viewer's own ward.
 pub data Summary {
   key id: Text,
   notice: Notice,
@@ -20,12 +22,17 @@ pub data Summary {
   counts: Counts,
   wards_outstanding: Int,
   revision: Int,
+  nil_report: Looked?,
 }
 
 // A ward's figures as someone saw them. Their screen may be out of date, so the page passes this
 // back with each entry, which is refused if any of it has changed since. A revision is the length
 // of the history, so it shows even a change that has been undone.
 pub data Standing { recall_id: Text, ward_id: Text, counts: Counts, revision: Int }
+
+// What a ward was looking for. A correction of that isn't in the history of a ward that has no
+// counts, so its standing alone wouldn't show one.
+pub data Search { standing: Standing, product: Text, batch: Text }
 
 pub data Account { ward: Ward, standing: Standing }
 
@@ -79,6 +86,7 @@ pub fn summary(db: State, viewer: Viewer, id: Str, recall: Recall) -> Summary {
     counts: counts.add_up(by_ward),
     wards_outstanding: by_ward.count(it => it.outstanding > 0),
     revision: access.entry_count(db, viewer, id),
+    nil_report: empty_wards.own_report(db, viewer, id),
   }
 }
 

@@ -8,6 +8,7 @@ import ./findings
 import ./finds
 import ./handovers
 import ./matching
+import ./nil_reports
 import ./notices
 import ./people
 import ./questions
@@ -34,6 +35,7 @@ pub fn add(edit router: backend.Router) {
   finds.add_routes(edit router)
   handovers.add_routes(edit router)
   matching.add_routes(edit router)
+  nil_reports.add_routes(edit router)
   notices.add_routes(edit router)
   people.add_routes(edit router)
   questions.add_routes(edit router)

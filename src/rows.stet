@@ -129,6 +129,11 @@ pub QuestionIndexes is store.Indexes<Text, Question> {
   fn add_keys(edit self, _id: Text, question: Question) { @recall.add(question.recall_id) }
 }
 
+// ## Nil reports
+
+// An empty ward's word that it has looked, and has none. It's only saved while it stands.
+pub data NilReport { at: Moment, author_id: Text }
+
 // ## History
 
 pub data Movement { move: Move, units: Units, other_ward_id: Text? = none }
@@ -144,6 +149,8 @@ pub type Event =
   | reopened
   | disowned(Mention)
   | asked(Mention)
+  | nil_reported
+  | nil_taken_back
 
 pub data Entry { at: Moment, author_id: Text, event: Event, note: Note }
 

@@ -8,7 +8,7 @@ import ./audit
 import ./invariants
 import ./roles { Role }
 import ./rows {
-  Entry, Find, FindIndexes, Holding, PostingIndexes, Question, QuestionIndexes, Recall,
+  Entry, Find, FindIndexes, Holding, NilReport, PostingIndexes, Question, QuestionIndexes, Recall,
   RecallIndexes, Transfer, TransferIndexes, UserName, Ward, WardIndexes,
 }
 import ./rules
@@ -26,6 +26,7 @@ pub type State {
   pub transfers: store.Table<Text, Transfer, store.InMemory, TransferIndexes> = store.Table(),
   pub finds: store.Table<Text, Find, store.InMemory, FindIndexes> = store.Table(),
   pub questions: store.Table<Text, Question, store.InMemory, QuestionIndexes> = store.Table(),
+  pub nil_reports: store.Table<(Text, Text), Private<NilReport>> = store.Table(),  // as holdings
 }
 
 pub State is store.Tables
@@ -61,6 +62,7 @@ pub State is saved_state.Stored {
       history: _,
       finds: _,
       questions: _,
+      nil_reports: _,
     } = after
 
     tx.guard_rule(

@@ -3,8 +3,8 @@ import calls { Seen }
 import icons { Icon }
 import widgets/toasts
 import ../../src/findings { Finding }
-import ../../src/finds { Search }
-import ../../src/recalls { Standing }
+import ../../src/finds
+import ../../src/recalls { Search, Standing }
 import ../../src/rows { Note }
 import ../../src/tally { Pile, Units }
 import ../../src/wards { Ward }

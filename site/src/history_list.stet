@@ -9,6 +9,8 @@ fn sentence(line: Line) -> Text {
     :moved(movement) => describe(movement, line.other_ward)
     :asked(it) => "{line.other_ward} was asked about {it.units.with_commas()} found"
     :disowned(it) => "{it.units.with_commas()} found, which {line.other_ward} says weren't its own"
+    :nil_reported => "Looked, and had none"
+    :nil_taken_back => "Took back that it had none"
     :opened => "Recall opened"
     :amended if line.ward_id is not none => "The product or batch was corrected"
     :amended => "Notice edited"

@@ -1,6 +1,5 @@
 // A recall as a ward sees it.
-import ../../src/finds { Search }
-import ../../src/recalls { Details, Standing }
+import ../../src/recalls { Details, Search, Standing }
 import ../../src/wards { Ward }
 import ./find_forms { FindButton, WithdrawFindButton }
 import ./find_views { FindRows }

@@ -1,0 +1,16 @@
+// The wards that have no counts of a recall, and their nil reports, as they're shown.
+import ./access { Viewer }
+import ./account
+import ./state { State }
+
+// Who said that a ward has looked and has none, and when.
+pub data Looked { author: Text, at: Moment }
+
+pub fn own_report(db: State, viewer: Viewer, recall_id: Str) -> Looked? {
+  report_of(db, viewer, recall_id, try viewer.own_ward())
+}
+
+fn report_of(db: State, viewer: Viewer, recall_id: Str, ward_id: Str) -> Looked? {
+  report = try access.nil_report(db, viewer, recall_id, ward_id)
+  Looked { author: account.name_of(db, report.author_id), at: report.at }
+}
