@@ -149,6 +149,14 @@ pub fn record_new_name(edit db: State, tx: Tx, recall_id: Str, note: Note) {
   }
 }
 
+// Ends each of this recall's nil reports, and says so in its ward's history.
+pub fn lapse_nil_reports(edit db: State, tx: Tx, recall_id: Str, note: Note) {
+  for (_, ward_id) in db.nil_reports.keys_in(:under(recall_id)) {
+    db.nil_reports.remove((recall_id, ward_id))
+    record(edit db, tx, recall_id, ward_id, :nil_lapsed, note)
+  }
+}
+
 fn tally_of(db: State, recall_id: Str, ward_id: Str) -> Tally {
   holding = db.holdings.get((recall_id, ward_id)) else return Tally {}
   if holding.recall_id != recall_id { panic("it's filed under its recall") }

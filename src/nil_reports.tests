@@ -115,6 +115,40 @@ test "it isn't saved from a screen that shows another product or batch" {
   })
 }
 
+test "it ends when the batch is corrected, and doesn't come back with the old batch" {
+  play(() => {
+    site = hospital()
+    yew = staffed_ward(site.keeper, "Yew", "yara")
+    for ward in [copy site.elm, copy yew] { site.say_none(ward) }
+    site.amend(Notice { product: "Gloves", batch: "G-7" })
+    for ward in [copy site.elm, copy yew] {
+      expect said_by(site, ward) is none
+      lines = ward.nurse.send(Server.recalls.one(site.gloves)).history
+      expect lines.map(it => (it.event, copy it.note))
+        == [(:nil_lapsed, "It was Gloves, batch G-1."), (:nil_reported, "")]
+    }
+
+    site.amend(Notice { product: "Gloves", batch: "G-1" })
+    expect said_by(site, site.elm) is none
+    site.say_none(site.elm)
+  })
+}
+
+test "it outlasts any other edit of the notice" {
+  edited = each(
+    Notice { product: "Gloves", batch: "g-1" },
+    Notice { product: "Nitrile gloves", batch: "G-1" },
+    Notice { product: "Gloves", batch: "G-1", advice: "Blue boxes", is_urgent: true },
+  )
+
+  play(() => {
+    site = hospital()
+    site.say_none(site.elm)
+    site.amend(edited)
+    expect said_by(site, site.elm) == "erin" and site.seen(site.elm).value.revision == 1
+  })
+}
+
 test "it's taken back with a reason, and not from a screen that has missed a line" {
   play(() => {
     site = hospital()
@@ -168,6 +202,10 @@ test "it's about one recall" {
     site.say_none(site.elm)
     expect said_by(masks, site.elm) is none
     site.elm.nurse.send(Server.transfers.answer(loan, 1))
+    expect said_by(site, site.elm) == "erin"
+
+    gowns = site.keeper.send(Server.notices.open(Notice { product: "Gowns", batch: "1" }, issues))
+    Hospital { ..site, gloves: gowns }.amend(Notice { product: "Gowns", batch: "2" })
     expect said_by(site, site.elm) == "erin"
   })
 }

@@ -86,7 +86,8 @@ export mutation amend(
   saved = find(db, id)
   notice = change.over(Notice(saved))
   if notice == Notice(saved) { return notice }
-  if name_key(notice.batch) != name_key(saved.batch) { check_unreported(db, staff, id) }
+  is_another_batch = name_key(notice.batch) != name_key(saved.batch)
+  if is_another_batch { check_unreported(db, staff, id) }
   check_batch_is_new(db, id, notice)
   if notice.due != saved.due { check_deadline(notice.due, tx.now) }
 
@@ -99,6 +100,9 @@ export mutation amend(
   ledger.record(edit db, tx, id, storeroom, :amended, note)
   if is_renamed {
     ledger.record_new_name(edit db, tx, id, note)
+
+    // A ward that had none of the old batch hasn't looked for this one.
+    if is_another_batch { ledger.lapse_nil_reports(edit db, tx, id, note) }
 
     // Any ward may have borrowed some. If the recall is urgent, this mail says that too.
     for ward_id in db.wards.all().keys() {
