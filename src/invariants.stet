@@ -1,6 +1,6 @@
 // The tests behind `State.invariants`, which say how the rows agree with one another.
 import ./rows { Find, Holding, Question, Transfer }
-import ./rules { inside, tally_in }
+import ./rules { has_nothing, inside, tally_in }
 import ./state { State }
 
 // A ward may count more units than it was issued, or fewer, but over a recall that comes to zero.
@@ -120,6 +120,15 @@ pub fn holdings_are_filed(before: State, after: State) -> Bool {
   after.holdings.all_changes(before.holdings, ((recall_id, ward_id), _, new_row) => {
     new_row is some(holding) and holding.recall_id == recall_id and holding.tally.owner == ward_id
   })
+}
+
+pub fn nil_reports_are_from_empty_wards(before: State, after: State) -> Bool {
+  after.nil_reports.all_changes(before.nil_reports, (key, _, _) => may_stand(after, key))
+    and after.holdings.all_changes(before.holdings, (key, _, _) => may_stand(after, key))
+}
+
+fn may_stand(db: State, key: (Text, Text)) -> Bool {
+  not db.nil_reports.has(key) or has_nothing(db, key)
 }
 
 // ## What each row adds to a total

@@ -4,7 +4,7 @@ import server/private_rows { Private }
 import server/saved_state { Tx }
 import ../share/typed_text { name_key }
 import ./roles
-import ./rows { Asking, Entry, Find, Found, Holding, Question, Terms, Transfer, batch_key }
+import ./rows { Asking, Entry, Find, Found, Holding, NilReport, Question, Recall, Terms, Transfer, batch_key }
 import ./state { State }
 import ./tally { Tally }
 
@@ -119,6 +119,30 @@ fn only_ends(was: Question, now: Question) -> Bool {
     and inside(was.asking) == Asking { ..asking, status: :waiting }
 }
 
+// While a ward stays empty and the batch stays the same, nobody else can end its nil report.
+pub fn nil_reports_are_own(before: State, after: State, tx: Tx) -> Bool {
+  after.nil_reports.all_changes(before.nil_reports, (key, old_row, new_row) => {
+    (recall_id, ward_id) = key
+    stored = new_row
+      else return works_on(before, tx, ward_id)
+        or not (has_nothing(before, key) and has_nothing(after, key))
+        or is_another_batch(before.recalls.get(recall_id), after.recalls.get(recall_id))
+    old_row is none
+      and works_on(before, tx, ward_id)
+      and stored.owner == ward_id
+      and inside(stored) == NilReport { at: tx.now, author_id: tx.user_id }
+  })
+}
+
+// Whether every one of this ward's figures is zero. `key` is the recall's id and the ward's.
+pub fn has_nothing(db: State, key: (Text, Text)) -> Bool {
+  tally_in(db.holdings.get(key)) == Tally {}
+}
+
+fn is_another_batch(old_row: Recall?, new_row: Recall?) -> Bool {
+  old_row is some(was) and new_row is some(now) and name_key(was.batch) != name_key(now.batch)
+}
+
 fn works_on(db: State, tx: Tx, ward_id: Str) -> Bool { db.postings.get(tx.user_id) == ward_id }
 
 // ## Who is on a ward
@@ -171,6 +195,9 @@ pub fn only_open_recalls_change(before: State, after: State) -> Bool {
     and after.questions.all_changes(before.questions, (_, _, new_row) => {
       new_row is some(question) and is_open(after, question.recall_id)
     })
+    and after.nil_reports.all_changes(before.nil_reports, ((recall_id, _), _, _) => {
+      is_open(after, recall_id)
+    })
 }
 
 pub fn is_open(db: State, recall_id: Str) -> Bool {
@@ -201,6 +228,12 @@ pub fn steps_are_recorded(before: State, after: State) -> Bool {
     })
 }
 
+pub fn nil_reports_are_recorded(before: State, after: State) -> Bool {
+  after.nil_reports.all_changes(before.nil_reports, ((recall_id, ward_id), _, _) => {
+    has_new_line(before, after, recall_id, ward_id)
+  })
+}
+
 fn has_new_line(before: State, after: State, recall_id: Str, ward_id: Str) -> Bool {
   after.history.count_under((recall_id, ward_id)) > before.history.count_under((recall_id, ward_id))
 }
@@ -213,6 +246,13 @@ pub fn reported_batches_are_kept(before: State, after: State) -> Bool {
     now = new_row else return true
     name_key(was.batch) == name_key(now.batch)
       or after.history.keys_in(:under(id)).all(key => not is_report(after.history.get(key)))
+  })
+}
+
+// A nil report doesn't fix the batch, so it has to end instead.
+pub fn nil_reports_end_with_batch(before: State, after: State) -> Bool {
+  after.recalls.all_changes(before.recalls, (id, old_row, new_row) => {
+    not is_another_batch(old_row, new_row) or after.nil_reports.keys_in(:under(id)).is_empty()
   })
 }
 

@@ -112,11 +112,16 @@ pub State is saved_state.Stored {
     )
     proved require kept_questions
 
+    tx.guard_rule(
+      "only a ward says that it has none, or takes that back",
+      rules.nil_reports_are_own(before, after, tx),
+    )
+
     tx.guard_rule("a batch isn't given a second recall", rules.batches_are_new(before, after))
     tx.guard_rule("a ward isn't given another's name", rules.ward_names_are_new(before, after))
 
     kept_closed = tx.keeps_rule(
-      "a closed recall's counts, transfers and finds don't change",
+      "a closed recall's counts, transfers, finds and nil reports don't change",
       rules.only_open_recalls_change(before, after),
     )
     proved require kept_closed
@@ -138,6 +143,16 @@ pub State is saved_state.Stored {
       rules.steps_are_recorded(before, after),
     )
     proved require kept_steps
+
+    tx.guard_rule(
+      "the start and the end of a nil report are in its ward's history",
+      rules.nil_reports_are_recorded(before, after),
+    )
+
+    tx.guard_rule(
+      "no nil report outlasts a change of batch",
+      rules.nil_reports_end_with_batch(before, after),
+    )
 
     kept_batches = tx.keeps_rule(
       "a recall's batch doesn't change once a ward has reported on it",
@@ -195,6 +210,11 @@ pub State is saved_state.Stored {
       invariants.questions_follow_finds(before, after),
     )
     proved require kept_waiting
+
+    checks.guard_rule(
+      "only an empty ward has a nil report",
+      invariants.nil_reports_are_from_empty_wards(before, after),
+    )
 
     kept_filing = checks.keeps_rule(
       "a ward's counts are kept under its own id",

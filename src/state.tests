@@ -327,6 +327,96 @@ test "a closed recall's finds don't change" {
   expect broken.contains("a closed recall")
 }
 
+// The sample, with Erin on Elm, which is empty in both recalls.
+fn with_elm() -> State {
+  var db = sample()
+  db.wards.put("elm", Ward { name: "Elm" })
+  db.addresses.put("erin", "erin@example.com")
+  db.postings.put("erin", "elm")
+  db
+}
+
+fn nil_report(ward_id: Str, author_id: Str) -> Private<NilReport> {
+  Private(ward_id, NilReport { at: Moment.epoch(), author_id })
+}
+
+fn say_none(edit db: State, user_id: Str, ward_id: Str = "elm", recall_id: Str = "gloves") {
+  db.nil_reports.put((recall_id, ward_id), nil_report(ward_id, user_id))
+  ledger.record(edit db, tx_for(user_id), recall_id, ward_id, :nil_reported, "")
+}
+
+fn take_back_none(edit db: State, user_id: Str, recall_id: Str = "gloves") {
+  db.nil_reports.remove((recall_id, "elm"))
+  ledger.record(edit db, tx_for(user_id), recall_id, "elm", :nil_taken_back, "")
+}
+
+// As `broken_from`, once Elm has said that it has none of either recall.
+fn broken_once_said(user_id: Str, make_edit: fn(edit State)) -> Text {
+  var before = with_elm()
+  for recall_id in ["gloves", "masks"] { say_none(edit before, "erin", "elm", recall_id) }
+  broken_from(before, user_id, make_edit)
+}
+
+const not_its_word = "only a ward says that it has none, or takes that back"
+
+test "only a ward says that it has none, or takes that back" {
+  (user_id, broken) = each(("erin", ""), ("olga", not_its_word), ("sam", not_its_word))
+  expect broken_from(with_elm(), user_id, db => say_none(edit db, user_id)) == broken
+  expect broken_once_said(user_id, db => take_back_none(edit db, user_id)) == broken
+}
+
+test "a nil report isn't in another's name, filed under another ward or altered" {
+  key = ("gloves", "elm")
+  false_report = each(nil_report("elm", "olga"), nil_report("oak", "erin"))
+  expect broken_from(with_elm(), "erin", db => db.nil_reports.put(key, false_report))
+    == not_its_word
+
+  var before = with_elm()
+  say_none(edit before, "sam")
+  expect broken_from(before, "erin", db => say_none(edit db, "erin")) == not_its_word
+}
+
+test "only an empty ward has a nil report" {
+  broken = "only an empty ward has a nil report"
+  expect broken_by("olga", db => say_none(edit db, "olga", "oak")) == broken
+  expect broken_once_said("sam", db => post(edit db, "sam", "elm", :issued, 1)) == ""
+  expect broken_once_said("sam", db => {
+    post(edit db, "sam", "elm", :issued, 1)
+    db.nil_reports.put(("gloves", "elm"), nil_report("elm", "erin"))
+  }) == broken
+}
+
+test "the start and the end of a nil report are in its ward's history" {
+  broken = "the start and the end of a nil report are in its ward's history"
+  key = ("gloves", "elm")
+  expect broken_from(with_elm(), "erin", db => db.nil_reports.put(key, nil_report("elm", "erin")))
+    == broken
+  expect broken_once_said("erin", db => db.nil_reports.remove(key)) == broken
+}
+
+test "a closed recall's nil reports don't change" {
+  expect broken_from(with_elm(), "erin", db => say_none(edit db, "erin", "elm", "masks"))
+    .contains("a closed recall")
+  expect broken_once_said("erin", db => take_back_none(edit db, "erin", "masks"))
+    .contains("a closed recall")
+}
+
+test "a nil report ends with a change of batch, and not with a new spelling" {
+  (batch, is_ended, broken) = each(
+    ("2", true, ""),
+    ("2", false, "no nil report outlasts a change of batch"),
+    (" 1", true, not_its_word),
+    (" 1", false, ""),
+  )
+
+  expect broken_once_said("sam", db => {
+    db.recalls.put("masks", Recall { ..recall_of("Masks"), batch })
+    if is_ended {
+      ledger.lapse_nil_reports(edit db, tx_for("sam"), "masks", "")
+    }
+  }) == broken
+}
+
 test "a batch isn't given a second recall, by opening one or by editing one" {
   broken = broken_by("sam", db => db.recalls.put(each("more", "masks"), recall_of("glo ves")))
   expect broken == "a batch isn't given a second recall"
