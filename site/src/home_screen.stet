@@ -8,6 +8,7 @@ import ../../src/recalls { Standing, Summary }
 import ./badges { Badges }
 import ./figures { Bar, Legend, Unmatched }
 import ./layout { Shell }
+import ./nil_report_views { SaidBy }
 import ./transfer_views { Inbox }
 
 view HomeScreen() at "/" in Shell {
@@ -101,6 +102,8 @@ view RecallCard(recall: Summary, is_storeroom: Bool) {
       if recall.counts.total() > 0 {
         <Bar counts={recall.counts}/>
         <Legend counts={recall.counts}/>
+      } else if recall.nil_report is some(looked) {
+        <p class="muted">"Your ward has looked, and has none. " <SaidBy looked={looked}/></p>
       } else {
         <p class="muted">
           "None of this batch is down to your ward. Check for any that you've borrowed."

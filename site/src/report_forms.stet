@@ -88,10 +88,6 @@ pub view NothingToReport(standing: Standing) {
       <h2>"Waiting for a match"</h2>
       <p>"What you've found is counted once its lender agrees, or the storeroom matches it."</p>
       <SendBack set_aside={@counts.set_aside}/>
-    } else if @counts.issued + @counts.received == 0 {
-      <Icon name={icons.package_search}/>
-      <h2>"None of this batch is down to you"</h2>
-      <p>"If you find any, keep it out of use, and record it below as a find."</p>
     } else {
       <Icon name={icons.package_check}/>
       <h2>"Every box is accounted for"</h2>

@@ -4,6 +4,7 @@ import ../../src/wards { Ward }
 import ./find_forms { FindButton, WithdrawFindButton }
 import ./find_views { FindRows }
 import ./history_list { History }
+import ./nil_report_views { HasLooked, NilReportCard }
 import ./question_views { QuestionList }
 import ./report_forms { CorrectionButton, NothingToReport, ReportForm }
 import ./transfer_views { Inbox, TransferList }
@@ -17,6 +18,7 @@ pub view WardRecall(recall: Details, standing: Standing, all_wards: [Ward]) {
     recall.inquiries.filter(it => it.asked.id == standing.ward_id and it.outcome is :waiting)
   live other_wards = all_wards.filter(it => it.id != standing.ward_id)
   live notice = recall.summary.notice
+  live search = Search { standing, product: @notice.product, batch: @notice.batch }
 
   if @is_open {
     <Inbox waiting={@waiting} asked={@asked} standings={[copy standing]}/>
@@ -26,13 +28,18 @@ pub view WardRecall(recall: Details, standing: Standing, all_wards: [Ward]) {
       if @is_open { <CorrectionButton standing={standing}/> }
     </Balance>
     if @is_open {
-      if standing.counts.unreported() > 0 {
+      if standing.counts.is_empty() {
+        <NilReportCard search={@search} report={recall.summary.nil_report}/>
+      } else if standing.counts.unreported() > 0 {
         <ReportForm standing={standing} other_wards={@other_wards}/>
       } else {
         <NothingToReport standing={standing}/>
       }
     } else {
-      <p class="card empty">"This recall is closed. If you find any more, tell the storeroom."</p>
+      <div class="card empty">
+        if recall.summary.nil_report is some(looked) { <HasLooked looked={looked}/> }
+        <p>"This recall is closed. If you find any more, tell the storeroom."</p>
+      </div>
     }
   </div>
   <section>
@@ -40,7 +47,7 @@ pub view WardRecall(recall: Details, standing: Standing, all_wards: [Ward]) {
       <h2>"Finds"</h2>
       if @is_open {
         <FindButton
-          search={Search { standing, product: @notice.product, batch: @notice.batch }}
+          search={@search}
           other_wards={@other_wards}
         />
       }

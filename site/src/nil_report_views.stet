@@ -1,0 +1,62 @@
+// Where an empty ward is asked to look for the batch, and says that it has none.
+import calls
+import icons { Icon }
+import locale
+import ../../src/empty_wards { Looked }
+import ../../src/nil_reports
+import ../../src/recalls { Search, Standing }
+import ./form_parts { FormDialog, ReasonField }
+
+// Takes the place of the form for reports, in an open recall.
+pub view NilReportCard(search: Search, report: Looked?) {
+  <div class="card empty">
+    if report is some(looked) {
+      <HasLooked looked={looked}/>
+      <TakeBackButton standing={search.standing}/>
+    } else {
+      <AskToLook search={search}/>
+    }
+  </div>
+}
+
+view AskToLook(search: Search) {
+  live decision = calls.deciding_on(search)
+
+  <Icon name={icons.package_search}/>
+  <h2>"None of this batch is down to you"</h2>
+  <p>"Look for any that you've borrowed. If you find some, keep them out of use, and record them below as a find."</p>
+  <button class="primary" on.click={await Server.nil_reports.make(@decision.seen)}>
+    "We've looked, and have none"
+  </button>
+}
+
+pub view HasLooked(looked: Looked) {
+  <Icon name={icons.package_check}/>
+  <h2>"Your ward has looked, and has none"</h2>
+  <p><SaidBy looked={looked}/></p>
+}
+
+pub view SaidBy(looked: Looked) {
+  <span class="said-by"><bdi>{looked.author}</bdi>" · {locale.date_time(looked.at)}"</span>
+}
+
+view TakeBackButton(standing: Standing) {
+  live decision = calls.deciding_on(standing)
+  var is_open = false
+
+  <button class="small" on.click={@is_open = true}><Icon name={icons.undo_2}/>"Take that back"</button>
+  if @is_open {
+    <FormDialog
+      title="Take back that you have none?"
+      about="The storeroom will see your ward as yet to say, and the history keeps both entries."
+      accept="Take it back"
+      on.close={@is_open = false}
+      on.submit={
+        await Server.nil_reports.take_back(@decision.seen, form)
+        @is_open = false
+      }
+    >
+      <ReasonField/>
+    </FormDialog>
+  }
+}
