@@ -1,11 +1,15 @@
 import calls { Seen }
-import test_tabs { BrowserTab, css, wait }
+import test_tabs { BrowserTab, becomes_true, css, wait }
 import server/scenarios
 import ./closing
-import ./hospital { Hospital, TestWard, hospital }
+import ./hospital { Hospital, TestWard, hospital, staffed_ward }
 import ./main { play }
 import ./notices { Notice }
-import ./people { invited }
+import ./stores
+import ./finds
+import ./transfers
+import ./wards { add_ward }
+import ./people
 
 with scenarios, test_tabs
 
@@ -108,5 +112,106 @@ test "a closed recall shows that a ward has looked, and has neither button" {
     elm = page_of(site, site.elm)
     expect elm.texts(css(".said-by")) == if has_looked { [erin_at_eleven] } else { [] }
     expect elm.count(css("main button")) == 0
+  })
+}
+
+// ## The storeroom's page
+
+fn with_yew() -> (Hospital, TestWard) {
+  site = hospital()
+  yew = staffed_ward(site.keeper, "Yew", "yara")
+  (site, yew)
+}
+
+// Opens the page, and checks both groups and their counts.
+fn expect_groups(site: Hospital, looked: List<Text>, yet_to_say: List<Text>) -> BrowserTab {
+  tab = site.keeper.open_tab("/recalls/{site.gloves}")
+  expect tab.texts(css(".have-looked h2, .yet-to-say h2"))
+    == ["Looked, and have none ({looked.size})", "Yet to say ({yet_to_say.size})"]
+  expect tab.texts(css(".have-looked b")) == looked
+  expect tab.texts(css(".yet-to-say b")) == yet_to_say
+  tab
+}
+
+fn screens_of(site: Hospital, ward: TestWard) -> (Text, Text) {
+  (ward.nurse.open_tab("/").screen(), page_of(site, ward).screen())
+}
+
+test "the storeroom sees a ward move to those that have looked, and other wards see nothing" {
+  play(() => {
+    (site, yew) = with_yew()
+    wait(2h)
+    tab = expect_groups(site, [], ["Elm", "Yew"])
+    others = [yew, copy site.oak]
+    before = others.map(it => screens_of(site, it))
+    page_of(site, site.elm).click(say_none)
+    expect becomes_true(15s, () => tab.texts(css(".have-looked .said-by")) == [erin_at_eleven])
+    _ = expect_groups(site, ["Elm"], ["Yew"])
+    expect tab.texts(css(".balance .headline")) == ["32 unexplained, of 32 units issued"]
+    expect tab.texts(css(".history .what"))[0] == "Elm: Looked, and had none"
+    expect others.map(it => screens_of(site, it)) == before
+  })
+}
+
+test "a ward stays among those that have looked until it acknowledges some" {
+  play(() => {
+    (site, _) = with_yew()
+    site.say_none(site.elm)
+    loan = site.pass(site.oak, site.elm, 3)
+    _ = expect_groups(site, ["Elm"], ["Yew"])
+    site.elm.nurse.send(Server.transfers.answer(loan, 0, "Never came"))
+    _ = expect_groups(site, ["Elm"], ["Yew"])
+    site.elm.nurse.send(Server.transfers.answer(site.pass(site.oak, site.elm, 2), 2))
+    tab = expect_groups(site, [], ["Yew"])
+    expect tab.texts(css(".trail h3")) == ["Oak", "Ash", "Elm"]
+    expect tab.texts(css(".trail .headline")) == ["18", "12", "2"]
+  })
+}
+
+test "a ward that finds some and withdraws the find has to say it again" {
+  play(() => {
+    (site, _) = with_yew()
+    site.say_none(site.elm)
+    find = site.find(site.elm, :set_aside, 2)
+    _ = expect_groups(site, [], ["Yew"])
+    site.elm.nurse.send(Server.finds.withdraw(site.seen(site.elm), find, "Another batch"))
+    _ = expect_groups(site, [], ["Elm", "Yew"])
+    elm = page_of(site, site.elm)
+    elm.click(say_none)
+    _ = expect_groups(site, ["Elm"], ["Yew"])
+    expect elm.count(css(".history li")) == 4
+  })
+}
+
+test "a ward is yet to say once its issue is corrected to none, or it has taken its word back" {
+  play(() => {
+    (site, yew) = with_yew()
+    site.say_none(yew)
+    site.keeper.send(Server.stores.add_ward(site.gloves, yew.id, 5))
+    _ = expect_groups(site, [], ["Elm"])
+    site.keeper.send(Server.stores.correct_issue(site.seen(yew), 0, "The wrong ward"))
+    site.say_none(site.elm)
+    _ = expect_groups(site, ["Elm"], ["Yew"])
+    site.take_back_none(site.elm)
+    _ = expect_groups(site, [], ["Elm", "Yew"])
+  })
+}
+
+test "a closed recall only lists those that have looked, and a ward with nobody to say is marked" {
+  play(() => {
+    (site, _) = with_yew()
+    site.say_none(site.elm)
+    site.keeper.send(Server.closing.close(Seen.of(site.summary()), "A drill"))
+    closed = site.keeper.open_tab("/recalls/{site.gloves}")
+    expect closed.texts(css(".have-looked b")) == ["Elm"]
+    expect not closed.screen().contains("Yet to say") and not closed.screen().contains("Yew")
+
+    site.keeper.send(Server.closing.reopen(Seen.of(site.summary())))
+    (_, birch) = (add_ward(site.keeper, "Fir"), add_ward(site.keeper, "birch"))
+    site.keeper.send(Server.people.invite("Bea", "bea@example.com", :ward_staff, birch))
+    tab = expect_groups(site, ["Elm"], ["birch", "Fir", "Yew"])
+    marks =
+      ["birch", "Fir", "Yew"].map(it => tab.texts(test_tabs.in_row(it, css("a[href='/people']"))))
+    expect marks == [["Invited, but nobody has joined"], ["Nobody is on this ward to report"], []]
   })
 }

@@ -3,7 +3,7 @@
 import server/backend { User }
 import ../share/counts { Counts }
 import ./access { Viewer }
-import ./empty_wards { Looked }
+import ./empty_wards { EmptyWard, Looked }
 import ./findings { Finding, Inquiry }
 import ./handovers { Handover }
 import ./history { Line }
@@ -40,6 +40,7 @@ pub data Account { ward: Ward, standing: Standing }
 pub data Details {
   summary: Summary,
   accounts: List<Account>,
+  empty_wards: List<EmptyWard>,
   handovers: List<Handover>,
   findings: List<Finding>,
   inquiries: List<Inquiry>,
@@ -53,6 +54,7 @@ export query one(user: User, db: State, recall_id: Text) -> Details {
   Details {
     summary: summary(db, viewer, recall_id, recall),
     accounts: accounts(db, viewer, recall_id, inquiries),
+    empty_wards: empty_wards.of_recall(db, viewer, recall_id),
     handovers: handovers.of_recall(db, viewer, recall_id, recall),
     findings: findings.of_recall(db, viewer, recall_id),
     inquiries,

@@ -4,7 +4,9 @@ import server/private_rows { Private }
 import server/saved_state { Tx }
 import ../share/typed_text { name_key }
 import ./roles
-import ./rows { Asking, Entry, Find, Found, Holding, NilReport, Question, Recall, Terms, Transfer, batch_key }
+import ./rows {
+  Asking, Entry, Find, Found, Holding, NilReport, Question, Recall, Terms, Transfer, batch_key,
+}
 import ./state { State }
 import ./tally { Tally }
 

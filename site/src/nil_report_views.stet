@@ -24,7 +24,9 @@ view AskToLook(search: Search) {
 
   <Icon name={icons.package_search}/>
   <h2>"None of this batch is down to you"</h2>
-  <p>"Look for any that you've borrowed. If you find some, keep them out of use, and record them below as a find."</p>
+  <p>
+    "Look for any that you've borrowed. If you find some, keep them out of use, and record them below as a find."
+  </p>
   <button class="primary" on.click={await Server.nil_reports.make(@decision.seen)}>
     "We've looked, and have none"
   </button>
@@ -44,7 +46,9 @@ view TakeBackButton(standing: Standing) {
   live decision = calls.deciding_on(standing)
   var is_open = false
 
-  <button class="small" on.click={@is_open = true}><Icon name={icons.undo_2}/>"Take that back"</button>
+  <button class="small" on.click={@is_open = true}>
+    <Icon name={icons.undo_2}/>"Take that back"
+  </button>
   if @is_open {
     <FormDialog
       title="Take back that you have none?"

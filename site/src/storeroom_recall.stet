@@ -5,6 +5,7 @@ import extra/data_table { column }
 import ../../share/counts { Counts }
 import ../../src/recalls { Account, Details }
 import ../../src/wards { Ward }
+import ./empty_ward_lists { EmptyWardLists }
 import ./figures { Bar, Legend, Unmatched }
 import ./find_views { FindRows }
 import ./history_list { History }
@@ -49,6 +50,7 @@ pub view StoreroomRecall(recall: Details, all_wards: [Ward]) {
     </header>
     <AccountTable accounts={recall.accounts} is_open={@is_open}/>
   </section>
+  <EmptyWardLists empty={recall.empty_wards} is_open={@is_open}/>
   <div class="columns">
     <TransferList handovers={recall.handovers}/>
     <History lines={@lines} ward_names={@ward_names}/>

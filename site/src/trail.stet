@@ -50,9 +50,7 @@ view Holder(recall: Details, account: Account, staffing: Staffing?) {
         } else if staffing is some(:staffed) {
           <small class="last-report">"No report yet"</small>
         }
-        if staffing is some(known) and why_silent(known) is some(reason) {
-          <small class="last-report"><a class="danger" href="/people">{reason}</a></small>
-        }
+        <Silence staffing={staffing} class="last-report"/>
       </div>
     </div>
     <ul class="leads">
@@ -83,6 +81,13 @@ view Holder(recall: Details, account: Account, staffing: Staffing?) {
       <p class="phone"><Icon name={icons.phone}/>{@ward.details.phone}</p>
     }
   </li>
+}
+
+// Marks a ward that has nobody to report.
+pub view Silence(staffing: Staffing?, ...small) {
+  if staffing is some(known) and why_silent(known) is some(reason) {
+    <small ...><a class="danger" href="/people">{reason}</a></small>
+  }
 }
 
 // Why no report can come from a ward, even if it has reported before.

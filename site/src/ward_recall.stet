@@ -46,10 +46,7 @@ pub view WardRecall(recall: Details, standing: Standing, all_wards: [Ward]) {
     <header>
       <h2>"Finds"</h2>
       if @is_open {
-        <FindButton
-          search={@search}
-          other_wards={@other_wards}
-        />
+        <FindButton search={@search} other_wards={@other_wards}/>
       }
     </header>
     if recall.findings.is_empty() {

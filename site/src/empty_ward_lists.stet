@@ -1,0 +1,56 @@
+// Which of the wards that have no counts of a recall have looked for it, as the storeroom sees
+// them.
+import locale
+import ../../src/empty_wards { EmptyWard }
+import ../../src/wards
+import ./nil_report_views { SaidBy }
+import ./trail { Silence }
+
+pub view EmptyWardLists(empty: [EmptyWard], is_open: Bool) {
+  live sorted = by_name(empty)
+
+  <div class="columns">
+    <HaveLooked listed={@sorted.filter(it => it.report is not none)}/>
+    if is_open {
+      <YetToSay listed={@sorted.filter(it => it.report is none)}/>
+    }
+  </div>
+}
+
+fn by_name(unsorted: [EmptyWard]) -> List<EmptyWard> {
+  var sorted: List<EmptyWard> = unsorted
+  locale.sort_by(edit sorted, it => it.ward.details.name)
+  sorted
+}
+
+view HaveLooked(listed: [EmptyWard]) {
+  <section class="have-looked">
+    <h2>"Looked, and have none ({listed.size.with_commas()})"</h2>
+    if listed.is_empty() { <p class="muted">"No ward is down as having none."</p> }
+    <ul class="empty-wards">
+      for it in listed key it.ward.id {
+        <li class="two-lines">
+          <b>{it.ward.details.name}</b>
+          if it.report is some(looked) { <small><SaidBy looked={looked}/></small> }
+        </li>
+      }
+    </ul>
+  </section>
+}
+
+view YetToSay(listed: [EmptyWard]) {
+  live staffing = Server.wards.staffing()
+
+  <section class="yet-to-say">
+    <h2>"Yet to say ({listed.size.with_commas()})"</h2>
+    if listed.is_empty() { <p class="muted">"No ward is left to say."</p> }
+    <ul class="empty-wards">
+      for it in listed key it.ward.id {
+        <li class="two-lines">
+          <b>{it.ward.details.name}</b>
+          <Silence staffing={@staffing?.get(it.ward.id)}/>
+        </li>
+      }
+    </ul>
+  </section>
+}
