@@ -4,13 +4,13 @@ import test_tabs { BrowserTab, css }
 import server/scenarios { TestClient }
 import ./account { signed_in }
 import ./closing
-import ./hospital { Hospital, TestWard, find_by_form, hospital }
+import ./hospital { Hospital, TestWard, find_by_form, hospital, staffed_ward }
 import ./main { play }
 import ./notices { Issue, Notice }
 import ./people { invited }
 import ./reports
 import ./transfers
-import ./wards { Details }
+import ./wards { Details, add_ward }
 import ./recalls
 import ./matching
 
@@ -46,6 +46,31 @@ test "a find with the longest note is recorded on a phone, and can be read on on
   })
 }
 
+test "sixty more wards with the longest names fit on a phone, where a ward says that it has none" {
+  set_time_limit(5m)
+  play(() => {
+    site = hospital()
+    _ = staffed_ward(site.keeper, "Yew", "yara")
+    for i in 0..60 {
+      _ = add_ward(site.keeper, word(38) + "{Char(65 + u8(i / 8))}{Char(65 + u8(i % 8))}")
+    }
+
+    (storeroom, elm) = (
+      site.keeper.open_tab("/recalls/{site.gloves}"),
+      site.elm.nurse.open_tab("/recalls/{site.gloves}"),
+    )
+    for tab in [copy storeroom, copy elm] {
+      tab.resize(390, 800)
+      expect_fits(tab)
+    }
+
+    expect storeroom.texts(css(".yet-to-say h2")) == ["Yet to say (62)"]
+    elm.click("We've looked, and have none")
+    expect elm.is_visible("Your ward has looked, and has none")
+    expect_fits(elm)
+  })
+}
+
 // One word, of the widest letter.
 fn word(size: Int) -> Text { "W".repeat(size) }
 
@@ -61,7 +86,8 @@ fn open_wordy_recall(keeper: TestClient, ward: TestWard, letter: Str) -> Text {
 }
 
 // Every text is one word, as long as it may be. Oak has a transfer in each state, and one to
-// answer. It has a find that's partly matched, and a question to answer.
+// answer. It has a find that's partly matched, and a question to answer. Elm has said that it has
+// none.
 fn wordy_hospital() -> Hospital {
   keeper = signed_in("admin")
   (oak, ash, elm) = (wordy_ward(keeper, "a"), wordy_ward(keeper, "b"), wordy_ward(keeper, "c"))
@@ -71,6 +97,7 @@ fn wordy_hospital() -> Hospital {
   keeper.send(Server.closing.close(Seen.of(ended), word(300)))
 
   site = Hospital { keeper, oak, ash, elm, gloves: open_wordy_recall(keeper, oak, "b") }
+  site.say_none(elm)
   oak.nurse.send(Server.reports.add(site.seen(oak), :set_aside, 2, word(300)))
   pass = Server.transfers.pass(site.seen(oak), ash.id, 5, word(300))
   ash.nurse.send(Server.transfers.answer(oak.nurse.send(pass), 4, word(300)))
@@ -116,6 +143,23 @@ test "the longest texts fit on each of a ward's screens" {
     for button in ["Record a find", "Withdraw 2 found", "Not all 7 found by {word(39)}b"] {
       expect_dialog_fits(tab, button)
     }
+  })
+}
+
+test "the longest texts fit on the screens of a ward that has none" {
+  set_time_limit(5m)
+  width = each(390, 800, 1280)
+  play(() => {
+    site = wordy_hospital()
+    tab = site.elm.nurse.open_tab("/")
+    tab.resize(width, 800)
+    for path in ["/", "/recalls/{site.gloves}"] {
+      tab.visit(path)
+      expect tab.count(css(".said-by")) == 1
+      expect_fits(tab)
+    }
+
+    expect_dialog_fits(tab, "Take that back")
   })
 }
 
