@@ -117,9 +117,6 @@ q { font-style: italic }
 .leads > .in-doubt, .unmatched.in-doubt { border-color: var(--doubt); background: color-mix(in srgb, var(--doubt) 12%, transparent) }
 .phone { display: flex; gap: 0.375rem; align-items: center; color: var(--muted-foreground); font-size: 0.875rem }
 
-.empty-wards { display: grid; grid-template-columns: repeat(auto-fill, minmax(min(100%, 13rem), 1fr)); gap: 0.5rem 1rem; padding: 0; list-style: none }
-.empty-wards > li { margin: 0 }
-
 .key-figure { font-weight: 650 }
 
 .new-recall { max-width: none }

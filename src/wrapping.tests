@@ -160,6 +160,8 @@ test "the longest texts fit on the screens of a ward that has none" {
     }
 
     expect_dialog_fits(tab, "Take that back")
+    tab.click("Take that back")
+    expect tab.bounding_box(css("dialog")).x > 0.0
   })
 }
 

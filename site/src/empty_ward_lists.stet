@@ -27,11 +27,13 @@ view HaveLooked(listed: [EmptyWard]) {
   <section class="have-looked">
     <h2>"Looked, and have none ({listed.size.with_commas()})"</h2>
     if listed.is_empty() { <p class="muted">"No ward is down as having none."</p> }
-    <ul class="empty-wards">
+    <ul class="list">
       for it in listed key it.ward.id {
-        <li class="two-lines">
-          <b>{it.ward.details.name}</b>
-          if it.report is some(looked) { <small><SaidBy looked={looked}/></small> }
+        <li>
+          <div>
+            <b>{it.ward.details.name}</b>
+            if it.report is some(looked) { <small><SaidBy looked={looked}/></small> }
+          </div>
         </li>
       }
     </ul>
@@ -44,11 +46,13 @@ view YetToSay(listed: [EmptyWard]) {
   <section class="yet-to-say">
     <h2>"Yet to say ({listed.size.with_commas()})"</h2>
     if listed.is_empty() { <p class="muted">"No ward is left to say."</p> }
-    <ul class="empty-wards">
+    <ul class="list">
       for it in listed key it.ward.id {
-        <li class="two-lines">
-          <b>{it.ward.details.name}</b>
-          <Silence staffing={@staffing?.get(it.ward.id)}/>
+        <li>
+          <div>
+            <b>{it.ward.details.name}</b>
+            <Silence staffing={@staffing?.get(it.ward.id)}/>
+          </div>
         </li>
       }
     </ul>

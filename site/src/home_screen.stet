@@ -103,7 +103,9 @@ view RecallCard(recall: Summary, is_storeroom: Bool) {
         <Bar counts={recall.counts}/>
         <Legend counts={recall.counts}/>
       } else if recall.nil_report is some(looked) {
-        <p class="muted">"Your ward has looked, and has none. " <SaidBy looked={looked}/></p>
+        <p class="two-lines">
+          "Your ward has looked, and has none." <small><SaidBy looked={looked}/></small>
+        </p>
       } else {
         <p class="muted">
           "None of this batch is down to your ward. Check for any that you've borrowed."

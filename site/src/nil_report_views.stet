@@ -12,7 +12,8 @@ pub view NilReportCard(search: Search, report: Looked?) {
   <div class="card empty">
     if report is some(looked) {
       <HasLooked looked={looked}/>
-      <TakeBackButton standing={search.standing}/>
+      // The card takes the margins off its children, and a dialog is centered by its own.
+      <div><TakeBackButton standing={search.standing}/></div>
     } else {
       <AskToLook search={search}/>
     }
