@@ -2,6 +2,7 @@
 // shares no arithmetic with the server. Each method returns whether the rules allow it.
 import ../share/counts { Counts }
 import ./notices { Notice }
+import ./rows { Event }
 import ./tally { Move, Pile }
 
 pub type WardName = oak | ash | elm | fir
@@ -39,6 +40,9 @@ pub data Written { ward: WardName, move: Move, units: Int, other: WardName?, sig
 // A line of a finder's history that changes no count: a ward was asked, or it disowned some.
 pub data Remark { ward: WardName, is_asking: Bool, units: Int, other: WardName, signed: Signed }
 
+// A line about whether a ward has looked, and has none.
+pub data Word { ward: WardName, event: Event, signed: Signed }
+
 pub data Boxes {
   id: Text,
   notice: Notice,
@@ -51,6 +55,8 @@ pub data Boxes {
   lines: List<Written> = [],
   remarks: List<Remark> = [],
   corrections: List<WardName> = [],  // one for each line that tells a ward of a new name
+  words: List<Word> = [],
+  have_none: List<Word> = [],  // the words that still stand
 }
 
 pub fn Boxes.count(self, holder: WardName, place: Place) -> Int {
@@ -246,6 +252,36 @@ pub fn Boxes.answer_query(edit self, position: Int, own: Int, signed: Signed) ->
   true
 }
 
+pub fn Boxes.is_empty(self, ward: WardName) -> Bool {
+  counts = @counts([ward])
+  (counts.issued, counts.received, counts.unmatched) == (0, 0, 0)
+}
+
+pub fn Boxes.who_said_none(self, ward: WardName) -> Text? {
+  @have_none.first_where(it => it.ward == ward)?.signed.author
+}
+
+pub fn Boxes.say_none(edit self, ward: WardName, author: Str) -> Bool {
+  if not @is_open or not @is_empty(ward) or @who_said_none(ward) is not none { return false }
+  if @loans.any(it => it.receiver == ward and it.ending is :waiting) { return false }
+  word = Word { ward, event: :nil_reported, signed: Signed { author, note: "" } }
+  @words.push(word)
+  @have_none.push(word)
+  true
+}
+
+pub fn Boxes.take_back_none(edit self, ward: WardName, author: Str, note: Str) -> Bool {
+  if not @is_open or @who_said_none(ward) is none { return false }
+  @words.push(Word { ward, event: :nil_taken_back, signed: Signed { author, note } })
+  @have_none.retain(it => it.ward != ward)
+  true
+}
+
+// Call this after every step.
+pub fn Boxes.forget_wards_with_some(edit self) {
+  @have_none = @have_none.filter(it => @is_empty(it.ward))
+}
+
 pub fn Boxes.has_reached(self, ward: WardName) -> Bool { @lines.any(it => it.ward == ward) }
 
 pub fn Boxes.has_work_for(self, ward: WardName) -> Bool {
@@ -261,6 +297,12 @@ pub fn Boxes.amend(edit self, notice: Notice) -> Bool {
   has_any_ward_written = @lines.any(it => it.signed.from is not none)
   if not @is_open or (is_another_batch and has_any_ward_written) { return false }
   if is_renamed(@notice, notice) { @corrections += WardName.all.filter(it => @has_reached(it)) }
+  if is_another_batch {
+    signed = Signed { author: "Admin", note: "It was {@notice.product}, batch {@notice.batch}." }
+    @words += @have_none.map(it => Word { ward: it.ward, event: :nil_lapsed, signed })
+    @have_none = []
+  }
+
   @notice = notice
   true
 }

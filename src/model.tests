@@ -5,7 +5,7 @@ import calls { Edit, Seen }
 import random
 import test_tabs { css }
 import server/scenarios { Checkpoint, TestClient, checkpoint, last_as_reply, wait }
-import ./boxes { Boxes, Ending, Loan, Match, Query, Remark, Signed, Stray, WardName, Written }
+import ./boxes { Boxes, Ending, Loan, Match, Query, Remark, Signed, Stray, WardName, Word, Written }
 import ./closing
 import ./findings { Inquiry }
 import ./finds
@@ -14,6 +14,7 @@ import ./history { Line }
 import ./hospital { hospital }
 import ./main { play }
 import ./matching
+import ./nil_reports
 import ./notices { Issue, Notice }
 import ./people { id_of }
 import ./questions
@@ -46,6 +47,8 @@ table Kind            | weight: Int {
   ask                 | 4
   match_as_issued     | 2
   withdraw_find       | 2
+  say_none            | 3
+  take_back_none      | 1
   add_ward            | 2
   correct_issue       | 3
   amend               | 4
@@ -141,6 +144,7 @@ fn Day.take_step(edit self, drawn: Step) -> Bool {
     :find => @find(edit recall, step)
     :answer_question => @answer_question(edit recall, step)
     :ask | :match_as_issued | :withdraw_find => @take_up_find(edit recall, step)
+    :say_none | :take_back_none => @give_word(edit recall, step)
     :add_ward | :correct_issue => @enter_issue(edit recall, step)
     :amend => @amend(edit recall, step)
     :close | :reopen => @close_or_reopen(edit recall, step)
@@ -149,6 +153,7 @@ fn Day.take_step(edit self, drawn: Step) -> Bool {
   }
 
   expect is_accepted == is_allowed
+  recall.forget_wards_with_some()
   @recalls[Int(step.product)] = recall
   wait(1s)
   for nurse in Nurse.all {
@@ -205,6 +210,8 @@ fn Day.aimed(self, step: Step) -> Step {
       :take_back_return => recall.count(ward, :returned) > 0
       :find =>
         is_staffed and not recall.loans.any(it => it.receiver == ward and it.ending is :waiting)
+      :say_none => is_staffed and recall.is_empty(ward) and recall.who_said_none(ward) is none
+      :take_back_none => is_staffed and recall.who_said_none(ward) is not none
       :move_nurse => not is_staffed
       else => true
     }
@@ -254,8 +261,14 @@ fn Day.seen(self, recall: Boxes, ward: WardName) -> Seen<Standing> {
     counts: recall.counts([ward]),
     revision: recall.lines.count(it => it.ward == ward)
       + recall.remarks.count(it => it.ward == ward)
+      + recall.words.count(it => it.ward == ward)
       + recall.corrections.count(it => it == ward),
   })
+}
+
+fn Day.search(self, recall: Boxes, ward: WardName) -> Seen<Search> {
+  Notice { product, batch, .. } = recall.notice
+  Seen.of(Search { standing: @seen(recall, ward).value, product, batch })
 }
 
 table move_of(kind: Kind) -> Move {
@@ -345,8 +358,7 @@ fn Day.find(self, edit recall: Boxes, step: Step) -> (Bool, Bool) {
   person = @actor_for(step.ward, step)
   (units, signed) = (amount_of(step.amount, 6), @signed_by(person.name))
   pile = Pile.all[Int(step.pick / 8 % 2)]
-  Notice { product, batch, .. } = recall.notice
-  seen = Seen.of(Search { standing: @seen(recall, step.ward).value, product, batch })
+  seen = @search(recall, step.ward)
   lender_id = step.lender().map(it => @id_of(it))
   id = attempt(person.client, Server.finds.record(seen, pile, units, lender_id, signed.note))
   stray = Stray {
@@ -403,6 +415,21 @@ fn Day.take_up_find(self, edit recall: Boxes, step: Step) -> (Bool, Bool) {
   (units, signed) = (max(1, amount_of(step.amount, stray.count(:unmatched))), @signed_by("Admin"))
   call = Server.matching.as_issued(seen, stray.id, units, signed.note)
   (attempt(@keeper, call) is not none, recall.match_as_issued(position, units, signed))
+}
+
+fn Day.give_word(self, edit recall: Boxes, step: Step) -> (Bool, Bool) {
+  (person, reason) = (@actor_for(step.ward, step), @signed_by("").note)
+  call = match step.kind {
+    :say_none => Server.nil_reports.make(@search(recall, step.ward))
+    else => Server.nil_reports.take_back(@seen(recall, step.ward), reason)
+  }
+
+  is_allowed = person.ward == step.ward and match step.kind {
+    :say_none => recall.say_none(step.ward, person.name)
+    else => recall.take_back_none(step.ward, person.name, reason)
+  }
+
+  (attempt(person.client, call) is not none, is_allowed)
 }
 
 // A correction either adds a few units, or takes off some of those on the shelf.
@@ -481,6 +508,10 @@ fn Day.expect_shown(self, product: Product) {
   reached =
     WardName.all.filter(ward => recall.has_reached(ward) or not recall.waiting_for(ward).is_empty())
   expect details.accounts.map(it => @ward_with(it.ward.id)) == reached
+  expect details.empty_wards.map(it => (@ward_with(it.ward.id), it.report?.author))
+    == WardName.all[..@ward_ids.size]
+      .filter(it => recall.is_empty(it))
+      .map(it => (it, recall.who_said_none(it)))
   own_lines = details.history.filter(it => it.ward_id is none).reversed()
   expect own_lines.map(it => (copy recall.id, it.event, Text(it.note)))
     == @events.filter(it => it.0 == recall.id)
@@ -503,6 +534,8 @@ fn Day.expect_shown_to_ward(self, nurse: TestClient, recall: Boxes, ward: WardNa
   @expect_lists(nurse, [ward])
   expect details.accounts.map(it => @ward_with(it.ward.id)) == [ward]
   expect details.history.all(it => it.ward_id == @id_of(ward))
+  expect details.summary.nil_report?.author == recall.who_said_none(ward)
+  expect details.empty_wards.is_empty()
   loans = @recalls.filter(it => it.is_open).flat_map(it => it.loans.reversed())
   expect nurse.send(Server.handovers.to_answer()).map(it => @loan_in(it))
     == loans.filter(it => it.receiver == ward and it.ending is :waiting)
@@ -532,6 +565,9 @@ fn Day.expect_details(self, shown: Details, recall: Boxes, wards: [WardName]) {
   written = recall.lines.map(it => Written { ..it, signed: Signed { ..it.signed, from: none } })
   expect lines.sorted_by(it => Int(it.ward))
     == written.filter(it => wards.has(it.ward)).sorted_by(it => Int(it.ward))
+  words = shown.history.reversed().filter_map(it => @word_in(it))
+  expect words.sorted_by(it => Int(it.ward))
+    == recall.words.filter(it => wards.has(it.ward)).sorted_by(it => Int(it.ward))
   expect shown.history.map(it => it.at).reversed() == shown.history.map(it => it.at).sorted()
 }
 
@@ -605,6 +641,12 @@ fn Day.remark_in(self, line: Line) -> Remark? {
   }
 }
 
+fn Day.word_in(self, line: Line) -> Word? {
+  if line.event is not :nil_reported | :nil_taken_back | :nil_lapsed { return none }
+  signed = Signed { author: line.author, note: line.note }
+  Word { ward: @ward_with(line.ward_id else ""), event: line.event, signed }
+}
+
 fn Day.written_in(self, line: Line) -> Written? {
   :moved(movement) = line.event else return none
   other = movement.other_ward_id.map(id => @ward_with(id))
@@ -633,6 +675,14 @@ fn Day.expect_trails(self) {
     expect tab.texts(css(".trail .headline")) == holders.map(it => "{it.0}")
     expect tab.is_visible("Every box is accounted for.") == (holders.is_empty() and unmatched == 0)
     expect tab.texts(css(".unmatched b")) == ["{unmatched}"]
+    empty =
+      WardName.all[..@ward_ids.size].filter(it => recall.is_empty(it)).sorted_by(it => title(it))
+    expect tab.texts(css(".have-looked b"))
+      == empty.filter(it => recall.who_said_none(it) is not none).map(it => title(it))
+    expect tab.texts(css(".yet-to-say b"))
+      == empty
+        .filter(it => recall.is_open and recall.who_said_none(it) is none)
+        .map(it => title(it))
     for i, (_, ward) in holders {
       card: Text = ".trail > li:nth-child({i + 1})"
       leads = leads_for(recall, ward)
@@ -715,6 +765,11 @@ test "everyone's figures agree with following each box" (steps: List<Step>) {
 
 fn one_of<T: Copy>(edit dice: random.Rng, choices: [T]) -> T { choices[dice.below(choices.size)] }
 
+// Few wards are empty for long, so a long day begins with steps that change no count.
+const morning: List<Kind> = [
+  :say_none, :say_none, :say_none, :take_back_none, :take_back_none, :amend, :move_nurse,
+]
+
 // Generated lists are short, and a step such as taking back a return needs several before it.
 test "they still agree through a long day, in which every kind of step is accepted" {
   set_time_limit(5m)
@@ -722,10 +777,14 @@ test "they still agree through a long day, in which every kind of step is accept
   kinds = Kind.all.flat_map(kind => List.filled(kind.weight, kind))
   play(() => {
     var day = start_day(), accepted = List<Kind>()
-    while day.steps_taken < 300 or not Kind.all.all(kind => accepted.has(kind)) {
+    while day.steps_taken < 340 or not Kind.all.all(kind => accepted.has(kind)) {
       expect day.steps_taken < 1_000
       step = Step {
-        kind: one_of(edit dice, kinds),
+        kind: if day.steps_taken < 40 {
+          one_of(edit dice, morning)
+        } else {
+          one_of(edit dice, kinds)
+        },
         product: one_of(edit dice, Product.all),
         ward: one_of(edit dice, WardName.all),
         other: one_of(edit dice, WardName.all),
@@ -738,5 +797,7 @@ test "they still agree through a long day, in which every kind of step is accept
       day.expect_shown(step.product)
       if day.steps_taken % 15 == 0 { day.expect_trails() }
     }
+
+    expect day.recalls.any(recall => recall.words.any(it => it.event is :nil_lapsed))
   })
 }
