@@ -10,6 +10,7 @@ import ./finds
 import ./hospital { Hospital, TestWard, hospital, staffed_ward }
 import ./main { play }
 import ./matching
+import ./nil_reports
 import ./notices { Issue, Notice }
 import ./people { invited }
 import ./questions
@@ -254,6 +255,51 @@ test "a ward can't tell what two others have found of each other's" with scenari
   })
 }
 
+type Word = unsaid | said | taken_back
+
+// Yew is empty too, so it goes on to say that it has none, and to take that back.
+test "a ward can't tell whether another has said that it has none" with scenarios {
+  set_time_limit(5m)
+  (other, is_closed) = each((Word.unsaid, false), (Word.unsaid, true), (Word.taken_back, false))
+  two_worlds.run(play, worlds => {
+    site = hospital()
+    yew = staffed_ward(site.keeper, "Yew", "yara")
+    (saying, taking_back) = (
+      Server.nil_reports.make(site.search(site.elm)),
+      Server.nil_reports.take_back(site.seen(site.elm), "A guess"),
+    )
+    _ = worlds.secretly_either(
+      owner: site.elm.nurse,
+      outsiders: [copy yew.nurse, copy site.oak.nurse, anonymous()],
+      () => give_word(site, :said),
+      () => give_word(site, other),
+    )
+
+    for call in [saying, taking_back] {
+      expect yew.nurse.send(call) fails e and e.kind is :forbidden
+    }
+
+    site.say_none(yew)
+    site.take_back_none(yew)
+    loan = site.pass(site.oak, site.elm, 1)
+    for call in [Server.transfers.withdraw(loan), Server.transfers.answer(loan, 1)] {
+      expect yew.nurse.send(call) fails e and e.kind is :not_found
+    }
+
+    expect site.oak.nurse.send(Server.transfers.answer(loan, 1)) fails e and e.kind is :forbidden
+    site.oak.nurse.send(Server.transfers.withdraw(loan))
+    if is_closed {
+      site.keeper.send(Server.closing.close(Seen.of(site.summary()), "A drill"))
+    }
+  })
+}
+
+fn give_word(site: Hospital, word: Word) -> Reply {
+  if word is not :unsaid { site.say_none(site.elm) }
+  if word is :taken_back { site.take_back_none(site.elm) }
+  site.elm.nurse.post_call(Server.account.me())
+}
+
 test "a ward can't tell which account wrote another's line" with scenarios {
   set_time_limit(5m)
   two_worlds.run(play, worlds => {
@@ -335,6 +381,10 @@ fn set_up_ward(name: Str) -> Customer {
 
   // Each of these only works once, so they come last, when the others can try them first.
   find_and_be_asked(admin, name, TestWard { id: ward_id, nurse }, across, number)
+  gloves = Hospital { keeper: admin, oak: across, ash: across, elm: across, gloves: recall_id }
+  gloves.say_none(across)
+  across.nurse.send(Server.nil_reports.take_back(gloves.seen(across), "{name} missed a shelf"))
+  gloves.say_none(across)
   admin.send(Server.stores.confirm_return(standing_of(nurse, recall_id), 2))
   admin.send(Server.stores.take_back_return(standing_of(nurse, recall_id), 1, "miscounted"))
   _ = admin.send(Server.people.place(newcomer_id, Edit.of(none, some(copy ward_id))))
