@@ -35,7 +35,14 @@ pub fn post(edit db: State, tx: Tx, recall_id: Str, ward_id: Str, movement: Move
 pub fn post_issues(edit db: State, tx: Tx, recall_id: Str, issues: [(Text, Units)]) {
   claim rules.only_issues(old db, db, recall_id) and rules.only_appends(old db, db, tx)
   claim audit.follows(old db, db)
-  claim identical(db, State { ..old db, holdings: db.holdings, history: db.history })
+  claim identical(db, State {
+    ..old db,
+    holdings: db.holdings,
+    history: db.history,
+    nil_reports: db.nil_reports,
+  })
+
+  claim issues_end_nil_reports(old db, db)
   claim every id: Text {
     newly_issued(old db, db, recall_id, id) == share_of(issues, id)
   }
@@ -46,6 +53,7 @@ pub fn post_issues(edit db: State, tx: Tx, recall_id: Str, issues: [(Text, Units
     }
 
     invariant rules.only_issues(old db, db, recall_id)
+    invariant issues_end_nil_reports(old db, db)
     invariant rules.only_appends(old db, db, tx)
     invariant audit.follows(old db, db)
 
@@ -70,10 +78,17 @@ pub fn post_answer(
     holdings: db.holdings,
     history: db.history,
     finds: db.finds,
+    nil_reports: db.nil_reports,
   })
 
   claim audit.follows(old db, db) and rules.only_appends(old db, db, tx)
   claim has_grown(old db, db, finder)
+  claim if agreed > 0 {
+    ends_nil_report(old db, db, finder)
+  } else {
+    identical(db.nil_reports, (old db).nil_reports)
+  }
+
   claim db.finds.differs_only_at((old db).finds, question.find_id)
   claim rules.found_by(old db, question.recall_id, question.finder_id, question.find_id)
       is some(was)
@@ -151,7 +166,17 @@ pub fn record_new_name(edit db: State, tx: Tx, recall_id: Str, note: Note) {
 
 // Ends each of this recall's nil reports, and says so in its ward's history.
 pub fn lapse_nil_reports(edit db: State, tx: Tx, recall_id: Str, note: Note) {
-  for (_, ward_id) in db.nil_reports.keys_in(:under(recall_id)) {
+  claim identical(db, State { ..old db, history: db.history, nil_reports: db.nil_reports })
+  claim rules.only_appends(old db, db, tx) and audit.follows(old db, db)
+  claim adds_no_report(old db, db) and only_lapses(old db, db, recall_id)
+  claim every key: (Text, Text) { key.0 != recall_id or db.nil_reports.row(key) is none }
+
+  keys = db.nil_reports.keys_in(:under(recall_id))
+  for done, (_, ward_id) in keys {
+    invariant rules.only_appends(old db, db, tx) and audit.follows(old db, db)
+    invariant adds_no_report(old db, db) and only_lapses(old db, db, recall_id)
+    invariant every key in keys[..done] { db.nil_reports.row(key) is none }
+
     db.nil_reports.remove((recall_id, ward_id))
     record(edit db, tx, recall_id, ward_id, :nil_lapsed, note)
   }
@@ -166,6 +191,7 @@ fn tally_of(db: State, recall_id: Str, ward_id: Str) -> Tally {
 // ## For proofs
 
 // Whether `after` is `before` with just this move made on the ward's tally, and put in its history.
+// The ward is left with no nil report.
 pub spec fn posted(
   before: State,
   after: State,
@@ -175,9 +201,31 @@ pub spec fn posted(
   movement: Movement,
   note: Str,
 ) -> Bool {
-  identical(after, State { ..before, holdings: after.holdings, history: after.history })
+  identical(after, State {
+    ..before,
+    holdings: after.holdings,
+    history: after.history,
+    nil_reports: after.nil_reports,
+  })
+    and ends_nil_report(before, after, (recall_id, ward_id))
     and recorded(before, after, tx, recall_id, ward_id, :moved(movement), note)
     and moved(before, after, recall_id, ward_id, movement.move, movement.units)
+}
+
+pub spec fn ends_nil_report(before: State, after: State, key: (Text, Text)) -> Bool {
+  after.nil_reports.differs_only_at(before.nil_reports, key) and after.nil_reports.row(key) is none
+}
+
+// Whether the wards that have been issued more have no nil report, and no other has changed.
+spec fn issues_end_nil_reports(before: State, after: State) -> Bool {
+  after.nil_reports.has_same_origin(before.nil_reports) and every key: (Text, Text) {
+    if newly_issued(before, after, key.0, key.1) > 0 {
+      after.nil_reports.row(key) is none
+    } else {
+      identical(after.nil_reports.row(key), before.nil_reports.row(key))
+        and identical(after.holdings.row(key), before.holdings.row(key))
+    }
+  }
 }
 
 // Whether the holdings differ only by this move on the ward's tally.
@@ -225,6 +273,16 @@ pub spec fn recorded(
 
 spec fn has_grown(before: State, after: State, key: (Text, Text)) -> Bool {
   after.history.count_in(:under(key)) > before.history.count_in(:under(key))
+}
+
+// Whether the nil reports differ only in that some of this recall's have gone, each with a line.
+spec fn only_lapses(before: State, after: State, recall_id: Str) -> Bool {
+  after.nil_reports.has_same_origin(before.nil_reports) and every key: (Text, Text) {
+    identical(after.nil_reports.row(key), before.nil_reports.row(key))
+      or (key.0 == recall_id
+        and after.nil_reports.row(key) is none
+        and has_grown(before, after, key))
+  }
 }
 
 spec fn adds_no_report(before: State, after: State) -> Bool {

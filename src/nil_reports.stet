@@ -7,10 +7,26 @@ import ./access
 import ./checks
 import ./ledger
 import ./recalls { Search, Standing }
-import ./rows { NilReport, Reason }
+import ./rows { Event, NilReport, Reason }
+import ./reports
+import ./rules
 import ./state { State }
 
 export mutation make(user: User, edit db: State, edit tx: Tx, seen: Seen<Search>) {
+  spec ward = seen.value.standing
+  spec key = (ward.recall_id, ward.ward_id)
+  claim succeeds
+    == (access.works_on(old db, user, ward.ward_id)
+      and checks.is_current_search(old db, seen)
+      and (ward.counts.issued, ward.counts.received, ward.counts.unmatched) == (0, 0, 0)
+      and (old db).nil_reports.row(key) is none
+      and not checks.has_transfer_to_answer(old db, ward.recall_id, ward.ward_id))
+  claim if succeeds {
+    only_adds_line(old db, db, tx, ward, :nil_reported, "")
+      and db.nil_reports.row(key) is some(saved)
+      and rules.inside(saved) == NilReport { at: tx.now, author_id: tx.user_id }
+  }
+
   Standing { recall_id, ward_id, counts, .. } = seen.value.standing
   viewer = access.ward_staff(db, user, ward_id)
   checks.check_search(db, viewer, seen)
@@ -38,6 +54,14 @@ export mutation take_back(
   seen: Seen<Standing>,
   reason: Reason,
 ) {
+  spec key = (seen.value.recall_id, seen.value.ward_id)
+  claim succeeds
+    == (reports.may_report(old db, user, seen) and (old db).nil_reports.row(key) is not none)
+  claim if succeeds {
+    only_adds_line(old db, db, tx, seen.value, :nil_taken_back, reason)
+      and db.nil_reports.row(key) is none
+  }
+
   Standing { recall_id, ward_id, .. } = seen.value
   viewer = access.ward_staff(db, user, ward_id)
   _ = checks.unchanged_tally(db, viewer, seen)
@@ -47,4 +71,20 @@ export mutation take_back(
 
   db.nil_reports.remove((recall_id, ward_id))
   ledger.record(edit db, tx, recall_id, ward_id, :nil_taken_back, reason)
+}
+
+// ## For proofs
+
+// Whether nothing has changed but this ward's nil report, and this one new line in its history.
+spec fn only_adds_line(
+  before: State,
+  after: State,
+  tx: Tx,
+  ward: Standing,
+  event: Event,
+  note: Str,
+) -> Bool {
+  identical(after, State { ..before, history: after.history, nil_reports: after.nil_reports })
+    and after.nil_reports.differs_only_at(before.nil_reports, (ward.recall_id, ward.ward_id))
+    and ledger.recorded(before, after, tx, ward.recall_id, ward.ward_id, event, note)
 }

@@ -115,6 +115,10 @@ export mutation amend(
   }
 
   prove audit.follows(old db, db)
+  prove every key: (Text, Text, Int) {
+    if is_another_batch and key.0 == id { not rules.is_report(db.history.row(key)) }
+  }
+
   notice
 }
 

@@ -1,8 +1,8 @@
-// Proves that a ward learns nothing of other wards' counts, history, transfers or finds. Each
-// function calls an export on two States that differ only in those, and claims that the reply or
-// the refusal is the same. Nothing calls this code. Add a function here for each new export that
-// takes `User`. If an export reads people's accounts, this calls the function that it hands them
-// to.
+// Proves that a ward learns nothing of other wards' counts, history, transfers, finds or nil
+// reports. Each function calls an export on two States that differ only in those, and claims that
+// the reply or the refusal is the same. Nothing calls this code. Add a function here for each new
+// export that takes `User`. If an export reads people's accounts, this calls the function that it
+// hands them to.
 import calls { Seen }
 import server/backend { Tx, User }
 import server/members { Members }
@@ -13,6 +13,7 @@ import ./findings
 import ./finds
 import ./handovers
 import ./history
+import ./nil_reports
 import ./questions
 import ./recalls { Search, Standing }
 import ./reports
@@ -38,6 +39,9 @@ spec fn look_alike(a: State, b: State, ward_id: Text?) -> Bool {
     and identical(a.recalls, b.recalls)
     and every key: (Text, Text) {
       if ward_id == key.1 { identical(a.holdings.row(key), b.holdings.row(key)) }
+    }
+    and every key: (Text, Text) {
+      if ward_id == key.1 { identical(a.nil_reports.row(key), b.nil_reports.row(key)) }
     }
     and every key: (Text, Text, Int) {
       if ward_id == key.1 { identical(a.history.row(key), b.history.row(key)) }
@@ -320,6 +324,33 @@ pub fn answering_question(
   proof same_revisions(a, b, user)
   writes_alike(a, b, tx, (db, change) => {
     questions.answer(user, edit db, edit change, seen, id, units, reason)
+  })
+}
+
+pub fn saying_none(a: State, b: State, tx: Tx, user: User, seen: Seen<Search>) -> ProofOnly<Bool>
+    fails nothing {
+  proved require differ_only_in_secrets(a, b, user)
+  claim result
+
+  proof same_revisions(a, b, user)
+  proof same_waits(a, b, user, seen.value.standing.recall_id, "")
+  writes_alike(a, b, tx, (db, change) => { nil_reports.make(user, edit db, edit change, seen) })
+}
+
+pub fn taking_back_none(
+  a: State,
+  b: State,
+  tx: Tx,
+  user: User,
+  seen: Seen<Standing>,
+  reason: Reason,
+) -> ProofOnly<Bool> fails nothing {
+  proved require differ_only_in_secrets(a, b, user)
+  claim result
+
+  proof same_revisions(a, b, user)
+  writes_alike(a, b, tx, (db, change) => {
+    nil_reports.take_back(user, edit db, edit change, seen, reason)
   })
 }
 

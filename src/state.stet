@@ -112,10 +112,11 @@ pub State is saved_state.Stored {
     )
     proved require kept_questions
 
-    tx.guard_rule(
+    kept_nil_reports = tx.keeps_rule(
       "only a ward says that it has none, or takes that back",
       rules.nil_reports_are_own(before, after, tx),
     )
+    proved require kept_nil_reports
 
     tx.guard_rule("a batch isn't given a second recall", rules.batches_are_new(before, after))
     tx.guard_rule("a ward isn't given another's name", rules.ward_names_are_new(before, after))
@@ -144,15 +145,17 @@ pub State is saved_state.Stored {
     )
     proved require kept_steps
 
-    tx.guard_rule(
+    kept_nil_lines = tx.keeps_rule(
       "the start and the end of a nil report are in its ward's history",
       rules.nil_reports_are_recorded(before, after),
     )
+    proved require kept_nil_lines
 
-    tx.guard_rule(
+    kept_lapses = tx.keeps_rule(
       "no nil report outlasts a change of batch",
       rules.nil_reports_end_with_batch(before, after),
     )
+    proved require kept_lapses
 
     kept_batches = tx.keeps_rule(
       "a recall's batch doesn't change once a ward has reported on it",
@@ -211,10 +214,11 @@ pub State is saved_state.Stored {
     )
     proved require kept_waiting
 
-    checks.guard_rule(
+    kept_empty = checks.keeps_rule(
       "only an empty ward has a nil report",
       invariants.nil_reports_are_from_empty_wards(before, after),
     )
+    proved require kept_empty
 
     kept_filing = checks.keeps_rule(
       "a ward's counts are kept under its own id",
