@@ -1,6 +1,6 @@
 # Account for Every Box
 
-A hospital storeroom's recall portal. The storekeeper opens a recall, and enters how many units went to each ward. Each ward sees its own number to account for, and reports units as used, set aside or passed to another ward, which has to acknowledge them. A ward that finds borrowed boxes records them, and their lender is asked to agree. The storekeeper matches the finds that are left, confirms returns, sees where the unexplained units were last known to be, and can download the counts.
+A hospital storeroom's recall portal. The storekeeper opens a recall, and enters how many units went to each ward. Each ward sees its own number to account for, and reports units as used, set aside or passed to another ward, which has to acknowledge them. A ward that finds borrowed boxes records them, and their lender is asked to agree. An empty ward, with nothing issued, received or unmatched, can say that it has looked and has none. The storekeeper matches the finds that are left, confirms returns, sees where the unexplained units were last known to be and which empty wards have yet to say, and can download the counts.
 
     ADMIN_EMAIL=you@example.com ADMIN_PASSWORD=… stet run --watch
 
@@ -20,23 +20,27 @@ Either ward can record a loan, and the portal can't tell whether a transfer and 
 - What a ward has passed on or received is exactly what receivers have acknowledged of transfers, and lenders have agreed to of finds. What it has on offer is exactly its waiting transfers.
 - Each found unit is exactly one of unmatched, matched or withdrawn, and a ward's unmatched figure is what's left of its finds. A find's waiting questions are for just its unmatched units.
 - A ward's lines of history add up to each of its counts.
+- A ward is only down as having none while every one of its figures is zero.
 - A change to a ward's counts adds a line to its history, signed by the account that made it, and no line is edited or removed. Each step with a find adds one to the finder's.
 - A recall's batch doesn't change, other than in spelling, once any ward has reported units as used or set aside, or recorded a transfer or a find. The product's name can. What counts as another spelling is only tested.
 - A change of a recall's product or batch adds a line to the history of each ward that has counts of it.
 - Only someone on the sending ward makes or withdraws a transfer, and only someone on the receiving ward answers it. After that it doesn't change.
 - Only someone on a ward records or withdraws its find. What was found doesn't change, and a unit that's matched or withdrawn stays so. Only a storekeeper matches one as issued.
 - Only the finder or a storekeeper asks about a find, or ends a question unanswered. Only someone on the asked ward answers it. After either, it doesn't change.
+- Only someone on a ward says that it has none, under their own name. While the ward stays empty and the batch stays the same, nobody else can end that. It always ends with a change of batch, other than in spelling. Its start and its end each add a line to the ward's history.
 - Only someone on a ward says that its units are used or set aside, in a report or a find. Only a storekeeper changes what was issued or returned, a recall, a ward, or who is on it.
 - Only ward staff whose account is enabled are put on a ward.
-- A closed recall's counts, transfers, finds and questions don't change, and no recall or ward is removed.
+- A closed recall's counts, transfers, finds and questions don't change, nor which wards are down as having none. No recall or ward is removed.
 
-A new release also tests the first four on all the rows that it finds. The rest say nothing of rows that were saved before.
+A new release also tests the first five on all the rows that it finds. The rest say nothing of rows that were saved before.
 
 **Someone who is made a storekeeper, is disabled, or has their invitation withdrawn leaves their ward.** That's proved of the four mutations that can do it, and the compiler checks that no others can.
 
 **A valid entry is accepted, and is saved as it was asked for.** A report, a return, a correction, a ward's addition to a recall, and passing, withdrawing or answering a transfer each say exactly when they're refused. They save the number, the move and the note that they were given, in the counts and in the history. Recording or withdrawing a find, asking about it, answering and matching it as issued also say exactly when they're refused, as from an out-of-date screen or while the other side's record of a loan waits for an answer. Each saves the number that it was given, and an answer lowers the lender's outstanding number by just that many, and changes nobody else's. The wording and the notes of an answer's lines of history are only tested. Opening a recall issues each ward the number that was entered for it, but when that's refused is only tested.
 
-**A ward learns nothing of another's counts, history, transfers or finds from a reply or a refusal.** src/privacy.stet proves that they stay the same whatever is changed in other wards' rows or the storeroom's, such as a reason for closing. That covers the eight queries that ward staff may call, including the very call that serves a recall's page, and their eight mutations about units. So a find is accepted or refused whatever its lender has left, and all that a ward can learn of a find that it's asked about is in its own question. The compiler checks that private rows are only opened by src/access.stet, the rules, `ledger.post` and `ledger.post_answer`, and those two return nothing.
+**An empty ward can say that it has none, and take that back.** Each says exactly when it's refused, as from an out-of-date screen or, for saying it, while a transfer waits for an answer. Each adds one line to the history, and changes no count. The storeroom is sent just the wards that are empty, each with who said so and when if that still stands, and a ward is sent its own. Sorting them into the two groups, and drawing them, are only tested, and so is that no mail is sent.
+
+**A ward learns nothing of another's counts, history, transfers or finds, or whether it has said that it has none, from a reply or a refusal.** src/privacy.stet proves that they stay the same whatever is changed in other wards' rows or the storeroom's, such as a reason for closing. That covers the eight queries that ward staff may call, including the very call that serves a recall's page, and their ten mutations about units. So a find is accepted or refused whatever its lender has left, and all that a ward can learn of a find that it's asked about is in its own question. The compiler checks that private rows are only opened by src/access.stet, the rules, `ledger.post` and `ledger.post_answer`, and those two return nothing.
 - It leaves out signing in and passwords, the storeroom's exports, which Stet refuses to ward staff, and any export that isn't added to that file.
 - One of those queries says which wards have staff, for the storeroom's screens, and reads people's accounts to do so. Its proof is of the function that it hands them to, and not of the two lines that fetch them.
 - A question's row has its find's id. That the asked ward isn't sent that is only tested.
@@ -55,8 +59,8 @@ A change that breaks any of these isn't saved. None is proved as a rule of the s
 - Someone who is made a storekeeper leaves their ward, which backs up the proof above.
 
 ## What's only tested
-- That each person is shown all of their own figures, transfers, finds, questions and history, and the storeroom everyone's. Generated days compare those, and the trail on the page, with a model that follows each box. They have two recalls, every kind of entry, correction and step with a find, edits of the notice, closing and reopening, a new ward, and staff who move.
-- That no route at all gives a ward another's data, including one that's added later. Scenes are played twice, changing only what another ward was issued or reported, how a transfer between two others went, or what a find was and what became of it.
+- That each person is shown all of their own figures, transfers, finds, questions and history, and the storeroom everyone's. Generated days compare those, and the trail and the two groups of empty wards on the page, with a model that follows each box. They have two recalls, every kind of entry, correction and step with a find, wards that say that they have none or take that back, edits of the notice, closing and reopening, a new ward, and staff who move.
+- That no route at all gives a ward another's data, including one that's added later. Scenes are played twice, changing only what another ward was issued or reported, how a transfer between two others went, what a find was and what became of it, or whether a ward has said that it has none.
 - When a recall may be opened, edited, closed or reopened, and the storeroom's lines that record that.
 - That each line of history shows its author's address, and that a ward is shown no other address. The compiler checks that no code changes an account's address, or removes one other than by withdrawing an invitation.
 - That the storeroom is warned of a ward exactly when nobody can sign in and report for it.
@@ -71,13 +75,14 @@ Run the tests with `stet test`, and add `--scripts` to open the built server in 
 ## Finding your way
 - src/tally.stet is the arithmetic, and src/ledger.stet is the only code that writes it.
 - src/finds.stet, src/questions.stet and src/matching.stet are the steps with a find, for the finder, the lender and the storeroom. src/findings.stet shows them.
+- src/nil_reports.stet saves a *nil report*, which is a ward's word that it has looked and has none. src/empty_wards.stet shows them.
 - src/state.stet has the tables and their rules, and src/audit.stet adds up the history.
 - src/access.stet says who may see what, and src/privacy.stet proves that wards are kept apart.
 - src/ward_mail.stet writes the wards' mail, and src/work.stet finds the wards that have work.
 - src/routes.stet lists the files that the page calls. The page starts in site/src/app.stet.
 - After changing a saved type, run `stet accept`. `stet release` writes a release to out/.
 
-Every table is Stet's data table, and the dialogs, toasts, icons and relative times are Stet's too. Wards are picked from a plain select and not the combobox, since the list is short and a phone's own picker suits it. The three kinds of report are radio buttons and not tabs, so that none is chosen by default, and likewise the two kinds of find.
+Every table is Stet's data table, and the dialogs, toasts, icons and relative times are Stet's too. Wards are picked from a plain select and not the combobox, since the list is short and a phone's own picker suits it. The three kinds of report are radio buttons and not tabs, so that none is chosen by default, and likewise the two kinds of find. The two groups of empty wards are plain lists and not tables, since they have no columns to sort.
 
 ## Putting it online
 Stet's pages are experimental, and `stet doc KNOWN.pages` lists their known bugs.
