@@ -239,9 +239,10 @@ test "a ward can't tell what two others have found of each other's" with scenari
     site = hospital()
     site.report(site.ash, :used, 2)
     own_find = site.find(site.ash, :used, 1)
+    yew = staffed_ward(site.keeper, "Yew", "yara")
     _ = worlds.secretly(
       owner: site.elm.nurse,
-      outsiders: [copy site.ash.nurse, anonymous()],
+      outsiders: [copy site.ash.nurse, copy yew.nurse, anonymous()],
       () => {
         _ = site.find(site.elm, :set_aside, 3, site.oak)
         site.oak.nurse.post_call(
@@ -252,6 +253,8 @@ test "a ward can't tell what two others have found of each other's" with scenari
 
     site.ash.nurse.send(Server.finds.withdraw(site.seen(site.ash), own_find, "A slip"))
     site.ash.nurse.send(Server.reports.take_back(site.seen(site.ash), :used, 1, "A slip"))
+    site.say_none(yew)
+    site.take_back_none(yew)
   })
 }
 
