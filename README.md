@@ -38,7 +38,7 @@ A new release also tests the first five on all the rows that it finds. The rest 
 
 **A valid entry is accepted, and is saved as it was asked for.** A report, a return, a correction, a ward's addition to a recall, and passing, withdrawing or answering a transfer each say exactly when they're refused. They save the number, the move and the note that they were given, in the counts and in the history. Recording or withdrawing a find, asking about it, answering and matching it as issued also say exactly when they're refused, as from an out-of-date screen or while the other side's record of a loan waits for an answer. Each saves the number that it was given, and an answer lowers the lender's outstanding number by just that many, and changes nobody else's. The wording and the notes of an answer's lines of history are only tested. Opening a recall issues each ward the number that was entered for it, but when that's refused is only tested.
 
-**An empty ward can say that it has none, and take that back.** Each says exactly when it's refused, as from an out-of-date screen or, for saying it, while a transfer waits for an answer. Each adds one line to the history, and changes no count. The storeroom is sent just the wards that are empty, each with who said so and when if that still stands, and a ward is sent its own. Sorting them into the two groups, and drawing them, are only tested, and so is that no mail is sent.
+**An empty ward can say that it has none, and take that back.** Each says exactly when it's refused, as from an out-of-date screen or, for saying it, while a transfer waits for an answer. Each adds one line to the history, and changes no count. src/empty_wards.stet gives the storeroom just the wards that are empty, each with who said so and when if that still stands, and gives a ward only its own. Putting those in a reply, sorting them into the two groups and drawing them are only tested, and so is that no mail is sent.
 
 **A ward learns nothing of another's counts, history, transfers or finds, or whether it has said that it has none, from a reply or a refusal.** src/privacy.stet proves that they stay the same whatever is changed in other wards' rows or the storeroom's, such as a reason for closing. That covers the eight queries that ward staff may call, including the very call that serves a recall's page, and their ten mutations about units. So a find is accepted or refused whatever its lender has left, and all that a ward can learn of a find that it's asked about is in its own question. The compiler checks that private rows are only opened by src/access.stet, the rules, `ledger.post` and `ledger.post_answer`, and those two return nothing.
 - It leaves out signing in and passwords, the storeroom's exports, which Stet refuses to ward staff, and any export that isn't added to that file.
