@@ -10,10 +10,15 @@ Anyone can create an account, and sees nothing until a storekeeper puts them on 
 
 Each line of history shows its author's mail address beside their name, to whoever may see that line. The portal can't tell that two addresses belong to one person, so a storekeeper could still put a second address of their own on a ward. Its lines would show that address.
 
-Either ward can record a loan, and the portal can't tell whether a transfer and a find are the same boxes. It makes each side answer the other first, and reminds a finder beside any transfer to answer. If a ward acknowledges a transfer of boxes that it has also recorded as a find, the find stays unmatched until it's withdrawn, and matching it would count those boxes again.
+Either ward can record a loan, and the portal can't tell whether a transfer and a find are the same boxes. A ward can't record a find while it has a transfer to answer, or pass units to a ward whose find it's being asked about. A finder is reminded of its find beside any transfer to answer, but only while the find is unmatched. Nothing stops a find from being matched and a transfer of the same boxes from being acknowledged, in either order, and that counts the loan twice.
 
 ## What's proved
 `stet prove` proves these, and takes Stet's store and sign-in on trust. The proofs are about calls that end without a panic. One that panics saves nothing.
+
+Three things that several of these rules rely on are only tested:
+- Which batch numbers count as the same. Below, another spelling of a batch isn't a change of batch.
+- That the page tells the server what the person really saw. The server is proved to refuse figures that are out of date, but an open page updates itself.
+- That the page draws what it's sent.
 
 **No mutation can break these rules,** including one that's added later. Each is also checked before any change is saved.
 - In each recall, the units that are used, set aside, returned or outstanding add up to those issued.
@@ -22,32 +27,37 @@ Either ward can record a loan, and the portal can't tell whether a transfer and 
 - A ward's lines of history add up to each of its counts.
 - A ward is only down as having none while every one of its figures is zero.
 - A change to a ward's counts adds a line to its history, signed by the account that made it, and no line is edited or removed. Each step with a find adds one to the finder's.
-- A recall's batch doesn't change, other than in spelling, once any ward has reported units as used or set aside, or recorded a transfer or a find. The product's name can. What counts as another spelling is only tested.
+- A recall's batch doesn't change once any ward has reported units as used or set aside, or recorded a transfer or a find. The product's name can, even to another product's.
 - A change of a recall's product or batch adds a line to the history of each ward that has counts of it.
 - Only someone on the sending ward makes or withdraws a transfer, and only someone on the receiving ward answers it. After that it doesn't change.
 - Only someone on a ward records or withdraws its find. What was found doesn't change, and a unit that's matched or withdrawn stays so. Only a storekeeper matches one as issued.
 - Only the finder or a storekeeper asks about a find, or ends a question unanswered. Only someone on the asked ward answers it. After either, it doesn't change.
-- Only someone on a ward says that it has none, under their own name. While the ward stays empty and the batch stays the same, nobody else can end that. It always ends with a change of batch, other than in spelling. Its start and its end each add a line to the ward's history.
+- Only someone on a ward says that it has none, under their own name. Nobody else can end that while the ward stays empty and the batch stays the same. A change of batch always ends it, but a new product name doesn't. Its start and its end each add a line to the ward's history.
 - Only someone on a ward says that its units are used or set aside, in a report or a find. Only a storekeeper changes what was issued or returned, a recall, a ward, or who is on it.
 - Only ward staff whose account is enabled are put on a ward.
 - A closed recall's counts, transfers, finds and questions don't change, nor which wards are down as having none. No recall or ward is removed.
 
-A new release also tests the first five on all the rows that it finds. The rest say nothing of rows that were saved before.
+A new release also tests the first five of those rules on all the rows that it finds. The rest say nothing of rows that were saved before.
 
 **Someone who is made a storekeeper, is disabled, or has their invitation withdrawn leaves their ward.** That's proved of the four mutations that can do it, and the compiler checks that no others can.
 
-**A valid entry is accepted, and is saved as it was asked for.** A report, a return, a correction, a ward's addition to a recall, and passing, withdrawing or answering a transfer each say exactly when they're refused. They save the number, the move and the note that they were given, in the counts and in the history. Recording or withdrawing a find, asking about it, answering and matching it as issued also say exactly when they're refused, as from an out-of-date screen or while the other side's record of a loan waits for an answer. Each saves the number that it was given, and an answer lowers the lender's outstanding number by just that many, and changes nobody else's. The wording and the notes of an answer's lines of history are only tested. Opening a recall issues each ward the number that was entered for it, but when that's refused is only tested.
+**A valid entry is accepted, any other is refused, and what's saved is what was entered.**
+- That's proved of a report, a return, a correction, adding a ward to a recall, and passing, withdrawing or answering a transfer. The counts and the history get the number and the note that were entered.
+- It's also proved of recording or withdrawing a find, asking about it, answering, and matching it as issued. An answer lowers the lender's outstanding number by just that many, and changes nobody else's. The wording and the notes of an answer's lines of history are only tested.
+- A find is refused while its ward has a transfer to answer, and a transfer is refused while its sender is being asked about the receiver's find. A find that's already recorded can still be matched while a transfer waits.
+- Opening a recall issues each ward the number that was entered for it. When opening is refused is only tested.
 
-**An empty ward can say that it has none, and take that back.** Each says exactly when it's refused, as from an out-of-date screen or, for saying it, while a transfer waits for an answer. Each adds one line to the history, and changes no count. src/empty_wards.stet gives the storeroom just the wards that are empty, each with who said so and when if that still stands, and gives a ward only its own. Putting those in a reply, sorting them into the two groups and drawing them are only tested, and so is that no mail is sent.
+**An empty ward can say that it has none, and take that back.** In an open recall, its staff can do either from up-to-date figures, except that they can't say it while they have a transfer to answer. Each adds one line to the history, and changes no count. The storeroom's list has just the wards that are empty, each with who said so and when if that still stands. Sending that list to the page and splitting it into the two groups are only tested, and so is that no mail is sent.
 
-**A ward learns nothing of another's counts, history, transfers or finds, or whether it has said that it has none, from a reply or a refusal.** src/privacy.stet proves that they stay the same whatever is changed in other wards' rows or the storeroom's, such as a reason for closing. That covers the eight queries that ward staff may call, including the very call that serves a recall's page, and their ten mutations about units. So a find is accepted or refused whatever its lender has left, and all that a ward can learn of a find that it's asked about is in its own question. The compiler checks that private rows are only opened by src/access.stet, the rules, `ledger.post` and `ledger.post_answer`, and those two return nothing.
+**A ward learns nothing of another's counts, history, transfers or finds, or whether it has said that it has none, from a reply or a refusal.** src/privacy.stet proves that a ward gets the same replies and refusals whatever is changed in other wards' records or the storeroom's, such as a reason for closing. That covers the eight queries that ward staff may call, including the very call that serves a recall's page, and their ten mutations about units. So a find is accepted or refused whatever its lender has left, and a ward that's asked about a find is shown only its own question. The compiler checks that private rows are only opened by src/access.stet, the rules, `ledger.post` and `ledger.post_answer`, and those two return nothing.
+- It's about what a ward is shown, and not about what's written into its own records. That nothing private is copied into those, such as a lender's counts into the finder's history, is only tested.
 - It leaves out signing in and passwords, the storeroom's exports, which Stet refuses to ward staff, and any export that isn't added to that file.
-- One of those queries says which wards have staff, for the storeroom's screens, and reads people's accounts to do so. Its proof is of the function that it hands them to, and not of the two lines that fetch them.
-- A question's row has its find's id. That the asked ward isn't sent that is only tested.
+- The query that says which wards have staff is covered, apart from its two lines that fetch people's accounts.
+- That an asked ward isn't sent the find's id, which would tie its questions together, is only tested.
 - It takes names and addresses as public, so which addresses a ward is shown is only tested.
 - It doesn't cover mail, or how long a reply takes. A ward could also tell that others have been active, since an open page is told when anything changes, and ids are made in order.
 
-**The storeroom's trail lists each ward that has units outstanding or a question to answer,** with the most first. Under each of those wards, a transfer that it hasn't withdrawn is flagged for exactly the units that the receiver didn't acknowledge, even if they've since been found. Units are only said to have reached a ward if it acknowledged them. That's proved of site/src/whereabouts.stet, given what the server sent. Drawing it, with its lines about finds, and finding who last reported, are only tested.
+**The storeroom's trail lists each ward that has units outstanding or a question to answer,** with the most first. Under each of those wards, a transfer that it hasn't withdrawn is flagged for exactly the units that the receiver didn't acknowledge, even if they've since been found. A receiver is said to have got just the units that it acknowledged. That's proved of site/src/whereabouts.stet, given what the server sent. Its lines about finds, and who last reported, are only tested.
 
 **A ward's tally** never has a negative outstanding number, and allows a report, a transfer or a lender's agreement exactly when enough units are left that aren't on offer.
 
