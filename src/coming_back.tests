@@ -1,39 +1,54 @@
 // Someone begins an entry, and comes back to it later.
-import test_tabs { BrowserTab, role, wait }
-import server/scenarios
+import test_tabs { BrowserTab, css, role, wait }
+import server/scenarios { TestClient }
 import ../share/counts { Counts }
 import ./account { sign_in_by_form, signed_in }
-import ./hospital { Hospital, TestWard, hospital }
+import ./hospital { Hospital, TestWard, hospital, report_by_form }
 import ./main { play }
 import ./notices { Notice }
 import ./people { invited }
+import ./stores
 
 with scenarios, test_tabs
 
 const out_of_date = "this has changed since you opened it"
 
-type Absence = back | link | reload | new_session
+type Absence = stays | hidden | back | link | reload | closed_tab | new_session
 
-// `name` is the person whose tab this is.
-fn while_away(tab: BrowserTab, name: Str, absence: Absence, meanwhile: fn()) {
+// `name` is the person whose tab this is. Returns the tab that they come back to.
+fn while_away(tab: BrowserTab, name: Str, absence: Absence, meanwhile: fn()) -> BrowserTab {
+  path = tab.address()
   match absence {
+    :stays | :reload => {}
+    :hidden => tab.hide()
+    :back | :link if tab.count(css("dialog")) > 0 => tab.visit("/")
     :back | :link => tab.click("Open recalls")
-    :reload => {}
-    :new_session => signed_in(name).send(Server.account.change_password("a-password", "b-password"))
+    :closed_tab => tab.close()
+    :new_session => end_session(name)
   }
 
   wait(15s)
   meanwhile()
   wait(15s)
   match absence {
+    :stays => {}
+    :hidden => tab.show()
     :back => tab.back()
-    :link => tab.click("Gloves")
+    :link => tab.click(css("h2 a"))
     :reload => tab.reload()
+    :closed_tab => return test_tabs.open_tab(path, browser: name)
     :new_session => sign_in_by_form(tab, name, "b-password")
   }
 
   wait(2s)
+  tab
 }
+
+fn end_session(name: Str) {
+  signed_in(name).send(Server.account.change_password("a-password", "b-password"))
+}
+
+// ## A half-typed report
 
 fn begin_report(site: Hospital, fate: Str) -> BrowserTab {
   tab = site.oak.nurse.open_tab("/recalls/{site.gloves}")
@@ -54,8 +69,8 @@ test "a report that Olga comes back to isn't saved if Ona has reported the same 
   play(() => {
     site = hospital()
     ona = TestWard { ..site.oak, nurse: invited("ona", ward_id: site.oak.id).0 }
-    tab = begin_report(site, if is_passing { "Passed on" } else { "Set aside" })
-    while_away(tab, "olga", absence, () => {
+    begun = begin_report(site, if is_passing { "Passed on" } else { "Set aside" })
+    tab = while_away(begun, "olga", absence, () => {
       if is_passing { _ = site.pass(ona, site.elm, 5) } else { site.report(ona, :set_aside, 5) }
     })
 
@@ -73,8 +88,12 @@ test "nor is it saved if the batch has been corrected" {
   absence = each(Absence.all)
   play(() => {
     site = hospital()
-    tab = begin_report(site, "Set aside")
-    while_away(tab, "olga", absence, () => site.amend(Notice { product: "Gloves", batch: "G-2" }))
+    begun = begin_report(site, "Set aside")
+    tab = while_away(begun, "olga", absence, () => site.amend(Notice {
+      product: "Gloves",
+      batch: "G-2",
+    }))
+
     expect_stopped_or_gone(tab)
     expect site.counts_for(site.keeper) == Counts { issued: 32, outstanding: 32 }
   })
@@ -84,9 +103,166 @@ test "if nothing has changed, it's there and one press saves it" {
   absence = each(Absence.all)
   play(() => {
     site = hospital()
-    tab = begin_report(site, "Set aside")
-    while_away(tab, "olga", absence, () => site.report(site.ash, :used, 1))
+    begun = begin_report(site, "Set aside")
+    tab = while_away(begun, "olga", absence, () => site.report(site.ash, :used, 1))
     tab.click("Record")
     expect site.counts_for(site.keeper).set_aside == 5
+  })
+}
+
+// ## Every entry
+
+// Each form that changes Oak's record, or the recall's.
+table Entry        | opener: Str                | field: Str                 | accept: Str {
+  report           | "Set aside"                | "How many"                 | "Record"
+  correction       | "Correct a mistake"        | "How many to take back"    | "Take back"
+  find             | "Record a find"            | "Units found"              | "Record it"
+  withdrawal       | "Withdraw 3 found"         | "Reason"                   | "Withdraw it"
+  answer           | "Not all 1 found by Ash"   | "Units that were yours"    | "Send answer"
+  bring_back       | "Confirm return from Oak"  | "Units received"           | "Confirm"
+  take_back_return | "Take back a return"       | "How many to take back"    | "Take back"
+  correct_issue    | "Correct what was issued"  | "Units issued in all"      | "Save"
+  ask              | "Ask about 3 found by Oak" | "Which ward"               | "Ask"
+  match_as_issued  | "Match 3 as issued to Oak" | "Units that it was issued" | "Match"
+  close            | "Close recall"             | "Reason"                   | "Close it"
+}
+
+fn Entry.is_wards(self) -> Bool {
+  self is :report | :correction | :find | :withdrawal | :answer
+}
+
+// Oak has something for each entry to be about. Its nurse is Ona, and `olga` is her colleague.
+fn busy_hospital() -> (Hospital, TestClient) {
+  first = hospital()
+  site = Hospital {
+    ..first,
+    keeper: invited("sam", :storekeeper).0,
+    oak: TestWard { ..first.oak, nurse: invited("ona", ward_id: first.oak.id).0 },
+  }
+
+  site.report(site.oak, :set_aside, 4)
+  site.keeper.send(Server.stores.confirm_return(site.seen(site.oak), 2))
+  _ = site.find(site.oak, :used, 3)
+  _ = site.find(site.ash, :used, 1, site.oak)
+  (site, first.oak.nurse)
+}
+
+fn Entry.begin(self, site: Hospital, author: TestClient) -> BrowserTab {
+  is_in_detail = self is :bring_back | :take_back_return | :correct_issue
+  tab = author.open_tab(
+    "/recalls/{site.gloves}{if is_in_detail { "/wards/{site.oak.id}" } else { "" }}"
+  )
+  tab.click(if self is :report { role(:radio, @opener) } else { @opener })
+  tab.type(@field, match self {
+    :ask => "Elm"
+    :correct_issue => "30"
+    else => "1"
+  })
+
+  if self is :find {
+    tab.click(role(:radio, "They're set aside"))
+    tab.type("Who lent them", "We don't know")
+  }
+
+  if tab.count("Reason") == 1 { tab.type("Reason", "A recount") }
+  tab
+}
+
+// Presses once. That has to save the entry, unless it's out of date.
+fn Entry.expect_press(self, site: Hospital, tab: BrowserTab, is_out_of_date: Bool) {
+  lines = site.summary().revision
+  tab.click(@accept)
+  expect (site.summary().revision == lines) == is_out_of_date
+  expect tab.screen().contains(out_of_date) == is_out_of_date
+  wait(2s)
+}
+
+type Change = nothing | report | product
+
+fn Change.make(self, site: Hospital) {
+  match self {
+    :nothing => {}
+    :report => site.report(site.oak, :used, 1)
+    :product => site.amend(Notice { product: "Syringes", batch: "G-1" })
+  }
+}
+
+test "whatever the entry and the absence, one press saves it exactly if nothing has changed" {
+  set_time_limit(5m)
+  (entry, absence, change) = (each(Entry.all), each(Absence.all), each(Change.all))
+  play(() => {
+    (site, olga) = busy_hospital()
+    (name, author) = if entry.is_wards() { ("olga", olga) } else { ("admin", signed_in("admin")) }
+    tab = while_away(entry.begin(site, author), name, absence, () => change.make(site))
+    if tab.count(entry.field) == 0 or tab.value(entry.field) == "" {
+      // Leaving the page closes a dialog.
+      expect absence is :back | :link | :reload | :closed_tab
+      expect entry is not :report or change is not :nothing
+      return
+    }
+
+    if change is not :nothing { entry.expect_press(site, tab, true) }
+    entry.expect_press(site, tab, false)
+  })
+}
+
+// Stet takes whatever comes with the answer to a save for the person's own doing, and forgets an
+// old change once they've decided on something else.
+type Distraction = ended_session | outage | acknowledging | late_answer
+
+test "no other save hides a colleague's report from someone who has begun theirs" {
+  distraction = each(Distraction.all)
+  play(() => {
+    site = hospital()
+    ona = TestWard { ..site.oak, nurse: invited("ona", ward_id: site.oak.id).0 }
+    _ = site.pass(site.ash, ona, 2)
+    tab = begin_report(site, "Set aside")
+    if distraction is not :late_answer { tab.set_network(:offline) }
+    site.report(ona, :set_aside, 5)
+    match distraction {
+      :ended_session => {
+        end_session("olga")
+        tab.click("Record")
+        tab.set_network(:ok)
+        wait(15s)
+        sign_in_by_form(tab, "olga", "b-password")
+      }
+      :outage => {
+        tab.click("Record")
+        wait(1m)
+        tab.set_network(:ok)
+      }
+      :acknowledging => {
+        tab.click("Acknowledge 2 from Ash")
+        tab.set_network(:ok)
+      }
+      :late_answer => {
+        _ = site.find(site.elm, :used, 1, ona)
+        wait(15m)
+        tab.click("Agree to 1 found by Elm")
+      }
+    }
+
+    wait(15s)
+    Entry.report.expect_press(site, tab, true)
+    Entry.report.expect_press(site, tab, false)
+  })
+}
+
+test "a report that's begun after a change comes back, and one that's begun before it doesn't" {
+  (absence, is_own) = (each(Absence.back, Absence.link), each(false, true))
+  play(() => {
+    site = hospital()
+    begun = site.oak.nurse.open_tab("/recalls/{site.gloves}")
+    if is_own { report_by_form(begun, "Used", 1) } else { site.report(site.oak, :used, 1) }
+    wait(2s)
+    begun.click(role(:radio, "Set aside"))
+    begun.type("How many", "5")
+    tab = while_away(begun, "olga", absence, () => { _ = site.pass(site.ash, site.oak, 1) })
+    expect tab.value("How many") == "5"
+
+    site.report(site.oak, :set_aside, 5)
+    wait(2s)
+    expect while_away(tab, "olga", absence, () => {}).value("How many") == ""
   })
 }
