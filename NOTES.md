@@ -23,6 +23,7 @@ The brief and the tickets are silent on these. Each has the answer that the app 
 - A ward sees only its own counts and history, and its own part in transfers and finds, on screen and by mail. Naming a lender tells it nothing of that ward's counts.
 - Every change to a count is written in the history, under the name of whoever made it. A ward's lines add up to its counts, and the history is never edited. Each step with a find is in the finder's history.
 - Every line of history can be traced to one account by whoever may read it. Two people may share a name, so each line shows its author's mail address too.
+- Nobody's report is saved without warning if their ward, its figures or the batch have changed since they began it.
 - What a ward reported about one batch never comes to stand for another batch.
 - A change of a recall's product or batch is written in the history of each ward that has counts of it.
 - A closed recall's counts, transfers and finds don't change, nor which wards have said that they have none. No recall or ward is ever removed.
@@ -54,6 +55,7 @@ The brief and the tickets are silent on these. Each has the answer that the app 
 - A correction needs a reason, and adds a line to the history.
 - What was issued to a ward can't be lowered past what the ward has already accounted for or passed on.
 - A count isn't saved if the ward's figures have changed since the person saw them, even if they've changed back, so two colleagues don't both report the same boxes. That goes for each step with a find too: an answer goes by the lender's figures, and the other steps by the finder's. It goes for saying that a ward has none, and taking that back. Nor is a find saved, or a ward said to have none, from a screen that shows another product or batch. Likewise, a recall isn't closed or reopened from a screen that has missed a line of its history. Adding a ward to a recall only checks that it has been issued none.
+- A half-typed report only comes back after Back, a link, a reload or a closed tab if the ward, its figures and the product and batch are as they were when it was begun. Any entry stays on the page while its author signs in again, and its first press is stopped if any of those changed meanwhile. A half-typed report is stopped once even if the change was its author's own, such as an acknowledgement.
 - A product's batch has only one recall, and no two wards have the same name. Case, spacing, invisible characters and the kind of hyphen don't make a difference. Two that were saved before they counted as the same are both kept.
 - A recall's batch can't be changed once any ward has reported units as used or set aside, or recorded a transfer or a find, even if that was taken back or withdrawn. Nothing of that edit is saved, and the storekeeper is told to close the recall and open one for the right batch. A spelling that counts as the same number is still accepted, and so is a new name for the product: the counts carry over, and the wards are told to check them.
 - A deadline can't be set to a day that's over in every time zone. One that has passed on the reader's device marks the recall as overdue, and stops nothing.

@@ -76,6 +76,7 @@ A change that breaks any of these isn't saved. None is proved as a rule of the s
 - That the storeroom is warned of a ward exactly when nobody can sign in and report for it.
 - Which names and batch numbers count as the same.
 - Screens that are out of date, people acting at once, lost replies, crashes and restarts.
+- That an entry that someone comes back to isn't saved unwarned after a change. Each form that changes a ward's counts or finds is tried after Back, a link, a reload, a hidden or closed tab and a new sign-in.
 - That the longest texts fit on each screen, in Chromium at 390, 800 and 1,280 pixels wide.
 - Who is mailed, which the generated days check after every step, and that a mail has no counts.
 - The rest of the page, the spreadsheet and the accounts.
@@ -90,6 +91,7 @@ Run the tests with `stet test`, and add `--scripts` to open the built server in 
 - src/access.stet says who may see what, and src/privacy.stet proves that wards are kept apart.
 - src/ward_mail.stet writes the wards' mail, and src/work.stet finds the wards that have work.
 - src/routes.stet lists the files that the page calls. The page starts in site/src/app.stet.
+- site/src/decisions.stet keeps track of what a person saw, for the server to compare.
 - After changing a saved type, run `stet accept`. `stet release` writes a release to out/.
 
 Every table is Stet's data table, and the dialogs, toasts, icons and relative times are Stet's too. Wards are picked from a plain select and not the combobox, since the list is short and a phone's own picker suits it. The three kinds of report are radio buttons and not tabs, so that none is chosen by default, and likewise the two kinds of find. The two groups of empty wards are plain lists and not tables, since they have no columns to sort.

@@ -208,7 +208,7 @@ test "whatever the entry and the absence, one press saves it exactly if nothing 
 
 // Stet takes whatever comes with the answer to a save for the person's own doing, and forgets an
 // old change once they've decided on something else.
-type Distraction = ended_session | outage | acknowledging | late_answer
+type Distraction = ended_session | outage | overtaken | acknowledging | late_answer
 
 test "no other save hides a colleague's report from someone who has begun theirs" {
   distraction = each(Distraction.all)
@@ -227,6 +227,10 @@ test "no other save hides a colleague's report from someone who has begun theirs
         wait(15s)
         sign_in_by_form(tab, "olga", "b-password")
       }
+      :overtaken => {
+        tab.click("Record")
+        tab.set_network(:ok)
+      }
       :outage => {
         tab.click("Record")
         wait(1m)
@@ -244,16 +248,30 @@ test "no other save hides a colleague's report from someone who has begun theirs
     }
 
     wait(15s)
-    Entry.report.expect_press(site, tab, true)
+    if distraction is :overtaken {
+      expect tab.screen().contains(out_of_date)
+    } else {
+      Entry.report.expect_press(site, tab, true)
+    }
+
     Entry.report.expect_press(site, tab, false)
   })
 }
 
 test "a report that's begun after a change comes back, and one that's begun before it doesn't" {
-  (absence, is_own) = (each(Absence.back, Absence.link), each(false, true))
+  absence = each(Absence.back, Absence.link)
+  (is_own, is_stopped) = each((false, false), (true, false), (true, true))
   play(() => {
     site = hospital()
     begun = site.oak.nurse.open_tab("/recalls/{site.gloves}")
+    if is_stopped {
+      begun.click(role(:radio, "Used"))
+      site.report(site.oak, :used, 1)
+      wait(2s)
+      report_by_form(begun, "Used", 1)
+      wait(2s)
+    }
+
     if is_own { report_by_form(begun, "Used", 1) } else { site.report(site.oak, :used, 1) }
     wait(2s)
     begun.click(role(:radio, "Set aside"))

@@ -1,5 +1,4 @@
 // The forms in which a ward records a find, and withdraws one.
-import calls { Seen }
 import icons { Icon }
 import widgets/toasts
 import ../../src/findings { Finding }
@@ -8,6 +7,7 @@ import ../../src/recalls { Search, Standing }
 import ../../src/rows { Note }
 import ../../src/tally { Pile, Units }
 import ../../src/wards { Ward }
+import ./decisions { deciding }
 import ./figures
 import ./form_parts { FormDialog, ReasonField, UnitsField }
 import ./layout { Field }
@@ -17,12 +17,14 @@ import ./wards_screen { WardOptions }
 const unknown = "unknown"
 
 pub view FindButton(search: Search, other_wards: [Ward]) {
-  live decision = calls.deciding_on(search)
+  live decision = deciding(search)
   var is_open = false
 
   fn save(pile: Pile, units: Units, lender_id: Text, note: Note) {
     lender: Text? = if lender_id == unknown { none } else { lender_id }
-    _ = await Server.finds.record(@decision.seen, pile, units, lender, note)
+    _ = await Server.finds.record(@decision.seen, pile, units, lender, note) catch e {
+      fail @decision.explain(e)
+    }
   }
 
   <button class="small" on.click={@is_open = true}>
@@ -66,7 +68,7 @@ pub view FindButton(search: Search, other_wards: [Ward]) {
   }
 }
 
-pub view WithdrawFindButton(finding: Finding, seen: Seen<Standing>) {
+pub view WithdrawFindButton(finding: Finding, decision: deciding<Standing>) {
   var is_open = false
 
   <button class="small" aria-label="Withdraw {finding.unmatched} found" on.click={@is_open = true}>
@@ -79,7 +81,9 @@ pub view WithdrawFindButton(finding: Finding, seen: Seen<Standing>) {
       accept="Withdraw it"
       on.close={@is_open = false}
       on.submit={
-        await Server.finds.withdraw(seen, finding.id, form)
+        await Server.finds.withdraw(decision.seen, finding.id, form) catch e {
+          fail decision.explain(e)
+        }
         @is_open = false
       }
     >

@@ -1,14 +1,14 @@
 // The finds that wards have recorded, each with the questions that were asked about it.
-import calls { Seen }
 import ../../src/findings { Finding, Inquiry }
 import ../../src/recalls { Details, Standing }
+import ./decisions { deciding }
 import ./figures
 import ./transfer_views { Signature }
 
 // One ward's finds, as items of a list. `buttons` is drawn for each that has unmatched units.
-pub view FindRows(recall: Details, standing: Standing, buttons: view(Finding, Seen<Standing>)) {
+pub view FindRows(recall: Details, standing: Standing, buttons: view(Finding, deciding<Standing>)) {
   // The finds share one decision, since a step with any of them changes the ward's figures.
-  live decision = calls.deciding_on(standing)
+  live decision = deciding(standing)
   live inquiries = recall.inquiries.filter(it => it.finder.id == standing.ward_id)
 
   for finding in recall.findings if finding.finder.id == standing.ward_id {
@@ -29,7 +29,7 @@ pub view FindRows(recall: Details, standing: Standing, buttons: view(Finding, Se
         </ul>
       </div>
       if finding.unmatched > 0 and recall.summary.closed_at is none {
-        <span class="row">buttons(finding, @decision.seen)</span>
+        <span class="row">buttons(finding, @decision)</span>
       }
     </li>
   }

@@ -1,14 +1,14 @@
-// The storekeeper's buttons for a find's unmatched units. `seen` is the finder's figures.
-import calls { Seen }
+// The storekeeper's buttons for a find's unmatched units. `decision` is on the finder's figures.
 import ../../src/findings { Finding }
 import ../../src/matching
 import ../../src/recalls { Standing }
 import ../../src/wards { Ward }
+import ./decisions { deciding }
 import ./figures
 import ./form_parts { FormDialog, ReasonField, UnitsField }
 import ./wards_screen { WardOptions }
 
-pub view AskButton(finding: Finding, seen: Seen<Standing>, all_wards: [Ward]) {
+pub view AskButton(finding: Finding, decision: deciding<Standing>, all_wards: [Ward]) {
   live finder = finding.finder.details.name
   var is_open = false
 
@@ -26,7 +26,9 @@ pub view AskButton(finding: Finding, seen: Seen<Standing>, all_wards: [Ward]) {
       accept="Ask"
       on.close={@is_open = false}
       on.submit={
-        await Server.matching.ask(seen, finding.id, form)
+        await Server.matching.ask(decision.seen, finding.id, form) catch e {
+          fail decision.explain(e)
+        }
         @is_open = false
       }
     >
@@ -43,7 +45,7 @@ pub view AskButton(finding: Finding, seen: Seen<Standing>, all_wards: [Ward]) {
   }
 }
 
-pub view MatchButton(finding: Finding, seen: Seen<Standing>) {
+pub view MatchButton(finding: Finding, decision: deciding<Standing>) {
   live finder = finding.finder.details.name
   var is_open = false
 
@@ -61,7 +63,9 @@ pub view MatchButton(finding: Finding, seen: Seen<Standing>) {
       accept="Match"
       on.close={@is_open = false}
       on.submit={
-        await Server.matching.as_issued(seen, finding.id, form)
+        await Server.matching.as_issued(decision.seen, finding.id, form) catch e {
+          fail decision.explain(e)
+        }
         @is_open = false
       }
     >

@@ -1,10 +1,10 @@
 // Where an empty ward is asked to look for the batch, and says that it has none.
-import calls
 import icons { Icon }
 import locale
 import ../../src/empty_wards { Looked }
 import ../../src/nil_reports
 import ../../src/recalls { Search, Standing }
+import ./decisions { deciding }
 import ./form_parts { FormDialog, ReasonField }
 
 // Takes the place of the form for reports, in an open recall.
@@ -21,14 +21,17 @@ pub view NilReportCard(search: Search, report: Looked?) {
 }
 
 view AskToLook(search: Search) {
-  live decision = calls.deciding_on(search)
+  live decision = deciding(search)
 
   <Icon name={icons.package_search}/>
   <h2>"None of this batch is down to you"</h2>
   <p>
     "Look for any that you've borrowed. If you find some, keep them out of use, and record them below as a find."
   </p>
-  <button class="primary" on.click={await Server.nil_reports.make(@decision.seen)}>
+  <button
+    class="primary"
+    on.click={await Server.nil_reports.make(@decision.seen) catch e { fail @decision.explain(e) }}
+  >
     "We've looked, and have none"
   </button>
 }
@@ -44,7 +47,7 @@ pub view SaidBy(looked: Looked) {
 }
 
 view TakeBackButton(standing: Standing) {
-  live decision = calls.deciding_on(standing)
+  live decision = deciding(standing)
   var is_open = false
 
   <button class="small" on.click={@is_open = true}>
@@ -57,7 +60,9 @@ view TakeBackButton(standing: Standing) {
       accept="Take it back"
       on.close={@is_open = false}
       on.submit={
-        await Server.nil_reports.take_back(@decision.seen, form)
+        await Server.nil_reports.take_back(@decision.seen, form) catch e {
+          fail @decision.explain(e)
+        }
         @is_open = false
       }
     >

@@ -1,9 +1,9 @@
 // The questions that are put to a ward about other wards' finds.
-import calls { Seen }
 import widgets/toasts
 import ../../src/findings { Inquiry }
 import ../../src/questions
 import ../../src/recalls { Standing }
+import ./decisions { deciding }
 import ./figures
 import ./find_views { Ending }
 import ./form_parts { FormDialog, UnitsField }
@@ -12,14 +12,16 @@ import ./layout { Field }
 // The questions that a ward has to answer in one recall, as items of a list.
 pub view QuestionRows(waiting: [Inquiry], standing: Standing) {
   // They share one decision, since an answer to any of them changes the ward's figures.
-  live decision = calls.deciding_on(standing)
+  live decision = deciding(standing)
 
-  for inquiry in waiting { <QuestionRow inquiry={inquiry} seen={@decision.seen}/> }
+  for inquiry in waiting {
+    <QuestionRow inquiry={inquiry} standing={standing} decision={@decision}/>
+  }
 }
 
-view QuestionRow(inquiry: Inquiry, seen: Seen<Standing>) {
+view QuestionRow(inquiry: Inquiry, standing: Standing, decision: deciding<Standing>) {
   live finder = inquiry.finder.details.name
-  live left = "Your ward has {figures.units(seen.value.counts.unreported())} left to report."
+  live left = "Your ward has {figures.units(standing.counts.unreported())} left to report."
   var is_disputing = false
 
   <li>
@@ -45,7 +47,9 @@ view QuestionRow(inquiry: Inquiry, seen: Seen<Standing>) {
         class="primary"
         aria-label="Agree to {inquiry.units} found by {@finder}"
         on.click={
-          await Server.questions.answer(seen, inquiry.id, inquiry.units)
+          await Server.questions.answer(decision.seen, inquiry.id, inquiry.units) catch e {
+            fail decision.explain(e)
+          }
           toasts.show("They now count as passed on.", kind: :success)
         }
       >
@@ -59,7 +63,9 @@ view QuestionRow(inquiry: Inquiry, seen: Seen<Standing>) {
         accept="Send answer"
         on.close={@is_disputing = false}
         on.submit={
-          await Server.questions.answer(seen, inquiry.id, form)
+          await Server.questions.answer(decision.seen, inquiry.id, form) catch e {
+            fail decision.explain(e)
+          }
           @is_disputing = false
         }
       >

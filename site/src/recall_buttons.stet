@@ -1,17 +1,17 @@
 // The storekeeper's buttons for a recall as a whole.
-import calls
 import editing { Draft }
 import icons { Icon }
 import widgets/dialog
 import ../../src/closing
 import ../../src/notices
 import ../../src/recalls { Summary }
+import ./decisions { deciding }
 import ./figures
 import ./form_parts { FormDialog, ReasonField }
 import ./new_recall_screen { NoticeFields }
 
 pub view RecallButtons(recall: Summary) {
-  live decision = calls.deciding_on(recall)
+  live decision = deciding(recall)
   var is_editing = false
   var is_closing = false
 
@@ -24,7 +24,11 @@ pub view RecallButtons(recall: Summary) {
         "Close recall"
       </button>
     } else {
-      <button on.click={await Server.closing.reopen(@decision.seen)}>"Reopen"</button>
+      <button
+        on.click={await Server.closing.reopen(@decision.seen) catch e { fail @decision.explain(e) }}
+      >
+        "Reopen"
+      </button>
     }
   </div>
   if @is_editing {
@@ -37,7 +41,7 @@ pub view RecallButtons(recall: Summary) {
       accept="Close it"
       on.close={@is_closing = false}
       on.submit={
-        await Server.closing.close(@decision.seen, form)
+        await Server.closing.close(@decision.seen, form) catch e { fail @decision.explain(e) }
         @is_closing = false
       }
     >

@@ -1,5 +1,6 @@
 // The forms in which a ward reports its units, and corrects what it has reported.
 import calls { Seen }
+import form_state
 import icons { Icon }
 import widgets/toasts
 import ../../src/recalls { Standing }
@@ -7,6 +8,7 @@ import ../../src/reports
 import ../../src/rows { Note }
 import ../../src/tally { Pile, Units }
 import ../../src/wards { Ward }
+import ./decisions { deciding }
 import ./figures
 import ./form_parts { FormDialog, ReasonField, UnitsField }
 import ./layout { Field }
@@ -20,22 +22,36 @@ table Fate  | label: Str  | hint: Str {
 }
 
 pub view ReportForm(standing: Standing, other_wards: [Ward]) {
-  live decision = calls.deciding_on(standing)
+  live is_begun = form_state.is_dirty("report")
+  live is_saving = Server.reports.add.pending.size + Server.transfers.pass.pending.size > 0
+  live decision = deciding(standing, is_begun: @is_begun and not @is_saving)
   live left = standing.counts.unreported()
   var is_passing = false
 
-  fn save(fate: Fate, units: Units, note: Note, to_id: Text?) {
+  // The form's key comes from this. After Back or a reload, Stet only puts an entry back in a form
+  // that has the same key, so this follows the figures until an entry is begun.
+  var begun_from = standing
+
+  task follow_figures {
+    restart on standing, @is_begun
+
+    if not @is_begun { @begun_from = standing }
+  }
+
+  fn save(seen: Seen<Standing>, fate: Fate, units: Units, note: Note, to_id: Text?) {
     match fate {
-      :set_aside => await Server.reports.add(@decision.seen, :set_aside, units, note)
-      :used => await Server.reports.add(@decision.seen, :used, units, note)
-      :passed => _ = await Server.transfers.pass(@decision.seen, to_id else "", units, note)
+      :set_aside => await Server.reports.add(seen, :set_aside, units, note)
+      :used => await Server.reports.add(seen, :used, units, note)
+      :passed => _ = await Server.transfers.pass(seen, to_id else "", units, note)
     }
   }
 
   <form
+    id="report"
+    key="{@begun_from.ward_id} {@begun_from.revision}"
     class="card"
     on.submit={
-      await save(form)
+      await save(@decision.seen, form) catch e { fail @decision.explain(e) }
       toasts.show("Recorded.", kind: :success)
       form.reset()
       @is_passing = false
@@ -103,7 +119,7 @@ view SendBack(set_aside: Int) {
 }
 
 pub view CorrectionButton(standing: Standing) {
-  live decision = calls.deciding_on(standing)
+  live decision = deciding(standing)
   var is_open = false
 
   if standing.counts.used + standing.counts.set_aside > 0 {
@@ -120,7 +136,7 @@ pub view CorrectionButton(standing: Standing) {
       accept="Take back"
       on.close={@is_open = false}
       on.submit={
-        await Server.reports.take_back(@decision.seen, form)
+        await Server.reports.take_back(@decision.seen, form) catch e { fail @decision.explain(e) }
         @is_open = false
       }
     >

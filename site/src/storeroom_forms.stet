@@ -1,16 +1,16 @@
 // The storekeeper's buttons for a ward's account, each with the form that it opens.
-import calls
 import widgets/toasts
 import ../../src/recalls { Account }
 import ../../src/stores
 import ../../src/wards { Ward }
+import ./decisions { deciding }
 import ./figures
 import ./form_parts { FormDialog, ReasonField, UnitsField }
 import ./layout { Field }
 import ./wards_screen { WardOptions }
 
 pub view ReturnButton(account: Account) {
-  live decision = calls.deciding_on(account.standing)
+  live decision = deciding(account.standing)
   live name = account.ward.details.name
   live set_aside = account.standing.counts.set_aside
   var is_open = false
@@ -27,7 +27,9 @@ pub view ReturnButton(account: Account) {
       accept="Confirm"
       on.close={@is_open = false}
       on.submit={
-        await Server.stores.confirm_return(@decision.seen, form)
+        await Server.stores.confirm_return(@decision.seen, form) catch e {
+          fail @decision.explain(e)
+        }
         toasts.show("Return confirmed.", kind: :success)
         @is_open = false
       }
@@ -44,7 +46,7 @@ pub view ReturnButton(account: Account) {
 }
 
 pub view TakeBackReturnButton(account: Account) {
-  live decision = calls.deciding_on(account.standing)
+  live decision = deciding(account.standing)
   var is_open = false
 
   if account.standing.counts.returned > 0 {
@@ -57,7 +59,9 @@ pub view TakeBackReturnButton(account: Account) {
       accept="Take back"
       on.close={@is_open = false}
       on.submit={
-        await Server.stores.take_back_return(@decision.seen, form)
+        await Server.stores.take_back_return(@decision.seen, form) catch e {
+          fail @decision.explain(e)
+        }
         @is_open = false
       }
     >
@@ -68,7 +72,7 @@ pub view TakeBackReturnButton(account: Account) {
 }
 
 pub view CorrectIssueButton(account: Account) {
-  live decision = calls.deciding_on(account.standing)
+  live decision = deciding(account.standing)
   var is_open = false
 
   <button class="small" on.click={@is_open = true}>"Correct what was issued"</button>
@@ -79,7 +83,9 @@ pub view CorrectIssueButton(account: Account) {
       accept="Save"
       on.close={@is_open = false}
       on.submit={
-        await Server.stores.correct_issue(@decision.seen, form)
+        await Server.stores.correct_issue(@decision.seen, form) catch e {
+          fail @decision.explain(e)
+        }
         @is_open = false
       }
     >

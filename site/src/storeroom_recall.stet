@@ -68,9 +68,9 @@ view Finds(recall: Details, all_wards: [Ward]) {
       <ul class="list finds">
         for account in @accounts key account.ward.id {
           <FindRows recall={recall} standing={account.standing}>
-            view buttons(finding, seen) {
-              <AskButton finding={finding} seen={seen} all_wards={all_wards}/>
-              <MatchButton finding={finding} seen={seen}/>
+            view buttons(finding, decision) {
+              <AskButton finding={finding} decision={decision} all_wards={all_wards}/>
+              <MatchButton finding={finding} decision={decision}/>
             }
           </FindRows>
         }

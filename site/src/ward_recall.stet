@@ -54,7 +54,9 @@ pub view WardRecall(recall: Details, standing: Standing, all_wards: [Ward]) {
     }
     <ul class="list finds">
       <FindRows recall={recall} standing={standing}>
-        view buttons(finding, seen) { <WithdrawFindButton finding={finding} seen={seen}/> }
+        view buttons(finding, decision) {
+          <WithdrawFindButton finding={finding} decision={decision}/>
+        }
       </FindRows>
     </ul>
   </section>
