@@ -187,6 +187,29 @@ test "naming a lender tells a ward nothing of what that has left" with scenarios
   })
 }
 
+test "a lender's answer tells it nothing of another ward's transfer to the finder" with scenarios {
+  set_time_limit(5m)
+  two_worlds.run(play, worlds => {
+    site = hospital()
+    _ = site.find(site.elm, :set_aside, 3, site.oak)
+    passing = Server.transfers.pass(site.seen(site.ash), site.elm.id, 2)
+    yew = staffed_ward(site.keeper, "Yew", "yara")
+    _ = worlds.secretly(
+      owner: site.ash.nurse,
+      outsiders: [copy site.oak.nurse, copy yew.nurse, anonymous()],
+      () => site.ash.nurse.post_call(passing),
+    )
+
+    site.answer(site.oak, 3)
+    own_find = site.find(site.oak, :used, 1)
+    site.oak.nurse.send(Server.finds.withdraw(site.seen(site.oak), own_find, "A slip"))
+    site.report(site.oak, :used, 1)
+    site.oak.nurse.send(Server.reports.take_back(site.seen(site.oak), :used, 1, "A slip"))
+    site.say_none(yew)
+    site.take_back_none(yew)
+  })
+}
+
 // Ash is asked about three either way. Of five, Oak has agreed to two.
 test "an asked ward can't tell what was found, who found it or who else was asked" with scenarios {
   set_time_limit(5m)

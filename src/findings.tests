@@ -1,5 +1,6 @@
 import test_tabs { becomes_true, css, wait }
 import server/scenarios
+import ../share/counts { Counts }
 import ./hospital { find_by_form, hospital }
 import ./main { play }
 import ./notices { Notice }
@@ -144,6 +145,29 @@ test "beside a transfer to answer, a ward is reminded of its unmatched find" {
 
     site.answer(site.ash, 2)
     expect site.elm.nurse.open_tab("/").count(css(".reminder")) == 0
+  })
+}
+
+test "a lender can't agree to a find until it has withdrawn its transfer to the finder" {
+  play(() => {
+    site = hospital()
+    find = site.find(site.elm, :set_aside, 3)
+    _ = site.pass(site.oak, site.elm, 3)
+    expect site.match_as_issued(site.elm, find, 3) fails e
+      and e.message.starts_with("This ward has a transfer to answer")
+    site.ask(site.elm, find, site.oak)
+
+    oak = site.oak.nurse.open_tab("/recalls/{site.gloves}")
+    oak.click("Agree to 3 found by Elm")
+    expect oak.screen()
+      .contains("If they're the same boxes, withdraw it. Otherwise wait for its answer.")
+    expect site.answer(site.oak, 1, "Just one") fails e and e.message.contains("withdraw it")
+    expect site.elm.nurse.open_tab("/").count(css(".reminder")) == 1
+
+    oak.click("Withdraw 3 to Elm")
+    oak.click("Agree to 3 found by Elm")
+    expect site.counts_for(site.oak.nurse) == Counts { issued: 20, passed: 3, outstanding: 17 }
+    expect site.counts_for(site.elm.nurse) == Counts { received: 3, set_aside: 3 }
   })
 }
 

@@ -1,7 +1,8 @@
 import server/scenarios
 import ../share/counts { Counts }
-import ./hospital { hospital }
+import ./hospital { Hospital, hospital }
 import ./main { play }
+import ./notices { Issue, Notice }
 import ./reports
 import ./stores
 import ./findings
@@ -43,6 +44,36 @@ test "a lender can't agree to more than it has left, and naming it doesn't show 
     expect site.counts_for(site.oak.nurse)
       == Counts { issued: 20, passed: 1, used: 16, outstanding: 3, offered: 3 }
     expect site.counts_for(site.elm.nurse) == Counts { received: 1, used: 1, unmatched: 3 }
+  })
+}
+
+test "a lender can answer none while its transfer to the finder waits" {
+  play(() => {
+    site = hospital()
+    find = site.find(site.elm, :set_aside, 3)
+    _ = site.pass(site.oak, site.elm, 3)
+    site.ask(site.elm, find, site.oak)
+    site.answer(site.oak, 0, "We've passed them already")
+    expect site.counts_for(site.oak.nurse) == Counts { issued: 20, outstanding: 20, offered: 3 }
+  })
+}
+
+test "no other transfer holds up a lender, and none in another recall holds up a match" {
+  play(() => {
+    site = hospital()
+    issues = [Issue { ward_id: site.oak.id, units: 4 }]
+    id = site.keeper.send(Server.notices.open(Notice { product: "Masks", batch: "M-2" }, issues))
+    _ = Hospital { ..site, gloves: id }.pass(site.oak, site.elm, 3)
+    site.match_as_issued(site.elm, site.find(site.elm, :used, 1), 1)
+
+    _ = site.find(site.elm, :set_aside, 3, site.oak)
+    for (sender, receiver) in [(site.ash, site.elm), (site.ash, site.oak), (site.oak, site.ash)] {
+      _ = site.pass(sender, receiver, 2)
+    }
+
+    site.answer(site.oak, 3)
+    expect site.counts_for(site.elm.nurse)
+      == Counts { issued: 1, received: 3, used: 1, set_aside: 3 }
   })
 }
 
