@@ -217,6 +217,7 @@ pub fn Boxes.ask(edit self, position: Int, asked: WardName, signed: Signed) -> B
 
 pub fn Boxes.match_as_issued(edit self, position: Int, count: Int, signed: Signed) -> Bool {
   stray = copy @finds[position]
+  if @loans.any(it => it.receiver == stray.finder and it.ending is :waiting) { return false }
   if not @take_up(stray, count) { return false }
   @finds[position].mark(count, :issued)
   @issues += List.filled(count, stray.finder)
@@ -232,6 +233,8 @@ pub fn Boxes.answer_query(edit self, position: Int, own: Int, signed: Signed) ->
   }
 
   if own < units and signed.note == "" { return false }
+  is_lending = @loans.any(it => (it.sender, it.receiver) == (asked, finder) and it.ending is :waiting)
+  if own > 0 and is_lending { return false }
   at = @finds.find_where(it => it.id == find_id) else panic("it was found")
   stray = copy @finds[at]
   @finds[at].mark(own, :borrowed)

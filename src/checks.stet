@@ -131,6 +131,16 @@ pub spec fn has_transfer_to_answer(db: State, recall_id: Str, ward_id: Text?) ->
   }
 }
 
+pub spec fn is_passing_to(db: State, recall_id: Str, from_id: Text?, to_id: Str) -> Bool {
+  any id: Text {
+    db.transfers.row(id) is some(it)
+      and it.recall_id == recall_id
+      and from_id == it.from_id
+      and it.to_id == to_id
+      and rules.inside(it.terms)?.status is some(:waiting)
+  }
+}
+
 pub spec fn is_asked_about(db: State, recall_id: Str, ward_id: Text?, finder_id: Str) -> Bool {
   any id: Text {
     db.questions.row(id) is some(it)

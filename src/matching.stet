@@ -79,6 +79,7 @@ export mutation as_issued(
   claim succeeds
     == (checks.is_current(old db, seen)
       and checks.find_of(old db, seen, id) is some(it)
+      and not checks.has_transfer_to_answer(old db, seen.value.recall_id, seen.value.ward_id)
       and units <= it.unmatched())
   claim if succeeds and checks.find_of(old db, seen, id) is some(was) {
     checks.find_of(db, seen, id) is some(now)

@@ -765,6 +765,18 @@ test "everyone's figures agree with following each box" (steps: List<Step>) {
 
 fn one_of<T: Copy>(edit dice: random.Rng, choices: [T]) -> T { choices[dice.below(choices.size)] }
 
+fn draw_step(edit dice: random.Rng, kinds: [Kind]) -> Step {
+  Step {
+    kind: one_of(edit dice, kinds),
+    product: one_of(edit dice, Product.all),
+    ward: one_of(edit dice, WardName.all),
+    other: one_of(edit dice, WardName.all),
+    nurse: one_of(edit dice, Nurse.all),
+    amount: one_of(edit dice, Amount.all),
+    pick: u8(dice.below(256)),
+  }
+}
+
 // Few wards are empty for long, so a long day begins with steps that change no count.
 const morning: List<Kind> = [
   :say_none, :say_none, :say_none, :take_back_none, :take_back_none, :amend, :move_nurse,
@@ -779,25 +791,31 @@ test "they still agree through a long day, in which every kind of step is accept
     var day = start_day(), accepted = List<Kind>()
     while day.steps_taken < 340 or not Kind.all.all(kind => accepted.has(kind)) {
       expect day.steps_taken < 1_000
-      step = Step {
-        kind: if day.steps_taken < 40 {
-          one_of(edit dice, morning)
-        } else {
-          one_of(edit dice, kinds)
-        },
-        product: one_of(edit dice, Product.all),
-        ward: one_of(edit dice, WardName.all),
-        other: one_of(edit dice, WardName.all),
-        nurse: one_of(edit dice, Nurse.all),
-        amount: one_of(edit dice, Amount.all),
-        pick: u8(dice.below(256)),
-      }
-
+      step = draw_step(edit dice, if day.steps_taken < 40 { morning } else { kinds })
       if day.take_step(step) { accepted.push(step.kind) }
       day.expect_shown(step.product)
       if day.steps_taken % 15 == 0 { day.expect_trails() }
     }
 
     expect day.recalls.any(recall => recall.words.any(it => it.event is :nil_lapsed))
+  })
+}
+
+const lending: List<Kind> = [
+  :pass, :pass, :pass, :answer, :withdraw, :find, :find, :ask, :ask, :answer_question,
+  :answer_question, :match_as_issued,
+]
+
+// A long day seldom has a transfer and a find waiting between the same two wards.
+test "they agree through a day of loans, which both wards try to record" {
+  set_time_limit(5m)
+  var dice = random.new(each(1, 2, 3))
+  play(() => {
+    var day = start_day()
+    for _ in 0..120 {
+      step = draw_step(edit dice, lending)
+      _ = day.take_step(Step { ..step, product: :gloves, amount: one_of(edit dice, [:one, :two]) })
+      day.expect_shown(:gloves)
+    }
   })
 }

@@ -35,6 +35,7 @@ export mutation answer(
       and rules.inside(it.asking) is some(asked)
       and asked.status is :waiting
       and (units == asked.units or (units < asked.units and not is_blank(reason)))
+      and (units == 0 or not checks.is_passing_to(old db, it.recall_id, it.asked_id, it.finder_id))
       and units <= counts.outstanding - counts.offered)
 
   // The store's rules then say how far the find and the two tallies have moved.
