@@ -20,7 +20,7 @@ The brief and the tickets are silent on these. Each has the answer that the app 
 - No ward learns whether another has said that it has none.
 - A person is on one ward at most. A storekeeper is never on one, and nor is a disabled account. Someone who is made a storekeeper, or is disabled, leaves theirs.
 - Only a storekeeper says what was issued or returned, runs a recall, or decides who is on which ward.
-- A ward sees only its own counts and history, and its own part in transfers and finds, on screen and by mail. Naming a lender tells it nothing of that ward's counts.
+- A ward sees only its own counts and history, and its own part in transfers and finds, on screen and by mail. Naming a lender tells it nothing of that ward's counts, and no refusal tells it of a transfer that it took no part in.
 - Every change to a count is written in the history, under the name of whoever made it. A ward's lines add up to its counts, and the history is never edited. Each step with a find is in the finder's history.
 - Every line of history can be traced to one account by whoever may read it. Two people may share a name, so each line shows its author's mail address too.
 - Nobody's report is saved without warning if their ward, its figures or the batch have changed since they began it.
@@ -46,7 +46,7 @@ The brief and the tickets are silent on these. Each has the answer that the app 
 - The named ward is asked how many were its own. It may say from none up to the number asked, and no more than it has left to report. Fewer than asked needs a reason, which the finder can read. Those units count as passed on by the lender, and as received and then set aside or used by the finder, and are then like any others.
 - A storekeeper can ask any ward but the finder about all of a find's unmatched units, even one that has been asked before. Or they can match some or all as issued to the finder, with a reason, which raises its issue. Either of those, or a withdrawal, ends a waiting question.
 - The finder and the storeroom see all of a find, with its questions and answers. An asked ward sees only which ward found the units, the note, the number that it was asked about and how its own question ended. If that was without an answer, it sees "No longer asked" and not why, since the reason could tell it of other wards' counts.
-- Within a recall, a ward can't record a find while it has a transfer to answer, or pass units to a ward whose find it's being asked about. It's told to answer first. A ward with unmatched units is reminded, beside a transfer to answer, to withdraw its find if they're the same boxes.
+- Within a recall, a ward can't record a find while it has a transfer to answer, or pass units to a ward whose find it's being asked about. It's told to answer first. A lender can't agree to any of a find while its own transfer to the finder is waiting: it's told to withdraw that if they're the same boxes, or else to wait, and it can still answer none. A storekeeper can't match a find as issued while the finder has any transfer to answer, but can still ask a ward. A ward with unmatched units is reminded, beside a transfer to answer, to withdraw its find if they're the same boxes.
 - The storeroom's first screen, a recall's page and the spreadsheet show "Found, not yet matched" apart from the other counts. While there are any, the page doesn't say that every box is accounted for, and a deadline that has passed marks the recall as overdue.
 - The trail flags a waiting question under the ward that's asked, even if that has nothing outstanding. While it's asked, that ward also has a row in the table and the spreadsheet.
 - In an open recall, an empty ward can say "We've looked, and have none", unless it has a transfer to answer. That adds a line to its history, changes no count and sends no mail. Its first screen and the recall's page then show who said so and when, in place of the request to look.

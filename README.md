@@ -10,7 +10,12 @@ Anyone can create an account, and sees nothing until a storekeeper puts them on 
 
 Each line of history shows its author's mail address beside their name, to whoever may see that line. The portal can't tell that two addresses belong to one person, so a storekeeper could still put a second address of their own on a ward. Its lines would show that address.
 
-Either ward can record a loan, and the portal can't tell whether a transfer and a find are the same boxes. A ward can't record a find while it has a transfer to answer, or pass units to a ward whose find it's being asked about. A finder is reminded of its find beside any transfer to answer, but only while the find is unmatched. Nothing stops a find from being matched and a transfer of the same boxes from being acknowledged, in either order, and that counts the loan twice.
+Either ward can record a loan, and the portal can't tell whether a transfer and a find are the same boxes. A ward can't record a find while it has a transfer to answer, or pass units to a ward whose find it's being asked about. A lender can't agree to a find while its own transfer to the finder is waiting, and a storekeeper can't match one as issued while the finder has a transfer to answer. A finder is reminded of its find beside any transfer to answer, but only while the find is unmatched.
+
+So a loan can still be counted twice, in three ways:
+- The transfer is acknowledged first, and a find of the same boxes is then matched. The finder may have ignored its reminder, or recorded the find afterwards.
+- The find is matched first, and a transfer of the same boxes is then recorded and acknowledged, with no reminder.
+- One ward agrees to a find while another's transfer of the same boxes is waiting, and the finder then acknowledges that. The first can't be stopped, since it mustn't learn of that transfer.
 
 ## What's proved
 `stet prove` proves these, and takes Stet's store and sign-in on trust. The proofs are about calls that end without a panic. One that panics saves nothing.
@@ -44,12 +49,12 @@ A new release also tests the first five of those rules on all the rows that it f
 **A valid entry is accepted, any other is refused, and what's saved is what was entered.**
 - That's proved of a report, a return, a correction, adding a ward to a recall, and passing, withdrawing or answering a transfer. The counts and the history get the number and the note that were entered.
 - It's also proved of recording or withdrawing a find, asking about it, answering, and matching it as issued. An answer lowers the lender's outstanding number by just that many, and changes nobody else's. The wording and the notes of an answer's lines of history are only tested.
-- A find is refused while its ward has a transfer to answer, and a transfer is refused while its sender is being asked about the receiver's find. A find that's already recorded can still be matched while a transfer waits.
+- A find is refused while its ward has a transfer to answer, and a transfer is refused while its sender is being asked about the receiver's find. A lender's agreement to any units is refused while its own transfer to the finder waits, and a match as issued while the finder has a transfer to answer. Only that recall's transfers count.
 - Opening a recall issues each ward the number that was entered for it. When opening is refused is only tested.
 
 **An empty ward can say that it has none, and take that back.** In an open recall, its staff can do either from up-to-date figures, except that they can't say it while they have a transfer to answer. Each adds one line to the history, and changes no count. The storeroom's list has just the wards that are empty, each with who said so and when if that still stands. Sending that list to the page and splitting it into the two groups are only tested, and so is that no mail is sent.
 
-**A ward learns nothing of another's counts, history, transfers or finds, or whether it has said that it has none, from a reply or a refusal.** src/privacy.stet proves that a ward gets the same replies and refusals whatever is changed in other wards' records or the storeroom's, such as a reason for closing. That covers the eight queries that ward staff may call, including the very call that serves a recall's page, and their ten mutations about units. So a find is accepted or refused whatever its lender has left, and a ward that's asked about a find is shown only its own question. The compiler checks that private rows are only opened by src/access.stet, the rules, `ledger.post` and `ledger.post_answer`, and those two return nothing.
+**A ward learns nothing of another's counts, history, transfers or finds, or whether it has said that it has none, from a reply or a refusal.** src/privacy.stet proves that a ward gets the same replies and refusals whatever is changed in other wards' records or the storeroom's, such as a reason for closing. That covers the eight queries that ward staff may call, including the very call that serves a recall's page, and their ten mutations about units. So a find is accepted or refused whatever its lender has left, a lender's answer whatever other wards have passed to the finder, and a ward that's asked about a find is shown only its own question. The compiler checks that private rows are only opened by src/access.stet, the rules, `ledger.post` and `ledger.post_answer`, and those two return nothing.
 - It's about what a ward is shown, and not about what's written into its own records. That nothing private is copied into those, such as a lender's counts into the finder's history, is only tested.
 - It leaves out signing in and passwords, the storeroom's exports, which Stet refuses to ward staff, and any export that isn't added to that file.
 - The query that says which wards have staff is covered, apart from its two lines that fetch people's accounts.

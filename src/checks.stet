@@ -83,10 +83,11 @@ fn why_not(current: Tally, move: Move, limit: Int) -> Text {
 }
 
 // ## One loan, recorded once
-// Either ward may record a loan, so whichever is second has to answer the other first.
+// Either ward may record a loan, so whichever is second has to answer the other first. Nor is
+// a find matched while a transfer waits that could be the same loan.
 
-pub fn check_no_transfer_waits(db: State, viewer: Viewer, recall_id: Str) {
-  if does_transfer_wait(db, viewer, recall_id) {
+pub fn check_no_transfer_waits(db: State, viewer: Viewer, recall_id: Str, finder_id: Str) {
+  if does_transfer_wait(db, viewer, recall_id, finder_id) {
     fail calls.invalid("Answer the transfer to your ward first. It may be the same boxes.")
   }
 }
@@ -99,12 +100,31 @@ pub fn check_not_asked(db: State, viewer: Viewer, recall_id: Str, finder_id: Str
   }
 }
 
-pub fn does_transfer_wait(db: State, viewer: Viewer, recall_id: Str) -> Bool {
-  claim result == has_transfer_to_answer(db, recall_id, viewer.own_ward())
+pub fn check_not_passing(db: State, viewer: Viewer, recall_id: Str, finder_id: Str) {
+  if does_transfer_wait(db, viewer, recall_id, finder_id) {
+    fail calls.invalid(
+      "Your transfer to that ward is still waiting. If they're the same boxes, withdraw it. Otherwise wait for its answer."
+    )
+  }
+}
+
+pub fn check_finder_has_answered(db: State, viewer: Viewer, recall_id: Str, finder_id: Str) {
+  if does_transfer_wait(db, viewer, recall_id, finder_id) {
+    fail calls.invalid("This ward has a transfer to answer first. It may be the same boxes.")
+  }
+}
+
+// Only counts the transfers that the viewer may see, so a third ward is told only of its own.
+pub fn does_transfer_wait(db: State, viewer: Viewer, recall_id: Str, to_id: Str) -> Bool {
+  claim result == if viewer.own_ward() is none or viewer.own_ward() == to_id {
+    has_transfer_to_answer(db, recall_id, to_id)
+  } else {
+    is_passing_to(db, recall_id, viewer.own_ward(), to_id)
+  }
 
   access.transfer_ids(db, viewer, recall_id).any(id => {
     db.transfers.get(id) is some(it)
-      and viewer.own_ward() == it.to_id
+      and it.to_id == to_id
       and access.visible_terms(viewer, it)?.status is some(:waiting)
   })
 }

@@ -59,7 +59,7 @@ export mutation record(
   Standing { recall_id, ward_id, .. } = standing
   viewer = access.ward_staff(db, user, ward_id)
   checks.check_search(db, viewer, seen)
-  checks.check_no_transfer_waits(db, viewer, recall_id)
+  checks.check_no_transfer_waits(db, viewer, recall_id, ward_id)
   if lender_id is some(named) and (named == ward_id or not db.wards.has(named)) {
     fail calls.invalid("Choose the ward that lent them.", field: "lender_id")
   }

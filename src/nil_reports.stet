@@ -38,7 +38,7 @@ export mutation make(user: User, edit db: State, edit tx: Tx, seen: Seen<Search>
     fail calls.invalid("Your ward has already said that it has none.")
   }
 
-  if checks.does_transfer_wait(db, viewer, recall_id) {
+  if checks.does_transfer_wait(db, viewer, recall_id, ward_id) {
     fail calls.invalid("Answer the transfer to your ward first.")
   }
 

@@ -322,6 +322,10 @@ pub fn answering_question(
   claim result
 
   proof same_revisions(a, b, user)
+  if a.questions.get(id) is some(question) {
+    proof same_waits(a, b, user, seen.value.recall_id, question.finder_id)
+  }
+
   writes_alike(a, b, tx, (db, change) => {
     questions.answer(user, edit db, edit change, seen, id, units, reason)
   })
@@ -360,6 +364,8 @@ proof fn same_waits(a: State, b: State, user: User, recall_id: Str, finder_id: S
   own = a.postings.row(user.id)
   claim checks.has_transfer_to_answer(a, recall_id, own)
     == checks.has_transfer_to_answer(b, recall_id, own)
+  claim checks.is_passing_to(a, recall_id, own, finder_id)
+    == checks.is_passing_to(b, recall_id, own, finder_id)
   claim checks.is_asked_about(a, recall_id, own, finder_id)
     == checks.is_asked_about(b, recall_id, own, finder_id)
 }

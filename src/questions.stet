@@ -69,6 +69,7 @@ export mutation answer(
   current = checks.unchanged_tally(db, viewer, seen)
 
   if Units.of(units) is some(lent) {
+    checks.check_not_passing(db, viewer, recall_id, question.finder_id)
     checks.check_fits(current, :lent, lent)
     movement = Movement { move: :lent, units: lent, other_ward_id: question.finder_id }
     ledger.post(edit db, tx, recall_id, ward_id, movement, reason)
