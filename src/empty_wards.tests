@@ -90,6 +90,29 @@ test "the button says why it's refused" {
   })
 }
 
+test "the button is stopped once if a colleague's word has come and gone meanwhile" {
+  is_corrected = each(true, false)
+  play(() => {
+    site = hospital()
+    eve = TestWard { ..site.elm, nurse: people.invited("eve", ward_id: site.elm.id).0 }
+    elm = page_of(site, site.elm)
+    site.say_none(eve)
+    wait(15s)
+    if is_corrected {
+      site.amend(Notice { product: "Gloves", batch: "G-2" })
+    } else {
+      site.take_back_none(eve)
+    }
+
+    wait(15s)
+    elm.click(say_none)
+    _ = expect_groups(site, [], ["Elm"])
+    expect elm.screen().contains("this has changed since you opened it")
+    elm.click(say_none)
+    _ = expect_groups(site, ["Elm"], [])
+  })
+}
+
 test "a ward is told when it has to look again, for a corrected batch" {
   play(() => {
     site = hospital()
