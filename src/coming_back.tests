@@ -1,13 +1,17 @@
 // Someone begins an entry, and comes back to it later.
+import calls { Seen }
 import test_tabs { BrowserTab, css, role, wait }
 import server/scenarios { TestClient }
 import ../share/counts { Counts }
 import ./account { sign_in_by_form, signed_in }
-import ./hospital { Hospital, TestWard, hospital, report_by_form }
+import ./hospital { Hospital, TestWard, find_by_form, hospital, report_by_form }
 import ./main { play }
 import ./notices { Notice }
 import ./people { invited }
 import ./stores
+import ./closing
+import ./finds
+import ./recalls
 
 with scenarios, test_tabs
 
@@ -282,5 +286,142 @@ test "a report that's begun after a change comes back, and one that's begun befo
     site.report(site.oak, :set_aside, 5)
     wait(2s)
     expect while_away(tab, "olga", absence, () => {}).value("How many") == ""
+  })
+}
+
+// ## A search
+
+const say_none = "We've looked, and have none"
+
+// What may happen on Erin's page while she searches. Each leaves Elm empty, and the recall open.
+type Happening = eve_speaks | eve_finds | issued | reopened | new_batch | new_product
+
+// `number` makes each new name different.
+fn Happening.play(self, site: Hospital, eve: TestWard, number: Int) {
+  notice = site.summary().notice
+  match self {
+    :eve_speaks => if has_said_none(eve, site) {
+      site.take_back_none(eve)
+    } else {
+      site.say_none(eve)
+    }
+    :eve_finds => {
+      find = site.find(eve, :used, 1)
+      wait(2s)
+      eve.nurse.send(Server.finds.withdraw(site.seen(eve), find, "A slip"))
+    }
+    :issued => {
+      site.keeper.send(Server.stores.add_ward(site.gloves, eve.id, 5))
+      wait(2s)
+      site.keeper.send(Server.stores.correct_issue(site.seen(eve), 0, "The wrong ward"))
+    }
+    :reopened => {
+      site.keeper.send(Server.closing.close(Seen.of(site.summary()), "A slip"))
+      wait(2s)
+      site.keeper.send(Server.closing.reopen(Seen.of(site.summary())))
+    }
+    // This is refused once there has been a find.
+    :new_batch => site.amend(Notice { ..notice, batch: "B-{number}" }) catch e {
+      expect e.message.contains("already reported")
+    }
+    :new_product => site.amend(Notice { ..notice, product: "Product {number}" })
+  }
+
+  wait(2s)
+}
+
+fn has_said_none(ward: TestWard, site: Hospital) -> Bool {
+  ward.nurse.send(Server.recalls.one(site.gloves)).summary.nil_report is not none
+}
+
+// Presses until it's saved, which takes a second press exactly if the first is out of date.
+fn expect_said(site: Hospital, ward: TestWard, tab: BrowserTab, is_out_of_date: Bool) {
+  if is_out_of_date {
+    tab.click(say_none)
+    expect not has_said_none(ward, site) and tab.screen().contains(out_of_date)
+    wait(2s)
+  }
+
+  tab.click(say_none)
+  expect has_said_none(ward, site)
+}
+
+test "whatever happens during a search, one press says that there's none exactly if nothing has changed" {
+  set_time_limit(5m)
+  happenings = [each(Happening.all), each(Happening.all)]
+  absence = each(Absence.stays, Absence.hidden, Absence.new_session)
+  play(() => {
+    site = hospital()
+    eve = TestWard { ..site.elm, nurse: invited("eve", ward_id: site.elm.id).0 }
+    searched = site.search(eve).value
+    begun = site.elm.nurse.open_tab("/recalls/{site.gloves}")
+    tab = while_away(begun, "erin", absence, () => {
+      for number, happening in happenings { happening.play(site, eve, number) }
+      if has_said_none(eve, site) { site.take_back_none(eve) }
+    })
+
+    expect_said(site, eve, tab, site.search(eve).value != searched)
+  })
+}
+
+// The first is for a button that the change itself has brought.
+type Cover = eves_word | own_save | late_answer
+
+test "nothing else on the page hides a corrected batch from someone who is searching" {
+  cover = each(Cover.all)
+  play(() => {
+    site = hospital()
+    eve = TestWard { ..site.elm, nurse: invited("eve", ward_id: site.elm.id).0 }
+    if cover is :eves_word { site.say_none(eve) }
+    tab = site.elm.nurse.open_tab("/recalls/{site.gloves}")
+    if cover is :own_save {
+      _ = site.pass(site.oak, eve, 2)
+      wait(2s)
+      tab.click("Dispute 2 from Oak")
+      tab.type("Units that you got", "0")
+      tab.type("What happened", "Never came")
+      tab.set_network(:offline)
+    }
+
+    // A transfer has fixed the batch, but the product can still be corrected.
+    (if cover is :own_save { Happening.new_product } else { Happening.new_batch }).play(
+      site,
+      eve,
+      1,
+    )
+    match cover {
+      :eves_word => {}
+      :own_save => {
+        tab.click("Send answer")
+        tab.set_network(:ok)
+      }
+      :late_answer => {
+        _ = site.find(site.oak, :used, 1, eve)
+        wait(15m)
+        tab.click("Not all 1 found by Oak")
+        tab.type("Units that were yours", "0")
+        tab.type("Why the rest weren't", "We never had any")
+        tab.click("Send answer")
+      }
+    }
+
+    wait(15s)
+    expect_said(site, eve, tab, true)
+  })
+}
+
+test "a search isn't put out of date by the searcher's own find, or her own word" {
+  play(() => {
+    site = hospital()
+    tab = site.elm.nurse.open_tab("/recalls/{site.gloves}")
+    find_by_form(tab, "set aside", 2, "Oak")
+    for (opener, accept) in [
+      ("Withdraw 2 found", "Withdraw it"), ("Take that back", "Take it back"),
+    ] {
+      tab.click(opener)
+      tab.type("Reason", "A slip")
+      tab.click(accept)
+      expect_said(site, site.elm, tab, false)
+    }
   })
 }
