@@ -24,6 +24,7 @@ The brief and the tickets are silent on these. Each has the answer that the app 
 - Every change to a count is written in the history, under the name of whoever made it. A ward's lines add up to its counts, and the history is never edited. Each step with a find is in the finder's history.
 - Every line of history can be traced to one account by whoever may read it. Two people may share a name, so each line shows its author's mail address too.
 - Nobody's report is saved without warning if their ward, its figures or the batch have changed since they began it.
+- "Have none" stands only for the ward, product and batch that were searched.
 - What a ward reported about one batch never comes to stand for another batch.
 - A change of a recall's product or batch is written in the history of each ward that has counts of it.
 - A closed recall's counts, transfers and finds don't change, nor which wards have said that they have none. No recall or ward is ever removed.
@@ -54,7 +55,7 @@ The brief and the tickets are silent on these. Each has the answer that the app 
 - The storeroom's page for a recall lists the empty wards by name, in two groups with a count each. "Looked, and have none" shows who said so and when. "Yet to say" has the rest, and marks a ward that has nobody to report, as the trail does. A closed recall shows only the first group.
 - A correction needs a reason, and adds a line to the history.
 - What was issued to a ward can't be lowered past what the ward has already accounted for or passed on.
-- A count isn't saved if the ward's figures have changed since the person saw them, even if they've changed back, so two colleagues don't both report the same boxes. That goes for each step with a find too: an answer goes by the lender's figures, and the other steps by the finder's. It goes for saying that a ward has none, and taking that back. Nor is a find saved, or a ward said to have none, from a screen that shows another product or batch. Likewise, a recall isn't closed or reopened from a screen that has missed a line of its history. Adding a ward to a recall only checks that it has been issued none.
+- A count isn't saved if the ward's figures have changed since the person saw them, even if they've changed back, so two colleagues don't both report the same boxes. That goes for each step with a find too: an answer goes by the lender's figures, and the other steps by the finder's. It goes for saying that a ward has none, and taking that back. Nor is a find saved, or a ward said to have none, from a screen that shows another product or batch, or by the first press after either has changed on the open page. A page that's opened or reloaded counts as read. Likewise, a recall isn't closed or reopened from a screen that has missed a line of its history. Adding a ward to a recall only checks that it has been issued none.
 - A half-typed report only comes back after Back, a link, a reload or a closed tab if the ward, its figures and the product and batch are as they were when it was begun. Any entry stays on the page while its author signs in again, and its first press is stopped if any of those changed meanwhile. A half-typed report is stopped once even if the change was its author's own, such as an acknowledgement.
 - A product's batch has only one recall, and no two wards have the same name. Case, spacing, invisible characters and the kind of hyphen don't make a difference. Two that were saved before they counted as the same are both kept.
 - A recall's batch can't be changed once any ward has reported units as used or set aside, or recorded a transfer or a find, even if that was taken back or withdrawn. Nothing of that edit is saved, and the storekeeper is told to close the recall and open one for the right batch. A spelling that counts as the same number is still accepted, and so is a new name for the product: the counts carry over, and the wards are told to check them.

@@ -13,12 +13,13 @@ live is_signed_out = Server.session_ended or not Server.account.sign_in.pending.
 // `calls.deciding_on` does most of this. But it takes whatever comes with the answer to a save for
 // the person's own doing, even if that's a sign-in, and it forgets an old change. So if a change
 // comes while they're signed out, or while `is_begun` says that an entry is half made, this goes on
-// giving what they saw before it, which the server refuses.
+// giving what they saw before it, which the server refuses. It does the same for any change of
+// `subject`, which has the parts of `shown` that no save of their own can change.
 //
 //     await Server.closing.reopen(@decision.seen) catch e { fail @decision.explain(e) }
-pub helper deciding<T: Owned + Copy + Equal>(shown: T, is_begun: Bool = false) {
+pub helper deciding<T: Owned + Copy + Equal>(shown: T, is_begun: Bool = false, subject: List<Text> = []) {
   live may_miss = is_begun or @is_signed_out
-  var latest = shown, could_miss = false
+  var latest = shown, latest_subject = subject, could_miss = false
   var held: T? = none
   live decision = calls.deciding_on(@held else shown)
   pub live seen: Seen<T> = @decision.seen
@@ -26,9 +27,10 @@ pub helper deciding<T: Owned + Copy + Equal>(shown: T, is_begun: Bool = false) {
   task notice_changes {
     restart on shown, @may_miss, warn.running
 
-    if shown != @latest and @could_miss and @held is none { @held = @latest }
-    if warn.running { @held = none }
+    if @held is none and (@could_miss or subject != @latest_subject) { @held = @latest }
+    if @held == shown or warn.running { @held = none }
     @latest = shown
+    @latest_subject = subject
     @could_miss = @may_miss
   }
 

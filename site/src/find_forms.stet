@@ -16,14 +16,13 @@ import ./wards_screen { WardOptions }
 // The lender's field has this in place of a ward's id, so that it isn't chosen by default.
 const unknown = "unknown"
 
-pub view FindButton(search: Search, other_wards: [Ward]) {
-  live decision = deciding(search)
+pub view FindButton(decision: deciding<Search>, other_wards: [Ward]) {
   var is_open = false
 
   fn save(pile: Pile, units: Units, lender_id: Text, note: Note) {
     lender: Text? = if lender_id == unknown { none } else { lender_id }
-    _ = await Server.finds.record(@decision.seen, pile, units, lender, note) catch e {
-      fail @decision.explain(e)
+    _ = await Server.finds.record(decision.seen, pile, units, lender, note) catch e {
+      fail decision.explain(e)
     }
   }
 

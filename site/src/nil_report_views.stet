@@ -8,21 +8,19 @@ import ./decisions { deciding }
 import ./form_parts { FormDialog, ReasonField }
 
 // Takes the place of the form for reports, in an open recall.
-pub view NilReportCard(search: Search, report: Looked?) {
+pub view NilReportCard(standing: Standing, decision: deciding<Search>, report: Looked?) {
   <div class="card empty">
     if report is some(looked) {
       <HasLooked looked={looked}/>
       // The card takes the margins off its children, and a dialog is centered by its own.
-      <div><TakeBackButton standing={search.standing}/></div>
+      <div><TakeBackButton standing={standing}/></div>
     } else {
-      <AskToLook search={search}/>
+      <AskToLook decision={decision}/>
     }
   </div>
 }
 
-view AskToLook(search: Search) {
-  live decision = deciding(search)
-
+view AskToLook(decision: deciding<Search>) {
   <Icon name={icons.package_search}/>
   <h2>"None of this batch is down to you"</h2>
   <p>
@@ -30,7 +28,7 @@ view AskToLook(search: Search) {
   </p>
   <button
     class="primary"
-    on.click={await Server.nil_reports.make(@decision.seen) catch e { fail @decision.explain(e) }}
+    on.click={await Server.nil_reports.make(decision.seen) catch e { fail decision.explain(e) }}
   >
     "We've looked, and have none"
   </button>

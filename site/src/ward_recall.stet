@@ -1,6 +1,7 @@
 // A recall as a ward sees it.
 import ../../src/recalls { Details, Search, Standing }
 import ../../src/wards { Ward }
+import ./decisions { deciding }
 import ./find_forms { FindButton, WithdrawFindButton }
 import ./find_views { FindRows }
 import ./history_list { History }
@@ -20,6 +21,9 @@ pub view WardRecall(recall: Details, standing: Standing, all_wards: [Ward]) {
   live notice = recall.summary.notice
   live search = Search { standing, product: @notice.product, batch: @notice.batch }
 
+  // This is here since a search goes on while its buttons come and go.
+  live searching = deciding(@search, subject: [@notice.product, @notice.batch])
+
   if @is_open {
     <Inbox waiting={@waiting} asked={@asked} standings={[copy standing]}/>
   }
@@ -29,7 +33,7 @@ pub view WardRecall(recall: Details, standing: Standing, all_wards: [Ward]) {
     </Balance>
     if @is_open {
       if standing.counts.is_empty() {
-        <NilReportCard search={@search} report={recall.summary.nil_report}/>
+        <NilReportCard standing={standing} decision={@searching} report={recall.summary.nil_report}/>
       } else if standing.counts.unreported() > 0 {
         <ReportForm standing={standing} other_wards={@other_wards}/>
       } else {
@@ -46,7 +50,7 @@ pub view WardRecall(recall: Details, standing: Standing, all_wards: [Ward]) {
     <header>
       <h2>"Finds"</h2>
       if @is_open {
-        <FindButton search={@search} other_wards={@other_wards}/>
+        <FindButton decision={@searching} other_wards={@other_wards}/>
       }
     </header>
     if recall.findings.is_empty() {
