@@ -113,6 +113,34 @@ test "the button is stopped once if a colleague's word has come and gone meanwhi
   })
 }
 
+test "a nurse who is moved while she searches is shown her new ward, and is stopped once" {
+  is_hidden = each(false, true)
+  play(() => {
+    site = hospital()
+    fir = TestWard { id: add_ward(site.keeper, "Fir"), nurse: site.elm.nurse }
+    tab = page_of(site, site.elm)
+    tab.resize(390, 800)
+    first_request = tab.texts(css(".empty h2"))
+    if is_hidden { tab.hide() }
+    site.move("erin", site.elm, fir)
+    wait(15s)
+    if is_hidden { tab.show() }
+    wait(2s)
+
+    tab.click(say_none)
+    _ = expect_groups(site, [], ["Elm", "Fir"])
+    expect tab.screen().contains("this has changed since you opened it")
+    expect first_request == ["None of this batch is down to Elm"]
+    expect tab.is_visible("None of this batch is down to Fir")
+    expect fir.nurse.open_tab("/").screen().contains("None of this batch is down to Fir.")
+
+    tab.click(say_none)
+    _ = expect_groups(site, ["Fir"], ["Elm"])
+    expect tab.is_visible("Fir has looked, and has none")
+    expect fir.nurse.open_tab("/").screen().contains("Fir has looked, and has none.")
+  })
+}
+
 test "a ward is told when it has to look again, for a corrected batch" {
   play(() => {
     site = hospital()

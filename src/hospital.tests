@@ -7,7 +7,7 @@ import ./account { signed_in }
 import ./finds
 import ./nil_reports
 import ./notices { Issue, Notice }
-import ./people { invited }
+import ./people { id_of, invited }
 import ./recalls { Search, Standing, Summary }
 import ./reports
 import ./rows { Note }
@@ -107,6 +107,11 @@ pub fn Hospital.say_none(self, ward: TestWard) {
 
 pub fn Hospital.take_back_none(self, ward: TestWard) {
   ward.nurse.send(Server.nil_reports.take_back(@seen(ward), "We missed a cupboard"))
+}
+
+// A storekeeper moves the person who has this name.
+pub fn Hospital.move(self, name: Str, from: TestWard?, to: TestWard?) {
+  _ = @keeper.send(Server.people.place(id_of(@keeper, name), Edit.of(from?.id, to?.id)))
 }
 
 pub fn report_by_form(tab: BrowserTab, fate: Str, units: Int) {
