@@ -4,7 +4,7 @@ import test_tabs { BrowserTab, css, role, wait }
 import server/scenarios { TestClient }
 import ../share/counts { Counts }
 import ./account { sign_in_by_form, signed_in }
-import ./hospital { Hospital, TestWard, find_by_form, hospital, report_by_form }
+import ./hospital { Hospital, TestWard, find_by_form, hospital, report_by_form, staffed_ward }
 import ./main { play }
 import ./notices { Notice }
 import ./people { invited }
@@ -156,6 +156,11 @@ fn Entry.begin(self, site: Hospital, author: TestClient) -> BrowserTab {
   tab = author.open_tab(
     "/recalls/{site.gloves}{if is_in_detail { "/wards/{site.oak.id}" } else { "" }}"
   )
+  @fill_in(tab)
+  tab
+}
+
+fn Entry.fill_in(self, tab: BrowserTab) {
   tab.click(if self is :report { role(:radio, @opener) } else { @opener })
   tab.type(@field, match self {
     :ask => "Elm"
@@ -169,7 +174,6 @@ fn Entry.begin(self, site: Hospital, author: TestClient) -> BrowserTab {
   }
 
   if tab.count("Reason") == 1 { tab.type("Reason", "A recount") }
-  tab
 }
 
 // Presses once. That has to save the entry, unless it's out of date.
@@ -294,7 +298,7 @@ test "a report that's begun after a change comes back, and one that's begun befo
 const say_none = "We've looked, and have none"
 
 // What may happen on Erin's page while she searches. Each leaves Elm empty, and the recall open.
-type Happening = eve_speaks | eve_finds | issued | reopened | new_batch | new_product
+type Happening = eve_speaks | eve_finds | issued | reopened | new_batch | new_product | moved
 
 // `number` makes each new name different.
 fn Happening.play(self, site: Hospital, eve: TestWard, number: Int) {
@@ -324,6 +328,11 @@ fn Happening.play(self, site: Hospital, eve: TestWard, number: Int) {
     :new_batch => site.amend(Notice { ..notice, batch: "B-{number}" }) catch e {
       expect e.message.contains("already reported")
     }
+    :moved => {
+      ward_id = ward_of(site, "erin")
+      new_ward = staffed_ward(site.keeper, "Ward {number}", "nurse-{number}")
+      site.move("erin", TestWard { ..eve, id: ward_id }, new_ward)
+    }
     :new_product => site.amend(Notice { ..notice, product: "Product {number}" })
   }
 
@@ -331,7 +340,13 @@ fn Happening.play(self, site: Hospital, eve: TestWard, number: Int) {
 }
 
 fn has_said_none(ward: TestWard, site: Hospital) -> Bool {
-  ward.nurse.send(Server.recalls.one(site.gloves)).summary.nil_report is not none
+  empty = site.keeper.send(Server.recalls.one(site.gloves)).empty_wards
+  empty.any(it => it.ward.id == ward.id and it.report is not none)
+}
+
+fn ward_of(site: Hospital, name: Str) -> Text {
+  everyone = site.keeper.send(Server.people.list())
+  everyone.first_where(it => it.name == name)?.ward_id else panic("they're on a ward")
 }
 
 // Presses until it's saved, which takes a second press exactly if the first is out of date.
@@ -360,7 +375,8 @@ test "whatever happens during a search, one press says that there's none exactly
       if has_said_none(eve, site) { site.take_back_none(eve) }
     })
 
-    expect_said(site, eve, tab, site.search(eve).value != searched)
+    now_on = TestWard { ..eve, id: ward_of(site, "erin") }
+    expect_said(site, now_on, tab, now_on.id != eve.id or site.search(eve).value != searched)
   })
 }
 
@@ -410,6 +426,16 @@ test "nothing else on the page hides a corrected batch from someone who is searc
   })
 }
 
+test "a search is still for the batch that it began with after a look at another screen" {
+  absence = each(Absence.back, Absence.link)
+  play(() => {
+    site = hospital()
+    begun = site.elm.nurse.open_tab("/recalls/{site.gloves}")
+    tab = while_away(begun, "erin", absence, () => Happening.new_batch.play(site, site.elm, 1))
+    expect_said(site, site.elm, while_away(tab, "erin", absence, () => {}), true)
+  })
+}
+
 test "a search isn't put out of date by the searcher's own find, or her own word" {
   play(() => {
     site = hospital()
@@ -423,5 +449,47 @@ test "a search isn't put out of date by the searcher's own find, or her own word
       tab.click(accept)
       expect_said(site, site.elm, tab, false)
     }
+  })
+}
+
+// ## A move
+
+// Oak and Ash have the same figures, so only the ward's name tells the two pages apart.
+test "someone who is moved while they count or search saves nothing for the new ward unwarned" {
+  (entry, absence) = (each(Entry.report, Entry.find), each(Absence.all))
+  is_begun = each(true, false)
+  play(() => {
+    site = hospital()
+    for (ward, units) in [(site.oak, 30), (site.ash, 30)] {
+      site.keeper.send(Server.stores.correct_issue(site.seen(ward), units, "A recount"))
+    }
+
+    first = site.oak.nurse.open_tab("/recalls/{site.gloves}")
+    if is_begun { entry.fill_in(first) }
+    tab = while_away(first, "olga", absence, () => site.move("olga", site.oak, site.ash))
+    expect tab.count(entry.field) == 0 or tab.value(entry.field) == ""
+
+    // A page that's loaded afresh counts as read, and `while_away` loads one to leave a dialog. So
+    // do the figures that a link leads to.
+    is_read = absence is :reload | :closed_tab
+      or (absence is :back | :link and (entry is :report or is_begun))
+    entry.fill_in(tab)
+    if not is_read { entry.expect_press(site, tab, true) }
+    entry.expect_press(site, tab, false)
+  })
+}
+
+test "a nurse who is taken off her ward, and then put on another, is stopped too" {
+  absence = each(Absence.stays, Absence.hidden)
+  play(() => {
+    site = hospital()
+    fir = staffed_ward(site.keeper, "Fir", "fay")
+    tab = while_away(site.elm.nurse.open_tab("/recalls/{site.gloves}"), "erin", absence, () => {
+      site.move("erin", site.elm, none)
+      wait(15s)
+      site.move("erin", none, fir)
+    })
+
+    expect_said(site, fir, tab, true)
   })
 }
