@@ -233,7 +233,8 @@ pub fn Boxes.answer_query(edit self, position: Int, own: Int, signed: Signed) ->
   }
 
   if own < units and signed.note == "" { return false }
-  is_lending = @loans.any(it => (it.sender, it.receiver) == (asked, finder) and it.ending is :waiting)
+  is_lending =
+    @loans.any(it => (it.sender, it.receiver) == (asked, finder) and it.ending is :waiting)
   if own > 0 and is_lending { return false }
   at = @finds.find_where(it => it.id == find_id) else panic("it was found")
   stray = copy @finds[at]

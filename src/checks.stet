@@ -116,11 +116,12 @@ pub fn check_finder_has_answered(db: State, viewer: Viewer, recall_id: Str, find
 
 // Only counts the transfers that the viewer may see, so a third ward is told only of its own.
 pub fn does_transfer_wait(db: State, viewer: Viewer, recall_id: Str, to_id: Str) -> Bool {
-  claim result == if viewer.own_ward() is none or viewer.own_ward() == to_id {
-    has_transfer_to_answer(db, recall_id, to_id)
-  } else {
-    is_passing_to(db, recall_id, viewer.own_ward(), to_id)
-  }
+  claim result
+    == if viewer.own_ward() is none or viewer.own_ward() == to_id {
+      has_transfer_to_answer(db, recall_id, to_id)
+    } else {
+      is_passing_to(db, recall_id, viewer.own_ward(), to_id)
+    }
 
   access.transfer_ids(db, viewer, recall_id).any(id => {
     db.transfers.get(id) is some(it)

@@ -66,7 +66,7 @@ test "sixty more wards with the longest names fit on a phone, where a ward says 
 
     expect storeroom.texts(css(".yet-to-say h2")) == ["Yet to say (62)"]
     elm.click("We've looked, and have none")
-    expect elm.is_visible("Your ward has looked, and has none")
+    expect elm.is_visible("Elm has looked, and has none")
     expect_fits(elm)
   })
 }

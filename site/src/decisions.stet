@@ -14,13 +14,19 @@ live is_signed_out = Server.session_ended or not Server.account.sign_in.pending.
 // the person's own doing, even if that's a sign-in, and it forgets an old change. So if a change
 // comes while they're signed out, or while `is_begun` says that an entry is half made, this goes on
 // giving what they saw before it, which the server refuses. It does the same for any change of
-// `subject`, which has the parts of `shown` that no save of their own can change.
+// `subject`, which has the parts of `shown` that no save of their own can change. `seen_before` is
+// an out-of-date value to begin with, if they last saw that.
 //
 //     await Server.closing.reopen(@decision.seen) catch e { fail @decision.explain(e) }
-pub helper deciding<T: Owned + Copy + Equal>(shown: T, is_begun: Bool = false, subject: List<Text> = []) {
+pub helper deciding<T: Owned + Copy + Equal>(
+  shown: T,
+  is_begun: Bool = false,
+  subject: List<Text> = [],
+  seen_before: T? = none,
+) {
   live may_miss = is_begun or @is_signed_out
   var latest = shown, latest_subject = subject, could_miss = false
-  var held: T? = none
+  var held = seen_before
   live decision = calls.deciding_on(@held else shown)
   pub live seen: Seen<T> = @decision.seen
 

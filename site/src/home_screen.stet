@@ -33,7 +33,7 @@ view HomeScreen() at "/" in Shell {
       asked={@asked}
       standings={@open.map(it => standing_in(it, ward.id))}
     />
-    <Recalls open={@open} is_storeroom={false}/>
+    <Recalls open={@open} is_storeroom={false} ward_name={ward.details.name}/>
   } else {
     <div class="empty">
       <Icon name={icons.hourglass}/>
@@ -48,7 +48,7 @@ fn standing_in(recall: Summary, ward_id: Str) -> Standing {
   Standing { recall_id: recall.id, ward_id, counts: recall.counts, revision: recall.revision }
 }
 
-view Recalls(open: [Summary], is_storeroom: Bool) {
+view Recalls(open: [Summary], is_storeroom: Bool, ward_name: Str = "your ward") {
   live pressing_first = open.sorted_by(
     it => (
       it.counts.outstanding == 0,
@@ -68,7 +68,7 @@ view Recalls(open: [Summary], is_storeroom: Bool) {
     <Totals open={open} is_storeroom={is_storeroom}/>
     <ul class="recall-cards">
       for recall in @pressing_first {
-        <RecallCard recall={recall} is_storeroom={is_storeroom}/>
+        <RecallCard recall={recall} is_storeroom={is_storeroom} ward_name={ward_name}/>
       }
     </ul>
   }
@@ -89,7 +89,7 @@ view Totals(open: [Summary], is_storeroom: Bool) {
   </dl>
 }
 
-view RecallCard(recall: Summary, is_storeroom: Bool) {
+view RecallCard(recall: Summary, is_storeroom: Bool, ward_name: Str) {
   live outstanding = recall.counts.outstanding
 
   <li class="card recall-card" class.urgent={recall.notice.is_urgent and @outstanding > 0}>
@@ -104,11 +104,11 @@ view RecallCard(recall: Summary, is_storeroom: Bool) {
         <Legend counts={recall.counts}/>
       } else if recall.nil_report is some(looked) {
         <p class="two-lines">
-          "Your ward has looked, and has none." <small><SaidBy looked={looked}/></small>
+          "{ward_name} has looked, and has none." <small><SaidBy looked={looked}/></small>
         </p>
       } else {
         <p class="muted">
-          "None of this batch is down to your ward. Check for any that you've borrowed."
+          "None of this batch is down to {ward_name}. Check for any that you've borrowed."
         </p>
       }
       if recall.counts.unmatched > 0 { <Unmatched counts={recall.counts}/> }

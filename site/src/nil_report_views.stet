@@ -8,21 +8,26 @@ import ./decisions { deciding }
 import ./form_parts { FormDialog, ReasonField }
 
 // Takes the place of the form for reports, in an open recall.
-pub view NilReportCard(standing: Standing, decision: deciding<Search>, report: Looked?) {
+pub view NilReportCard(
+  ward_name: Str,
+  standing: Standing,
+  decision: deciding<Search>,
+  report: Looked?,
+) {
   <div class="card empty">
     if report is some(looked) {
-      <HasLooked looked={looked}/>
+      <HasLooked ward_name={ward_name} looked={looked}/>
       // The card takes the margins off its children, and a dialog is centered by its own.
       <div><TakeBackButton standing={standing}/></div>
     } else {
-      <AskToLook decision={decision}/>
+      <AskToLook ward_name={ward_name} decision={decision}/>
     }
   </div>
 }
 
-view AskToLook(decision: deciding<Search>) {
+view AskToLook(ward_name: Str, decision: deciding<Search>) {
   <Icon name={icons.package_search}/>
-  <h2>"None of this batch is down to you"</h2>
+  <h2>"None of this batch is down to {ward_name}"</h2>
   <p>
     "Look for any that you've borrowed. If you find some, keep them out of use, and record them below as a find."
   </p>
@@ -34,9 +39,9 @@ view AskToLook(decision: deciding<Search>) {
   </button>
 }
 
-pub view HasLooked(looked: Looked) {
+pub view HasLooked(ward_name: Str, looked: Looked) {
   <Icon name={icons.package_check}/>
-  <h2>"Your ward has looked, and has none"</h2>
+  <h2>"{ward_name} has looked, and has none"</h2>
   <p><SaidBy looked={looked}/></p>
 }
 

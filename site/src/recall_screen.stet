@@ -21,7 +21,12 @@ view RecallScreen(id: Text) at "/recalls/{id}" in Shell {
   if @me.is_storekeeper {
     <StoreroomRecall recall={@recall} all_wards={@all_wards}/>
   } else if @recall.accounts.first() is some(own) {
-    <WardRecall key={own.ward.id} recall={@recall} standing={own.standing} all_wards={@all_wards}/>
+    <WardRecall
+      recall={@recall}
+      ward_name={own.ward.details.name}
+      standing={own.standing}
+      all_wards={@all_wards}
+    />
   }
 }
 

@@ -30,12 +30,14 @@ pub view ReportForm(standing: Standing, other_wards: [Ward]) {
 
   // The form's key comes from this. After Back or a reload, Stet only puts an entry back in a form
   // that has the same key, so this follows the figures until an entry is begun.
-  var begun_from = standing
+  var begun_at = standing.revision
 
   task follow_figures {
-    restart on standing, @is_begun
+    restart on standing.revision, @is_begun
 
-    if not @is_begun { @begun_from = standing }
+    if @is_begun { return }
+    @begun_at = standing.revision
+    @is_passing = false
   }
 
   fn save(seen: Seen<Standing>, fate: Fate, units: Units, note: Note, to_id: Text?) {
@@ -48,13 +50,12 @@ pub view ReportForm(standing: Standing, other_wards: [Ward]) {
 
   <form
     id="report"
-    key="{@begun_from.ward_id} {@begun_from.revision}"
+    key="{standing.ward_id} {@begun_at}"
     class="card"
     on.submit={
       await save(@decision.seen, form) catch e { fail @decision.explain(e) }
       toasts.show("Recorded.", kind: :success)
       form.reset()
-      @is_passing = false
     }
   >
     <h2>"Account for units"</h2>

@@ -11,7 +11,22 @@ import ./report_forms { CorrectionButton, NothingToReport, ReportForm }
 import ./transfer_views { Inbox, TransferList }
 import ./ward_account { Balance }
 
-pub view WardRecall(recall: Details, standing: Standing, all_wards: [Ward]) {
+// What the person last saw of each recall, by its id. A search goes on while its screen is away, as
+// it is when they're between wards.
+var earlier_searches = Map<Text, Search>()
+
+fn subject_of(search: Search) -> List<Text> {
+  [search.standing.ward_id, search.product, search.batch]
+}
+
+fn other_search(search: Search) -> Search? {
+  earlier = try @earlier_searches.get(search.standing.recall_id)
+  if subject_of(earlier) == subject_of(search) { none } else { earlier }
+}
+
+// This mustn't start over when the person is moved, or its decisions would miss that. So each part
+// that holds an entry has the ward in its own key.
+pub view WardRecall(recall: Details, ward_name: Str, standing: Standing, all_wards: [Ward]) {
   live is_open = recall.summary.closed_at is none
   live waiting =
     recall.handovers.filter(it => it.receiver.id == standing.ward_id and it.outcome is :waiting)
@@ -22,18 +37,33 @@ pub view WardRecall(recall: Details, standing: Standing, all_wards: [Ward]) {
   live search = Search { standing, product: @notice.product, batch: @notice.batch }
 
   // This is here since a search goes on while its buttons come and go.
-  live searching = deciding(@search, subject: [@notice.product, @notice.batch])
+  live searching =
+    deciding(@search, subject: subject_of(@search), seen_before: other_search(@search))
+
+  task remember_search {
+    restart on @searching.seen.value
+
+    @earlier_searches[standing.recall_id] = @searching.seen.value
+  }
 
   if @is_open {
     <Inbox waiting={@waiting} asked={@asked} standings={[copy standing]}/>
   }
   <div class="columns">
     <Balance counts={standing.counts}>
-      if @is_open { <CorrectionButton standing={standing}/> }
+      if @is_open {
+        <CorrectionButton key={standing.ward_id} standing={standing}/>
+      }
     </Balance>
     if @is_open {
       if standing.counts.is_empty() {
-        <NilReportCard standing={standing} decision={@searching} report={recall.summary.nil_report}/>
+        <NilReportCard
+          key={standing.ward_id}
+          ward_name={ward_name}
+          standing={standing}
+          decision={@searching}
+          report={recall.summary.nil_report}
+        />
       } else if standing.counts.unreported() > 0 {
         <ReportForm standing={standing} other_wards={@other_wards}/>
       } else {
@@ -41,7 +71,9 @@ pub view WardRecall(recall: Details, standing: Standing, all_wards: [Ward]) {
       }
     } else {
       <div class="card empty">
-        if recall.summary.nil_report is some(looked) { <HasLooked looked={looked}/> }
+        if recall.summary.nil_report is some(looked) {
+          <HasLooked ward_name={ward_name} looked={looked}/>
+        }
         <p>"This recall is closed. If you find any more, tell the storeroom."</p>
       </div>
     }
@@ -50,7 +82,7 @@ pub view WardRecall(recall: Details, standing: Standing, all_wards: [Ward]) {
     <header>
       <h2>"Finds"</h2>
       if @is_open {
-        <FindButton decision={@searching} other_wards={@other_wards}/>
+        <FindButton key={standing.ward_id} decision={@searching} other_wards={@other_wards}/>
       }
     </header>
     if recall.findings.is_empty() {
