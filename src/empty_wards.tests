@@ -248,6 +248,26 @@ test "a ward is yet to say once its issue is corrected to none, or it has taken 
   })
 }
 
+test "a ward is yet to say again for another product, but not for another spelling" {
+  play(() => {
+    site = hospital()
+    site.say_none(site.elm)
+    site.report(site.oak, :set_aside, 4)
+    for batch in ["G-1", "g-1"] { site.amend(Notice { product: "GLOVES", batch }) }
+    _ = expect_groups(site, ["Elm"], [])
+
+    for product in ["Syringes", "Gloves"] {
+      site.amend(Notice { product, batch: "g-1" })
+      _ = expect_groups(site, [], ["Elm"])
+      elm = page_of(site, site.elm)
+      expect elm.texts(css(".history .what"))
+        == ["Asked to look again, since the product or batch was corrected", "Looked, and had none"]
+      expect elm.texts(css(".history q")) == ["It was GLOVES, batch g-1."]
+      expect site.counts_for(site.oak.nurse).set_aside == 4
+    }
+  })
+}
+
 test "a closed recall only lists those that have looked, and a ward with nobody to say is marked" {
   play(() => {
     (site, _) = with_yew()
