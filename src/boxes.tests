@@ -295,13 +295,13 @@ pub fn Boxes.has_work_for(self, ward: WardName) -> Bool {
       or not @waiting_for(ward).is_empty())
 }
 
-// The days only ever respell a batch by its case.
+// The days only ever respell a product or a batch by its case.
 pub fn Boxes.amend(edit self, notice: Notice) -> Bool {
   is_another_batch = not notice.batch.equals_no_case_ascii(@notice.batch)
   has_any_ward_written = @lines.any(it => it.signed.from is not none)
   if not @is_open or (is_another_batch and has_any_ward_written) { return false }
   if is_renamed(@notice, notice) { @corrections += WardName.all.filter(it => @has_reached(it)) }
-  if is_another_batch {
+  if is_another_batch or not notice.product.equals_no_case_ascii(@notice.product) {
     signed = Signed { author: "Admin", note: "It was {@notice.product}, batch {@notice.batch}." }
     @words += @have_none.map(it => Word { ward: it.ward, event: :nil_lapsed, signed })
     @have_none = []

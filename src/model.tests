@@ -460,6 +460,7 @@ fn Day.amend(edit self, edit recall: Boxes, step: Step) -> (Bool, Bool) {
   if step.pick & 1 == 0 { notice.batch = "B-{@steps_taken}" }
   if step.pick & 2 != 0 { notice.batch = notice.batch.lower_ascii() }
   if step.pick & 4 != 0 { notice.product = "{step.product.name} {@steps_taken}" }
+  if step.pick & 8 != 0 { notice.product = notice.product.upper_ascii() }
 
   is_allowed = recall.amend(notice)
   if is_allowed {

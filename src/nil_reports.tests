@@ -137,7 +137,7 @@ test "it ends when the batch is corrected, and doesn't come back with the old ba
 test "it outlasts any other edit of the notice" {
   edited = each(
     Notice { product: "Gloves", batch: "g-1" },
-    Notice { product: "Nitrile gloves", batch: "G-1" },
+    Notice { product: "GLOVES", batch: "G-1" },
     Notice { product: "Gloves", batch: "G-1", advice: "Blue boxes", is_urgent: true },
   )
 

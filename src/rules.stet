@@ -121,14 +121,15 @@ fn only_ends(was: Question, now: Question) -> Bool {
     and inside(was.asking) == Asking { ..asking, status: :waiting }
 }
 
-// While a ward stays empty and the batch stays the same, nobody else can end its nil report.
+// While a ward stays empty and the product and batch stay the same, nobody else can end its nil
+// report.
 pub fn nil_reports_are_own(before: State, after: State, tx: Tx) -> Bool {
   after.nil_reports.all_changes(before.nil_reports, (key, old_row, new_row) => {
     (recall_id, ward_id) = key
     stored = new_row
       else return works_on(before, tx, ward_id)
         or not (has_nothing(before, key) and has_nothing(after, key))
-        or is_another_batch(before.recalls.get(recall_id), after.recalls.get(recall_id))
+        or is_another_search(before.recalls.get(recall_id), after.recalls.get(recall_id))
     old_row is none
       and works_on(before, tx, ward_id)
       and stored.owner == ward_id
@@ -141,8 +142,9 @@ pub fn has_nothing(db: State, key: (Text, Text)) -> Bool {
   tally_in(db.holdings.get(key)) == Tally {}
 }
 
-fn is_another_batch(old_row: Recall?, new_row: Recall?) -> Bool {
-  old_row is some(was) and new_row is some(now) and name_key(was.batch) != name_key(now.batch)
+// Whether the wards have something else to look for.
+fn is_another_search(old_row: Recall?, new_row: Recall?) -> Bool {
+  old_row is some(was) and new_row is some(now) and batch_key(was.product, was.batch) != batch_key(now.product, now.batch)
 }
 
 fn works_on(db: State, tx: Tx, ward_id: Str) -> Bool { db.postings.get(tx.user_id) == ward_id }
@@ -251,10 +253,10 @@ pub fn reported_batches_are_kept(before: State, after: State) -> Bool {
   })
 }
 
-// A nil report doesn't fix the batch, so it has to end instead.
-pub fn nil_reports_end_with_batch(before: State, after: State) -> Bool {
+// A nil report doesn't fix the product or the batch, so it has to end instead.
+pub fn nil_reports_end_with_search(before: State, after: State) -> Bool {
   after.recalls.all_changes(before.recalls, (id, old_row, new_row) => {
-    not is_another_batch(old_row, new_row) or after.nil_reports.keys_in(:under(id)).is_empty()
+    not is_another_search(old_row, new_row) or after.nil_reports.keys_in(:under(id)).is_empty()
   })
 }
 

@@ -152,8 +152,8 @@ pub State is saved_state.Stored {
     proved require kept_nil_lines
 
     kept_lapses = tx.keeps_rule(
-      "no nil report outlasts a change of batch",
-      rules.nil_reports_end_with_batch(before, after),
+      "no nil report outlasts a change of product or batch",
+      rules.nil_reports_end_with_search(before, after),
     )
     proved require kept_lapses
 

@@ -401,16 +401,18 @@ test "a closed recall's nil reports don't change" {
     .contains("a closed recall")
 }
 
-test "a nil report ends with a change of batch, and not with a new spelling" {
-  (batch, is_ended, broken) = each(
-    ("2", true, ""),
-    ("2", false, "no nil report outlasts a change of batch"),
-    (" 1", true, not_its_word),
-    (" 1", false, ""),
-  )
+test "a nil report ends with a change of product or batch, and not with a new spelling" {
+  (product, batch, is_new) =
+    each(("Masks", "2", true), ("Gowns", "1", true), ("Masks", " 1", false), ("MASKS", "1", false))
+  is_ended = each(true, false)
+  broken = match (is_new, is_ended) {
+    (true, false) => "no nil report outlasts a change of product or batch"
+    (false, true) => not_its_word
+    else => ""
+  }
 
   expect broken_once_said("sam", db => {
-    db.recalls.put("masks", Recall { ..recall_of("Masks"), batch })
+    db.recalls.put("masks", Recall { ..recall_of(product), batch })
     if is_ended {
       ledger.lapse_nil_reports(edit db, tx_for("sam"), "masks", "")
     }
