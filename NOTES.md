@@ -1,10 +1,9 @@
 # Notes
 
 ## Open questions
-The brief and the tickets are silent on these. Each has the answer that the app gives today.
+The brief and the tickets are silent on this. It has the answer that the app gives today.
 
-- **Does "We've looked, and have none" outlast a correction of the batch?** No. What a ward reported about one batch mustn't come to stand for another, so it ends, with a line in the ward's history, and the ward is under "Yet to say" again. Having said it doesn't stop the batch from being corrected.
-- **Does it outlast a new name for the product, or another spelling of the same batch?** Yes, as counts do. The ward is still mailed about the correction, and can take it back.
+- **Should a reload stop "We've looked, and have none" if the ward, product or batch has changed since before it?** It doesn't. The reloaded page names all three, and counts as read. A phone may reload a tab by itself while its owner searches.
 
 ## Rules that always hold
 - Every issued unit is counted exactly once: as used, set aside, returned or outstanding.
@@ -51,11 +50,11 @@ The brief and the tickets are silent on these. Each has the answer that the app 
 - The storeroom's first screen, a recall's page and the spreadsheet show "Found, not yet matched" apart from the other counts. While there are any, the page doesn't say that every box is accounted for, and a deadline that has passed marks the recall as overdue.
 - The trail flags a waiting question under the ward that's asked, even if that has nothing outstanding. While it's asked, that ward also has a row in the table and the spreadsheet.
 - In an open recall, an empty ward can say "We've looked, and have none", unless it has a transfer to answer. That adds a line to its history, changes no count and sends no mail. Its first screen and the recall's page then show who said so and when, in place of the request to look. The request and what replaces it both name the ward.
-- The ward can take that back, with a reason, which adds another line. It also ends when the ward stops being empty, and a ward that's empty again has to say it again. A transfer that's waiting or declined doesn't end it, and nor does a question.
+- The ward can take that back, with a reason, which adds another line. It also ends when the ward stops being empty, and a ward that's empty again has to say it again. A new product name or batch ends it, with a line that gives the old ones, and changing them back doesn't restore it. Another spelling of either leaves it standing, and having said it doesn't stop either from being corrected. A transfer that's waiting or declined doesn't end it, and nor does a question.
 - The storeroom's page for a recall lists the empty wards by name, in two groups with a count each. "Looked, and have none" shows who said so and when. "Yet to say" has the rest, and marks a ward that has nobody to report, as the trail does. A closed recall shows only the first group.
 - A correction needs a reason, and adds a line to the history.
 - What was issued to a ward can't be lowered past what the ward has already accounted for or passed on.
-- A count isn't saved if the ward's figures have changed since the person saw them, even if they've changed back, so two colleagues don't both report the same boxes. That goes for each step with a find too: an answer goes by the lender's figures, and the other steps by the finder's. It goes for saying that a ward has none, and taking that back. Nor is a find saved, or a ward said to have none, from a screen that shows another product or batch, or by the first press after the person's ward, the product or the batch has changed since that tab first showed the recall. A page that's reloaded, or opened in a new tab, counts as read. Moving someone clears what they had typed, and stops their next report on the open page once. Likewise, a recall isn't closed or reopened from a screen that has missed a line of its history. Adding a ward to a recall only checks that it has been issued none.
+- A count isn't saved if the ward's figures have changed since the person saw them, even if they've changed back, so two colleagues don't both report the same boxes. That goes for each step with a find too: an answer goes by the lender's figures, and the other steps by the finder's. It goes for saying that a ward has none, and taking that back. Nor is a find saved, or a ward said to have none, from a screen that shows another product or batch, or by the first press after the person's ward, the product or the batch has changed since that tab first showed the recall. Moving someone clears what they had typed, and stops their next report on the open page once. Likewise, a recall isn't closed or reopened from a screen that has missed a line of its history. Adding a ward to a recall only checks that it has been issued none.
 - A half-typed report only comes back after Back, a link, a reload or a closed tab if the ward, its figures and the product and batch are as they were when it was begun. Any entry stays on the page while its author signs in again, and its first press is stopped if any of those changed meanwhile. A half-typed report is stopped once even if the change was its author's own, such as an acknowledgement.
 - A product's batch has only one recall, and no two wards have the same name. Case, spacing, invisible characters and the kind of hyphen don't make a difference. Two that were saved before they counted as the same are both kept.
 - A recall's batch can't be changed once any ward has reported units as used or set aside, or recorded a transfer or a find, even if that was taken back or withdrawn. Nothing of that edit is saved, and the storekeeper is told to close the recall and open one for the right batch. A spelling that counts as the same number is still accepted, and so is a new name for the product: the counts carry over, and the wards are told to check them.

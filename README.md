@@ -21,7 +21,7 @@ So a loan can still be counted twice, in three ways:
 `stet prove` proves these, and takes Stet's store and sign-in on trust. The proofs are about calls that end without a panic. One that panics saves nothing.
 
 Three things that several of these rules rely on are only tested:
-- Which batch numbers count as the same. Below, another spelling of a batch isn't a change of batch.
+- Which product names and batch numbers count as the same. Below, another spelling of a batch isn't a change of batch.
 - That the page tells the server what the person really saw. The server is proved to refuse figures that are out of date, but an open page updates itself.
 - That the page draws what it's sent.
 
@@ -37,7 +37,7 @@ Three things that several of these rules rely on are only tested:
 - Only someone on the sending ward makes or withdraws a transfer, and only someone on the receiving ward answers it. After that it doesn't change.
 - Only someone on a ward records or withdraws its find. What was found doesn't change, and a unit that's matched or withdrawn stays so. Only a storekeeper matches one as issued.
 - Only the finder or a storekeeper asks about a find, or ends a question unanswered. Only someone on the asked ward answers it. After either, it doesn't change.
-- Only someone on a ward says that it has none, under their own name. Nobody else can end that while the ward stays empty and the batch stays the same. A change of batch always ends it, but a new product name doesn't. Its start and its end each add a line to the ward's history.
+- Only someone on a ward says that it has none, under their own name. Nobody else can end that while the ward stays empty and the product and batch stay the same. A change of either always ends it, but another spelling doesn't. Its start and its end each add a line to the ward's history.
 - Only someone on a ward says that its units are used or set aside, in a report or a find. Only a storekeeper changes what was issued or returned, a recall, a ward, or who is on it.
 - Only ward staff whose account is enabled are put on a ward.
 - A closed recall's counts, transfers, finds and questions don't change, nor which wards are down as having none. No recall or ward is removed.

@@ -149,7 +149,7 @@ test "a ward is told when it has to look again, for a corrected batch" {
     elm = page_of(site, site.elm)
     expect elm.is_visible(say_none) and is_asked_to_look(site.elm.nurse.open_tab("/"))
     expect elm.texts(css(".history .what"))[0]
-      == "Asked to look again, since the batch was corrected"
+      == "Asked to look again, since the product or batch was corrected"
   })
 }
 

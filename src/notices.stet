@@ -101,8 +101,10 @@ export mutation amend(
   if is_renamed {
     ledger.record_new_name(edit db, tx, id, note)
 
-    // A ward that had none of the old batch hasn't looked for this one.
-    if is_another_batch { ledger.lapse_nil_reports(edit db, tx, id, note) }
+    // A ward that had none of the old product or batch hasn't looked for this one.
+    if batch_key(product, batch) != batch_key(saved.product, saved.batch) {
+      ledger.lapse_nil_reports(edit db, tx, id, note)
+    }
 
     // Any ward may have borrowed some. If the recall is urgent, this mail says that too.
     for ward_id in db.wards.all().keys() {

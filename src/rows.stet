@@ -151,7 +151,7 @@ pub type Event =
   | asked(Mention)
   | nil_reported
   | nil_taken_back
-  | nil_lapsed  // It was about the batch that the recall used to name.
+  | nil_lapsed  // It was about the product or batch that the recall used to name.
 
 pub data Entry { at: Moment, author_id: Text, event: Event, note: Note }
 

@@ -11,7 +11,7 @@ fn sentence(line: Line) -> Text {
     :disowned(it) => "{it.units.with_commas()} found, which {line.other_ward} says weren't its own"
     :nil_reported => "Looked, and had none"
     :nil_taken_back => "Took back that it had none"
-    :nil_lapsed => "Asked to look again, since the batch was corrected"
+    :nil_lapsed => "Asked to look again, since the product or batch was corrected"
     :opened => "Recall opened"
     :amended if line.ward_id is not none => "The product or batch was corrected"
     :amended => "Notice edited"
