@@ -95,6 +95,8 @@ export mutation as_issued(
       )
   }
 
+  claim if succeeds { audit.follows(old db, db) }
+
   Standing { recall_id, ward_id, .. } = seen.value
   viewer = access.storekeeper(staff)
   (found, unmatched) = checks.unmatched_find(db, viewer, seen, id)

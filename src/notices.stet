@@ -86,6 +86,7 @@ export mutation amend(
   saved = find(db, id)
   notice = change.over(Notice(saved))
   if notice == Notice(saved) { return notice }
+  is_another_product = name_key(notice.product) != name_key(saved.product)
   is_another_batch = name_key(notice.batch) != name_key(saved.batch)
   if is_another_batch { check_unreported(db, staff, id) }
   check_batch_is_new(db, id, notice)
@@ -102,8 +103,9 @@ export mutation amend(
     ledger.record_new_name(edit db, tx, id, note)
 
     // A ward that had none of the old product or batch hasn't looked for this one.
-    if batch_key(product, batch) != batch_key(saved.product, saved.batch) {
-      ledger.lapse_nil_reports(edit db, tx, id, note)
+    if is_another_product or is_another_batch { ledger.lapse_nil_reports(edit db, tx, id, note) }
+    prove every key in db.holdings.keys_in(:under(id)) {
+      db.history.count_in(:under(key)) > (old db).history.count_in(:under(key))
     }
 
     // Any ward may have borrowed some. If the recall is urgent, this mail says that too.

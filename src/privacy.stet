@@ -323,7 +323,7 @@ pub fn answering_question(
 
   proof same_revisions(a, b, user)
   if a.questions.get(id) is some(question) {
-    proof same_waits(a, b, user, seen.value.recall_id, question.finder_id)
+    proof same_offers(a, b, user, seen.value.recall_id, question.finder_id)
   }
 
   writes_alike(a, b, tx, (db, change) => {
@@ -364,10 +364,16 @@ proof fn same_waits(a: State, b: State, user: User, recall_id: Str, finder_id: S
   own = a.postings.row(user.id)
   claim checks.has_transfer_to_answer(a, recall_id, own)
     == checks.has_transfer_to_answer(b, recall_id, own)
-  claim checks.is_passing_to(a, recall_id, own, finder_id)
-    == checks.is_passing_to(b, recall_id, own, finder_id)
   claim checks.is_asked_about(a, recall_id, own, finder_id)
     == checks.is_asked_about(b, recall_id, own, finder_id)
+}
+
+proof fn same_offers(a: State, b: State, user: User, recall_id: Str, to_id: Str) {
+  require differ_only_in_secrets(a, b, user)
+
+  own = a.postings.row(user.id)
+  claim checks.is_passing_to(a, recall_id, own, to_id)
+    == checks.is_passing_to(b, recall_id, own, to_id)
 }
 
 // ## Why the lists agree

@@ -144,7 +144,9 @@ pub fn has_nothing(db: State, key: (Text, Text)) -> Bool {
 
 // Whether the wards have something else to look for.
 fn is_another_search(old_row: Recall?, new_row: Recall?) -> Bool {
-  old_row is some(was) and new_row is some(now) and batch_key(was.product, was.batch) != batch_key(now.product, now.batch)
+  old_row is some(was)
+    and new_row is some(now)
+    and batch_key(was.product, was.batch) != batch_key(now.product, now.batch)
 }
 
 fn works_on(db: State, tx: Tx, ward_id: Str) -> Bool { db.postings.get(tx.user_id) == ward_id }
