@@ -214,6 +214,23 @@ test "whatever the entry and the absence, one press saves it exactly if nothing 
   })
 }
 
+test "whatever the entry, a save that never arrives hides no change from the next press" {
+  set_time_limit(5m)
+  (entry, change) = (each(Entry.all), each(Change.nothing, Change.report))
+  play(() => {
+    (site, olga) = busy_hospital()
+    tab = entry.begin(site, if entry.is_wards() { olga } else { signed_in("admin") })
+    tab.set_network(:lost_request(1_000))
+    tab.click(entry.accept)
+    change.make(site)
+    wait(1m)
+    tab.set_network(:ok)
+    wait(1m)
+    if change is not :nothing { entry.expect_press(site, tab, true) }
+    entry.expect_press(site, tab, false)
+  })
+}
+
 // Stet takes whatever comes with the answer to a save for the person's own doing, and forgets an
 // old change once they've decided on something else.
 type Distraction = ended_session | outage | overtaken | acknowledging | late_answer
