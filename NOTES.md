@@ -3,7 +3,7 @@
 ## Open questions
 The brief and the tickets are silent on this. It has the answer that the app gives today.
 
-- **Should a reload stop "We've looked, and have none" if the ward, product or batch has changed since before it?** It doesn't. The reloaded page names all three, and counts as read. A phone may reload a tab by itself while its owner searches.
+- **Should a reload stop "We've looked, and have none" if the ward, product or batch has changed since before it?** It doesn't. The reloaded page names all three, and counts as read. But a phone may reload a tab by itself while its owner searches, and so may a page that nobody has touched, when its session ends.
 
 ## Rules that always hold
 - Every issued unit is counted exactly once: as used, set aside, returned or outstanding.

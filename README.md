@@ -81,7 +81,7 @@ A change that breaks any of these isn't saved. None is proved as a rule of the s
 - That the storeroom is warned of a ward exactly when nobody can sign in and report for it.
 - Which names and batch numbers count as the same.
 - Screens that are out of date, people acting at once, lost replies, crashes and restarts.
-- That an entry that someone comes back to isn't saved unwarned after a change. Each form that changes a ward's counts or finds is tried after Back, a link, a reload, a hidden or closed tab and a new sign-in.
+- That an entry that someone comes back to isn't saved unwarned after a change. Each form that changes a ward's counts or finds in an open recall is tried after Back, a link, a reload, a hidden or closed tab, a lost save and a new sign-in, apart from "Add a ward" and the answer to a transfer, which don't go by the ward's figures.
 - That one press doesn't say "have none" for another ward, product or batch than the page first showed. A reload starts that afresh.
 - That the longest texts fit on each screen, in Chromium at 390, 800 and 1,280 pixels wide.
 - Who is mailed, which the generated days check after every step, and that a mail has no counts.

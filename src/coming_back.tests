@@ -28,7 +28,10 @@ fn while_away(tab: BrowserTab, name: Str, absence: Absence, meanwhile: fn()) -> 
     :back | :link if tab.count(css("dialog")) > 0 => tab.visit("/")
     :back | :link => tab.click("Open recalls")
     :closed_tab => tab.close()
-    :new_session => end_session(name)
+    :new_session => {
+      tab.press("shift")  // A page that nobody has touched may be loaded afresh instead.
+      end_session(name)
+    }
   }
 
   wait(15s)
