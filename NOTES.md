@@ -1,11 +1,5 @@
 # Notes
 
-## Open questions
-The brief and the tickets are silent on these. Each has the answer that the app gives today.
-
-- **Should a reload stop "We've looked, and have none" if the ward, product or batch has changed since before it?** It doesn't. The reloaded page names all three, and counts as read. But a phone may reload a tab by itself while its owner searches, and so may a page that nobody has touched, when its session ends.
-- **Should an upgrade end a ward's word that outlasted a new product name under an earlier release?** It doesn't. The ward was mailed about the correction, and can take it back.
-
 ## Rules that always hold
 - Every issued unit is counted exactly once: as used, set aside, returned or outstanding.
 - Each found unit is exactly one of unmatched, matched or withdrawn, and none is matched twice. Until it's matched, it changes no count.

@@ -8,14 +8,31 @@ Open http://127.0.0.1:8081 and sign in. Add the wards, invite people to them, an
 
 Anyone can create an account, and sees nothing until a storekeeper puts them on a ward. To allow invitations only, edit share/joining.stet. Admins give roles, and can demote or disable each other. NOTES.md has the rules, and what the brief left open.
 
-Each line of history shows its author's mail address beside their name, to whoever may see that line. The portal can't tell that two addresses belong to one person, so a storekeeper could still put a second address of their own on a ward. Its lines would show that address.
-
-Either ward can record a loan, and the portal can't tell whether a transfer and a find are the same boxes. A ward can't record a find while it has a transfer to answer, or pass units to a ward whose find it's being asked about. A lender can't agree to a find while its own transfer to the finder is waiting, and a storekeeper can't match one as issued while the finder has a transfer to answer. A finder is reminded of its find beside any transfer to answer, but only while the find is unmatched.
-
-So a loan can still be counted twice, in three ways:
+## Known limits
+**A loan can be counted twice,** since either ward can record it and the portal can't tell whether a transfer and a find are the same boxes. NOTES.md has the checks that stop most of that, which leave three ways:
 - The transfer is acknowledged first, and a find of the same boxes is then matched. The finder may have ignored its reminder, or recorded the find afterwards.
 - The find is matched first, and a transfer of the same boxes is then recorded and acknowledged, with no reminder.
 - One ward agrees to a find while another's transfer of the same boxes is waiting, and the finder then acknowledges that. The first can't be stopped, since it mustn't learn of that transfer.
+
+**Some things aren't chased.**
+- A short return leaves the missing units set aside, with nobody on the trail to chase for them.
+- Nobody is reminded of a deadline, and a sender isn't mailed when its transfer is denied.
+- New advice isn't mailed, and the old advice isn't kept. Nor is someone asked by mail to look if they're put on an empty ward after its recall has opened.
+- Mail is dropped if it isn't set up, if the relay refuses it, or after three days of an outage. Only the server's log says so.
+
+**Some records can mislead.**
+- A reloaded page counts as read, even if a phone or an ended session reloaded it. So its first "have none" is saved, although the ward, product or batch may have changed since the search began.
+- An upgrade doesn't end a "have none" that outlasted a new product name under an earlier release. The ward was mailed about the correction, and can take it back.
+- A ward that has passed back all that it received can't say that it has none, and is in neither group of empty wards.
+- A recall can be renamed to another product, and its counts carry over. One that named the wrong batch can only be closed, and wards then see that batch as still withdrawn.
+- The list of closed recalls doesn't show unmatched finds.
+- A storekeeper could put a second address of their own on a ward, under a nurse's name. The history shows that address, but the trail doesn't.
+- A transfer between two wards with right-to-left names is drawn with its arrow pointing at the sender.
+
+**Three forms give no warning.**
+- "Add a ward" doesn't notice that the batch was corrected while it was open.
+- Enter opens a new recall at once, even if some wards' numbers are still blank, and a recall can't be removed.
+- Inviting someone again takes them off their ward, unless it's chosen again.
 
 ## What's proved
 `stet prove` proves these, and takes Stet's store and sign-in on trust. The proofs are about calls that end without a panic. One that panics saves nothing.
