@@ -7,7 +7,7 @@ import ../share/counts { Counts }
 import ./account { joined, signed_in }
 import ./closing
 import ./finds
-import ./hospital { Hospital, TestWard, hospital, staffed_ward }
+import ./hospital { Hospital, TestRecall, TestWard, hospital, masks_notice, opening, staffed_ward }
 import ./main { play }
 import ./matching
 import ./nil_reports
@@ -17,7 +17,7 @@ import ./questions
 import ./recalls { Standing }
 import ./reports
 import ./stores
-import ./tally { Pile, UnitsOrZero }
+import ./tally { Pile }
 import ./transfers
 import ./wards { add_ward }
 
@@ -43,21 +43,21 @@ test "a ward can't tell what another has used, set aside or returned" with scena
   is_closed = each(false, true)
   two_worlds.run(play, worlds => {
     site = hospital()
-    loan = site.pass(site.oak, site.ash, 4)
+    loan = site.gloves.pass(site.oak, site.ash, 4)
     site.ash.nurse.send(Server.transfers.answer(loan, 4))
     _ = worlds.secretly(
       owner: site.oak.nurse,
       outsiders: [copy site.ash.nurse, copy site.elm.nurse, anonymous()],
       () => {
-        site.report(site.oak, :used, 7)
-        site.report(site.oak, :set_aside, 9)
-        site.keeper.post_call(Server.stores.confirm_return(site.seen(site.oak), 2))
+        site.gloves.report(site.oak, :used, 7)
+        site.gloves.report(site.oak, :set_aside, 9)
+        site.keeper.post_call(Server.stores.confirm_return(site.gloves.seen(site.oak), 2))
       },
     )
 
     // A refusal mustn't say whether a guess at the other ward's figures was right.
     guess = Seen.of(Standing {
-      recall_id: site.gloves,
+      recall_id: site.gloves.id,
       ward_id: site.oak.id,
       counts: Counts { issued: 20, passed: 4, outstanding: 16 },
       revision: 3,
@@ -74,7 +74,7 @@ test "a ward can't tell what another has used, set aside or returned" with scena
 
     try_transfer(site, loan)
     if is_closed {
-      summary = site.keeper.send(Server.recalls.one(site.gloves)).summary
+      summary = site.gloves.summary()
       site.keeper.send(Server.closing.close(Seen.of(summary), "{summary.counts.used} were used"))
     }
   })
@@ -85,31 +85,23 @@ test "a ward can't tell what another was issued, or whether it was issued any" w
   other_units = each(0, 40)
   two_worlds.run(play, worlds => {
     site = hospital()
-    loan = site.pass(site.oak, site.ash, 4)
+    loan = site.gloves.pass(site.oak, site.ash, 4)
     _ = worlds.secretly_either(
       owner: site.oak.nurse,
       outsiders: [copy site.ash.nurse, copy site.elm.nurse, anonymous()],
-      () => open_masks(site, oak_units: 9),
-      () => open_masks(site, oak_units: other_units),
+      () => site.keeper.post_call(opening(masks_notice, [(site.oak, 9), (site.ash, 5)])),
+      () => site.keeper.post_call(opening(masks_notice, [(site.oak, other_units), (site.ash, 5)])),
     )
 
     try_transfer(site, loan)
   })
 }
 
-fn open_masks(site: Hospital, oak_units: UnitsOrZero) -> Reply {
-  issues = [
-    Issue { ward_id: site.oak.id, units: oak_units },
-    Issue { ward_id: site.ash.id, units: 5 },
-  ]
-  site.keeper.post_call(Server.notices.open(Notice { product: "Masks", batch: "M-1" }, issues))
-}
-
 test "a ward can't tell that the issue to its lender was corrected" with scenarios {
   set_time_limit(5m)
   two_worlds.run(play, worlds => {
     site = hospital()
-    (loan, seen) = (site.pass(site.oak, site.ash, 4), site.seen(site.oak))
+    (loan, seen) = (site.gloves.pass(site.oak, site.ash, 4), site.gloves.seen(site.oak))
     _ = worlds.secretly_either(
       owner: site.oak.nurse,
       outsiders: [copy site.ash.nurse, copy site.elm.nurse],
@@ -129,9 +121,9 @@ test "a ward can't tell how a transfer between two others was answered" with sce
   ending = each(Ending.all)
   two_worlds.run(play, worlds => {
     site = hospital()
-    site.elm.nurse.send(Server.transfers.answer(site.pass(site.oak, site.elm, 3), 3))
-    _ = site.pass(site.elm, site.ash, 1)
-    loan = site.pass(site.oak, site.ash, 6)
+    site.elm.nurse.send(Server.transfers.answer(site.gloves.pass(site.oak, site.elm, 3), 3))
+    _ = site.gloves.pass(site.elm, site.ash, 1)
+    loan = site.gloves.pass(site.oak, site.ash, 6)
     _ = worlds.secretly_either(
       owner: site.oak.nurse,
       outsiders: [copy site.elm.nurse, anonymous()],
@@ -162,7 +154,7 @@ test "a ward can't tell which way two others passed units, or how many" with sce
   two_worlds.run(play, worlds => {
     site = hospital()
     (oak, ash) = (copy site.oak, copy site.ash)
-    (from_oak, from_ash) = (site.seen(oak), site.seen(ash))
+    (from_oak, from_ash) = (site.gloves.seen(oak), site.gloves.seen(ash))
     _ = worlds.secretly_either(
       owner: site.keeper,
       outsiders: [copy site.elm.nurse, anonymous()],
@@ -179,11 +171,11 @@ test "naming a lender tells a ward nothing of what that has left" with scenarios
     _ = worlds.secretly(
       owner: site.oak.nurse,
       outsiders: [copy site.elm.nurse, anonymous()],
-      () => site.oak.nurse.post_call(Server.reports.add(site.seen(site.oak), :used, 19)),
+      () => site.oak.nurse.post_call(Server.reports.add(site.gloves.seen(site.oak), :used, 19)),
     )
 
-    find = site.find(site.elm, :used, 4, site.oak)
-    site.ask(site.elm, find, site.oak)
+    find = site.gloves.find(site.elm, :used, 4, site.oak)
+    site.gloves.ask(site.elm, find, site.oak)
   })
 }
 
@@ -191,8 +183,8 @@ test "a lender's answer tells it nothing of another ward's transfer to the finde
   set_time_limit(5m)
   two_worlds.run(play, worlds => {
     site = hospital()
-    _ = site.find(site.elm, :set_aside, 3, site.oak)
-    passing = Server.transfers.pass(site.seen(site.ash), site.elm.id, 2)
+    _ = site.gloves.find(site.elm, :set_aside, 3, site.oak)
+    passing = Server.transfers.pass(site.gloves.seen(site.ash), site.elm.id, 2)
     yew = staffed_ward(site.keeper, "Yew", "yara")
     _ = worlds.secretly(
       owner: site.ash.nurse,
@@ -200,13 +192,13 @@ test "a lender's answer tells it nothing of another ward's transfer to the finde
       () => site.ash.nurse.post_call(passing),
     )
 
-    site.answer(site.oak, 3)
-    own_find = site.find(site.oak, :used, 1)
-    site.oak.nurse.send(Server.finds.withdraw(site.seen(site.oak), own_find, "A slip"))
-    site.report(site.oak, :used, 1)
-    site.oak.nurse.send(Server.reports.take_back(site.seen(site.oak), :used, 1, "A slip"))
-    site.say_none(yew)
-    site.take_back_none(yew)
+    site.gloves.answer(site.oak, 3)
+    own_find = site.gloves.find(site.oak, :used, 1)
+    site.oak.nurse.send(Server.finds.withdraw(site.gloves.seen(site.oak), own_find, "A slip"))
+    site.gloves.report(site.oak, :used, 1)
+    site.oak.nurse.send(Server.reports.take_back(site.gloves.seen(site.oak), :used, 1, "A slip"))
+    site.gloves.say_none(yew)
+    site.gloves.take_back_none(yew)
   })
 }
 
@@ -223,14 +215,14 @@ test "an asked ward can't tell what was found, who found it or who else was aske
       () => ask_ash_second(site, colleague, :used, oaks: 0),
     )
 
-    site.answer(site.ash, 1, "Just one")
+    site.gloves.answer(site.ash, 1, "Just one")
   })
 }
 
 fn ask_ash_second(site: Hospital, finder: TestWard, pile: Pile, oaks: Int) -> Reply {
-  find = site.find(finder, pile, 3 + oaks, site.oak, "Under the sink")
-  site.answer(site.oak, oaks, "We lent {oaks}")
-  site.keeper.post_call(Server.matching.ask(site.seen(site.elm), find, site.ash.id))
+  find = site.gloves.find(finder, pile, 3 + oaks, site.oak, "Under the sink")
+  site.gloves.answer(site.oak, oaks, "We lent {oaks}")
+  site.keeper.post_call(Server.matching.ask(site.gloves.seen(site.elm), find, site.ash.id))
 }
 
 test "an asked ward can't tell what became of the find" with scenarios {
@@ -238,9 +230,9 @@ test "an asked ward can't tell what became of the find" with scenarios {
   (has_answered, is_withdrawn) = (each(false, true), each(false, true))
   two_worlds.run(play, worlds => {
     site = hospital()
-    find = site.find(site.elm, :set_aside, 5, site.oak)
-    if has_answered { site.answer(site.oak, 2, "Just two") }
-    seen = site.seen(site.elm)
+    find = site.gloves.find(site.elm, :set_aside, 5, site.oak)
+    if has_answered { site.gloves.answer(site.oak, 2, "Just two") }
+    seen = site.gloves.seen(site.elm)
     _ = worlds.secretly_either(
       owner: site.elm.nurse,
       outsiders: [copy site.oak.nurse, anonymous()],
@@ -252,7 +244,7 @@ test "an asked ward can't tell what became of the find" with scenarios {
       },
     )
 
-    expect site.answer(site.oak, 1, "Late") fails e and e.kind is :invalid
+    expect site.gloves.answer(site.oak, 1, "Late") fails e and e.kind is :invalid
   })
 }
 
@@ -260,24 +252,24 @@ test "a ward can't tell what two others have found of each other's" with scenari
   set_time_limit(5m)
   two_worlds.run(play, worlds => {
     site = hospital()
-    site.report(site.ash, :used, 2)
-    own_find = site.find(site.ash, :used, 1)
+    site.gloves.report(site.ash, :used, 2)
+    own_find = site.gloves.find(site.ash, :used, 1)
     yew = staffed_ward(site.keeper, "Yew", "yara")
     _ = worlds.secretly(
       owner: site.elm.nurse,
       outsiders: [copy site.ash.nurse, copy yew.nurse, anonymous()],
       () => {
-        _ = site.find(site.elm, :set_aside, 3, site.oak)
+        _ = site.gloves.find(site.elm, :set_aside, 3, site.oak)
         site.oak.nurse.post_call(
-          Server.questions.answer(site.seen(site.oak), site.question_to(site.oak), 3)
+          Server.questions.answer(site.gloves.seen(site.oak), site.gloves.question_to(site.oak), 3)
         )
       },
     )
 
-    site.ash.nurse.send(Server.finds.withdraw(site.seen(site.ash), own_find, "A slip"))
-    site.ash.nurse.send(Server.reports.take_back(site.seen(site.ash), :used, 1, "A slip"))
-    site.say_none(yew)
-    site.take_back_none(yew)
+    site.ash.nurse.send(Server.finds.withdraw(site.gloves.seen(site.ash), own_find, "A slip"))
+    site.ash.nurse.send(Server.reports.take_back(site.gloves.seen(site.ash), :used, 1, "A slip"))
+    site.gloves.say_none(yew)
+    site.gloves.take_back_none(yew)
   })
 }
 
@@ -291,8 +283,8 @@ test "a ward can't tell whether another has said that it has none" with scenario
     site = hospital()
     yew = staffed_ward(site.keeper, "Yew", "yara")
     (saying, taking_back) = (
-      Server.nil_reports.make(site.search(site.elm)),
-      Server.nil_reports.take_back(site.seen(site.elm), "A guess"),
+      Server.nil_reports.make(site.gloves.search(site.elm)),
+      Server.nil_reports.take_back(site.gloves.seen(site.elm), "A guess"),
     )
     _ = worlds.secretly_either(
       owner: site.elm.nurse,
@@ -305,9 +297,9 @@ test "a ward can't tell whether another has said that it has none" with scenario
       expect yew.nurse.send(call) fails e and e.kind is :forbidden
     }
 
-    site.say_none(yew)
-    site.take_back_none(yew)
-    loan = site.pass(site.oak, site.elm, 1)
+    site.gloves.say_none(yew)
+    site.gloves.take_back_none(yew)
+    loan = site.gloves.pass(site.oak, site.elm, 1)
     for call in [Server.transfers.withdraw(loan), Server.transfers.answer(loan, 1)] {
       expect yew.nurse.send(call) fails e and e.kind is :not_found
     }
@@ -315,14 +307,14 @@ test "a ward can't tell whether another has said that it has none" with scenario
     expect site.oak.nurse.send(Server.transfers.answer(loan, 1)) fails e and e.kind is :forbidden
     site.oak.nurse.send(Server.transfers.withdraw(loan))
     if is_closed {
-      site.keeper.send(Server.closing.close(Seen.of(site.summary()), "A drill"))
+      site.keeper.send(Server.closing.close(Seen.of(site.gloves.summary()), "A drill"))
     }
   })
 }
 
 fn give_word(site: Hospital, word: Word) -> Reply {
-  if word is not :unsaid { site.say_none(site.elm) }
-  if word is :taken_back { site.take_back_none(site.elm) }
+  if word is not :unsaid { site.gloves.say_none(site.elm) }
+  if word is :taken_back { site.gloves.take_back_none(site.elm) }
   site.elm.nurse.post_call(Server.account.me())
 }
 
@@ -330,9 +322,9 @@ test "a ward can't tell which account wrote another's line" with scenarios {
   set_time_limit(5m)
   two_worlds.run(play, worlds => {
     site = hospital()
-    loan = site.pass(site.oak, site.ash, 4)
+    loan = site.gloves.pass(site.oak, site.ash, 4)
     (namesake, _) = invited("second", ward_id: site.oak.id, shown_name: "olga")
-    reporting = Server.reports.add(site.seen(site.oak), :used, 2)
+    reporting = Server.reports.add(site.gloves.seen(site.oak), :used, 2)
     _ = worlds.secretly_either(
       owner: site.keeper,
       outsiders: [copy site.ash.nurse, copy site.elm.nurse, anonymous()],
@@ -355,9 +347,8 @@ test "only a storekeeper can tell the address of someone who has written nothing
       () => admin.post_call(Server.people.invite("Ann", "amy@example.com", :ward_staff)),
     )
 
-    opening = Server.notices.open(Notice { product: "Masks", batch: "M-1" }, [])
     for outsider in [copy bo, anonymous()] {
-      expect outsider.post_call(opening).status() is 401 | 403
+      expect outsider.post_call(opening(masks_notice, [])).status() is 401 | 403
     }
   })
 }
@@ -393,26 +384,27 @@ fn set_up_ward(name: Str) -> Customer {
   number = admin.send(Server.wards.list()).size
   ward_id = add_ward(admin, "Ward {number}")
   ((nurse, _), (_, newcomer_id)) = (invited(name, ward_id: ward_id), invited("new-{name}"))
-  recall_id = copy admin.send(Server.recalls.open())[0].id
+  ward = TestWard { id: ward_id, nurse }
+  open = admin.send(Server.recalls.open()).map(it => TestRecall { id: it.id, keeper: admin })
+  (newest, older) = (open[0], open[1])
 
   // The list of open recalls has no private text, so each ward gets a number of its own.
-  admin.send(Server.stores.add_ward(recall_id, ward_id, 777_000 + number))
-  nurse.send(Server.reports.add(standing_of(nurse, recall_id), :set_aside, 3, "found by {name}"))
-  nurse.send(
-    Server.reports.take_back(standing_of(nurse, recall_id), :set_aside, 1, "{name} slipped")
-  )
+  admin.send(Server.stores.add_ward(newest.id, ward_id, 777_000 + number))
+  nurse.send(Server.reports.add(newest.seen(ward), :set_aside, 3, "found by {name}"))
+  nurse.send(Server.reports.take_back(newest.seen(ward), :set_aside, 1, "{name} slipped"))
   across = staffed_ward(admin, "Annex {number}", "across-from-{name}")
-  borrow_and_lend(admin, name, nurse, ward_id, recall_id)
+  borrow_and_lend(newest, name, ward)
   open_and_close(admin, ward_id, number)
 
-  // Each of these only works once, so they come last, when the others can try them first.
-  find_and_be_asked(admin, name, TestWard { id: ward_id, nurse }, across, number)
-  gloves = Hospital { keeper: admin, oak: across, ash: across, elm: across, gloves: recall_id }
-  gloves.say_none(across)
-  across.nurse.send(Server.nil_reports.take_back(gloves.seen(across), "{name} missed a shelf"))
-  gloves.say_none(across)
-  admin.send(Server.stores.confirm_return(standing_of(nurse, recall_id), 2))
-  admin.send(Server.stores.take_back_return(standing_of(nurse, recall_id), 1, "miscounted"))
+  // Each of these only works once, so they come last, when the others can try them first. No
+  // transfer is waiting in the older recall, which would hold up a find.
+  admin.send(Server.stores.add_ward(older.id, ward_id, 888_000 + number))
+  find_and_be_asked(older, name, ward, across)
+  newest.say_none(across)
+  across.nurse.send(Server.nil_reports.take_back(newest.seen(across), "{name} missed a shelf"))
+  newest.say_none(across)
+  admin.send(Server.stores.confirm_return(newest.seen(ward), 2))
+  admin.send(Server.stores.take_back_return(newest.seen(ward), 1, "miscounted"))
   _ = admin.send(Server.people.place(newcomer_id, Edit.of(none, some(copy ward_id))))
 
   Customer {
@@ -428,43 +420,27 @@ fn set_up_ward(name: Str) -> Customer {
 }
 
 // Leaves transfers to and from a neighbor of this ward's own, both settled and waiting.
-fn borrow_and_lend(admin: TestClient, name: Str, nurse: TestClient, ward_id: Str, recall_id: Str) {
+fn borrow_and_lend(recall: TestRecall, name: Str, ward: TestWard) {
+  admin = recall.keeper
   neighbor = staffed_ward(admin, "Ward {admin.send(Server.wards.list()).size}", "next-to-{name}")
-  admin.send(Server.stores.add_ward(recall_id, neighbor.id, 4))
+  admin.send(Server.stores.add_ward(recall.id, neighbor.id, 4))
   lent = [1, 2].map(units => {
-    nurse.send(
-      Server.transfers.pass(standing_of(nurse, recall_id), neighbor.id, units, "by {name}")
-    )
+    ward.nurse.send(Server.transfers.pass(recall.seen(ward), neighbor.id, units, "by {name}"))
   })
 
-  borrowed = [1, 2].map(units => {
-    neighbor.nurse.send(
-      Server.transfers.pass(standing_of(neighbor.nurse, recall_id), ward_id, units)
-    )
-  })
-
-  nurse.send(Server.transfers.withdraw(lent[0]))
-  nurse.send(Server.transfers.answer(borrowed[0], 1))
+  borrowed = [1, 2].map(units => recall.pass(neighbor, ward, units))
+  ward.nurse.send(Server.transfers.withdraw(lent[0]))
+  ward.nurse.send(Server.transfers.answer(borrowed[0], 1))
 }
 
 // Leaves finds and questions, both settled and waiting, between this ward and another neighbor.
-// This is in the recall of gowns, where no transfer is waiting.
-fn find_and_be_asked(
-  admin: TestClient,
-  name: Str,
-  ward: TestWard,
-  neighbor: TestWard,
-  number: Int,
-) {
-  id = copy admin.send(Server.recalls.open())[1].id
-  admin.send(Server.stores.add_ward(id, ward.id, 888_000 + number))
-  site = Hospital { keeper: admin, oak: ward, ash: neighbor, elm: neighbor, gloves: id }
-  for units in [1, 2] { _ = site.find(neighbor, :used, units, ward, "for {name}") }
-  site.answer(ward, 1, "{name} lent one")
-  ids = [3, 4].map(units => site.find(ward, :set_aside, units, none, "seen by {name}"))
-  ward.nurse.send(Server.finds.withdraw(site.seen(ward), ids[0], "{name} misread it"))
-  site.match_as_issued(ward, ids[1], 1)
-  site.ask(ward, ids[1], neighbor)
+fn find_and_be_asked(recall: TestRecall, name: Str, ward: TestWard, neighbor: TestWard) {
+  for units in [1, 2] { _ = recall.find(neighbor, :used, units, ward, "for {name}") }
+  recall.answer(ward, 1, "{name} lent one")
+  ids = [3, 4].map(units => recall.find(ward, :set_aside, units, none, "seen by {name}"))
+  ward.nurse.send(Server.finds.withdraw(recall.seen(ward), ids[0], "{name} misread it"))
+  recall.match_as_issued(ward, ids[1], 1)
+  recall.ask(ward, ids[1], neighbor)
 }
 
 fn open_and_close(admin: TestClient, ward_id: Str, number: Int) {
@@ -475,8 +451,4 @@ fn open_and_close(admin: TestClient, ward_id: Str, number: Int) {
   notice = Notice { product: "Masks", batch: "M-{number}", due: time.Date.parse("2099-01-01") }
   id = admin.send(Server.notices.open(notice, issues))
   admin.send(Server.closing.close(Seen.of(admin.send(Server.recalls.one(id)).summary), "A drill"))
-}
-
-fn standing_of(nurse: TestClient, recall_id: Str) -> Seen<Standing> {
-  Seen.of(nurse.send(Server.recalls.one(recall_id)).accounts[0].standing)
 }

@@ -2,7 +2,6 @@ import server/members
 import server/scenarios
 import ./hospital { hospital }
 import ./main { play_after }
-import ./recalls
 import ./roles { Role }
 import ./state
 
@@ -16,7 +15,7 @@ fn add_old_admin() {
 test "an account that an older release added has its address on its lines" with scenarios {
   play_after(add_old_admin, () => {
     site = hospital()
-    lines = site.oak.nurse.send(Server.recalls.one(site.gloves)).history
+    lines = site.gloves.shown_to(site.oak.nurse).history
     expect lines.map(it => copy it.author_address) == ["admin@example.com"]
   })
 }

@@ -17,17 +17,17 @@ fn make(site: Hospital, trip: RoundTrip) {
   match trip {
     :use | :set_aside => {
       pile = if trip is :use { Pile.used } else { Pile.set_aside }
-      site.report(oak, pile, 1)
-      oak.nurse.send(Server.reports.take_back(site.seen(oak), pile, 1, "Another batch"))
+      site.gloves.report(oak, pile, 1)
+      oak.nurse.send(Server.reports.take_back(site.gloves.seen(oak), pile, 1, "Another batch"))
     }
     :bring_back => {
-      keeper.send(Server.stores.confirm_return(site.seen(oak), 1))
-      keeper.send(Server.stores.take_back_return(site.seen(oak), 1, "That was Ash's"))
+      keeper.send(Server.stores.confirm_return(site.gloves.seen(oak), 1))
+      keeper.send(Server.stores.take_back_return(site.gloves.seen(oak), 1, "That was Ash's"))
     }
-    :withdraw => oak.nurse.send(Server.transfers.withdraw(site.pass(oak, elm, 1)))
-    :decline => elm.nurse.send(Server.transfers.answer(site.pass(oak, elm, 1), 0, "Not us"))
+    :withdraw => oak.nurse.send(Server.transfers.withdraw(site.gloves.pass(oak, elm, 1)))
+    :decline => elm.nurse.send(Server.transfers.answer(site.gloves.pass(oak, elm, 1), 0, "Not us"))
     :issue => for units in [21, 20] {
-      keeper.send(Server.stores.correct_issue(site.seen(oak), units, "A typo"))
+      keeper.send(Server.stores.correct_issue(site.gloves.seen(oak), units, "A typo"))
     }
   }
 }
@@ -37,11 +37,11 @@ test "nothing is saved from a screen that has missed a change, even one that was
   play(() => {
     site = hospital()
     Hospital { keeper, oak, elm, .. } = site
-    site.report(oak, :set_aside, 5)
-    keeper.send(Server.stores.confirm_return(site.seen(oak), 2))
-    (seen, summary) = (site.seen(oak), keeper.send(Server.recalls.one(site.gloves)).summary)
+    site.gloves.report(oak, :set_aside, 5)
+    keeper.send(Server.stores.confirm_return(site.gloves.seen(oak), 2))
+    (seen, summary) = (site.gloves.seen(oak), site.gloves.shown_to(keeper).summary)
     make(site, trip)
-    expect site.seen(oak).value.counts == seen.value.counts
+    expect site.gloves.seen(oak).value.counts == seen.value.counts
 
     expect oak.nurse.send(Server.transfers.pass(seen, elm.id, 1)) fails e
       and e.code == "changed_elsewhere"
@@ -61,7 +61,7 @@ test "nothing is saved from a screen that has missed a change, even one that was
 test "another ward's entry doesn't put a ward's screen out of date" {
   play(() => {
     site = hospital()
-    seen = site.seen(site.ash)
+    seen = site.gloves.seen(site.ash)
     make(site, :decline)
     site.ash.nurse.send(Server.reports.add(seen, :used, 1))
   })

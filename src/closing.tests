@@ -11,19 +11,17 @@ import ./handovers
 
 with scenarios, test_tabs
 
-fn seen_summary(site: Hospital) -> Seen<Summary> {
-  Seen.of(site.keeper.send(Server.recalls.one(site.gloves)).summary)
-}
+fn seen_summary(site: Hospital) -> Seen<Summary> { Seen.of(site.gloves.summary()) }
 
 test "a recall is closed without a reason only when every unit is used or returned" {
   play(() => {
     site = hospital()
-    site.report(site.oak, :used, 20)
-    site.report(site.ash, :set_aside, 12)
+    site.gloves.report(site.oak, :used, 20)
+    site.gloves.report(site.ash, :set_aside, 12)
     before_return = seen_summary(site)
     expect site.keeper.send(Server.closing.close(before_return, " ")) fails e
       and e.message.contains("Say why")
-    site.keeper.send(Server.stores.confirm_return(site.seen(site.ash), 12))
+    site.keeper.send(Server.stores.confirm_return(site.gloves.seen(site.ash), 12))
     expect site.keeper.send(Server.closing.close(before_return)) fails e
       and e.code == "changed_elsewhere"
     expect site.oak.nurse.send(Server.closing.close(seen_summary(site))) fails e
@@ -36,15 +34,15 @@ test "a recall is closed without a reason only when every unit is used or return
 test "nothing in a closed recall changes until it's reopened" {
   play(() => {
     site = hospital()
-    site.report(site.oak, :set_aside, 2)
-    (loan, seen) = (site.pass(site.oak, site.elm, 5), site.seen(site.oak))
+    site.gloves.report(site.oak, :set_aside, 2)
+    (loan, seen) = (site.gloves.pass(site.oak, site.elm, 5), site.gloves.seen(site.oak))
     site.keeper.send(Server.closing.close(seen_summary(site), "Time's up"))
     attempts = [
       (copy site.oak.nurse, Server.reports.add(seen, :used, 1)),
       (copy site.oak.nurse, Server.transfers.withdraw(loan)),
       (copy site.elm.nurse, Server.transfers.answer(loan, 5)),
       (copy site.keeper, Server.stores.confirm_return(seen, 1)),
-      (copy site.keeper, Server.stores.add_ward(site.gloves, site.elm.id, 1)),
+      (copy site.keeper, Server.stores.add_ward(site.gloves.id, site.elm.id, 1)),
     ]
     for (person, call) in attempts {
       expect person.send(call) fails e and e.message.contains("This recall has been closed.")
@@ -52,7 +50,7 @@ test "nothing in a closed recall changes until it's reopened" {
 
     closed = seen_summary(site)
     change = Edit.of(closed.value.notice, Notice { product: "Mittens", batch: "G-1" })
-    expect site.keeper.send(Server.notices.amend(site.gloves, change)) fails e
+    expect site.keeper.send(Server.notices.amend(site.gloves.id, change)) fails e
       and e.message.contains("This recall has been closed.")
     expect site.elm.nurse.send(Server.handovers.to_answer()).is_empty()
 
@@ -67,7 +65,7 @@ test "nothing in a closed recall changes until it's reopened" {
 test "a Close that arrives late doesn't undo a newer Reopen" {
   play(() => {
     site = hospital()
-    tab = site.keeper.open_tab("/recalls/{site.gloves}")
+    tab = site.keeper.open_tab("/recalls/{site.gloves.id}")
     tab.click("Close recall")
     tab.type("Reason", "Time's up")
     tab.set_network(:late_request(5s))
@@ -83,10 +81,10 @@ test "a Close that arrives late doesn't undo a newer Reopen" {
 test "missing units stay on a closed recall's record, and only the storeroom reads why" {
   play(() => {
     site = hospital()
-    site.report(site.oak, :used, 3)
-    site.report(site.oak, :set_aside, 2)
-    _ = site.pass(site.oak, site.elm, 1)
-    tab = site.keeper.open_tab("/recalls/{site.gloves}")
+    site.gloves.report(site.oak, :used, 3)
+    site.gloves.report(site.oak, :set_aside, 2)
+    _ = site.gloves.pass(site.oak, site.elm, 1)
+    tab = site.keeper.open_tab("/recalls/{site.gloves.id}")
     tab.click("Close recall")
     expect tab.has_text(css("dialog"), "27 units unexplained, and 2 set aside but not returned")
     tab.type("Reason", "Ash lost a dozen")

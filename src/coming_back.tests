@@ -4,14 +4,15 @@ import test_tabs { BrowserTab, css, role, wait }
 import server/scenarios { TestClient }
 import ../share/counts { Counts }
 import ./account { sign_in_by_form, signed_in }
-import ./hospital { Hospital, TestWard, find_by_form, hospital, report_by_form, staffed_ward }
+import ./hospital {
+  Hospital, TestRecall, TestWard, find_by_form, hospital, report_by_form, staffed_ward,
+}
 import ./main { play }
 import ./notices { Notice }
 import ./people { invited }
 import ./stores
 import ./closing
 import ./finds
-import ./recalls
 
 with scenarios, test_tabs
 
@@ -58,7 +59,7 @@ fn end_session(name: Str) {
 // ## A half-typed report
 
 fn begin_report(site: Hospital, fate: Str) -> BrowserTab {
-  tab = site.oak.nurse.open_tab("/recalls/{site.gloves}")
+  tab = site.oak.nurse.open_tab("/recalls/{site.gloves.id}")
   tab.click(role(:radio, fate))
   if fate == "Passed on" { tab.type("To which ward", "Elm") }
   tab.type("How many", "5")
@@ -78,11 +79,15 @@ test "a report that Olga comes back to isn't saved if Ona has reported the same 
     ona = TestWard { ..site.oak, nurse: invited("ona", ward_id: site.oak.id).0 }
     begun = begin_report(site, if is_passing { "Passed on" } else { "Set aside" })
     tab = while_away(begun, "olga", absence, () => {
-      if is_passing { _ = site.pass(ona, site.elm, 5) } else { site.report(ona, :set_aside, 5) }
+      if is_passing {
+        _ = site.gloves.pass(ona, site.elm, 5)
+      } else {
+        site.gloves.report(ona, :set_aside, 5)
+      }
     })
 
     expect_stopped_or_gone(tab)
-    expect site.counts_for(ona.nurse)
+    expect site.gloves.counts_for(ona.nurse)
       == if is_passing {
         Counts { issued: 20, outstanding: 20, offered: 5 }
       } else {
@@ -96,13 +101,13 @@ test "nor is it saved if the batch has been corrected" {
   play(() => {
     site = hospital()
     begun = begin_report(site, "Set aside")
-    tab = while_away(begun, "olga", absence, () => site.amend(Notice {
+    tab = while_away(begun, "olga", absence, () => site.gloves.amend(Notice {
       product: "Gloves",
       batch: "G-2",
     }))
 
     expect_stopped_or_gone(tab)
-    expect site.counts_for(site.keeper) == Counts { issued: 32, outstanding: 32 }
+    expect site.gloves.counts_for(site.keeper) == Counts { issued: 32, outstanding: 32 }
   })
 }
 
@@ -111,9 +116,9 @@ test "if nothing has changed, it's there and one press saves it" {
   play(() => {
     site = hospital()
     begun = begin_report(site, "Set aside")
-    tab = while_away(begun, "olga", absence, () => site.report(site.ash, :used, 1))
+    tab = while_away(begun, "olga", absence, () => site.gloves.report(site.ash, :used, 1))
     tab.click("Record")
-    expect site.counts_for(site.keeper).set_aside == 5
+    expect site.gloves.counts_for(site.keeper).set_aside == 5
   })
 }
 
@@ -141,23 +146,25 @@ fn Entry.is_wards(self) -> Bool {
 // Oak has something for each entry to be about. Its nurse is Ona, and `olga` is her colleague.
 fn busy_hospital() -> (Hospital, TestClient) {
   first = hospital()
+  keeper = invited("sam", :storekeeper).0
   site = Hospital {
     ..first,
-    keeper: invited("sam", :storekeeper).0,
+    keeper,
+    gloves: TestRecall { ..first.gloves, keeper },
     oak: TestWard { ..first.oak, nurse: invited("ona", ward_id: first.oak.id).0 },
   }
 
-  site.report(site.oak, :set_aside, 4)
-  site.keeper.send(Server.stores.confirm_return(site.seen(site.oak), 2))
-  _ = site.find(site.oak, :used, 3)
-  _ = site.find(site.ash, :used, 1, site.oak)
+  site.gloves.report(site.oak, :set_aside, 4)
+  site.keeper.send(Server.stores.confirm_return(site.gloves.seen(site.oak), 2))
+  _ = site.gloves.find(site.oak, :used, 3)
+  _ = site.gloves.find(site.ash, :used, 1, site.oak)
   (site, first.oak.nurse)
 }
 
 fn Entry.begin(self, site: Hospital, author: TestClient) -> BrowserTab {
   is_in_detail = self is :bring_back | :take_back_return | :correct_issue
   tab = author.open_tab(
-    "/recalls/{site.gloves}{if is_in_detail { "/wards/{site.oak.id}" } else { "" }}"
+    "/recalls/{site.gloves.id}{if is_in_detail { "/wards/{site.oak.id}" } else { "" }}"
   )
   @fill_in(tab)
   tab
@@ -181,9 +188,9 @@ fn Entry.fill_in(self, tab: BrowserTab) {
 
 // Presses once. That has to save the entry, unless it's out of date.
 fn Entry.expect_press(self, site: Hospital, tab: BrowserTab, is_out_of_date: Bool) {
-  lines = site.summary().revision
+  lines = site.gloves.summary().revision
   tab.click(@accept)
-  expect (site.summary().revision == lines) == is_out_of_date
+  expect (site.gloves.summary().revision == lines) == is_out_of_date
   expect tab.screen().contains(out_of_date) == is_out_of_date
   wait(2s)
 }
@@ -193,8 +200,8 @@ type Change = nothing | report | product
 fn Change.make(self, site: Hospital) {
   match self {
     :nothing => {}
-    :report => site.report(site.oak, :used, 1)
-    :product => site.amend(Notice { product: "Syringes", batch: "G-1" })
+    :report => site.gloves.report(site.oak, :used, 1)
+    :product => site.gloves.amend(Notice { product: "Syringes", batch: "G-1" })
   }
 }
 
@@ -243,10 +250,10 @@ test "no other save hides a colleague's report from someone who has begun theirs
   play(() => {
     site = hospital()
     ona = TestWard { ..site.oak, nurse: invited("ona", ward_id: site.oak.id).0 }
-    _ = site.pass(site.ash, ona, 2)
+    _ = site.gloves.pass(site.ash, ona, 2)
     tab = begin_report(site, "Set aside")
     if distraction is not :late_answer { tab.set_network(:offline) }
-    site.report(ona, :set_aside, 5)
+    site.gloves.report(ona, :set_aside, 5)
     match distraction {
       :ended_session => {
         end_session("olga")
@@ -269,7 +276,7 @@ test "no other save hides a colleague's report from someone who has begun theirs
         tab.set_network(:ok)
       }
       :late_answer => {
-        _ = site.find(site.elm, :used, 1, ona)
+        _ = site.gloves.find(site.elm, :used, 1, ona)
         wait(15m)
         tab.click("Agree to 1 found by Elm")
       }
@@ -291,23 +298,23 @@ test "a report that's begun after a change comes back, and one that's begun befo
   (is_own, is_stopped) = each((false, false), (true, false), (true, true))
   play(() => {
     site = hospital()
-    begun = site.oak.nurse.open_tab("/recalls/{site.gloves}")
+    begun = site.oak.nurse.open_tab("/recalls/{site.gloves.id}")
     if is_stopped {
       begun.click(role(:radio, "Used"))
-      site.report(site.oak, :used, 1)
+      site.gloves.report(site.oak, :used, 1)
       wait(2s)
       report_by_form(begun, "Used", 1)
       wait(2s)
     }
 
-    if is_own { report_by_form(begun, "Used", 1) } else { site.report(site.oak, :used, 1) }
+    if is_own { report_by_form(begun, "Used", 1) } else { site.gloves.report(site.oak, :used, 1) }
     wait(2s)
     begun.click(role(:radio, "Set aside"))
     begun.type("How many", "5")
-    tab = while_away(begun, "olga", absence, () => { _ = site.pass(site.ash, site.oak, 1) })
+    tab = while_away(begun, "olga", absence, () => { _ = site.gloves.pass(site.ash, site.oak, 1) })
     expect tab.value("How many") == "5"
 
-    site.report(site.oak, :set_aside, 5)
+    site.gloves.report(site.oak, :set_aside, 5)
     wait(2s)
     expect while_away(tab, "olga", absence, () => {}).value("How many") == ""
   })
@@ -322,30 +329,30 @@ type Happening = eve_speaks | eve_finds | issued | reopened | new_batch | new_pr
 
 // `number` makes each new name different.
 fn Happening.play(self, site: Hospital, eve: TestWard, number: Int) {
-  notice = site.summary().notice
+  notice = site.gloves.summary().notice
   match self {
     :eve_speaks => if has_said_none(eve, site) {
-      site.take_back_none(eve)
+      site.gloves.take_back_none(eve)
     } else {
-      site.say_none(eve)
+      site.gloves.say_none(eve)
     }
     :eve_finds => {
-      find = site.find(eve, :used, 1)
+      find = site.gloves.find(eve, :used, 1)
       wait(2s)
-      eve.nurse.send(Server.finds.withdraw(site.seen(eve), find, "A slip"))
+      eve.nurse.send(Server.finds.withdraw(site.gloves.seen(eve), find, "A slip"))
     }
     :issued => {
-      site.keeper.send(Server.stores.add_ward(site.gloves, eve.id, 5))
+      site.keeper.send(Server.stores.add_ward(site.gloves.id, eve.id, 5))
       wait(2s)
-      site.keeper.send(Server.stores.correct_issue(site.seen(eve), 0, "The wrong ward"))
+      site.keeper.send(Server.stores.correct_issue(site.gloves.seen(eve), 0, "The wrong ward"))
     }
     :reopened => {
-      site.keeper.send(Server.closing.close(Seen.of(site.summary()), "A slip"))
+      site.keeper.send(Server.closing.close(Seen.of(site.gloves.summary()), "A slip"))
       wait(2s)
-      site.keeper.send(Server.closing.reopen(Seen.of(site.summary())))
+      site.keeper.send(Server.closing.reopen(Seen.of(site.gloves.summary())))
     }
     // This is refused once there has been a find.
-    :new_batch => site.amend(Notice { ..notice, batch: "B-{number}" }) catch e {
+    :new_batch => site.gloves.amend(Notice { ..notice, batch: "B-{number}" }) catch e {
       expect e.message.contains("already reported")
     }
     :moved => {
@@ -353,14 +360,14 @@ fn Happening.play(self, site: Hospital, eve: TestWard, number: Int) {
       new_ward = staffed_ward(site.keeper, "Ward {number}", "nurse-{number}")
       site.move("erin", TestWard { ..eve, id: ward_id }, new_ward)
     }
-    :new_product => site.amend(Notice { ..notice, product: "Product {number}" })
+    :new_product => site.gloves.amend(Notice { ..notice, product: "Product {number}" })
   }
 
   wait(2s)
 }
 
 fn has_said_none(ward: TestWard, site: Hospital) -> Bool {
-  empty = site.keeper.send(Server.recalls.one(site.gloves)).empty_wards
+  empty = site.gloves.shown_to(site.keeper).empty_wards
   empty.any(it => it.ward.id == ward.id and it.report is not none)
 }
 
@@ -388,15 +395,15 @@ test "whatever happens during a search, one press says that there's none exactly
   play(() => {
     site = hospital()
     eve = TestWard { ..site.elm, nurse: invited("eve", ward_id: site.elm.id).0 }
-    searched = site.search(eve).value
-    begun = site.elm.nurse.open_tab("/recalls/{site.gloves}")
+    searched = site.gloves.search(eve).value
+    begun = site.elm.nurse.open_tab("/recalls/{site.gloves.id}")
     tab = while_away(begun, "erin", absence, () => {
       for number, happening in happenings { happening.play(site, eve, number) }
-      if has_said_none(eve, site) { site.take_back_none(eve) }
+      if has_said_none(eve, site) { site.gloves.take_back_none(eve) }
     })
 
     now_on = TestWard { ..eve, id: ward_of(site, "erin") }
-    expect_said(site, now_on, tab, now_on.id != eve.id or site.search(eve).value != searched)
+    expect_said(site, now_on, tab, now_on.id != eve.id or site.gloves.search(eve).value != searched)
   })
 }
 
@@ -408,10 +415,10 @@ test "nothing else on the page hides a corrected batch from someone who is searc
   play(() => {
     site = hospital()
     eve = TestWard { ..site.elm, nurse: invited("eve", ward_id: site.elm.id).0 }
-    if cover is :eves_word { site.say_none(eve) }
-    tab = site.elm.nurse.open_tab("/recalls/{site.gloves}")
+    if cover is :eves_word { site.gloves.say_none(eve) }
+    tab = site.elm.nurse.open_tab("/recalls/{site.gloves.id}")
     if cover is :own_save {
-      _ = site.pass(site.oak, eve, 2)
+      _ = site.gloves.pass(site.oak, eve, 2)
       wait(2s)
       tab.click("Dispute 2 from Oak")
       tab.type("Units that you got", "0")
@@ -432,7 +439,7 @@ test "nothing else on the page hides a corrected batch from someone who is searc
         tab.set_network(:ok)
       }
       :late_answer => {
-        _ = site.find(site.oak, :used, 1, eve)
+        _ = site.gloves.find(site.oak, :used, 1, eve)
         wait(15m)
         tab.click("Not all 1 found by Oak")
         tab.type("Units that were yours", "0")
@@ -450,7 +457,7 @@ test "a search is still for the batch that it began with after a look at another
   absence = each(Absence.back, Absence.link)
   play(() => {
     site = hospital()
-    begun = site.elm.nurse.open_tab("/recalls/{site.gloves}")
+    begun = site.elm.nurse.open_tab("/recalls/{site.gloves.id}")
     tab = while_away(begun, "erin", absence, () => Happening.new_batch.play(site, site.elm, 1))
     expect_said(site, site.elm, while_away(tab, "erin", absence, () => {}), true)
   })
@@ -459,7 +466,7 @@ test "a search is still for the batch that it began with after a look at another
 test "a search isn't put out of date by the searcher's own find, or her own word" {
   play(() => {
     site = hospital()
-    tab = site.elm.nurse.open_tab("/recalls/{site.gloves}")
+    tab = site.elm.nurse.open_tab("/recalls/{site.gloves.id}")
     find_by_form(tab, "set aside", 2, "Oak")
     for (opener, accept) in [
       ("Withdraw 2 found", "Withdraw it"), ("Take that back", "Take it back"),
@@ -481,10 +488,10 @@ test "someone who is moved while they count or search saves nothing for the new 
   play(() => {
     site = hospital()
     for (ward, units) in [(site.oak, 30), (site.ash, 30)] {
-      site.keeper.send(Server.stores.correct_issue(site.seen(ward), units, "A recount"))
+      site.keeper.send(Server.stores.correct_issue(site.gloves.seen(ward), units, "A recount"))
     }
 
-    first = site.oak.nurse.open_tab("/recalls/{site.gloves}")
+    first = site.oak.nurse.open_tab("/recalls/{site.gloves.id}")
     if is_begun { entry.fill_in(first) }
     tab = while_away(first, "olga", absence, () => site.move("olga", site.oak, site.ash))
     expect tab.count(entry.field) == 0 or tab.value(entry.field) == ""
@@ -504,7 +511,7 @@ test "a nurse who is taken off her ward, and then put on another, is stopped too
   play(() => {
     site = hospital()
     fir = staffed_ward(site.keeper, "Fir", "fay")
-    tab = while_away(site.elm.nurse.open_tab("/recalls/{site.gloves}"), "erin", absence, () => {
+    tab = while_away(site.elm.nurse.open_tab("/recalls/{site.gloves.id}"), "erin", absence, () => {
       site.move("erin", site.elm, none)
       wait(15s)
       site.move("erin", none, fir)

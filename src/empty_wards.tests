@@ -19,7 +19,7 @@ const say_none = "We've looked, and have none"
 const erin_at_eleven = "erin · Mar 1, 2027, 11:00 AM"
 
 fn page_of(site: Hospital, ward: TestWard) -> BrowserTab {
-  ward.nurse.open_tab("/recalls/{site.gloves}")
+  ward.nurse.open_tab("/recalls/{site.gloves.id}")
 }
 
 fn is_asked_to_look(tab: BrowserTab) -> Bool { tab.screen().contains("that you've borrowed") }
@@ -40,7 +40,7 @@ test "a ward that has looked is shown who said so and when, in place of the requ
     expect elm.has_text(css(".history small"), "erin@example.com")
 
     wait(1h)
-    for path in [Text("/recalls/{site.gloves}"), "/"] {
+    for path in [Text("/recalls/{site.gloves.id}"), "/"] {
       elm.visit(path)
       expect elm.texts(css(".said-by")) == [erin_at_eleven] and not is_asked_to_look(elm)
     }
@@ -51,7 +51,7 @@ test "a ward that was issued some has no button, even once it has used them all"
   play(() => {
     site = hospital()
     expect not page_of(site, site.oak).is_visible(say_none)
-    site.report(site.oak, :used, 20)
+    site.gloves.report(site.oak, :used, 20)
     expect not page_of(site, site.oak).is_visible(say_none)
   })
 }
@@ -64,7 +64,7 @@ test "a ward takes it back with a reason, and can say it again" {
     elm.click("Take that back")
     elm.type("Reason", each("", " "))
     elm.click("Take it back")
-    expect elm.count(css("dialog")) == 1 and site.seen(site.elm).value.revision == 1
+    expect elm.count(css("dialog")) == 1 and site.gloves.seen(site.elm).value.revision == 1
     elm.type("Reason", "We missed a cupboard")
     elm.click("Take it back")
     expect is_asked_to_look(elm) and elm.count(css("dialog, .said-by")) == 0
@@ -79,14 +79,14 @@ test "the button says why it's refused" {
   play(() => {
     site = hospital()
     elm = page_of(site, site.elm)
-    site.amend(Notice { product: "Gloves", batch: "G-7" })
-    _ = site.pass(site.oak, site.elm, 1)
+    site.gloves.amend(Notice { product: "Gloves", batch: "G-7" })
+    _ = site.gloves.pass(site.oak, site.elm, 1)
     wait(15s)
     elm.click(say_none)
     expect elm.screen().contains("changed")
     elm.click(say_none)
     expect elm.screen().contains("Answer the transfer to your ward first.")
-    expect site.seen(site.elm).value.revision == 0
+    expect site.gloves.seen(site.elm).value.revision == 0
   })
 }
 
@@ -96,12 +96,12 @@ test "the button is stopped once if a colleague's word has come and gone meanwhi
     site = hospital()
     eve = TestWard { ..site.elm, nurse: people.invited("eve", ward_id: site.elm.id).0 }
     elm = page_of(site, site.elm)
-    site.say_none(eve)
+    site.gloves.say_none(eve)
     wait(15s)
     if is_corrected {
-      site.amend(Notice { product: "Gloves", batch: "G-2" })
+      site.gloves.amend(Notice { product: "Gloves", batch: "G-2" })
     } else {
-      site.take_back_none(eve)
+      site.gloves.take_back_none(eve)
     }
 
     wait(15s)
@@ -144,8 +144,8 @@ test "a nurse who is moved while she searches is shown her new ward, and is stop
 test "a ward is told when it has to look again, for a corrected batch" {
   play(() => {
     site = hospital()
-    site.say_none(site.elm)
-    site.amend(Notice { product: "Gloves", batch: "G-7" })
+    site.gloves.say_none(site.elm)
+    site.gloves.amend(Notice { product: "Gloves", batch: "G-7" })
     elm = page_of(site, site.elm)
     expect elm.is_visible(say_none) and is_asked_to_look(site.elm.nurse.open_tab("/"))
     expect elm.texts(css(".history .what"))[0]
@@ -158,8 +158,8 @@ test "a closed recall shows that a ward has looked, and has neither button" {
   play(() => {
     site = hospital()
     wait(2h)
-    if has_looked { site.say_none(site.elm) }
-    site.keeper.send(Server.closing.close(Seen.of(site.summary()), "A drill"))
+    if has_looked { site.gloves.say_none(site.elm) }
+    site.keeper.send(Server.closing.close(Seen.of(site.gloves.summary()), "A drill"))
     elm = page_of(site, site.elm)
     expect elm.texts(css(".said-by")) == if has_looked { [erin_at_eleven] } else { [] }
     expect elm.count(css("main button")) == 0
@@ -176,7 +176,7 @@ fn with_yew() -> (Hospital, TestWard) {
 
 // Opens the page, and checks both groups and their counts.
 fn expect_groups(site: Hospital, looked: List<Text>, yet_to_say: List<Text>) -> BrowserTab {
-  tab = site.keeper.open_tab("/recalls/{site.gloves}")
+  tab = site.keeper.open_tab("/recalls/{site.gloves.id}")
   expect tab.texts(css(".have-looked h2, .yet-to-say h2"))
     == ["Looked, and have none ({looked.size})", "Yet to say ({yet_to_say.size})"]
   expect tab.texts(css(".have-looked b")) == looked
@@ -207,12 +207,12 @@ test "the storeroom sees a ward move to those that have looked, and other wards 
 test "a ward stays among those that have looked until it acknowledges some" {
   play(() => {
     (site, _) = with_yew()
-    site.say_none(site.elm)
-    loan = site.pass(site.oak, site.elm, 3)
+    site.gloves.say_none(site.elm)
+    loan = site.gloves.pass(site.oak, site.elm, 3)
     _ = expect_groups(site, ["Elm"], ["Yew"])
     site.elm.nurse.send(Server.transfers.answer(loan, 0, "Never came"))
     _ = expect_groups(site, ["Elm"], ["Yew"])
-    site.elm.nurse.send(Server.transfers.answer(site.pass(site.oak, site.elm, 2), 2))
+    site.elm.nurse.send(Server.transfers.answer(site.gloves.pass(site.oak, site.elm, 2), 2))
     tab = expect_groups(site, [], ["Yew"])
     expect tab.texts(css(".trail h3")) == ["Oak", "Ash", "Elm"]
     expect tab.texts(css(".trail .headline")) == ["18", "12", "2"]
@@ -222,10 +222,10 @@ test "a ward stays among those that have looked until it acknowledges some" {
 test "a ward that finds some and withdraws the find has to say it again" {
   play(() => {
     (site, _) = with_yew()
-    site.say_none(site.elm)
-    find = site.find(site.elm, :set_aside, 2)
+    site.gloves.say_none(site.elm)
+    find = site.gloves.find(site.elm, :set_aside, 2)
     _ = expect_groups(site, [], ["Yew"])
-    site.elm.nurse.send(Server.finds.withdraw(site.seen(site.elm), find, "Another batch"))
+    site.elm.nurse.send(Server.finds.withdraw(site.gloves.seen(site.elm), find, "Another batch"))
     _ = expect_groups(site, [], ["Elm", "Yew"])
     elm = page_of(site, site.elm)
     elm.click(say_none)
@@ -237,13 +237,13 @@ test "a ward that finds some and withdraws the find has to say it again" {
 test "a ward is yet to say once its issue is corrected to none, or it has taken its word back" {
   play(() => {
     (site, yew) = with_yew()
-    site.say_none(yew)
-    site.keeper.send(Server.stores.add_ward(site.gloves, yew.id, 5))
+    site.gloves.say_none(yew)
+    site.keeper.send(Server.stores.add_ward(site.gloves.id, yew.id, 5))
     _ = expect_groups(site, [], ["Elm"])
-    site.keeper.send(Server.stores.correct_issue(site.seen(yew), 0, "The wrong ward"))
-    site.say_none(site.elm)
+    site.keeper.send(Server.stores.correct_issue(site.gloves.seen(yew), 0, "The wrong ward"))
+    site.gloves.say_none(site.elm)
     _ = expect_groups(site, ["Elm"], ["Yew"])
-    site.take_back_none(site.elm)
+    site.gloves.take_back_none(site.elm)
     _ = expect_groups(site, [], ["Elm", "Yew"])
   })
 }
@@ -251,19 +251,19 @@ test "a ward is yet to say once its issue is corrected to none, or it has taken 
 test "a ward is yet to say again for another product, but not for another spelling" {
   play(() => {
     site = hospital()
-    site.say_none(site.elm)
-    site.report(site.oak, :set_aside, 4)
-    for batch in ["G-1", "g-1"] { site.amend(Notice { product: "GLOVES", batch }) }
+    site.gloves.say_none(site.elm)
+    site.gloves.report(site.oak, :set_aside, 4)
+    for batch in ["G-1", "g-1"] { site.gloves.amend(Notice { product: "GLOVES", batch }) }
     _ = expect_groups(site, ["Elm"], [])
 
     for product in ["Syringes", "Gloves"] {
-      site.amend(Notice { product, batch: "g-1" })
+      site.gloves.amend(Notice { product, batch: "g-1" })
       _ = expect_groups(site, [], ["Elm"])
       elm = page_of(site, site.elm)
       expect elm.texts(css(".history .what"))
         == ["Asked to look again, since the product or batch was corrected", "Looked, and had none"]
       expect elm.texts(css(".history q")) == ["It was GLOVES, batch g-1."]
-      expect site.counts_for(site.oak.nurse).set_aside == 4
+      expect site.gloves.counts_for(site.oak.nurse).set_aside == 4
     }
   })
 }
@@ -271,13 +271,13 @@ test "a ward is yet to say again for another product, but not for another spelli
 test "a closed recall only lists those that have looked, and a ward with nobody to say is marked" {
   play(() => {
     (site, _) = with_yew()
-    site.say_none(site.elm)
-    site.keeper.send(Server.closing.close(Seen.of(site.summary()), "A drill"))
-    closed = site.keeper.open_tab("/recalls/{site.gloves}")
+    site.gloves.say_none(site.elm)
+    site.keeper.send(Server.closing.close(Seen.of(site.gloves.summary()), "A drill"))
+    closed = site.keeper.open_tab("/recalls/{site.gloves.id}")
     expect closed.texts(css(".have-looked b")) == ["Elm"]
     expect not closed.screen().contains("Yet to say") and not closed.screen().contains("Yew")
 
-    site.keeper.send(Server.closing.reopen(Seen.of(site.summary())))
+    site.keeper.send(Server.closing.reopen(Seen.of(site.gloves.summary())))
     (_, birch) = (add_ward(site.keeper, "Fir"), add_ward(site.keeper, "birch"))
     site.keeper.send(Server.people.invite("Bea", "bea@example.com", :ward_staff, birch))
     tab = expect_groups(site, ["Elm"], ["birch", "Fir", "Yew"])

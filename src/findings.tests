@@ -5,14 +5,13 @@ import ./hospital { find_by_form, hospital }
 import ./main { play }
 import ./notices { Notice }
 import ./transfers
-import ./recalls
 
 with scenarios, test_tabs
 
 test "a nurse records borrowed boxes, and their lender agrees on its first screen" {
   play(() => {
     site = hospital()
-    path: Text = "/recalls/{site.gloves}"
+    path: Text = "/recalls/{site.gloves.id}"
     elm = site.elm.nurse.open_tab(path)
     find_by_form(elm, "set aside", 3, "Oak", "Under the sink")
     expect elm.texts(css(".unmatched")) == ["Found, not yet matched 3"]
@@ -49,9 +48,9 @@ test "a nurse records borrowed boxes, and their lender agrees on its first scree
 test "a lender answers two questions in a row, and the finder withdraws what's left of each" {
   play(() => {
     site = hospital()
-    elm = site.elm.nurse.open_tab("/recalls/{site.gloves}")
+    elm = site.elm.nurse.open_tab("/recalls/{site.gloves.id}")
     for units in [5, 2] { find_by_form(elm, "already used", units, "Oak") }
-    oak = site.oak.nurse.open_tab(each("/", "/recalls/{site.gloves}"))
+    oak = site.oak.nurse.open_tab(each("/", "/recalls/{site.gloves.id}"))
     for (asked, own) in [(5, 1), (2, 0)] {
       oak.click("Not all {asked} found by Elm")
       oak.type("Units that were yours", "{own}")
@@ -82,14 +81,14 @@ test "a lender answers two questions in a row, and the finder withdraws what's l
 test "a find's lender is any other ward, or isn't known, and none is chosen by default" {
   play(() => {
     site = hospital()
-    elm = site.elm.nurse.open_tab("/recalls/{site.gloves}")
+    elm = site.elm.nurse.open_tab("/recalls/{site.gloves.id}")
     find_by_form(elm, "set aside", 4, "Choose a ward")
     expect elm.texts(css("dialog option")) == ["Choose a ward", "Ash", "Oak", "We don't know"]
-    expect site.counts_for(site.keeper).unmatched == 0
+    expect site.gloves.counts_for(site.keeper).unmatched == 0
     elm.type("Who lent them", "We don't know")
     elm.click("Record it")
     expect elm.texts(css(".history .what")) == ["4 found set aside, lender unknown"]
-    expect site.keeper.send(Server.recalls.one(site.gloves)).inquiries.is_empty()
+    expect site.gloves.shown_to(site.keeper).inquiries.is_empty()
   })
 }
 
@@ -97,53 +96,54 @@ test "a find is stopped once if a colleague has recorded one, or the batch has b
   is_corrected = each(false, true)
   play(() => {
     site = hospital()
-    elm = site.elm.nurse.open_tab("/recalls/{site.gloves}")
+    elm = site.elm.nurse.open_tab("/recalls/{site.gloves.id}")
     if is_corrected {
-      site.amend(Notice { product: "Gloves", batch: "G-7" })
+      site.gloves.amend(Notice { product: "Gloves", batch: "G-7" })
     } else {
-      _ = site.find(site.elm, :set_aside, 3, site.oak)
+      _ = site.gloves.find(site.elm, :set_aside, 3, site.oak)
     }
 
     wait(15s)
-    before = site.counts_for(site.keeper)
+    before = site.gloves.counts_for(site.keeper)
     find_by_form(elm, "set aside", 3, "Oak")
-    expect elm.has_text(css(".form-error"), "changed") and site.counts_for(site.keeper) == before
+    expect elm.has_text(css(".form-error"), "changed")
+      and site.gloves.counts_for(site.keeper) == before
   })
 }
 
 test "an answer is stopped once if a colleague has reported meanwhile" {
   play(() => {
     site = hospital()
-    _ = site.find(site.elm, :set_aside, 3, site.oak)
+    _ = site.gloves.find(site.elm, :set_aside, 3, site.oak)
     oak = site.oak.nurse.open_tab("/")
-    site.report(site.oak, :used, 3)
+    site.gloves.report(site.oak, :used, 3)
     wait(15s)
     oak.click("Agree to 3 found by Elm")
-    expect site.counts_for(site.oak.nurse).passed == 0
+    expect site.gloves.counts_for(site.oak.nurse).passed == 0
     oak.click("Agree to 3 found by Elm")
-    expect site.counts_for(site.oak.nurse).passed == 3
+    expect site.gloves.counts_for(site.oak.nurse).passed == 3
   })
 }
 
 test "beside a transfer to answer, a ward is reminded of its unmatched find" {
   play(() => {
     site = hospital()
-    loan = site.pass(site.oak, site.elm, 3)
-    elm = site.elm.nurse.open_tab("/recalls/{site.gloves}")
+    loan = site.gloves.pass(site.oak, site.elm, 3)
+    elm = site.elm.nurse.open_tab("/recalls/{site.gloves.id}")
     expect elm.count(css(".reminder")) == 0
     find_by_form(elm, "set aside", 2, "Ash")
     expect elm.has_text(css("dialog"), "Answer the transfer to your ward first.")
     site.elm.nurse.send(Server.transfers.answer(loan, 3))
 
-    _ = site.find(site.elm, :set_aside, 2, site.ash)
-    _ = site.pass(site.oak, site.elm, 2)
-    for path in ["/", "/recalls/{site.gloves}"] {
+    _ = site.gloves.find(site.elm, :set_aside, 2, site.ash)
+    _ = site.gloves.pass(site.oak, site.elm, 2)
+    for path in ["/", "/recalls/{site.gloves.id}"] {
       expect site.elm.nurse.open_tab(path).texts(css(".inbox .reminder")) == [
         "Your ward has a find that isn't matched yet. If these are the same boxes, withdraw the find.",
       ]
     }
 
-    site.answer(site.ash, 2)
+    site.gloves.answer(site.ash, 2)
     expect site.elm.nurse.open_tab("/").count(css(".reminder")) == 0
   })
 }
@@ -151,23 +151,24 @@ test "beside a transfer to answer, a ward is reminded of its unmatched find" {
 test "a lender can't agree to a find until it has withdrawn its transfer to the finder" {
   play(() => {
     site = hospital()
-    find = site.find(site.elm, :set_aside, 3)
-    _ = site.pass(site.oak, site.elm, 3)
-    expect site.match_as_issued(site.elm, find, 3) fails e
+    find = site.gloves.find(site.elm, :set_aside, 3)
+    _ = site.gloves.pass(site.oak, site.elm, 3)
+    expect site.gloves.match_as_issued(site.elm, find, 3) fails e
       and e.message.starts_with("This ward has a transfer to answer")
-    site.ask(site.elm, find, site.oak)
+    site.gloves.ask(site.elm, find, site.oak)
 
-    oak = site.oak.nurse.open_tab("/recalls/{site.gloves}")
+    oak = site.oak.nurse.open_tab("/recalls/{site.gloves.id}")
     oak.click("Agree to 3 found by Elm")
     expect oak.screen()
       .contains("If they're the same boxes, withdraw it. Otherwise wait for its answer.")
-    expect site.answer(site.oak, 1, "Just one") fails e and e.message.contains("withdraw it")
+    expect site.gloves.answer(site.oak, 1, "Just one") fails e and e.message.contains("withdraw it")
     expect site.elm.nurse.open_tab("/").count(css(".reminder")) == 1
 
     oak.click("Withdraw 3 to Elm")
     oak.click("Agree to 3 found by Elm")
-    expect site.counts_for(site.oak.nurse) == Counts { issued: 20, passed: 3, outstanding: 17 }
-    expect site.counts_for(site.elm.nurse) == Counts { received: 3, set_aside: 3 }
+    expect site.gloves.counts_for(site.oak.nurse)
+      == Counts { issued: 20, passed: 3, outstanding: 17 }
+    expect site.gloves.counts_for(site.elm.nurse) == Counts { received: 3, set_aside: 3 }
   })
 }
 
@@ -176,7 +177,7 @@ test "a lender can't agree to a find until it has withdrawn its transfer to the 
 test "the storeroom sees a find apart from its counts, and the question under the asked ward" {
   play(() => {
     site = hospital()
-    _ = site.find(site.elm, :set_aside, 3, site.oak, "Under the sink")
+    _ = site.gloves.find(site.elm, :set_aside, 3, site.oak, "Under the sink")
     tab = site.keeper.open_tab("/")
     expect tab.texts(css(".stats dt"))[2] == "Found, not yet matched"
     expect tab.texts(css(".stats dd")) == ["32", "0", "3", "1", "0"]
@@ -188,22 +189,22 @@ test "the storeroom sees a find apart from its counts, and the question under th
     expect tab.texts(css(".trail > li:first-child .in-doubt"))
       == ["Asked about 3 that Elm found, and hasn't answered: Under the sink"]
 
-    site.answer(site.oak, 3)
+    site.gloves.answer(site.oak, 3)
     tab.reload()
     expect tab.texts(css(".balance p"))
       == ["29 unexplained, of 32 units issued", "Found, not yet matched 0"]
     expect tab.count(css(".trail .in-doubt")) == 0
     tab.click("Confirm return from Elm")
     tab.click("Confirm")
-    expect site.counts_for(site.elm.nurse).returned == 3
+    expect site.gloves.counts_for(site.elm.nurse).returned == 3
   })
 }
 
 test "the storekeeper asks a ward that has no counts, and then matches the units as issued" {
   play(() => {
     site = hospital()
-    _ = site.find(site.ash, :used, 4)
-    tab = site.keeper.open_tab("/recalls/{site.gloves}")
+    _ = site.gloves.find(site.ash, :used, 4)
+    tab = site.keeper.open_tab("/recalls/{site.gloves.id}")
     tab.click("Ask about 4 found by Ash")
     expect tab.texts(css("dialog option")) == ["Choose a ward", "Elm", "Oak"]
     tab.type("Which ward", "Elm")
@@ -211,7 +212,7 @@ test "the storekeeper asks a ward that has no counts, and then matches the units
     expect tab.texts(css(".trail h3")) == ["Oak", "Ash", "Elm"]
     expect tab.texts(css(".trail > li:last-child .in-doubt"))
       == ["Asked about 4 that Ash found, and hasn't answered"]
-    elm_view = site.keeper.open_tab("/recalls/{site.gloves}/wards/{site.elm.id}")
+    elm_view = site.keeper.open_tab("/recalls/{site.gloves.id}/wards/{site.elm.id}")
     expect elm_view.texts(css(".questions .ending")) == ["Waiting for an answer."]
 
     tab.click("Match 4 as issued to Ash")
@@ -226,7 +227,7 @@ test "the storekeeper asks a ward that has no counts, and then matches the units
       "Ash: 3 found already used, matched as issued by the storeroom",
       "Ash: Elm was asked about 4 found",
     ]
-    expect site.elm.nurse.open_tab("/recalls/{site.gloves}").texts(css(".ending"))
+    expect site.elm.nurse.open_tab("/recalls/{site.gloves.id}").texts(css(".ending"))
       == ["No longer asked."]
   })
 }
@@ -235,19 +236,19 @@ test "a storekeeper's match is stopped once if the lender has answered meanwhile
   is_open_already = each(true, false)
   play(() => {
     site = hospital()
-    _ = site.find(site.elm, :set_aside, 3, site.oak)
-    tab = site.keeper.open_tab("/recalls/{site.gloves}")
+    _ = site.gloves.find(site.elm, :set_aside, 3, site.oak)
+    tab = site.keeper.open_tab("/recalls/{site.gloves.id}")
     if is_open_already { tab.click("Match 3 as issued to Elm") }
-    site.answer(site.oak, 1, "Just one")
+    site.gloves.answer(site.oak, 1, "Just one")
     wait(15s)
     if not is_open_already { tab.click("Match 2 as issued to Elm") }
     tab.type("Units that it was issued", "1")
     tab.type("Reason", "A second delivery")
     tab.click("Match")
     expect tab.has_text(css(".form-error"), "changed")
-      and site.counts_for(site.elm.nurse).issued == 0
+      and site.gloves.counts_for(site.elm.nurse).issued == 0
     tab.click("Match")
-    elm = site.elm.nurse.open_tab("/recalls/{site.gloves}")
+    elm = site.elm.nurse.open_tab("/recalls/{site.gloves.id}")
     expect elm.texts(css(".empty h2")) == ["Waiting for a match"]
     expect elm.is_visible("Send the 2 units that you've set aside back to the storeroom.")
   })
@@ -257,10 +258,10 @@ test "while found units are unmatched, the storeroom isn't told that every box i
   is_named = each(true, false)
   play(() => {
     site = hospital()
-    site.report(site.oak, :used, 20)
-    site.report(site.ash, :used, 12)
-    _ = site.find(site.elm, :set_aside, 2, if is_named { site.oak } else { none })
-    tab = site.keeper.open_tab("/recalls/{site.gloves}")
+    site.gloves.report(site.oak, :used, 20)
+    site.gloves.report(site.ash, :used, 12)
+    _ = site.gloves.find(site.elm, :set_aside, 2, if is_named { site.oak } else { none })
+    tab = site.keeper.open_tab("/recalls/{site.gloves.id}")
     expect tab.texts(css(".balance p"))
       == ["0 unexplained, of 32 units issued", "Found, not yet matched 2"]
     expect not tab.screen().contains("accounted for")
@@ -279,7 +280,7 @@ test "while found units are unmatched, the storeroom isn't told that every box i
     tab.click("Close it")
     expect tab.count(css(".finds > li")) == 1 and tab.count(css(".finds button")) == 0
     for ward in [copy site.oak, copy site.elm] {
-      expect ward.nurse.open_tab("/recalls/{site.gloves}").count(css("main button")) == 0
+      expect ward.nurse.open_tab("/recalls/{site.gloves.id}").count(css("main button")) == 0
     }
 
     expect site.oak.nurse.open_tab("/").count(css(".inbox")) == 0

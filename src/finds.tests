@@ -13,32 +13,35 @@ test "found units change no count, and their finder can withdraw them once" {
   pile = each(Pile.all)
   play(() => {
     site = hospital()
-    id = site.find(site.ash, pile, 4)
-    expect site.counts_for(site.ash.nurse) == Counts { issued: 12, outstanding: 12, unmatched: 4 }
-    expect site.counts_for(site.keeper) == Counts { issued: 32, outstanding: 32, unmatched: 4 }
+    id = site.gloves.find(site.ash, pile, 4)
+    expect site.gloves.counts_for(site.ash.nurse)
+      == Counts { issued: 12, outstanding: 12, unmatched: 4 }
+    expect site.gloves.counts_for(site.keeper)
+      == Counts { issued: 32, outstanding: 32, unmatched: 4 }
 
-    site.ash.nurse.send(Server.finds.withdraw(site.seen(site.ash), id, "Another batch"))
-    expect site.counts_for(site.keeper) == Counts { issued: 32, outstanding: 32 }
-    shown = site.ash.nurse.send(Server.recalls.one(site.gloves))
+    site.ash.nurse.send(Server.finds.withdraw(site.gloves.seen(site.ash), id, "Another batch"))
+    expect site.gloves.counts_for(site.keeper) == Counts { issued: 32, outstanding: 32 }
+    shown = site.gloves.shown_to(site.ash.nurse)
     expect shown.findings.map(it => (it.units, it.unmatched, it.withdrawn)) == [(4, 0, 4)]
     expect shown.history[0].note == "Another batch"
-    expect site.ash.nurse.send(Server.finds.withdraw(site.seen(site.ash), id, "Again")) fails e
-      and e.message == "None of this find is unmatched."
+    expect site.ash.nurse.send(
+      Server.finds.withdraw(site.gloves.seen(site.ash), id, "Again")
+    ) fails e and e.message == "None of this find is unmatched."
   })
 }
 
 test "only a ward's own staff record or withdraw its finds" {
   play(() => {
     site = hospital()
-    id = site.find(site.elm, :used, 2)
+    id = site.gloves.find(site.elm, :used, 2)
     for person in [copy site.keeper, copy site.oak.nurse] {
-      expect person.send(Server.finds.record(site.search(site.elm), :used, 1, none)) fails e
+      expect person.send(Server.finds.record(site.gloves.search(site.elm), :used, 1, none)) fails e
         and e.kind is :forbidden
-      expect person.send(Server.finds.withdraw(site.seen(site.elm), id, "No")) fails e
+      expect person.send(Server.finds.withdraw(site.gloves.seen(site.elm), id, "No")) fails e
         and e.kind is :forbidden
     }
 
-    expect site.oak.nurse.send(Server.finds.withdraw(site.seen(site.oak), id, "No")) fails e
+    expect site.oak.nurse.send(Server.finds.withdraw(site.gloves.seen(site.oak), id, "No")) fails e
       and e.kind is :not_found
   })
 }
@@ -48,7 +51,7 @@ test "the lender has to be another ward that exists" {
     site = hospital()
     lender_id: Text = each(copy site.elm.id, "nowhere", "")
     expect site.elm.nurse.send(
-      Server.finds.record(site.search(site.elm), :used, 1, lender_id)
+      Server.finds.record(site.gloves.search(site.elm), :used, 1, lender_id)
     ) fails e and e.message == "Choose the ward that lent them."
   })
 }
@@ -58,8 +61,8 @@ test "a find isn't saved from a screen that shows another product or batch" {
     each(Notice { product: "Gloves", batch: "G-7" }, Notice { product: "Masks", batch: "G-1" })
   play(() => {
     site = hospital()
-    recording = Server.finds.record(site.search(site.elm), :set_aside, 3, none)
-    site.amend(corrected)
+    recording = Server.finds.record(site.gloves.search(site.elm), :set_aside, 3, none)
+    site.gloves.amend(corrected)
     expect site.elm.nurse.send(recording) fails e and e.code == "changed_elsewhere"
   })
 }
@@ -67,12 +70,12 @@ test "a find isn't saved from a screen that shows another product or batch" {
 test "a find fixes the batch, even if it's withdrawn" {
   play(() => {
     site = hospital()
-    id = site.find(site.elm, :set_aside, 3)
+    id = site.gloves.find(site.elm, :set_aside, 3)
     if each(false, true) {
-      site.elm.nurse.send(Server.finds.withdraw(site.seen(site.elm), id, "A slip"))
+      site.elm.nurse.send(Server.finds.withdraw(site.gloves.seen(site.elm), id, "A slip"))
     }
 
-    expect site.amend(Notice { product: "Gloves", batch: "G-7" }) fails e
+    expect site.gloves.amend(Notice { product: "Gloves", batch: "G-7" }) fails e
       and e.message.contains("already reported on this batch")
   })
 }
@@ -80,15 +83,16 @@ test "a find fixes the batch, even if it's withdrawn" {
 test "closing with unmatched units needs a reason, and then no find changes" {
   play(() => {
     site = hospital()
-    site.report(site.oak, :used, 20)
-    site.report(site.ash, :used, 12)
-    id = site.find(site.elm, :used, 2)
-    expect site.keeper.send(Server.closing.close(Seen.of(site.summary()))) fails e
+    site.gloves.report(site.oak, :used, 20)
+    site.gloves.report(site.ash, :used, 12)
+    id = site.gloves.find(site.elm, :used, 2)
+    expect site.keeper.send(Server.closing.close(Seen.of(site.gloves.summary()))) fails e
       and e.message.contains("Say why")
-    site.keeper.send(Server.closing.close(Seen.of(site.summary()), "Nobody knows"))
-    expect site.find(site.elm, :used, 1) fails e and e.message.contains("has been closed")
-    expect site.elm.nurse.send(Server.finds.withdraw(site.seen(site.elm), id, "A slip")) fails e
-      and e.message.contains("has been closed")
+    site.keeper.send(Server.closing.close(Seen.of(site.gloves.summary()), "Nobody knows"))
+    expect site.gloves.find(site.elm, :used, 1) fails e and e.message.contains("has been closed")
+    expect site.elm.nurse.send(
+      Server.finds.withdraw(site.gloves.seen(site.elm), id, "A slip")
+    ) fails e and e.message.contains("has been closed")
   })
 }
 
@@ -97,40 +101,39 @@ test "closing with unmatched units needs a reason, and then no find changes" {
 test "a ward answers a transfer before it records a find, and a question before it passes any on" {
   play(() => {
     site = hospital()
-    loan = site.pass(site.oak, site.elm, 3)
+    loan = site.gloves.pass(site.oak, site.elm, 3)
     for lender in [some(copy site.oak), some(copy site.ash), none] {
-      expect site.find(site.elm, :set_aside, 2, lender) fails e
+      expect site.gloves.find(site.elm, :set_aside, 2, lender) fails e
         and e.message.starts_with("Answer the transfer to your ward first.")
     }
 
-    _ = site.find(site.oak, :used, 1)
+    _ = site.gloves.find(site.oak, :used, 1)
     site.elm.nurse.send(Server.transfers.answer(loan, 3))
-    _ = site.find(site.elm, :set_aside, 2, site.ash)
-    expect site.counts_for(site.elm.nurse) == Counts { received: 3, outstanding: 3, unmatched: 2 }
+    _ = site.gloves.find(site.elm, :set_aside, 2, site.ash)
+    expect site.gloves.counts_for(site.elm.nurse)
+      == Counts { received: 3, outstanding: 3, unmatched: 2 }
 
-    expect site.pass(site.ash, site.elm, 1) fails e
+    expect site.gloves.pass(site.ash, site.elm, 1) fails e
       and e.message.starts_with("Answer the question about that ward's find first.")
-    _ = (site.pass(site.ash, site.oak, 1), site.pass(site.oak, site.elm, 2))
-    _ = site.pass(site.elm, site.ash, 1)
-    site.answer(site.ash, 0, "Not ours")
-    _ = site.pass(site.ash, site.elm, 1)
+    _ = (site.gloves.pass(site.ash, site.oak, 1), site.gloves.pass(site.oak, site.elm, 2))
+    _ = site.gloves.pass(site.elm, site.ash, 1)
+    site.gloves.answer(site.ash, 0, "Not ours")
+    _ = site.gloves.pass(site.ash, site.elm, 1)
   })
 }
 
 test "a transfer or a question in one recall holds nothing up in another" {
   play(() => {
     site = hospital()
-    issues = [Issue { ward_id: site.oak.id, units: 4 }]
-    id = site.keeper.send(Server.notices.open(Notice { product: "Masks", batch: "M-2" }, issues))
-    masks = Hospital { ..site, gloves: id }
-    _ = site.find(site.elm, :used, 1, site.oak)
+    masks = site.open_masks()
+    _ = site.gloves.find(site.elm, :used, 1, site.oak)
     _ = masks.pass(site.oak, site.elm, 1)
-    find = site.find(site.elm, :used, 1)
+    find = site.gloves.find(site.elm, :used, 1)
 
     // Nor can a step be taken with another recall's figures.
     expect site.elm.nurse.send(Server.finds.withdraw(masks.seen(site.elm), find, "No")) fails e
       and e.kind is :not_found
-    answering = Server.questions.answer(masks.seen(site.oak), site.question_to(site.oak), 1)
+    answering = Server.questions.answer(masks.seen(site.oak), site.gloves.question_to(site.oak), 1)
     expect site.oak.nurse.send(answering) fails e and e.kind is :not_found
   })
 }
@@ -138,8 +141,8 @@ test "a transfer or a question in one recall holds nothing up in another" {
 test "when both wards record one loan at once, just one of them is saved" {
   play(() => {
     site = hospital()
-    passing = Server.transfers.pass(site.seen(site.oak), site.elm.id, 3)
-    finding = Server.finds.record(site.search(site.elm), :set_aside, 3, site.oak.id)
+    passing = Server.transfers.pass(site.gloves.seen(site.oak), site.elm.id, 3)
+    finding = Server.finds.record(site.gloves.search(site.elm), :set_aside, 3, site.oak.id)
     simulate(only: [], () => {
       statuses = tasks.map_index(2, i => match i {
         0 => site.oak.nurse.post_call(passing).status()
@@ -147,7 +150,7 @@ test "when both wards record one loan at once, just one of them is saved" {
       })
 
       expect statuses.sorted() == [200, 400]
-      counts = site.counts_for(site.keeper)
+      counts = site.gloves.counts_for(site.keeper)
       expect (counts.offered, counts.unmatched) == if statuses[0] == 200 { (3, 0) } else { (0, 3) }
     })
   })

@@ -9,7 +9,8 @@ with scenarios, test_tabs
 test "borrowed units become the borrower's once it acknowledges them" {
   play(() => {
     site = hospital()
-    (oak, elm) = (site.oak.nurse.open_tab("/recalls/{site.gloves}"), site.elm.nurse.open_tab("/"))
+    (oak, elm) =
+      (site.oak.nurse.open_tab("/recalls/{site.gloves.id}"), site.elm.nurse.open_tab("/"))
     oak.click(role(:radio, "Passed on"))
     expect oak.texts(css("form option")) == ["Choose a ward", "Ash", "Elm"]
     oak.type("To which ward", site.elm.id)
@@ -35,10 +36,10 @@ test "borrowed units become the borrower's once it acknowledges them" {
 test "a ward disputes two transfers and withdraws one, and sees only those it took part in" {
   play(() => {
     site = hospital()
-    for units in [4, 2] { _ = site.pass(site.oak, site.ash, units) }
-    _ = site.pass(site.oak, site.elm, 7)
-    _ = site.pass(site.ash, site.elm, 1)
-    ash = site.ash.nurse.open_tab("/recalls/{site.gloves}")
+    for units in [4, 2] { _ = site.gloves.pass(site.oak, site.ash, units) }
+    _ = site.gloves.pass(site.oak, site.elm, 7)
+    _ = site.gloves.pass(site.ash, site.elm, 1)
+    ash = site.ash.nurse.open_tab("/recalls/{site.gloves.id}")
     for (recorded, got) in [(4, 3), (2, 0)] {
       ash.click("Dispute {recorded} from Oak")
       ash.type("Units that you got", "{got}")
@@ -54,7 +55,7 @@ test "a ward disputes two transfers and withdraws one, and sees only those it to
     expect ash.texts(css(".transfers .badge")) == ["Withdrawn", "Declined", "Only 3 acknowledged"]
     expect ash.texts(css(".headline")) == ["15 of 15 still to account for"]
 
-    oak = site.oak.nurse.open_tab("/recalls/{site.gloves}")
+    oak = site.oak.nurse.open_tab("/recalls/{site.gloves.id}")
     expect oak.texts(css(".history .what"))[..3]
       == ["2 not acknowledged by Ash", "1 not acknowledged by Ash", "3 acknowledged by Ash"]
   })
@@ -63,21 +64,22 @@ test "a ward disputes two transfers and withdraws one, and sees only those it to
 test "someone who acknowledges a transfer as it's withdrawn is told so" {
   play(() => {
     site = hospital()
-    id = site.pass(site.oak, site.elm, 5)
+    id = site.gloves.pass(site.oak, site.elm, 5)
     elm = site.elm.nurse.open_tab("/")
     elm.set_network(:late_request(2s))
     elm.click("Acknowledge 5 from Oak")
     site.oak.nurse.send(Server.transfers.withdraw(id))
     expect becomes_true(15s, () => elm.has_text(css("body"), "Oak has withdrawn this transfer."))
-    expect site.counts_for(site.elm.nurse).outstanding == 0
+    expect site.gloves.counts_for(site.elm.nurse).outstanding == 0
   })
 }
 
 test "each ward is offered only its own side of a waiting transfer" {
   play(() => {
     site = hospital()
-    _ = site.pass(site.oak, site.ash, 5)
-    (oak, ash) = (site.oak.nurse.open_tab("/"), site.ash.nurse.open_tab("/recalls/{site.gloves}"))
+    _ = site.gloves.pass(site.oak, site.ash, 5)
+    (oak, ash) =
+      (site.oak.nurse.open_tab("/"), site.ash.nurse.open_tab("/recalls/{site.gloves.id}"))
     expect oak.count(css(".inbox")) == 0 and ash.count(css(".inbox li")) == 1
     oak.click("Gloves")
     expect oak.texts(css(".transfers button")) == ["Withdraw"]
@@ -92,11 +94,13 @@ test "each ward is offered only its own side of a waiting transfer" {
 test "the storeroom's view of a ward has its transfers both ways, and what it really got" {
   play(() => {
     site = hospital()
-    site.ash.nurse.send(Server.transfers.answer(site.pass(site.oak, site.ash, 5), 3, "Three"))
-    site.ash.nurse.send(Server.transfers.answer(site.pass(site.oak, site.ash, 2), 0, "None"))
-    site.elm.nurse.send(Server.transfers.answer(site.pass(site.ash, site.elm, 1), 1))
-    _ = site.pass(site.oak, site.elm, 4)
-    tab = site.keeper.open_tab("/recalls/{site.gloves}")
+    site.ash.nurse.send(
+      Server.transfers.answer(site.gloves.pass(site.oak, site.ash, 5), 3, "Three")
+    )
+    site.ash.nurse.send(Server.transfers.answer(site.gloves.pass(site.oak, site.ash, 2), 0, "None"))
+    site.elm.nurse.send(Server.transfers.answer(site.gloves.pass(site.ash, site.elm, 1), 1))
+    _ = site.gloves.pass(site.oak, site.elm, 4)
+    tab = site.keeper.open_tab("/recalls/{site.gloves.id}")
     expect tab.texts(css(".trail h3")) == ["Oak", "Ash", "Elm"]
     expect tab.texts(css(".trail > li:nth-child(2) .leads li"))
       == ["Issued 12 units by the storeroom", "Acknowledged 3 from Oak"]

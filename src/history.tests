@@ -6,7 +6,6 @@ import ./hospital { TestWard, hospital }
 import ./main { play }
 import ./people { id_of, invited }
 import ./transfers
-import ./recalls
 
 with scenarios, test_tabs
 
@@ -20,13 +19,13 @@ test "two accounts with one name are told apart, by whoever may see their lines"
   play(() => {
     site = hospital()
     (second, second_id) = invited("second", ward_id: site.oak.id, shown_name: "olga")
-    site.report(TestWard { ..site.oak, nurse: second }, :used, 2)
-    site.report(site.oak, :used, 3)
+    site.gloves.report(TestWard { ..site.oak, nurse: second }, :used, 2)
+    site.gloves.report(site.oak, :used, 3)
     if each(false, true) {
       site.keeper.send(Server.people.set_disabled(second_id, true))
     }
 
-    path: Text = "/recalls/{site.gloves}"
+    path: Text = "/recalls/{site.gloves.id}"
     oak_lines: List<Text> = [
       "3 used by olga · olga@example.com",
       "2 used by olga · second@example.com",
@@ -47,10 +46,10 @@ test "two accounts with one name are told apart, by whoever may see their lines"
 test "the sender of a transfer is shown which account answered it" {
   play(() => {
     site = hospital()
-    loan = site.pass(site.oak, site.elm, 3)
+    loan = site.gloves.pass(site.oak, site.elm, 3)
     wait(1s)
     site.elm.nurse.send(Server.transfers.answer(loan, 3))
-    expect signed_lines(site.oak.nurse.open_tab("/recalls/{site.gloves}"))[0]
+    expect signed_lines(site.oak.nurse.open_tab("/recalls/{site.gloves.id}"))[0]
       == "3 acknowledged by Elm by erin · erin@example.com"
   })
 }
@@ -61,7 +60,7 @@ test "someone who joined by themselves has their address on their lines" {
     nia = joined("nia")
     placing = Edit.of(none, some(copy site.oak.id))
     _ = site.keeper.send(Server.people.place(id_of(site.keeper, "nia"), placing))
-    site.report(TestWard { ..site.oak, nurse: nia }, :used, 2)
-    expect nia.send(Server.recalls.one(site.gloves)).history[0].author_address == "nia@example.com"
+    site.gloves.report(TestWard { ..site.oak, nurse: nia }, :used, 2)
+    expect site.gloves.shown_to(nia).history[0].author_address == "nia@example.com"
   })
 }

@@ -1,5 +1,5 @@
 // A small hospital for scenes to start from.
-import calls { Edit, Seen }
+import calls { Edit, ExportCall, Seen }
 import test_tabs { BrowserTab }
 import server/scenarios { TestClient }
 import ../share/counts { Counts }
@@ -8,7 +8,7 @@ import ./finds
 import ./nil_reports
 import ./notices { Issue, Notice }
 import ./people { id_of, invited }
-import ./recalls { Search, Standing, Summary }
+import ./recalls { Details, Search, Standing, Summary }
 import ./reports
 import ./rows { Note }
 import ./tally { Pile }
@@ -20,16 +20,24 @@ import ./matching
 // A ward's id, and someone who works there.
 pub data TestWard { id: Text, nurse: TestClient }
 
-// Olga works on Oak, Adam on Ash and Erin on Elm. `gloves` is the id of a recall in which Oak was
-// issued 20 units, Ash 12 and Elm none.
-pub data Hospital { keeper: TestClient, oak: TestWard, ash: TestWard, elm: TestWard, gloves: Text }
+// Olga works on Oak, Adam on Ash and Erin on Elm. Of the gloves, Oak was issued 20 units, Ash 12
+// and Elm none.
+pub data Hospital {
+  keeper: TestClient,
+  oak: TestWard,
+  ash: TestWard,
+  elm: TestWard,
+  gloves: TestRecall,
+}
+
+pub const gloves_notice = Notice { product: "Gloves", batch: "G-1" }
+pub const masks_notice = Notice { product: "Masks", batch: "M-1" }
 
 pub fn hospital() -> Hospital {
   keeper = signed_in("admin")
   (oak, ash) = (staffed_ward(keeper, "Oak", "olga"), staffed_ward(keeper, "Ash", "adam"))
   elm = staffed_ward(keeper, "Elm", "erin")
-  issues = [Issue { ward_id: oak.id, units: 20 }, Issue { ward_id: ash.id, units: 12 }]
-  gloves = keeper.send(Server.notices.open(Notice { product: "Gloves", batch: "G-1" }, issues))
+  gloves = open_recall(keeper, gloves_notice, [(oak, 20), (ash, 12)])
   Hospital { keeper, oak, ash, elm, gloves }
 }
 
@@ -38,41 +46,69 @@ pub fn staffed_ward(keeper: TestClient, name: Str, nurse_name: Str) -> TestWard 
   TestWard { id, nurse: invited(nurse_name, ward_id: id).0 }
 }
 
-// The counts of the gloves, as this person is shown them.
-pub fn Hospital.counts_for(self, person: TestClient) -> Counts {
+// A storekeeper moves the person who has this name.
+pub fn Hospital.move(self, name: Str, from: TestWard?, to: TestWard?) {
+  _ = @keeper.send(Server.people.place(id_of(@keeper, name), Edit.of(from?.id, to?.id)))
+}
+
+// ## A recall
+
+// A recall's id, and a storekeeper who runs it.
+pub data TestRecall { id: Text, keeper: TestClient }
+
+// `issued` has each ward's units.
+pub fn opening(notice: Notice, issued: [(TestWard, Int)]) -> ExportCall<Text> {
+  Server.notices.open(notice, issued.map(((ward, units)) => Issue { ward_id: ward.id, units }))
+}
+
+pub fn open_recall(keeper: TestClient, notice: Notice, issued: [(TestWard, Int)]) -> TestRecall {
+  TestRecall { id: keeper.send(opening(notice, issued)), keeper }
+}
+
+// A second recall, in which Oak was issued 4.
+pub fn Hospital.open_masks(self, is_urgent: Bool = false) -> TestRecall {
+  open_recall(@keeper, Notice { ..masks_notice, is_urgent }, [(@oak, 4)])
+}
+
+pub fn TestRecall.shown_to(self, person: TestClient) -> Details {
+  person.send(Server.recalls.one(@id))
+}
+
+// The counts on this person's first screen.
+pub fn TestRecall.counts_for(self, person: TestClient) -> Counts {
   summaries = person.send(Server.recalls.open())
-  summaries.first_where(it => it.id == @gloves)?.counts else panic("it's open")
+  summaries.first_where(it => it.id == @id)?.counts else panic("it's open")
 }
 
-// The recall of gloves, as the storeroom is shown it.
-pub fn Hospital.summary(self) -> Summary { @keeper.send(Server.recalls.one(@gloves)).summary }
+// As the storeroom is shown it.
+pub fn TestRecall.summary(self) -> Summary { @shown_to(@keeper).summary }
 
-pub fn Hospital.amend(self, notice: Notice) {
-  _ = @keeper.send(Server.notices.amend(@gloves, Edit.of(@summary().notice, notice)))
+pub fn TestRecall.amend(self, notice: Notice) {
+  _ = @keeper.send(Server.notices.amend(@id, Edit.of(@summary().notice, notice)))
 }
 
-// A ward's figures for the gloves, as an up-to-date screen would send them.
-pub fn Hospital.seen(self, ward: TestWard) -> Seen<Standing> {
-  Seen.of(ward.nurse.send(Server.recalls.one(@gloves)).accounts[0].standing)
+// A ward's figures, as an up-to-date screen would send them.
+pub fn TestRecall.seen(self, ward: TestWard) -> Seen<Standing> {
+  Seen.of(@shown_to(ward.nurse).accounts[0].standing)
 }
 
-pub fn Hospital.report(self, ward: TestWard, pile: Pile, units: Int) {
+pub fn TestRecall.report(self, ward: TestWard, pile: Pile, units: Int) {
   ward.nurse.send(Server.reports.add(@seen(ward), pile, units))
 }
 
 // Returns the transfer's id.
-pub fn Hospital.pass(self, sender: TestWard, receiver: TestWard, units: Int) -> Text {
+pub fn TestRecall.pass(self, sender: TestWard, receiver: TestWard, units: Int) -> Text {
   sender.nurse.send(Server.transfers.pass(@seen(sender), receiver.id, units))
 }
 
-pub fn Hospital.search(self, ward: TestWard) -> Seen<Search> {
-  shown = ward.nurse.send(Server.recalls.one(@gloves))
+pub fn TestRecall.search(self, ward: TestWard) -> Seen<Search> {
+  shown = @shown_to(ward.nurse)
   Notice { product, batch, .. } = shown.summary.notice
   Seen.of(Search { standing: shown.accounts[0].standing, product, batch })
 }
 
 // Returns the find's id.
-pub fn Hospital.find(
+pub fn TestRecall.find(
   self,
   finder: TestWard,
   pile: Pile,
@@ -84,35 +120,32 @@ pub fn Hospital.find(
 }
 
 // The id of the newest question that was put to this ward.
-pub fn Hospital.question_to(self, ward: TestWard) -> Text {
-  inquiries = ward.nurse.send(Server.recalls.one(@gloves)).inquiries
+pub fn TestRecall.question_to(self, ward: TestWard) -> Text {
+  inquiries = @shown_to(ward.nurse).inquiries
   inquiries.last_where(it => it.asked.id == ward.id)?.id else panic("it hasn't been asked")
 }
 
-pub fn Hospital.answer(self, ward: TestWard, units: Int, reason: Note = "") {
+pub fn TestRecall.answer(self, ward: TestWard, units: Int, reason: Note = "") {
   ward.nurse.send(Server.questions.answer(@seen(ward), @question_to(ward), units, reason))
 }
 
-pub fn Hospital.ask(self, finder: TestWard, find_id: Str, asked: TestWard) {
+pub fn TestRecall.ask(self, finder: TestWard, find_id: Str, asked: TestWard) {
   @keeper.send(Server.matching.ask(@seen(finder), find_id, asked.id))
 }
 
-pub fn Hospital.match_as_issued(self, finder: TestWard, find_id: Str, units: Int) {
+pub fn TestRecall.match_as_issued(self, finder: TestWard, find_id: Str, units: Int) {
   @keeper.send(Server.matching.as_issued(@seen(finder), find_id, units, "Off the books"))
 }
 
-pub fn Hospital.say_none(self, ward: TestWard) {
+pub fn TestRecall.say_none(self, ward: TestWard) {
   ward.nurse.send(Server.nil_reports.make(@search(ward)))
 }
 
-pub fn Hospital.take_back_none(self, ward: TestWard) {
+pub fn TestRecall.take_back_none(self, ward: TestWard) {
   ward.nurse.send(Server.nil_reports.take_back(@seen(ward), "We missed a cupboard"))
 }
 
-// A storekeeper moves the person who has this name.
-pub fn Hospital.move(self, name: Str, from: TestWard?, to: TestWard?) {
-  _ = @keeper.send(Server.people.place(id_of(@keeper, name), Edit.of(from?.id, to?.id)))
-}
+// ## Forms
 
 pub fn report_by_form(tab: BrowserTab, fate: Str, units: Int) {
   tab.click(test_tabs.role(:radio, fate))

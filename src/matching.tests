@@ -12,24 +12,24 @@ with scenarios
 test "one find is matched to two lenders and to the storeroom, and each ward sees just its part" {
   play(() => {
     site = hospital()
-    find = site.find(site.elm, :set_aside, 5, site.oak, "Under the sink")
-    site.answer(site.oak, 2, "We lent two")
-    oaks_view = site.oak.nurse.send(Server.recalls.one(site.gloves))
-    site.ask(site.elm, find, site.ash)
-    shown = site.ash.nurse.send(Server.recalls.one(site.gloves))
+    find = site.gloves.find(site.elm, :set_aside, 5, site.oak, "Under the sink")
+    site.gloves.answer(site.oak, 2, "We lent two")
+    oaks_view = site.gloves.shown_to(site.oak.nurse)
+    site.gloves.ask(site.elm, find, site.ash)
+    shown = site.gloves.shown_to(site.ash.nurse)
     expect shown.findings.is_empty()
     expect shown.inquiries.map(it => (copy it.finder.id, it.units, copy it.note, copy it.find_id))
       == [(site.elm.id, 3, "Under the sink", none)]
 
-    site.answer(site.ash, 1, "We lent one")
-    expect site.match_as_issued(site.elm, find, 3) fails e
+    site.gloves.answer(site.ash, 1, "We lent one")
+    expect site.gloves.match_as_issued(site.elm, find, 3) fails e
       and e.message == "This find has only 2 unmatched."
-    site.match_as_issued(site.elm, find, 2)
-    expect site.counts_for(site.keeper).issued == 34
-    expect [site.oak, site.ash].map(it => site.counts_for(it.nurse).outstanding) == [18, 11]
-    expect site.counts_for(site.elm.nurse) == Counts { issued: 2, received: 3, set_aside: 5 }
-    expect site.oak.nurse.send(Server.recalls.one(site.gloves)) == oaks_view
-    expect site.ask(site.elm, find, site.oak) fails e
+    site.gloves.match_as_issued(site.elm, find, 2)
+    expect site.gloves.counts_for(site.keeper).issued == 34
+    expect [site.oak, site.ash].map(it => site.gloves.counts_for(it.nurse).outstanding) == [18, 11]
+    expect site.gloves.counts_for(site.elm.nurse) == Counts { issued: 2, received: 3, set_aside: 5 }
+    expect site.gloves.shown_to(site.oak.nurse) == oaks_view
+    expect site.gloves.ask(site.elm, find, site.oak) fails e
       and e.message == "None of this find is unmatched."
   })
 }
@@ -37,19 +37,20 @@ test "one find is matched to two lenders and to the storeroom, and each ward see
 test "asking another ward ends the waiting question, and so does withdrawing the find" {
   play(() => {
     site = hospital()
-    find = site.find(site.elm, :set_aside, 4)
+    find = site.gloves.find(site.elm, :set_aside, 4)
     for asked_id in [copy site.elm.id, "nowhere"] {
-      expect site.keeper.send(Server.matching.ask(site.seen(site.elm), find, asked_id)) fails e
-        and e.message == "Choose a ward other than the one that found them."
+      expect site.keeper.send(
+        Server.matching.ask(site.gloves.seen(site.elm), find, asked_id)
+      ) fails e and e.message == "Choose a ward other than the one that found them."
     }
 
-    site.ask(site.elm, find, site.oak)
-    site.ask(site.elm, find, site.ash)
-    expect site.answer(site.oak, 4) fails e and e.message.contains("no longer being asked")
-    site.elm.nurse.send(Server.finds.withdraw(site.seen(site.elm), find, "Another batch"))
-    expect site.answer(site.ash, 4) fails e and e.message.contains("no longer being asked")
-    expect site.counts_for(site.keeper) == Counts { issued: 32, outstanding: 32 }
-    expect site.amend(Notice { product: "Gloves", batch: "G-7" }) fails e
+    site.gloves.ask(site.elm, find, site.oak)
+    site.gloves.ask(site.elm, find, site.ash)
+    expect site.gloves.answer(site.oak, 4) fails e and e.message.contains("no longer being asked")
+    site.elm.nurse.send(Server.finds.withdraw(site.gloves.seen(site.elm), find, "Another batch"))
+    expect site.gloves.answer(site.ash, 4) fails e and e.message.contains("no longer being asked")
+    expect site.gloves.counts_for(site.keeper) == Counts { issued: 32, outstanding: 32 }
+    expect site.gloves.amend(Notice { product: "Gloves", batch: "G-7" }) fails e
       and e.message.contains("already reported on this batch")
   })
 }
@@ -57,18 +58,19 @@ test "asking another ward ends the waiting question, and so does withdrawing the
 test "matching some as issued ends the question about all of them" {
   play(() => {
     site = hospital()
-    find = site.find(site.elm, :used, 4, site.oak)
-    site.match_as_issued(site.elm, find, 1)
-    expect site.answer(site.oak, 3, "Three") fails e and e.message.contains("no longer being asked")
-    expect site.counts_for(site.elm.nurse) == Counts { issued: 1, used: 1, unmatched: 3 }
+    find = site.gloves.find(site.elm, :used, 4, site.oak)
+    site.gloves.match_as_issued(site.elm, find, 1)
+    expect site.gloves.answer(site.oak, 3, "Three") fails e
+      and e.message.contains("no longer being asked")
+    expect site.gloves.counts_for(site.elm.nurse) == Counts { issued: 1, used: 1, unmatched: 3 }
   })
 }
 
 test "no step with a find is saved from a screen that has missed another, or by a ward" {
   play(() => {
     site = hospital()
-    find = site.find(site.elm, :set_aside, 3, site.oak)
-    (seen, search) = (site.seen(site.elm), site.search(site.elm))
+    find = site.gloves.find(site.elm, :set_aside, 3, site.oak)
+    (seen, search) = (site.gloves.seen(site.elm), site.gloves.search(site.elm))
     deciding = [
       Server.matching.ask(seen, find, site.ash.id),
       Server.matching.as_issued(seen, find, 1, "Late"),
@@ -79,9 +81,9 @@ test "no step with a find is saved from a screen that has missed another, or by 
 
     // Neither of these changes a count.
     if each(false, true) {
-      site.answer(site.oak, 0, "Not ours")
+      site.gloves.answer(site.oak, 0, "Not ours")
     } else {
-      site.ask(site.elm, find, site.oak)
+      site.gloves.ask(site.elm, find, site.oak)
     }
 
     for call in deciding {
@@ -99,7 +101,7 @@ test "of two colleagues' finds one is saved, and so is one of an answer and a ma
   play(() => {
     site = hospital()
     nurses = [copy site.elm.nurse, invited("eve", ward_id: site.elm.id).0]
-    recording = Server.finds.record(site.search(site.elm), :set_aside, 3, site.oak.id)
+    recording = Server.finds.record(site.gloves.search(site.elm), :set_aside, 3, site.oak.id)
     simulate(only: [], () => {
       refusals = tasks.map_index(2, i => {
         _ = nurses[i].send(recording) catch error { return copy error.code else error.message }
@@ -107,9 +109,10 @@ test "of two colleagues' finds one is saved, and so is one of an answer and a ma
       })
 
       expect refusals.sorted() == ["", "changed_elsewhere"]
-      find = copy site.keeper.send(Server.recalls.one(site.gloves)).findings[0].id
-      answering = Server.questions.answer(site.seen(site.oak), site.question_to(site.oak), 3)
-      issuing = Server.matching.as_issued(site.seen(site.elm), find, 3, "Off the books")
+      find = copy site.gloves.shown_to(site.keeper).findings[0].id
+      answering =
+        Server.questions.answer(site.gloves.seen(site.oak), site.gloves.question_to(site.oak), 3)
+      issuing = Server.matching.as_issued(site.gloves.seen(site.elm), find, 3, "Off the books")
       statuses = tasks.map_index(2, i => match i {
         0 => site.oak.nurse.post_call(answering).status()
         else => site.keeper.post_call(issuing).status()
@@ -117,9 +120,9 @@ test "of two colleagues' finds one is saved, and so is one of an answer and a ma
 
       lent = if statuses[0] == 200 { 3 } else { 0 }
       expect statuses.sorted() == [200, 400]
-      expect site.counts_for(site.elm.nurse)
+      expect site.gloves.counts_for(site.elm.nurse)
         == Counts { issued: 3 - lent, received: lent, set_aside: 3 }
-      expect site.counts_for(site.oak.nurse).outstanding == 20 - lent
+      expect site.gloves.counts_for(site.oak.nurse).outstanding == 20 - lent
     })
   })
 }
@@ -127,11 +130,14 @@ test "of two colleagues' finds one is saved, and so is one of an answer and a ma
 test "the largest find can be matched on top of an issue, which can then be corrected" {
   play(() => {
     site = hospital()
-    site.match_as_issued(site.oak, site.find(site.oak, :used, 1_000_000), 1_000_000)
-    expect site.counts_for(site.oak.nurse)
+    site.gloves.match_as_issued(site.oak, site.gloves.find(site.oak, :used, 1_000_000), 1_000_000)
+    expect site.gloves.counts_for(site.oak.nurse)
       == Counts { issued: 1_000_020, used: 1_000_000, outstanding: 20 }
-    expect site.keeper.send(Server.stores.correct_issue(site.seen(site.oak), 0, "None")) fails e
-      and e.message == "Take off at most 1,000,000 at a time."
-    site.keeper.send(Server.stores.correct_issue(site.seen(site.oak), 1_000_000, "Twenty fewer"))
+    expect site.keeper.send(
+      Server.stores.correct_issue(site.gloves.seen(site.oak), 0, "None")
+    ) fails e and e.message == "Take off at most 1,000,000 at a time."
+    site.keeper.send(
+      Server.stores.correct_issue(site.gloves.seen(site.oak), 1_000_000, "Twenty fewer")
+    )
   })
 }

@@ -96,7 +96,7 @@ const by_keeper = Signed { author: "Admin", note: "" }
 
 fn start_day() -> Day {
   site = hospital()
-  var gloves = Boxes { id: site.gloves, notice: Notice { product: "Gloves", batch: "G-1" } }
+  var gloves = Boxes { id: site.gloves.id, notice: Notice { product: "Gloves", batch: "G-1" } }
   expect gloves.set_issued(:oak, 20, by_keeper) and gloves.set_issued(:ash, 12, by_keeper)
   staffed = [copy site.oak, copy site.ash, copy site.elm]
   nurses = Nurse.all.map(it => Person {
@@ -111,7 +111,7 @@ fn start_day() -> Day {
     ward_ids: staffed.map(it => copy it.id),
     nurses,
     recalls: [gloves],
-    events: [(site.gloves, :opened, "")],
+    events: [(site.gloves.id, :opened, "")],
   }
 }
 

@@ -2,7 +2,7 @@ import tasks
 import server/scenarios { checkpoint, wait }
 import ../share/counts { Counts }
 import ./closing
-import ./hospital { Hospital, TestWard, hospital, staffed_ward }
+import ./hospital { TestRecall, TestWard, hospital, open_recall, staffed_ward }
 import ./main { play }
 import ./notices { Issue, Notice }
 import ./people { invited }
@@ -12,8 +12,8 @@ import ./transfers
 with scenarios
 
 // Who said that this ward has none, as its own staff are shown.
-fn said_by(site: Hospital, ward: TestWard) -> Text? {
-  ward.nurse.send(Server.recalls.one(site.gloves)).summary.nil_report?.author
+fn said_by(recall: TestRecall, ward: TestWard) -> Text? {
+  recall.shown_to(ward.nurse).summary.nil_report?.author
 }
 
 test "saying that a ward has none adds a line to its history, and nothing else" {
@@ -22,20 +22,20 @@ test "saying that a ward has none adds a line to its history, and nothing else" 
     yew = staffed_ward(site.keeper, "Yew", "yara")
     wait(1m)
     others = [copy yew.nurse, copy site.oak.nurse]
-    before = others.map(it => it.send(Server.recalls.one(site.gloves)))
+    before = others.map(it => site.gloves.shown_to(it))
     since = checkpoint()
-    site.say_none(site.elm)
-    expect said_by(site, site.elm) == "erin"
-    lines = site.elm.nurse.send(Server.recalls.one(site.gloves)).history
+    site.gloves.say_none(site.elm)
+    expect said_by(site.gloves, site.elm) == "erin"
+    lines = site.gloves.shown_to(site.elm.nurse).history
     expect lines.map(it => (it.event, copy it.author_address))
       == [(:nil_reported, "erin@example.com")]
 
-    expect site.counts_for(site.keeper) == Counts { issued: 32, outstanding: 32 }
-    expect site.keeper.send(Server.recalls.one(site.gloves)).accounts.size == 2
-    expect others.map(it => it.send(Server.recalls.one(site.gloves))) == before
+    expect site.gloves.counts_for(site.keeper) == Counts { issued: 32, outstanding: 32 }
+    expect site.gloves.shown_to(site.keeper).accounts.size == 2
+    expect others.map(it => site.gloves.shown_to(it)) == before
     wait(1m)
     expect since.outgoing_calls("MAIL").is_empty()
-    expect site.say_none(site.elm) fails e and e.message.contains("already said")
+    expect site.gloves.say_none(site.elm) fails e and e.message.contains("already said")
   })
 }
 
@@ -43,13 +43,13 @@ test "a ward that isn't empty can't say it, even with nothing left" {
   play(() => {
     site = hospital()
     refusal = "Your ward was issued some of this batch, or has received or found some."
-    expect site.say_none(site.oak) fails e and e.message == refusal
-    site.report(site.oak, :used, 20)
-    expect site.say_none(site.oak) fails e and e.message == refusal
+    expect site.gloves.say_none(site.oak) fails e and e.message == refusal
+    site.gloves.report(site.oak, :used, 20)
+    expect site.gloves.say_none(site.oak) fails e and e.message == refusal
 
-    site.elm.nurse.send(Server.transfers.answer(site.pass(site.ash, site.elm, 2), 2))
-    site.ash.nurse.send(Server.transfers.answer(site.pass(site.elm, site.ash, 2), 2))
-    expect site.say_none(site.elm) fails e and e.message == refusal
+    site.elm.nurse.send(Server.transfers.answer(site.gloves.pass(site.ash, site.elm, 2), 2))
+    site.ash.nurse.send(Server.transfers.answer(site.gloves.pass(site.elm, site.ash, 2), 2))
+    expect site.gloves.say_none(site.elm) fails e and e.message == refusal
   })
 }
 
@@ -58,13 +58,13 @@ test "only a ward's own staff say that it has none, or take that back" {
     site = hospital()
     others = [copy site.keeper, staffed_ward(site.keeper, "Yew", "yara").nurse]
     for person in others {
-      expect person.send(Server.nil_reports.make(site.search(site.elm))) fails e
+      expect person.send(Server.nil_reports.make(site.gloves.search(site.elm))) fails e
         and e.kind is :forbidden
     }
 
-    site.say_none(site.elm)
+    site.gloves.say_none(site.elm)
     for person in others {
-      expect person.send(Server.nil_reports.take_back(site.seen(site.elm), "No")) fails e
+      expect person.send(Server.nil_reports.take_back(site.gloves.seen(site.elm), "No")) fails e
         and e.kind is :forbidden
     }
   })
@@ -74,7 +74,7 @@ test "when two colleagues say it at once, one is saved and the other is out of d
   play(() => {
     site = hospital()
     nurses = [copy site.elm.nurse, invited("eve", ward_id: site.elm.id).0]
-    calls = [0, 1].map(_ => Server.nil_reports.make(site.search(site.elm)))
+    calls = [0, 1].map(_ => Server.nil_reports.make(site.gloves.search(site.elm)))
     simulate(only: [], () => {
       codes = tasks.map_index(2, i => {
         nurses[i].send(calls[i]) catch error { return error.code else "" }
@@ -82,8 +82,8 @@ test "when two colleagues say it at once, one is saved and the other is out of d
       })
 
       expect codes.sorted() == ["changed_elsewhere", "saved"]
-      expect said_by(site, site.elm) == if codes[0] == "saved" { "erin" } else { "eve" }
-      expect site.seen(site.elm).value.revision == 1
+      expect said_by(site.gloves, site.elm) == if codes[0] == "saved" { "erin" } else { "eve" }
+      expect site.gloves.seen(site.elm).value.revision == 1
     })
   })
 }
@@ -91,15 +91,15 @@ test "when two colleagues say it at once, one is saved and the other is out of d
 test "a ward that's issued some as it says that it has none isn't left shown as having none" {
   play(() => {
     site = hospital()
-    saying = Server.nil_reports.make(site.search(site.elm))
+    saying = Server.nil_reports.make(site.gloves.search(site.elm))
     simulate(only: [], () => {
       statuses = tasks.map_index(2, i => match i {
-        0 => site.keeper.post_call(Server.stores.add_ward(site.gloves, site.elm.id, 5)).status()
+        0 => site.keeper.post_call(Server.stores.add_ward(site.gloves.id, site.elm.id, 5)).status()
         else => site.elm.nurse.post_call(saying).status()
       })
 
       expect statuses[0] == 200 and statuses[1] is 200 | 400
-      expect said_by(site, site.elm) is none
+      expect said_by(site.gloves, site.elm) is none
     })
   })
 }
@@ -109,8 +109,8 @@ test "it isn't saved from a screen that shows another product or batch" {
     each(Notice { product: "Gloves", batch: "G-7" }, Notice { product: "Masks", batch: "G-1" })
   play(() => {
     site = hospital()
-    saying = Server.nil_reports.make(site.search(site.elm))
-    site.amend(corrected)
+    saying = Server.nil_reports.make(site.gloves.search(site.elm))
+    site.gloves.amend(corrected)
     expect site.elm.nurse.send(saying) fails e and e.code == "changed_elsewhere"
   })
 }
@@ -119,18 +119,18 @@ test "it ends when the batch is corrected, and doesn't come back with the old ba
   play(() => {
     site = hospital()
     yew = staffed_ward(site.keeper, "Yew", "yara")
-    for ward in [copy site.elm, copy yew] { site.say_none(ward) }
-    site.amend(Notice { product: "Gloves", batch: "G-7" })
+    for ward in [copy site.elm, copy yew] { site.gloves.say_none(ward) }
+    site.gloves.amend(Notice { product: "Gloves", batch: "G-7" })
     for ward in [copy site.elm, copy yew] {
-      expect said_by(site, ward) is none
-      lines = ward.nurse.send(Server.recalls.one(site.gloves)).history
+      expect said_by(site.gloves, ward) is none
+      lines = site.gloves.shown_to(ward.nurse).history
       expect lines.map(it => (it.event, copy it.note))
         == [(:nil_lapsed, "It was Gloves, batch G-1."), (:nil_reported, "")]
     }
 
-    site.amend(Notice { product: "Gloves", batch: "G-1" })
-    expect said_by(site, site.elm) is none
-    site.say_none(site.elm)
+    site.gloves.amend(Notice { product: "Gloves", batch: "G-1" })
+    expect said_by(site.gloves, site.elm) is none
+    site.gloves.say_none(site.elm)
   })
 }
 
@@ -143,26 +143,27 @@ test "it outlasts any other edit of the notice" {
 
   play(() => {
     site = hospital()
-    site.say_none(site.elm)
-    site.amend(edited)
-    expect said_by(site, site.elm) == "erin" and site.seen(site.elm).value.revision == 1
+    site.gloves.say_none(site.elm)
+    site.gloves.amend(edited)
+    expect said_by(site.gloves, site.elm) == "erin"
+      and site.gloves.seen(site.elm).value.revision == 1
   })
 }
 
 test "it's taken back with a reason, and not from a screen that has missed a line" {
   play(() => {
     site = hospital()
-    expect site.take_back_none(site.elm) fails e and e.message.contains("isn't down as")
-    saying = Server.nil_reports.make(site.search(site.elm))
-    site.say_none(site.elm)
-    taking_back = Server.nil_reports.take_back(site.seen(site.elm), "Late")
-    site.take_back_none(site.elm)
-    expect said_by(site, site.elm) is none
-    line = copy site.elm.nurse.send(Server.recalls.one(site.gloves)).history[0]
+    expect site.gloves.take_back_none(site.elm) fails e and e.message.contains("isn't down as")
+    saying = Server.nil_reports.make(site.gloves.search(site.elm))
+    site.gloves.say_none(site.elm)
+    taking_back = Server.nil_reports.take_back(site.gloves.seen(site.elm), "Late")
+    site.gloves.take_back_none(site.elm)
+    expect said_by(site.gloves, site.elm) is none
+    line = copy site.gloves.shown_to(site.elm.nurse).history[0]
     expect (line.event, line.note) == (:nil_taken_back, "We missed a cupboard")
 
     expect site.elm.nurse.send(saying) fails e and e.code == "changed_elsewhere"
-    site.say_none(site.elm)
+    site.gloves.say_none(site.elm)
     expect site.elm.nurse.send(taking_back) fails e and e.code == "changed_elsewhere"
   })
 }
@@ -170,43 +171,43 @@ test "it's taken back with a reason, and not from a screen that has missed a lin
 test "a transfer has to be answered first, and only ends it if some are acknowledged" {
   play(() => {
     site = hospital()
-    loan = site.pass(site.oak, site.elm, 1)
-    expect site.say_none(site.elm) fails e
+    loan = site.gloves.pass(site.oak, site.elm, 1)
+    expect site.gloves.say_none(site.elm) fails e
       and e.message == "Answer the transfer to your ward first."
     site.oak.nurse.send(Server.transfers.withdraw(loan))
-    site.say_none(site.elm)
-    site.elm.nurse.send(Server.transfers.answer(site.pass(site.oak, site.elm, 3), 0, "Never came"))
-    expect said_by(site, site.elm) == "erin"
-    site.elm.nurse.send(Server.transfers.answer(site.pass(site.oak, site.elm, 2), 2))
-    expect said_by(site, site.elm) is none
+    site.gloves.say_none(site.elm)
+    site.elm.nurse.send(
+      Server.transfers.answer(site.gloves.pass(site.oak, site.elm, 3), 0, "Never came")
+    )
+    expect said_by(site.gloves, site.elm) == "erin"
+    site.elm.nurse.send(Server.transfers.answer(site.gloves.pass(site.oak, site.elm, 2), 2))
+    expect said_by(site.gloves, site.elm) is none
   })
 }
 
 test "a question neither holds it up nor ends it" {
   play(() => {
     site = hospital()
-    _ = site.find(site.oak, :used, 1, site.elm)
-    site.say_none(site.elm)
-    site.answer(site.elm, 0, "Not ours")
-    expect said_by(site, site.elm) == "erin"
+    _ = site.gloves.find(site.oak, :used, 1, site.elm)
+    site.gloves.say_none(site.elm)
+    site.gloves.answer(site.elm, 0, "Not ours")
+    expect said_by(site.gloves, site.elm) == "erin"
   })
 }
 
 test "it's about one recall" {
   play(() => {
     site = hospital()
-    issues = [Issue { ward_id: site.oak.id, units: 4 }]
-    id = site.keeper.send(Server.notices.open(Notice { product: "Masks", batch: "M-2" }, issues))
-    masks = Hospital { ..site, gloves: id }
+    masks = site.open_masks()
     loan = masks.pass(site.oak, site.elm, 1)
-    site.say_none(site.elm)
+    site.gloves.say_none(site.elm)
     expect said_by(masks, site.elm) is none
     site.elm.nurse.send(Server.transfers.answer(loan, 1))
-    expect said_by(site, site.elm) == "erin"
+    expect said_by(site.gloves, site.elm) == "erin"
 
-    gowns = site.keeper.send(Server.notices.open(Notice { product: "Gowns", batch: "1" }, issues))
-    Hospital { ..site, gloves: gowns }.amend(Notice { product: "Gowns", batch: "2" })
-    expect said_by(site, site.elm) == "erin"
+    gowns = open_recall(site.keeper, Notice { product: "Gowns", batch: "1" }, [(site.oak, 4)])
+    gowns.amend(Notice { product: "Gowns", batch: "2" })
+    expect said_by(site.gloves, site.elm) == "erin"
   })
 }
 
@@ -214,17 +215,17 @@ test "it isn't said or taken back in a closed recall, and isn't work when that's
   play(() => {
     site = hospital()
     yew = staffed_ward(site.keeper, "Yew", "yara")
-    site.say_none(site.elm)
-    site.keeper.send(Server.closing.close(Seen.of(site.summary()), "A drill"))
-    expect site.say_none(yew) fails e and e.message.contains("has been closed")
-    expect site.take_back_none(site.elm) fails e and e.message.contains("has been closed")
+    site.gloves.say_none(site.elm)
+    site.keeper.send(Server.closing.close(Seen.of(site.gloves.summary()), "A drill"))
+    expect site.gloves.say_none(yew) fails e and e.message.contains("has been closed")
+    expect site.gloves.take_back_none(site.elm) fails e and e.message.contains("has been closed")
 
     wait(1m)
     since = checkpoint()
-    site.keeper.send(Server.closing.reopen(Seen.of(site.summary())))
+    site.keeper.send(Server.closing.reopen(Seen.of(site.gloves.summary())))
     wait(1m)
     expect ["olga", "adam", "erin", "yara"].map(it => since.outgoing_calls("MAIL {it}@").size)
       == [1, 1, 0, 0]
-    expect said_by(site, site.elm) == "erin"
+    expect said_by(site.gloves, site.elm) == "erin"
   })
 }

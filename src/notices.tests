@@ -5,7 +5,7 @@ import server/scenarios { anonymous, checkpoint, last_as_reply }
 import ../share/counts { Counts }
 import ./account { joined, signed_in }
 import ./closing
-import ./hospital { Hospital, hospital }
+import ./hospital { Hospital, gloves_notice, hospital, masks_notice }
 import ./main { play }
 import ./recalls
 import ./reports
@@ -14,9 +14,6 @@ import ./transfers
 import ./wards { add_ward }
 
 with scenarios
-
-const gloves = Notice { product: "Gloves", batch: "G-1" }
-const masks = Notice { product: "Masks", batch: "M-1" }
 
 // Returns why the recall can't be opened, or "" if it can.
 fn refusal(site: Hospital, notice: Notice, issues: [Issue]) -> Text {
@@ -27,10 +24,10 @@ fn refusal(site: Hospital, notice: Notice, issues: [Issue]) -> Text {
 test "each ward gets its own share of a recall, and the storeroom gets the sum" {
   play(() => {
     site = hospital()
-    expect site.counts_for(site.oak.nurse) == Counts { issued: 20, outstanding: 20 }
-    expect site.counts_for(site.ash.nurse) == Counts { issued: 12, outstanding: 12 }
-    expect site.counts_for(site.elm.nurse) == Counts {}
-    expect site.counts_for(site.keeper) == Counts { issued: 32, outstanding: 32 }
+    expect site.gloves.counts_for(site.oak.nurse) == Counts { issued: 20, outstanding: 20 }
+    expect site.gloves.counts_for(site.ash.nurse) == Counts { issued: 12, outstanding: 12 }
+    expect site.gloves.counts_for(site.elm.nurse) == Counts {}
+    expect site.gloves.counts_for(site.keeper) == Counts { issued: 32, outstanding: 32 }
   })
 }
 
@@ -39,7 +36,7 @@ test "strangers see no recall, and only a storekeeper opens one" {
     site = hospital()
     expect joined("mal").send(Server.recalls.open()).is_empty()
     expect anonymous().send(Server.recalls.open()) fails e and e.kind is :signed_out
-    opening = Server.notices.open(masks, [Issue { ward_id: site.oak.id, units: 1 }])
+    opening = Server.notices.open(masks_notice, [Issue { ward_id: site.oak.id, units: 1 }])
     expect site.oak.nurse.send(opening) fails e and e.kind is :forbidden
   })
 }
@@ -50,10 +47,11 @@ test "a recall that would miscount is refused, with the reason" {
     oak = Issue { ward_id: site.oak.id, units: 5 }
     same_batch = Notice { product: "gloves ", batch: "g-1" }
     expect refusal(site, same_batch, [copy oak]).contains("already has a recall")
-    expect refusal(site, masks, [copy oak, copy oak]) == "Oak is listed twice."
-    expect refusal(site, masks, [Issue { ..oak, units: 0 }]).contains("at least one ward")
-    expect refusal(site, masks, []).contains("at least one ward")
-    expect refusal(site, masks, [Issue { ..oak, ward_id: storeroom }]) == "There's no such ward."
+    expect refusal(site, masks_notice, [copy oak, copy oak]) == "Oak is listed twice."
+    expect refusal(site, masks_notice, [Issue { ..oak, units: 0 }]).contains("at least one ward")
+    expect refusal(site, masks_notice, []).contains("at least one ward")
+    expect refusal(site, masks_notice, [Issue { ..oak, ward_id: storeroom }])
+      == "There's no such ward."
     expect site.keeper.send(Server.recalls.open()).size == 1
   })
 }
@@ -73,9 +71,10 @@ test "a deadline can be today, but not a day that has passed" {
   play(() => {
     site = hospital()
     issues = [Issue { ward_id: site.oak.id, units: 5 }]
-    late = Notice { ..masks, due: time.Date.parse("2027-02-27") }
+    late = Notice { ..masks_notice, due: time.Date.parse("2027-02-27") }
     expect refusal(site, late, issues) == "That day has already passed."
-    expect refusal(site, Notice { ..masks, due: time.Date.parse("2027-03-01") }, issues) == ""
+    expect refusal(site, Notice { ..masks_notice, due: time.Date.parse("2027-03-01") }, issues)
+      == ""
   })
 }
 
@@ -150,7 +149,7 @@ test "a half-entered recall is still there after going to add a ward" with test_
 test "a recall turns overdue at midnight, but not for a ward that owes nothing" with test_tabs {
   play(() => {
     site = hospital()
-    due_today = Notice { ..masks, due: time.Date.parse("2027-03-01") }
+    due_today = Notice { ..masks_notice, due: time.Date.parse("2027-03-01") }
     expect refusal(site, due_today, [Issue { ward_id: site.oak.id, units: 5 }]) == ""
     wait(14h)
     (oak, elm) = (site.oak.nurse.open_tab("/"), site.elm.nurse.open_tab("/"))
@@ -173,7 +172,7 @@ test "a deadline in another year says which" with test_tabs {
 
   play(() => {
     site = hospital()
-    notice = Notice { ..masks, due: time.Date.parse(due) }
+    notice = Notice { ..masks_notice, due: time.Date.parse(due) }
     expect refusal(site, notice, [Issue { ward_id: site.oak.id, units: 5 }]) == ""
     scenarios.wait(24h * days_later)
     expect signed_in("olga").open_tab("/").texts(css(".badge")) == [badge]
@@ -183,7 +182,7 @@ test "a deadline in another year says which" with test_tabs {
 test "a notice can be edited after its deadline, but not into another batch's" with test_tabs {
   play(() => {
     site = hospital()
-    due_today = Notice { ..masks, due: time.Date.parse("2027-03-01") }
+    due_today = Notice { ..masks_notice, due: time.Date.parse("2027-03-01") }
     id = site.keeper.send(Server.notices.open(due_today, [
       Issue { ward_id: site.oak.id, units: 5 },
     ]))
@@ -206,14 +205,14 @@ test "a notice can be edited after its deadline, but not into another batch's" w
 test "until a ward reports, the batch can be changed, and each ward is told" with test_tabs {
   play(() => {
     site = hospital()
-    site.keeper.send(Server.stores.correct_issue(site.seen(site.oak), 18, "A typo"))
+    site.keeper.send(Server.stores.correct_issue(site.gloves.seen(site.oak), 18, "A typo"))
     wait(1m)
     since = checkpoint()
-    site.amend(Notice { ..gloves, batch: "G-7" })
+    site.gloves.amend(Notice { ..gloves_notice, batch: "G-7" })
     wait(1m)
 
     for (ward, name) in [(site.oak, "olga"), (site.ash, "adam")] {
-      tab = ward.nurse.open_tab("/recalls/{site.gloves}")
+      tab = ward.nurse.open_tab("/recalls/{site.gloves.id}")
       expect tab.texts(css(".history .what"))[0] == "The product or batch was corrected"
       expect tab.texts(css(".history q"))[0] == "It was Gloves, batch G-1."
       expect last_as_reply(since.outgoing_calls("MAIL {name}@example.com")).body
@@ -221,7 +220,7 @@ test "until a ward reports, the batch can be changed, and each ward is told" wit
     }
 
     expect since.outgoing_calls("MAIL erin@").size == 1 and since.outgoing_calls("MAIL").size == 3
-    expect site.keeper.open_tab("/recalls/{site.gloves}").texts(css(".history .what"))[..2]
+    expect site.keeper.open_tab("/recalls/{site.gloves.id}").texts(css(".history .what"))[..2]
       == ["Notice edited", "Oak: Correction: 2 fewer issued"]
   })
 }
@@ -229,13 +228,13 @@ test "until a ward reports, the batch can be changed, and each ward is told" wit
 test "a report that was typed for one batch is stopped once if that's corrected" with test_tabs {
   play(() => {
     site = hospital()
-    tab = site.oak.nurse.open_tab("/recalls/{site.gloves}")
+    tab = site.oak.nurse.open_tab("/recalls/{site.gloves.id}")
     tab.click(role(:radio, "Used"))
     tab.type("How many", "20")
-    site.amend(Notice { ..gloves, batch: "G-7" })
+    site.gloves.amend(Notice { ..gloves_notice, batch: "G-7" })
     wait(15s)
     tab.click("Record")
-    expect site.counts_for(site.keeper).used == 0
+    expect site.gloves.counts_for(site.keeper).used == 0
     expect tab.has_text(css(".form-error"), "changed")
   })
 }
@@ -263,10 +262,10 @@ const too_late =
 test "what a ward set aside of one batch doesn't count for another" with test_tabs {
   play(() => {
     site = hospital()
-    site.report(site.oak, :set_aside, 20)
+    site.gloves.report(site.oak, :set_aside, 20)
     wait(1m)
-    (since, shown) = (checkpoint(), site.keeper.send(Server.recalls.one(site.gloves)))
-    tab = site.keeper.open_tab("/recalls/{site.gloves}")
+    (since, shown) = (checkpoint(), site.gloves.shown_to(site.keeper))
+    tab = site.keeper.open_tab("/recalls/{site.gloves.id}")
     tab.click("Edit notice")
     tab.type("Batch or lot number", "G-7")
     tab.type("What's wrong, and what to do", "They tear.")
@@ -274,25 +273,28 @@ test "what a ward set aside of one batch doesn't count for another" with test_ta
     expect tab.texts(css(".field-error")) == [too_late]
     expect tab.attribute("Batch or lot number", "aria-invalid") == "true"
     wait(1m)
-    expect site.keeper.send(Server.recalls.one(site.gloves)) == shown
+    expect site.gloves.shown_to(site.keeper) == shown
     expect since.outgoing_calls("MAIL").is_empty()
 
-    site.oak.nurse.send(Server.reports.take_back(site.seen(site.oak), :set_aside, 20, "A slip"))
-    expect site.amend(Notice { ..gloves, batch: "G-7" }) fails e and e.message == too_late
-    site.amend(Notice { ..gloves, batch: "g-1" })
-    site.amend(Notice { product: "Nitrile gloves", batch: "g-1" })
-    expect site.summary().notice == Notice { product: "Nitrile gloves", batch: "g-1" }
+    site.oak.nurse.send(
+      Server.reports.take_back(site.gloves.seen(site.oak), :set_aside, 20, "A slip")
+    )
+    expect site.gloves.amend(Notice { ..gloves_notice, batch: "G-7" }) fails e
+      and e.message == too_late
+    site.gloves.amend(Notice { ..gloves_notice, batch: "g-1" })
+    site.gloves.amend(Notice { product: "Nitrile gloves", batch: "g-1" })
+    expect site.gloves.summary().notice == Notice { product: "Nitrile gloves", batch: "g-1" }
   })
 }
 
 test "after a transfer, even a withdrawn one, the right batch needs a recall of its own" {
   play(() => {
     site = hospital()
-    site.oak.nurse.send(Server.transfers.withdraw(site.pass(site.oak, site.elm, 3)))
-    right = Notice { ..gloves, batch: "G-7" }
-    expect site.amend(right) fails e and e.message == too_late
+    site.oak.nurse.send(Server.transfers.withdraw(site.gloves.pass(site.oak, site.elm, 3)))
+    right = Notice { ..gloves_notice, batch: "G-7" }
+    expect site.gloves.amend(right) fails e and e.message == too_late
 
-    site.keeper.send(Server.closing.close(Seen.of(site.summary()), "The wrong batch"))
+    site.keeper.send(Server.closing.close(Seen.of(site.gloves.summary()), "The wrong batch"))
     expect refusal(site, right, [Issue { ward_id: site.oak.id, units: 20 }]) == ""
     expect site.oak.nurse.send(Server.recalls.open()).map(it => (it.notice, it.counts))
       == [(right, Counts { issued: 20, outstanding: 20 })]
@@ -302,8 +304,12 @@ test "after a transfer, even a withdrawn one, the right batch needs a recall of 
 test "of a report and a change of batch that are sent at once, just one is saved" {
   play(() => {
     site = hospital()
-    reporting = Server.reports.add(site.seen(site.oak), :set_aside, 20)
-    amending = Server.notices.amend(site.gloves, Edit.of(gloves, Notice { ..gloves, batch: "G-7" }))
+    reporting = Server.reports.add(site.gloves.seen(site.oak), :set_aside, 20)
+    amending = Server.notices.amend(site.gloves.id, Edit.of(gloves_notice, Notice {
+      ..gloves_notice,
+      batch: "G-7",
+    }))
+
     simulate(only: [], () => {
       statuses = tasks.map_index(2, i => match i {
         0 => site.oak.nurse.post_call(reporting).status()
@@ -311,7 +317,7 @@ test "of a report and a change of batch that are sent at once, just one is saved
       })
 
       expect statuses.sorted() == [200, 400]
-      shown = site.summary()
+      shown = site.gloves.summary()
       expect (shown.notice.batch, shown.counts.set_aside)
         == if statuses[0] == 200 { ("G-1", 20) } else { ("G-7", 0) }
     })

@@ -2,9 +2,8 @@ import test_tabs { becomes_true, css, wait }
 import time
 import server/scenarios
 import ./account { joined }
-import ./hospital { Hospital, hospital, report_by_form }
+import ./hospital { hospital, open_recall, report_by_form }
 import ./main { play }
-import ./notices { Issue }
 import ./people { id_of }
 import ./transfers
 
@@ -19,9 +18,9 @@ test "a ward reads its own account of a recall, and no other ward's" {
     expect tab.count(css(".boxes .outstanding")) == 12
     expect tab.texts(css(".history .what")) == ["12 issued by the storeroom"]
 
-    seen = site.elm.nurse.send(Server.recalls.one(site.gloves))
+    seen = site.gloves.shown_to(site.elm.nurse)
     expect seen.accounts.map(it => copy it.ward.details.name) == ["Elm"] and seen.history.is_empty()
-    expect site.keeper.send(Server.recalls.one(site.gloves)).accounts.size == 2
+    expect site.gloves.shown_to(site.keeper).accounts.size == 2
   })
 }
 
@@ -29,7 +28,7 @@ test "a recall that can't be shown says why" {
   play(() => {
     site = hospital()
     expect site.oak.nurse.open_tab("/recalls/nothing").is_visible("There's no such recall.")
-    stranger = joined("mal").open_tab("/recalls/{site.gloves}")
+    stranger = joined("mal").open_tab("/recalls/{site.gloves.id}")
     expect stranger.is_visible("Ask the storeroom to put you on a ward first.")
   })
 }
@@ -37,15 +36,17 @@ test "a recall that can't be shown says why" {
 test "the storeroom sees where the unexplained units were last known to be" {
   play(() => {
     site = hospital()
-    site.elm.nurse.send(Server.transfers.answer(site.pass(site.oak, site.elm, 6), 6))
-    site.ash.nurse.send(Server.transfers.answer(site.pass(site.oak, site.ash, 5), 1, "One box"))
-    site.oak.nurse.send(Server.transfers.withdraw(site.pass(site.oak, site.ash, 1)))
-    site.report(site.ash, :set_aside, 13)
+    site.elm.nurse.send(Server.transfers.answer(site.gloves.pass(site.oak, site.elm, 6), 6))
+    site.ash.nurse.send(
+      Server.transfers.answer(site.gloves.pass(site.oak, site.ash, 5), 1, "One box")
+    )
+    site.oak.nurse.send(Server.transfers.withdraw(site.gloves.pass(site.oak, site.ash, 1)))
+    site.gloves.report(site.ash, :set_aside, 13)
     wait(2h)
-    _ = site.pass(site.elm, site.ash, 2)
+    _ = site.gloves.pass(site.elm, site.ash, 2)
     wait(5m)
 
-    tab = site.keeper.open_tab("/recalls/{site.gloves}")
+    tab = site.keeper.open_tab("/recalls/{site.gloves.id}")
     expect tab.texts(css(".trail h3")) == ["Oak", "Elm"]
     expect tab.texts(css(".trail .headline")) == ["13", "6"]
     expect tab.texts(css(".leads li")) == [
@@ -62,10 +63,10 @@ test "the storeroom sees where the unexplained units were last known to be" {
 test "a silent ward is marked as such, until every box is accounted for" {
   play(() => {
     site = hospital()
-    tab = site.keeper.open_tab("/recalls/{site.gloves}")
+    tab = site.keeper.open_tab("/recalls/{site.gloves.id}")
     expect tab.texts(css(".last-report")) == ["No report yet", "No report yet"]
-    site.report(site.oak, :used, 20)
-    site.report(site.ash, :set_aside, 12)
+    site.gloves.report(site.oak, :used, 20)
+    site.gloves.report(site.ash, :set_aside, 12)
     expect becomes_true(15s, () => tab.is_visible("Every box is accounted for."))
   })
 }
@@ -74,31 +75,25 @@ test "the storeroom is told when a ward has nobody to report for it" {
   play(() => {
     site = hospital()
     site.keeper.send(Server.people.set_disabled(id_of(site.keeper, "adam"), true))
-    tab = site.keeper.open_tab("/recalls/{site.gloves}")
+    tab = site.keeper.open_tab("/recalls/{site.gloves.id}")
     expect tab.texts(css(".last-report")) == ["No report yet", "Nobody is on this ward to report"]
   })
-}
-
-fn open_for_oak(
-  site: Hospital,
-  product: Str,
-  units: Int,
-  due: Str = "",
-  is_urgent: Bool = false,
-) -> Text {
-  notice = Notice { product, batch: "1", due: time.Date.parse(due), is_urgent }
-  site.keeper.send(Server.notices.open(notice, [Issue { ward_id: site.oak.id, units }]))
 }
 
 test "the first screen puts what's pressing first, and adds up every open recall" {
   play(() => {
     site = hospital()
-    _ = open_for_oak(site, "Sooner", 1, due: "2027-03-05")
-    _ = open_for_oak(site, "Urgent", 2, is_urgent: true)
-    _ = open_for_oak(site, "Later", 4, due: "2099-01-01")
-    _ = open_for_oak(site, "Undated", 8)
-    site.report(site.oak, :used, 15)
-    site.report(site.oak, :set_aside, 5)
+    for (notice, units) in [
+      (Notice { product: "Sooner", batch: "1", due: time.Date.parse("2027-03-05") }, 1),
+      (Notice { product: "Urgent", batch: "1", is_urgent: true }, 2),
+      (Notice { product: "Later", batch: "1", due: time.Date.parse("2099-01-01") }, 4),
+      (Notice { product: "Undated", batch: "1" }, 8),
+    ] {
+      _ = open_recall(site.keeper, notice, [(site.oak, units)])
+    }
+
+    site.gloves.report(site.oak, :used, 15)
+    site.gloves.report(site.oak, :set_aside, 5)
     oak = site.oak.nurse.open_tab("/")
     expect oak.texts(css("li h2")) == ["Urgent", "Sooner", "Later", "Undated", "Gloves"]
     expect oak.texts(css(".stats dd")) == ["15", "5", "5", "0"]
@@ -113,8 +108,9 @@ test "the first screen puts what's pressing first, and adds up every open recall
 test "the largest issue is drawn as a bar, in proportion" {
   play(() => {
     site = hospital()
-    id = open_for_oak(site, "Swabs", 1_000_000)
-    tab = site.oak.nurse.open_tab("/recalls/{id}")
+    swabs =
+      open_recall(site.keeper, Notice { product: "Swabs", batch: "1" }, [(site.oak, 1_000_000)])
+    tab = site.oak.nurse.open_tab("/recalls/{swabs.id}")
     report_by_form(tab, "Used", 250_000)
     expect tab.texts(css(".headline")) == ["750,000 of 1,000,000 still to account for"]
     expect tab.count(css(".boxes")) == 0 and tab.count(css(".bar .pile")) == 2

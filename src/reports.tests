@@ -13,7 +13,7 @@ with scenarios, test_tabs
 test "a ward reports its units, corrects a mistake, and reads back each figure" {
   play(() => {
     site = hospital()
-    tab = site.oak.nurse.open_tab("/recalls/{site.gloves}")
+    tab = site.oak.nurse.open_tab("/recalls/{site.gloves.id}")
     report_by_form(tab, "Used", 7)
     report_by_form(tab, "Set aside", 4)
     tab.click("Correct a mistake")
@@ -39,7 +39,7 @@ test "a ward reports its units, corrects a mistake, and reads back each figure" 
 test "a ward can report all that it has, and no more" {
   play(() => {
     site = hospital()
-    tab = site.ash.nurse.open_tab("/recalls/{site.gloves}")
+    tab = site.ash.nurse.open_tab("/recalls/{site.gloves.id}")
     report_by_form(tab, "Set aside", 0)
     expect tab.is_visible("Enter a whole number from 1 to 1,000,000.")
     report_by_form(tab, "Set aside", 13)
@@ -53,7 +53,7 @@ test "a ward can report all that it has, and no more" {
 test "nobody reports for a ward but the people who are on it now" {
   play(() => {
     site = hospital()
-    reporting = Server.reports.add(site.seen(site.oak), :used, 1)
+    reporting = Server.reports.add(site.gloves.seen(site.oak), :used, 1)
     _ = site.keeper.send(
       Server.people.place(
         id_of(site.keeper, "olga"),
@@ -71,11 +71,11 @@ test "when three colleagues report the same boxes at once, they're counted once"
   play(() => {
     site = hospital()
     nurses = ["ona", "oli", "ove"].map(name => invited(name, ward_id: site.oak.id).0)
-    reporting = Server.reports.add(site.seen(site.oak), :set_aside, 5)
+    reporting = Server.reports.add(site.gloves.seen(site.oak), :set_aside, 5)
     simulate(only: [], () => {
       replies = tasks.map_index(nurses.size, i => nurses[i].post_call(reporting))
       expect replies.count(reply => reply.status() == 200) == 1
-      expect site.counts_for(site.keeper).set_aside == 5
+      expect site.gloves.counts_for(site.keeper).set_aside == 5
     })
   })
 }
@@ -83,29 +83,29 @@ test "when three colleagues report the same boxes at once, they're counted once"
 test "a report is stopped once if a colleague's has just come in" {
   play(() => {
     site = hospital()
-    tab = site.oak.nurse.open_tab("/recalls/{site.gloves}")
+    tab = site.oak.nurse.open_tab("/recalls/{site.gloves.id}")
     tab.click(test_tabs.role(:radio, "Set aside"))
     tab.type("How many", "5")
-    site.report(site.oak, :set_aside, 5)
+    site.gloves.report(site.oak, :set_aside, 5)
     wait(15s)
     tab.click("Record")
     expect tab.has_text(css(".form-error"), "changed")
-    expect site.counts_for(site.keeper).set_aside == 5
+    expect site.gloves.counts_for(site.keeper).set_aside == 5
     tab.click("Record")
-    expect site.counts_for(site.keeper).set_aside == 10
+    expect site.gloves.counts_for(site.keeper).set_aside == 10
   })
 }
 
 test "a report is saved once whatever the network does, and lasts through a restart" {
   play(() => {
     site = hospital()
-    tab = site.oak.nurse.open_tab("/recalls/{site.gloves}")
+    tab = site.oak.nurse.open_tab("/recalls/{site.gloves.id}")
     tab.set_network(each(:lost_request(1), :lost_reply(1), :repeat(5s)))
     report_by_form(tab, "Used", 3)
     wait(45s)
     expect tab.value("How many") == ""
     kill()
     start([])
-    expect site.counts_for(site.oak.nurse) == Counts { issued: 20, used: 3, outstanding: 17 }
+    expect site.gloves.counts_for(site.oak.nurse) == Counts { issued: 20, used: 3, outstanding: 17 }
   })
 }

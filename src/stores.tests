@@ -11,26 +11,26 @@ with scenarios
 test "a ward that was left out is added once, however many storekeepers notice" {
   play(() => {
     site = hospital()
-    adding = Server.stores.add_ward(site.gloves, site.elm.id, 4)
+    adding = Server.stores.add_ward(site.gloves.id, site.elm.id, 4)
     expect site.elm.nurse.send(adding) fails e and e.kind is :forbidden
     site.keeper.send(adding)
     expect site.keeper.send(adding) fails e and e.message.contains("Elm is already on this recall")
-    expect site.counts_for(site.elm.nurse).outstanding == 4
+    expect site.gloves.counts_for(site.elm.nurse).outstanding == 4
   })
 }
 
 test "only units that a ward has set aside are returned, and the ward can't then take them back" {
   play(() => {
     site = hospital()
-    site.report(site.oak, :set_aside, 5)
-    returning = Server.stores.confirm_return(site.seen(site.oak), 4)
+    site.gloves.report(site.oak, :set_aside, 5)
+    returning = Server.stores.confirm_return(site.gloves.seen(site.oak), 4)
     expect site.oak.nurse.send(returning) fails e and e.kind is :forbidden
-    expect site.keeper.send(Server.stores.confirm_return(site.seen(site.oak), 6)) fails e
+    expect site.keeper.send(Server.stores.confirm_return(site.gloves.seen(site.oak), 6)) fails e
       and e.message.contains("Only 5 units are set aside.")
     site.keeper.send(returning)
     expect site.keeper.send(returning) fails e and e.code == "changed_elsewhere"
     expect site.oak.nurse.send(
-      Server.reports.take_back(site.seen(site.oak), :set_aside, 2, "Oops")
+      Server.reports.take_back(site.gloves.seen(site.oak), :set_aside, 2, "Oops")
     ) fails e and e.message == "Only 1 unit is set aside."
   })
 }
@@ -38,15 +38,15 @@ test "only units that a ward has set aside are returned, and the ward can't then
 test "an issue can't be lowered past what the ward has reported or passed on" {
   play(() => {
     site = hospital()
-    site.report(site.ash, :used, 3)
-    _ = site.pass(site.ash, site.elm, 4)
-    seen = site.seen(site.ash)
+    site.gloves.report(site.ash, :used, 3)
+    _ = site.gloves.pass(site.ash, site.elm, 4)
+    seen = site.gloves.seen(site.ash)
     expect site.keeper.send(Server.stores.correct_issue(seen, 6, "Typo")) fails e
       and e.message.contains("Only 5 units are left to take off.")
     expect site.keeper.send(Server.stores.correct_issue(seen, 12, "Typo")) fails e
       and e.message == "That's the number that it has already."
     site.keeper.send(Server.stores.correct_issue(seen, 7, "Typo"))
-    expect site.counts_for(site.ash.nurse)
+    expect site.gloves.counts_for(site.ash.nurse)
       == Counts { issued: 7, used: 3, outstanding: 4, offered: 4 }
   })
 }
@@ -56,10 +56,10 @@ test "an issue can't be lowered past what the ward has reported or passed on" {
 test "the storeroom's table has each ward's figures, and confirms a return" with test_tabs {
   play(() => {
     site = hospital()
-    site.report(site.oak, :used, 1)
-    site.report(site.oak, :set_aside, 6)
-    site.elm.nurse.send(Server.transfers.answer(site.pass(site.oak, site.elm, 3), 3))
-    tab = site.keeper.open_tab("/recalls/{site.gloves}")
+    site.gloves.report(site.oak, :used, 1)
+    site.gloves.report(site.oak, :set_aside, 6)
+    site.elm.nurse.send(Server.transfers.answer(site.gloves.pass(site.oak, site.elm, 3), 3))
+    tab = site.keeper.open_tab("/recalls/{site.gloves.id}")
     tab.click("Confirm return from Oak")
     expect tab.value("Units received") == "6"
     tab.type("Units received", "4")
@@ -79,9 +79,9 @@ test "the storeroom's table has each ward's figures, and confirms a return" with
 test "a storekeeper adds a ward, and corrects an issue and a return" with test_tabs {
   play(() => {
     site = hospital()
-    site.report(site.ash, :set_aside, 5)
-    site.keeper.send(Server.stores.confirm_return(site.seen(site.ash), 5))
-    tab = site.keeper.open_tab("/recalls/{site.gloves}")
+    site.gloves.report(site.ash, :set_aside, 5)
+    site.keeper.send(Server.stores.confirm_return(site.gloves.seen(site.ash), 5))
+    tab = site.keeper.open_tab("/recalls/{site.gloves.id}")
     tab.click("Add a ward")
     expect tab.texts(css("dialog option")) == ["Choose a ward", "Elm"]
     tab.type("Which ward", site.elm.id)
@@ -108,11 +108,11 @@ test "a storekeeper adds a ward, and corrects an issue and a return" with test_t
 test "the spreadsheet has a line for each ward, and their total" with test_tabs {
   play(() => {
     site = hospital()
-    site.report(site.oak, :used, 1)
-    site.report(site.oak, :set_aside, 6)
-    site.keeper.send(Server.stores.confirm_return(site.seen(site.oak), 4))
-    site.ash.nurse.send(Server.transfers.answer(site.pass(site.oak, site.ash, 3), 3))
-    tab = site.keeper.open_tab("/recalls/{site.gloves}")
+    site.gloves.report(site.oak, :used, 1)
+    site.gloves.report(site.oak, :set_aside, 6)
+    site.keeper.send(Server.stores.confirm_return(site.gloves.seen(site.oak), 4))
+    site.ash.nurse.send(Server.transfers.answer(site.gloves.pass(site.oak, site.ash, 3), 3))
+    tab = site.keeper.open_tab("/recalls/{site.gloves.id}")
     tab.click("Download")
     file = copy tab.downloads()[0]
     expect file.name == "Gloves, batch G-1.csv" and file.body.starts_with("\u{feff}")

@@ -64,7 +64,7 @@ test "a transfer is mailed to its receiver alone" {
     site = hospital()
     wait(1m)
     since = checkpoint()
-    _ = site.pass(site.oak, site.elm, 5)
+    _ = site.gloves.pass(site.oak, site.elm, 5)
     expect mail_counts(since, ["olga", "adam", "erin"]) == [0, 0, 1]
   })
 }
@@ -74,13 +74,13 @@ test "a find is mailed to the ward that it names alone, with no counts and no no
     site = hospital()
     wait(1m)
     since = checkpoint()
-    _ = site.find(site.elm, :set_aside, 4)
+    _ = site.gloves.find(site.elm, :set_aside, 4)
     expect mail_counts(since, nurses) == [0, 0, 0]
-    _ = site.find(site.elm, :set_aside, 3, site.oak, "On trolley 7")
+    _ = site.gloves.find(site.elm, :set_aside, 3, site.oak, "On trolley 7")
     expect mail_counts(since, nurses) == [1, 0, 0]
     sent = last_mail(since, "olga")
     expect sent.header("subject") == "Recall: your ward has a question to answer"
-    expect_no_counts(sent, [("Gloves, batch G-1", site.gloves)])
+    expect_no_counts(sent, [("Gloves, batch G-1", site.gloves.id)])
   })
 }
 
@@ -88,33 +88,33 @@ test "a corrected batch is mailed to every ward, and other edits aren't" {
   play(() => {
     site = hospital()
     _ = staffed_ward(site.keeper, "Fir", "fay")
-    site.elm.nurse.send(Server.transfers.answer(site.pass(site.oak, site.elm, 5), 5))
+    site.elm.nurse.send(Server.transfers.answer(site.gloves.pass(site.oak, site.elm, 5), 5))
     wait(1m)
     (since, names) = (checkpoint(), ["olga", "adam", "erin", "fay"])
     first = Notice { product: "Gloves", batch: "G-1" }
     advised = Notice { ..first, advice: "They tear." }
-    _ = site.keeper.send(Server.notices.amend(site.gloves, Edit.of(first, advised)))
+    _ = site.keeper.send(Server.notices.amend(site.gloves.id, Edit.of(first, advised)))
     expect mail_counts(since, names) == [0, 0, 0, 0]
 
     corrected = Notice { ..advised, product: "Mittens" }
-    _ = site.keeper.send(Server.notices.amend(site.gloves, Edit.of(advised, corrected)))
+    _ = site.keeper.send(Server.notices.amend(site.gloves.id, Edit.of(advised, corrected)))
     expect mail_counts(since, names) == [1, 1, 1, 1]
-    expect_no_counts(last_mail(since, "fay"), [("Mittens, batch G-1", site.gloves)])
+    expect_no_counts(last_mail(since, "fay"), [("Mittens, batch G-1", site.gloves.id)])
   })
 }
 
 test "a mail names the batch, and has no counts" {
   play(() => {
     site = hospital()
-    _ = site.pass(site.oak, site.elm, 5)
+    _ = site.gloves.pass(site.oak, site.elm, 5)
     wait(1m)
     since = checkpoint()
-    site.keeper.send(Server.stores.correct_issue(site.seen(site.ash), 14, "Two more"))
-    _ = site.pass(site.oak, site.elm, 7)
+    site.keeper.send(Server.stores.correct_issue(site.gloves.seen(site.ash), 14, "Two more"))
+    _ = site.gloves.pass(site.oak, site.elm, 7)
     expect mail_counts(since, ["adam", "erin"]) == [1, 1]
 
     for name in ["adam", "erin"] {
-      expect_no_counts(last_mail(since, name), [("Gloves, batch G-1", site.gloves)])
+      expect_no_counts(last_mail(since, name), [("Gloves, batch G-1", site.gloves.id)])
     }
   })
 }
@@ -125,7 +125,7 @@ test "a mail that's held up isn't sent to someone who has since left the ward" {
     (_, mover_id) = invited("eve", ward_id: site.elm.id)
     wait(1m)
     set_peer("smtp", :down)
-    _ = site.pass(site.oak, site.elm, 5)
+    _ = site.gloves.pass(site.oak, site.elm, 5)
     wait(5s)
     _ = site.keeper.send(
       Server.people.place(mover_id, Edit.of(some(copy site.elm.id), some(copy site.ash.id)))
@@ -147,8 +147,8 @@ const nurses: [Str] = ["olga", "adam", "erin"]
 // Oak has units outstanding, Ash has finished, and Elm has only a transfer to answer.
 fn half_done() -> Hospital {
   site = hospital()
-  site.report(site.ash, :set_aside, 12)
-  _ = site.pass(site.oak, site.elm, 3)
+  site.gloves.report(site.ash, :set_aside, 12)
+  _ = site.gloves.pass(site.oak, site.elm, 3)
   wait(1m)
   site
 }
@@ -157,43 +157,46 @@ test "a recall that's made urgent or is reopened is mailed to the wards that hav
   play(() => {
     site = half_done()
     since = checkpoint()
-    site.amend(urgent)
+    site.gloves.amend(urgent)
     expect mail_counts(since, nurses) == [1, 0, 1]
     expect last_mail(since, "erin").body.contains("is now urgent")
-    expect_no_counts(last_mail(since, "erin"), [("Gloves, batch G-1", site.gloves)])
+    expect_no_counts(last_mail(since, "erin"), [("Gloves, batch G-1", site.gloves.id)])
 
-    site.amend(Notice { ..urgent, advice: "They tear." })
-    site.keeper.send(Server.closing.close(Seen.of(site.summary()), "Too soon"))
+    site.gloves.amend(Notice { ..urgent, advice: "They tear." })
+    site.keeper.send(Server.closing.close(Seen.of(site.gloves.summary()), "Too soon"))
     expect mail_counts(since, nurses) == [1, 0, 1]
 
-    site.keeper.send(Server.closing.reopen(Seen.of(site.summary())))
+    site.keeper.send(Server.closing.reopen(Seen.of(site.gloves.summary())))
     expect mail_counts(since, nurses) == [2, 0, 2]
     expect last_mail(since, "olga").body.contains("has been reopened")
-    expect_no_counts(last_mail(since, "olga"), [("Gloves, batch G-1", site.gloves)])
+    expect_no_counts(last_mail(since, "olga"), [("Gloves, batch G-1", site.gloves.id)])
   })
 }
 
 test "a question to answer is work, and a ward's own unmatched units aren't" {
   play(() => {
     site = hospital()
-    site.report(site.oak, :used, 20)
-    site.report(site.ash, :used, 12)
-    _ = site.find(site.elm, :set_aside, 2, site.oak)
-    site.keeper.send(Server.closing.close(Seen.of(site.summary()), "Time's up"))
-    expect site.answer(site.oak, 0, "Not ours") fails e and e.message.contains("has been closed")
+    site.gloves.report(site.oak, :used, 20)
+    site.gloves.report(site.ash, :used, 12)
+    _ = site.gloves.find(site.elm, :set_aside, 2, site.oak)
+    site.keeper.send(Server.closing.close(Seen.of(site.gloves.summary()), "Time's up"))
+    expect site.gloves.answer(site.oak, 0, "Not ours") fails e
+      and e.message.contains("has been closed")
     wait(1m)
     since = checkpoint()
-    site.keeper.send(Server.closing.reopen(Seen.of(site.summary())))
+    site.keeper.send(Server.closing.reopen(Seen.of(site.gloves.summary())))
     expect mail_counts(since, nurses) == [1, 0, 0]
-    site.amend(urgent)
+    site.gloves.amend(urgent)
     place(site, "adam", site.oak)
     expect mail_counts(since, nurses) == [2, 1, 0]
 
-    expect site.answer(site.oak, 2) fails e and e.message.contains("take that back first")
-    site.oak.nurse.send(Server.reports.take_back(site.seen(site.oak), :used, 2, "We lent them"))
-    site.answer(site.oak, 2)
-    expect site.counts_for(site.oak.nurse) == Counts { issued: 20, used: 18, passed: 2 }
-    expect site.counts_for(site.elm.nurse) == Counts { received: 2, set_aside: 2 }
+    expect site.gloves.answer(site.oak, 2) fails e and e.message.contains("take that back first")
+    site.oak.nurse.send(
+      Server.reports.take_back(site.gloves.seen(site.oak), :used, 2, "We lent them")
+    )
+    site.gloves.answer(site.oak, 2)
+    expect site.gloves.counts_for(site.oak.nurse) == Counts { issued: 20, used: 18, passed: 2 }
+    expect site.gloves.counts_for(site.elm.nurse) == Counts { received: 2, set_aside: 2 }
   })
 }
 
@@ -201,7 +204,7 @@ test "an edit that both renames a recall and makes it urgent sends each person o
   play(() => {
     site = half_done()
     since = checkpoint()
-    site.amend(Notice { ..urgent, product: "Nitrile gloves" })
+    site.gloves.amend(Notice { ..urgent, product: "Nitrile gloves" })
     expect mail_counts(since, nurses) == [1, 1, 1]
     expect nurses.all(name => last_mail(since, name).header("subject").starts_with("Urgent recall"))
     expect nurses.all(name => last_mail(since, name).body.contains("has corrected"))
@@ -214,8 +217,8 @@ test "someone who is only invited gets their ward's mail" {
     site.keeper.send(Server.people.invite("Yara", "yara@example.com", :ward_staff, site.elm.id))
     wait(1m)
     since = checkpoint()
-    _ = site.pass(site.oak, site.elm, 1)
-    site.amend(urgent)
+    _ = site.gloves.pass(site.oak, site.elm, 1)
+    site.gloves.amend(urgent)
     expect mail_counts(since, ["erin", "yara"]) == [2, 2]
   })
 }
@@ -228,17 +231,11 @@ fn place(site: Hospital, name: Str, ward: TestWard) {
   _ = site.keeper.send(Server.people.place(id, Edit.of(from, some(copy ward.id))))
 }
 
-// Returns the id of a second recall, in which Oak was issued 4.
-fn open_masks(site: Hospital, is_urgent: Bool = false) -> Text {
-  notice = Notice { product: "Masks", batch: "M-2", is_urgent }
-  site.keeper.send(Server.notices.open(notice, [Issue { ward_id: site.oak.id, units: 4 }]))
-}
-
 test "someone who is moved gets one mail, which names each recall that their ward has work in" {
   is_urgent = each(false, true)
   play(() => {
     site = hospital()
-    masks = open_masks(site, is_urgent)
+    masks = site.open_masks(is_urgent)
     wait(1m)
     since = checkpoint()
     place(site, "adam", site.elm)
@@ -246,7 +243,7 @@ test "someone who is moved gets one mail, which names each recall that their war
     place(site, "olga", site.oak)
     expect mail_counts(since, nurses) == [0, 0, 1]
     sent = last_mail(since, "erin")
-    expect_no_counts(sent, [("Gloves, batch G-1", site.gloves), ("Masks, batch M-2", masks)])
+    expect_no_counts(sent, [("Gloves, batch G-1", site.gloves.id), ("Masks, batch M-1", masks.id)])
     expect sent.header("subject").starts_with("Urgent") == is_urgent
   })
 }
@@ -254,7 +251,7 @@ test "someone who is moved gets one mail, which names each recall that their war
 test "a newcomer who is placed is mailed, but an invitation has no second mail" {
   play(() => {
     site = half_done()
-    (_, _) = (open_masks(site), joined("nia"))
+    (_, _) = (site.open_masks(), joined("nia"))
     since = checkpoint()
     place(site, "nia", site.elm)
     _ = invited("ona", ward_id: site.oak.id)
@@ -262,14 +259,14 @@ test "a newcomer who is placed is mailed, but an invitation has no second mail" 
     place(site, "yara", site.elm)
     expect mail_counts(since, ["nia", "ona", "yara"]) == [1, 1, 1]
     expect ["ona", "yara"].all(name => last_mail(since, name).header("subject") == "You're invited")
-    expect_no_counts(last_mail(since, "nia"), [("Gloves, batch G-1", site.gloves)])
+    expect_no_counts(last_mail(since, "nia"), [("Gloves, batch G-1", site.gloves.id)])
   })
 }
 
 test "a mail that's held up leaves out a ward that was left, and a recall that has closed" {
   play(() => {
     site = hospital()
-    masks = open_masks(site)
+    masks = site.open_masks()
     wait(1m)
     set_peer("smtp", :down)
     place(site, "erin", site.ash)
@@ -277,12 +274,12 @@ test "a mail that's held up leaves out a ward that was left, and a recall that h
     place(site, "adam", site.oak)
     place(site, "adam", site.elm)
     wait(5s)
-    site.keeper.send(Server.closing.close(Seen.of(site.summary()), "A drill"))
+    site.keeper.send(Server.closing.close(Seen.of(site.gloves.summary()), "A drill"))
 
     since = checkpoint()
     set_peer("smtp", :ok)
     wait(10m)
     expect mail_counts(since, nurses) == [0, 0, 1]
-    expect_no_counts(last_mail(since, "erin"), [("Masks, batch M-2", masks)])
+    expect_no_counts(last_mail(since, "erin"), [("Masks, batch M-1", masks.id)])
   })
 }

@@ -70,24 +70,24 @@ test "a ward that has only an invitation doesn't look as if it's just slow" {
   play(() => {
     site = hospital()
     yew = add_ward(site.keeper, "Yew")
-    site.keeper.send(Server.stores.add_ward(site.gloves, yew, 5))
+    site.keeper.send(Server.stores.add_ward(site.gloves.id, yew, 5))
     inviting = Server.people.invite("Yara", "yara@example.com", :ward_staff, yew)
     first = checkpoint()
     site.keeper.send(inviting)
-    expect told_of_yew(site.gloves) == ([only_invited], [only_invited])
-    expect site.keeper.open_tab("/recalls/{site.gloves}").attribute(only_invited, "href")
+    expect told_of_yew(site.gloves.id) == ([only_invited], [only_invited])
+    expect site.keeper.open_tab("/recalls/{site.gloves.id}").attribute(only_invited, "href")
       == "/people"
 
     wait(24h * 8)
     expect anonymous()
       .send(Server.reset.set_password(mailed_code("yara", first), "a-password")) fails _
-    expect told_of_yew(site.gloves) == ([only_invited], [only_invited])
+    expect told_of_yew(site.gloves.id) == ([only_invited], [only_invited])
 
     (keeper, second) = (signed_in("admin"), checkpoint())
     keeper.send(inviting)
-    left_open = keeper.open_tab("/recalls/{site.gloves}")
+    left_open = keeper.open_tab("/recalls/{site.gloves.id}")
     anonymous().send(Server.reset.set_password(mailed_code("yara", second), "a-password"))
-    expect told_of_yew(site.gloves) == ([], ["No report yet"])
+    expect told_of_yew(site.gloves.id) == ([], ["No report yet"])
     expect test_tabs.becomes_true(15s, () => not left_open.is_visible(only_invited))
   })
 }
@@ -125,17 +125,17 @@ test "the storeroom is warned of a ward exactly when nobody can sign in and repo
   play(() => {
     site = hospital()
     yew = add_ward(site.keeper, "Yew")
-    site.keeper.send(Server.stores.add_ward(site.gloves, yew, 5))
+    site.keeper.send(Server.stores.add_ward(site.gloves.id, yew, 5))
     if has_reported {
       (nurse, leaver_id) = people.invited("una", ward_id: yew)
-      site.report(TestWard { id: yew, nurse }, :used, 1)
+      site.gloves.report(TestWard { id: yew, nurse }, :used, 1)
       site.keeper.send(Server.people.set_disabled(leaver_id, true))
     }
 
     invite_to_meet(site, yew, "yara", fates[0])
     invite_to_meet(site, yew, "yves", fates[1])
 
-    (in_list, on_trail) = told_of_yew(site.gloves)
+    (in_list, on_trail) = told_of_yew(site.gloves.id)
     if has_reported { expect on_trail[0].starts_with("una reported") }
     rest = on_trail[if has_reported { 1 } else { 0 }..]
     if can_report_for("yara", yew) or can_report_for("yves", yew) {

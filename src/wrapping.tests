@@ -4,14 +4,15 @@ import test_tabs { BrowserTab, css }
 import server/scenarios { TestClient }
 import ./account { signed_in }
 import ./closing
-import ./hospital { Hospital, TestWard, find_by_form, hospital, staffed_ward }
+import ./hospital {
+  Hospital, TestRecall, TestWard, find_by_form, hospital, masks_notice, open_recall, staffed_ward,
+}
 import ./main { play }
 import ./notices { Issue, Notice }
 import ./people { invited }
 import ./reports
 import ./transfers
 import ./wards { Details, add_ward }
-import ./recalls
 import ./matching
 
 with scenarios, test_tabs
@@ -19,8 +20,8 @@ with scenarios, test_tabs
 test "a long product name can be read on a phone" {
   play(() => {
     site = hospital()
-    site.amend(Notice { product: "Hydrochlorothiazide/Amlodipine/Valsartan", batch: "G-1" })
-    tab = site.oak.nurse.open_tab("/recalls/{site.gloves}")
+    site.gloves.amend(Notice { product: "Hydrochlorothiazide/Amlodipine/Valsartan", batch: "G-1" })
+    tab = site.oak.nurse.open_tab("/recalls/{site.gloves.id}")
     tab.resize(390, 800)
     expect not tab.overflows_horizontally(css("html, h1"))
   })
@@ -29,10 +30,9 @@ test "a long product name can be read on a phone" {
 test "a find with the longest note is recorded on a phone, and can be read on one" {
   play(() => {
     site = hospital()
-    first = Notice { product: "Masks", batch: "M-2" }
-    id = site.keeper.send(Server.notices.open(first, [Issue { ward_id: site.oak.id, units: 4 }]))
-    Hospital { ..site, gloves: id }.amend(Notice { ..first, batch: "M-3" })
-    elm = site.elm.nurse.open_tab("/recalls/{id}")
+    masks = site.open_masks()
+    masks.amend(Notice { ..masks_notice, batch: "M-3" })
+    elm = site.elm.nurse.open_tab("/recalls/{masks.id}")
     elm.resize(390, 800)
     find_by_form(elm, "set aside", 2, "Oak", word(300))
     for person in [copy site.elm.nurse, copy site.oak.nurse, copy site.keeper] {
@@ -56,8 +56,8 @@ test "sixty more wards with the longest names fit on a phone, where a ward says 
     }
 
     (storeroom, elm) = (
-      site.keeper.open_tab("/recalls/{site.gloves}"),
-      site.elm.nurse.open_tab("/recalls/{site.gloves}"),
+      site.keeper.open_tab("/recalls/{site.gloves.id}"),
+      site.elm.nurse.open_tab("/recalls/{site.gloves.id}"),
     )
     for tab in [copy storeroom, copy elm] {
       tab.resize(390, 800)
@@ -80,34 +80,34 @@ fn wordy_ward(keeper: TestClient, letter: Str) -> TestWard {
   TestWard { id, nurse: invited("w".repeat(63) + letter, ward_id: id).0 }
 }
 
-fn open_wordy_recall(keeper: TestClient, ward: TestWard, letter: Str) -> Text {
+fn open_wordy_recall(keeper: TestClient, ward: TestWard, letter: Str) -> TestRecall {
   notice = Notice { product: word(100), batch: word(39) + letter, advice: word(1_000) }
-  keeper.send(Server.notices.open(notice, [Issue { ward_id: ward.id, units: 20 }]))
+  open_recall(keeper, notice, [(ward, 20)])
 }
 
-// Every text is one word, as long as it may be. Oak has a transfer in each state, and one to
-// answer. It has a find that's partly matched, and a question to answer. Elm has said that it has
-// none.
+// Every text is one word, as long as it may be, even the name of the gloves. Oak has a transfer in
+// each state, and one to answer. It has a find that's partly matched, and a question to answer. Elm
+// has said that it has none.
 fn wordy_hospital() -> Hospital {
   keeper = signed_in("admin")
   (oak, ash, elm) = (wordy_ward(keeper, "a"), wordy_ward(keeper, "b"), wordy_ward(keeper, "c"))
   yew = keeper.send(Server.wards.add(Details { name: word(40) }))
   keeper.send(Server.people.invite(word(100), "yara@example.com", :ward_staff, yew))
-  ended = keeper.send(Server.recalls.one(open_wordy_recall(keeper, oak, "a"))).summary
+  ended = open_wordy_recall(keeper, oak, "a").summary()
   keeper.send(Server.closing.close(Seen.of(ended), word(300)))
 
   site = Hospital { keeper, oak, ash, elm, gloves: open_wordy_recall(keeper, oak, "b") }
-  site.say_none(elm)
-  oak.nurse.send(Server.reports.add(site.seen(oak), :set_aside, 2, word(300)))
-  pass = Server.transfers.pass(site.seen(oak), ash.id, 5, word(300))
+  site.gloves.say_none(elm)
+  oak.nurse.send(Server.reports.add(site.gloves.seen(oak), :set_aside, 2, word(300)))
+  pass = Server.transfers.pass(site.gloves.seen(oak), ash.id, 5, word(300))
   ash.nurse.send(Server.transfers.answer(oak.nurse.send(pass), 4, word(300)))
-  find = site.find(oak, :used, 3, ash, word(300))
-  site.answer(ash, 0, word(300))
-  keeper.send(Server.matching.as_issued(site.seen(oak), find, 1, word(300)))
-  _ = oak.nurse.send(Server.transfers.pass(site.seen(oak), elm.id, 1, word(300)))
-  _ = ash.nurse.send(Server.transfers.pass(site.seen(ash), oak.id, 1, word(300)))
-  site.ask(oak, find, elm)
-  _ = site.find(ash, :set_aside, 7, oak, word(300))
+  find = site.gloves.find(oak, :used, 3, ash, word(300))
+  site.gloves.answer(ash, 0, word(300))
+  keeper.send(Server.matching.as_issued(site.gloves.seen(oak), find, 1, word(300)))
+  _ = oak.nurse.send(Server.transfers.pass(site.gloves.seen(oak), elm.id, 1, word(300)))
+  _ = ash.nurse.send(Server.transfers.pass(site.gloves.seen(ash), oak.id, 1, word(300)))
+  site.gloves.ask(oak, find, elm)
+  _ = site.gloves.find(ash, :set_aside, 7, oak, word(300))
   site
 }
 
@@ -130,7 +130,7 @@ test "the longest texts fit on each of a ward's screens" {
     site = wordy_hospital()
     tab = site.oak.nurse.open_tab("/")
     tab.resize(width, 800)
-    for path in ["/", "/closed", "/account", "/recalls/{site.gloves}"] {
+    for path in ["/", "/closed", "/account", "/recalls/{site.gloves.id}"] {
       tab.visit(path)
       expect_fits(tab)
     }
@@ -153,7 +153,7 @@ test "the longest texts fit on the screens of a ward that has none" {
     site = wordy_hospital()
     tab = site.elm.nurse.open_tab("/")
     tab.resize(width, 800)
-    for path in ["/", "/recalls/{site.gloves}"] {
+    for path in ["/", "/recalls/{site.gloves.id}"] {
       tab.visit(path)
       expect tab.count(css(".said-by")) == 1
       expect_fits(tab)
@@ -182,9 +182,9 @@ test "the longest texts fit on each of the storeroom's screens" {
         "/people",
         ["Invite someone", "Manage yara@example.com", "Manage {"w".repeat(63)}a@example.com"],
       ),
-      ("/recalls/{site.gloves}/wards/{site.oak.id}", ["Correct what was issued"]),
+      ("/recalls/{site.gloves.id}/wards/{site.oak.id}", ["Correct what was issued"]),
       (
-        "/recalls/{site.gloves}",
+        "/recalls/{site.gloves.id}",
         [
           "Edit notice",
           "Add a ward",
