@@ -5,7 +5,6 @@ import server/scenarios { Reply, TestClient, anonymous }
 import server/two_worlds
 import ../share/counts { Counts }
 import ./account { joined, signed_in }
-import ./closing
 import ./finds
 import ./hospital { Hospital, TestRecall, TestWard, hospital, masks_notice, opening, staffed_ward }
 import ./main { play }
@@ -74,8 +73,7 @@ test "a ward can't tell what another has used, set aside or returned" with scena
 
     try_transfer(site, loan)
     if is_closed {
-      summary = site.gloves.summary()
-      site.keeper.send(Server.closing.close(Seen.of(summary), "{summary.counts.used} were used"))
+      site.gloves.close("{site.gloves.summary().counts.used} were used")
     }
   })
 }
@@ -207,7 +205,7 @@ test "an asked ward can't tell what was found, who found it or who else was aske
   set_time_limit(5m)
   two_worlds.run(play, worlds => {
     site = hospital()
-    colleague = TestWard { ..site.elm, nurse: invited("eve", ward_id: site.elm.id).0 }
+    colleague = site.elm.colleague("eve")
     _ = worlds.secretly_either(
       owner: site.elm.nurse,
       outsiders: [copy site.ash.nurse, anonymous()],
@@ -306,9 +304,7 @@ test "a ward can't tell whether another has said that it has none" with scenario
 
     expect site.oak.nurse.send(Server.transfers.answer(loan, 1)) fails e and e.kind is :forbidden
     site.oak.nurse.send(Server.transfers.withdraw(loan))
-    if is_closed {
-      site.keeper.send(Server.closing.close(Seen.of(site.gloves.summary()), "A drill"))
-    }
+    if is_closed { site.gloves.close("A drill") }
   })
 }
 
@@ -323,7 +319,7 @@ test "a ward can't tell which account wrote another's line" with scenarios {
   two_worlds.run(play, worlds => {
     site = hospital()
     loan = site.gloves.pass(site.oak, site.ash, 4)
-    (namesake, _) = invited("second", ward_id: site.oak.id, shown_name: "olga")
+    namesake = site.oak.colleague("second", shown_name: "olga").nurse
     reporting = Server.reports.add(site.gloves.seen(site.oak), :used, 2)
     _ = worlds.secretly_either(
       owner: site.keeper,
@@ -449,6 +445,5 @@ fn open_and_close(admin: TestClient, ward_id: Str, number: Int) {
     Issue { ward_id: add_ward(admin, "Clinic {number}"), units: 2 },
   ]
   notice = Notice { product: "Masks", batch: "M-{number}", due: time.Date.parse("2099-01-01") }
-  id = admin.send(Server.notices.open(notice, issues))
-  admin.send(Server.closing.close(Seen.of(admin.send(Server.recalls.one(id)).summary), "A drill"))
+  TestRecall { id: admin.send(Server.notices.open(notice, issues)), keeper: admin }.close("A drill")
 }

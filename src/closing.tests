@@ -1,7 +1,7 @@
 import calls { Edit }
 import test_tabs { css }
 import server/scenarios
-import ./hospital { Hospital, hospital }
+import ./hospital { hospital }
 import ./main { play }
 import ./notices { Notice }
 import ./stores
@@ -11,22 +11,20 @@ import ./handovers
 
 with scenarios, test_tabs
 
-fn seen_summary(site: Hospital) -> Seen<Summary> { Seen.of(site.gloves.summary()) }
-
 test "a recall is closed without a reason only when every unit is used or returned" {
   play(() => {
     site = hospital()
     site.gloves.report(site.oak, :used, 20)
     site.gloves.report(site.ash, :set_aside, 12)
-    before_return = seen_summary(site)
+    before_return = Seen.of(site.gloves.summary())
     expect site.keeper.send(Server.closing.close(before_return, " ")) fails e
       and e.message.contains("Say why")
     site.keeper.send(Server.stores.confirm_return(site.gloves.seen(site.ash), 12))
     expect site.keeper.send(Server.closing.close(before_return)) fails e
       and e.code == "changed_elsewhere"
-    expect site.oak.nurse.send(Server.closing.close(seen_summary(site))) fails e
+    expect site.oak.nurse.send(Server.closing.close(Seen.of(site.gloves.summary()))) fails e
       and e.kind is :forbidden
-    site.keeper.send(Server.closing.close(seen_summary(site)))
+    site.gloves.close()
     expect site.keeper.send(Server.recalls.open()).is_empty()
   })
 }
@@ -36,7 +34,7 @@ test "nothing in a closed recall changes until it's reopened" {
     site = hospital()
     site.gloves.report(site.oak, :set_aside, 2)
     (loan, seen) = (site.gloves.pass(site.oak, site.elm, 5), site.gloves.seen(site.oak))
-    site.keeper.send(Server.closing.close(seen_summary(site), "Time's up"))
+    site.gloves.close("Time's up")
     attempts = [
       (copy site.oak.nurse, Server.reports.add(seen, :used, 1)),
       (copy site.oak.nurse, Server.transfers.withdraw(loan)),
@@ -48,7 +46,7 @@ test "nothing in a closed recall changes until it's reopened" {
       expect person.send(call) fails e and e.message.contains("This recall has been closed.")
     }
 
-    closed = seen_summary(site)
+    closed = Seen.of(site.gloves.summary())
     change = Edit.of(closed.value.notice, Notice { product: "Mittens", batch: "G-1" })
     expect site.keeper.send(Server.notices.amend(site.gloves.id, change)) fails e
       and e.message.contains("This recall has been closed.")
@@ -65,13 +63,13 @@ test "nothing in a closed recall changes until it's reopened" {
 test "a Close that arrives late doesn't undo a newer Reopen" {
   play(() => {
     site = hospital()
-    tab = site.keeper.open_tab("/recalls/{site.gloves.id}")
+    tab = site.gloves.page_of(site.keeper)
     tab.click("Close recall")
     tab.type("Reason", "Time's up")
     tab.set_network(:late_request(5s))
     tab.click("Close it")
-    site.keeper.send(Server.closing.close(seen_summary(site), "Time's up"))
-    site.keeper.send(Server.closing.reopen(seen_summary(site)))
+    site.gloves.close("Time's up")
+    site.gloves.reopen()
     scenarios.wait(20s)
     expect site.keeper.send(Server.recalls.closed()).is_empty()
     expect tab.has_text(css("dialog .form-error"), "changed")
@@ -84,7 +82,7 @@ test "missing units stay on a closed recall's record, and only the storeroom rea
     site.gloves.report(site.oak, :used, 3)
     site.gloves.report(site.oak, :set_aside, 2)
     _ = site.gloves.pass(site.oak, site.elm, 1)
-    tab = site.keeper.open_tab("/recalls/{site.gloves.id}")
+    tab = site.gloves.page_of(site.keeper)
     tab.click("Close recall")
     expect tab.has_text(css("dialog"), "27 units unexplained, and 2 set aside but not returned")
     tab.type("Reason", "Ash lost a dozen")

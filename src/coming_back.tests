@@ -1,22 +1,22 @@
 // Someone begins an entry, and comes back to it later.
-import calls { Seen }
 import test_tabs { BrowserTab, css, role, wait }
 import server/scenarios { TestClient }
 import ../share/counts { Counts }
 import ./account { sign_in_by_form, signed_in }
 import ./hospital {
-  Hospital, TestRecall, TestWard, find_by_form, hospital, report_by_form, staffed_ward,
+  Hospital, TestRecall, TestWard, find_by_form, have_none_button, hospital, out_of_date,
+  report_by_form, staffed_ward,
 }
 import ./main { play }
 import ./notices { Notice }
 import ./people { invited }
 import ./stores
-import ./closing
 import ./finds
 
 with scenarios, test_tabs
 
-const out_of_date = "this has changed since you opened it"
+const new_batch = Notice { product: "Gloves", batch: "G-2" }
+const new_product = Notice { product: "Syringes", batch: "G-1" }
 
 type Absence = stays | hidden | back | link | reload | closed_tab | new_session
 
@@ -59,7 +59,7 @@ fn end_session(name: Str) {
 // ## A half-typed report
 
 fn begin_report(site: Hospital, fate: Str) -> BrowserTab {
-  tab = site.oak.nurse.open_tab("/recalls/{site.gloves.id}")
+  tab = site.gloves.page_of(site.oak.nurse)
   tab.click(role(:radio, fate))
   if fate == "Passed on" { tab.type("To which ward", "Elm") }
   tab.type("How many", "5")
@@ -76,7 +76,7 @@ test "a report that Olga comes back to isn't saved if Ona has reported the same 
   (absence, is_passing) = (each(Absence.all), each(false, true))
   play(() => {
     site = hospital()
-    ona = TestWard { ..site.oak, nurse: invited("ona", ward_id: site.oak.id).0 }
+    ona = site.oak.colleague("ona")
     begun = begin_report(site, if is_passing { "Passed on" } else { "Set aside" })
     tab = while_away(begun, "olga", absence, () => {
       if is_passing {
@@ -101,10 +101,7 @@ test "nor is it saved if the batch has been corrected" {
   play(() => {
     site = hospital()
     begun = begin_report(site, "Set aside")
-    tab = while_away(begun, "olga", absence, () => site.gloves.amend(Notice {
-      product: "Gloves",
-      batch: "G-2",
-    }))
+    tab = while_away(begun, "olga", absence, () => site.gloves.amend(new_batch))
 
     expect_stopped_or_gone(tab)
     expect site.gloves.counts_for(site.keeper) == Counts { issued: 32, outstanding: 32 }
@@ -151,7 +148,7 @@ fn busy_hospital() -> (Hospital, TestClient) {
     ..first,
     keeper,
     gloves: TestRecall { ..first.gloves, keeper },
-    oak: TestWard { ..first.oak, nurse: invited("ona", ward_id: first.oak.id).0 },
+    oak: first.oak.colleague("ona"),
   }
 
   site.gloves.report(site.oak, :set_aside, 4)
@@ -164,7 +161,7 @@ fn busy_hospital() -> (Hospital, TestClient) {
 fn Entry.begin(self, site: Hospital, author: TestClient) -> BrowserTab {
   is_in_detail = self is :bring_back | :take_back_return | :correct_issue
   tab = author.open_tab(
-    "/recalls/{site.gloves.id}{if is_in_detail { "/wards/{site.oak.id}" } else { "" }}"
+    "{site.gloves.path()}{if is_in_detail { "/wards/{site.oak.id}" } else { "" }}"
   )
   @fill_in(tab)
   tab
@@ -201,7 +198,7 @@ fn Change.make(self, site: Hospital) {
   match self {
     :nothing => {}
     :report => site.gloves.report(site.oak, :used, 1)
-    :product => site.gloves.amend(Notice { product: "Syringes", batch: "G-1" })
+    :product => site.gloves.amend(new_product)
   }
 }
 
@@ -249,7 +246,7 @@ test "no other save hides a colleague's report from someone who has begun theirs
   distraction = each(Distraction.all)
   play(() => {
     site = hospital()
-    ona = TestWard { ..site.oak, nurse: invited("ona", ward_id: site.oak.id).0 }
+    ona = site.oak.colleague("ona")
     _ = site.gloves.pass(site.ash, ona, 2)
     tab = begin_report(site, "Set aside")
     if distraction is not :late_answer { tab.set_network(:offline) }
@@ -298,7 +295,7 @@ test "a report that's begun after a change comes back, and one that's begun befo
   (is_own, is_stopped) = each((false, false), (true, false), (true, true))
   play(() => {
     site = hospital()
-    begun = site.oak.nurse.open_tab("/recalls/{site.gloves.id}")
+    begun = site.gloves.page_of(site.oak.nurse)
     if is_stopped {
       begun.click(role(:radio, "Used"))
       site.gloves.report(site.oak, :used, 1)
@@ -322,16 +319,14 @@ test "a report that's begun after a change comes back, and one that's begun befo
 
 // ## A search
 
-const say_none = "We've looked, and have none"
-
 // What may happen on Erin's page while she searches. Each leaves Elm empty, and the recall open.
 type Happening = eve_speaks | eve_finds | issued | reopened | new_batch | new_product | moved
 
 // `number` makes each new name different.
-fn Happening.play(self, site: Hospital, eve: TestWard, number: Int) {
+fn Happening.play(self, site: Hospital, eve: TestWard, edit erins_ward: TestWard, number: Int) {
   notice = site.gloves.summary().notice
   match self {
-    :eve_speaks => if has_said_none(eve, site) {
+    :eve_speaks => if site.gloves.who_said_none(eve) is not none {
       site.gloves.take_back_none(eve)
     } else {
       site.gloves.say_none(eve)
@@ -347,18 +342,17 @@ fn Happening.play(self, site: Hospital, eve: TestWard, number: Int) {
       site.keeper.send(Server.stores.correct_issue(site.gloves.seen(eve), 0, "The wrong ward"))
     }
     :reopened => {
-      site.keeper.send(Server.closing.close(Seen.of(site.gloves.summary()), "A slip"))
+      site.gloves.close("A slip")
       wait(2s)
-      site.keeper.send(Server.closing.reopen(Seen.of(site.gloves.summary())))
+      site.gloves.reopen()
     }
     // This is refused once there has been a find.
     :new_batch => site.gloves.amend(Notice { ..notice, batch: "B-{number}" }) catch e {
       expect e.message.contains("already reported")
     }
     :moved => {
-      ward_id = ward_of(site, "erin")
-      new_ward = staffed_ward(site.keeper, "Ward {number}", "nurse-{number}")
-      site.move("erin", TestWard { ..eve, id: ward_id }, new_ward)
+      erins_ward = staffed_ward(site.keeper, "Ward {number}", "nurse-{number}")
+      site.move("erin", erins_ward)
     }
     :new_product => site.gloves.amend(Notice { ..notice, product: "Product {number}" })
   }
@@ -366,26 +360,16 @@ fn Happening.play(self, site: Hospital, eve: TestWard, number: Int) {
   wait(2s)
 }
 
-fn has_said_none(ward: TestWard, site: Hospital) -> Bool {
-  empty = site.gloves.shown_to(site.keeper).empty_wards
-  empty.any(it => it.ward.id == ward.id and it.report is not none)
-}
-
-fn ward_of(site: Hospital, name: Str) -> Text {
-  everyone = site.keeper.send(Server.people.list())
-  everyone.first_where(it => it.name == name)?.ward_id else panic("they're on a ward")
-}
-
 // Presses until it's saved, which takes a second press exactly if the first is out of date.
 fn expect_said(site: Hospital, ward: TestWard, tab: BrowserTab, is_out_of_date: Bool) {
   if is_out_of_date {
-    tab.click(say_none)
-    expect not has_said_none(ward, site) and tab.screen().contains(out_of_date)
+    tab.click(have_none_button)
+    expect site.gloves.who_said_none(ward) is none and tab.screen().contains(out_of_date)
     wait(2s)
   }
 
-  tab.click(say_none)
-  expect has_said_none(ward, site)
+  tab.click(have_none_button)
+  expect site.gloves.who_said_none(ward) is not none
 }
 
 test "whatever happens during a search, one press says that there's none exactly if nothing has changed" {
@@ -394,15 +378,15 @@ test "whatever happens during a search, one press says that there's none exactly
   absence = each(Absence.stays, Absence.hidden, Absence.new_session)
   play(() => {
     site = hospital()
-    eve = TestWard { ..site.elm, nurse: invited("eve", ward_id: site.elm.id).0 }
+    eve = site.elm.colleague("eve")
     searched = site.gloves.search(eve).value
-    begun = site.elm.nurse.open_tab("/recalls/{site.gloves.id}")
+    begun = site.gloves.page_of(site.elm.nurse)
+    var now_on = copy eve
     tab = while_away(begun, "erin", absence, () => {
-      for number, happening in happenings { happening.play(site, eve, number) }
-      if has_said_none(eve, site) { site.gloves.take_back_none(eve) }
+      for number, happening in happenings { happening.play(site, eve, edit now_on, number) }
+      if site.gloves.who_said_none(eve) is not none { site.gloves.take_back_none(eve) }
     })
 
-    now_on = TestWard { ..eve, id: ward_of(site, "erin") }
     expect_said(site, now_on, tab, now_on.id != eve.id or site.gloves.search(eve).value != searched)
   })
 }
@@ -414,9 +398,9 @@ test "nothing else on the page hides a corrected batch from someone who is searc
   cover = each(Cover.all)
   play(() => {
     site = hospital()
-    eve = TestWard { ..site.elm, nurse: invited("eve", ward_id: site.elm.id).0 }
+    eve = site.elm.colleague("eve")
     if cover is :eves_word { site.gloves.say_none(eve) }
-    tab = site.elm.nurse.open_tab("/recalls/{site.gloves.id}")
+    tab = site.gloves.page_of(site.elm.nurse)
     if cover is :own_save {
       _ = site.gloves.pass(site.oak, eve, 2)
       wait(2s)
@@ -427,11 +411,8 @@ test "nothing else on the page hides a corrected batch from someone who is searc
     }
 
     // A transfer has fixed the batch, but the product can still be corrected.
-    (if cover is :own_save { Happening.new_product } else { Happening.new_batch }).play(
-      site,
-      eve,
-      1,
-    )
+    site.gloves.amend(if cover is :own_save { new_product } else { new_batch })
+    wait(2s)
     match cover {
       :eves_word => {}
       :own_save => {
@@ -457,8 +438,8 @@ test "a search is still for the batch that it began with after a look at another
   absence = each(Absence.back, Absence.link)
   play(() => {
     site = hospital()
-    begun = site.elm.nurse.open_tab("/recalls/{site.gloves.id}")
-    tab = while_away(begun, "erin", absence, () => Happening.new_batch.play(site, site.elm, 1))
+    begun = site.gloves.page_of(site.elm.nurse)
+    tab = while_away(begun, "erin", absence, () => site.gloves.amend(new_batch))
     expect_said(site, site.elm, while_away(tab, "erin", absence, () => {}), true)
   })
 }
@@ -466,7 +447,7 @@ test "a search is still for the batch that it began with after a look at another
 test "a search isn't put out of date by the searcher's own find, or her own word" {
   play(() => {
     site = hospital()
-    tab = site.elm.nurse.open_tab("/recalls/{site.gloves.id}")
+    tab = site.gloves.page_of(site.elm.nurse)
     find_by_form(tab, "set aside", 2, "Oak")
     for (opener, accept) in [
       ("Withdraw 2 found", "Withdraw it"), ("Take that back", "Take it back"),
@@ -491,9 +472,9 @@ test "someone who is moved while they count or search saves nothing for the new 
       site.keeper.send(Server.stores.correct_issue(site.gloves.seen(ward), units, "A recount"))
     }
 
-    first = site.oak.nurse.open_tab("/recalls/{site.gloves.id}")
+    first = site.gloves.page_of(site.oak.nurse)
     if is_begun { entry.fill_in(first) }
-    tab = while_away(first, "olga", absence, () => site.move("olga", site.oak, site.ash))
+    tab = while_away(first, "olga", absence, () => site.move("olga", site.ash))
     expect tab.count(entry.field) == 0 or tab.value(entry.field) == ""
 
     // A page that's loaded afresh counts as read, and `while_away` loads one to leave a dialog. So
@@ -511,10 +492,10 @@ test "a nurse who is taken off her ward, and then put on another, is stopped too
   play(() => {
     site = hospital()
     fir = staffed_ward(site.keeper, "Fir", "fay")
-    tab = while_away(site.elm.nurse.open_tab("/recalls/{site.gloves.id}"), "erin", absence, () => {
-      site.move("erin", site.elm, none)
+    tab = while_away(site.gloves.page_of(site.elm.nurse), "erin", absence, () => {
+      site.move("erin", none)
       wait(15s)
-      site.move("erin", none, fir)
+      site.move("erin", fir)
     })
 
     expect_said(site, fir, tab, true)

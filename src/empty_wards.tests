@@ -1,8 +1,6 @@
-import calls { Seen }
 import test_tabs { BrowserTab, becomes_true, css, wait }
 import server/scenarios
-import ./closing
-import ./hospital { Hospital, TestWard, hospital, staffed_ward }
+import ./hospital { Hospital, TestWard, have_none_button, hospital, out_of_date, staffed_ward }
 import ./main { play }
 import ./notices { Notice }
 import ./stores
@@ -13,14 +11,8 @@ import ./people
 
 with scenarios, test_tabs
 
-const say_none = "We've looked, and have none"
-
 // A scene starts just after nine, so this is who said it two hours in.
 const erin_at_eleven = "erin · Mar 1, 2027, 11:00 AM"
-
-fn page_of(site: Hospital, ward: TestWard) -> BrowserTab {
-  ward.nurse.open_tab("/recalls/{site.gloves.id}")
-}
 
 fn is_asked_to_look(tab: BrowserTab) -> Bool { tab.screen().contains("that you've borrowed") }
 
@@ -34,13 +26,13 @@ test "a ward that has looked is shown who said so and when, in place of the requ
     expect is_asked_to_look(elm)
     elm.click("Gloves")
     expect is_asked_to_look(elm)
-    elm.click(say_none)
-    expect not is_asked_to_look(elm) and not elm.is_visible(say_none)
+    elm.click(have_none_button)
+    expect not is_asked_to_look(elm) and not elm.is_visible(have_none_button)
     expect elm.texts(css(".history .what")) == ["Looked, and had none"]
     expect elm.has_text(css(".history small"), "erin@example.com")
 
     wait(1h)
-    for path in [Text("/recalls/{site.gloves.id}"), "/"] {
+    for path in [site.gloves.path(), "/"] {
       elm.visit(path)
       expect elm.texts(css(".said-by")) == [erin_at_eleven] and not is_asked_to_look(elm)
     }
@@ -50,17 +42,17 @@ test "a ward that has looked is shown who said so and when, in place of the requ
 test "a ward that was issued some has no button, even once it has used them all" {
   play(() => {
     site = hospital()
-    expect not page_of(site, site.oak).is_visible(say_none)
+    expect not site.gloves.page_of(site.oak.nurse).is_visible(have_none_button)
     site.gloves.report(site.oak, :used, 20)
-    expect not page_of(site, site.oak).is_visible(say_none)
+    expect not site.gloves.page_of(site.oak.nurse).is_visible(have_none_button)
   })
 }
 
 test "a ward takes it back with a reason, and can say it again" {
   play(() => {
     site = hospital()
-    elm = page_of(site, site.elm)
-    elm.click(say_none)
+    elm = site.gloves.page_of(site.elm.nurse)
+    elm.click(have_none_button)
     elm.click("Take that back")
     elm.type("Reason", each("", " "))
     elm.click("Take it back")
@@ -69,7 +61,7 @@ test "a ward takes it back with a reason, and can say it again" {
     elm.click("Take it back")
     expect is_asked_to_look(elm) and elm.count(css("dialog, .said-by")) == 0
     expect elm.texts(css(".history q")) == ["We missed a cupboard"]
-    elm.click(say_none)
+    elm.click(have_none_button)
     expect elm.texts(css(".history .what"))
       == ["Looked, and had none", "Took back that it had none", "Looked, and had none"]
   })
@@ -78,13 +70,13 @@ test "a ward takes it back with a reason, and can say it again" {
 test "the button says why it's refused" {
   play(() => {
     site = hospital()
-    elm = page_of(site, site.elm)
+    elm = site.gloves.page_of(site.elm.nurse)
     site.gloves.amend(Notice { product: "Gloves", batch: "G-7" })
     _ = site.gloves.pass(site.oak, site.elm, 1)
     wait(15s)
-    elm.click(say_none)
+    elm.click(have_none_button)
     expect elm.screen().contains("changed")
-    elm.click(say_none)
+    elm.click(have_none_button)
     expect elm.screen().contains("Answer the transfer to your ward first.")
     expect site.gloves.seen(site.elm).value.revision == 0
   })
@@ -94,8 +86,8 @@ test "the button is stopped once if a colleague's word has come and gone meanwhi
   is_corrected = each(true, false)
   play(() => {
     site = hospital()
-    eve = TestWard { ..site.elm, nurse: people.invited("eve", ward_id: site.elm.id).0 }
-    elm = page_of(site, site.elm)
+    eve = site.elm.colleague("eve")
+    elm = site.gloves.page_of(site.elm.nurse)
     site.gloves.say_none(eve)
     wait(15s)
     if is_corrected {
@@ -105,10 +97,10 @@ test "the button is stopped once if a colleague's word has come and gone meanwhi
     }
 
     wait(15s)
-    elm.click(say_none)
+    elm.click(have_none_button)
     _ = expect_groups(site, [], ["Elm"])
-    expect elm.screen().contains("this has changed since you opened it")
-    elm.click(say_none)
+    expect elm.screen().contains(out_of_date)
+    elm.click(have_none_button)
     _ = expect_groups(site, ["Elm"], [])
   })
 }
@@ -118,23 +110,23 @@ test "a nurse who is moved while she searches is shown her new ward, and is stop
   play(() => {
     site = hospital()
     fir = TestWard { id: add_ward(site.keeper, "Fir"), nurse: site.elm.nurse }
-    tab = page_of(site, site.elm)
+    tab = site.gloves.page_of(site.elm.nurse)
     tab.resize(390, 800)
     first_request = tab.texts(css(".empty h2"))
     if is_hidden { tab.hide() }
-    site.move("erin", site.elm, fir)
+    site.move("erin", fir)
     wait(15s)
     if is_hidden { tab.show() }
     wait(2s)
 
-    tab.click(say_none)
+    tab.click(have_none_button)
     _ = expect_groups(site, [], ["Elm", "Fir"])
-    expect tab.screen().contains("this has changed since you opened it")
+    expect tab.screen().contains(out_of_date)
     expect first_request == ["None of this batch is down to Elm"]
     expect tab.is_visible("None of this batch is down to Fir")
     expect fir.nurse.open_tab("/").screen().contains("None of this batch is down to Fir.")
 
-    tab.click(say_none)
+    tab.click(have_none_button)
     _ = expect_groups(site, ["Fir"], ["Elm"])
     expect tab.is_visible("Fir has looked, and has none")
     expect fir.nurse.open_tab("/").screen().contains("Fir has looked, and has none.")
@@ -146,8 +138,8 @@ test "a ward is told when it has to look again, for a corrected batch" {
     site = hospital()
     site.gloves.say_none(site.elm)
     site.gloves.amend(Notice { product: "Gloves", batch: "G-7" })
-    elm = page_of(site, site.elm)
-    expect elm.is_visible(say_none) and is_asked_to_look(site.elm.nurse.open_tab("/"))
+    elm = site.gloves.page_of(site.elm.nurse)
+    expect elm.is_visible(have_none_button) and is_asked_to_look(site.elm.nurse.open_tab("/"))
     expect elm.texts(css(".history .what"))[0]
       == "Asked to look again, since the product or batch was corrected"
   })
@@ -159,8 +151,8 @@ test "a closed recall shows that a ward has looked, and has neither button" {
     site = hospital()
     wait(2h)
     if has_looked { site.gloves.say_none(site.elm) }
-    site.keeper.send(Server.closing.close(Seen.of(site.gloves.summary()), "A drill"))
-    elm = page_of(site, site.elm)
+    site.gloves.close("A drill")
+    elm = site.gloves.page_of(site.elm.nurse)
     expect elm.texts(css(".said-by")) == if has_looked { [erin_at_eleven] } else { [] }
     expect elm.count(css("main button")) == 0
   })
@@ -176,7 +168,7 @@ fn with_yew() -> (Hospital, TestWard) {
 
 // Opens the page, and checks both groups and their counts.
 fn expect_groups(site: Hospital, looked: List<Text>, yet_to_say: List<Text>) -> BrowserTab {
-  tab = site.keeper.open_tab("/recalls/{site.gloves.id}")
+  tab = site.gloves.page_of(site.keeper)
   expect tab.texts(css(".have-looked h2, .yet-to-say h2"))
     == ["Looked, and have none ({looked.size})", "Yet to say ({yet_to_say.size})"]
   expect tab.texts(css(".have-looked b")) == looked
@@ -185,7 +177,7 @@ fn expect_groups(site: Hospital, looked: List<Text>, yet_to_say: List<Text>) -> 
 }
 
 fn screens_of(site: Hospital, ward: TestWard) -> (Text, Text) {
-  (ward.nurse.open_tab("/").screen(), page_of(site, ward).screen())
+  (ward.nurse.open_tab("/").screen(), site.gloves.page_of(ward.nurse).screen())
 }
 
 test "the storeroom sees a ward move to those that have looked, and other wards see nothing" {
@@ -195,7 +187,7 @@ test "the storeroom sees a ward move to those that have looked, and other wards 
     tab = expect_groups(site, [], ["Elm", "Yew"])
     others = [yew, copy site.oak]
     before = others.map(it => screens_of(site, it))
-    page_of(site, site.elm).click(say_none)
+    site.gloves.page_of(site.elm.nurse).click(have_none_button)
     expect becomes_true(15s, () => tab.texts(css(".have-looked .said-by")) == [erin_at_eleven])
     _ = expect_groups(site, ["Elm"], ["Yew"])
     expect tab.texts(css(".balance .headline")) == ["32 unexplained, of 32 units issued"]
@@ -227,8 +219,8 @@ test "a ward that finds some and withdraws the find has to say it again" {
     _ = expect_groups(site, [], ["Yew"])
     site.elm.nurse.send(Server.finds.withdraw(site.gloves.seen(site.elm), find, "Another batch"))
     _ = expect_groups(site, [], ["Elm", "Yew"])
-    elm = page_of(site, site.elm)
-    elm.click(say_none)
+    elm = site.gloves.page_of(site.elm.nurse)
+    elm.click(have_none_button)
     _ = expect_groups(site, ["Elm"], ["Yew"])
     expect elm.count(css(".history li")) == 4
   })
@@ -259,7 +251,7 @@ test "a ward is yet to say again for another product, but not for another spelli
     for product in ["Syringes", "Gloves"] {
       site.gloves.amend(Notice { product, batch: "g-1" })
       _ = expect_groups(site, [], ["Elm"])
-      elm = page_of(site, site.elm)
+      elm = site.gloves.page_of(site.elm.nurse)
       expect elm.texts(css(".history .what"))
         == ["Asked to look again, since the product or batch was corrected", "Looked, and had none"]
       expect elm.texts(css(".history q")) == ["It was GLOVES, batch g-1."]
@@ -272,12 +264,12 @@ test "a closed recall only lists those that have looked, and a ward with nobody 
   play(() => {
     (site, _) = with_yew()
     site.gloves.say_none(site.elm)
-    site.keeper.send(Server.closing.close(Seen.of(site.gloves.summary()), "A drill"))
-    closed = site.keeper.open_tab("/recalls/{site.gloves.id}")
+    site.gloves.close("A drill")
+    closed = site.gloves.page_of(site.keeper)
     expect closed.texts(css(".have-looked b")) == ["Elm"]
     expect not closed.screen().contains("Yet to say") and not closed.screen().contains("Yew")
 
-    site.keeper.send(Server.closing.reopen(Seen.of(site.gloves.summary())))
+    site.gloves.reopen()
     (_, birch) = (add_ward(site.keeper, "Fir"), add_ward(site.keeper, "birch"))
     site.keeper.send(Server.people.invite("Bea", "bea@example.com", :ward_staff, birch))
     tab = expect_groups(site, ["Elm"], ["birch", "Fir", "Yew"])

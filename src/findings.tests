@@ -11,8 +11,7 @@ with scenarios, test_tabs
 test "a nurse records borrowed boxes, and their lender agrees on its first screen" {
   play(() => {
     site = hospital()
-    path: Text = "/recalls/{site.gloves.id}"
-    elm = site.elm.nurse.open_tab(path)
+    elm = site.gloves.page_of(site.elm.nurse)
     find_by_form(elm, "set aside", 3, "Oak", "Under the sink")
     expect elm.texts(css(".unmatched")) == ["Found, not yet matched 3"]
     expect elm.texts(css(".sum dd")) == ["0", "0", "0", "0", "0", "0", "0"]
@@ -41,16 +40,16 @@ test "a nurse records borrowed boxes, and their lender agrees on its first scree
     ]
     expect elm.texts(css(".history bdi")) == ["olga", "erin"]
       and elm.count(css(".finds button")) == 0
-    expect not site.ash.nurse.open_tab(path).screen().contains("Elm found")
+    expect not site.gloves.page_of(site.ash.nurse).screen().contains("Elm found")
   })
 }
 
 test "a lender answers two questions in a row, and the finder withdraws what's left of each" {
   play(() => {
     site = hospital()
-    elm = site.elm.nurse.open_tab("/recalls/{site.gloves.id}")
+    elm = site.gloves.page_of(site.elm.nurse)
     for units in [5, 2] { find_by_form(elm, "already used", units, "Oak") }
-    oak = site.oak.nurse.open_tab(each("/", "/recalls/{site.gloves.id}"))
+    oak = site.oak.nurse.open_tab(each("/", site.gloves.path()))
     for (asked, own) in [(5, 1), (2, 0)] {
       oak.click("Not all {asked} found by Elm")
       oak.type("Units that were yours", "{own}")
@@ -81,7 +80,7 @@ test "a lender answers two questions in a row, and the finder withdraws what's l
 test "a find's lender is any other ward, or isn't known, and none is chosen by default" {
   play(() => {
     site = hospital()
-    elm = site.elm.nurse.open_tab("/recalls/{site.gloves.id}")
+    elm = site.gloves.page_of(site.elm.nurse)
     find_by_form(elm, "set aside", 4, "Choose a ward")
     expect elm.texts(css("dialog option")) == ["Choose a ward", "Ash", "Oak", "We don't know"]
     expect site.gloves.counts_for(site.keeper).unmatched == 0
@@ -96,7 +95,7 @@ test "a find is stopped once if a colleague has recorded one, or the batch has b
   is_corrected = each(false, true)
   play(() => {
     site = hospital()
-    elm = site.elm.nurse.open_tab("/recalls/{site.gloves.id}")
+    elm = site.gloves.page_of(site.elm.nurse)
     if is_corrected {
       site.gloves.amend(Notice { product: "Gloves", batch: "G-7" })
     } else {
@@ -129,7 +128,7 @@ test "beside a transfer to answer, a ward is reminded of its unmatched find" {
   play(() => {
     site = hospital()
     loan = site.gloves.pass(site.oak, site.elm, 3)
-    elm = site.elm.nurse.open_tab("/recalls/{site.gloves.id}")
+    elm = site.gloves.page_of(site.elm.nurse)
     expect elm.count(css(".reminder")) == 0
     find_by_form(elm, "set aside", 2, "Ash")
     expect elm.has_text(css("dialog"), "Answer the transfer to your ward first.")
@@ -137,7 +136,7 @@ test "beside a transfer to answer, a ward is reminded of its unmatched find" {
 
     _ = site.gloves.find(site.elm, :set_aside, 2, site.ash)
     _ = site.gloves.pass(site.oak, site.elm, 2)
-    for path in ["/", "/recalls/{site.gloves.id}"] {
+    for path in ["/", site.gloves.path()] {
       expect site.elm.nurse.open_tab(path).texts(css(".inbox .reminder")) == [
         "Your ward has a find that isn't matched yet. If these are the same boxes, withdraw the find.",
       ]
@@ -157,7 +156,7 @@ test "a lender can't agree to a find until it has withdrawn its transfer to the 
       and e.message.starts_with("This ward has a transfer to answer")
     site.gloves.ask(site.elm, find, site.oak)
 
-    oak = site.oak.nurse.open_tab("/recalls/{site.gloves.id}")
+    oak = site.gloves.page_of(site.oak.nurse)
     oak.click("Agree to 3 found by Elm")
     expect oak.screen()
       .contains("If they're the same boxes, withdraw it. Otherwise wait for its answer.")
@@ -204,7 +203,7 @@ test "the storekeeper asks a ward that has no counts, and then matches the units
   play(() => {
     site = hospital()
     _ = site.gloves.find(site.ash, :used, 4)
-    tab = site.keeper.open_tab("/recalls/{site.gloves.id}")
+    tab = site.gloves.page_of(site.keeper)
     tab.click("Ask about 4 found by Ash")
     expect tab.texts(css("dialog option")) == ["Choose a ward", "Elm", "Oak"]
     tab.type("Which ward", "Elm")
@@ -212,7 +211,7 @@ test "the storekeeper asks a ward that has no counts, and then matches the units
     expect tab.texts(css(".trail h3")) == ["Oak", "Ash", "Elm"]
     expect tab.texts(css(".trail > li:last-child .in-doubt"))
       == ["Asked about 4 that Ash found, and hasn't answered"]
-    elm_view = site.keeper.open_tab("/recalls/{site.gloves.id}/wards/{site.elm.id}")
+    elm_view = site.keeper.open_tab("{site.gloves.path()}/wards/{site.elm.id}")
     expect elm_view.texts(css(".questions .ending")) == ["Waiting for an answer."]
 
     tab.click("Match 4 as issued to Ash")
@@ -227,8 +226,7 @@ test "the storekeeper asks a ward that has no counts, and then matches the units
       "Ash: 3 found already used, matched as issued by the storeroom",
       "Ash: Elm was asked about 4 found",
     ]
-    expect site.elm.nurse.open_tab("/recalls/{site.gloves.id}").texts(css(".ending"))
-      == ["No longer asked."]
+    expect site.gloves.page_of(site.elm.nurse).texts(css(".ending")) == ["No longer asked."]
   })
 }
 
@@ -237,7 +235,7 @@ test "a storekeeper's match is stopped once if the lender has answered meanwhile
   play(() => {
     site = hospital()
     _ = site.gloves.find(site.elm, :set_aside, 3, site.oak)
-    tab = site.keeper.open_tab("/recalls/{site.gloves.id}")
+    tab = site.gloves.page_of(site.keeper)
     if is_open_already { tab.click("Match 3 as issued to Elm") }
     site.gloves.answer(site.oak, 1, "Just one")
     wait(15s)
@@ -248,7 +246,7 @@ test "a storekeeper's match is stopped once if the lender has answered meanwhile
     expect tab.has_text(css(".form-error"), "changed")
       and site.gloves.counts_for(site.elm.nurse).issued == 0
     tab.click("Match")
-    elm = site.elm.nurse.open_tab("/recalls/{site.gloves.id}")
+    elm = site.gloves.page_of(site.elm.nurse)
     expect elm.texts(css(".empty h2")) == ["Waiting for a match"]
     expect elm.is_visible("Send the 2 units that you've set aside back to the storeroom.")
   })
@@ -261,7 +259,7 @@ test "while found units are unmatched, the storeroom isn't told that every box i
     site.gloves.report(site.oak, :used, 20)
     site.gloves.report(site.ash, :used, 12)
     _ = site.gloves.find(site.elm, :set_aside, 2, if is_named { site.oak } else { none })
-    tab = site.keeper.open_tab("/recalls/{site.gloves.id}")
+    tab = site.gloves.page_of(site.keeper)
     expect tab.texts(css(".balance p"))
       == ["0 unexplained, of 32 units issued", "Found, not yet matched 2"]
     expect not tab.screen().contains("accounted for")
@@ -280,7 +278,7 @@ test "while found units are unmatched, the storeroom isn't told that every box i
     tab.click("Close it")
     expect tab.count(css(".finds > li")) == 1 and tab.count(css(".finds button")) == 0
     for ward in [copy site.oak, copy site.elm] {
-      expect ward.nurse.open_tab("/recalls/{site.gloves.id}").count(css("main button")) == 0
+      expect site.gloves.page_of(ward.nurse).count(css("main button")) == 0
     }
 
     expect site.oak.nurse.open_tab("/").count(css(".inbox")) == 0

@@ -1,10 +1,9 @@
 import tasks
 import server/scenarios
 import ../share/counts { Counts }
-import ./closing
-import ./hospital { Hospital, hospital }
+import ./hospital { hospital }
 import ./main { play }
-import ./notices { Issue, Notice }
+import ./notices { Notice }
 import ./transfers
 
 with scenarios
@@ -86,9 +85,8 @@ test "closing with unmatched units needs a reason, and then no find changes" {
     site.gloves.report(site.oak, :used, 20)
     site.gloves.report(site.ash, :used, 12)
     id = site.gloves.find(site.elm, :used, 2)
-    expect site.keeper.send(Server.closing.close(Seen.of(site.gloves.summary()))) fails e
-      and e.message.contains("Say why")
-    site.keeper.send(Server.closing.close(Seen.of(site.gloves.summary()), "Nobody knows"))
+    expect site.gloves.close() fails e and e.message.contains("Say why")
+    site.gloves.close("Nobody knows")
     expect site.gloves.find(site.elm, :used, 1) fails e and e.message.contains("has been closed")
     expect site.elm.nurse.send(
       Server.finds.withdraw(site.gloves.seen(site.elm), id, "A slip")

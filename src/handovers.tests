@@ -9,8 +9,7 @@ with scenarios, test_tabs
 test "borrowed units become the borrower's once it acknowledges them" {
   play(() => {
     site = hospital()
-    (oak, elm) =
-      (site.oak.nurse.open_tab("/recalls/{site.gloves.id}"), site.elm.nurse.open_tab("/"))
+    (oak, elm) = (site.gloves.page_of(site.oak.nurse), site.elm.nurse.open_tab("/"))
     oak.click(role(:radio, "Passed on"))
     expect oak.texts(css("form option")) == ["Choose a ward", "Ash", "Elm"]
     oak.type("To which ward", site.elm.id)
@@ -39,7 +38,7 @@ test "a ward disputes two transfers and withdraws one, and sees only those it to
     for units in [4, 2] { _ = site.gloves.pass(site.oak, site.ash, units) }
     _ = site.gloves.pass(site.oak, site.elm, 7)
     _ = site.gloves.pass(site.ash, site.elm, 1)
-    ash = site.ash.nurse.open_tab("/recalls/{site.gloves.id}")
+    ash = site.gloves.page_of(site.ash.nurse)
     for (recorded, got) in [(4, 3), (2, 0)] {
       ash.click("Dispute {recorded} from Oak")
       ash.type("Units that you got", "{got}")
@@ -55,7 +54,7 @@ test "a ward disputes two transfers and withdraws one, and sees only those it to
     expect ash.texts(css(".transfers .badge")) == ["Withdrawn", "Declined", "Only 3 acknowledged"]
     expect ash.texts(css(".headline")) == ["15 of 15 still to account for"]
 
-    oak = site.oak.nurse.open_tab("/recalls/{site.gloves.id}")
+    oak = site.gloves.page_of(site.oak.nurse)
     expect oak.texts(css(".history .what"))[..3]
       == ["2 not acknowledged by Ash", "1 not acknowledged by Ash", "3 acknowledged by Ash"]
   })
@@ -78,8 +77,7 @@ test "each ward is offered only its own side of a waiting transfer" {
   play(() => {
     site = hospital()
     _ = site.gloves.pass(site.oak, site.ash, 5)
-    (oak, ash) =
-      (site.oak.nurse.open_tab("/"), site.ash.nurse.open_tab("/recalls/{site.gloves.id}"))
+    (oak, ash) = (site.oak.nurse.open_tab("/"), site.gloves.page_of(site.ash.nurse))
     expect oak.count(css(".inbox")) == 0 and ash.count(css(".inbox li")) == 1
     oak.click("Gloves")
     expect oak.texts(css(".transfers button")) == ["Withdraw"]
@@ -100,7 +98,7 @@ test "the storeroom's view of a ward has its transfers both ways, and what it re
     site.ash.nurse.send(Server.transfers.answer(site.gloves.pass(site.oak, site.ash, 2), 0, "None"))
     site.elm.nurse.send(Server.transfers.answer(site.gloves.pass(site.ash, site.elm, 1), 1))
     _ = site.gloves.pass(site.oak, site.elm, 4)
-    tab = site.keeper.open_tab("/recalls/{site.gloves.id}")
+    tab = site.gloves.page_of(site.keeper)
     expect tab.texts(css(".trail h3")) == ["Oak", "Ash", "Elm"]
     expect tab.texts(css(".trail > li:nth-child(2) .leads li"))
       == ["Issued 12 units by the storeroom", "Acknowledged 3 from Oak"]

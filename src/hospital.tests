@@ -4,18 +4,19 @@ import test_tabs { BrowserTab }
 import server/scenarios { TestClient }
 import ../share/counts { Counts }
 import ./account { signed_in }
+import ./closing
 import ./finds
+import ./matching
 import ./nil_reports
 import ./notices { Issue, Notice }
 import ./people { id_of, invited }
+import ./questions
 import ./recalls { Details, Search, Standing, Summary }
 import ./reports
 import ./rows { Note }
 import ./tally { Pile }
 import ./transfers
 import ./wards { add_ward }
-import ./questions
-import ./matching
 
 // A ward's id, and someone who works there.
 pub data TestWard { id: Text, nurse: TestClient }
@@ -46,9 +47,16 @@ pub fn staffed_ward(keeper: TestClient, name: Str, nurse_name: Str) -> TestWard 
   TestWard { id, nurse: invited(nurse_name, ward_id: id).0 }
 }
 
-// A storekeeper moves the person who has this name.
-pub fn Hospital.move(self, name: Str, from: TestWard?, to: TestWard?) {
-  _ = @keeper.send(Server.people.place(id_of(@keeper, name), Edit.of(from?.id, to?.id)))
+// The same ward, with someone else who works there.
+pub fn TestWard.colleague(self, name: Str, shown_name: Text? = none) -> TestWard {
+  TestWard { id: @id, nurse: invited(name, ward_id: @id, shown_name: shown_name).0 }
+}
+
+// A storekeeper puts the person who has this name on a ward, or on none.
+pub fn Hospital.move(self, name: Str, to: TestWard?) {
+  id = id_of(@keeper, name)
+  from = @keeper.send(Server.people.list()).first_where(it => it.id == id)?.ward_id
+  _ = @keeper.send(Server.people.place(id, Edit.of(from, to?.id)))
 }
 
 // ## A recall
@@ -74,6 +82,10 @@ pub fn TestRecall.shown_to(self, person: TestClient) -> Details {
   person.send(Server.recalls.one(@id))
 }
 
+pub fn TestRecall.path(self) -> Text { "/recalls/{@id}" }
+
+pub fn TestRecall.page_of(self, person: TestClient) -> BrowserTab { person.open_tab(@path()) }
+
 // The counts on this person's first screen.
 pub fn TestRecall.counts_for(self, person: TestClient) -> Counts {
   summaries = person.send(Server.recalls.open())
@@ -86,6 +98,12 @@ pub fn TestRecall.summary(self) -> Summary { @shown_to(@keeper).summary }
 pub fn TestRecall.amend(self, notice: Notice) {
   _ = @keeper.send(Server.notices.amend(@id, Edit.of(@summary().notice, notice)))
 }
+
+pub fn TestRecall.close(self, reason: Note = "") {
+  @keeper.send(Server.closing.close(Seen.of(@summary()), reason))
+}
+
+pub fn TestRecall.reopen(self) { @keeper.send(Server.closing.reopen(Seen.of(@summary()))) }
 
 // A ward's figures, as an up-to-date screen would send them.
 pub fn TestRecall.seen(self, ward: TestWard) -> Seen<Standing> {
@@ -145,7 +163,17 @@ pub fn TestRecall.take_back_none(self, ward: TestWard) {
   ward.nurse.send(Server.nil_reports.take_back(@seen(ward), "We missed a cupboard"))
 }
 
-// ## Forms
+// Who said that this ward has none, if that stands. The ward and the storeroom have to agree.
+pub fn TestRecall.who_said_none(self, ward: TestWard) -> Text? {
+  own = @shown_to(ward.nurse).summary.nil_report
+  expect @shown_to(@keeper).empty_wards.first_where(it => it.ward.id == ward.id)?.report == own
+  own?.author
+}
+
+// ## The page
+
+pub const have_none_button = "We've looked, and have none"
+pub const out_of_date = "this has changed since you opened it"
 
 pub fn report_by_form(tab: BrowserTab, fate: Str, units: Int) {
   tab.click(test_tabs.role(:radio, fate))

@@ -37,7 +37,7 @@ test "each form that isn't in a dialog is as it was after a reload or Back"
     expect_kept(recall, is_reloaded, [("Product", "Masks"), ("Elm", "1200"), ("Oak", "3")])
     expect_kept(site.keeper.open_tab("/wards"), is_reloaded, [("Name", "Birch")])
 
-    report = site.oak.nurse.open_tab("/recalls/{site.gloves.id}")
+    report = site.gloves.page_of(site.oak.nurse)
     report.click(test_tabs.role(:radio, "Passed on"))
     expect_kept(report, is_reloaded, [("To which ward", site.elm.id), ("How many", "5")])
   })

@@ -4,7 +4,6 @@ import ../share/counts { Counts }
 import ./hospital { hospital }
 import ./main { play }
 import ./notices { Notice }
-import ./people { invited }
 import ./stores
 
 with scenarios
@@ -100,7 +99,7 @@ test "no step with a find is saved from a screen that has missed another, or by 
 test "of two colleagues' finds one is saved, and so is one of an answer and a match that cross" {
   play(() => {
     site = hospital()
-    nurses = [copy site.elm.nurse, invited("eve", ward_id: site.elm.id).0]
+    nurses = [copy site.elm.nurse, site.elm.colleague("eve").nurse]
     recording = Server.finds.record(site.gloves.search(site.elm), :set_aside, 3, site.oak.id)
     simulate(only: [], () => {
       refusals = tasks.map_index(2, i => {

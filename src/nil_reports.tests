@@ -1,20 +1,13 @@
 import tasks
 import server/scenarios { checkpoint, wait }
 import ../share/counts { Counts }
-import ./closing
-import ./hospital { TestRecall, TestWard, hospital, open_recall, staffed_ward }
+import ./hospital { hospital, open_recall, staffed_ward }
 import ./main { play }
-import ./notices { Issue, Notice }
-import ./people { invited }
+import ./notices { Notice }
 import ./stores
 import ./transfers
 
 with scenarios
-
-// Who said that this ward has none, as its own staff are shown.
-fn said_by(recall: TestRecall, ward: TestWard) -> Text? {
-  recall.shown_to(ward.nurse).summary.nil_report?.author
-}
 
 test "saying that a ward has none adds a line to its history, and nothing else" {
   play(() => {
@@ -25,7 +18,7 @@ test "saying that a ward has none adds a line to its history, and nothing else" 
     before = others.map(it => site.gloves.shown_to(it))
     since = checkpoint()
     site.gloves.say_none(site.elm)
-    expect said_by(site.gloves, site.elm) == "erin"
+    expect site.gloves.who_said_none(site.elm) == "erin"
     lines = site.gloves.shown_to(site.elm.nurse).history
     expect lines.map(it => (it.event, copy it.author_address))
       == [(:nil_reported, "erin@example.com")]
@@ -73,7 +66,7 @@ test "only a ward's own staff say that it has none, or take that back" {
 test "when two colleagues say it at once, one is saved and the other is out of date" {
   play(() => {
     site = hospital()
-    nurses = [copy site.elm.nurse, invited("eve", ward_id: site.elm.id).0]
+    nurses = [copy site.elm.nurse, site.elm.colleague("eve").nurse]
     calls = [0, 1].map(_ => Server.nil_reports.make(site.gloves.search(site.elm)))
     simulate(only: [], () => {
       codes = tasks.map_index(2, i => {
@@ -82,7 +75,7 @@ test "when two colleagues say it at once, one is saved and the other is out of d
       })
 
       expect codes.sorted() == ["changed_elsewhere", "saved"]
-      expect said_by(site.gloves, site.elm) == if codes[0] == "saved" { "erin" } else { "eve" }
+      expect site.gloves.who_said_none(site.elm) == if codes[0] == "saved" { "erin" } else { "eve" }
       expect site.gloves.seen(site.elm).value.revision == 1
     })
   })
@@ -99,7 +92,7 @@ test "a ward that's issued some as it says that it has none isn't left shown as 
       })
 
       expect statuses[0] == 200 and statuses[1] is 200 | 400
-      expect said_by(site.gloves, site.elm) is none
+      expect site.gloves.who_said_none(site.elm) is none
     })
   })
 }
@@ -122,14 +115,14 @@ test "it ends when the batch is corrected, and doesn't come back with the old ba
     for ward in [copy site.elm, copy yew] { site.gloves.say_none(ward) }
     site.gloves.amend(Notice { product: "Gloves", batch: "G-7" })
     for ward in [copy site.elm, copy yew] {
-      expect said_by(site.gloves, ward) is none
+      expect site.gloves.who_said_none(ward) is none
       lines = site.gloves.shown_to(ward.nurse).history
       expect lines.map(it => (it.event, copy it.note))
         == [(:nil_lapsed, "It was Gloves, batch G-1."), (:nil_reported, "")]
     }
 
     site.gloves.amend(Notice { product: "Gloves", batch: "G-1" })
-    expect said_by(site.gloves, site.elm) is none
+    expect site.gloves.who_said_none(site.elm) is none
     site.gloves.say_none(site.elm)
   })
 }
@@ -145,7 +138,7 @@ test "it outlasts any other edit of the notice" {
     site = hospital()
     site.gloves.say_none(site.elm)
     site.gloves.amend(edited)
-    expect said_by(site.gloves, site.elm) == "erin"
+    expect site.gloves.who_said_none(site.elm) == "erin"
       and site.gloves.seen(site.elm).value.revision == 1
   })
 }
@@ -158,7 +151,7 @@ test "it's taken back with a reason, and not from a screen that has missed a lin
     site.gloves.say_none(site.elm)
     taking_back = Server.nil_reports.take_back(site.gloves.seen(site.elm), "Late")
     site.gloves.take_back_none(site.elm)
-    expect said_by(site.gloves, site.elm) is none
+    expect site.gloves.who_said_none(site.elm) is none
     line = copy site.gloves.shown_to(site.elm.nurse).history[0]
     expect (line.event, line.note) == (:nil_taken_back, "We missed a cupboard")
 
@@ -179,9 +172,9 @@ test "a transfer has to be answered first, and only ends it if some are acknowle
     site.elm.nurse.send(
       Server.transfers.answer(site.gloves.pass(site.oak, site.elm, 3), 0, "Never came")
     )
-    expect said_by(site.gloves, site.elm) == "erin"
+    expect site.gloves.who_said_none(site.elm) == "erin"
     site.elm.nurse.send(Server.transfers.answer(site.gloves.pass(site.oak, site.elm, 2), 2))
-    expect said_by(site.gloves, site.elm) is none
+    expect site.gloves.who_said_none(site.elm) is none
   })
 }
 
@@ -191,7 +184,7 @@ test "a question neither holds it up nor ends it" {
     _ = site.gloves.find(site.oak, :used, 1, site.elm)
     site.gloves.say_none(site.elm)
     site.gloves.answer(site.elm, 0, "Not ours")
-    expect said_by(site.gloves, site.elm) == "erin"
+    expect site.gloves.who_said_none(site.elm) == "erin"
   })
 }
 
@@ -201,13 +194,13 @@ test "it's about one recall" {
     masks = site.open_masks()
     loan = masks.pass(site.oak, site.elm, 1)
     site.gloves.say_none(site.elm)
-    expect said_by(masks, site.elm) is none
+    expect masks.who_said_none(site.elm) is none
     site.elm.nurse.send(Server.transfers.answer(loan, 1))
-    expect said_by(site.gloves, site.elm) == "erin"
+    expect site.gloves.who_said_none(site.elm) == "erin"
 
     gowns = open_recall(site.keeper, Notice { product: "Gowns", batch: "1" }, [(site.oak, 4)])
     gowns.amend(Notice { product: "Gowns", batch: "2" })
-    expect said_by(site.gloves, site.elm) == "erin"
+    expect site.gloves.who_said_none(site.elm) == "erin"
   })
 }
 
@@ -216,16 +209,16 @@ test "it isn't said or taken back in a closed recall, and isn't work when that's
     site = hospital()
     yew = staffed_ward(site.keeper, "Yew", "yara")
     site.gloves.say_none(site.elm)
-    site.keeper.send(Server.closing.close(Seen.of(site.gloves.summary()), "A drill"))
+    site.gloves.close("A drill")
     expect site.gloves.say_none(yew) fails e and e.message.contains("has been closed")
     expect site.gloves.take_back_none(site.elm) fails e and e.message.contains("has been closed")
 
     wait(1m)
     since = checkpoint()
-    site.keeper.send(Server.closing.reopen(Seen.of(site.gloves.summary())))
+    site.gloves.reopen()
     wait(1m)
     expect ["olga", "adam", "erin", "yara"].map(it => since.outgoing_calls("MAIL {it}@").size)
       == [1, 1, 0, 0]
-    expect said_by(site.gloves, site.elm) == "erin"
+    expect site.gloves.who_said_none(site.elm) == "erin"
   })
 }

@@ -1,11 +1,9 @@
-import calls { Seen }
 import tasks
 import test_tabs { becomes_true, css, role, wait }
 import server/scenarios { anonymous, checkpoint, last_as_reply }
 import ../share/counts { Counts }
 import ./account { joined, signed_in }
-import ./closing
-import ./hospital { Hospital, gloves_notice, hospital, masks_notice }
+import ./hospital { Hospital, gloves_notice, hospital, masks_notice, open_recall }
 import ./main { play }
 import ./recalls
 import ./reports
@@ -183,11 +181,9 @@ test "a notice can be edited after its deadline, but not into another batch's" w
   play(() => {
     site = hospital()
     due_today = Notice { ..masks_notice, due: time.Date.parse("2027-03-01") }
-    id = site.keeper.send(Server.notices.open(due_today, [
-      Issue { ward_id: site.oak.id, units: 5 },
-    ]))
+    masks = open_recall(site.keeper, due_today, [(site.oak, 5)])
     wait(72h)
-    tab = signed_in("admin").open_tab("/recalls/{id}")
+    tab = masks.page_of(signed_in("admin"))
     tab.click("Edit notice")
     tab.type("Product", "Gloves")
     tab.type("Batch or lot number", "G-1")
@@ -212,7 +208,7 @@ test "until a ward reports, the batch can be changed, and each ward is told" wit
     wait(1m)
 
     for (ward, name) in [(site.oak, "olga"), (site.ash, "adam")] {
-      tab = ward.nurse.open_tab("/recalls/{site.gloves.id}")
+      tab = site.gloves.page_of(ward.nurse)
       expect tab.texts(css(".history .what"))[0] == "The product or batch was corrected"
       expect tab.texts(css(".history q"))[0] == "It was Gloves, batch G-1."
       expect last_as_reply(since.outgoing_calls("MAIL {name}@example.com")).body
@@ -220,7 +216,7 @@ test "until a ward reports, the batch can be changed, and each ward is told" wit
     }
 
     expect since.outgoing_calls("MAIL erin@").size == 1 and since.outgoing_calls("MAIL").size == 3
-    expect site.keeper.open_tab("/recalls/{site.gloves.id}").texts(css(".history .what"))[..2]
+    expect site.gloves.page_of(site.keeper).texts(css(".history .what"))[..2]
       == ["Notice edited", "Oak: Correction: 2 fewer issued"]
   })
 }
@@ -228,7 +224,7 @@ test "until a ward reports, the batch can be changed, and each ward is told" wit
 test "a report that was typed for one batch is stopped once if that's corrected" with test_tabs {
   play(() => {
     site = hospital()
-    tab = site.oak.nurse.open_tab("/recalls/{site.gloves.id}")
+    tab = site.gloves.page_of(site.oak.nurse)
     tab.click(role(:radio, "Used"))
     tab.type("How many", "20")
     site.gloves.amend(Notice { ..gloves_notice, batch: "G-7" })
@@ -265,7 +261,7 @@ test "what a ward set aside of one batch doesn't count for another" with test_ta
     site.gloves.report(site.oak, :set_aside, 20)
     wait(1m)
     (since, shown) = (checkpoint(), site.gloves.shown_to(site.keeper))
-    tab = site.keeper.open_tab("/recalls/{site.gloves.id}")
+    tab = site.gloves.page_of(site.keeper)
     tab.click("Edit notice")
     tab.type("Batch or lot number", "G-7")
     tab.type("What's wrong, and what to do", "They tear.")
@@ -294,7 +290,7 @@ test "after a transfer, even a withdrawn one, the right batch needs a recall of 
     right = Notice { ..gloves_notice, batch: "G-7" }
     expect site.gloves.amend(right) fails e and e.message == too_late
 
-    site.keeper.send(Server.closing.close(Seen.of(site.gloves.summary()), "The wrong batch"))
+    site.gloves.close("The wrong batch")
     expect refusal(site, right, [Issue { ward_id: site.oak.id, units: 20 }]) == ""
     expect site.oak.nurse.send(Server.recalls.open()).map(it => (it.notice, it.counts))
       == [(right, Counts { issued: 20, outstanding: 20 })]

@@ -1,6 +1,6 @@
 import server/scenarios
 import ../share/counts { Counts }
-import ./hospital { Hospital, hospital }
+import ./hospital { hospital }
 import ./main { play }
 import ./reports
 import ./stores

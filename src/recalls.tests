@@ -28,7 +28,7 @@ test "a recall that can't be shown says why" {
   play(() => {
     site = hospital()
     expect site.oak.nurse.open_tab("/recalls/nothing").is_visible("There's no such recall.")
-    stranger = joined("mal").open_tab("/recalls/{site.gloves.id}")
+    stranger = site.gloves.page_of(joined("mal"))
     expect stranger.is_visible("Ask the storeroom to put you on a ward first.")
   })
 }
@@ -46,7 +46,7 @@ test "the storeroom sees where the unexplained units were last known to be" {
     _ = site.gloves.pass(site.elm, site.ash, 2)
     wait(5m)
 
-    tab = site.keeper.open_tab("/recalls/{site.gloves.id}")
+    tab = site.gloves.page_of(site.keeper)
     expect tab.texts(css(".trail h3")) == ["Oak", "Elm"]
     expect tab.texts(css(".trail .headline")) == ["13", "6"]
     expect tab.texts(css(".leads li")) == [
@@ -63,7 +63,7 @@ test "the storeroom sees where the unexplained units were last known to be" {
 test "a silent ward is marked as such, until every box is accounted for" {
   play(() => {
     site = hospital()
-    tab = site.keeper.open_tab("/recalls/{site.gloves.id}")
+    tab = site.gloves.page_of(site.keeper)
     expect tab.texts(css(".last-report")) == ["No report yet", "No report yet"]
     site.gloves.report(site.oak, :used, 20)
     site.gloves.report(site.ash, :set_aside, 12)
@@ -75,7 +75,7 @@ test "the storeroom is told when a ward has nobody to report for it" {
   play(() => {
     site = hospital()
     site.keeper.send(Server.people.set_disabled(id_of(site.keeper, "adam"), true))
-    tab = site.keeper.open_tab("/recalls/{site.gloves.id}")
+    tab = site.gloves.page_of(site.keeper)
     expect tab.texts(css(".last-report")) == ["No report yet", "Nobody is on this ward to report"]
   })
 }
@@ -110,7 +110,7 @@ test "the largest issue is drawn as a bar, in proportion" {
     site = hospital()
     swabs =
       open_recall(site.keeper, Notice { product: "Swabs", batch: "1" }, [(site.oak, 1_000_000)])
-    tab = site.oak.nurse.open_tab("/recalls/{swabs.id}")
+    tab = swabs.page_of(site.oak.nurse)
     report_by_form(tab, "Used", 250_000)
     expect tab.texts(css(".headline")) == ["750,000 of 1,000,000 still to account for"]
     expect tab.count(css(".boxes")) == 0 and tab.count(css(".bar .pile")) == 2

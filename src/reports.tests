@@ -1,4 +1,3 @@
-import calls { Edit }
 import tasks
 import test_tabs { css }
 import server/scenarios { kill, start, wait }
@@ -6,14 +5,13 @@ import ../share/counts { Counts }
 import ./account { joined }
 import ./hospital { hospital, report_by_form }
 import ./main { play }
-import ./people { id_of, invited }
 
 with scenarios, test_tabs
 
 test "a ward reports its units, corrects a mistake, and reads back each figure" {
   play(() => {
     site = hospital()
-    tab = site.oak.nurse.open_tab("/recalls/{site.gloves.id}")
+    tab = site.gloves.page_of(site.oak.nurse)
     report_by_form(tab, "Used", 7)
     report_by_form(tab, "Set aside", 4)
     tab.click("Correct a mistake")
@@ -39,7 +37,7 @@ test "a ward reports its units, corrects a mistake, and reads back each figure" 
 test "a ward can report all that it has, and no more" {
   play(() => {
     site = hospital()
-    tab = site.ash.nurse.open_tab("/recalls/{site.gloves.id}")
+    tab = site.gloves.page_of(site.ash.nurse)
     report_by_form(tab, "Set aside", 0)
     expect tab.is_visible("Enter a whole number from 1 to 1,000,000.")
     report_by_form(tab, "Set aside", 13)
@@ -54,12 +52,7 @@ test "nobody reports for a ward but the people who are on it now" {
   play(() => {
     site = hospital()
     reporting = Server.reports.add(site.gloves.seen(site.oak), :used, 1)
-    _ = site.keeper.send(
-      Server.people.place(
-        id_of(site.keeper, "olga"),
-        Edit.of(some(copy site.oak.id), some(copy site.elm.id)),
-      )
-    )
+    site.move("olga", site.elm)
     for person in [copy site.ash.nurse, copy site.keeper, joined("mal"), copy site.oak.nurse] {
       expect person.send(reporting) fails e
         and e.message == "Only that ward's own staff can do that."
@@ -70,7 +63,7 @@ test "nobody reports for a ward but the people who are on it now" {
 test "when three colleagues report the same boxes at once, they're counted once" {
   play(() => {
     site = hospital()
-    nurses = ["ona", "oli", "ove"].map(name => invited(name, ward_id: site.oak.id).0)
+    nurses = ["ona", "oli", "ove"].map(name => site.oak.colleague(name).nurse)
     reporting = Server.reports.add(site.gloves.seen(site.oak), :set_aside, 5)
     simulate(only: [], () => {
       replies = tasks.map_index(nurses.size, i => nurses[i].post_call(reporting))
@@ -83,7 +76,7 @@ test "when three colleagues report the same boxes at once, they're counted once"
 test "a report is stopped once if a colleague's has just come in" {
   play(() => {
     site = hospital()
-    tab = site.oak.nurse.open_tab("/recalls/{site.gloves.id}")
+    tab = site.gloves.page_of(site.oak.nurse)
     tab.click(test_tabs.role(:radio, "Set aside"))
     tab.type("How many", "5")
     site.gloves.report(site.oak, :set_aside, 5)
@@ -99,7 +92,7 @@ test "a report is stopped once if a colleague's has just come in" {
 test "a report is saved once whatever the network does, and lasts through a restart" {
   play(() => {
     site = hospital()
-    tab = site.oak.nurse.open_tab("/recalls/{site.gloves.id}")
+    tab = site.gloves.page_of(site.oak.nurse)
     tab.set_network(each(:lost_request(1), :lost_reply(1), :repeat(5s)))
     report_by_form(tab, "Used", 3)
     wait(45s)

@@ -59,7 +59,7 @@ test "the storeroom's table has each ward's figures, and confirms a return" with
     site.gloves.report(site.oak, :used, 1)
     site.gloves.report(site.oak, :set_aside, 6)
     site.elm.nurse.send(Server.transfers.answer(site.gloves.pass(site.oak, site.elm, 3), 3))
-    tab = site.keeper.open_tab("/recalls/{site.gloves.id}")
+    tab = site.gloves.page_of(site.keeper)
     tab.click("Confirm return from Oak")
     expect tab.value("Units received") == "6"
     tab.type("Units received", "4")
@@ -81,7 +81,7 @@ test "a storekeeper adds a ward, and corrects an issue and a return" with test_t
     site = hospital()
     site.gloves.report(site.ash, :set_aside, 5)
     site.keeper.send(Server.stores.confirm_return(site.gloves.seen(site.ash), 5))
-    tab = site.keeper.open_tab("/recalls/{site.gloves.id}")
+    tab = site.gloves.page_of(site.keeper)
     tab.click("Add a ward")
     expect tab.texts(css("dialog option")) == ["Choose a ward", "Elm"]
     tab.type("Which ward", site.elm.id)
@@ -112,7 +112,7 @@ test "the spreadsheet has a line for each ward, and their total" with test_tabs 
     site.gloves.report(site.oak, :set_aside, 6)
     site.keeper.send(Server.stores.confirm_return(site.gloves.seen(site.oak), 4))
     site.ash.nurse.send(Server.transfers.answer(site.gloves.pass(site.oak, site.ash, 3), 3))
-    tab = site.keeper.open_tab("/recalls/{site.gloves.id}")
+    tab = site.gloves.page_of(site.keeper)
     tab.click("Download")
     file = copy tab.downloads()[0]
     expect file.name == "Gloves, batch G-1.csv" and file.body.starts_with("\u{feff}")

@@ -1,12 +1,10 @@
-import calls { Edit, Seen }
 import server/scenarios { Checkpoint, Reply, checkpoint, last_as_reply, set_peer, wait }
 import ../share/counts { Counts }
 import ./account { joined }
-import ./closing
-import ./hospital { Hospital, TestWard, hospital, staffed_ward }
+import ./hospital { Hospital, gloves_notice, hospital, masks_notice, open_recall, staffed_ward }
 import ./main { play }
-import ./notices { Issue, Notice }
-import ./people { id_of, invited }
+import ./notices { Notice }
+import ./people { invited }
 import ./stores
 import ./transfers
 import ./reports
@@ -38,14 +36,13 @@ fn expect_no_counts(sent: Reply, named: [(Str, Str)]) {
 test "everyone on every ward is mailed when a recall opens, unless they've left" {
   play(() => {
     site = hospital()
-    _ = invited("ona", ward_id: site.oak.id)
+    _ = site.oak.colleague("ona")
     (_, leaver_id) = invited("oli", ward_id: site.oak.id)
     site.keeper.send(Server.people.set_disabled(leaver_id, true))
     wait(1m)
 
     since = checkpoint()
-    issues = [Issue { ward_id: site.oak.id, units: 5 }, Issue { ward_id: site.ash.id, units: 0 }]
-    id = site.keeper.send(Server.notices.open(Notice { product: "Masks", batch: "M-1" }, issues))
+    id = open_recall(site.keeper, masks_notice, [(site.oak, 5), (site.ash, 0)]).id
     expect mail_counts(since, ["olga", "ona", "oli", "adam", "erin"]) == [1, 1, 0, 1, 1]
     for name in nurses {
       sent = last_mail(since, name)
@@ -91,13 +88,11 @@ test "a corrected batch is mailed to every ward, and other edits aren't" {
     site.elm.nurse.send(Server.transfers.answer(site.gloves.pass(site.oak, site.elm, 5), 5))
     wait(1m)
     (since, names) = (checkpoint(), ["olga", "adam", "erin", "fay"])
-    first = Notice { product: "Gloves", batch: "G-1" }
-    advised = Notice { ..first, advice: "They tear." }
-    _ = site.keeper.send(Server.notices.amend(site.gloves.id, Edit.of(first, advised)))
+    advised = Notice { ..gloves_notice, advice: "They tear." }
+    site.gloves.amend(advised)
     expect mail_counts(since, names) == [0, 0, 0, 0]
 
-    corrected = Notice { ..advised, product: "Mittens" }
-    _ = site.keeper.send(Server.notices.amend(site.gloves.id, Edit.of(advised, corrected)))
+    site.gloves.amend(Notice { ..advised, product: "Mittens" })
     expect mail_counts(since, names) == [1, 1, 1, 1]
     expect_no_counts(last_mail(since, "fay"), [("Mittens, batch G-1", site.gloves.id)])
   })
@@ -122,14 +117,12 @@ test "a mail names the batch, and has no counts" {
 test "a mail that's held up isn't sent to someone who has since left the ward" {
   play(() => {
     site = hospital()
-    (_, mover_id) = invited("eve", ward_id: site.elm.id)
+    _ = site.elm.colleague("eve")
     wait(1m)
     set_peer("smtp", :down)
     _ = site.gloves.pass(site.oak, site.elm, 5)
     wait(5s)
-    _ = site.keeper.send(
-      Server.people.place(mover_id, Edit.of(some(copy site.elm.id), some(copy site.ash.id)))
-    )
+    site.move("eve", site.ash)
 
     since = checkpoint()
     set_peer("smtp", :ok)
@@ -163,10 +156,10 @@ test "a recall that's made urgent or is reopened is mailed to the wards that hav
     expect_no_counts(last_mail(since, "erin"), [("Gloves, batch G-1", site.gloves.id)])
 
     site.gloves.amend(Notice { ..urgent, advice: "They tear." })
-    site.keeper.send(Server.closing.close(Seen.of(site.gloves.summary()), "Too soon"))
+    site.gloves.close("Too soon")
     expect mail_counts(since, nurses) == [1, 0, 1]
 
-    site.keeper.send(Server.closing.reopen(Seen.of(site.gloves.summary())))
+    site.gloves.reopen()
     expect mail_counts(since, nurses) == [2, 0, 2]
     expect last_mail(since, "olga").body.contains("has been reopened")
     expect_no_counts(last_mail(since, "olga"), [("Gloves, batch G-1", site.gloves.id)])
@@ -179,15 +172,15 @@ test "a question to answer is work, and a ward's own unmatched units aren't" {
     site.gloves.report(site.oak, :used, 20)
     site.gloves.report(site.ash, :used, 12)
     _ = site.gloves.find(site.elm, :set_aside, 2, site.oak)
-    site.keeper.send(Server.closing.close(Seen.of(site.gloves.summary()), "Time's up"))
+    site.gloves.close("Time's up")
     expect site.gloves.answer(site.oak, 0, "Not ours") fails e
       and e.message.contains("has been closed")
     wait(1m)
     since = checkpoint()
-    site.keeper.send(Server.closing.reopen(Seen.of(site.gloves.summary())))
+    site.gloves.reopen()
     expect mail_counts(since, nurses) == [1, 0, 0]
     site.gloves.amend(urgent)
-    place(site, "adam", site.oak)
+    site.move("adam", site.oak)
     expect mail_counts(since, nurses) == [2, 1, 0]
 
     expect site.gloves.answer(site.oak, 2) fails e and e.message.contains("take that back first")
@@ -225,12 +218,6 @@ test "someone who is only invited gets their ward's mail" {
 
 // ## People who are put on a ward
 
-fn place(site: Hospital, name: Str, ward: TestWard) {
-  id = id_of(site.keeper, name)
-  from = site.keeper.send(Server.people.list()).first_where(it => it.id == id)?.ward_id
-  _ = site.keeper.send(Server.people.place(id, Edit.of(from, some(copy ward.id))))
-}
-
 test "someone who is moved gets one mail, which names each recall that their ward has work in" {
   is_urgent = each(false, true)
   play(() => {
@@ -238,9 +225,9 @@ test "someone who is moved gets one mail, which names each recall that their war
     masks = site.open_masks(is_urgent)
     wait(1m)
     since = checkpoint()
-    place(site, "adam", site.elm)
-    place(site, "erin", site.oak)
-    place(site, "olga", site.oak)
+    site.move("adam", site.elm)
+    site.move("erin", site.oak)
+    site.move("olga", site.oak)
     expect mail_counts(since, nurses) == [0, 0, 1]
     sent = last_mail(since, "erin")
     expect_no_counts(sent, [("Gloves, batch G-1", site.gloves.id), ("Masks, batch M-1", masks.id)])
@@ -253,10 +240,10 @@ test "a newcomer who is placed is mailed, but an invitation has no second mail" 
     site = half_done()
     (_, _) = (site.open_masks(), joined("nia"))
     since = checkpoint()
-    place(site, "nia", site.elm)
-    _ = invited("ona", ward_id: site.oak.id)
+    site.move("nia", site.elm)
+    _ = site.oak.colleague("ona")
     site.keeper.send(Server.people.invite("Yara", "yara@example.com", :ward_staff, site.oak.id))
-    place(site, "yara", site.elm)
+    site.move("yara", site.elm)
     expect mail_counts(since, ["nia", "ona", "yara"]) == [1, 1, 1]
     expect ["ona", "yara"].all(name => last_mail(since, name).header("subject") == "You're invited")
     expect_no_counts(last_mail(since, "nia"), [("Gloves, batch G-1", site.gloves.id)])
@@ -269,12 +256,12 @@ test "a mail that's held up leaves out a ward that was left, and a recall that h
     masks = site.open_masks()
     wait(1m)
     set_peer("smtp", :down)
-    place(site, "erin", site.ash)
-    place(site, "erin", site.oak)
-    place(site, "adam", site.oak)
-    place(site, "adam", site.elm)
+    site.move("erin", site.ash)
+    site.move("erin", site.oak)
+    site.move("adam", site.oak)
+    site.move("adam", site.elm)
     wait(5s)
-    site.keeper.send(Server.closing.close(Seen.of(site.gloves.summary()), "A drill"))
+    site.gloves.close("A drill")
 
     since = checkpoint()
     set_peer("smtp", :ok)

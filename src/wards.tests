@@ -1,7 +1,7 @@
 import test_tabs { css }
 import server/scenarios { TestClient, anonymous, checkpoint, wait }
 import ./account { joined, mailed_code, signed_in }
-import ./hospital { Hospital, TestWard, hospital }
+import ./hospital { Hospital, TestRecall, TestWard, hospital }
 import ./main { play }
 import ./people { id_of }
 import ./reset
@@ -59,10 +59,10 @@ test "someone who has only just joined can't list the wards, or add one" {
 const only_invited = "Invited, but nobody has joined"
 
 // What the storeroom is told of Yew, in the list of wards and on this recall's trail.
-fn told_of_yew(recall_id: Str) -> (List<Text>, List<Text>) {
+fn told_of_yew(recall: TestRecall) -> (List<Text>, List<Text>) {
   tab = signed_in("admin").open_tab("/wards")
   warnings = tab.texts(test_tabs.in_row("Yew", css(".badge")))
-  tab.visit("/recalls/{recall_id}")
+  tab.visit(recall.path())
   (warnings, tab.texts(test_tabs.in_row("Yew", css(".last-report"))))
 }
 
@@ -74,20 +74,19 @@ test "a ward that has only an invitation doesn't look as if it's just slow" {
     inviting = Server.people.invite("Yara", "yara@example.com", :ward_staff, yew)
     first = checkpoint()
     site.keeper.send(inviting)
-    expect told_of_yew(site.gloves.id) == ([only_invited], [only_invited])
-    expect site.keeper.open_tab("/recalls/{site.gloves.id}").attribute(only_invited, "href")
-      == "/people"
+    expect told_of_yew(site.gloves) == ([only_invited], [only_invited])
+    expect site.gloves.page_of(site.keeper).attribute(only_invited, "href") == "/people"
 
     wait(24h * 8)
     expect anonymous()
       .send(Server.reset.set_password(mailed_code("yara", first), "a-password")) fails _
-    expect told_of_yew(site.gloves.id) == ([only_invited], [only_invited])
+    expect told_of_yew(site.gloves) == ([only_invited], [only_invited])
 
     (keeper, second) = (signed_in("admin"), checkpoint())
     keeper.send(inviting)
-    left_open = keeper.open_tab("/recalls/{site.gloves.id}")
+    left_open = site.gloves.page_of(keeper)
     anonymous().send(Server.reset.set_password(mailed_code("yara", second), "a-password"))
-    expect told_of_yew(site.gloves.id) == ([], ["No report yet"])
+    expect told_of_yew(site.gloves) == ([], ["No report yet"])
     expect test_tabs.becomes_true(15s, () => not left_open.is_visible(only_invited))
   })
 }
@@ -135,7 +134,7 @@ test "the storeroom is warned of a ward exactly when nobody can sign in and repo
     invite_to_meet(site, yew, "yara", fates[0])
     invite_to_meet(site, yew, "yves", fates[1])
 
-    (in_list, on_trail) = told_of_yew(site.gloves.id)
+    (in_list, on_trail) = told_of_yew(site.gloves)
     if has_reported { expect on_trail[0].starts_with("una reported") }
     rest = on_trail[if has_reported { 1 } else { 0 }..]
     if can_report_for("yara", yew) or can_report_for("yves", yew) {

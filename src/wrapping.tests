@@ -1,14 +1,13 @@
 // Whatever a person typed has to be readable on a narrow screen. These run in Chromium.
-import calls { Seen }
 import test_tabs { BrowserTab, css }
 import server/scenarios { TestClient }
 import ./account { signed_in }
-import ./closing
 import ./hospital {
-  Hospital, TestRecall, TestWard, find_by_form, hospital, masks_notice, open_recall, staffed_ward,
+  Hospital, TestRecall, TestWard, find_by_form, have_none_button, hospital, masks_notice,
+  open_recall, staffed_ward,
 }
 import ./main { play }
-import ./notices { Issue, Notice }
+import ./notices { Notice }
 import ./people { invited }
 import ./reports
 import ./transfers
@@ -21,7 +20,7 @@ test "a long product name can be read on a phone" {
   play(() => {
     site = hospital()
     site.gloves.amend(Notice { product: "Hydrochlorothiazide/Amlodipine/Valsartan", batch: "G-1" })
-    tab = site.oak.nurse.open_tab("/recalls/{site.gloves.id}")
+    tab = site.gloves.page_of(site.oak.nurse)
     tab.resize(390, 800)
     expect not tab.overflows_horizontally(css("html, h1"))
   })
@@ -32,7 +31,7 @@ test "a find with the longest note is recorded on a phone, and can be read on on
     site = hospital()
     masks = site.open_masks()
     masks.amend(Notice { ..masks_notice, batch: "M-3" })
-    elm = site.elm.nurse.open_tab("/recalls/{masks.id}")
+    elm = masks.page_of(site.elm.nurse)
     elm.resize(390, 800)
     find_by_form(elm, "set aside", 2, "Oak", word(300))
     for person in [copy site.elm.nurse, copy site.oak.nurse, copy site.keeper] {
@@ -55,17 +54,14 @@ test "sixty more wards with the longest names fit on a phone, where a ward says 
       _ = add_ward(site.keeper, word(38) + "{Char(65 + u8(i / 8))}{Char(65 + u8(i % 8))}")
     }
 
-    (storeroom, elm) = (
-      site.keeper.open_tab("/recalls/{site.gloves.id}"),
-      site.elm.nurse.open_tab("/recalls/{site.gloves.id}"),
-    )
+    (storeroom, elm) = (site.gloves.page_of(site.keeper), site.gloves.page_of(site.elm.nurse))
     for tab in [copy storeroom, copy elm] {
       tab.resize(390, 800)
       expect_fits(tab)
     }
 
     expect storeroom.texts(css(".yet-to-say h2")) == ["Yet to say (62)"]
-    elm.click("We've looked, and have none")
+    elm.click(have_none_button)
     expect elm.is_visible("Elm has looked, and has none")
     expect_fits(elm)
   })
@@ -93,8 +89,7 @@ fn wordy_hospital() -> Hospital {
   (oak, ash, elm) = (wordy_ward(keeper, "a"), wordy_ward(keeper, "b"), wordy_ward(keeper, "c"))
   yew = keeper.send(Server.wards.add(Details { name: word(40) }))
   keeper.send(Server.people.invite(word(100), "yara@example.com", :ward_staff, yew))
-  ended = open_wordy_recall(keeper, oak, "a").summary()
-  keeper.send(Server.closing.close(Seen.of(ended), word(300)))
+  open_wordy_recall(keeper, oak, "a").close(word(300))
 
   site = Hospital { keeper, oak, ash, elm, gloves: open_wordy_recall(keeper, oak, "b") }
   site.gloves.say_none(elm)
@@ -130,7 +125,7 @@ test "the longest texts fit on each of a ward's screens" {
     site = wordy_hospital()
     tab = site.oak.nurse.open_tab("/")
     tab.resize(width, 800)
-    for path in ["/", "/closed", "/account", "/recalls/{site.gloves.id}"] {
+    for path in ["/", "/closed", "/account", site.gloves.path()] {
       tab.visit(path)
       expect_fits(tab)
     }
@@ -153,7 +148,7 @@ test "the longest texts fit on the screens of a ward that has none" {
     site = wordy_hospital()
     tab = site.elm.nurse.open_tab("/")
     tab.resize(width, 800)
-    for path in ["/", "/recalls/{site.gloves.id}"] {
+    for path in ["/", site.gloves.path()] {
       tab.visit(path)
       expect tab.count(css(".said-by")) == 1
       expect_fits(tab)
@@ -182,9 +177,9 @@ test "the longest texts fit on each of the storeroom's screens" {
         "/people",
         ["Invite someone", "Manage yara@example.com", "Manage {"w".repeat(63)}a@example.com"],
       ),
-      ("/recalls/{site.gloves.id}/wards/{site.oak.id}", ["Correct what was issued"]),
+      ("{site.gloves.path()}/wards/{site.oak.id}", ["Correct what was issued"]),
       (
-        "/recalls/{site.gloves.id}",
+        site.gloves.path(),
         [
           "Edit notice",
           "Add a ward",

@@ -1,7 +1,7 @@
 // Where a storekeeper looks into one ward's account of a recall, and corrects the storeroom's part.
 import icons { Icon }
 import ../../src/account
-import ../../src/recalls { Account }
+import ../../src/recalls
 import ./history_list { History }
 import ./layout { Shell }
 import ./question_views { QuestionList }
