@@ -96,7 +96,7 @@ test "a report that Olga comes back to isn't saved if Ona has reported the same 
   })
 }
 
-test "nor is it saved if the batch has been corrected" {
+test "a report that Olga comes back to isn't saved if the batch has been corrected" {
   absence = each(Absence.all)
   play(() => {
     site = hospital()
@@ -108,7 +108,7 @@ test "nor is it saved if the batch has been corrected" {
   })
 }
 
-test "if nothing has changed, it's there and one press saves it" {
+test "a report that Olga comes back to is there, and one press saves it, if nothing has changed" {
   absence = each(Absence.all)
   play(() => {
     site = hospital()
@@ -487,7 +487,7 @@ test "someone who is moved while they count or search saves nothing for the new 
   })
 }
 
-test "a nurse who is taken off her ward, and then put on another, is stopped too" {
+test "a nurse who is taken off her ward mid-search, and then put on another, is stopped once" {
   absence = each(Absence.stays, Absence.hidden)
   play(() => {
     site = hospital()

@@ -39,7 +39,7 @@ test "a ward that has looked is shown who said so and when, in place of the requ
   })
 }
 
-test "a ward that was issued some has no button, even once it has used them all" {
+test "a ward that was issued some has no button for a nil report, even once it has used them all" {
   play(() => {
     site = hospital()
     expect not site.gloves.page_of(site.oak.nurse).is_visible(have_none_button)
@@ -48,7 +48,7 @@ test "a ward that was issued some has no button, even once it has used them all"
   })
 }
 
-test "a ward takes it back with a reason, and can say it again" {
+test "a ward takes back its nil report with a reason, and can make another" {
   play(() => {
     site = hospital()
     elm = site.gloves.page_of(site.elm.nurse)
@@ -67,7 +67,7 @@ test "a ward takes it back with a reason, and can say it again" {
   })
 }
 
-test "the button says why it's refused" {
+test "the button for a nil report says why it's refused" {
   play(() => {
     site = hospital()
     elm = site.gloves.page_of(site.elm.nurse)
@@ -82,7 +82,7 @@ test "the button says why it's refused" {
   })
 }
 
-test "the button is stopped once if a colleague's word has come and gone meanwhile" {
+test "a nil report is stopped once if a colleague's has come and gone meanwhile" {
   is_corrected = each(true, false)
   play(() => {
     site = hospital()
@@ -211,7 +211,7 @@ test "a ward stays among those that have looked until it acknowledges some" {
   })
 }
 
-test "a ward that finds some and withdraws the find has to say it again" {
+test "a ward that finds some and withdraws the find has to make its nil report again" {
   play(() => {
     (site, _) = with_yew()
     site.gloves.say_none(site.elm)
@@ -226,7 +226,7 @@ test "a ward that finds some and withdraws the find has to say it again" {
   })
 }
 
-test "a ward is yet to say once its issue is corrected to none, or it has taken its word back" {
+test "a ward is yet to say once its issue is corrected to none, or its nil report is taken back" {
   play(() => {
     (site, yew) = with_yew()
     site.gloves.say_none(yew)

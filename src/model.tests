@@ -11,7 +11,7 @@ import ./findings { Inquiry }
 import ./finds
 import ./handovers { Handover, Outcome }
 import ./history { Line }
-import ./hospital { hospital }
+import ./hospital { gloves_notice, hospital, masks_notice }
 import ./main { play }
 import ./matching
 import ./nil_reports
@@ -96,7 +96,7 @@ const by_keeper = Signed { author: "Admin", note: "" }
 
 fn start_day() -> Day {
   site = hospital()
-  var gloves = Boxes { id: site.gloves.id, notice: Notice { product: "Gloves", batch: "G-1" } }
+  var gloves = Boxes { id: site.gloves.id, notice: gloves_notice }
   expect gloves.set_issued(:oak, 20, by_keeper) and gloves.set_issued(:ash, 12, by_keeper)
   staffed = [copy site.oak, copy site.ash, copy site.elm]
   nurses = Nurse.all.map(it => Person {
@@ -123,6 +123,11 @@ fn Day.ward_with(self, id: Str) -> WardName {
 
 // ## Taking a step
 
+// Whether the server accepted a step, and whether the model allowed it.
+data Verdict { is_accepted: Bool, is_allowed: Bool }
+
+const nothing_to_try = Verdict { is_accepted: false, is_allowed: false }
+
 // Returns whether it was accepted.
 fn Day.take_step(edit self, drawn: Step) -> Bool {
   step = @aimed(drawn)
@@ -136,7 +141,7 @@ fn Day.take_step(edit self, drawn: Step) -> Bool {
   wait(1s)
   (since, before) = (checkpoint(), copy self)
   var recall = copy @recalls[Int(step.product)]
-  (is_accepted, is_allowed) = match step.kind {
+  Verdict { is_accepted, is_allowed } = match step.kind {
     :use | :take_back_use | :set_aside | :take_back_set_aside => @report(edit recall, step)
     :bring_back | :take_back_return => @enter_return(edit recall, step)
     :pass => @pass(edit recall, step)
@@ -228,11 +233,14 @@ fn attempt<T: Owned>(person: TestClient, call: calls.ExportCall<T>) -> T? {
   }
 }
 
+fn judge<T: Owned>(person: TestClient, call: calls.ExportCall<T>, is_allowed: Bool) -> Verdict {
+  Verdict { is_accepted: attempt(person, call) is not none, is_allowed }
+}
+
 fn Day.open_masks(edit self, ward: WardName) {
   issue = Issue { ward_id: @id_of(ward), units: 7 }
-  notice = Notice { product: "Masks", batch: "M-1" }
-  id = @keeper.send(Server.notices.open(notice, [issue]))
-  var masks = Boxes { id, notice }
+  id = @keeper.send(Server.notices.open(masks_notice, [issue]))
+  var masks = Boxes { id, notice: masks_notice }
   expect masks.set_issued(ward, 7, by_keeper)
   @recalls.push(masks)
   @events.push((id, :opened, ""))
@@ -285,8 +293,7 @@ fn units_to_shift(recall: Boxes, step: Step) -> Int {
   max(1, amount_of(step.amount, recall.count(step.ward, boxes.route(move_of(step.kind)).0)))
 }
 
-// This and the next few return whether the server accepted the step, and whether the model did.
-fn Day.report(self, edit recall: Boxes, step: Step) -> (Bool, Bool) {
+fn Day.report(self, edit recall: Boxes, step: Step) -> Verdict {
   (person, units) = (@actor_for(step.ward, step), units_to_shift(recall, step))
   (seen, signed) = (@seen(recall, step.ward), @signed_by(person.name))
   call = match step.kind {
@@ -298,10 +305,10 @@ fn Day.report(self, edit recall: Boxes, step: Step) -> (Bool, Bool) {
 
   is_allowed =
     person.ward == step.ward and recall.shift(step.ward, move_of(step.kind), units, signed)
-  (attempt(person.client, call) is not none, is_allowed)
+  judge(person.client, call, is_allowed)
 }
 
-fn Day.enter_return(self, edit recall: Boxes, step: Step) -> (Bool, Bool) {
+fn Day.enter_return(self, edit recall: Boxes, step: Step) -> Verdict {
   (seen, units, signed) =
     (@seen(recall, step.ward), units_to_shift(recall, step), @signed_by("Admin"))
   call = match step.kind {
@@ -309,10 +316,10 @@ fn Day.enter_return(self, edit recall: Boxes, step: Step) -> (Bool, Bool) {
     else => Server.stores.take_back_return(seen, units, signed.note)
   }
 
-  (attempt(@keeper, call) is not none, recall.shift(step.ward, move_of(step.kind), units, signed))
+  judge(@keeper, call, recall.shift(step.ward, move_of(step.kind), units, signed))
 }
 
-fn Day.pass(self, edit recall: Boxes, step: Step) -> (Bool, Bool) {
+fn Day.pass(self, edit recall: Boxes, step: Step) -> Verdict {
   person = @actor_for(step.ward, step)
   (units, signed) =
     (max(1, amount_of(step.amount, recall.count(step.ward, :on_shelf))), @signed_by(person.name))
@@ -328,12 +335,13 @@ fn Day.pass(self, edit recall: Boxes, step: Step) -> (Bool, Bool) {
     note: signed.note,
   }
 
-  (id is not none, person.ward == step.ward and recall.lend(loan, signed))
+  is_allowed = person.ward == step.ward and recall.lend(loan, signed)
+  Verdict { is_accepted: id is not none, is_allowed }
 }
 
 // This picks a transfer that's waiting, or for a stray, any that has been made.
-fn Day.settle(self, edit recall: Boxes, step: Step) -> (Bool, Bool) {
-  if recall.loans.is_empty() { return (false, false) }
+fn Day.settle(self, edit recall: Boxes, step: Step) -> Verdict {
+  if recall.loans.is_empty() { return nothing_to_try }
   picked = Int(step.pick) % recall.loans.size
   waiting = recall.loans[picked..].find_where(it => it.ending is :waiting)
   position = if step.is_stray() { picked } else { picked + (waiting else 0) }
@@ -341,20 +349,17 @@ fn Day.settle(self, edit recall: Boxes, step: Step) -> (Bool, Bool) {
   if step.kind is :withdraw {
     person = @actor_for(loan.sender, step)
     is_allowed = person.ward == loan.sender and recall.withdraw(position, @signed_by(person.name))
-    return (attempt(person.client, Server.transfers.withdraw(loan.id)) is not none, is_allowed)
+    return judge(person.client, Server.transfers.withdraw(loan.id), is_allowed)
   }
 
   person = @actor_for(loan.receiver, step)
   accepted = if step.amount is :two { 0 } else { amount_of(step.amount, loan.units) }
   signed = @signed_by(person.name)
   is_allowed = person.ward == loan.receiver and recall.answer(position, accepted, signed)
-  (
-    attempt(person.client, Server.transfers.answer(loan.id, accepted, signed.note)) is not none,
-    is_allowed,
-  )
+  judge(person.client, Server.transfers.answer(loan.id, accepted, signed.note), is_allowed)
 }
 
-fn Day.find(self, edit recall: Boxes, step: Step) -> (Bool, Bool) {
+fn Day.find(self, edit recall: Boxes, step: Step) -> Verdict {
   person = @actor_for(step.ward, step)
   (units, signed) = (amount_of(step.amount, 6), @signed_by(person.name))
   pile = Pile.all[Int(step.pick / 8 % 2)]
@@ -369,12 +374,13 @@ fn Day.find(self, edit recall: Boxes, step: Step) -> (Bool, Bool) {
     boxes: List.filled(units, Match.unmatched),
   }
 
-  (id is not none, person.ward == step.ward and recall.find(stray, step.lender(), signed))
+  is_allowed = person.ward == step.ward and recall.find(stray, step.lender(), signed)
+  Verdict { is_accepted: id is not none, is_allowed }
 }
 
 // This picks a question that's waiting, or for a stray, any that has been asked.
-fn Day.answer_question(self, edit recall: Boxes, step: Step) -> (Bool, Bool) {
-  if recall.queries.is_empty() { return (false, false) }
+fn Day.answer_question(self, edit recall: Boxes, step: Step) -> Verdict {
+  if recall.queries.is_empty() { return nothing_to_try }
   picked = Int(step.pick) % recall.queries.size
   waiting = recall.queries[picked..].find_where(it => it.ending is :waiting)
   position = if step.is_stray() { picked } else { picked + (waiting else 0) }
@@ -386,12 +392,12 @@ fn Day.answer_question(self, edit recall: Boxes, step: Step) -> (Bool, Bool) {
   if step.pick % 5 == 4 { signed.note = "" }
   call = Server.questions.answer(@seen(recall, query.asked), id, own, signed.note)
   is_allowed = person.ward == query.asked and recall.answer_query(position, own, signed)
-  (attempt(person.client, call) is not none, is_allowed)
+  judge(person.client, call, is_allowed)
 }
 
 // This picks a find that has unmatched units, or for a stray, any that has been recorded.
-fn Day.take_up_find(self, edit recall: Boxes, step: Step) -> (Bool, Bool) {
-  if recall.finds.is_empty() { return (false, false) }
+fn Day.take_up_find(self, edit recall: Boxes, step: Step) -> Verdict {
+  if recall.finds.is_empty() { return nothing_to_try }
   picked = Int(step.pick) % recall.finds.size
   unmatched = recall.finds[picked..].find_where(it => it.count(:unmatched) > 0)
   position = if step.is_stray() { picked } else { picked + (unmatched else 0) }
@@ -401,23 +407,20 @@ fn Day.take_up_find(self, edit recall: Boxes, step: Step) -> (Bool, Bool) {
     person = @actor_for(stray.finder, step)
     signed = @signed_by(person.name)
     is_allowed = person.ward == stray.finder and recall.withdraw_find(position, signed)
-    return (
-      attempt(person.client, Server.finds.withdraw(seen, stray.id, signed.note)) is not none,
-      is_allowed,
-    )
+    return judge(person.client, Server.finds.withdraw(seen, stray.id, signed.note), is_allowed)
   }
 
   if step.kind is :ask {
     call = Server.matching.ask(seen, stray.id, @id_of(step.other))
-    return (attempt(@keeper, call) is not none, recall.ask(position, step.other, by_keeper))
+    return judge(@keeper, call, recall.ask(position, step.other, by_keeper))
   }
 
   (units, signed) = (max(1, amount_of(step.amount, stray.count(:unmatched))), @signed_by("Admin"))
   call = Server.matching.as_issued(seen, stray.id, units, signed.note)
-  (attempt(@keeper, call) is not none, recall.match_as_issued(position, units, signed))
+  judge(@keeper, call, recall.match_as_issued(position, units, signed))
 }
 
-fn Day.give_word(self, edit recall: Boxes, step: Step) -> (Bool, Bool) {
+fn Day.give_word(self, edit recall: Boxes, step: Step) -> Verdict {
   (person, reason) = (@actor_for(step.ward, step), @signed_by("").note)
   call = match step.kind {
     :say_none => Server.nil_reports.make(@search(recall, step.ward))
@@ -429,27 +432,26 @@ fn Day.give_word(self, edit recall: Boxes, step: Step) -> (Bool, Bool) {
     else => recall.take_back_none(step.ward, person.name, reason)
   }
 
-  (attempt(person.client, call) is not none, is_allowed)
+  judge(person.client, call, is_allowed)
 }
 
 // A correction either adds a few units, or takes off some of those on the shelf.
-fn Day.enter_issue(self, edit recall: Boxes, step: Step) -> (Bool, Bool) {
+fn Day.enter_issue(self, edit recall: Boxes, step: Step) -> Verdict {
   issued = recall.issued(step.ward)
   if step.kind is :add_ward {
-    is_accepted =
-      attempt(@keeper, Server.stores.add_ward(recall.id, @id_of(step.ward), 6)) is not none
-    return (is_accepted, issued == 0 and recall.set_issued(step.ward, 6, by_keeper))
+    adding = Server.stores.add_ward(recall.id, @id_of(step.ward), 6)
+    return judge(@keeper, adding, issued == 0 and recall.set_issued(step.ward, 6, by_keeper))
   }
 
   fewer = amount_of(step.amount, recall.count(step.ward, :on_shelf))
   units = if step.pick % 2 == 0 { max(0, issued - fewer) } else { issued + Int(step.pick % 10) }
   signed = @signed_by("Admin")
   call = Server.stores.correct_issue(@seen(recall, step.ward), units, signed.note)
-  (attempt(@keeper, call) is not none, recall.set_issued(step.ward, units, signed))
+  judge(@keeper, call, recall.set_issued(step.ward, units, signed))
 }
 
 // Each of the pick's low bits changes one more thing in the same edit.
-fn Day.amend(edit self, edit recall: Boxes, step: Step) -> (Bool, Bool) {
+fn Day.amend(edit self, edit recall: Boxes, step: Step) -> Verdict {
   was = copy recall.notice
   var notice = Notice {
     ..was,
@@ -468,10 +470,10 @@ fn Day.amend(edit self, edit recall: Boxes, step: Step) -> (Bool, Bool) {
     @events.push((copy recall.id, :amended, if boxes.is_renamed(was, notice) { note } else { "" }))
   }
 
-  (attempt(@keeper, Server.notices.amend(recall.id, Edit.of(was, notice))) is not none, is_allowed)
+  judge(@keeper, Server.notices.amend(recall.id, Edit.of(was, notice)), is_allowed)
 }
 
-fn Day.close_or_reopen(edit self, edit recall: Boxes, step: Step) -> (Bool, Bool) {
+fn Day.close_or_reopen(edit self, edit recall: Boxes, step: Step) -> Verdict {
   seen = Seen.of(@keeper.send(Server.recalls.one(recall.id)).summary)
   is_closing = step.kind is :close
   note: Text = if is_closing and step.pick % 4 != 3 { "Step {@steps_taken}" } else { "" }
@@ -489,14 +491,14 @@ fn Day.close_or_reopen(edit self, edit recall: Boxes, step: Step) -> (Bool, Bool
   }
 
   call = if is_closing { Server.closing.close(seen, note) } else { Server.closing.reopen(seen) }
-  (attempt(@keeper, call) is not none, is_allowed)
+  judge(@keeper, call, is_allowed)
 }
 
-fn Day.place(edit self, nurse: Nurse, ward: WardName?) -> (Bool, Bool) {
+fn Day.place(edit self, nurse: Nurse, ward: WardName?) -> Verdict {
   person = copy @nurses[Int(nurse)]
   change = Edit.of(person.ward.map(it => @id_of(it)), ward.map(it => @id_of(it)))
   @nurses[Int(nurse)].ward = ward
-  (attempt(@keeper, Server.people.place(person.id, change)) is not none, true)
+  judge(@keeper, Server.people.place(person.id, change), true)
 }
 
 // ## What everyone is shown
@@ -784,7 +786,7 @@ const morning: List<Kind> = [
 ]
 
 // Generated lists are short, and a step such as taking back a return needs several before it.
-test "they still agree through a long day, in which every kind of step is accepted" {
+test "everyone's figures agree with the model through a long day, in which every kind of step is accepted" {
   set_time_limit(5m)
   var dice = random.new(each(1, 2, 3))
   kinds = Kind.all.flat_map(kind => List.filled(kind.weight, kind))
@@ -808,7 +810,7 @@ const lending: List<Kind> = [
 ]
 
 // A long day seldom has a transfer and a find waiting between the same two wards.
-test "they agree through a day of loans, which both wards try to record" {
+test "everyone's figures agree with the model through a day of loans, which both wards try to record" {
   set_time_limit(5m)
   var dice = random.new(each(1, 2, 3))
   play(() => {

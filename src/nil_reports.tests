@@ -32,7 +32,7 @@ test "saying that a ward has none adds a line to its history, and nothing else" 
   })
 }
 
-test "a ward that isn't empty can't say it, even with nothing left" {
+test "a ward that isn't empty can't say that it has none, even with nothing left" {
   play(() => {
     site = hospital()
     refusal = "Your ward was issued some of this batch, or has received or found some."
@@ -63,7 +63,7 @@ test "only a ward's own staff say that it has none, or take that back" {
   })
 }
 
-test "when two colleagues say it at once, one is saved and the other is out of date" {
+test "when two colleagues make a nil report at once, one is saved and the other is out of date" {
   play(() => {
     site = hospital()
     nurses = [copy site.elm.nurse, site.elm.colleague("eve").nurse]
@@ -97,7 +97,7 @@ test "a ward that's issued some as it says that it has none isn't left shown as 
   })
 }
 
-test "it isn't saved from a screen that shows another product or batch" {
+test "a nil report isn't saved from a screen that shows another product or batch" {
   corrected =
     each(Notice { product: "Gloves", batch: "G-7" }, Notice { product: "Masks", batch: "G-1" })
   play(() => {
@@ -108,7 +108,7 @@ test "it isn't saved from a screen that shows another product or batch" {
   })
 }
 
-test "it ends when the batch is corrected, and doesn't come back with the old batch" {
+test "a nil report ends when the batch is corrected, and doesn't come back with the old batch" {
   play(() => {
     site = hospital()
     yew = staffed_ward(site.keeper, "Yew", "yara")
@@ -127,7 +127,7 @@ test "it ends when the batch is corrected, and doesn't come back with the old ba
   })
 }
 
-test "it outlasts any other edit of the notice" {
+test "a nil report outlasts any edit of the notice that keeps the product and the batch" {
   edited = each(
     Notice { product: "Gloves", batch: "g-1" },
     Notice { product: "GLOVES", batch: "G-1" },
@@ -143,7 +143,7 @@ test "it outlasts any other edit of the notice" {
   })
 }
 
-test "it's taken back with a reason, and not from a screen that has missed a line" {
+test "a nil report is taken back with a reason, and not from a screen that has missed a line" {
   play(() => {
     site = hospital()
     expect site.gloves.take_back_none(site.elm) fails e and e.message.contains("isn't down as")
@@ -161,7 +161,7 @@ test "it's taken back with a reason, and not from a screen that has missed a lin
   })
 }
 
-test "a transfer has to be answered first, and only ends it if some are acknowledged" {
+test "a transfer has to be answered before a nil report, and only ends one if some are acknowledged" {
   play(() => {
     site = hospital()
     loan = site.gloves.pass(site.oak, site.elm, 1)
@@ -178,7 +178,7 @@ test "a transfer has to be answered first, and only ends it if some are acknowle
   })
 }
 
-test "a question neither holds it up nor ends it" {
+test "a question neither holds up a nil report nor ends one" {
   play(() => {
     site = hospital()
     _ = site.gloves.find(site.oak, :used, 1, site.elm)
@@ -188,7 +188,7 @@ test "a question neither holds it up nor ends it" {
   })
 }
 
-test "it's about one recall" {
+test "a nil report is about one recall" {
   play(() => {
     site = hospital()
     masks = site.open_masks()
@@ -204,7 +204,7 @@ test "it's about one recall" {
   })
 }
 
-test "it isn't said or taken back in a closed recall, and isn't work when that's reopened" {
+test "a nil report isn't made or taken back in a closed recall, and isn't work when that's reopened" {
   play(() => {
     site = hospital()
     yew = staffed_ward(site.keeper, "Yew", "yara")
