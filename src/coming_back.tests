@@ -12,6 +12,7 @@ import ./notices { Notice }
 import ./people { invited }
 import ./stores
 import ./finds
+import ./reports
 
 with scenarios, test_tabs
 
@@ -116,6 +117,20 @@ test "a report that Olga comes back to is there, and one press saves it, if noth
     tab = while_away(begun, "olga", absence, () => site.gloves.report(site.ash, :used, 1))
     tab.click("Record")
     expect site.gloves.counts_for(site.keeper).set_aside == 5
+  })
+}
+
+test "a half-typed report is stopped once by its author's own acknowledgement, and stays" {
+  play(() => {
+    site = hospital()
+    _ = site.gloves.pass(site.ash, site.oak, 2)
+    tab = begin_report(site, "Set aside")
+    tab.click("Acknowledge 2 from Ash")
+    Entry.report.expect_press(site, tab, true)
+    expect tab.value("How many") == "5"
+    Entry.report.expect_press(site, tab, false)
+    expect site.gloves.counts_for(site.oak.nurse)
+      == Counts { issued: 20, received: 2, set_aside: 5, outstanding: 17 }
   })
 }
 
@@ -235,6 +250,27 @@ test "whatever the entry, a save that never arrives hides no change from the nex
     wait(1m)
     if change is not :nothing { entry.expect_press(site, tab, true) }
     entry.expect_press(site, tab, false)
+  })
+}
+
+test "a dialog outlasts its button, and is stopped as out of date before it's refused" {
+  play(() => {
+    site = hospital()
+    ona = site.oak.colleague("ona")
+    site.gloves.report(ona, :set_aside, 4)
+    tab = site.gloves.page_of(site.oak.nurse)
+    tab.click("Correct a mistake")
+    tab.type("How many to take back", "4")
+    tab.type("Reason", "A slip")
+    ona.nurse.send(Server.reports.take_back(site.gloves.seen(ona), :set_aside, 4, "Mine"))
+    wait(15s)
+    expect tab.count(css("button", text: "Correct a mistake")) == 0
+    expect (tab.value("How many to take back"), tab.value("Reason")) == ("4", "A slip")
+
+    Entry.correction.expect_press(site, tab, true)
+    tab.click("Take back")
+    expect tab.has_text(css("dialog"), "No units are set aside.")
+    expect site.gloves.counts_for(ona.nurse) == Counts { issued: 20, outstanding: 20 }
   })
 }
 
@@ -441,6 +477,37 @@ test "a search is still for the batch that it began with after a look at another
     begun = site.gloves.page_of(site.elm.nurse)
     tab = while_away(begun, "erin", absence, () => site.gloves.amend(new_batch))
     expect_said(site, site.elm, while_away(tab, "erin", absence, () => {}), true)
+  })
+}
+
+test "a tab keeps each recall's search apart" {
+  play(() => {
+    site = hospital()
+    masks = site.open_masks()
+    tab = site.elm.nurse.open_tab("/")
+    for product in ["Gloves", "Masks"] {
+      tab.click(product)
+      tab.click("Open recalls")
+    }
+
+    site.gloves.amend(new_batch)
+    wait(15s)
+    tab.click("Masks")
+    tab.click(have_none_button)
+    expect masks.who_said_none(site.elm) == "erin"
+    tab.click("Open recalls")
+    tab.click("Gloves")
+    expect_said(site, site.elm, tab, true)
+  })
+}
+
+test "a reload begins a new search, for the batch that the page then shows" {
+  play(() => {
+    site = hospital()
+    begun = site.gloves.page_of(site.elm.nurse)
+    tab = while_away(begun, "erin", :reload, () => site.gloves.amend(new_batch))
+    expect tab.texts(css(".batch")) == ["G-2"]
+    expect_said(site, site.elm, tab, false)
   })
 }
 

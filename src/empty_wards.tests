@@ -211,6 +211,19 @@ test "a ward stays among those that have looked until it acknowledges some" {
   })
 }
 
+test "a ward that has passed back all that it received is in neither group" {
+  play(() => {
+    site = hospital()
+    for (sender, receiver) in [(site.oak, site.elm), (site.elm, site.oak)] {
+      receiver.nurse.send(Server.transfers.answer(site.gloves.pass(sender, receiver, 2), 2))
+    }
+
+    expect [site.oak, site.elm].map(it => site.gloves.counts_for(it.nurse).outstanding) == [20, 0]
+    expect not site.gloves.page_of(site.elm.nurse).is_visible(have_none_button)
+    _ = expect_groups(site, [], [])
+  })
+}
+
 test "a ward that finds some and withdraws the find has to make its nil report again" {
   play(() => {
     (site, _) = with_yew()

@@ -1,10 +1,11 @@
 import tasks
 import server/scenarios
 import ../share/counts { Counts }
-import ./hospital { hospital }
+import ./hospital { Hospital, hospital }
 import ./main { play }
 import ./notices { Notice }
 import ./stores
+import ./transfers
 
 with scenarios
 
@@ -62,6 +63,27 @@ test "matching some as issued ends the question about all of them" {
     expect site.gloves.answer(site.oak, 3, "Three") fails e
       and e.message.contains("no longer being asked")
     expect site.gloves.counts_for(site.elm.nurse) == Counts { issued: 1, used: 1, unmatched: 3 }
+  })
+}
+
+test "a waiting transfer holds up a find and a match, each in its own words, until it's declined" {
+  play(() => {
+    Hospital { keeper, oak, elm, gloves, .. } = hospital()
+    find = gloves.find(elm, :set_aside, 3)
+    loan = gloves.pass(oak, elm, 3)
+    expect gloves.find(elm, :set_aside, 1) fails e
+      and e.message == "Answer the transfer to your ward first. It may be the same boxes."
+    expect gloves.match_as_issued(elm, find, 1) fails e
+      and e.message == "This ward has a transfer to answer first. It may be the same boxes."
+
+    gloves.ask(elm, find, oak)
+    elm.nurse.send(Server.transfers.answer(loan, 0, "We've recorded them as a find"))
+    gloves.answer(oak, 2, "We lent two")
+    gloves.match_as_issued(elm, find, 1)
+    expect gloves.counts_for(oak.nurse).outstanding == 18
+    expect gloves.counts_for(elm.nurse) == Counts { issued: 1, received: 2, set_aside: 3 }
+    expect gloves.counts_for(keeper)
+      == Counts { issued: 33, received: 2, passed: 2, set_aside: 3, outstanding: 30 }
   })
 }
 

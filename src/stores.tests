@@ -76,6 +76,32 @@ test "the storeroom's table has each ward's figures, and confirms a return" with
   })
 }
 
+test "a return's dialog starts afresh after Cancel, and only closes once it's saved"
+    with test_tabs {
+  play(() => {
+    site = hospital()
+    site.gloves.report(site.oak, :set_aside, 4)
+    (tab, before) = (site.gloves.page_of(site.keeper), site.gloves.summary())
+    tab.click("Confirm return from Oak")
+    expect tab.value("Units received") == "4"
+    tab.type("Units received", "1")
+    tab.type("Note", "One box")
+    tab.click("Cancel")
+    expect tab.count(css("dialog")) == 0 and site.gloves.summary() == before
+
+    tab.click("Confirm return from Oak")
+    expect (tab.value("Units received"), tab.value("Note")) == ("4", "")
+    tab.type("Units received", "5")
+    tab.click("Confirm")
+    expect tab.has_text(css("dialog"), "Only 4 units are set aside.")
+    tab.type("Units received", "1")
+    tab.click("Confirm")
+    expect tab.count(css("dialog")) == 0 and tab.is_visible("Return confirmed.")
+    expect site.gloves.counts_for(site.oak.nurse)
+      == Counts { issued: 20, returned: 1, set_aside: 3, outstanding: 16 }
+  })
+}
+
 test "a storekeeper adds a ward, and corrects an issue and a return" with test_tabs {
   play(() => {
     site = hospital()

@@ -6,6 +6,7 @@ import ./main { play }
 import ./people { id_of }
 import ./reset
 import ./stores
+import ./transfers
 
 with scenarios, test_tabs
 
@@ -33,6 +34,23 @@ test "a storekeeper adds wards and edits one, and no two have the same name" {
     tab.click("Save")
     expect tab.texts(css("main li > div")) == ["Ash", "OAK 4412"]
     expect tab.texts(css(".badge")) == ["Nobody on it yet", "Nobody on it yet"]
+  })
+}
+
+test "a ward's new name takes the place of its old one in transfers, questions and the history" {
+  play(() => {
+    Hospital { keeper, oak, ash, elm, gloves } = hospital()
+    elm.nurse.send(Server.transfers.answer(gloves.pass(oak, elm, 3), 3))
+    _ = gloves.find(ash, :used, 1, oak)
+    renaming = Edit.of(Details { name: "Oak" }, Details { name: "Acorn" })
+    _ = keeper.send(Server.wards.update(oak.id, renaming))
+
+    erins = gloves.page_of(elm.nurse)
+    expect erins.is_visible("Acorn → Elm: 3 units") and erins.is_visible("3 received from Acorn")
+    expect gloves.page_of(ash.nurse).screen().contains("Acorn was asked about 1.")
+    storeroom = gloves.page_of(keeper)
+    expect storeroom.texts(css(".trail h3")) == ["Acorn", "Ash", "Elm"]
+    expect not storeroom.screen().contains("Oak")
   })
 }
 
