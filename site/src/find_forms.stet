@@ -3,11 +3,11 @@ import icons { Icon }
 import widgets/toasts
 import ../../src/findings { Finding }
 import ../../src/finds
-import ../../src/recalls { Search, Standing }
-import ../../src/rows { Note }
+import ../../src/recalls { Standing }
+import ../../src/rows { Note, Reason }
 import ../../src/tally { Pile, Units }
 import ../../src/wards { Ward }
-import ./decisions { deciding }
+import ./decisions { deciding, searching }
 import ./figures
 import ./form_parts { FormDialog, ReasonField, UnitsField }
 import ./layout { Field }
@@ -16,14 +16,14 @@ import ./wards_screen { WardOptions }
 // The lender's field has this in place of a ward's id, so that it isn't chosen by default.
 const unknown = "unknown"
 
-pub view FindButton(decision: deciding<Search>, other_wards: [Ward]) {
+pub view FindButton(search: searching, other_wards: [Ward]) {
   var is_open = false
 
   fn save(pile: Pile, units: Units, lender_id: Text, note: Note) {
     lender: Text? = if lender_id == unknown { none } else { lender_id }
-    _ = await Server.finds.record(decision.seen, pile, units, lender, note) catch e {
-      fail decision.explain(e)
-    }
+    await search.send(seen => {
+      _ = await Server.finds.record(seen, pile, units, lender, note)
+    })
   }
 
   <button class="small" on.click={@is_open = true}>
@@ -70,6 +70,10 @@ pub view FindButton(decision: deciding<Search>, other_wards: [Ward]) {
 pub view WithdrawFindButton(finding: Finding, decision: deciding<Standing>) {
   var is_open = false
 
+  fn save(reason: Reason) {
+    await decision.send(seen => await Server.finds.withdraw(seen, finding.id, reason))
+  }
+
   <button class="small" aria-label="Withdraw {finding.unmatched} found" on.click={@is_open = true}>
     "Withdraw"
   </button>
@@ -80,9 +84,7 @@ pub view WithdrawFindButton(finding: Finding, decision: deciding<Standing>) {
       accept="Withdraw it"
       on.close={@is_open = false}
       on.submit={
-        await Server.finds.withdraw(decision.seen, finding.id, form) catch e {
-          fail decision.explain(e)
-        }
+        await save(form)
         @is_open = false
       }
     >

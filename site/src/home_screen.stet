@@ -6,6 +6,7 @@ import ../../src/findings
 import ../../src/handovers
 import ../../src/recalls { Standing, Summary }
 import ./badges { Badges }
+import ./decisions { ClearedByMove }
 import ./figures { Bar, Legend, Unmatched }
 import ./layout { Shell }
 import ./nil_report_views { SaidBy }
@@ -27,12 +28,13 @@ view HomeScreen() at "/" in Shell {
     <hgroup>
       <h1>{ward.details.name}</h1><p>"Recalled stock for your ward to account for"</p>
     </hgroup>
-    <Inbox
-      key={ward.id}
-      waiting={@waiting}
-      asked={@asked}
-      standings={@open.map(it => standing_in(it, ward.id))}
-    />
+    <ClearedByMove ward_id={ward.id}>
+      <Inbox
+        waiting={@waiting}
+        asked={@asked}
+        standings={@open.map(it => standing_in(it, ward.id))}
+      />
+    </ClearedByMove>
     <Recalls open={@open} is_storeroom={false} ward_name={ward.details.name}/>
   } else {
     <div class="empty">

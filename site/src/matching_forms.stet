@@ -2,6 +2,8 @@
 import ../../src/findings { Finding }
 import ../../src/matching
 import ../../src/recalls { Standing }
+import ../../src/rows { Reason }
+import ../../src/tally { Units }
 import ../../src/wards { Ward }
 import ./decisions { deciding }
 import ./figures
@@ -11,6 +13,10 @@ import ./wards_screen { WardOptions }
 pub view AskButton(finding: Finding, decision: deciding<Standing>, all_wards: [Ward]) {
   live finder = finding.finder.details.name
   var is_open = false
+
+  fn save(asked_id: Text) {
+    await decision.send(seen => await Server.matching.ask(seen, finding.id, asked_id))
+  }
 
   <button
     class="small"
@@ -26,9 +32,7 @@ pub view AskButton(finding: Finding, decision: deciding<Standing>, all_wards: [W
       accept="Ask"
       on.close={@is_open = false}
       on.submit={
-        await Server.matching.ask(decision.seen, finding.id, form) catch e {
-          fail decision.explain(e)
-        }
+        await save(form)
         @is_open = false
       }
     >
@@ -49,6 +53,10 @@ pub view MatchButton(finding: Finding, decision: deciding<Standing>) {
   live finder = finding.finder.details.name
   var is_open = false
 
+  fn save(units: Units, reason: Reason) {
+    await decision.send(seen => await Server.matching.as_issued(seen, finding.id, units, reason))
+  }
+
   <button
     class="small"
     aria-label="Match {finding.unmatched} as issued to {@finder}"
@@ -63,9 +71,8 @@ pub view MatchButton(finding: Finding, decision: deciding<Standing>) {
       accept="Match"
       on.close={@is_open = false}
       on.submit={
-        await Server.matching.as_issued(decision.seen, finding.id, form) catch e {
-          fail decision.explain(e)
-        }
+        // allow(unchecked-edit): `save` sends the figures that were seen
+        await save(form)
         @is_open = false
       }
     >

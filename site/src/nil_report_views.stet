@@ -3,38 +3,31 @@ import icons { Icon }
 import locale
 import ../../src/empty_wards { Looked }
 import ../../src/nil_reports
-import ../../src/recalls { Search, Standing }
-import ./decisions { deciding }
+import ../../src/recalls { Standing }
+import ../../src/rows { Reason }
+import ./decisions { deciding, searching }
 import ./form_parts { FormDialog, ReasonField }
 
 // Takes the place of the form for reports, in an open recall.
-pub view NilReportCard(
-  ward_name: Str,
-  standing: Standing,
-  decision: deciding<Search>,
-  report: Looked?,
-) {
+pub view NilReportCard(ward_name: Str, standing: Standing, search: searching, report: Looked?) {
   <div class="card empty">
     if report is some(looked) {
       <HasLooked ward_name={ward_name} looked={looked}/>
       // The card takes the margins off its children, and a dialog is centered by its own.
       <div><TakeBackButton standing={standing}/></div>
     } else {
-      <AskToLook ward_name={ward_name} decision={decision}/>
+      <AskToLook ward_name={ward_name} search={search}/>
     }
   </div>
 }
 
-view AskToLook(ward_name: Str, decision: deciding<Search>) {
+view AskToLook(ward_name: Str, search: searching) {
   <Icon name={icons.package_search}/>
   <h2>"None of this batch is down to {ward_name}"</h2>
   <p>
     "Look for any that you've borrowed. If you find some, keep them out of use, and record them below as a find."
   </p>
-  <button
-    class="primary"
-    on.click={await Server.nil_reports.make(decision.seen) catch e { fail decision.explain(e) }}
-  >
+  <button class="primary" on.click={await search.send(seen => await Server.nil_reports.make(seen))}>
     "We've looked, and have none"
   </button>
 }
@@ -53,6 +46,10 @@ view TakeBackButton(standing: Standing) {
   live decision = deciding(standing)
   var is_open = false
 
+  fn save(reason: Reason) {
+    await @decision.send(seen => await Server.nil_reports.take_back(seen, reason))
+  }
+
   <button class="small" on.click={@is_open = true}>
     <Icon name={icons.undo_2}/>"Take that back"
   </button>
@@ -63,9 +60,7 @@ view TakeBackButton(standing: Standing) {
       accept="Take it back"
       on.close={@is_open = false}
       on.submit={
-        await Server.nil_reports.take_back(@decision.seen, form) catch e {
-          fail @decision.explain(e)
-        }
+        await save(form)
         @is_open = false
       }
     >

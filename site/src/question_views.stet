@@ -3,6 +3,8 @@ import widgets/toasts
 import ../../src/findings { Inquiry }
 import ../../src/questions
 import ../../src/recalls { Standing }
+import ../../src/rows { Note }
+import ../../src/tally { UnitsOrZero }
 import ./decisions { deciding }
 import ./figures
 import ./find_views { Ending }
@@ -23,6 +25,10 @@ view QuestionRow(inquiry: Inquiry, standing: Standing, decision: deciding<Standi
   live finder = inquiry.finder.details.name
   live left = "Your ward has {figures.units(standing.counts.unreported())} left to report."
   var is_disputing = false
+
+  fn answer(units: UnitsOrZero, reason: Note) {
+    await decision.send(seen => await Server.questions.answer(seen, inquiry.id, units, reason))
+  }
 
   <li>
     <div>
@@ -47,9 +53,7 @@ view QuestionRow(inquiry: Inquiry, standing: Standing, decision: deciding<Standi
         class="primary"
         aria-label="Agree to {inquiry.units} found by {@finder}"
         on.click={
-          await Server.questions.answer(decision.seen, inquiry.id, inquiry.units) catch e {
-            fail decision.explain(e)
-          }
+          await answer(inquiry.units, "")
           toasts.show("They now count as passed on.", kind: :success)
         }
       >
@@ -63,9 +67,7 @@ view QuestionRow(inquiry: Inquiry, standing: Standing, decision: deciding<Standi
         accept="Send answer"
         on.close={@is_disputing = false}
         on.submit={
-          await Server.questions.answer(decision.seen, inquiry.id, form) catch e {
-            fail decision.explain(e)
-          }
+          await answer(form)
           @is_disputing = false
         }
       >

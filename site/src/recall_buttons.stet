@@ -5,6 +5,7 @@ import widgets/dialog
 import ../../src/closing
 import ../../src/notices
 import ../../src/recalls { Summary }
+import ../../src/rows { Note }
 import ./decisions { deciding }
 import ./figures
 import ./form_parts { FormDialog, ReasonField }
@@ -15,6 +16,10 @@ pub view RecallButtons(recall: Summary) {
   var is_editing = false
   var is_closing = false
 
+  fn close(reason: Note = "") {
+    await @decision.send(seen => await Server.closing.close(seen, reason))
+  }
+
   <div class="row tools">
     if recall.closed_at is none {
       <button class="ghost" on.click={@is_editing = true}>
@@ -24,9 +29,7 @@ pub view RecallButtons(recall: Summary) {
         "Close recall"
       </button>
     } else {
-      <button
-        on.click={await Server.closing.reopen(@decision.seen) catch e { fail @decision.explain(e) }}
-      >
+      <button on.click={await @decision.send(seen => await Server.closing.reopen(seen))}>
         "Reopen"
       </button>
     }
@@ -41,7 +44,7 @@ pub view RecallButtons(recall: Summary) {
       accept="Close it"
       on.close={@is_closing = false}
       on.submit={
-        await Server.closing.close(@decision.seen, form) catch e { fail @decision.explain(e) }
+        await close(form)
         @is_closing = false
       }
     >

@@ -1,19 +1,17 @@
 // The forms in which a ward reports its units, and corrects what it has reported.
-import calls { Seen }
-import form_state
 import icons { Icon }
 import widgets/toasts
 import ../../src/recalls { Standing }
 import ../../src/reports
-import ../../src/rows { Note }
+import ../../src/rows { Note, Reason }
 import ../../src/tally { Pile, Units }
+import ../../src/transfers
 import ../../src/wards { Ward }
-import ./decisions { deciding }
+import ./decisions { deciding, reporting }
 import ./figures
 import ./form_parts { FormDialog, ReasonField, UnitsField }
 import ./layout { Field }
 import ./wards_screen { WardOptions }
-import ../../src/transfers
 
 table Fate  | label: Str  | hint: Str {
   set_aside | "Set aside" | "Off the shelf, and kept for the storeroom"
@@ -22,38 +20,24 @@ table Fate  | label: Str  | hint: Str {
 }
 
 pub view ReportForm(standing: Standing, other_wards: [Ward]) {
-  live is_begun = form_state.is_dirty("report")
-  live is_saving = Server.reports.add.pending.size + Server.transfers.pass.pending.size > 0
-  live decision = deciding(standing, is_begun: @is_begun and not @is_saving)
-  live left = standing.counts.unreported()
   var is_passing = false
+  live decision = reporting(standing, "report", on.blank: @is_passing = false)
+  live left = standing.counts.unreported()
 
-  // The form's key comes from this. After Back or a reload, Stet only puts an entry back in a form
-  // that has the same key, so this follows the figures until an entry is begun.
-  var begun_at = standing.revision
-
-  task follow_figures {
-    restart on standing.revision, @is_begun
-
-    if @is_begun { return }
-    @begun_at = standing.revision
-    @is_passing = false
-  }
-
-  fn save(seen: Seen<Standing>, fate: Fate, units: Units, note: Note, to_id: Text?) {
-    match fate {
+  fn save(fate: Fate, units: Units, note: Note, to_id: Text?) {
+    await @decision.send(seen => match fate {
       :set_aside => await Server.reports.add(seen, :set_aside, units, note)
       :used => await Server.reports.add(seen, :used, units, note)
       :passed => _ = await Server.transfers.pass(seen, to_id else "", units, note)
-    }
+    })
   }
 
   <form
     id="report"
-    key="{standing.ward_id} {@begun_at}"
+    key={@decision.form_key}
     class="card"
     on.submit={
-      await save(@decision.seen, form) catch e { fail @decision.explain(e) }
+      await save(form)
       toasts.show("Recorded.", kind: :success)
       form.reset()
     }
@@ -123,6 +107,10 @@ pub view CorrectionButton(standing: Standing) {
   live decision = deciding(standing)
   var is_open = false
 
+  fn save(pile: Pile, units: Units, reason: Reason) {
+    await @decision.send(seen => await Server.reports.take_back(seen, pile, units, reason))
+  }
+
   if standing.counts.used + standing.counts.set_aside > 0 {
     <div>
       <button class="small" on.click={@is_open = true}>
@@ -137,7 +125,7 @@ pub view CorrectionButton(standing: Standing) {
       accept="Take back"
       on.close={@is_open = false}
       on.submit={
-        await Server.reports.take_back(@decision.seen, form) catch e { fail @decision.explain(e) }
+        await save(form)
         @is_open = false
       }
     >

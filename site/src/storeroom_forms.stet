@@ -1,7 +1,9 @@
 // The storekeeper's buttons for a ward's account, each with the form that it opens.
 import widgets/toasts
 import ../../src/recalls { Account }
+import ../../src/rows { Note, Reason }
 import ../../src/stores
+import ../../src/tally { Units, UnitsOrZero }
 import ../../src/wards { Ward }
 import ./decisions { deciding }
 import ./figures
@@ -15,6 +17,10 @@ pub view ReturnButton(account: Account) {
   live set_aside = account.standing.counts.set_aside
   var is_open = false
 
+  fn save(units: Units, note: Note) {
+    await @decision.send(seen => await Server.stores.confirm_return(seen, units, note))
+  }
+
   if @set_aside > 0 {
     <button class="small" aria-label="Confirm return from {@name}" on.click={@is_open = true}>
       "Confirm return"
@@ -27,9 +33,8 @@ pub view ReturnButton(account: Account) {
       accept="Confirm"
       on.close={@is_open = false}
       on.submit={
-        await Server.stores.confirm_return(@decision.seen, form) catch e {
-          fail @decision.explain(e)
-        }
+        // allow(unchecked-edit): `save` sends the figures that were seen
+        await save(form)
         toasts.show("Return confirmed.", kind: :success)
         @is_open = false
       }
@@ -49,6 +54,10 @@ pub view TakeBackReturnButton(account: Account) {
   live decision = deciding(account.standing)
   var is_open = false
 
+  fn save(units: Units, reason: Reason) {
+    await @decision.send(seen => await Server.stores.take_back_return(seen, units, reason))
+  }
+
   if account.standing.counts.returned > 0 {
     <button class="small" on.click={@is_open = true}>"Take back a return"</button>
   }
@@ -59,9 +68,7 @@ pub view TakeBackReturnButton(account: Account) {
       accept="Take back"
       on.close={@is_open = false}
       on.submit={
-        await Server.stores.take_back_return(@decision.seen, form) catch e {
-          fail @decision.explain(e)
-        }
+        await save(form)
         @is_open = false
       }
     >
@@ -75,6 +82,10 @@ pub view CorrectIssueButton(account: Account) {
   live decision = deciding(account.standing)
   var is_open = false
 
+  fn save(units: UnitsOrZero, reason: Reason) {
+    await @decision.send(seen => await Server.stores.correct_issue(seen, units, reason))
+  }
+
   <button class="small" on.click={@is_open = true}>"Correct what was issued"</button>
   if @is_open {
     <FormDialog
@@ -83,9 +94,8 @@ pub view CorrectIssueButton(account: Account) {
       accept="Save"
       on.close={@is_open = false}
       on.submit={
-        await Server.stores.correct_issue(@decision.seen, form) catch e {
-          fail @decision.explain(e)
-        }
+        // allow(unchecked-edit): `save` sends the figures that were seen
+        await save(form)
         @is_open = false
       }
     >

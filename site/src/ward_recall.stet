@@ -1,7 +1,7 @@
 // A recall as a ward sees it.
 import ../../src/recalls { Details, Search, Standing }
 import ../../src/wards { Ward }
-import ./decisions { deciding }
+import ./decisions { ClearedByMove, searching }
 import ./find_forms { FindButton, WithdrawFindButton }
 import ./find_views { FindRows }
 import ./history_list { History }
@@ -11,21 +11,6 @@ import ./report_forms { CorrectionButton, NothingToReport, ReportForm }
 import ./transfer_views { Inbox, TransferList }
 import ./ward_account { Balance }
 
-// What the person last saw of each recall, by its id. A search goes on while its screen is away, as
-// it is when they're between wards.
-var earlier_searches = Map<Text, Search>()
-
-fn subject_of(search: Search) -> List<Text> {
-  [search.standing.ward_id, search.product, search.batch]
-}
-
-fn other_search(search: Search) -> Search? {
-  earlier = try @earlier_searches.get(search.standing.recall_id)
-  if subject_of(earlier) == subject_of(search) { none } else { earlier }
-}
-
-// This mustn't start over when the person is moved, or its decisions would miss that. So each part
-// that holds an entry has the ward in its own key.
 pub view WardRecall(recall: Details, ward_name: Str, standing: Standing, all_wards: [Ward]) {
   live is_open = recall.summary.closed_at is none
   live waiting =
@@ -34,17 +19,9 @@ pub view WardRecall(recall: Details, ward_name: Str, standing: Standing, all_war
     recall.inquiries.filter(it => it.asked.id == standing.ward_id and it.outcome is :waiting)
   live other_wards = all_wards.filter(it => it.id != standing.ward_id)
   live notice = recall.summary.notice
-  live search = Search { standing, product: @notice.product, batch: @notice.batch }
 
-  // This is here since a search goes on while its buttons come and go.
-  live searching =
-    deciding(@search, subject: subject_of(@search), seen_before: other_search(@search))
-
-  task remember_search {
-    restart on @searching.seen.value
-
-    @earlier_searches[standing.recall_id] = @searching.seen.value
-  }
+  // This is here since a search goes on while its buttons come and go, and through a move.
+  live search = searching(Search { standing, product: @notice.product, batch: @notice.batch })
 
   if @is_open {
     <Inbox waiting={@waiting} asked={@asked} standings={[copy standing]}/>
@@ -52,18 +29,21 @@ pub view WardRecall(recall: Details, ward_name: Str, standing: Standing, all_war
   <div class="columns">
     <Balance counts={standing.counts}>
       if @is_open {
-        <CorrectionButton key={standing.ward_id} standing={standing}/>
+        <ClearedByMove ward_id={standing.ward_id}>
+          <CorrectionButton standing={standing}/>
+        </ClearedByMove>
       }
     </Balance>
     if @is_open {
       if standing.counts.is_empty() {
-        <NilReportCard
-          key={standing.ward_id}
-          ward_name={ward_name}
-          standing={standing}
-          decision={@searching}
-          report={recall.summary.nil_report}
-        />
+        <ClearedByMove ward_id={standing.ward_id}>
+          <NilReportCard
+            ward_name={ward_name}
+            standing={standing}
+            search={@search}
+            report={recall.summary.nil_report}
+          />
+        </ClearedByMove>
       } else if standing.counts.unreported() > 0 {
         <ReportForm standing={standing} other_wards={@other_wards}/>
       } else {
@@ -82,7 +62,9 @@ pub view WardRecall(recall: Details, ward_name: Str, standing: Standing, all_war
     <header>
       <h2>"Finds"</h2>
       if @is_open {
-        <FindButton key={standing.ward_id} decision={@searching} other_wards={@other_wards}/>
+        <ClearedByMove ward_id={standing.ward_id}>
+          <FindButton search={@search} other_wards={@other_wards}/>
+        </ClearedByMove>
       }
     </header>
     if recall.findings.is_empty() {
