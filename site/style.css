@@ -16,6 +16,8 @@ table, .headline > b, .sum dd { overflow-wrap: normal }
 main .alert { max-width: none }
 form.card { align-content: start }
 dialog { text-align: start; white-space: normal }
+dialog hgroup > p:empty { display: none }
+dialog hgroup:has(> p:empty) { margin-bottom: -0.5rem }
 .list small { white-space: normal }
 .side-form { align-self: start }
 .short-form { max-width: 28rem }

@@ -198,6 +198,26 @@ test "a notice can be edited after its deadline, but not into another batch's" w
   })
 }
 
+test "the notice's editor opens with what's saved, and not with an earlier draft" with test_tabs {
+  closer = each("Cancel", "Save")
+  play(() => {
+    site = hospital()
+    tab = site.gloves.page_of(site.keeper)
+    tab.click("Edit notice")
+    tab.type("Product", "Mittens")
+    tab.click(closer)
+    expect tab.count(css("dialog")) == 0
+    site.gloves.amend(Notice { ..gloves_notice, batch: "G-7" })
+    wait(15s)
+
+    tab.click("Edit notice")
+    expect (tab.value("Product"), tab.value("Batch or lot number")) == ("Gloves", "G-7")
+    tab.type("Product", "Nitrile gloves")
+    tab.click("Save")
+    expect site.gloves.summary().notice == Notice { product: "Nitrile gloves", batch: "G-7" }
+  })
+}
+
 test "until a ward reports, the batch can be changed, and each ward is told" with test_tabs {
   play(() => {
     site = hospital()

@@ -37,6 +37,9 @@ test "an admin invites a storekeeper, demotes them, and disables them" with scen
     office.type("Their email", "ann@example.com")
     office.type("Their role", "storekeeper")
     office.click("Invite")
+    office.click("Invite someone")
+    expect (office.value("Their name"), office.value("Their role")) == ("", "ward_staff")
+    office.click("Cancel")
     anonymous().send(Server.reset.set_password(mailed_code("ann", since), "a-password"))
 
     ann = signed_in("ann")

@@ -17,8 +17,6 @@ import ./wards_screen { WardOptions }
 const unknown = "unknown"
 
 pub view FindButton(search: searching, other_wards: [Ward]) {
-  var is_open = false
-
   fn save(pile: Pile, units: Units, lender_id: Text, note: Note) {
     lender: Text? = if lender_id == unknown { none } else { lender_id }
     await search.send(seen => {
@@ -26,69 +24,65 @@ pub view FindButton(search: searching, other_wards: [Ward]) {
     })
   }
 
-  <button class="small" on.click={@is_open = true}>
-    <Icon name={icons.package_search}/>"Record a find"
-  </button>
-  if @is_open {
-    <FormDialog
-      title="Record a find"
-      about="For units beyond your ward's own count. They're counted once their lender agrees, or the storeroom matches them."
-      accept="Record it"
-      on.close={@is_open = false}
-      on.submit={
-        await save(form)
-        toasts.show("Find recorded.", kind: :success)
-        @is_open = false
-      }
-    >
-      <UnitsField label="Units found"/>
-      <fieldset class="fates" name="pile" aria-label="What has happened to them">
-        <label>
-          <input type="radio" name="pile" value={Pile.set_aside.name} required/>"They're set aside"
-        </label>
-        <label>
-          <input type="radio" name="pile" value={Pile.used.name} required/>"They're already used"
-        </label>
-      </fieldset>
+  <FormDialog
+    title="Record a find"
+    about="For units beyond your ward's own count. They're counted once their lender agrees, or the storeroom matches them."
+    accept="Record it"
+    on.submit={
+      await save(form)
+      toasts.show("Find recorded.", kind: :success)
+      form.reset()
+    }
+  >
+    view opener(popup) {
+      <button class="small" on.click={popup.show()}>
+        <Icon name={icons.package_search}/>"Record a find"
+      </button>
+    }
+    <UnitsField label="Units found"/>
+    <fieldset class="fates" name="pile" aria-label="What has happened to them">
       <label>
-        "Who lent them"
-        <select name="lender_id" required>
-          <WardOptions choices={other_wards} blank="Choose a ward"/>
-          <option value={unknown}>"We don't know"</option>
-        </select>
+        <input type="radio" name="pile" value={Pile.set_aside.name} required/>"They're set aside"
       </label>
-      <Field
-        label="Note for whoever is asked"
-        name="note"
-        placeholder="Optional. No patients' details."
-        autocomplete="off"
-      />
-    </FormDialog>
-  }
+      <label>
+        <input type="radio" name="pile" value={Pile.used.name} required/>"They're already used"
+      </label>
+    </fieldset>
+    <label>
+      "Who lent them"
+      <select name="lender_id" required>
+        <WardOptions choices={other_wards} blank="Choose a ward"/>
+        <option value={unknown}>"We don't know"</option>
+      </select>
+    </label>
+    <Field
+      label="Note for whoever is asked"
+      name="note"
+      placeholder="Optional. No patients' details."
+      autocomplete="off"
+    />
+  </FormDialog>
 }
 
 pub view WithdrawFindButton(finding: Finding, decision: deciding<Standing>) {
-  var is_open = false
-
   fn save(reason: Reason) {
     await decision.send(seen => await Server.finds.withdraw(seen, finding.id, reason))
   }
 
-  <button class="small" aria-label="Withdraw {finding.unmatched} found" on.click={@is_open = true}>
-    "Withdraw"
-  </button>
-  if @is_open {
-    <FormDialog
-      title="Withdraw this find?"
-      about="This takes back the {figures.units(finding.unmatched)} still unmatched, and ends any question about them."
-      accept="Withdraw it"
-      on.close={@is_open = false}
-      on.submit={
-        await save(form)
-        @is_open = false
-      }
-    >
-      <ReasonField/>
-    </FormDialog>
-  }
+  <FormDialog
+    title="Withdraw this find?"
+    about="This takes back the {figures.units(finding.unmatched)} still unmatched, and ends any question about them."
+    accept="Withdraw it"
+    on.submit={
+      await save(form)
+      form.reset()
+    }
+  >
+    view opener(popup) {
+      <button class="small" aria-label="Withdraw {finding.unmatched} found" on.click={popup.show()}>
+        "Withdraw"
+      </button>
+    }
+    <ReasonField/>
+  </FormDialog>
 }

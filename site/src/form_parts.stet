@@ -2,18 +2,41 @@
 import widgets/dialog
 import ./layout { Field }
 
-// A form in a dialog. The form's `on.submit` is passed on.
-pub view FormDialog(title: Str, about: Str, accept: Str, on.close, children: view(), ...form) {
-  <dialog.Dialog aria-label="{title} form" on.close={on.close()}>
-    <form ...>
-      <hgroup><h2>{title}</h2><p>{about}</p></hgroup>
-      children()
-      <footer>
-        <button type="button" on.click={on.close()}>"Cancel"</button>
-        <button class="primary">{accept}</button>
-      </footer>
-    </form>
-  </dialog.Dialog>
+// A form in a dialog. `opener` draws the button that shows it, and the dialog stays even if that
+// goes. Have `on.submit` close it with `form.reset()`, once it has saved. `label` is the
+// dialog's name for a screen reader.
+pub view FormDialog(
+  title: Str,
+  accept: Str,
+  opener: view(popup_state),
+  children: view(),
+  about: Str = "",
+  label: Text? = none,
+  ...form,
+) {
+  live popup = popup_state()
+
+  opener(@popup)
+  if @popup.is_showing {
+    <dialog.Dialog aria-label={label else "{title} form"} on.close={@popup.hide()}>
+      <form on.reset={@popup.hide()} ...>
+        <hgroup><h2>{title}</h2><p>{about}</p></hgroup>
+        children()
+        <footer>
+          <button type="button" on.click={@popup.hide()}>"Cancel"</button>
+          <button class="primary">{accept}</button>
+        </footer>
+      </form>
+    </dialog.Dialog>
+  }
+}
+
+pub helper popup_state() {
+  pub var is_showing = false
+
+  pub fn show() { @is_showing = true }
+
+  pub fn hide() { @is_showing = false }
 }
 
 pub view UnitsField(label: Str, ...Field) {

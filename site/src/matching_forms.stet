@@ -12,75 +12,71 @@ import ./wards_screen { WardOptions }
 
 pub view AskButton(finding: Finding, decision: deciding<Standing>, all_wards: [Ward]) {
   live finder = finding.finder.details.name
-  var is_open = false
 
   fn save(asked_id: Text) {
     await decision.send(seen => await Server.matching.ask(seen, finding.id, asked_id))
   }
 
-  <button
-    class="small"
-    aria-label="Ask about {finding.unmatched} found by {@finder}"
-    on.click={@is_open = true}
+  <FormDialog
+    title="Ask a ward"
+    about="It's shown that {@finder} found {figures.units(finding.unmatched)}, and the note. Any question that's waiting ends."
+    accept="Ask"
+    on.submit={
+      await save(form)
+      form.reset()
+    }
   >
-    "Ask a ward"
-  </button>
-  if @is_open {
-    <FormDialog
-      title="Ask a ward"
-      about="It's shown that {@finder} found {figures.units(finding.unmatched)}, and the note. Any question that's waiting ends."
-      accept="Ask"
-      on.close={@is_open = false}
-      on.submit={
-        await save(form)
-        @is_open = false
-      }
-    >
-      <label>
-        "Which ward"
-        <select name="asked_id" required>
-          <WardOptions
-            choices={all_wards.filter(it => it.id != finding.finder.id)}
-            blank="Choose a ward"
-          />
-        </select>
-      </label>
-    </FormDialog>
-  }
+    view opener(popup) {
+      <button
+        class="small"
+        aria-label="Ask about {finding.unmatched} found by {@finder}"
+        on.click={popup.show()}
+      >
+        "Ask a ward"
+      </button>
+    }
+    <label>
+      "Which ward"
+      <select name="asked_id" required>
+        <WardOptions
+          choices={all_wards.filter(it => it.id != finding.finder.id)}
+          blank="Choose a ward"
+        />
+      </select>
+    </label>
+  </FormDialog>
 }
 
 pub view MatchButton(finding: Finding, decision: deciding<Standing>) {
   live finder = finding.finder.details.name
-  var is_open = false
 
   fn save(units: Units, reason: Reason) {
     await decision.send(seen => await Server.matching.as_issued(seen, finding.id, units, reason))
   }
 
-  <button
-    class="small"
-    aria-label="Match {finding.unmatched} as issued to {@finder}"
-    on.click={@is_open = true}
+  <FormDialog
+    title="Match as issued to {@finder}"
+    about="Its issue rises, and these count as {figures.state(finding.pile)}. Any question that's waiting ends. The ward can read your reason."
+    accept="Match"
+    on.submit={
+      // allow(unchecked-edit): `save` sends the figures that were seen
+      await save(form)
+      form.reset()
+    }
   >
-    "Match as issued"
-  </button>
-  if @is_open {
-    <FormDialog
-      title="Match as issued to {@finder}"
-      about="Its issue rises, and these count as {figures.state(finding.pile)}. Any question that's waiting ends. The ward can read your reason."
-      accept="Match"
-      on.close={@is_open = false}
-      on.submit={
-        // allow(unchecked-edit): `save` sends the figures that were seen
-        await save(form)
-        @is_open = false
-      }
-    >
-      <UnitsField
-        label="Units that it was issued"
-        placeholder="Up to {finding.unmatched.with_commas()}"
-      />
-      <ReasonField/>
-    </FormDialog>
-  }
+    view opener(popup) {
+      <button
+        class="small"
+        aria-label="Match {finding.unmatched} as issued to {@finder}"
+        on.click={popup.show()}
+      >
+        "Match as issued"
+      </button>
+    }
+    <UnitsField
+      label="Units that it was issued"
+      placeholder="Up to {finding.unmatched.with_commas()}"
+    />
+    <ReasonField/>
+  </FormDialog>
 }

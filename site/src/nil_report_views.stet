@@ -44,27 +44,25 @@ pub view SaidBy(looked: Looked) {
 
 view TakeBackButton(standing: Standing) {
   live decision = deciding(standing)
-  var is_open = false
 
   fn save(reason: Reason) {
     await @decision.send(seen => await Server.nil_reports.take_back(seen, reason))
   }
 
-  <button class="small" on.click={@is_open = true}>
-    <Icon name={icons.undo_2}/>"Take that back"
-  </button>
-  if @is_open {
-    <FormDialog
-      title="Take back that you have none?"
-      about="The storeroom will see your ward as yet to say, and the history keeps both entries."
-      accept="Take it back"
-      on.close={@is_open = false}
-      on.submit={
-        await save(form)
-        @is_open = false
-      }
-    >
-      <ReasonField/>
-    </FormDialog>
-  }
+  <FormDialog
+    title="Take back that you have none?"
+    about="The storeroom will see your ward as yet to say, and the history keeps both entries."
+    accept="Take it back"
+    on.submit={
+      await save(form)
+      form.reset()
+    }
+  >
+    view opener(popup) {
+      <button class="small" on.click={popup.show()}>
+        <Icon name={icons.undo_2}/>"Take that back"
+      </button>
+    }
+    <ReasonField/>
+  </FormDialog>
 }

@@ -1,10 +1,12 @@
 // Inviting someone, and changing their ward, their role or their account.
 import editing { Draft }
+import icons { Icon }
 import widgets/dialog
 import widgets/toasts
 import ../../src/people { Person }
 import ../../src/roles { Role }
 import ../../src/wards { Ward }
+import ./form_parts { FormDialog }
 import ./layout { Field }
 import ./wards_screen { WardOptions }
 
@@ -14,42 +16,50 @@ pub table role_title(role: Role) -> Str {
   :admin       => "Admin"
 }
 
-pub view InviteDialog(all_wards: [Ward], is_admin: Bool, on.close) {
+pub view InviteButton(all_wards: [Ward], is_admin: Bool) {
   var role = Role.ward_staff
 
-  <dialog.Dialog aria-label="Invitation" on.close={on.close()}>
-    <form
-      on.submit={
-        await Server.people.invite(form)
-        toasts.show("The invitation is on its way.", kind: :success)
-        on.close()
-      }
-    >
-      <h2>"Invite someone"</h2>
-      <Field label="Their name" name="name" required autocomplete="off"/>
-      <Field label="Their email" name="email" type="email" required autocomplete="off"/>
+  <FormDialog
+    label="Invitation"
+    title="Invite someone"
+    accept="Invite"
+    on.submit={
+      await Server.people.invite(form)
+      toasts.show("The invitation is on its way.", kind: :success)
+      form.reset()
+    }
+  >
+    view opener(popup) {
+      <button
+        class="primary"
+        on.click={
+          @role = :ward_staff
+          popup.show()
+        }
+      >
+        <Icon name={icons.user_plus}/>
+        "Invite someone"
+      </button>
+    }
+    <Field label="Their name" name="name" required autocomplete="off"/>
+    <Field label="Their email" name="email" type="email" required autocomplete="off"/>
+    <label>
+      "Their role"
+      <select name="role" value={edit @role}>
+        for choice in Role.all.filter(it => is_admin or it is :ward_staff) key choice {
+          <option value={choice}>{role_title(choice)}</option>
+        }
+      </select>
+    </label>
+    if @role is :ward_staff {
       <label>
-        "Their role"
-        <select name="role" value={edit @role}>
-          for choice in Role.all.filter(it => is_admin or it is :ward_staff) key choice {
-            <option value={choice}>{role_title(choice)}</option>
-          }
-        </select>
+        "Their ward"
+        <select name="ward_id"><WardOptions choices={all_wards} blank="None yet"/></select>
       </label>
-      if @role is :ward_staff {
-        <label>
-          "Their ward"
-          <select name="ward_id"><WardOptions choices={all_wards} blank="None yet"/></select>
-        </label>
-      } else if @role is :admin {
-        <p class="muted">"An admin can demote or disable any other admin, including you."</p>
-      }
-      <footer>
-        <button type="button" on.click={on.close()}>"Cancel"</button>
-        <button class="primary">"Invite"</button>
-      </footer>
-    </form>
-  </dialog.Dialog>
+    } else if @role is :admin {
+      <p class="muted">"An admin can demote or disable any other admin, including you."</p>
+    }
+  </FormDialog>
 }
 
 pub view PersonDialog(person: Person, all_wards: [Ward], is_admin: Bool, on.close) {

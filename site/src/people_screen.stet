@@ -1,13 +1,12 @@
 // The storekeepers' list of accounts. For anyone else the query is refused, and they get the error
 // page.
 import fields
-import icons { Icon }
 import extra/data_table { DataTable, column }
 import ../../src/account
 import ../../src/people { Person }
 import ../../src/wards { Ward }
 import ./layout { Shell }
-import ./people_dialogs { InviteDialog, PersonDialog, role_title }
+import ./people_dialogs { InviteButton, PersonDialog, role_title }
 
 data PersonRow {
   id: Text,
@@ -49,7 +48,6 @@ view PeopleScreen() at "/people" in Shell {
   live all_wards = await Server.wards.list()
   live me = await Server.account.me()
   live waiting = @everyone.count(needs_ward)
-  var is_inviting = false
   var managed_id: Text? = none
 
   <title>"People"</title>
@@ -58,10 +56,7 @@ view PeopleScreen() at "/people" in Shell {
       <h1>"People"</h1>
       <p>"Everyone on a ward sees and reports its counts, and no other ward's."</p>
     </hgroup>
-    <button class="primary" on.click={@is_inviting = true}>
-      <Icon name={icons.user_plus}/>
-      "Invite someone"
-    </button>
+    <InviteButton all_wards={@all_wards} is_admin={@me.is_admin}/>
   </header>
   if @waiting > 0 {
     <p class="alert warning">
@@ -72,9 +67,6 @@ view PeopleScreen() at "/people" in Shell {
     rows={@everyone.map(it => PersonRow(it, @all_wards))}
     on.manage={@managed_id = value}
   />
-  if @is_inviting {
-    <InviteDialog all_wards={@all_wards} is_admin={@me.is_admin} on.close={@is_inviting = false}/>
-  }
   if @everyone.first_where(it => it.id == @managed_id) is some(person) {
     <PersonDialog
       person={person}

@@ -24,7 +24,6 @@ pub view QuestionRows(waiting: [Inquiry], standing: Standing) {
 view QuestionRow(inquiry: Inquiry, standing: Standing, decision: deciding<Standing>) {
   live finder = inquiry.finder.details.name
   live left = "Your ward has {figures.units(standing.counts.unreported())} left to report."
-  var is_disputing = false
 
   fn answer(units: UnitsOrZero, reason: Note) {
     await decision.send(seen => await Server.questions.answer(seen, inquiry.id, units, reason))
@@ -43,12 +42,28 @@ view QuestionRow(inquiry: Inquiry, standing: Standing, decision: deciding<Standi
       </small>
     </div>
     <span class="row">
-      <button
-        aria-label="Not all {inquiry.units} found by {@finder}"
-        on.click={@is_disputing = true}
+      <FormDialog
+        title="How many were yours?"
+        about="{@finder} found {inquiry.units.with_commas()}. {@left} You can only answer once."
+        accept="Send answer"
+        on.submit={
+          await answer(form)
+          form.reset()
+        }
       >
-        "Not all of them"
-      </button>
+        view opener(popup) {
+          <button aria-label="Not all {inquiry.units} found by {@finder}" on.click={popup.show()}>
+            "Not all of them"
+          </button>
+        }
+        <UnitsField label="Units that were yours" placeholder="0 if none were"/>
+        <Field
+          label="Why the rest weren't"
+          name="reason"
+          placeholder="The other ward can read this."
+          autocomplete="off"
+        />
+      </FormDialog>
       <button
         class="primary"
         aria-label="Agree to {inquiry.units} found by {@finder}"
@@ -60,26 +75,6 @@ view QuestionRow(inquiry: Inquiry, standing: Standing, decision: deciding<Standi
         "They were ours"
       </button>
     </span>
-    if @is_disputing {
-      <FormDialog
-        title="How many were yours?"
-        about="{@finder} found {inquiry.units.with_commas()}. {@left} You can only answer once."
-        accept="Send answer"
-        on.close={@is_disputing = false}
-        on.submit={
-          await answer(form)
-          @is_disputing = false
-        }
-      >
-        <UnitsField label="Units that were yours" placeholder="0 if none were"/>
-        <Field
-          label="Why the rest weren't"
-          name="reason"
-          placeholder="The other ward can read this."
-          autocomplete="off"
-        />
-      </FormDialog>
-    }
   </li>
 }
 

@@ -1,7 +1,6 @@
 // The storekeeper's buttons for a recall as a whole.
 import editing { Draft }
 import icons { Icon }
-import widgets/dialog
 import ../../src/closing
 import ../../src/notices
 import ../../src/recalls { Summary }
@@ -13,44 +12,41 @@ import ./new_recall_screen { NoticeFields }
 
 pub view RecallButtons(recall: Summary) {
   live decision = deciding(recall)
-  var is_editing = false
-  var is_closing = false
-
-  fn close(reason: Note = "") {
-    await @decision.send(seen => await Server.closing.close(seen, reason))
-  }
 
   <div class="row tools">
-    if recall.closed_at is none {
-      <button class="ghost" on.click={@is_editing = true}>
-        <Icon name={icons.pencil}/>"Edit notice"
-      </button>
-      <button class.primary={recall.counts.is_settled()} on.click={@is_closing = true}>
-        "Close recall"
-      </button>
-    } else {
+    <NoticeEditor recall={recall}/>
+    <CloseButton recall={recall} decision={@decision}/>
+    if recall.closed_at is not none {
       <button on.click={await @decision.send(seen => await Server.closing.reopen(seen))}>
         "Reopen"
       </button>
     }
   </div>
-  if @is_editing {
-    <NoticeEditor recall={recall} on.close={@is_editing = false}/>
+}
+
+view CloseButton(recall: Summary, decision: deciding<Summary>) {
+  fn save(reason: Note = "") {
+    await decision.send(seen => await Server.closing.close(seen, reason))
   }
-  if @is_closing {
-    <FormDialog
-      title="Close this recall?"
-      about={closing_warning(recall)}
-      accept="Close it"
-      on.close={@is_closing = false}
-      on.submit={
-        await close(form)
-        @is_closing = false
+
+  <FormDialog
+    title="Close this recall?"
+    about={closing_warning(recall)}
+    accept="Close it"
+    on.submit={
+      await save(form)
+      form.reset()
+    }
+  >
+    view opener(popup) {
+      if recall.closed_at is none {
+        <button class.primary={recall.counts.is_settled()} on.click={popup.show()}>
+          "Close recall"
+        </button>
       }
-    >
-      if not recall.counts.is_settled() { <ReasonField/> }
-    </FormDialog>
-  }
+    }
+    if not recall.counts.is_settled() { <ReasonField/> }
+  </FormDialog>
 }
 
 fn closing_warning(recall: Summary) -> Text {
@@ -68,24 +64,27 @@ fn closing_warning(recall: Summary) -> Text {
   "It has {figures.units(counts.outstanding)} unexplained, and {counts.set_aside.with_commas()} set aside but not returned.{found} They stay that way on the record, and wards can't report any more."
 }
 
-view NoticeEditor(recall: Summary, on.close) {
+view NoticeEditor(recall: Summary) {
   var draft = Draft.of(recall.notice)
 
-  <dialog.Dialog aria-label="Notice" on.close={on.close()}>
-    <form
-      edits={edit @draft}
-      key={recall.id}
-      on.submit={
-        await Server.notices.amend(recall.id, form)
-        on.close()
+  <FormDialog
+    label="Notice"
+    title="Edit the notice"
+    accept="Save"
+    edits={edit @draft}
+    key={recall.id}
+    on.submit={
+      await Server.notices.amend(recall.id, form)
+      form.reset()
+    }
+  >
+    view opener(popup) {
+      if recall.closed_at is none {
+        <button class="ghost" on.click={popup.show()}>
+          <Icon name={icons.pencil}/>"Edit notice"
+        </button>
       }
-    >
-      <h2>"Edit the notice"</h2>
-      <NoticeFields notice={edit @draft}/>
-      <footer>
-        <button type="button" on.click={on.close()}>"Cancel"</button>
-        <button class="primary">"Save"</button>
-      </footer>
-    </form>
-  </dialog.Dialog>
+    }
+    <NoticeFields notice={edit @draft}/>
+  </FormDialog>
 }

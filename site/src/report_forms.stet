@@ -105,39 +105,37 @@ view SendBack(set_aside: Int) {
 
 pub view CorrectionButton(standing: Standing) {
   live decision = deciding(standing)
-  var is_open = false
 
   fn save(pile: Pile, units: Units, reason: Reason) {
     await @decision.send(seen => await Server.reports.take_back(seen, pile, units, reason))
   }
 
-  if standing.counts.used + standing.counts.set_aside > 0 {
-    <div>
-      <button class="small" on.click={@is_open = true}>
-        <Icon name={icons.undo_2}/>"Correct a mistake"
-      </button>
-    </div>
-  }
-  if @is_open {
-    <FormDialog
-      title="Take back a report"
-      about="These units become outstanding again, and the history keeps both entries."
-      accept="Take back"
-      on.close={@is_open = false}
-      on.submit={
-        await save(form)
-        @is_open = false
+  <FormDialog
+    title="Take back a report"
+    about="These units become outstanding again, and the history keeps both entries."
+    accept="Take back"
+    on.submit={
+      await save(form)
+      form.reset()
+    }
+  >
+    view opener(popup) {
+      if standing.counts.used + standing.counts.set_aside > 0 {
+        <div>
+          <button class="small" on.click={popup.show()}>
+            <Icon name={icons.undo_2}/>"Correct a mistake"
+          </button>
+        </div>
       }
-    >
-      <label>
-        "They were counted as"
-        <select name="pile">
-          <option value={Pile.set_aside}>"Set aside ({standing.counts.set_aside})"</option>
-          <option value={Pile.used}>"Used ({standing.counts.used})"</option>
-        </select>
-      </label>
-      <UnitsField label="How many to take back"/>
-      <ReasonField/>
-    </FormDialog>
-  }
+    }
+    <label>
+      "They were counted as"
+      <select name="pile">
+        <option value={Pile.set_aside}>"Set aside ({standing.counts.set_aside})"</option>
+        <option value={Pile.used}>"Used ({standing.counts.used})"</option>
+      </select>
+    </label>
+    <UnitsField label="How many to take back"/>
+    <ReasonField/>
+  </FormDialog>
 }

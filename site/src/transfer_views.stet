@@ -36,7 +36,6 @@ pub view Inbox(waiting: [Handover], asked: [Inquiry], standings: [Standing]) {
 
 view InboxRow(handover: Handover, has_unmatched: Bool) {
   live sender = handover.sender.details.name
-  var is_disputing = false
 
   <li>
     <div>
@@ -55,9 +54,7 @@ view InboxRow(handover: Handover, has_unmatched: Bool) {
       }
     </div>
     <span class="row">
-      <button aria-label="Dispute {handover.units} from {@sender}" on.click={@is_disputing = true}>
-        "That's not right"
-      </button>
+      <DisputeButton handover={handover}/>
       <button
         class="primary"
         aria-label="Acknowledge {handover.units} from {@sender}"
@@ -69,23 +66,26 @@ view InboxRow(handover: Handover, has_unmatched: Bool) {
         "Acknowledge"
       </button>
     </span>
-    if @is_disputing {
-      <DisputeDialog handover={handover} on.close={@is_disputing = false}/>
-    }
   </li>
 }
 
-view DisputeDialog(handover: Handover, on.close) {
+view DisputeButton(handover: Handover) {
+  live sender = handover.sender.details.name
+
   <FormDialog
     title="How many did you get?"
-    about="{handover.sender.details.name} recorded {handover.units}. Any that you don't acknowledge stay with them."
+    about="{@sender} recorded {handover.units}. Any that you don't acknowledge stay with them."
     accept="Send answer"
-    on.close={on.close()}
     on.submit={
       await Server.transfers.answer(handover.id, form)
-      on.close()
+      form.reset()
     }
   >
+    view opener(popup) {
+      <button aria-label="Dispute {handover.units} from {@sender}" on.click={popup.show()}>
+        "That's not right"
+      </button>
+    }
     <UnitsField label="Units that you got" placeholder="0 if you got none"/>
     <Field label="What happened" name="note" autocomplete="off"/>
   </FormDialog>

@@ -1,9 +1,9 @@
 // Where a storekeeper keeps the list of wards.
 import editing { Draft }
 import locale
-import widgets/dialog
 import ../../src/account
 import ../../src/wards { Staffing, Ward }
+import ./form_parts { FormDialog }
 import ./layout { Field, Shell }
 
 view WardsScreen() at "/wards" in Shell {
@@ -37,8 +37,6 @@ pub fn by_name(unsorted: [Ward]) -> List<Ward> {
 
 // `staffing` is none for a moment if the ward has only just been added.
 view WardRow(ward: Ward, staffing: Staffing?, may_edit: Bool) {
-  var is_editing = false
-
   <li>
     <div>{ward.details.name} <small>{ward.details.phone}</small></div>
     match staffing {
@@ -46,12 +44,7 @@ view WardRow(ward: Ward, staffing: Staffing?, may_edit: Bool) {
       some(:only_invited) => <span class="badge warning">"Invited, but nobody has joined"</span>
       some(:staffed) | none => {}
     }
-    if may_edit {
-      <button class="small" aria-label="Edit {ward.details.name}" on.click={@is_editing = true}>
-        "Edit"
-      </button>
-    }
-    if @is_editing { <WardEditor ward={ward} on.close={@is_editing = false}/> }
+    <WardEditor ward={ward} may_edit={may_edit}/>
   </li>
 }
 
@@ -70,27 +63,30 @@ view NewWardForm() {
   </form>
 }
 
-view WardEditor(ward: Ward, on.close) {
+view WardEditor(ward: Ward, may_edit: Bool) {
   var draft = Draft.of(ward.details)
 
-  <dialog.Dialog aria-label="Edit ward" on.close={on.close()}>
-    <form
-      edits={edit @draft}
-      key={ward.id}
-      on.submit={
-        await Server.wards.update(ward.id, form)
-        on.close()
+  <FormDialog
+    label="Edit ward"
+    title="Edit ward"
+    accept="Save"
+    edits={edit @draft}
+    key={ward.id}
+    on.submit={
+      await Server.wards.update(ward.id, form)
+      form.reset()
+    }
+  >
+    view opener(popup) {
+      if may_edit {
+        <button class="small" aria-label="Edit {ward.details.name}" on.click={popup.show()}>
+          "Edit"
+        </button>
       }
-    >
-      <h2>"Edit ward"</h2>
-      <Field label="Ward's name" value={edit @draft.name} required/>
-      <Field label="Ward's phone" value={edit @draft.phone}/>
-      <footer>
-        <button type="button" on.click={on.close()}>"Cancel"</button>
-        <button class="primary">"Save"</button>
-      </footer>
-    </form>
-  </dialog.Dialog>
+    }
+    <Field label="Ward's name" value={edit @draft.name} required/>
+    <Field label="Ward's phone" value={edit @draft.phone}/>
+  </FormDialog>
 }
 
 // The options of a select that picks a ward. `blank` is what it says while none is picked.
