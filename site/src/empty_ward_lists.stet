@@ -1,13 +1,12 @@
 // Which of the wards that have no counts of a recall have looked for it, as the storeroom sees
 // them.
-import locale
 import ../../src/empty_wards { EmptyWard }
 import ../../src/wards
-import ./nil_report_views { SaidBy }
-import ./trail { Silence }
+import ./signatures { SaidBy }
+import ./ward_lists { Silence, by_name }
 
 pub view EmptyWardLists(empty: [EmptyWard], is_open: Bool) {
-  live sorted = by_name(empty)
+  live sorted = by_name(empty, it => it.ward.details.name)
 
   <div class="columns">
     <HaveLooked listed={@sorted.filter(it => it.report is not none)}/>
@@ -15,12 +14,6 @@ pub view EmptyWardLists(empty: [EmptyWard], is_open: Bool) {
       <YetToSay listed={@sorted.filter(it => it.report is none)}/>
     }
   </div>
-}
-
-fn by_name(unsorted: [EmptyWard]) -> List<EmptyWard> {
-  var sorted: List<EmptyWard> = unsorted
-  locale.sort_by(edit sorted, it => it.ward.details.name)
-  sorted
 }
 
 view HaveLooked(listed: [EmptyWard]) {

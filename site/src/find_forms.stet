@@ -9,9 +9,8 @@ import ../../src/tally { Pile, Units }
 import ../../src/wards { Ward }
 import ./decisions { deciding, searching }
 import ./figures
-import ./form_parts { FormDialog, ReasonField, UnitsField }
-import ./layout { Field }
-import ./wards_screen { WardOptions }
+import ./form_parts { Field, FormDialog, ReasonField, UnitsField }
+import ./ward_lists { WardOptions }
 
 // The lender's field has this in place of a ward's id, so that it isn't chosen by default.
 const unknown = "unknown"

@@ -1,9 +1,10 @@
 // The finds that wards have recorded, each with the questions that were asked about it.
-import ../../src/findings { Finding, Inquiry }
+import ../../src/findings { Finding }
 import ../../src/recalls { Details, Standing }
 import ./decisions { deciding }
 import ./figures
-import ./transfer_views { Signature }
+import ./question_views { Ending }
+import ./signatures { Signature }
 
 // One ward's finds, as items of a list. `buttons` is drawn for each that has unmatched units.
 pub view FindRows(recall: Details, standing: Standing, buttons: view(Finding, deciding<Standing>)) {
@@ -50,15 +51,4 @@ view Shares(finding: Finding) {
       <span class="badge">"{finding.withdrawn.with_commas()} withdrawn"</span>
     }
   </div>
-}
-
-pub view Ending(inquiry: Inquiry) {
-  match inquiry.outcome {
-    :waiting => "Waiting for an answer."
-    :withdrawn => "No longer asked."
-    :answered(reply) => {
-      "It agreed to {if reply.accepted == 0 { "none" } else { reply.accepted.with_commas() }}."
-      <Signature author="Answered by {reply.author}" at={reply.at} note={reply.note}/>
-    }
-  }
 }

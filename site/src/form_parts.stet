@@ -1,6 +1,7 @@
 // Pieces that several forms share.
+import editing { Draft }
 import widgets/dialog
-import ./layout { Field }
+import ../../src/notices { Notice }
 
 // A form in a dialog. `opener` draws the button that shows it, and the dialog stays even if that
 // goes. Have `on.submit` close it with `form.reset()`, once it has saved. `label` is the
@@ -39,10 +40,27 @@ pub helper popup_state() {
   pub fn hide() { @is_showing = false }
 }
 
+// An input and its label. If what's typed is refused, Stet puts the reason after the label, inside
+// the div.
+pub view Field(label: Str, ...input) {<div><label>{label} <input .../></label></div>}
+
 pub view UnitsField(label: Str, ...Field) {
   <Field label={label} name="units" inputmode="numeric" required autocomplete="off" .../>
 }
 
 pub view ReasonField() {
   <Field label="Reason" name="reason" required autocomplete="off"/>
+}
+
+pub view NoticeFields(edit notice: Draft<Notice>) {
+  <Field label="Product" value={edit @notice.product} required autocomplete="off"/>
+  <Field label="Batch or lot number" value={edit @notice.batch} required autocomplete="off"/>
+  <label>
+    "What's wrong, and what to do"
+    <textarea rows="3" value={edit @notice.advice}></textarea>
+  </label>
+  <Field label="Deadline, if there is one" type="date" value={edit @notice.due}/>
+  <label>
+    <input type="checkbox" checked={edit @notice.is_urgent}/> "Urgent: a risk to patients"
+  </label>
 }

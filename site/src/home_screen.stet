@@ -9,7 +9,7 @@ import ./badges { Badges }
 import ./decisions { ClearedByMove }
 import ./figures { Bar, Legend, Unmatched }
 import ./layout { Shell }
-import ./nil_report_views { SaidBy }
+import ./signatures { SaidBy }
 import ./transfer_views { Inbox }
 
 view HomeScreen() at "/" in Shell {

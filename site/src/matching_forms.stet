@@ -8,7 +8,7 @@ import ../../src/wards { Ward }
 import ./decisions { deciding }
 import ./figures
 import ./form_parts { FormDialog, ReasonField, UnitsField }
-import ./wards_screen { WardOptions }
+import ./ward_lists { WardOptions }
 
 pub view AskButton(finding: Finding, decision: deciding<Standing>, all_wards: [Ward]) {
   live finder = finding.finder.details.name

@@ -6,8 +6,9 @@ import ../../src/notices { Notice }
 import ../../src/tally { UnitsOrZero }
 import ../../src/wards { Ward }
 import ./figures
-import ./layout { Field, Shell }
-import ./wards_screen
+import ./form_parts { NoticeFields }
+import ./layout { Shell }
+import ./ward_lists { by_name }
 
 view NewRecallScreen() at "/new-recall" in Shell {
   live me = await Server.account.me()
@@ -57,19 +58,6 @@ view NewRecallForm(all_wards: [Ward]) {
   </form>
 }
 
-pub view NoticeFields(edit notice: Draft<Notice>) {
-  <Field label="Product" value={edit @notice.product} required autocomplete="off"/>
-  <Field label="Batch or lot number" value={edit @notice.batch} required autocomplete="off"/>
-  <label>
-    "What's wrong, and what to do"
-    <textarea rows="3" value={edit @notice.advice}></textarea>
-  </label>
-  <Field label="Deadline, if there is one" type="date" value={edit @notice.due}/>
-  <label>
-    <input type="checkbox" checked={edit @notice.is_urgent}/> "Urgent: a risk to patients"
-  </label>
-}
-
 view IssueFields(all_wards: [Ward]) {
   // Stet can't put typing back after a reload if a field's handler changes a Map or a List.
   var total = 0
@@ -77,7 +65,7 @@ view IssueFields(all_wards: [Ward]) {
   <div class="card stack">
     <h2>"Units issued to each ward"</h2>
     <div class="issue-lines">
-      for ward in wards_screen.by_name(all_wards) {
+      for ward in by_name(all_wards, it => it.details.name) {
         // Wards come oldest first, so a field keeps its name when another ward is added.
         i = all_wards.find(ward) else continue
         <IssueLine ward={ward} position={i} total={edit @total}/>

@@ -1,12 +1,12 @@
 // Where an empty ward is asked to look for the batch, and says that it has none.
 import icons { Icon }
-import locale
 import ../../src/empty_wards { Looked }
 import ../../src/nil_reports
 import ../../src/recalls { Standing }
 import ../../src/rows { Reason }
 import ./decisions { deciding, searching }
 import ./form_parts { FormDialog, ReasonField }
+import ./signatures { SaidBy }
 
 // Takes the place of the form for reports, in an open recall.
 pub view NilReportCard(ward_name: Str, standing: Standing, search: searching, report: Looked?) {
@@ -36,10 +36,6 @@ pub view HasLooked(ward_name: Str, looked: Looked) {
   <Icon name={icons.package_check}/>
   <h2>"{ward_name} has looked, and has none"</h2>
   <p><SaidBy looked={looked}/></p>
-}
-
-pub view SaidBy(looked: Looked) {
-  <span class="said-by"><bdi>{looked.author}</bdi>" · {locale.date_time(looked.at)}"</span>
 }
 
 view TakeBackButton(standing: Standing) {

@@ -6,9 +6,8 @@ import widgets/toasts
 import ../../src/people { Person }
 import ../../src/roles { Role }
 import ../../src/wards { Ward }
-import ./form_parts { FormDialog }
-import ./layout { Field }
-import ./wards_screen { WardOptions }
+import ./form_parts { Field, FormDialog }
+import ./ward_lists { WardOptions }
 
 pub table role_title(role: Role) -> Str {
   :ward_staff  => "Ward staff"

@@ -7,9 +7,8 @@ import ../../src/rows { Note }
 import ../../src/tally { UnitsOrZero }
 import ./decisions { deciding }
 import ./figures
-import ./find_views { Ending }
-import ./form_parts { FormDialog, UnitsField }
-import ./layout { Field }
+import ./form_parts { Field, FormDialog, UnitsField }
+import ./signatures { Signature }
 
 // The questions that a ward has to answer in one recall, as items of a list.
 pub view QuestionRows(waiting: [Inquiry], standing: Standing) {
@@ -99,5 +98,16 @@ pub view QuestionList(inquiries: [Inquiry], ward_id: Str) {
         }
       </ul>
     </section>
+  }
+}
+
+pub view Ending(inquiry: Inquiry) {
+  match inquiry.outcome {
+    :waiting => "Waiting for an answer."
+    :withdrawn => "No longer asked."
+    :answered(reply) => {
+      "It agreed to {if reply.accepted == 0 { "none" } else { reply.accepted.with_commas() }}."
+      <Signature author="Answered by {reply.author}" at={reply.at} note={reply.note}/>
+    }
   }
 }

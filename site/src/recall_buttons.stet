@@ -7,8 +7,7 @@ import ../../src/recalls { Summary }
 import ../../src/rows { Note }
 import ./decisions { deciding }
 import ./figures
-import ./form_parts { FormDialog, ReasonField }
-import ./new_recall_screen { NoticeFields }
+import ./form_parts { FormDialog, NoticeFields, ReasonField }
 
 pub view RecallButtons(recall: Summary) {
   live decision = deciding(recall)

@@ -9,9 +9,8 @@ import ../../src/transfers
 import ../../src/wards { Ward }
 import ./decisions { deciding, reporting }
 import ./figures
-import ./form_parts { FormDialog, ReasonField, UnitsField }
-import ./layout { Field }
-import ./wards_screen { WardOptions }
+import ./form_parts { Field, FormDialog, ReasonField, UnitsField }
+import ./ward_lists { WardOptions }
 
 table Fate  | label: Str  | hint: Str {
   set_aside | "Set aside" | "Off the shelf, and kept for the storeroom"

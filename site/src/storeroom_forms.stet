@@ -7,9 +7,8 @@ import ../../src/tally { Units, UnitsOrZero }
 import ../../src/wards { Ward }
 import ./decisions { deciding }
 import ./figures
-import ./form_parts { FormDialog, ReasonField, UnitsField }
-import ./layout { Field }
-import ./wards_screen { WardOptions }
+import ./form_parts { Field, FormDialog, ReasonField, UnitsField }
+import ./ward_lists { WardOptions }
 
 pub view ReturnButton(account: Account) {
   live decision = deciding(account.standing)

@@ -5,6 +5,7 @@ import ../../src/handovers { Handover }
 import ../../src/recalls { Account, Details }
 import ../../src/wards { Staffing }
 import ./figures
+import ./ward_lists { Silence }
 import ./whereabouts { Lead }
 
 pub view Trail(recall: Details) {
@@ -81,20 +82,6 @@ view Holder(recall: Details, account: Account, staffing: Staffing?) {
       <p class="phone"><Icon name={icons.phone}/>{@ward.details.phone}</p>
     }
   </li>
-}
-
-// Marks a ward that has nobody to report.
-pub view Silence(staffing: Staffing?, ...small) {
-  if staffing is some(known) and why_silent(known) is some(reason) {
-    <small ...><a class="danger" href="/people">{reason}</a></small>
-  }
-}
-
-// Why no report can come from a ward, even if it has reported before.
-table why_silent(staffing: Staffing) -> Str? {
-  :nobody       => "Nobody is on this ward to report"
-  :only_invited => "Invited, but nobody has joined"
-  :staffed      => none
 }
 
 fn sentence(handover: Handover, lead: Lead) -> Text {

@@ -1,15 +1,14 @@
 // What a ward has to answer, and the list of the transfers that have been made.
 import icons { Icon }
-import locale
 import widgets/toasts
 import ../../src/findings { Inquiry }
 import ../../src/handovers { Handover }
 import ../../src/recalls { Standing }
-import ./figures
-import ./form_parts { FormDialog, UnitsField }
-import ./layout { Field }
-import ./question_views { QuestionRows }
 import ../../src/transfers
+import ./figures
+import ./form_parts { Field, FormDialog, UnitsField }
+import ./question_views { QuestionRows }
+import ./signatures { Signature }
 
 // `standings` has the ward's figures in each of these recalls.
 pub view Inbox(waiting: [Handover], asked: [Inquiry], standings: [Standing]) {
@@ -143,11 +142,4 @@ view OutcomeBadge(handover: Handover) {
     :answered(reply) if reply.accepted == 0 => <span class="badge danger">"Declined"</span>
     :answered(reply) => <span class="badge danger">"Only {reply.accepted} acknowledged"</span>
   }
-}
-
-pub view Signature(author: Str, at: Moment, note: Str) {
-  <small>
-    "{author} · {locale.date_time(at)}"
-    if not note.is_blank() { " · " <q>{note}</q> }
-  </small>
 }

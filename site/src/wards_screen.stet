@@ -1,10 +1,10 @@
 // Where a storekeeper keeps the list of wards.
 import editing { Draft }
-import locale
 import ../../src/account
 import ../../src/wards { Staffing, Ward }
-import ./form_parts { FormDialog }
-import ./layout { Field, Shell }
+import ./form_parts { Field, FormDialog }
+import ./layout { Shell }
+import ./ward_lists { by_name }
 
 view WardsScreen() at "/wards" in Shell {
   live me = await Server.account.me()
@@ -20,19 +20,13 @@ view WardsScreen() at "/wards" in Shell {
     <section class="wide">
       if @all_wards.is_empty() { <p class="empty">"There are no wards yet."</p> }
       <ul class="list">
-        for ward in by_name(@all_wards) {
+        for ward in by_name(@all_wards, it => it.details.name) {
           <WardRow ward={ward} staffing={@staffing.get(ward.id)} may_edit={@me.is_storekeeper}/>
         }
       </ul>
     </section>
     if @me.is_storekeeper { <NewWardForm/> }
   </div>
-}
-
-pub fn by_name(unsorted: [Ward]) -> List<Ward> {
-  var sorted: List<Ward> = unsorted
-  locale.sort_by(edit sorted, ward => ward.details.name)
-  sorted
 }
 
 // `staffing` is none for a moment if the ward has only just been added.
@@ -87,10 +81,4 @@ view WardEditor(ward: Ward, may_edit: Bool) {
     <Field label="Ward's name" value={edit @draft.name} required/>
     <Field label="Ward's phone" value={edit @draft.phone}/>
   </FormDialog>
-}
-
-// The options of a select that picks a ward. `blank` is what it says while none is picked.
-pub view WardOptions(choices: [Ward], blank: Str) {
-  <option value="">{blank}</option>
-  for ward in by_name(choices) { <option value={ward.id}>{ward.details.name}</option> }
 }
