@@ -33,7 +33,7 @@ pub helper deciding<T: Owned + Copy + Equal>(shown: T, is_typing: Bool = false, 
   live is_distracted = is_typing or @is_signed_out
   var was_distracted = false
   var last_drawn = shown
-  var held: T? = none
+  var held = missed
   live decision = calls.deciding_on(@held else shown)
   pub live last_seen: T = @decision.seen.value
 
@@ -56,7 +56,7 @@ pub helper deciding<T: Owned + Copy + Equal>(shown: T, is_typing: Bool = false, 
     if @held is none and earlier != shown { @held = earlier }
   }
 
-  // Tasks run in the order that they're written, and each also runs when its view appears.
+  // Tasks run in the order that they're written.
   task hold_after_failure { hold(@last_drawn) }
 
   task watch_changes {
@@ -72,7 +72,8 @@ pub helper deciding<T: Owned + Copy + Equal>(shown: T, is_typing: Bool = false, 
   // The warning covers whatever came with it, so this follows the two above.
   task let_go { @held = none }
 
-  task hold_on_return { @held = missed }
+  // Every task runs when its view appears, so this puts back what `let_go` has just dropped.
+  task hold_from_start { @held = missed }
 }
 
 // ## A report
