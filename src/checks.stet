@@ -5,7 +5,7 @@ import ./access { Viewer }
 import ./ledger
 import ./notices
 import ./recalls { Search, Standing }
-import ./rows { Found, Movement }
+import ./rows { Found, Movement, Transfer }
 import ./rules
 import ./state { State }
 import ./tally { Move, Tally, Units }
@@ -86,59 +86,69 @@ fn why_not(current: Tally, move: Move, limit: Int) -> Text {
 // Either ward may record a loan, so whichever is second has to answer the other first. Nor is
 // a find matched while a transfer waits that could be the same loan.
 
-pub fn check_no_transfer_waits(db: State, viewer: Viewer, recall_id: Str, finder_id: Str) {
-  if does_transfer_wait(db, viewer, recall_id, finder_id) {
-    fail calls.invalid("Answer the transfer to your ward first. It may be the same boxes.")
+// Refuses in these words if any ward's transfer to this one is waiting. Only the ward itself and
+// the storeroom may know that.
+pub fn check_no_transfer_to_answer(
+  db: State,
+  viewer: Viewer,
+  recall_id: Str,
+  ward_id: Str,
+  refusal: Str,
+) {
+  proved require viewer.own_ward() is none or viewer.own_ward() == ward_id
+  claim succeeds == not has_transfer_to_answer(db, recall_id, ward_id)
+
+  if any_waiting_transfer(db, viewer, recall_id, it => it.to_id == ward_id) {
+    fail calls.invalid(refusal)
   }
 }
 
-pub fn check_not_asked(db: State, viewer: Viewer, recall_id: Str, finder_id: Str) {
-  if does_question_wait(db, viewer, recall_id, finder_id) {
-    fail calls.invalid(
-      "Answer the question about that ward's find first. It may be the same boxes."
-    )
-  }
-}
-
+// Refuses if the viewer's own transfer to the finder is waiting.
 pub fn check_not_passing(db: State, viewer: Viewer, recall_id: Str, finder_id: Str) {
-  if does_transfer_wait(db, viewer, recall_id, finder_id) {
+  claim succeeds == not is_passing_to(db, recall_id, viewer.own_ward(), finder_id)
+
+  own = viewer.own_ward()
+  if any_waiting_transfer(
+    db,
+    viewer,
+    recall_id,
+    it => own == it.from_id and it.to_id == finder_id,
+  ) {
     fail calls.invalid(
       "Your transfer to that ward is still waiting. If they're the same boxes, withdraw it. Otherwise wait for its answer."
     )
   }
 }
 
-pub fn check_finder_has_answered(db: State, viewer: Viewer, recall_id: Str, finder_id: Str) {
-  if does_transfer_wait(db, viewer, recall_id, finder_id) {
-    fail calls.invalid("This ward has a transfer to answer first. It may be the same boxes.")
-  }
-}
-
-// Only counts the transfers that the viewer may see, so a third ward is told only of its own.
-pub fn does_transfer_wait(db: State, viewer: Viewer, recall_id: Str, to_id: Str) -> Bool {
-  claim result
-    == if viewer.own_ward() is none or viewer.own_ward() == to_id {
-      has_transfer_to_answer(db, recall_id, to_id)
-    } else {
-      is_passing_to(db, recall_id, viewer.own_ward(), to_id)
-    }
-
+fn any_waiting_transfer(
+  db: State,
+  viewer: Viewer,
+  recall_id: Str,
+  is_wanted: fn(Transfer) -> Bool,
+) -> Bool {
   access.transfer_ids(db, viewer, recall_id).any(id => {
     db.transfers.get(id) is some(it)
-      and it.to_id == to_id
+      and is_wanted(it)
       and access.visible_terms(viewer, it)?.status is some(:waiting)
   })
 }
 
-fn does_question_wait(db: State, viewer: Viewer, recall_id: Str, finder_id: Str) -> Bool {
-  claim result == is_asked_about(db, recall_id, viewer.own_ward(), finder_id)
+// Refuses if the viewer's ward has a question to answer about the finder's find.
+pub fn check_not_asked(db: State, viewer: Viewer, recall_id: Str, finder_id: Str) {
+  claim succeeds == not is_asked_about(db, recall_id, viewer.own_ward(), finder_id)
 
-  access.question_ids(db, viewer, recall_id).any(id => {
+  is_asked = access.question_ids(db, viewer, recall_id).any(id => {
     db.questions.get(id) is some(it)
       and viewer.own_ward() == it.asked_id
       and it.finder_id == finder_id
       and access.visible_asking(viewer, it)?.status is some(:waiting)
   })
+
+  if is_asked {
+    fail calls.invalid(
+      "Answer the question about that ward's find first. It may be the same boxes."
+    )
+  }
 }
 
 // ## For proofs

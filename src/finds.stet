@@ -59,7 +59,8 @@ export mutation record(
   Standing { recall_id, ward_id, .. } = standing
   viewer = access.ward_staff(db, user, ward_id)
   checks.check_search(db, viewer, seen)
-  checks.check_no_transfer_waits(db, viewer, recall_id, ward_id)
+  refusal = "Answer the transfer to your ward first. It may be the same boxes."
+  checks.check_no_transfer_to_answer(db, viewer, recall_id, ward_id, refusal)
   if lender_id is some(named) and (named == ward_id or not db.wards.has(named)) {
     fail calls.invalid("Choose the ward that lent them.", field: "lender_id")
   }

@@ -100,7 +100,8 @@ export mutation as_issued(
   Standing { recall_id, ward_id, .. } = seen.value
   viewer = access.storekeeper(staff)
   (found, unmatched) = checks.unmatched_find(db, viewer, seen, id)
-  checks.check_finder_has_answered(db, viewer, recall_id, ward_id)
+  refusal = "This ward has a transfer to answer first. It may be the same boxes."
+  checks.check_no_transfer_to_answer(db, viewer, recall_id, ward_id, refusal)
   if units > unmatched {
     fail calls.invalid("This find has only {unmatched.with_commas()} unmatched.", field: "units")
   }

@@ -38,9 +38,8 @@ export mutation make(user: User, edit db: State, edit tx: Tx, seen: Seen<Search>
     fail calls.invalid("Your ward has already said that it has none.")
   }
 
-  if checks.does_transfer_wait(db, viewer, recall_id, ward_id) {
-    fail calls.invalid("Answer the transfer to your ward first.")
-  }
+  refusal = "Answer the transfer to your ward first."
+  checks.check_no_transfer_to_answer(db, viewer, recall_id, ward_id, refusal)
 
   report = NilReport { at: tx.now, author_id: tx.user_id }
   db.nil_reports.insert((recall_id, ward_id), Private(ward_id, report))

@@ -238,7 +238,7 @@ pub fn passing(
   claim result
 
   proof same_revisions(a, b, user)
-  proof same_waits(a, b, user, seen.value.recall_id, to_id)
+  proof same_questions_from(a, b, user, seen.value.recall_id, to_id)
   writes_alike(a, b, tx, (db, change) => {
     transfers.pass(user, edit db, edit change, seen, to_id, units, note)
   })
@@ -284,7 +284,7 @@ pub fn finding(
   claim result
 
   proof same_revisions(a, b, user)
-  proof same_waits(a, b, user, seen.value.standing.recall_id, "")
+  proof same_transfers_to_answer(a, b, user, seen.value.standing.recall_id)
   writes_alike(a, b, tx, (db, change) => {
     finds.record(user, edit db, edit change, seen, pile, units, lender_id, note)
   })
@@ -323,7 +323,7 @@ pub fn answering_question(
 
   proof same_revisions(a, b, user)
   if a.questions.get(id) is some(question) {
-    proof same_offers(a, b, user, seen.value.recall_id, question.finder_id)
+    proof same_transfers_to(a, b, user, seen.value.recall_id, question.finder_id)
   }
 
   writes_alike(a, b, tx, (db, change) => {
@@ -337,7 +337,7 @@ pub fn saying_none(a: State, b: State, tx: Tx, user: User, seen: Seen<Search>) -
   claim result
 
   proof same_revisions(a, b, user)
-  proof same_waits(a, b, user, seen.value.standing.recall_id, "")
+  proof same_transfers_to_answer(a, b, user, seen.value.standing.recall_id)
   writes_alike(a, b, tx, (db, change) => { nil_reports.make(user, edit db, edit change, seen) })
 }
 
@@ -358,22 +358,31 @@ pub fn taking_back_none(
   })
 }
 
-proof fn same_waits(a: State, b: State, user: User, recall_id: Str, finder_id: Str) {
+// ## Why the refusals agree
+// There's one of these for each check in checks.stet that asks whether something is waiting.
+
+proof fn same_transfers_to_answer(a: State, b: State, user: User, recall_id: Str) {
   require differ_only_in_secrets(a, b, user)
 
   own = a.postings.row(user.id)
   claim checks.has_transfer_to_answer(a, recall_id, own)
     == checks.has_transfer_to_answer(b, recall_id, own)
-  claim checks.is_asked_about(a, recall_id, own, finder_id)
-    == checks.is_asked_about(b, recall_id, own, finder_id)
 }
 
-proof fn same_offers(a: State, b: State, user: User, recall_id: Str, to_id: Str) {
+proof fn same_transfers_to(a: State, b: State, user: User, recall_id: Str, finder_id: Str) {
   require differ_only_in_secrets(a, b, user)
 
   own = a.postings.row(user.id)
-  claim checks.is_passing_to(a, recall_id, own, to_id)
-    == checks.is_passing_to(b, recall_id, own, to_id)
+  claim checks.is_passing_to(a, recall_id, own, finder_id)
+    == checks.is_passing_to(b, recall_id, own, finder_id)
+}
+
+proof fn same_questions_from(a: State, b: State, user: User, recall_id: Str, finder_id: Str) {
+  require differ_only_in_secrets(a, b, user)
+
+  own = a.postings.row(user.id)
+  claim checks.is_asked_about(a, recall_id, own, finder_id)
+    == checks.is_asked_about(b, recall_id, own, finder_id)
 }
 
 // ## Why the lists agree
