@@ -95,6 +95,7 @@ export mutation as_issued(
       )
   }
 
+  // The proof that a ward's history adds up to its counts starts from this.
   claim if succeeds { audit.follows(old db, db) }
 
   Standing { recall_id, ward_id, .. } = seen.value
@@ -111,6 +112,5 @@ export mutation as_issued(
   ledger.post(edit db, tx, recall_id, ward_id, movement, reason)
   matched = Found { ..found, issued: found.issued + units, question_id: none }
   finds.save(edit db, recall_id, ward_id, id, matched)
-  prove audit.follows(old db, db)
   proof invariants.one_find_is_followed(old db, db, db, id)
 }

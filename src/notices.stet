@@ -75,6 +75,22 @@ export mutation open(
   id
 }
 
+// What an edit does to the product and the batch, and what that calls for. A name that differs only
+// in case or spacing is still the same name, but the wards are told of any change to its text.
+table Renaming    | is_told_to_wards: Bool | ends_nil_reports: Bool | needs_no_reports: Bool {
+  unchanged       | false                  | false                  | false
+  new_spelling    | true                   | false                  | false
+  another_product | true                   | true                   | false
+  another_batch   | true                   | true                   | true
+}
+
+fn renaming_of(saved: Recall, notice: Notice) -> Renaming {
+  if name_key(notice.batch) != name_key(saved.batch) { return :another_batch }
+  if name_key(notice.product) != name_key(saved.product) { return :another_product }
+  if (notice.product, notice.batch) != (saved.product, saved.batch) { return :new_spelling }
+  :unchanged
+}
+
 export mutation amend(
   staff: Staff,
   edit db: State,
@@ -86,44 +102,64 @@ export mutation amend(
   saved = find(db, id)
   notice = change.over(Notice(saved))
   if notice == Notice(saved) { return notice }
-  is_another_product = name_key(notice.product) != name_key(saved.product)
-  is_another_batch = name_key(notice.batch) != name_key(saved.batch)
-  if is_another_batch { check_unreported(db, staff, id) }
+  renaming = renaming_of(saved, notice)
+  if renaming.needs_no_reports { check_unreported(db, staff, id) }
   check_batch_is_new(db, id, notice)
   if notice.due != saved.due { check_deadline(notice.due, tx.now) }
 
   Notice { product, batch, advice, due, is_urgent } = notice
   db.recalls.put(id, Recall { ..saved, product, batch, advice, due, is_urgent })
-  is_renamed = (saved.product, saved.batch) != (product, batch)
+  record_edit(edit db, tx, id, saved, renaming)
+  mail_edit(db, edit tx, staff, id, renaming, is_made_urgent: is_urgent and not saved.is_urgent)
+
+  // For the rule that a ward's history adds up to its counts: the edit's lines move no units.
+  prove audit.follows(old db, db)
+
+  // For the rule that a batch is fixed once it has a report: it had none, and no new line is one.
+  prove every key: (Text, Text, Int) {
+    if renaming is :another_batch and key.0 == id { not rules.is_report(db.history.row(key)) }
+  }
+
+  notice
+}
+
+// Writes an edit in the history, and ends the nil reports that it has overtaken. `saved` is from
+// before the edit.
+fn record_edit(edit db: State, tx: Tx, id: Str, saved: Recall, renaming: Renaming) {
+  if not renaming.is_told_to_wards {
+    return ledger.record(edit db, tx, id, storeroom, :amended, "")
+  }
 
   // allow(slow-guard): a product and a batch come to 140 characters at most
-  note: Note = if is_renamed { "It was {saved.product}, batch {saved.batch}." } else { "" }
+  note: Note = "It was {saved.product}, batch {saved.batch}."
   ledger.record(edit db, tx, id, storeroom, :amended, note)
-  if is_renamed {
-    ledger.record_new_name(edit db, tx, id, note)
+  ledger.record_new_name(edit db, tx, id, note)
+  if renaming.ends_nil_reports { ledger.lapse_nil_reports(edit db, tx, id, note) }
 
-    // A ward that had none of the old product or batch hasn't looked for this one.
-    if is_another_product or is_another_batch { ledger.lapse_nil_reports(edit db, tx, id, note) }
-    prove every key in db.holdings.keys_in(:under(id)) {
-      db.history.count_in(:under(key)) > (old db).history.count_in(:under(key))
-    }
+  // For the rule that each ward with counts is told: the lapses have taken no line away.
+  prove every key in db.holdings.keys_in(:under(id)) {
+    db.history.count_in(:under(key)) > (old db).history.count_in(:under(key))
+  }
+}
 
+fn mail_edit(
+  db: State,
+  edit tx: Tx,
+  staff: Staff,
+  id: Str,
+  renaming: Renaming,
+  is_made_urgent: Bool,
+) {
+  if renaming.is_told_to_wards {
     // Any ward may have borrowed some. If the recall is urgent, this mail says that too.
     for ward_id in db.wards.all().keys() {
       ward_mail.tell_ward(db, edit tx, id, ward_id, :corrected)
     }
-  } else if is_urgent and not saved.is_urgent {
+  } else if is_made_urgent {
     for ward_id in work.wards_with_work(db, staff, id) {
       ward_mail.tell_ward(db, edit tx, id, ward_id, :made_urgent)
     }
   }
-
-  prove audit.follows(old db, db)
-  prove every key: (Text, Text, Int) {
-    if is_another_batch and key.0 == id { not rules.is_report(db.history.row(key)) }
-  }
-
-  notice
 }
 
 // What the wards have said is about the batch that they were asked to look for.
