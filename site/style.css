@@ -33,7 +33,7 @@ dialog hgroup:has(> p:empty) { margin-bottom: -0.5rem }
 .sign-in-again::backdrop { background: var(--background) }
 fieldset[name=code] { display: contents }
 
-/* The four piles. Outstanding is hollow as well as red, so that it doesn't rest on color alone. */
+/* The four segments. Outstanding is hollow as well as red, so that it doesn't rest on color alone. */
 :root {
   --used: light-dark(#7b8aa0, #8794a8);
   --returned: light-dark(#1a8a5c, #3fb984);
@@ -42,22 +42,22 @@ fieldset[name=code] { display: contents }
   --doubt: light-dark(#dfa021, #c9952e);
 }
 
-.pile { display: block; border-radius: 3px; print-color-adjust: exact }
-.pile.used { background: var(--used) }
-.pile.returned { background: var(--returned) }
-.pile.set-aside { background: var(--set-aside) }
-.pile.outstanding { background: color-mix(in srgb, var(--outstanding) 12%, transparent); box-shadow: inset 0 0 0 1.5px var(--outstanding) }
+.segment { display: block; border-radius: 3px; print-color-adjust: exact }
+.segment.used { background: var(--used) }
+.segment.returned { background: var(--returned) }
+.segment.set-aside { background: var(--set-aside) }
+.segment.outstanding { background: color-mix(in srgb, var(--outstanding) 12%, transparent); box-shadow: inset 0 0 0 1.5px var(--outstanding) }
 
 .bar { display: flex; gap: 2px; height: 0.75rem }
-.bar > .pile { flex-basis: 0; min-width: 5px }
+.bar > .segment { flex-basis: 0; min-width: 5px }
 
 .boxes { --box: 1.5rem; display: grid; grid-template-columns: repeat(auto-fill, var(--box)); gap: calc(var(--box) / 6) }
 .boxes.many { --box: 1rem }
-.boxes > .pile { height: var(--box) }
+.boxes > .segment { height: var(--box) }
 
 .legend { display: flex; flex-wrap: wrap; gap: 0.25rem 1.25rem; margin: 0; padding: 0; list-style: none; font-size: 0.875rem; color: var(--muted-foreground) }
 .legend > li { display: flex; gap: 0.4rem; align-items: center; margin: 0 }
-.legend .pile { width: 0.75rem; height: 0.75rem }
+.legend .segment { width: 0.75rem; height: 0.75rem }
 .legend b { color: var(--foreground) }
 
 /* Recalls */

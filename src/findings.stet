@@ -2,7 +2,7 @@
 import server/backend { User }
 import ./access { Viewer }
 import ./account
-import ./handovers { Outcome }
+import ./outcomes { Outcome, outcome_of }
 import ./rows { Recall }
 import ./state { State }
 import ./tally { Pile }
@@ -93,6 +93,6 @@ fn inquiry(db: State, viewer: Viewer, recall: Recall, id: Str) -> Inquiry {
     asked: wards.named_by_row(db, question.asked_id),
     units: asking.units,
     note: asking.note,
-    outcome: handovers.outcome_of(db, asking.status),
+    outcome: outcome_of(db, asking.status),
   }
 }

@@ -2,12 +2,10 @@
 import server/backend { User }
 import ./access { Viewer }
 import ./account
-import ./rows { Recall, Status }
+import ./outcomes { Outcome, outcome_of }
+import ./rows { Recall }
 import ./state { State }
 import ./wards { Ward }
-
-pub data Reply { accepted: Int, note: Text, at: Moment, author: Text }
-pub type Outcome = waiting | withdrawn | answered(Reply)
 
 pub data Handover {
   key id: Text,
@@ -56,18 +54,5 @@ fn handover(db: State, viewer: Viewer, recall: Recall, id: Str) -> Handover {
     at: terms.at,
     author: account.name_of(db, terms.author_id),
     outcome: outcome_of(db, terms.status),
-  }
-}
-
-pub fn outcome_of(db: State, status: Status) -> Outcome {
-  match status {
-    :waiting => :waiting
-    :withdrawn => :withdrawn
-    :answered(answer) => :answered(Reply {
-      accepted: answer.accepted,
-      note: answer.note,
-      at: answer.at,
-      author: account.name_of(db, answer.author_id),
-    })
   }
 }

@@ -11,7 +11,7 @@ import ./nil_reports
 import ./notices { Issue, Notice }
 import ./people { id_of, invited }
 import ./questions
-import ./recalls { Details, Search, Standing, Summary }
+import ./recalls { RecallDetails, Search, Standing, Summary }
 import ./reports
 import ./rows { Note }
 import ./tally { Pile }
@@ -78,7 +78,7 @@ pub fn Hospital.open_masks(self, is_urgent: Bool = false) -> TestRecall {
   open_recall(@keeper, Notice { ..masks_notice, is_urgent }, [(@oak, 4)])
 }
 
-pub fn TestRecall.shown_to(self, person: TestClient) -> Details {
+pub fn TestRecall.shown_to(self, person: TestClient) -> RecallDetails {
   person.send(Server.recalls.one(@id))
 }
 

@@ -9,16 +9,17 @@ import ./boxes { Boxes, Ending, Loan, Match, Query, Remark, Signed, Stray, WardN
 import ./closing
 import ./findings { Inquiry }
 import ./finds
-import ./handovers { Handover, Outcome }
+import ./handovers { Handover }
 import ./history { Line }
 import ./hospital { gloves_notice, hospital, masks_notice }
 import ./main { play }
 import ./matching
 import ./nil_reports
 import ./notices { Issue, Notice }
+import ./outcomes { Outcome }
 import ./people { id_of }
 import ./questions
-import ./recalls { Details, Search, Standing }
+import ./recalls { RecallDetails, Search, Standing }
 import ./reports
 import ./rows { Event }
 import ./stores
@@ -548,7 +549,7 @@ fn Day.expect_shown_to_ward(self, nurse: TestClient, recall: Boxes, ward: WardNa
 }
 
 // `wards` are those that the person may see.
-fn Day.expect_details(self, shown: Details, recall: Boxes, wards: [WardName]) {
+fn Day.expect_details(self, shown: RecallDetails, recall: Boxes, wards: [WardName]) {
   expect shown.summary.notice == recall.notice
   expect shown.summary.counts == recall.counts(wards)
   expect shown.summary.counts.total() == recall.units.count(it => wards.has(it.holder))
@@ -574,7 +575,7 @@ fn Day.expect_details(self, shown: Details, recall: Boxes, wards: [WardName]) {
   expect shown.history.map(it => it.at).reversed() == shown.history.map(it => it.at).sorted()
 }
 
-fn Day.expect_finds(self, shown: Details, recall: Boxes, wards: [WardName]) {
+fn Day.expect_finds(self, shown: RecallDetails, recall: Boxes, wards: [WardName]) {
   strays = recall.finds.filter(it => wards.has(it.finder)).reversed()
   expect shown.findings.map(
     it => (copy it.id, @ward_with(it.finder.id), it.pile, copy it.note, it.units)

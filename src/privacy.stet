@@ -73,16 +73,16 @@ spec fn if_concerned(row: Question?, ward_id: Text?) -> Question? {
   if row is some(it) and (ward_id == it.finder_id or ward_id == it.asked_id) { row } else { none }
 }
 
-type Outcome<T, E> = replied(T) | refused(E)
+type Response<T, E> = replied(T) | refused(E)
 
-fn outcome<T, E>(call: fn() -> T fails E) -> Outcome<T, E> {
+fn response<T, E>(call: fn() -> T fails E) -> Response<T, E> {
   :replied(call() catch failure { return :refused(failure) })
 }
 
 // ## Queries
 
 fn reads_alike<T, E>(a: State, b: State, query: fn(State) -> T fails E) -> ProofOnly<Bool> {
-  (first, second) = (outcome(() => query(a)), outcome(() => query(b)))
+  (first, second) = (response(() => query(a)), response(() => query(b)))
   proof_only(identical(first, second))
 }
 
@@ -179,10 +179,10 @@ fn writes_alike<T, E>(
   var next_a = copy a, next_b = copy b, tx_a = copy tx, tx_b = copy tx
 
   // allow(lost-edit): only the reply is wanted
-  first = outcome(() => mutation(edit next_a, edit tx_a))
+  first = response(() => mutation(edit next_a, edit tx_a))
 
   // allow(lost-edit): only the reply is wanted
-  second = outcome(() => mutation(edit next_b, edit tx_b))
+  second = response(() => mutation(edit next_b, edit tx_b))
   proof_only(identical(first, second))
 }
 

@@ -37,7 +37,7 @@ pub data Search { standing: Standing, product: Text, batch: Text }
 pub data Account { ward: Ward, standing: Standing }
 
 // A ward gets just its own account, even if that's empty.
-pub data Details {
+pub data RecallDetails {
   summary: Summary,
   accounts: List<Account>,
   empty_wards: List<EmptyWard>,
@@ -47,11 +47,11 @@ pub data Details {
   history: List<Line>,
 }
 
-export query one(user: User, db: State, recall_id: Text) -> Details {
+export query one(user: User, db: State, recall_id: Text) -> RecallDetails {
   viewer = access.viewer(db, user)
   recall = notices.find(db, recall_id)
   inquiries = findings.inquiries(db, viewer, recall_id, recall)
-  Details {
+  RecallDetails {
     summary: summary(db, viewer, recall_id, recall),
     accounts: accounts(db, viewer, recall_id, inquiries),
     empty_wards: empty_wards.of_recall(db, viewer, recall_id),

@@ -113,7 +113,7 @@ test "the largest issue is drawn as a bar, in proportion" {
     tab = swabs.page_of(site.oak.nurse)
     report_by_form(tab, "Used", 250_000)
     expect tab.texts(css(".headline")) == ["750,000 of 1,000,000 still to account for"]
-    expect tab.count(css(".boxes")) == 0 and tab.count(css(".bar .pile")) == 2
+    expect tab.count(css(".boxes")) == 0 and tab.count(css(".bar .segment")) == 2
     expect tab.attribute(css(".bar .used"), "style")?.contains("250000") == true
     expect tab.attribute(css(".bar .outstanding"), "style")?.contains("750000") == true
   })

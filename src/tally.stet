@@ -5,10 +5,11 @@ import ../share/counts { Counts }
 pub type Units = Int where 1 <= it <= 1_000_000, "Enter a whole number from 1 to 1,000,000."
 pub type UnitsOrZero = Int where 0 <= it <= 1_000_000, "Enter a whole number up to 1,000,000."
 
+// What a ward can say has become of units that are still with it.
 pub type Pile = used | set_aside
 
-// What's outstanding isn't saved. It's whatever has come in and is in no other pile, so a unit
-// can't be in two piles, or in none.
+// What's outstanding isn't saved. It's whatever has come in and is in no other figure, so a unit
+// can't be counted twice, or not at all.
 pub data Tally {
   issued: Size = 0,
   received: Size = 0,  // from other wards, and acknowledged by this one

@@ -7,17 +7,19 @@ import ./access
 import ./rows { Phone, WardName }
 import ./state { database, State }
 
-pub data Details { name: WardName, phone: Phone = "" }
-pub data Ward { key id: Text, details: Details }
+pub data WardDetails { name: WardName, phone: Phone = "" }
+pub data Ward { key id: Text, details: WardDetails }
 
-fn Details.new(saved: rows.Ward) -> Details { Details { name: saved.name, phone: saved.phone } }
+fn WardDetails.new(saved: rows.Ward) -> WardDetails {
+  WardDetails { name: saved.name, phone: saved.phone }
+}
 
 pub fn find(db: State, id: Str) -> Ward {
   claim succeeds == db.wards.has(id)
   claim if succeeds { result.id == id }
 
   saved = db.wards.get(id) else fail calls.not_found("There's no such ward.")
-  Ward { id, details: Details(saved) }
+  Ward { id, details: WardDetails(saved) }
 }
 
 // For an id from a saved row. A ward is never removed.
@@ -50,18 +52,23 @@ pub fn staffing_by_ward(user: User, db: State, people: Members) -> Map<Text, Sta
   Map.of(list(user, db), ward => (copy ward.id, staffing_of(db, people, ward.id)))
 }
 
-export mutation add(_: Staff, edit db: State, edit tx: Tx, details: Details) -> Text {
+export mutation add(_: Staff, edit db: State, edit tx: Tx, details: WardDetails) -> Text {
   id = tx.new_id()
   _ = save(edit db, id, details)
   id
 }
 
-export mutation update(_: Staff, edit db: State, id: Text, change: Edit<Details>) -> Details {
+export mutation update(
+  _: Staff,
+  edit db: State,
+  id: Text,
+  change: Edit<WardDetails>,
+) -> WardDetails {
   details = change.over(find(db, id).details)
   save(edit db, id, details)
 }
 
-fn save(edit db: State, id: Str, details: Details) -> Details {
+fn save(edit db: State, id: Str, details: WardDetails) -> WardDetails {
   alike = db.wards.all_with_key(it => it.name, name_key(details.name)).keys()
   if not alike.is_empty() and not alike.has(id) {
     fail calls.invalid("There's already a ward with that name.", field: "name")

@@ -12,7 +12,7 @@ with scenarios, test_tabs
 
 // Returns the new ward's id.
 pub fn add_ward(storekeeper: TestClient, name: WardName) -> Text {
-  storekeeper.send(Server.wards.add(Details { name }))
+  storekeeper.send(Server.wards.add(WardDetails { name }))
 }
 
 test "a storekeeper adds wards and edits one, and no two have the same name" {
@@ -42,7 +42,7 @@ test "a ward's new name takes the place of its old one in transfers, questions a
     Hospital { keeper, oak, ash, elm, gloves } = hospital()
     elm.nurse.send(Server.transfers.answer(gloves.pass(oak, elm, 3), 3))
     _ = gloves.find(ash, :used, 1, oak)
-    renaming = Edit.of(Details { name: "Oak" }, Details { name: "Acorn" })
+    renaming = Edit.of(WardDetails { name: "Oak" }, WardDetails { name: "Acorn" })
     _ = keeper.send(Server.wards.update(oak.id, renaming))
 
     erins = gloves.page_of(elm.nurse)
@@ -58,7 +58,7 @@ test "a no-break space doesn't make a ward's name a new one" {
   play(() => {
     admin = signed_in("admin")
     _ = add_ward(admin, "Ward 7")
-    expect admin.send(Server.wards.add(Details { name: "Ward\u{a0}7" })) fails e
+    expect admin.send(Server.wards.add(WardDetails { name: "Ward\u{a0}7" })) fails e
       and e.message == "There's already a ward with that name."
   })
 }
@@ -68,7 +68,7 @@ test "someone who has only just joined can't list the wards, or add one" {
     (_, ann) = (add_ward(signed_in("admin"), "Ash"), joined("ann"))
     expect ann.send(Server.wards.list()).is_empty()
     expect ann.send(Server.wards.staffing()).is_empty()
-    expect ann.send(Server.wards.add(Details { name: "Oak" })) fails e and e.kind is :forbidden
+    expect ann.send(Server.wards.add(WardDetails { name: "Oak" })) fails e and e.kind is :forbidden
   })
 }
 

@@ -11,7 +11,7 @@ import ./notices { Notice }
 import ./people { invited }
 import ./reports
 import ./transfers
-import ./wards { Details, add_ward }
+import ./wards { WardDetails, add_ward }
 import ./matching
 
 with scenarios, test_tabs
@@ -72,7 +72,7 @@ fn word(size: Int) -> Text { "W".repeat(size) }
 
 // An address has room for 64 letters before its @, so that's as long as a test's name can be.
 fn wordy_ward(keeper: TestClient, letter: Str) -> TestWard {
-  id = keeper.send(Server.wards.add(Details { name: word(39) + letter, phone: word(30) }))
+  id = keeper.send(Server.wards.add(WardDetails { name: word(39) + letter, phone: word(30) }))
   TestWard { id, nurse: invited("w".repeat(63) + letter, ward_id: id).0 }
 }
 
@@ -87,7 +87,7 @@ fn open_wordy_recall(keeper: TestClient, ward: TestWard, letter: Str) -> TestRec
 fn wordy_hospital() -> Hospital {
   keeper = signed_in("admin")
   (oak, ash, elm) = (wordy_ward(keeper, "a"), wordy_ward(keeper, "b"), wordy_ward(keeper, "c"))
-  yew = keeper.send(Server.wards.add(Details { name: word(40) }))
+  yew = keeper.send(Server.wards.add(WardDetails { name: word(40) }))
   keeper.send(Server.people.invite(word(100), "yara@example.com", :ward_staff, yew))
   open_wordy_recall(keeper, oak, "a").close(word(300))
 

@@ -1,15 +1,15 @@
 // Drawings of how a batch divides into used, set aside, returned and outstanding.
 import ../../share/counts { Counts }
-import ../../src/tally
+import ../../src/tally { Pile }
 
-table Pile    | label: Str    | class: Literal {
+table Segment | label: Str    | class: Literal {
   used        | "Used"        | "used"
   returned    | "Returned"    | "returned"
   set_aside   | "Set aside"   | "set-aside"
   outstanding | "Outstanding" | "outstanding"
 }
 
-table units_in(counts: Counts, pile: Pile) -> Int {
+table units_in(counts: Counts, segment: Segment) -> Int {
   _ | :used        => counts.used
   _ | :returned    => counts.returned
   _ | :set_aside   => counts.set_aside
@@ -17,7 +17,7 @@ table units_in(counts: Counts, pile: Pile) -> Int {
 }
 
 fn describe(counts: Counts) -> Text {
-  Pile.all.map(pile => "{units_in(counts, pile)} {pile.label.lower_ascii()}").join(", ")
+  Segment.all.map(segment => "{units_in(counts, segment)} {segment.label.lower_ascii()}").join(", ")
 }
 
 pub fn units(count: Int) -> Text {
@@ -25,32 +25,32 @@ pub fn units(count: Int) -> Text {
 }
 
 // How found units were, as in "3 found set aside".
-pub table state(pile: tally.Pile) -> Str {
+pub table state(pile: Pile) -> Str {
   :used      => "already used"
   :set_aside => "set aside"
 }
 
 pub view Bar(counts: Counts) {
   <div class="bar" role="img" aria-label={describe(counts)}>
-    for pile in Pile.all if units_in(counts, pile) > 0 {
-      <span class="pile {pile.class}" style.flex-grow={units_in(counts, pile)}></span>
+    for segment in Segment.all if units_in(counts, segment) > 0 {
+      <span class="segment {segment.class}" style.flex-grow={units_in(counts, segment)}></span>
     }
   </div>
 }
 
 pub view Legend(counts: Counts) {
   <ul class="legend">
-    for pile in Pile.all {
+    for segment in Segment.all {
       <li>
-        <span class="pile {pile.class}"></span>
-        "{pile.label} "
-        <b>{units_in(counts, pile).with_commas()}</b>
+        <span class="segment {segment.class}"></span>
+        "{segment.label} "
+        <b>{units_in(counts, segment).with_commas()}</b>
       </li>
     }
   </ul>
 }
 
-// These units are in none of the piles, so they're shown apart from them.
+// These units are in none of the segments, so they're shown apart from them.
 pub view Unmatched(counts: Counts) {
   <p class="unmatched" class.in-doubt={counts.unmatched > 0}>
     "Found, not yet matched " <b>{counts.unmatched.with_commas()}</b>
@@ -65,8 +65,8 @@ pub view Boxes(counts: Counts) {
     <Bar counts={counts}/>
   } else {
     <div class="boxes" class.many={counts.total() > 60} role="img" aria-label={describe(counts)}>
-      for pile in Pile.all {
-        for i in 0..units_in(counts, pile) key i { <span class="pile {pile.class}"></span> }
+      for segment in Segment.all {
+        for i in 0..units_in(counts, segment) key i { <span class="segment {segment.class}"></span> }
       }
     </div>
   }

@@ -1,13 +1,17 @@
 // The finds that wards have recorded, each with the questions that were asked about it.
 import ../../src/findings { Finding }
-import ../../src/recalls { Details, Standing }
+import ../../src/recalls { RecallDetails, Standing }
 import ./decisions { deciding }
 import ./figures
 import ./question_views { Ending }
 import ./signatures { Signature }
 
 // One ward's finds, as items of a list. `buttons` is drawn for each that has unmatched units.
-pub view FindRows(recall: Details, standing: Standing, buttons: view(Finding, deciding<Standing>)) {
+pub view FindRows(
+  recall: RecallDetails,
+  standing: Standing,
+  buttons: view(Finding, deciding<Standing>),
+) {
   // The finds share one decision, since a step with any of them changes the ward's figures.
   live decision = deciding(standing)
   live inquiries = recall.inquiries.filter(it => it.finder.id == standing.ward_id)

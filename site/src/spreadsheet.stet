@@ -2,14 +2,14 @@
 import browser
 import csv
 import ../../share/counts { Counts }
-import ../../src/recalls { Details }
+import ../../src/recalls { RecallDetails }
 
 const headings: List<Text> = [
   "Ward", "Issued", "Received", "Passed on", "Used", "Set aside", "Returned",
   "Outstanding", "Found, not yet matched",
 ]
 
-pub fn download(recall: Details) {
+pub fn download(recall: RecallDetails) {
   notice = recall.summary.notice
   var sheet = csv.Writer.for_people(',', [:words])
   sheet.write_row(headings)

@@ -3,7 +3,7 @@ import fields
 import icons { Icon }
 import extra/data_table { column }
 import ../../share/counts { Counts }
-import ../../src/recalls { Account, Details }
+import ../../src/recalls { Account, RecallDetails }
 import ../../src/wards { Ward }
 import ./empty_ward_lists { EmptyWardLists }
 import ./figures { Bar, Legend, Unmatched }
@@ -15,7 +15,7 @@ import ./storeroom_forms { AddWardButton, ReturnButton }
 import ./trail { Trail }
 import ./transfer_views { TransferList }
 
-pub view StoreroomRecall(recall: Details, all_wards: [Ward]) {
+pub view StoreroomRecall(recall: RecallDetails, all_wards: [Ward]) {
   live counts = recall.summary.counts
   live is_open = recall.summary.closed_at is none
   live ward_names = Map.of(all_wards, ward => (copy ward.id, Text(ward.details.name)))
@@ -58,7 +58,7 @@ pub view StoreroomRecall(recall: Details, all_wards: [Ward]) {
 }
 
 // The wards that have most unmatched come first.
-view Finds(recall: Details, all_wards: [Ward]) {
+view Finds(recall: RecallDetails, all_wards: [Ward]) {
   live accounts =
     recall.accounts.sorted_by(it => (-it.standing.counts.unmatched, copy it.ward.details.name))
 

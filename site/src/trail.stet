@@ -2,13 +2,13 @@
 import icons { Icon }
 import widgets/relative_time { RelativeTime }
 import ../../src/handovers { Handover }
-import ../../src/recalls { Account, Details }
+import ../../src/recalls { Account, RecallDetails }
 import ../../src/wards { Staffing }
 import ./figures
 import ./ward_lists { Silence }
 import ./whereabouts { Lead }
 
-pub view Trail(recall: Details) {
+pub view Trail(recall: RecallDetails) {
   live holders = whereabouts.holders(recall.accounts, recall.inquiries)
   live unmatched = recall.summary.counts.unmatched
   live staffing = Server.wards.staffing()
@@ -31,7 +31,7 @@ pub view Trail(recall: Details) {
 }
 
 // `staffing` is none until it has come.
-view Holder(recall: Details, account: Account, staffing: Staffing?) {
+view Holder(recall: RecallDetails, account: Account, staffing: Staffing?) {
   live ward = account.ward
   live counts = account.standing.counts
   live last_report = whereabouts.last_report(recall.history, @ward.id)

@@ -1,5 +1,5 @@
 // A recall as a ward sees it.
-import ../../src/recalls { Details, Search, Standing }
+import ../../src/recalls { RecallDetails, Search, Standing }
 import ../../src/wards { Ward }
 import ./decisions { ClearedByMove, searching }
 import ./find_forms { FindButton, WithdrawFindButton }
@@ -11,7 +11,7 @@ import ./report_forms { CorrectionButton, NothingToReport, ReportForm }
 import ./transfer_views { Inbox, TransferList }
 import ./ward_account { Balance }
 
-pub view WardRecall(recall: Details, ward_name: Str, standing: Standing, all_wards: [Ward]) {
+pub view WardRecall(recall: RecallDetails, ward_name: Str, standing: Standing, all_wards: [Ward]) {
   live is_open = recall.summary.closed_at is none
   live waiting =
     recall.handovers.filter(it => it.receiver.id == standing.ward_id and it.outcome is :waiting)
