@@ -4,7 +4,7 @@ import calls
 import server/backend { Staff, User }
 import server/private_rows { Private }
 import ./roles
-import ./rows { Asking, Entry, Found, NilReport, Question, Terms, Transfer }
+import ./rows { QuestionTerms, Entry, Found, NilReport, Question, TransferTerms, Transfer }
 import ./rules
 import ./state { State }
 import ./tally { Tally }
@@ -53,7 +53,7 @@ pub fn visible<T>(asker: Viewer, stored: Private<T>) -> read T? {
 }
 
 // Returns none unless the viewer's ward took part.
-pub fn visible_terms(asker: Viewer, stored: Transfer) -> read Terms? {
+pub fn visible_transfer_terms(asker: Viewer, stored: Transfer) -> read TransferTerms? {
   from stored
 
   claim (result is not none)
@@ -64,14 +64,14 @@ pub fn visible_terms(asker: Viewer, stored: Transfer) -> read Terms? {
 }
 
 // Another ward is told just what it would be if there were no such transfer.
-pub fn transfer(db: State, user: User, id: Str) -> (Transfer, Terms) {
+pub fn transfer(db: State, user: User, id: Str) -> (Transfer, TransferTerms) {
   claim succeeds == (db.transfers.row(id) is some(stored) and takes_part(db, user, stored))
   claim if succeeds {
     identical(db.transfers.row(id), some(result.0)) and rules.inside(result.0.terms) == result.1
   }
 
   asker = viewer(db, user)
-  if db.transfers.get(id) is some(stored) and visible_terms(asker, stored) is some(terms) {
+  if db.transfers.get(id) is some(stored) and visible_transfer_terms(asker, stored) is some(terms) {
     return (copy stored, copy terms)
   }
 
@@ -103,7 +103,7 @@ pub fn tally(db: State, asker: Viewer, recall_id: Str, ward_id: Str) -> Tally {
   visible(asker, holding.tally) else panic("it's filed under its ward")
 }
 
-// Returns none unless the ward's word that it has none still stands.
+// Returns none unless the ward's nil report still stands.
 pub fn nil_report(db: State, asker: Viewer, recall_id: Str, ward_id: Str) -> NilReport? {
   if asker.ward_id is some(own) and own != ward_id { return none }
   stored = try db.nil_reports.get((recall_id, ward_id))
@@ -147,7 +147,9 @@ pub fn transfer_ids(db: State, asker: Viewer, recall_id: Str) -> List<Text> {
   }
 
   ids = db.transfers.all_with_key(it => it.recall, recall_id).keys()
-  ids.filter(id => db.transfers.get(id) is some(it) and visible_terms(asker, it) is not none)
+  ids.filter(
+    id => db.transfers.get(id) is some(it) and visible_transfer_terms(asker, it) is not none
+  )
 }
 
 // The ids of a recall's finds that the viewer may see, with the oldest first.
@@ -183,7 +185,7 @@ pub fn find_of(db: State, asker: Viewer, recall_id: Str, ward_id: Str, id: Str) 
 }
 
 // Returns none unless the viewer's ward is the finder, or is the one that was asked.
-pub fn visible_asking(asker: Viewer, stored: Question) -> read Asking? {
+pub fn visible_question_terms(asker: Viewer, stored: Question) -> read QuestionTerms? {
   from stored
 
   claim (result is not none)
@@ -195,7 +197,7 @@ pub fn visible_asking(asker: Viewer, stored: Question) -> read Asking? {
     return none
   }
 
-  stored.asking.read(private_rows.read_as(stored.asking.owner))
+  stored.terms.read(private_rows.read_as(stored.terms.owner))
 }
 
 // The ids of a recall's questions that the viewer may see, with the oldest first.
@@ -211,25 +213,27 @@ pub fn question_ids(db: State, asker: Viewer, recall_id: Str) -> List<Text> {
   }
 
   ids = db.questions.all_with_key(it => it.recall, recall_id).keys()
-  ids.filter(id => db.questions.get(id) is some(it) and visible_asking(asker, it) is not none)
+  ids.filter(
+    id => db.questions.get(id) is some(it) and visible_question_terms(asker, it) is not none
+  )
 }
 
 // A question that was put to the viewer's ward in this recall. Any other is refused as if there
 // were no such question.
-pub fn question_to(db: State, asker: Viewer, recall_id: Str, id: Str) -> (Question, Asking) {
+pub fn question_to(db: State, asker: Viewer, recall_id: Str, id: Str) -> (Question, QuestionTerms) {
   claim succeeds
     == (db.questions.row(id) is some(it)
       and it.recall_id == recall_id
       and asker.own_ward() == it.asked_id)
   claim if succeeds {
-    identical(db.questions.row(id), some(result.0)) and rules.inside(result.0.asking) == result.1
+    identical(db.questions.row(id), some(result.0)) and rules.inside(result.0.terms) == result.1
   }
 
   if db.questions.get(id) is some(stored)
       and stored.recall_id == recall_id
       and asker.ward_id == stored.asked_id
-      and visible_asking(asker, stored) is some(asking) {
-    return (copy stored, copy asking)
+      and visible_question_terms(asker, stored) is some(terms) {
+    return (copy stored, copy terms)
   }
 
   fail calls.not_found("There's no such question.")

@@ -271,12 +271,13 @@ test "a ward can't tell what two others have found of each other's" with scenari
   })
 }
 
-type Word = unsaid | said | taken_back
+type NilState = unsaid | said | taken_back
 
 // Yew is empty too, so it goes on to say that it has none, and to take that back.
 test "a ward can't tell whether another has said that it has none" with scenarios {
   set_time_limit(5m)
-  (other, is_closed) = each((Word.unsaid, false), (Word.unsaid, true), (Word.taken_back, false))
+  (other, is_closed) =
+    each((NilState.unsaid, false), (NilState.unsaid, true), (NilState.taken_back, false))
   two_worlds.run(play, worlds => {
     site = hospital()
     yew = staffed_ward(site.keeper, "Yew", "yara")
@@ -287,8 +288,8 @@ test "a ward can't tell whether another has said that it has none" with scenario
     _ = worlds.secretly_either(
       owner: site.elm.nurse,
       outsiders: [copy yew.nurse, copy site.oak.nurse, anonymous()],
-      () => give_word(site, :said),
-      () => give_word(site, other),
+      () => bring_elm_to(site, :said),
+      () => bring_elm_to(site, other),
     )
 
     for call in [saying, taking_back] {
@@ -308,9 +309,9 @@ test "a ward can't tell whether another has said that it has none" with scenario
   })
 }
 
-fn give_word(site: Hospital, word: Word) -> Reply {
-  if word is not :unsaid { site.gloves.say_none(site.elm) }
-  if word is :taken_back { site.gloves.take_back_none(site.elm) }
+fn bring_elm_to(site: Hospital, nil_state: NilState) -> Reply {
+  if nil_state is not :unsaid { site.gloves.say_none(site.elm) }
+  if nil_state is :taken_back { site.gloves.take_back_none(site.elm) }
   site.elm.nurse.post_call(Server.account.me())
 }
 

@@ -11,6 +11,7 @@ pub data Unit { holder: WardName, place: Place }
 
 pub type Ending = waiting | withdrawn | answered(accepted: Int, note: Text)
 
+// A transfer.
 pub data Loan {
   id: Text,
   sender: WardName,
@@ -22,9 +23,9 @@ pub data Loan {
 
 // What has become of one found box.
 pub type Match = unmatched | borrowed | issued | withdrawn
-pub data Stray { id: Text, finder: WardName, pile: Pile, note: Text, boxes: List<Match> }
+pub data Find { id: Text, finder: WardName, pile: Pile, note: Text, boxes: List<Match> }
 
-pub data Query {
+pub data Question {
   find_id: Text,
   finder: WardName,
   asked: WardName,
@@ -40,8 +41,8 @@ pub data Written { ward: WardName, move: Move, units: Int, other: WardName?, sig
 // A line of a finder's history that changes no count: a ward was asked, or it disowned some.
 pub data Remark { ward: WardName, is_asking: Bool, units: Int, other: WardName, signed: Signed }
 
-// A line about whether a ward has looked, and has none.
-pub data Word { ward: WardName, event: Event, signed: Signed }
+// A line of history that starts or ends a nil report.
+pub data NilLine { ward: WardName, event: Event, signed: Signed }
 
 pub data Boxes {
   id: Text,
@@ -50,13 +51,13 @@ pub data Boxes {
   units: List<Unit> = [],
   issues: List<WardName> = [],  // one for each unit that the storeroom says it issued
   loans: List<Loan> = [],
-  finds: List<Stray> = [],
-  queries: List<Query> = [],
+  finds: List<Find> = [],
+  questions: List<Question> = [],
   lines: List<Written> = [],
   remarks: List<Remark> = [],
   corrections: List<WardName> = [],  // one for each line that tells a ward of a new name
-  words: List<Word> = [],
-  have_none: List<Word> = [],  // the words that still stand
+  nil_lines: List<NilLine> = [],
+  have_none: List<NilLine> = [],  // the lines whose nil reports still stand
 }
 
 pub fn Boxes.count(self, holder: WardName, place: Place) -> Int {
@@ -157,77 +158,77 @@ fn Boxes.settle(edit self, position: Int, accepted: Int, ending: Ending) -> Bool
   true
 }
 
-pub fn Stray.count(self, state: Match) -> Int { @boxes.count(it => it == state) }
+pub fn Find.count(self, state: Match) -> Int { @boxes.count(it => it == state) }
 
-fn Stray.mark(edit self, count: Int, state: Match) {
+fn Find.mark(edit self, count: Int, state: Match) {
   for _ in 0..count {
     @boxes[@boxes.find(:unmatched) else panic("it was counted")] = state
   }
 }
 
 // Where a found box is once it's matched.
-fn Stray.unit(self) -> Unit {
+fn Find.unit(self) -> Unit {
   Unit { holder: @finder, place: if @pile is :used { :used } else { :set_aside } }
 }
 
-pub fn Boxes.waiting_for(self, ward: WardName) -> List<Query> {
-  @queries.filter(it => it.asked == ward and it.ending is :waiting)
+pub fn Boxes.waiting_for(self, ward: WardName) -> List<Question> {
+  @questions.filter(it => it.asked == ward and it.ending is :waiting)
 }
 
-pub fn Boxes.find(edit self, stray: Stray, lender: WardName?, signed: Signed) -> Bool {
-  Stray { id, finder, pile, note, boxes } = stray
+pub fn Boxes.find(edit self, find: Find, lender: WardName?, signed: Signed) -> Bool {
+  Find { id, finder, pile, note, boxes } = find
   has_transfer = @loans.any(it => it.receiver == finder and it.ending is :waiting)
   if not @is_open or lender == finder or has_transfer { return false }
-  @finds.push(stray)
+  @finds.push(find)
   @write(finder, :found(pile), boxes.size, signed, lender)
   if lender is some(asked) {
-    @queries.push(Query { find_id: id, finder, asked, units: boxes.size, note })
+    @questions.push(Question { find_id: id, finder, asked, units: boxes.size, note })
   }
 
   true
 }
 
 // Ends any question about the find, if it has this many unmatched boxes for a step to deal with.
-fn Boxes.take_up(edit self, stray: Stray, count: Int) -> Bool {
-  if not @is_open or not (1 <= count <= stray.count(:unmatched)) { return false }
-  for edit query in @queries {
-    if query.find_id == stray.id and query.ending is :waiting { query.ending = :withdrawn }
+fn Boxes.take_up(edit self, find: Find, count: Int) -> Bool {
+  if not @is_open or not (1 <= count <= find.count(:unmatched)) { return false }
+  for edit question in @questions {
+    if question.find_id == find.id and question.ending is :waiting { question.ending = :withdrawn }
   }
 
   true
 }
 
 pub fn Boxes.withdraw_find(edit self, position: Int, signed: Signed) -> Bool {
-  stray = copy @finds[position]
-  count = stray.count(:unmatched)
-  if not @take_up(stray, count) { return false }
+  find = copy @finds[position]
+  count = find.count(:unmatched)
+  if not @take_up(find, count) { return false }
   @finds[position].mark(count, :withdrawn)
-  @write(stray.finder, :find_withdrawn(stray.pile), count, signed)
+  @write(find.finder, :find_withdrawn(find.pile), count, signed)
   true
 }
 
 pub fn Boxes.ask(edit self, position: Int, asked: WardName, signed: Signed) -> Bool {
-  stray = copy @finds[position]
-  (finder, units) = (stray.finder, stray.count(:unmatched))
-  if asked == finder or not @take_up(stray, units) { return false }
-  @queries.push(Query { find_id: stray.id, finder, asked, units, note: stray.note })
+  find = copy @finds[position]
+  (finder, units) = (find.finder, find.count(:unmatched))
+  if asked == finder or not @take_up(find, units) { return false }
+  @questions.push(Question { find_id: find.id, finder, asked, units, note: find.note })
   @remarks.push(Remark { ward: finder, is_asking: true, units, other: asked, signed })
   true
 }
 
 pub fn Boxes.match_as_issued(edit self, position: Int, count: Int, signed: Signed) -> Bool {
-  stray = copy @finds[position]
-  if @loans.any(it => it.receiver == stray.finder and it.ending is :waiting) { return false }
-  if not @take_up(stray, count) { return false }
+  find = copy @finds[position]
+  if @loans.any(it => it.receiver == find.finder and it.ending is :waiting) { return false }
+  if not @take_up(find, count) { return false }
   @finds[position].mark(count, :issued)
-  @issues += List.filled(count, stray.finder)
-  @units += List.filled(count, stray.unit())
-  @write(stray.finder, :matched_as_issued(stray.pile), count, signed)
+  @issues += List.filled(count, find.finder)
+  @units += List.filled(count, find.unit())
+  @write(find.finder, :matched_as_issued(find.pile), count, signed)
   true
 }
 
-pub fn Boxes.answer_query(edit self, position: Int, own: Int, signed: Signed) -> Bool {
-  Query { find_id, finder, asked, units, ending, .. } = copy @queries[position]
+pub fn Boxes.answer_question(edit self, position: Int, own: Int, signed: Signed) -> Bool {
+  Question { find_id, finder, asked, units, ending, .. } = copy @questions[position]
   if not @is_open or ending is not :waiting or own > min(units, @count(asked, :on_shelf)) {
     return false
   }
@@ -237,12 +238,12 @@ pub fn Boxes.answer_query(edit self, position: Int, own: Int, signed: Signed) ->
     @loans.any(it => (it.sender, it.receiver) == (asked, finder) and it.ending is :waiting)
   if own > 0 and is_lending { return false }
   at = @finds.find_where(it => it.id == find_id) else panic("it was found")
-  stray = copy @finds[at]
+  find = copy @finds[at]
   @finds[at].mark(own, :borrowed)
-  @carry(own, Unit { holder: asked, place: :on_shelf }, stray.unit())
-  @queries[position].ending = :answered(own, signed.note)
+  @carry(own, Unit { holder: asked, place: :on_shelf }, find.unit())
+  @questions[position].ending = :answered(own, signed.note)
   @write(asked, :lent, own, signed, finder)
-  @write(finder, :borrowed(stray.pile), own, Signed { ..signed, note: "" }, asked)
+  @write(finder, :borrowed(find.pile), own, Signed { ..signed, note: "" }, asked)
   if own < units {
     @remarks.push(Remark {
       ward: finder,
@@ -268,15 +269,15 @@ pub fn Boxes.who_said_none(self, ward: WardName) -> Text? {
 pub fn Boxes.say_none(edit self, ward: WardName, author: Str) -> Bool {
   if not @is_open or not @is_empty(ward) or @who_said_none(ward) is not none { return false }
   if @loans.any(it => it.receiver == ward and it.ending is :waiting) { return false }
-  word = Word { ward, event: :nil_reported, signed: Signed { author, note: "" } }
-  @words.push(word)
-  @have_none.push(word)
+  line = NilLine { ward, event: :nil_reported, signed: Signed { author, note: "" } }
+  @nil_lines.push(line)
+  @have_none.push(line)
   true
 }
 
 pub fn Boxes.take_back_none(edit self, ward: WardName, author: Str, note: Str) -> Bool {
   if not @is_open or @who_said_none(ward) is none { return false }
-  @words.push(Word { ward, event: :nil_taken_back, signed: Signed { author, note } })
+  @nil_lines.push(NilLine { ward, event: :nil_taken_back, signed: Signed { author, note } })
   @have_none.retain(it => it.ward != ward)
   true
 }
@@ -303,7 +304,7 @@ pub fn Boxes.amend(edit self, notice: Notice) -> Bool {
   if is_renamed(@notice, notice) { @corrections += WardName.all.filter(it => @has_reached(it)) }
   if is_another_batch or not notice.product.equals_no_case_ascii(@notice.product) {
     signed = Signed { author: "Admin", note: "It was {@notice.product}, batch {@notice.batch}." }
-    @words += @have_none.map(it => Word { ward: it.ward, event: :nil_lapsed, signed })
+    @nil_lines += @have_none.map(it => NilLine { ward: it.ward, event: :nil_lapsed, signed })
     @have_none = []
   }
 
@@ -329,7 +330,7 @@ pub fn Boxes.counts(self, wards: [WardName]) -> Counts {
     received: @loans.filter(it => wards.has(it.receiver)).sum(it => it.accepted())
       + @finds.filter(it => wards.has(it.finder)).sum(it => it.count(:borrowed)),
     passed: @loans.filter(it => wards.has(it.sender)).sum(it => it.accepted())
-      + @queries.filter(it => wards.has(it.asked)).sum(it => it.ending.accepted()),
+      + @questions.filter(it => wards.has(it.asked)).sum(it => it.ending.accepted()),
     used: held.count(it => it.place is :used),
     set_aside: held.count(it => it.place is :set_aside),
     returned: held.count(it => it.place is :returned),

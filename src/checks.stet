@@ -129,7 +129,7 @@ fn any_waiting_transfer(
   access.transfer_ids(db, viewer, recall_id).any(id => {
     db.transfers.get(id) is some(it)
       and is_wanted(it)
-      and access.visible_terms(viewer, it)?.status is some(:waiting)
+      and access.visible_transfer_terms(viewer, it)?.status is some(:waiting)
   })
 }
 
@@ -141,7 +141,7 @@ pub fn check_not_asked(db: State, viewer: Viewer, recall_id: Str, finder_id: Str
     db.questions.get(id) is some(it)
       and viewer.own_ward() == it.asked_id
       and it.finder_id == finder_id
-      and access.visible_asking(viewer, it)?.status is some(:waiting)
+      and access.visible_question_terms(viewer, it)?.status is some(:waiting)
   })
 
   if is_asked {
@@ -178,7 +178,7 @@ pub spec fn is_asked_about(db: State, recall_id: Str, ward_id: Text?, finder_id:
       and it.recall_id == recall_id
       and ward_id == it.asked_id
       and it.finder_id == finder_id
-      and rules.inside(it.asking)?.status is some(:waiting)
+      and rules.inside(it.terms)?.status is some(:waiting)
   }
 }
 

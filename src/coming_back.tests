@@ -428,14 +428,14 @@ test "whatever happens during a search, one press says that there's none exactly
 }
 
 // The first is for a button that the change itself has brought.
-type Cover = eves_word | own_save | late_answer
+type Cover = eves_nil_report | own_save | late_answer
 
 test "nothing else on the page hides a corrected batch from someone who is searching" {
   cover = each(Cover.all)
   play(() => {
     site = hospital()
     eve = site.elm.colleague("eve")
-    if cover is :eves_word { site.gloves.say_none(eve) }
+    if cover is :eves_nil_report { site.gloves.say_none(eve) }
     tab = site.gloves.page_of(site.elm.nurse)
     if cover is :own_save {
       _ = site.gloves.pass(site.oak, eve, 2)
@@ -450,7 +450,7 @@ test "nothing else on the page hides a corrected batch from someone who is searc
     site.gloves.amend(if cover is :own_save { new_product } else { new_batch })
     wait(2s)
     match cover {
-      :eves_word => {}
+      :eves_nil_report => {}
       :own_save => {
         tab.click("Send answer")
         tab.set_network(:ok)
@@ -511,7 +511,7 @@ test "a reload begins a new search, for the batch that the page then shows" {
   })
 }
 
-test "a search isn't put out of date by the searcher's own find, or her own word" {
+test "a search isn't put out of date by the searcher's own find, or her own nil report" {
   play(() => {
     site = hospital()
     tab = site.gloves.page_of(site.elm.nurse)

@@ -6,9 +6,9 @@ import ./state { State }
 import ./wards { Ward }
 
 // Who said that a ward has looked and has none, and when.
-pub data Looked { author: Text, at: Moment }
+pub data ShownNilReport { author: Text, at: Moment }
 
-pub data EmptyWard { ward: Ward, report: Looked? }
+pub data EmptyWard { ward: Ward, report: ShownNilReport? }
 
 // Gives the oldest first, and only to the storeroom.
 pub fn of_recall(db: State, viewer: Viewer, recall_id: Str) -> List<EmptyWard> {
@@ -58,7 +58,7 @@ fn empty_ward(db: State, viewer: Viewer, recall_id: Str, ward_id: Str) -> EmptyW
   }
 }
 
-pub fn own_report(db: State, viewer: Viewer, recall_id: Str) -> Looked? {
+pub fn own_report(db: State, viewer: Viewer, recall_id: Str) -> ShownNilReport? {
   claim match viewer.own_ward() {
     some(own) => is_as_saved(db, recall_id, own, result)
     none => result is none
@@ -67,15 +67,15 @@ pub fn own_report(db: State, viewer: Viewer, recall_id: Str) -> Looked? {
   report_of(db, viewer, recall_id, try viewer.own_ward())
 }
 
-fn report_of(db: State, viewer: Viewer, recall_id: Str, ward_id: Str) -> Looked? {
+fn report_of(db: State, viewer: Viewer, recall_id: Str, ward_id: Str) -> ShownNilReport? {
   report = try access.nil_report(db, viewer, recall_id, ward_id)
-  Looked { author: account.name_of(db, report.author_id), at: report.at }
+  ShownNilReport { author: account.name_of(db, report.author_id), at: report.at }
 }
 
 // ## For proofs
 
-spec fn is_as_saved(db: State, recall_id: Str, ward_id: Str, shown: Looked?) -> Bool {
+spec fn is_as_saved(db: State, recall_id: Str, ward_id: Str, shown: ShownNilReport?) -> Bool {
   stored = db.nil_reports.row((recall_id, ward_id)) else return shown is none
   rules.inside(stored) is some(report)
-    and shown == Looked { author: db.names.row(report.author_id) else "", at: report.at }
+    and shown == ShownNilReport { author: db.names.row(report.author_id) else "", at: report.at }
 }

@@ -50,7 +50,7 @@ fn finding(db: State, viewer: Viewer, id: Str) -> Finding {
 }
 
 // The asked ward gets no `find_id`, which would tie its questions to one another.
-pub data Inquiry {
+pub data ShownQuestion {
   key id: Text,
   recall_id: Text,
   product: Text,
@@ -64,26 +64,32 @@ pub data Inquiry {
 }
 
 // The questions that the user's ward has yet to answer, in every open recall.
-export query to_answer(user: User, db: State) -> List<Inquiry> {
+export query to_answer(user: User, db: State) -> List<ShownQuestion> {
   viewer = access.find_viewer(db, user) else return []
   own_ward = viewer.own_ward() else return []
   open = db.recalls.all_by(it => it.open).to_list()
-  waiting_for(own_ward, open.map(((id, recall)) => inquiries(db, viewer, id, recall)))
+  waiting_for(own_ward, open.map(((id, recall)) => questions_of(db, viewer, id, recall)))
 }
 
-fn waiting_for(ward_id: Str, by_recall: [List<Inquiry>]) -> List<Inquiry> {
+fn waiting_for(ward_id: Str, by_recall: [List<ShownQuestion>]) -> List<ShownQuestion> {
   by_recall.flat_map(all => all.filter(it => it.asked.id == ward_id and it.outcome is :waiting))
 }
 
 // Gives the oldest first.
-pub fn inquiries(db: State, viewer: Viewer, recall_id: Str, recall: Recall) -> List<Inquiry> {
-  access.question_ids(db, viewer, recall_id).map(id => inquiry(db, viewer, recall, id))
+pub fn questions_of(
+  db: State,
+  viewer: Viewer,
+  recall_id: Str,
+  recall: Recall,
+) -> List<ShownQuestion> {
+  access.question_ids(db, viewer, recall_id).map(id => shown_question(db, viewer, recall, id))
 }
 
-fn inquiry(db: State, viewer: Viewer, recall: Recall, id: Str) -> Inquiry {
+fn shown_question(db: State, viewer: Viewer, recall: Recall, id: Str) -> ShownQuestion {
   question = db.questions.get(id) else panic("it was listed")
-  asking = access.visible_asking(viewer, question) else panic("it was listed for this viewer")
-  Inquiry {
+  terms =
+    access.visible_question_terms(viewer, question) else panic("it was listed for this viewer")
+  ShownQuestion {
     id,
     recall_id: question.recall_id,
     product: recall.product,
@@ -91,8 +97,8 @@ fn inquiry(db: State, viewer: Viewer, recall: Recall, id: Str) -> Inquiry {
     find_id: if viewer.own_ward() == question.asked_id { none } else { question.find_id },
     finder: wards.named_by_row(db, question.finder_id),
     asked: wards.named_by_row(db, question.asked_id),
-    units: asking.units,
-    note: asking.note,
-    outcome: outcome_of(db, asking.status),
+    units: terms.units,
+    note: terms.note,
+    outcome: outcome_of(db, terms.status),
   }
 }

@@ -87,7 +87,7 @@ test "a find's lender is any other ward, or isn't known, and none is chosen by d
     elm.type("Who lent them", "We don't know")
     elm.click("Record it")
     expect elm.texts(css(".history .what")) == ["4 found set aside, lender unknown"]
-    expect site.gloves.shown_to(site.keeper).inquiries.is_empty()
+    expect site.gloves.shown_to(site.keeper).questions.is_empty()
   })
 }
 

@@ -41,7 +41,8 @@ pub fn of_recall(db: State, viewer: Viewer, recall_id: Str, recall: Recall) -> L
 
 fn handover(db: State, viewer: Viewer, recall: Recall, id: Str) -> Handover {
   transfer = db.transfers.get(id) else panic("it was listed")
-  terms = access.visible_terms(viewer, transfer) else panic("it was listed for this viewer")
+  terms =
+    access.visible_transfer_terms(viewer, transfer) else panic("it was listed for this viewer")
   Handover {
     id,
     recall_id: transfer.recall_id,

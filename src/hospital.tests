@@ -139,8 +139,8 @@ pub fn TestRecall.find(
 
 // The id of the newest question that was put to this ward.
 pub fn TestRecall.question_to(self, ward: TestWard) -> Text {
-  inquiries = @shown_to(ward.nurse).inquiries
-  inquiries.last_where(it => it.asked.id == ward.id)?.id else panic("it hasn't been asked")
+  questions = @shown_to(ward.nurse).questions
+  questions.last_where(it => it.asked.id == ward.id)?.id else panic("it hasn't been asked")
 }
 
 pub fn TestRecall.answer(self, ward: TestWard, units: Int, reason: Note = "") {

@@ -171,11 +171,11 @@ fn in_question(find: Find) -> Int {
 }
 
 fn unanswered_in(question: Question) -> Int {
-  if inside(question.asking) is some(it) and it.status is :waiting { it.units } else { 0 }
+  if inside(question.terms) is some(it) and it.status is :waiting { it.units } else { 0 }
 }
 
 fn agreed_in(question: Question) -> Int {
-  if inside(question.asking)?.status is some(:answered(answer)) { answer.accepted } else { 0 }
+  if inside(question.terms)?.status is some(:answered(answer)) { answer.accepted } else { 0 }
 }
 
 fn waiting_in(transfer: Transfer) -> Int {
@@ -265,7 +265,7 @@ spec fn questions_move_with_find(before: State, after: State, id: Str) -> Bool {
     earlier = before.finds.row(id) else return false
     was = before.questions.row(it) else return false
     now = after.questions.row(it) else return false
-    if not identical(now, Question { ..was, asking: now.asking })
+    if not identical(now, Question { ..was, terms: now.terms })
         or (was.recall_id, was.finder_id, was.find_id) != (find.recall_id, find.ward_id, id)
         or (agreed_in(was), unanswered_in(was), unanswered_in(now))
           != (0, in_question(earlier), 0) {

@@ -24,8 +24,8 @@ import ./state { database }
 // Nothing else can look inside a ward's private rows.
 claim never uses private_rows.read_as except [
   access.visible,
-  access.visible_terms,
-  access.visible_asking,
+  access.visible_transfer_terms,
+  access.visible_question_terms,
   ledger.post,
   ledger.post_answer,
   state.State.rules,

@@ -18,7 +18,7 @@ test "one find is matched to two lenders and to the storeroom, and each ward see
     site.gloves.ask(site.elm, find, site.ash)
     shown = site.gloves.shown_to(site.ash.nurse)
     expect shown.findings.is_empty()
-    expect shown.inquiries.map(it => (copy it.finder.id, it.units, copy it.note, copy it.find_id))
+    expect shown.questions.map(it => (copy it.finder.id, it.units, copy it.note, copy it.find_id))
       == [(site.elm.id, 3, "Under the sink", none)]
 
     site.gloves.answer(site.ash, 1, "We lent one")

@@ -5,9 +5,11 @@ import calls { Edit, Seen }
 import random
 import test_tabs { css }
 import server/scenarios { Checkpoint, TestClient, checkpoint, last_as_reply, wait }
-import ./boxes { Boxes, Ending, Loan, Match, Query, Remark, Signed, Stray, WardName, Word, Written }
+import ./boxes {
+  Boxes, Ending, Loan, Match, Question, Remark, Signed, Find, WardName, NilLine, Written,
+}
 import ./closing
-import ./findings { Inquiry }
+import ./findings { ShownQuestion }
 import ./finds
 import ./handovers { Handover }
 import ./history { Line }
@@ -150,7 +152,7 @@ fn Day.take_step(edit self, drawn: Step) -> Bool {
     :find => @find(edit recall, step)
     :answer_question => @answer_question(edit recall, step)
     :ask | :match_as_issued | :withdraw_find => @take_up_find(edit recall, step)
-    :say_none | :take_back_none => @give_word(edit recall, step)
+    :say_none | :take_back_none => @report_none(edit recall, step)
     :add_ward | :correct_issue => @enter_issue(edit recall, step)
     :amend => @amend(edit recall, step)
     :close | :reopen => @close_or_reopen(edit recall, step)
@@ -193,8 +195,8 @@ fn Day.expect_briefed(self, since: Checkpoint, nurse: Nurse, ward: WardName) {
   expect @recalls.all(it => body.contains(it.id) == it.has_work_for(ward))
 }
 
-// One step in eight is left as it was drawn, whoever and wherever that is.
-fn Step.is_stray(self) -> Bool { @pick % 8 == 7 }
+// One step in eight isn't aimed, but is left as it was drawn, whoever and wherever that is.
+fn Step.is_aimed(self) -> Bool { @pick % 8 != 7 }
 
 // One find in four doesn't name a lender.
 fn Step.lender(self) -> WardName? {
@@ -203,7 +205,7 @@ fn Step.lender(self) -> WardName? {
 
 // Most steps would be refused, so this moves one to the next ward where it has a chance.
 fn Day.aimed(self, step: Step) -> Step {
-  if step.is_stray() { return step }
+  if not step.is_aimed() { return step }
   recall = @recalls.get(Int(step.product)) else return step
   wards = WardName.all[Int(step.ward)..] + WardName.all
   ward = wards.first_where(ward => {
@@ -247,10 +249,10 @@ fn Day.open_masks(edit self, ward: WardName) {
   @events.push((id, :opened, ""))
 }
 
-// Someone who works on the ward, if there's anyone and the step isn't a stray.
+// Someone who works on the ward, if there's anyone and the step is aimed.
 fn Day.actor_for(self, ward: WardName, step: Step) -> Person {
   named = copy @nurses[Int(step.nurse)]
-  if named.ward == ward or step.is_stray() { return named }
+  if named.ward == ward or not step.is_aimed() { return named }
   @nurses.first_where(it => it.ward == ward) else named
 }
 
@@ -270,7 +272,7 @@ fn Day.seen(self, recall: Boxes, ward: WardName) -> Seen<Standing> {
     counts: recall.counts([ward]),
     revision: recall.lines.count(it => it.ward == ward)
       + recall.remarks.count(it => it.ward == ward)
-      + recall.words.count(it => it.ward == ward)
+      + recall.nil_lines.count(it => it.ward == ward)
       + recall.corrections.count(it => it == ward),
   })
 }
@@ -340,12 +342,12 @@ fn Day.pass(self, edit recall: Boxes, step: Step) -> Verdict {
   Verdict { is_accepted: id is not none, is_allowed }
 }
 
-// This picks a transfer that's waiting, or for a stray, any that has been made.
+// This picks a transfer that's waiting, or if the step isn't aimed, any that has been made.
 fn Day.settle(self, edit recall: Boxes, step: Step) -> Verdict {
   if recall.loans.is_empty() { return nothing_to_try }
   picked = Int(step.pick) % recall.loans.size
   waiting = recall.loans[picked..].find_where(it => it.ending is :waiting)
-  position = if step.is_stray() { picked } else { picked + (waiting else 0) }
+  position = if step.is_aimed() { picked + (waiting else 0) } else { picked }
   loan = copy recall.loans[position]
   if step.kind is :withdraw {
     person = @actor_for(loan.sender, step)
@@ -367,7 +369,7 @@ fn Day.find(self, edit recall: Boxes, step: Step) -> Verdict {
   seen = @search(recall, step.ward)
   lender_id = step.lender().map(it => @id_of(it))
   id = attempt(person.client, Server.finds.record(seen, pile, units, lender_id, signed.note))
-  stray = Stray {
+  find = Find {
     id: copy id else "",
     finder: step.ward,
     pile,
@@ -375,53 +377,54 @@ fn Day.find(self, edit recall: Boxes, step: Step) -> Verdict {
     boxes: List.filled(units, Match.unmatched),
   }
 
-  is_allowed = person.ward == step.ward and recall.find(stray, step.lender(), signed)
+  is_allowed = person.ward == step.ward and recall.find(find, step.lender(), signed)
   Verdict { is_accepted: id is not none, is_allowed }
 }
 
-// This picks a question that's waiting, or for a stray, any that has been asked.
+// This picks a question that's waiting, or if the step isn't aimed, any that has been asked.
 fn Day.answer_question(self, edit recall: Boxes, step: Step) -> Verdict {
-  if recall.queries.is_empty() { return nothing_to_try }
-  picked = Int(step.pick) % recall.queries.size
-  waiting = recall.queries[picked..].find_where(it => it.ending is :waiting)
-  position = if step.is_stray() { picked } else { picked + (waiting else 0) }
-  query = copy recall.queries[position]
-  id = copy @keeper.send(Server.recalls.one(recall.id)).inquiries[position].id
-  person = @actor_for(query.asked, step)
-  own = if step.amount is :two { 0 } else { amount_of(step.amount, query.units) }
+  if recall.questions.is_empty() { return nothing_to_try }
+  picked = Int(step.pick) % recall.questions.size
+  waiting = recall.questions[picked..].find_where(it => it.ending is :waiting)
+  position = if step.is_aimed() { picked + (waiting else 0) } else { picked }
+  question = copy recall.questions[position]
+  id = copy @keeper.send(Server.recalls.one(recall.id)).questions[position].id
+  person = @actor_for(question.asked, step)
+  own = if step.amount is :two { 0 } else { amount_of(step.amount, question.units) }
   var signed = @signed_by(person.name)
   if step.pick % 5 == 4 { signed.note = "" }
-  call = Server.questions.answer(@seen(recall, query.asked), id, own, signed.note)
-  is_allowed = person.ward == query.asked and recall.answer_query(position, own, signed)
+  call = Server.questions.answer(@seen(recall, question.asked), id, own, signed.note)
+  is_allowed = person.ward == question.asked and recall.answer_question(position, own, signed)
   judge(person.client, call, is_allowed)
 }
 
-// This picks a find that has unmatched units, or for a stray, any that has been recorded.
+// This picks a find that has unmatched units, or if the step isn't aimed, any that has been
+// recorded.
 fn Day.take_up_find(self, edit recall: Boxes, step: Step) -> Verdict {
   if recall.finds.is_empty() { return nothing_to_try }
   picked = Int(step.pick) % recall.finds.size
   unmatched = recall.finds[picked..].find_where(it => it.count(:unmatched) > 0)
-  position = if step.is_stray() { picked } else { picked + (unmatched else 0) }
-  stray = copy recall.finds[position]
-  seen = @seen(recall, stray.finder)
+  position = if step.is_aimed() { picked + (unmatched else 0) } else { picked }
+  find = copy recall.finds[position]
+  seen = @seen(recall, find.finder)
   if step.kind is :withdraw_find {
-    person = @actor_for(stray.finder, step)
+    person = @actor_for(find.finder, step)
     signed = @signed_by(person.name)
-    is_allowed = person.ward == stray.finder and recall.withdraw_find(position, signed)
-    return judge(person.client, Server.finds.withdraw(seen, stray.id, signed.note), is_allowed)
+    is_allowed = person.ward == find.finder and recall.withdraw_find(position, signed)
+    return judge(person.client, Server.finds.withdraw(seen, find.id, signed.note), is_allowed)
   }
 
   if step.kind is :ask {
-    call = Server.matching.ask(seen, stray.id, @id_of(step.other))
+    call = Server.matching.ask(seen, find.id, @id_of(step.other))
     return judge(@keeper, call, recall.ask(position, step.other, by_keeper))
   }
 
-  (units, signed) = (max(1, amount_of(step.amount, stray.count(:unmatched))), @signed_by("Admin"))
-  call = Server.matching.as_issued(seen, stray.id, units, signed.note)
+  (units, signed) = (max(1, amount_of(step.amount, find.count(:unmatched))), @signed_by("Admin"))
+  call = Server.matching.as_issued(seen, find.id, units, signed.note)
   judge(@keeper, call, recall.match_as_issued(position, units, signed))
 }
 
-fn Day.give_word(self, edit recall: Boxes, step: Step) -> Verdict {
+fn Day.report_none(self, edit recall: Boxes, step: Step) -> Verdict {
   (person, reason) = (@actor_for(step.ward, step), @signed_by("").note)
   call = match step.kind {
     :say_none => Server.nil_reports.make(@search(recall, step.ward))
@@ -543,9 +546,9 @@ fn Day.expect_shown_to_ward(self, nurse: TestClient, recall: Boxes, ward: WardNa
   loans = @recalls.filter(it => it.is_open).flat_map(it => it.loans.reversed())
   expect nurse.send(Server.handovers.to_answer()).map(it => @loan_in(it))
     == loans.filter(it => it.receiver == ward and it.ending is :waiting)
-  queries = @recalls.filter(it => it.is_open).flat_map(it => it.waiting_for(ward))
-  expect nurse.send(Server.findings.to_answer()).map(it => @query_in(it))
-    == queries.map(it => Query { ..it, find_id: "" })
+  questions = @recalls.filter(it => it.is_open).flat_map(it => it.waiting_for(ward))
+  expect nurse.send(Server.findings.to_answer()).map(it => @question_in(it))
+    == questions.map(it => Question { ..it, find_id: "" })
 }
 
 // `wards` are those that the person may see.
@@ -569,25 +572,25 @@ fn Day.expect_details(self, shown: RecallDetails, recall: Boxes, wards: [WardNam
   written = recall.lines.map(it => Written { ..it, signed: Signed { ..it.signed, from: none } })
   expect lines.sorted_by(it => Int(it.ward))
     == written.filter(it => wards.has(it.ward)).sorted_by(it => Int(it.ward))
-  words = shown.history.reversed().filter_map(it => @word_in(it))
-  expect words.sorted_by(it => Int(it.ward))
-    == recall.words.filter(it => wards.has(it.ward)).sorted_by(it => Int(it.ward))
+  nil_lines = shown.history.reversed().filter_map(it => @nil_line_in(it))
+  expect nil_lines.sorted_by(it => Int(it.ward))
+    == recall.nil_lines.filter(it => wards.has(it.ward)).sorted_by(it => Int(it.ward))
   expect shown.history.map(it => it.at).reversed() == shown.history.map(it => it.at).sorted()
 }
 
 fn Day.expect_finds(self, shown: RecallDetails, recall: Boxes, wards: [WardName]) {
-  strays = recall.finds.filter(it => wards.has(it.finder)).reversed()
+  expected_finds = recall.finds.filter(it => wards.has(it.finder)).reversed()
   expect shown.findings.map(
     it => (copy it.id, @ward_with(it.finder.id), it.pile, copy it.note, it.units)
-  ) == strays.map(it => (copy it.id, it.finder, it.pile, copy it.note, it.boxes.size))
+  ) == expected_finds.map(it => (copy it.id, it.finder, it.pile, copy it.note, it.boxes.size))
   expect shown.findings.flat_map(it => [it.unmatched, it.borrowed, it.issued, it.withdrawn])
-    == strays.flat_map(stray => Match.all.map(it => stray.count(it)))
+    == expected_finds.flat_map(find => Match.all.map(it => find.count(it)))
 
   // A ward that's asked isn't told which find that's about.
-  expect shown.inquiries.map(it => @query_in(it))
-    == recall.queries
+  expect shown.questions.map(it => @question_in(it))
+    == recall.questions
       .filter(it => wards.has(it.finder) or wards.has(it.asked))
-      .map(it => Query { ..it, find_id: if wards.has(it.finder) { it.find_id } else { "" } })
+      .map(it => Question { ..it, find_id: if wards.has(it.finder) { it.find_id } else { "" } })
   expect shown.history.reversed().filter_map(it => @remark_in(it))
     == recall.remarks
       .filter(it => wards.has(it.ward))
@@ -613,8 +616,8 @@ fn Day.loan_in(self, shown: Handover) -> Loan {
   }
 }
 
-fn Day.query_in(self, shown: Inquiry) -> Query {
-  Query {
+fn Day.question_in(self, shown: ShownQuestion) -> Question {
+  Question {
     find_id: shown.find_id else "",
     finder: @ward_with(shown.finder.id),
     asked: @ward_with(shown.asked.id),
@@ -645,10 +648,10 @@ fn Day.remark_in(self, line: Line) -> Remark? {
   }
 }
 
-fn Day.word_in(self, line: Line) -> Word? {
+fn Day.nil_line_in(self, line: Line) -> NilLine? {
   if line.event is not :nil_reported | :nil_taken_back | :nil_lapsed { return none }
   signed = Signed { author: line.author, note: line.note }
-  Word { ward: @ward_with(line.ward_id else ""), event: line.event, signed }
+  NilLine { ward: @ward_with(line.ward_id else ""), event: line.event, signed }
 }
 
 fn Day.written_in(self, line: Line) -> Written? {
@@ -728,15 +731,17 @@ fn leads_for(recall: Boxes, ward: WardName) -> List<Text> {
     }
   }
 
-  for query in recall.queries {
-    if query.asked == ward and query.ending is :waiting {
+  for question in recall.questions {
+    if question.asked == ward and question.ending is :waiting {
       leads.push(
-        "Asked about {query.units} that {title(query.finder)} found, and hasn't answered: {query.note}"
+        "Asked about {question.units} that {title(question.finder)} found, and hasn't answered: {question.note}"
       )
     }
 
-    if query.finder == ward and query.ending.accepted() > 0 {
-      leads.push("Found {query.ending.accepted()} that {title(query.asked)} agreed were its own")
+    if question.finder == ward and question.ending.accepted() > 0 {
+      leads.push(
+        "Found {question.ending.accepted()} that {title(question.asked)} agreed were its own"
+      )
     }
   }
 
@@ -801,7 +806,7 @@ test "everyone's figures agree with the model through a long day, in which every
       if day.steps_taken % 15 == 0 { day.expect_trails() }
     }
 
-    expect day.recalls.any(recall => recall.words.any(it => it.event is :nil_lapsed))
+    expect day.recalls.any(recall => recall.nil_lines.any(it => it.event is :nil_lapsed))
   })
 }
 

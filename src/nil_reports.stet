@@ -1,4 +1,4 @@
-// A nil report is an empty ward's word that it has looked, and has none. It changes no count, and
+// In a nil report, an empty ward says that it has looked, and has none. It changes no count, and
 // ledger.stet ends it when one changes.
 import calls { Seen }
 import server/backend { Tx, User }

@@ -132,7 +132,7 @@ pub fn one_recall(a: State, b: State, user: User, id: Text) -> ProofOnly<Bool> f
     proof same_history(a, b, viewer, id)
     proof same_handovers(a, b, viewer, id, recall)
     proof same_findings(a, b, viewer, id)
-    proof same_inquiries(a, b, viewer, id, recall)
+    proof same_questions(a, b, viewer, id, recall)
   }
 
   proof same_revisions(a, b, user)
@@ -159,8 +159,8 @@ pub fn questions_to_answer(a: State, b: State, user: User) -> ProofOnly<Bool> fa
 
   if access.find_viewer(a, user) is some(viewer) {
     open = a.recalls.all_by(it => it.open).to_list()
-    prove every (id, recall) in open { inquiries_agree(a, b, viewer, id, recall) } by {
-      same_inquiries(a, b, viewer, id, recall)
+    prove every (id, recall) in open { questions_agree(a, b, viewer, id, recall) } by {
+      same_questions(a, b, viewer, id, recall)
     }
   }
 
@@ -486,15 +486,15 @@ proof fn same_question_ids(a: State, b: State, viewer: Viewer, id: Str) {
   same_members_sorted(x, y, (p, q) => p < q)
 }
 
-proof fn same_inquiries(a: State, b: State, viewer: Viewer, id: Str, recall: Recall) {
+proof fn same_questions(a: State, b: State, viewer: Viewer, id: Str, recall: Recall) {
   require viewer.own_ward() is not none and look_alike(a, b, viewer.own_ward())
-  claim inquiries_agree(a, b, viewer, id, recall)
+  claim questions_agree(a, b, viewer, id, recall)
 
   same_question_ids(a, b, viewer, id)
 }
 
-spec fn inquiries_agree(a: State, b: State, viewer: Viewer, id: Str, recall: Recall) -> Bool {
-  if findings.inquiries(a, viewer, id, recall) returns x {
-    if findings.inquiries(b, viewer, id, recall) returns y { identical(x, y) }
+spec fn questions_agree(a: State, b: State, viewer: Viewer, id: Str, recall: Recall) -> Bool {
+  if findings.questions_of(a, viewer, id, recall) returns x {
+    if findings.questions_of(b, viewer, id, recall) returns y { identical(x, y) }
   }
 }

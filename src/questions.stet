@@ -9,7 +9,7 @@ import ./checks
 import ./invariants
 import ./ledger
 import ./recalls { Standing }
-import ./rows { Answer, Asking, Found, Movement, Note, Question, Status }
+import ./rows { Answer, QuestionTerms, Found, Movement, Note, Question, Status }
 import ./rules
 import ./state { State }
 import ./tally { Units, UnitsOrZero }
@@ -32,7 +32,7 @@ export mutation answer(
       and checks.is_current(old db, seen)
       and (old db).questions.row(id) is some(it)
       and (it.recall_id, it.asked_id) == (seen.value.recall_id, seen.value.ward_id)
-      and rules.inside(it.asking) is some(asked)
+      and rules.inside(it.terms) is some(asked)
       and asked.status is :waiting
       and (units == asked.units or (units < asked.units and not is_blank(reason)))
       and (units == 0 or not checks.is_passing_to(old db, it.recall_id, it.asked_id, it.finder_id))
@@ -42,7 +42,7 @@ export mutation answer(
   claim if succeeds {
     db.questions.differs_only_at((old db).questions, id)
       and db.questions.row(id) is some(saved)
-      and rules.inside(saved.asking)?.status == Status.answered(Answer {
+      and rules.inside(saved.terms)?.status == Status.answered(Answer {
         accepted: units,
         note: reason,
         at: tx.now,
@@ -64,8 +64,8 @@ export mutation answer(
 
   Standing { recall_id, ward_id, .. } = seen.value
   viewer = access.ward_staff(db, user, ward_id)
-  (question, asking) = access.question_to(db, viewer, recall_id, id)
-  check_answer(asking, units, reason)
+  (question, terms) = access.question_to(db, viewer, recall_id, id)
+  check_answer(terms, units, reason)
   current = checks.unchanged_tally(db, viewer, seen)
 
   if Units.of(units) is some(lent) {
@@ -75,28 +75,28 @@ export mutation answer(
     ledger.post(edit db, tx, recall_id, ward_id, movement, reason)
   }
 
-  ledger.post_answer(edit db, tx, id, question, asking.units, units, reason)
+  ledger.post_answer(edit db, tx, id, question, terms.units, units, reason)
   reply = Answer { accepted: units, note: reason, at: tx.now, author_id: tx.user_id }
-  settle(edit db, id, question, asking, :answered(reply))
+  settle(edit db, id, question, terms, :answered(reply))
   proof invariants.one_find_is_followed(old db, db, db, question.find_id)
 }
 
-fn check_answer(asking: Asking, units: Int, reason: Str) {
+fn check_answer(terms: QuestionTerms, units: Int, reason: Str) {
   claim succeeds
-    == (asking.status is :waiting
-      and (units == asking.units or (units < asking.units and not is_blank(reason))))
+    == (terms.status is :waiting
+      and (units == terms.units or (units < terms.units and not is_blank(reason))))
 
-  match asking.status {
+  match terms.status {
     :waiting => {}
     :withdrawn => fail calls.invalid("Your ward is no longer being asked this.")
     :answered(_) => fail calls.invalid("Your ward has already answered this question.")
   }
 
-  if units > asking.units {
-    fail calls.invalid("You were only asked about {asking.units.with_commas()}.", field: "units")
+  if units > terms.units {
+    fail calls.invalid("You were only asked about {terms.units.with_commas()}.", field: "units")
   }
 
-  if units < asking.units and is_blank(reason) {
+  if units < terms.units and is_blank(reason) {
     fail calls.invalid("Say why the rest aren't yours.", field: "reason")
   }
 }
@@ -117,12 +117,12 @@ pub fn ask(
   claim db.questions.row(result) is some(saved)
     and (saved.recall_id, saved.finder_id, saved.find_id, saved.asked_id)
       == (finder.recall_id, finder.ward_id, find_id, asked_id)
-    and rules.inside(saved.asking) == Asking { units, note, status: :waiting }
+    and rules.inside(saved.terms) == QuestionTerms { units, note, status: :waiting }
 
   Standing { recall_id, ward_id: finder_id, .. } = finder
   id = tx.new_id()
-  asking = Private(finder_id, Asking { units, note, status: :waiting })
-  db.questions.insert(id, Question { recall_id, find_id, finder_id, asked_id, asking })
+  terms = Private(finder_id, QuestionTerms { units, note, status: :waiting })
+  db.questions.insert(id, Question { recall_id, find_id, finder_id, asked_id, terms })
   ward_mail.tell_ward(db, edit tx, recall_id, asked_id, :asked)
   id
 }
@@ -140,41 +140,47 @@ pub fn withdraw_waiting(
   claim if found.question_id is some(id) {
     (old db).questions.row(id) is some(was)
       and (was.recall_id, was.finder_id, was.find_id) == (finder.recall_id, finder.ward_id, find_id)
-      and rules.inside(was.asking) is some(asking)
-      and asking.status is :waiting
-      and asking.units == found.unmatched()
-      and is_settled(db, id, was, asking, :withdrawn)
+      and rules.inside(was.terms) is some(terms)
+      and terms.status is :waiting
+      and terms.units == found.unmatched()
+      and is_settled(db, id, was, terms, :withdrawn)
   }
 
   id = found.question_id else return
   question = db.questions.get(id) else panic("a question is never removed")
-  asking = access.visible_asking(viewer, question) else panic("it's about the viewer's find")
+  terms = access.visible_question_terms(viewer, question) else panic("it's about the viewer's find")
   if (question.recall_id, question.finder_id, question.find_id)
         != (finder.recall_id, finder.ward_id, find_id)
-      or asking.status is not :waiting
-      or asking.units != found.unmatched() {
+      or terms.status is not :waiting
+      or terms.units != found.unmatched() {
     panic("a find's question is waiting, and is about all of its unmatched units")
   }
 
-  settle(edit db, id, question, copy asking, :withdrawn)
+  settle(edit db, id, question, copy terms, :withdrawn)
 }
 
-fn settle(edit db: State, id: Str, question: Question, asking: Asking, status: Status) {
+fn settle(edit db: State, id: Str, question: Question, terms: QuestionTerms, status: Status) {
   claim identical(db, State { ..old db, questions: db.questions })
   claim db.questions.differs_only_at((old db).questions, id)
-  claim is_settled(db, id, question, asking, status)
+  claim is_settled(db, id, question, terms, status)
 
-  settled = Private(question.finder_id, Asking { ..asking, status })
-  db.questions.put(id, Question { ..question, asking: settled })
+  settled = Private(question.finder_id, QuestionTerms { ..terms, status })
+  db.questions.put(id, Question { ..question, terms: settled })
 }
 
 // ## For proofs
 
-spec fn is_settled(db: State, id: Str, question: Question, asking: Asking, status: Status) -> Bool {
+spec fn is_settled(
+  db: State,
+  id: Str,
+  question: Question,
+  terms: QuestionTerms,
+  status: Status,
+) -> Bool {
   db.questions.row(id) is some(saved)
-    and identical(saved, Question { ..question, asking: saved.asking })
-    and rules.inside(saved.asking) is some(now)
-    and (now.units, now.note, now.status) == (asking.units, asking.note, status)
+    and identical(saved, Question { ..question, terms: saved.terms })
+    and rules.inside(saved.terms) is some(now)
+    and (now.units, now.note, now.status) == (terms.units, terms.note, status)
 }
 
 // Whether this ward is being asked about all of the find's unmatched units, or else none is.
@@ -182,6 +188,6 @@ pub spec fn is_asking(db: State, found: Found, ward_id: Text?) -> Bool {
   id = found.question_id else return ward_id is none
   db.questions.row(id) is some(question)
     and ward_id == question.asked_id
-    and rules.inside(question.asking) is some(it)
+    and rules.inside(question.terms) is some(it)
     and (it.units, it.note, it.status) == (found.unmatched(), found.note, Status.waiting)
 }

@@ -1,10 +1,11 @@
 // What people read about recalls. A ward and the storeroom call the same queries, and access.stet
 // decides which rows go into each answer.
+import json { Json }
 import server/backend { User }
 import ../share/counts { Counts }
 import ./access { Viewer }
-import ./empty_wards { EmptyWard, Looked }
-import ./findings { Finding, Inquiry }
+import ./empty_wards { EmptyWard, ShownNilReport }
+import ./findings { Finding, ShownQuestion }
 import ./handovers { Handover }
 import ./history { Line }
 import ./notices { Notice }
@@ -22,7 +23,7 @@ pub data Summary {
   counts: Counts,
   wards_outstanding: Int,
   revision: Int,
-  nil_report: Looked?,
+  nil_report: ShownNilReport?,
 }
 
 // A ward's figures as someone saw them. Their screen may be out of date, so the page passes this
@@ -43,21 +44,24 @@ pub data RecallDetails {
   empty_wards: List<EmptyWard>,
   handovers: List<Handover>,
   findings: List<Finding>,
-  inquiries: List<Inquiry>,
+  questions: List<ShownQuestion>,
   history: List<Line>,
 }
+
+// Open pages and scripts know this field by its first name.
+pub RecallDetails is Json { questions as "inquiries" }
 
 export query one(user: User, db: State, recall_id: Text) -> RecallDetails {
   viewer = access.viewer(db, user)
   recall = notices.find(db, recall_id)
-  inquiries = findings.inquiries(db, viewer, recall_id, recall)
+  questions = findings.questions_of(db, viewer, recall_id, recall)
   RecallDetails {
     summary: summary(db, viewer, recall_id, recall),
-    accounts: accounts(db, viewer, recall_id, inquiries),
+    accounts: accounts(db, viewer, recall_id, questions),
     empty_wards: empty_wards.of_recall(db, viewer, recall_id),
     handovers: handovers.of_recall(db, viewer, recall_id, recall),
     findings: findings.of_recall(db, viewer, recall_id),
-    inquiries,
+    questions,
     history: history.lines(db, viewer, recall_id),
   }
 }
@@ -92,10 +96,15 @@ pub fn summary(db: State, viewer: Viewer, id: Str, recall: Recall) -> Summary {
   }
 }
 
-fn accounts(db: State, viewer: Viewer, recall_id: Str, inquiries: [Inquiry]) -> List<Account> {
+fn accounts(
+  db: State,
+  viewer: Viewer,
+  recall_id: Str,
+  questions: [ShownQuestion],
+) -> List<Account> {
   ward_ids: List<Text> = match viewer.own_ward() {
     some(own) => [own]
-    none => wards_reached(db, viewer, recall_id, inquiries)
+    none => wards_reached(db, viewer, recall_id, questions)
   }
 
   ward_ids.map(ward_id => Account {
@@ -105,10 +114,15 @@ fn accounts(db: State, viewer: Viewer, recall_id: Str, inquiries: [Inquiry]) -> 
 }
 
 // The wards that have counts or a question to answer, with the oldest first.
-fn wards_reached(db: State, viewer: Viewer, recall_id: Str, inquiries: [Inquiry]) -> List<Text> {
+fn wards_reached(
+  db: State,
+  viewer: Viewer,
+  recall_id: Str,
+  questions: [ShownQuestion],
+) -> List<Text> {
   var ward_ids = Set.of(access.tallies(db, viewer, recall_id).map(((ward_id, _)) => copy ward_id))
-  for inquiry in inquiries {
-    if inquiry.outcome is :waiting { ward_ids.add(inquiry.asked.id) }
+  for question in questions {
+    if question.outcome is :waiting { ward_ids.add(question.asked.id) }
   }
 
   ward_ids.into_list().sorted()

@@ -1,4 +1,9 @@
 // The rows that are saved. A form shows the message that follows each `where`.
+//
+// The page is never sent a private row, but a record with people's and wards' names for their ids:
+// - A Transfer is shown as a Handover, a Find as a Finding, and an Entry as a Line.
+// - A Question is shown as a ShownQuestion, and a NilReport as a ShownNilReport.
+// - A Status is shown as an Outcome, and its Answer as a Reply.
 import time
 import server/private_rows { Private }
 import server/store
@@ -66,7 +71,7 @@ pub data Holding { recall_id: Text, tally: Private<Tally> }
 pub data Answer { accepted: UnitsOrZero, note: Note, at: Moment, author_id: Text }
 pub type Status = waiting | withdrawn | answered(Answer)
 
-pub data Terms { units: Units, note: Note, at: Moment, author_id: Text, status: Status }
+pub data TransferTerms { units: Units, note: Note, at: Moment, author_id: Text, status: Status }
   where accepted_units(status) <= units
 
 pub fn accepted_units(status: Status) -> Int {
@@ -74,7 +79,7 @@ pub fn accepted_units(status: Status) -> Int {
 }
 
 // The sender owns the terms, and access.stet lets the receiver read them too.
-pub data Transfer { recall_id: Text, from_id: Text, to_id: Text, terms: Private<Terms> }
+pub data Transfer { recall_id: Text, from_id: Text, to_id: Text, terms: Private<TransferTerms> }
   where from_id != to_id
 
 pub data TransferIndexes { recall: store.Index<Text> }
@@ -112,7 +117,8 @@ pub FindIndexes is store.Indexes<Text, Find> {
 
 // All that an asked ward may know of a find, so it has its own copy of the note. A question is
 // `withdrawn` if it ends in any way but an answer.
-pub data Asking { units: Units, note: Note, status: Status } where accepted_units(status) <= units
+pub data QuestionTerms { units: Units, note: Note, status: Status }
+  where accepted_units(status) <= units
 
 // The finder owns what's asked, and access.stet lets the asked ward read it too.
 pub data Question {
@@ -120,8 +126,10 @@ pub data Question {
   find_id: Text,
   finder_id: Text,
   asked_id: Text,
-  asking: Private<Asking>,
+  terms: Private<QuestionTerms>,
 } where finder_id != asked_id
+
+pub Question is store.Row { terms as "asking" }
 
 pub data QuestionIndexes { recall: store.Index<Text> }
 
@@ -131,7 +139,8 @@ pub QuestionIndexes is store.Indexes<Text, Question> {
 
 // ## Nil reports
 
-// An empty ward's word that it has looked, and has none. It's only saved while it stands.
+// An empty ward has looked, and has none, which is "have none" on the page. It's only saved while
+// it stands.
 pub data NilReport { at: Moment, author_id: Text }
 
 // ## History

@@ -5,7 +5,8 @@ import server/saved_state { Tx }
 import ../share/typed_text { name_key }
 import ./roles
 import ./rows {
-  Asking, Entry, Find, Found, Holding, NilReport, Question, Recall, Terms, Transfer, batch_key,
+  QuestionTerms, Entry, Find, Found, Holding, NilReport, Question, Recall, TransferTerms, Transfer,
+  batch_key,
 }
 import ./state { State }
 import ./tally { Tally }
@@ -60,7 +61,7 @@ pub fn transfers_have_consent(before: State, after: State, tx: Tx) -> Bool {
 fn only_settles(was: Transfer, now: Transfer) -> Bool {
   terms = inside(now.terms) else return false
   (was.recall_id, was.from_id, was.to_id) == (now.recall_id, now.from_id, now.to_id)
-    and inside(was.terms) == Terms { ..terms, status: :waiting }
+    and inside(was.terms) == TransferTerms { ..terms, status: :waiting }
 }
 
 pub fn finds_are_own(before: State, after: State, tx: Tx) -> Bool {
@@ -93,7 +94,7 @@ fn only_settles_more(earlier: Find, find: Find) -> Bool {
 pub fn questions_have_consent(before: State, after: State, tx: Tx) -> Bool {
   after.questions.all_changes(before.questions, (_, old_row, new_row) => {
     question = new_row else return false
-    status = inside(question.asking)?.status else return false
+    status = inside(question.terms)?.status else return false
     is_in_order = match old_row {
       none => status is :waiting and is_about_its_find(after, question)
       some(earlier) => only_ends(earlier, question)
@@ -115,10 +116,10 @@ fn is_about_its_find(db: State, question: Question) -> Bool {
 
 // Whether `was` is waiting, and `now` differs from it in nothing but its status.
 fn only_ends(was: Question, now: Question) -> Bool {
-  asking = inside(now.asking) else return false
+  terms = inside(now.terms) else return false
   (was.recall_id, was.find_id, was.finder_id, was.asked_id)
       == (now.recall_id, now.find_id, now.finder_id, now.asked_id)
-    and inside(was.asking) == Asking { ..asking, status: :waiting }
+    and inside(was.terms) == QuestionTerms { ..terms, status: :waiting }
 }
 
 // While a ward stays empty and the product and batch stay the same, nobody else can end its nil

@@ -1,7 +1,7 @@
 // These tests break each rule in `State.rules` on purpose. The mutations never do, so nothing else
 // would notice if a rule were weakened or removed.
 import ./ledger
-import ./rows { Answer, Asking, Event, Found, Movement, Status, Terms }
+import ./rows { Answer, QuestionTerms, Event, Found, Movement, Status, TransferTerms }
 import ./tally { Move, Pile, Tally, Units, all_moves }
 
 // Sam is the storekeeper, Olga works on Oak, and Adam on Ash.
@@ -28,11 +28,11 @@ fn sample() -> State {
   db.transfers.put("loan", loan(3, :waiting))
   post(edit db, "adam", "ash", :found(:set_aside), 4)
   post(edit db, "sam", "ash", :matched_as_issued(:set_aside), 1)
-  save_find(edit db, "find", stray)
+  save_find(edit db, "find", ashs_find)
   db
 }
 
-const stray = Found {
+const ashs_find = Found {
   units: 4,
   pile: :set_aside,
   note: "",
@@ -48,7 +48,7 @@ fn save_find(edit db: State, id: Str, found: Found, recall_id: Str = "gloves") {
 fn recall_of(product: Str) -> Recall { Recall { product, batch: "1", opened_at: Moment.epoch() } }
 
 fn loan(units: Units, status: Status) -> Transfer {
-  terms = Terms { units, note: "", at: Moment.epoch(), author_id: "olga", status }
+  terms = TransferTerms { units, note: "", at: Moment.epoch(), author_id: "olga", status }
   Transfer { recall_id: "gloves", from_id: "oak", to_id: "ash", terms: Private("oak", terms) }
 }
 
@@ -180,11 +180,11 @@ test "only its finder withdraws a find, and then all that's unmatched" {
   units = each(2, 3)
   broken = broken_by("adam", db => {
     post(edit db, "adam", "ash", :find_withdrawn(:set_aside), units)
-    save_find(edit db, "find", Found { ..stray, withdrawn: units })
+    save_find(edit db, "find", Found { ..ashs_find, withdrawn: units })
   })
 
   expect broken == if units == 3 { "" } else { not_its_find }
-  withdrawn = Found { ..stray, withdrawn: 3 }
+  withdrawn = Found { ..ashs_find, withdrawn: 3 }
   expect broken_by(each("olga", "sam"), db => save_find(edit db, "find", withdrawn)) == not_its_find
 }
 
@@ -194,19 +194,19 @@ test "only a storekeeper matches found units as issued, and only as the find say
   post(edit before, "adam", "ash", :found(:used), 2)
   var after = copy before
   post(edit after, "sam", "ash", :matched_as_issued(pile), 2)
-  save_find(edit after, "find", Found { ..stray, issued: 3 })
+  save_find(edit after, "find", Found { ..ashs_find, issued: 3 })
   saved_state.run_rules(before, after, edit tx)
   expect tx.broken_rule?.text() == if pile is :set_aside { none } else { not_what_is_left }
-  expect broken_by("adam", db => save_find(edit db, "find", Found { ..stray, issued: 3 }))
+  expect broken_by("adam", db => save_find(edit db, "find", Found { ..ashs_find, issued: 3 }))
     == not_its_find
 }
 
 test "a find isn't made up, altered or removed, and a matched unit isn't unmatched again" {
-  new_find = Found { ..stray, issued: 0 }
+  new_find = Found { ..ashs_find, issued: 0 }
   expect broken_by(each("olga", "sam"), db => save_find(edit db, "more", new_find)) == not_its_find
-  expect broken_by("adam", db => save_find(edit db, "more", stray)) == not_its_find
+  expect broken_by("adam", db => save_find(edit db, "more", ashs_find)) == not_its_find
   expect broken_by("adam", db => db.finds.remove("find")) == not_its_find
-  for altered in [new_find, Found { ..stray, units: 5 }, Found { ..stray, pile: :used }] {
+  for altered in [new_find, Found { ..ashs_find, units: 5 }, Found { ..ashs_find, pile: :used }] {
     expect broken_by(each("adam", "sam"), db => save_find(edit db, "find", altered)) == not_its_find
   }
 }
@@ -216,7 +216,7 @@ const not_what_is_left = "a ward's unmatched units are what's left of its finds"
 test "a ward's unmatched units are what's left of its finds" {
   expect broken_by_move("olga", :found(each(Pile.all))) == not_what_is_left
   expect broken_by_step(sample(), "adam", db => save_find(edit db, "more", Found {
-    ..stray,
+    ..ashs_find,
     issued: 0,
   })) == not_what_is_left
 }
@@ -225,13 +225,13 @@ const not_its_question =
   "only the finder or a storekeeper asks about a find, and only the asked ward answers"
 
 fn question(units: Units, status: Status, finder_id: Str = "ash") -> Question {
-  asking = Private(finder_id, Asking { units, note: "", status })
-  Question { recall_id: "gloves", find_id: "find", finder_id, asked_id: "oak", asking }
+  terms = Private(finder_id, QuestionTerms { units, note: "", status })
+  Question { recall_id: "gloves", find_id: "find", finder_id, asked_id: "oak", terms }
 }
 
 fn ask_oak(edit db: State, units: Units = 3) {
   db.questions.put("question", question(units, :waiting))
-  save_find(edit db, "find", Found { ..stray, question_id: "question" })
+  save_find(edit db, "find", Found { ..ashs_find, question_id: "question" })
 }
 
 // As `broken_from`, with a line in Ash's history too.
@@ -253,7 +253,7 @@ fn broken_once_asked(user_id: Str, make_edit: fn(edit State)) -> Text {
 fn answer(edit db: State, user_id: Str, agreed: Units, moved: Units) {
   post(edit db, user_id, "oak", :lent, moved)
   post(edit db, user_id, "ash", :borrowed(:set_aside), moved)
-  save_find(edit db, "find", Found { ..stray, borrowed: moved })
+  save_find(edit db, "find", Found { ..ashs_find, borrowed: moved })
   db.questions.put("question", question(3, accepting(agreed)))
 }
 
@@ -262,7 +262,7 @@ test "only the finder or a storekeeper asks about a find, or ends a question" {
   expect broken_by_step(sample(), user_id, db => ask_oak(edit db)) == broken
   expect broken_once_asked(user_id, db => {
     db.questions.put("question", question(3, :withdrawn))
-    save_find(edit db, "find", stray)
+    save_find(edit db, "find", ashs_find)
   }) == broken
 }
 
@@ -292,7 +292,7 @@ test "found units only move between wards as the lender has answered" {
   expect broken_by("adam", db => {
     post(edit db, "adam", "oak", :lent, 1)
     post(edit db, "adam", "ash", :borrowed(:set_aside), 1)
-    save_find(edit db, "find", Found { ..stray, borrowed: 1 })
+    save_find(edit db, "find", Found { ..ashs_find, borrowed: 1 })
   }) == broken
 }
 
@@ -302,13 +302,13 @@ test "a waiting question is about all of its find's unmatched units" {
   expect broken_once_asked("sam", db => db.questions.put("more", question(3, :waiting))) == broken
   expect broken_once_asked("sam", db => {
     post(edit db, "sam", "ash", :matched_as_issued(:set_aside), 1)
-    save_find(edit db, "find", Found { ..stray, issued: 2, question_id: "question" })
+    save_find(edit db, "find", Found { ..ashs_find, issued: 2, question_id: "question" })
   }) == broken
 }
 
 test "each step with a find is in its finder's history" {
   broken = "each step with a find is in its finder's history"
-  asking = Found { ..stray, question_id: "question" }
+  asking = Found { ..ashs_find, question_id: "question" }
   expect broken_by("sam", db => save_find(edit db, "find", asking)) == broken
   expect broken_by("sam", db => db.questions.put("question", question(3, :waiting))) == broken
 }
@@ -323,7 +323,7 @@ test "a closed recall's questions don't change" {
 
 test "a closed recall's finds don't change" {
   broken =
-    broken_by("adam", db => save_find(edit db, "more", Found { ..stray, issued: 0 }, "masks"))
+    broken_by("adam", db => save_find(edit db, "more", Found { ..ashs_find, issued: 0 }, "masks"))
   expect broken.contains("a closed recall")
 }
 
@@ -357,10 +357,10 @@ fn broken_once_said(user_id: Str, make_edit: fn(edit State)) -> Text {
   broken_from(before, user_id, make_edit)
 }
 
-const not_its_word = "only a ward says that it has none, or takes that back"
+const not_its_nil_report = "only a ward says that it has none, or takes that back"
 
 test "only a ward says that it has none, or takes that back" {
-  (user_id, broken) = each(("erin", ""), ("olga", not_its_word), ("sam", not_its_word))
+  (user_id, broken) = each(("erin", ""), ("olga", not_its_nil_report), ("sam", not_its_nil_report))
   expect broken_from(with_elm(), user_id, db => say_none(edit db, user_id)) == broken
   expect broken_once_said(user_id, db => take_back_none(edit db, user_id)) == broken
 }
@@ -369,11 +369,11 @@ test "a nil report isn't in another's name, filed under another ward or altered"
   key = ("gloves", "elm")
   false_report = each(nil_report("elm", "olga"), nil_report("oak", "erin"))
   expect broken_from(with_elm(), "erin", db => db.nil_reports.put(key, false_report))
-    == not_its_word
+    == not_its_nil_report
 
   var before = with_elm()
   say_none(edit before, "sam")
-  expect broken_from(before, "erin", db => say_none(edit db, "erin")) == not_its_word
+  expect broken_from(before, "erin", db => say_none(edit db, "erin")) == not_its_nil_report
 }
 
 test "only an empty ward has a nil report" {
@@ -407,7 +407,7 @@ test "a nil report ends with a change of product or batch, and not with a new sp
   is_ended = each(true, false)
   broken = match (is_new, is_ended) {
     (true, false) => "no nil report outlasts a change of product or batch"
-    (false, true) => not_its_word
+    (false, true) => not_its_nil_report
     else => ""
   }
 

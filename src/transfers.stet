@@ -11,7 +11,7 @@ import ./ledger
 import ./notices
 import ./recalls { Standing }
 import ./reports
-import ./rows { Answer, Entry, Event, Movement, Note, Status, Terms, Transfer }
+import ./rows { Answer, Entry, Event, Movement, Note, Status, TransferTerms, Transfer }
 import ./rules
 import ./state { State }
 import ./tally { Move, Units, UnitsOrZero }
@@ -40,7 +40,7 @@ export mutation pass(
       and (saved.recall_id, saved.from_id, saved.to_id)
         == (seen.value.recall_id, seen.value.ward_id, to_id)
       and rules.inside(saved.terms)
-        == Terms { units, note, at: tx.now, author_id: tx.user_id, status: :waiting }
+        == TransferTerms { units, note, at: tx.now, author_id: tx.user_id, status: :waiting }
       and db.transfers.differs_only_at((old db).transfers, result)
       and sender_has_line(old db, db, tx, saved, :offered, note)
   }
@@ -56,7 +56,7 @@ export mutation pass(
   checks.check_fits(current, :offered, units)
 
   id = tx.new_id()
-  terms = Terms { units, note, at: tx.now, author_id: tx.user_id, status: :waiting }
+  terms = TransferTerms { units, note, at: tx.now, author_id: tx.user_id, status: :waiting }
   transfer = Transfer { recall_id, from_id, to_id, terms: Private(from_id, terms) }
   post_for_sender(edit db, tx, transfer, :offered, units, note)
   db.transfers.insert(id, transfer)
@@ -161,7 +161,7 @@ export mutation answer(
   proof invariants.one_transfer_is_followed(old db, db, id)
 }
 
-fn check_waiting(db: State, transfer: Transfer, terms: Terms) {
+fn check_waiting(db: State, transfer: Transfer, terms: TransferTerms) {
   claim succeeds
     == (rules.is_open(db, transfer.recall_id)
       and db.wards.has(transfer.from_id)
@@ -178,7 +178,7 @@ fn check_waiting(db: State, transfer: Transfer, terms: Terms) {
   }
 }
 
-fn check_answer(terms: Terms, accepted: Int, note: Str) {
+fn check_answer(terms: TransferTerms, accepted: Int, note: Str) {
   claim succeeds == (accepted == terms.units or (accepted < terms.units and not is_blank(note)))
 
   if accepted > terms.units {
@@ -208,7 +208,7 @@ fn post_for_sender(
   ledger.post(edit db, tx, transfer.recall_id, transfer.from_id, movement, note)
 }
 
-fn settle(edit db: State, id: Str, transfer: Transfer, terms: Terms, status: Status) {
+fn settle(edit db: State, id: Str, transfer: Transfer, terms: TransferTerms, status: Status) {
   claim identical(db, State { ..old db, transfers: db.transfers })
   claim db.transfers.differs_only_at((old db).transfers, id)
   claim db.transfers.row(id) is some(saved)
@@ -218,7 +218,7 @@ fn settle(edit db: State, id: Str, transfer: Transfer, terms: Terms, status: Sta
     and (now.units, now.note, now.at, now.author_id, now.status)
       == (terms.units, terms.note, terms.at, terms.author_id, status)
 
-  settled = Private(transfer.from_id, Terms { ..terms, status })
+  settled = Private(transfer.from_id, TransferTerms { ..terms, status })
   db.transfers.put(id, Transfer { ..transfer, terms: settled })
 }
 

@@ -13,13 +13,13 @@ pub fn wards_with_work(db: State, staff: Staff, recall_id: Str) -> Set<Text> {
   }
 
   for transfer in db.transfers.all_with_key(it => it.recall, recall_id).values() {
-    if access.visible_terms(viewer, transfer)?.status is some(:waiting) {
+    if access.visible_transfer_terms(viewer, transfer)?.status is some(:waiting) {
       ward_ids.add(transfer.to_id)
     }
   }
 
   for question in db.questions.all_with_key(it => it.recall, recall_id).values() {
-    if access.visible_asking(viewer, question)?.status is some(:waiting) {
+    if access.visible_question_terms(viewer, question)?.status is some(:waiting) {
       ward_ids.add(question.asked_id)
     }
   }

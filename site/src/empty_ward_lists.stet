@@ -25,7 +25,7 @@ view HaveLooked(listed: [EmptyWard]) {
         <li>
           <div>
             <b>{it.ward.details.name}</b>
-            if it.report is some(looked) { <small><SaidBy looked={looked}/></small> }
+            if it.report is some(report) { <small><SaidBy report={report}/></small> }
           </div>
         </li>
       }

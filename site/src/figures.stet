@@ -66,7 +66,9 @@ pub view Boxes(counts: Counts) {
   } else {
     <div class="boxes" class.many={counts.total() > 60} role="img" aria-label={describe(counts)}>
       for segment in Segment.all {
-        for i in 0..units_in(counts, segment) key i { <span class="segment {segment.class}"></span> }
+        for i in 0..units_in(counts, segment) key i {
+          <span class="segment {segment.class}"></span>
+        }
       }
     </div>
   }

@@ -14,7 +14,7 @@ pub view FindRows(
 ) {
   // The finds share one decision, since a step with any of them changes the ward's figures.
   live decision = deciding(standing)
-  live inquiries = recall.inquiries.filter(it => it.finder.id == standing.ward_id)
+  live questions = recall.questions.filter(it => it.finder.id == standing.ward_id)
 
   for finding in recall.findings if finding.finder.id == standing.ward_id {
     <li>
@@ -25,10 +25,10 @@ pub view FindRows(
         <Signature author={finding.author} at={finding.at} note={finding.note}/>
         <Shares finding={finding}/>
         <ul class="leads">
-          for inquiry in @inquiries if inquiry.find_id == finding.id {
-            <li class.in-doubt={inquiry.outcome is :waiting}>
-              "{inquiry.asked.details.name} was asked about {inquiry.units.with_commas()}. "
-              <Ending inquiry={inquiry}/>
+          for question in @questions if question.find_id == finding.id {
+            <li class.in-doubt={question.outcome is :waiting}>
+              "{question.asked.details.name} was asked about {question.units.with_commas()}. "
+              <Ending question={question}/>
             </li>
           }
         </ul>

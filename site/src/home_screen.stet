@@ -104,9 +104,9 @@ view RecallCard(recall: Summary, is_storeroom: Bool, ward_name: Str) {
       if recall.counts.total() > 0 {
         <Bar counts={recall.counts}/>
         <Legend counts={recall.counts}/>
-      } else if recall.nil_report is some(looked) {
+      } else if recall.nil_report is some(report) {
         <p class="two-lines">
-          "{ward_name} has looked, and has none." <small><SaidBy looked={looked}/></small>
+          "{ward_name} has looked, and has none." <small><SaidBy report={report}/></small>
         </p>
       } else {
         <p class="muted">

@@ -1,6 +1,6 @@
 // Where an empty ward is asked to look for the batch, and says that it has none.
 import icons { Icon }
-import ../../src/empty_wards { Looked }
+import ../../src/empty_wards { ShownNilReport }
 import ../../src/nil_reports
 import ../../src/recalls { Standing }
 import ../../src/rows { Reason }
@@ -9,10 +9,15 @@ import ./form_parts { FormDialog, ReasonField }
 import ./signatures { SaidBy }
 
 // Takes the place of the form for reports, in an open recall.
-pub view NilReportCard(ward_name: Str, standing: Standing, search: searching, report: Looked?) {
+pub view NilReportCard(
+  ward_name: Str,
+  standing: Standing,
+  search: searching,
+  nil_report: ShownNilReport?,
+) {
   <div class="card empty">
-    if report is some(looked) {
-      <HasLooked ward_name={ward_name} looked={looked}/>
+    if nil_report is some(report) {
+      <HasLooked ward_name={ward_name} report={report}/>
       // The card takes the margins off its children, and a dialog is centered by its own.
       <div><TakeBackButton standing={standing}/></div>
     } else {
@@ -32,10 +37,10 @@ view AskToLook(ward_name: Str, search: searching) {
   </button>
 }
 
-pub view HasLooked(ward_name: Str, looked: Looked) {
+pub view HasLooked(ward_name: Str, report: ShownNilReport) {
   <Icon name={icons.package_check}/>
   <h2>"{ward_name} has looked, and has none"</h2>
-  <p><SaidBy looked={looked}/></p>
+  <p><SaidBy report={report}/></p>
 }
 
 view TakeBackButton(standing: Standing) {

@@ -1,6 +1,6 @@
 // The questions that are put to a ward about other wards' finds.
 import widgets/toasts
-import ../../src/findings { Inquiry }
+import ../../src/findings { ShownQuestion }
 import ../../src/questions
 import ../../src/recalls { Standing }
 import ../../src/rows { Note }
@@ -11,39 +11,39 @@ import ./form_parts { Field, FormDialog, UnitsField }
 import ./signatures { Signature }
 
 // The questions that a ward has to answer in one recall, as items of a list.
-pub view QuestionRows(waiting: [Inquiry], standing: Standing) {
+pub view QuestionRows(waiting: [ShownQuestion], standing: Standing) {
   // They share one decision, since an answer to any of them changes the ward's figures.
   live decision = deciding(standing)
 
-  for inquiry in waiting {
-    <QuestionRow inquiry={inquiry} standing={standing} decision={@decision}/>
+  for question in waiting {
+    <QuestionRow question={question} standing={standing} decision={@decision}/>
   }
 }
 
-view QuestionRow(inquiry: Inquiry, standing: Standing, decision: deciding<Standing>) {
-  live finder = inquiry.finder.details.name
+view QuestionRow(question: ShownQuestion, standing: Standing, decision: deciding<Standing>) {
+  live finder = question.finder.details.name
   live left = "Your ward has {figures.units(standing.counts.unreported())} left to report."
 
   fn answer(units: UnitsOrZero, reason: Note) {
-    await decision.send(seen => await Server.questions.answer(seen, inquiry.id, units, reason))
+    await decision.send(seen => await Server.questions.answer(seen, question.id, units, reason))
   }
 
   <li>
     <div>
       <p class="what">
         "{@finder} found "
-        <b>{figures.units(inquiry.units)}</b>
-        " of {inquiry.product}, batch {inquiry.batch}. Were they yours?"
+        <b>{figures.units(question.units)}</b>
+        " of {question.product}, batch {question.batch}. Were they yours?"
       </p>
       <small>
-        if not inquiry.note.is_blank() { <q>{inquiry.note}</q> " · " }
+        if not question.note.is_blank() { <q>{question.note}</q> " · " }
         {@left}
       </small>
     </div>
     <span class="row">
       <FormDialog
         title="How many were yours?"
-        about="{@finder} found {inquiry.units.with_commas()}. {@left} You can only answer once."
+        about="{@finder} found {question.units.with_commas()}. {@left} You can only answer once."
         accept="Send answer"
         on.submit={
           await answer(form)
@@ -51,7 +51,7 @@ view QuestionRow(inquiry: Inquiry, standing: Standing, decision: deciding<Standi
         }
       >
         view opener(popup) {
-          <button aria-label="Not all {inquiry.units} found by {@finder}" on.click={popup.show()}>
+          <button aria-label="Not all {question.units} found by {@finder}" on.click={popup.show()}>
             "Not all of them"
           </button>
         }
@@ -65,9 +65,9 @@ view QuestionRow(inquiry: Inquiry, standing: Standing, decision: deciding<Standi
       </FormDialog>
       <button
         class="primary"
-        aria-label="Agree to {inquiry.units} found by {@finder}"
+        aria-label="Agree to {question.units} found by {@finder}"
         on.click={
-          await answer(inquiry.units, "")
+          await answer(question.units, "")
           toasts.show("They now count as passed on.", kind: :success)
         }
       >
@@ -78,21 +78,21 @@ view QuestionRow(inquiry: Inquiry, standing: Standing, decision: deciding<Standi
 }
 
 // Every question that has been put to this ward, if there are any.
-pub view QuestionList(inquiries: [Inquiry], ward_id: Str) {
-  live asked = inquiries.filter(it => it.asked.id == ward_id).reversed()
+pub view QuestionList(questions: [ShownQuestion], ward_id: Str) {
+  live asked = questions.filter(it => it.asked.id == ward_id).reversed()
 
   if not @asked.is_empty() {
     <section>
       <h2>"Questions about other wards' finds"</h2>
       <ul class="list questions">
-        for inquiry in @asked {
+        for question in @asked {
           <li>
             <div>
               <p class="what">
-                "{inquiry.asked.details.name} was asked about {figures.units(inquiry.units)} that {inquiry.finder.details.name} found"
+                "{question.asked.details.name} was asked about {figures.units(question.units)} that {question.finder.details.name} found"
               </p>
-              if not inquiry.note.is_blank() { <small><q>{inquiry.note}</q></small> }
-              <p class="ending"><Ending inquiry={inquiry}/></p>
+              if not question.note.is_blank() { <small><q>{question.note}</q></small> }
+              <p class="ending"><Ending question={question}/></p>
             </div>
           </li>
         }
@@ -101,8 +101,8 @@ pub view QuestionList(inquiries: [Inquiry], ward_id: Str) {
   }
 }
 
-pub view Ending(inquiry: Inquiry) {
-  match inquiry.outcome {
+pub view Ending(question: ShownQuestion) {
+  match question.outcome {
     :waiting => "Waiting for an answer."
     :withdrawn => "No longer asked."
     :answered(reply) => {

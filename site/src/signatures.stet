@@ -1,6 +1,6 @@
 // Who said something, and when.
 import locale
-import ../../src/empty_wards { Looked }
+import ../../src/empty_wards { ShownNilReport }
 
 pub view Signature(author: Str, at: Moment, note: Str) {
   <small>
@@ -9,6 +9,6 @@ pub view Signature(author: Str, at: Moment, note: Str) {
   </small>
 }
 
-pub view SaidBy(looked: Looked) {
-  <span class="said-by"><bdi>{looked.author}</bdi>" · {locale.date_time(looked.at)}"</span>
+pub view SaidBy(report: ShownNilReport) {
+  <span class="said-by"><bdi>{report.author}</bdi>" · {locale.date_time(report.at)}"</span>
 }

@@ -9,7 +9,7 @@ import ./ward_lists { Silence }
 import ./whereabouts { Lead }
 
 pub view Trail(recall: RecallDetails) {
-  live holders = whereabouts.holders(recall.accounts, recall.inquiries)
+  live holders = whereabouts.holders(recall.accounts, recall.questions)
   live unmatched = recall.summary.counts.unmatched
   live staffing = Server.wards.staffing()
 
@@ -65,16 +65,16 @@ view Holder(recall: RecallDetails, account: Account, staffing: Staffing?) {
           if not lead.quote.is_blank() { ": " <q>{lead.quote}</q> }
         </li>
       }
-      for inquiry in recall.inquiries {
-        if whereabouts.waits_for(inquiry, @ward.id) {
+      for question in recall.questions {
+        if whereabouts.waits_for(question, @ward.id) {
           <li class="in-doubt">
-            "Asked about {inquiry.units} that {inquiry.finder.details.name} found, and hasn't answered"
-            if not inquiry.note.is_blank() { ": " <q>{inquiry.note}</q> }
+            "Asked about {question.units} that {question.finder.details.name} found, and hasn't answered"
+            if not question.note.is_blank() { ": " <q>{question.note}</q> }
           </li>
-        } else if inquiry.finder.id == @ward.id
-            and inquiry.outcome is :answered(reply)
+        } else if question.finder.id == @ward.id
+            and question.outcome is :answered(reply)
             and reply.accepted > 0 {
-          <li>"Found {reply.accepted} that {inquiry.asked.details.name} agreed were its own"</li>
+          <li>"Found {reply.accepted} that {question.asked.details.name} agreed were its own"</li>
         }
       }
     </ul>

@@ -1,7 +1,7 @@
 // What a ward has to answer, and the list of the transfers that have been made.
 import icons { Icon }
 import widgets/toasts
-import ../../src/findings { Inquiry }
+import ../../src/findings { ShownQuestion }
 import ../../src/handovers { Handover }
 import ../../src/recalls { Standing }
 import ../../src/transfers
@@ -11,7 +11,7 @@ import ./question_views { QuestionRows }
 import ./signatures { Signature }
 
 // `standings` has the ward's figures in each of these recalls.
-pub view Inbox(waiting: [Handover], asked: [Inquiry], standings: [Standing]) {
+pub view Inbox(waiting: [Handover], asked: [ShownQuestion], standings: [Standing]) {
   if not waiting.is_empty() or not asked.is_empty() {
     <div class="card stack inbox">
       <h2><Icon name={icons.inbox}/>"Waiting for your answer"</h2>

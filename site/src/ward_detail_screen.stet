@@ -35,7 +35,7 @@ view WardDetailScreen(id: Text, ward_id: Text) at "/recalls/{id}/wards/{ward_id}
       </Balance>
       <History lines={@recall.history.filter(line => line.ward_id == ward_id)}/>
     </div>
-    <QuestionList inquiries={@recall.inquiries} ward_id={ward_id}/>
+    <QuestionList questions={@recall.questions} ward_id={ward_id}/>
     <TransferList handovers={@handovers}/>
   } else {
     <p class="empty">"There's nothing to show for that ward."</p>

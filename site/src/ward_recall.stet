@@ -16,7 +16,7 @@ pub view WardRecall(recall: RecallDetails, ward_name: Str, standing: Standing, a
   live waiting =
     recall.handovers.filter(it => it.receiver.id == standing.ward_id and it.outcome is :waiting)
   live asked =
-    recall.inquiries.filter(it => it.asked.id == standing.ward_id and it.outcome is :waiting)
+    recall.questions.filter(it => it.asked.id == standing.ward_id and it.outcome is :waiting)
   live other_wards = all_wards.filter(it => it.id != standing.ward_id)
   live notice = recall.summary.notice
 
@@ -41,7 +41,7 @@ pub view WardRecall(recall: RecallDetails, ward_name: Str, standing: Standing, a
             ward_name={ward_name}
             standing={standing}
             search={@search}
-            report={recall.summary.nil_report}
+            nil_report={recall.summary.nil_report}
           />
         </ClearedByMove>
       } else if standing.counts.unreported() > 0 {
@@ -51,8 +51,8 @@ pub view WardRecall(recall: RecallDetails, ward_name: Str, standing: Standing, a
       }
     } else {
       <div class="card empty">
-        if recall.summary.nil_report is some(looked) {
-          <HasLooked ward_name={ward_name} looked={looked}/>
+        if recall.summary.nil_report is some(report) {
+          <HasLooked ward_name={ward_name} report={report}/>
         }
         <p>"This recall is closed. If you find any more, tell the storeroom."</p>
       </div>
@@ -78,7 +78,7 @@ pub view WardRecall(recall: RecallDetails, ward_name: Str, standing: Standing, a
       </FindRows>
     </ul>
   </section>
-  <QuestionList inquiries={recall.inquiries} ward_id={standing.ward_id}/>
+  <QuestionList questions={recall.questions} ward_id={standing.ward_id}/>
   <div class="columns">
     <TransferList
       handovers={recall.handovers}

@@ -1,13 +1,13 @@
 // Works out where a recall's unexplained units were last known to be. trail.stet draws it.
-import ../../src/findings { Inquiry }
+import ../../src/findings { ShownQuestion }
 import ../../src/handovers { Handover }
 import ../../src/history { Line }
 import ../../src/recalls { Account }
 
 // The wards that still have units to account for, or a question to answer, with the one that has
 // most first.
-pub fn holders(accounts: [Account], inquiries: [Inquiry]) -> List<Account> {
-  claim is_permutation(result, accounts.filter(it => is_awaited(it, inquiries)))
+pub fn holders(accounts: [Account], questions: [ShownQuestion]) -> List<Account> {
+  claim is_permutation(result, accounts.filter(it => is_awaited(it, questions)))
   claim every i in 1..result.size {
     result[i - 1].standing.counts.outstanding >= result[i].standing.counts.outstanding
   }
@@ -17,20 +17,20 @@ pub fn holders(accounts: [Account], inquiries: [Inquiry]) -> List<Account> {
     == accounts.sum(it => max(0, it.standing.counts.outstanding))
 
   accounts
-    .filter(it => is_awaited(it, inquiries))
+    .filter(it => is_awaited(it, questions))
     .sorted_by(it => (-it.standing.counts.outstanding, copy it.ward.details.name))
 }
 
-fn is_awaited(account: Account, inquiries: [Inquiry]) -> Bool {
+fn is_awaited(account: Account, questions: [ShownQuestion]) -> Bool {
   claim result
     == (account.standing.counts.outstanding > 0
-      or any it in inquiries { it.asked.id == account.ward.id and it.outcome is :waiting })
+      or any it in questions { it.asked.id == account.ward.id and it.outcome is :waiting })
 
-  account.standing.counts.outstanding > 0 or inquiries.any(it => waits_for(it, account.ward.id))
+  account.standing.counts.outstanding > 0 or questions.any(it => waits_for(it, account.ward.id))
 }
 
-pub fn waits_for(inquiry: Inquiry, ward_id: Str) -> Bool {
-  inquiry.asked.id == ward_id and inquiry.outcome is :waiting
+pub fn waits_for(question: ShownQuestion, ward_id: Str) -> Bool {
+  question.asked.id == ward_id and question.outcome is :waiting
 }
 
 // Something that would help whoever goes looking. Each case has the units that it's about.
