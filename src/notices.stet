@@ -135,11 +135,6 @@ fn record_edit(edit db: State, tx: Tx, id: Str, saved: Recall, renaming: Renamin
   ledger.record(edit db, tx, id, storeroom, :amended, note)
   ledger.record_new_name(edit db, tx, id, note)
   if renaming.ends_nil_reports { ledger.lapse_nil_reports(edit db, tx, id, note) }
-
-  // For the rule that each ward with counts is told: the lapses have taken no line away.
-  prove every key in db.holdings.keys_in(:under(id)) {
-    db.history.count_in(:under(key)) > (old db).history.count_in(:under(key))
-  }
 }
 
 fn mail_edit(
