@@ -4,7 +4,7 @@ import calls
 import server/backend { Staff, User }
 import server/private_rows { Private }
 import ./roles
-import ./rows { QuestionTerms, Entry, Found, NilReport, Question, TransferTerms, Transfer }
+import ./rows { Entry, Found, NilReport, Question, QuestionTerms, Transfer, TransferTerms }
 import ./rules
 import ./state { State }
 import ./tally { Tally }

@@ -6,7 +6,7 @@ import random
 import test_tabs { css }
 import server/scenarios { Checkpoint, TestClient, checkpoint, last_as_reply, wait }
 import ./boxes {
-  Boxes, Ending, Loan, Match, Question, Remark, Signed, Find, WardName, NilLine, Written,
+  Boxes, Ending, Find, Loan, Match, NilLine, Question, Remark, Signed, WardName, Written,
 }
 import ./closing
 import ./findings { ShownQuestion }

@@ -9,7 +9,7 @@ import ./checks
 import ./invariants
 import ./ledger
 import ./recalls { Standing }
-import ./rows { Answer, QuestionTerms, Found, Movement, Note, Question, Status }
+import ./rows { Answer, Found, Movement, Note, Question, QuestionTerms, Status }
 import ./rules
 import ./state { State }
 import ./tally { Units, UnitsOrZero }

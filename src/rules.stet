@@ -5,7 +5,7 @@ import server/saved_state { Tx }
 import ../share/typed_text { name_key }
 import ./roles
 import ./rows {
-  QuestionTerms, Entry, Find, Found, Holding, NilReport, Question, Recall, TransferTerms, Transfer,
+  Entry, Find, Found, Holding, NilReport, Question, QuestionTerms, Recall, Transfer, TransferTerms,
   batch_key,
 }
 import ./state { State }

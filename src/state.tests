@@ -1,7 +1,7 @@
 // These tests break each rule in `State.rules` on purpose. The mutations never do, so nothing else
 // would notice if a rule were weakened or removed.
 import ./ledger
-import ./rows { Answer, QuestionTerms, Event, Found, Movement, Status, TransferTerms }
+import ./rows { Answer, Event, Found, Movement, QuestionTerms, Status, TransferTerms }
 import ./tally { Move, Pile, Tally, Units, all_moves }
 
 // Sam is the storekeeper, Olga works on Oak, and Adam on Ash.

@@ -11,7 +11,7 @@ import ./ledger
 import ./notices
 import ./recalls { Standing }
 import ./reports
-import ./rows { Answer, Entry, Event, Movement, Note, Status, TransferTerms, Transfer }
+import ./rows { Answer, Entry, Event, Movement, Note, Status, Transfer, TransferTerms }
 import ./rules
 import ./state { State }
 import ./tally { Move, Units, UnitsOrZero }
